@@ -1,0 +1,18 @@
+# Notes
+
+## Open questions about the spec
+- **How is overhang measured?** SPEC.md only says that materials limit it. Here each material has a
+  reach, which counts a support path's sideways steps. A path doesn't get its steps back by going
+  up, so a staircase sticks out no further than a plank.
+- **May a block hang from the one above it?** Here it may, whatever its material, since hanging
+  isn't overhanging. So sand falls off a wall, but sticks under a beam.
+- **May a piece break when it lands?** Here it lands whole. If part of it then overhangs too far,
+  that part is a new piece in a later fall.
+
+## Rules that must always hold
+1. Nothing falls while it has a permitted support path to the ground.
+2. Nothing is left floating once the world has settled.
+3. A falling piece keeps its shape, never overlaps anything, and stops when it hits something.
+4. A collapse never changes how many blocks there are of any material.
+5. A big collapse is spread over frames, and nobody ever sees a piece half moved.
+6. Chipping a fragment off a huge structure costs about as much as the fragment.
