@@ -53,6 +53,8 @@ pub fn Blocks.has_material(self, material: Material) -> Bool { material < @ranks
 
 pub inline fn Blocks.solid(self, column: Column) -> [u64] { @planes.column(column, solid_plane) }
 
+pub inline fn Blocks.rigid(self, column: Column) -> [u64] { @planes.column(column, rigid_plane) }
+
 pub fn Blocks.get(self, column: Column, y: Int) -> Material? {
   if not bits.has(@solid(column), y) { return none }
 

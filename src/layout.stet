@@ -1,6 +1,8 @@
 // Numbers the world's columns. The world is ringed with columns that are always empty, so a flood
 // can look at any block's four neighbors without testing for an edge.
 
+import ./bits { Span }
+
 // Heights and coordinates are kept in 16 bits, and columns and runs are numbered in 32.
 pub const max_side = 1 << 15
 pub const max_blocks = 1 << 32
@@ -21,3 +23,12 @@ pub fn Layout.column_at(self, x: Int, z: Int) -> Column {
 
   Column((z + 1) * @row_size() + x)
 }
+
+// The four columns that share a face with one that's inside the world.
+pub inline fn Layout.neighbors(self, column: Column) -> [Column; 4] {
+  row = Column(@row_size())
+  [column - 1, column + 1, column - row, column + row]
+}
+
+// A stretch of one column.
+pub data Strip { column: Column, heights: Span }
