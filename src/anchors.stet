@@ -2,36 +2,67 @@
 // between rigid blocks. No reach limits such a path, so the search for overhangs can stop at them.
 //
 // The marks lag behind the world, and catch up one changed column at a time. They're exact once no
-// changes are left.
+// changes are left. Between races, every mark is joined to the ground through other marks. Only
+// this module changes them, so an edit to the world never disturbs work that's under way here.
 import ./bits { Span, span }
 import ./blocks { Blocks }
 import ./changes { Changes }
 import ./layout { Column, Layout, Strip }
 import ./marks { Marks }
+import ./race { Race }
 
 pub type Anchors {
   layout: Layout,
   pub readonly marks: Marks,
+  race: Race,
   spreading: Deque<Strip> = Deque(),  // Newly marked runs, whose neighbors may be anchored by them.
 }
 
-pub fn Anchors.new(layout: Layout) -> Anchors { Anchors { layout, marks: Marks(layout) } }
+pub fn Anchors.new(layout: Layout) -> Anchors {
+  Anchors { layout, marks: Marks(layout), race: Race(layout) }
+}
 
 pub fn Anchors.is_exact(self, changes: Changes) -> Bool {
-  changes.is_empty() and @spreading.is_empty()
+  changes.is_empty() and @race.is_over() and @spreading.is_empty()
 }
 
 // Does one unit of work. If that finishes with a change, it's taken off the list and returned.
 pub fn Anchors.advance(edit self, blocks: Blocks, edit changes: Changes) -> Strip? {
+  if not @race.is_over() {
+    @race.advance(edit @marks)
+    return none
+  }
+
   if @spreading.pop_front() is some(run) {
     @spread(blocks, run)
     return none
   }
 
   change = try changes.oldest()
+  if @next_cut(blocks, change) is some(cut) {
+    @race.start(edit @marks, cut)
+    return none
+  }
+
   @mark_changed_runs(blocks, change)
   changes.remove_oldest()
   change
+}
+
+// The lowest stretch of marks whose blocks are gone, or have gained or lost their rigidity.
+fn Anchors.next_cut(self, blocks: Blocks, change: Strip) -> Strip? {
+  column = change.column
+  for word in change.heights.first_word()..change.heights.end_word() {
+    differs =
+      ~blocks.solid(column)[word] | (blocks.rigid(column)[word] ^ @marks.rigid(column)[word])
+    stale = @marks.anchored(column)[word] & differs
+    if stale != 0 {
+      run = bits.run_around([stale], stale.trailing_zeros())
+      return Strip { column, heights: span(word * 64 + run.low, word * 64 + run.high) }
+    }
+  }
+
+  none
 }
 
 fn Anchors.mark_changed_runs(edit self, blocks: Blocks, change: Strip) {

@@ -66,19 +66,80 @@ test "a stone arm is anchored, and a wooden one isn't" {
   expect site.marked().size == 71
 }
 
-test "the marks catch up with building, whenever it interrupts them" (seed: u32) {
+test "the marks catch up with any edits, whenever those interrupt them" (seed: u32) {
   var rng = random.new(seed), site = Site(4, 70, 3)
-  for _ in 0..40 {
-    (x, z, low) =
-      (rng.below(4), rng.below(3), if rng.chance(0.1) { 0 } else { rng.between(58, 67) })
-    heights = span(low, max(low, 58) + rng.between(1, 3))
-    if bits.find(heights, word => site.blocks.solid(site.layout.column_at(x, z))[word]) is none {
-      site.fill(x, z, heights, if rng.chance(0.8) { stone } else { wood })
+  for round in 0..6 {
+    for _ in 0..if round == 0 { 40 } else { rng.between(1, 12) } {
+      low = if rng.chance(0.1) { 0 } else { rng.between(58, 67) }
+      material: Material? = if round > 0 and rng.chance(0.5) {
+        none
+      } else if rng.chance(0.8) {
+        stone
+      } else {
+        wood
+      }
+
+      site.fill(rng.below(4), rng.below(3), span(low, max(low, 58) + rng.between(1, 3)), material)
+      site.catch_up(limit: rng.below(5))
     }
 
-    site.catch_up(limit: rng.below(3))
+    site.catch_up()
+    expect site.marked() == site.plainly_anchored()
+  }
+}
+
+// A slab at y = 5, held by one pillar in its first corner.
+fn slab_on_a_pillar(side: Int) -> Site {
+  var site = Site(side + 3, 8, side)
+  for z in 0..side {
+    for x in 0..side {
+      site.fill(x, z, span(if x + z == 0 { 0 } else { 5 }, 6), stone)
+    }
+  }
+
+  site
+}
+
+test "cutting off an arm takes the same work however far away the ground is" {
+  costs = [8, 40].map(side => {
+    var site = slab_on_a_pillar(side)
+    for x in side..side + 3 { site.fill(x, side - 3, span(5, 6), stone) }
+    site.catch_up()
+    site.fill(side, side - 3, span(5, 6), none)
+    work = site.catch_up()
+    expect site.marked().size == side * side + 5
+    work
+  })
+
+  expect costs[0] == costs[1] and costs[0] < 20
+}
+
+test "searches around a hole stop once they've met" {
+  var site = slab_on_a_pillar(40)
+  site.catch_up()
+  site.fill(30, 30, span(5, 6), none)
+  expect site.catch_up() < 20
+  expect site.marked().size == 40 * 40 + 4
+}
+
+test "cutting the only pillar unmarks all that it held, even at the ground" {
+  y = each(0, 2)
+  var site = slab_on_a_pillar(10)
+  site.catch_up()
+  site.fill(0, 0, span(y, y + 1), none)
+  site.catch_up()
+  expect site.marked().size == y
+}
+
+test "one cut can start as many searches as there's room for" {
+  var site = Site(3, 192, 3)
+  site.fill(1, 1, span(0, 192), stone)
+  for (x, z) in [(0, 1), (2, 1), (1, 0), (1, 2)] {
+    for y in 0..192 by 2 { site.fill(x, z, span(y, y + 1), stone) }
   }
 
   site.catch_up()
-  expect site.marked() == site.plainly_anchored()
+  site.fill(1, 1, span(64, 128), none)
+  site.catch_up()
+  expect site.marked().size == 64 + 4 * 32
 }

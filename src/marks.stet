@@ -26,3 +26,15 @@ pub fn Marks.add(edit self, column: Column, heights: Span, rigid: [u64]) {
     @planes.word(column, rigid_plane, word) |= added & rigid[word]
   }
 }
+
+pub fn Marks.remove(edit self, column: Column, heights: Span) {
+  bits.fill(edit @planes.column(column, anchored_plane), heights, false)
+  bits.fill(edit @planes.column(column, rigid_plane), heights, false)
+}
+
+// The lowest height within a span at which two columns both have a rigid mark.
+pub inline fn Marks.lowest_joint(self, one: Column, other: Column, heights: Span) -> Int? {
+  bits.find(heights, word => {
+    @planes.word(one, rigid_plane, word) & @planes.word(other, rigid_plane, word)
+  })
+}
