@@ -95,3 +95,34 @@ pub fn Blocks.count(self, column: Column, material: Material) -> Int {
 
   total
 }
+
+// The reach of the strongest joint between two columns, within a span where both are solid. A joint
+// has the reach of the weaker of its two blocks.
+pub fn Blocks.strongest_joint(self, one: Column, other: Column, heights: Span) -> Steps {
+  var best = 0
+  for word in heights.first_word()..heights.end_word() {
+    best = max(best, @strongest_rank(one, other, word, heights.mask(word)))
+  }
+
+  @ranks[best].reach
+}
+
+// Works out the rank of the strongest of 64 joints at once, from its highest bit down.
+inline fn Blocks.strongest_rank(self, one: Column, other: Column, word: Int, joints: u64) -> Int {
+  // A candidate is a joint where both ranks are at least the bits of the answer so far. Where one
+  // is already greater than those, its lower bits don't matter.
+  var rank = 0, candidates = joints, one_is_greater: u64 = 0, other_is_greater: u64 = 0
+  for plane in reverse first_rank_plane..Int(@planes.count) {
+    one_passes = one_is_greater | @planes.word(one, plane, word)
+    other_passes = other_is_greater | @planes.word(other, plane, word)
+    passing = candidates & one_passes & other_passes
+    rank = rank * 2 + Int(passing != 0)
+    if passing != 0 {
+      candidates = passing
+    } else {
+      (one_is_greater, other_is_greater) = (one_passes, other_passes)
+    }
+  }
+
+  rank
+}
