@@ -24,6 +24,11 @@ pub fn Layout.column_at(self, x: Int, z: Int) -> Column {
   Column((z + 1) * @row_size() + x)
 }
 
+// The x and z of a column that's inside the world.
+pub fn Layout.place_of(self, column: Column) -> (Int, Int) {
+  (Int(column) % @row_size(), Int(column) / @row_size() - 1)
+}
+
 // The four columns that share a face with one that's inside the world.
 pub inline fn Layout.neighbors(self, column: Column) -> [Column; 4] {
   row = Column(@row_size())

@@ -54,3 +54,15 @@ pub inline fn RunTable.ids_touching(self, column: Column, heights: Span) -> (Int
   while end < last and @runs[end].heights.low < heights.high { end += 1 }
   (start, end)
 }
+
+pub inline fn RunTable.run_below(self, id: Int) -> Run<State>? {
+  if id > 0 and @runs[id - 1].column == @runs[id].column { @runs[id - 1] } else { none }
+}
+
+pub inline fn RunTable.run_above(self, id: Int) -> Run<State>? {
+  if id + 1 < @runs.size and @runs[id + 1].column == @runs[id].column {
+    @runs[id + 1]
+  } else {
+    none
+  }
+}

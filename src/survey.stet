@@ -20,6 +20,7 @@ pub data Finding {
   // the number of steps to the nearest suspect.
   suspicion: Steps = unreached,
   support: Steps = unreached,  // The most steps that a path from the ground has left here.
+  piece: u32? = none,  // For a loose run, the piece that it has been put in, until it's moved.
 }
 
 pub fn Finding.is_loose(self) -> Bool { @suspicion >= 0 and @support < 0 }
@@ -48,6 +49,14 @@ pub type Survey {
 pub fn Survey.new(layout: Layout) -> Survey { Survey { layout, table: RunTable(layout) } }
 
 pub fn Survey.add_change(edit self, change: Strip) { @changes.push(change) }
+
+pub fn Survey.has_changes(self) -> Bool { not @changes.is_empty() }
+
+pub fn Survey.clear(edit self) {
+  @changes.clear()
+  @seeded = 0
+  @table.clear()
+}
 
 pub fn Survey.is_complete(self) -> Bool {
   @seeded == @changes.size and @outward.is_empty() and @inward.is_empty()
