@@ -5,13 +5,15 @@ pub module
 
 import ./src/bits { span }
 import ./src/blocks { Blocks, max_materials }
+import ./src/collapse { Collapse }
+import ./src/piece
 import ./src/layout { Column, Layout, Side, max_blocks, max_side }
 
 pub type Material = blocks.Material
 pub type Reach = blocks.Reach
-
-// y is up, and the blocks at y = 0 stand on the ground.
-pub data Position { x: Int, y: Int, z: Int }
+pub type Position = piece.Position
+pub type Piece = piece.Piece
+pub type Mask = piece.Mask
 
 pub fn at(x: Int, y: Int, z: Int) -> Position { Position { x, y, z } }
 
@@ -36,14 +38,14 @@ EditError is Shown {
   }
 }
 
-pub type World { layout: Layout, blocks: Blocks }
+pub type World { layout: Layout, blocks: Blocks, collapse: Collapse }
 
 // Makes a world of air. Material n has the reach `reaches[n]`.
 pub fn World.new(width: Int, height: Int, depth: Int, reaches: [Reach]) -> World fails SetupError {
   layout = layout_of(width, height, depth) else fail :bad_size
   if not 1 <= reaches.size <= max_materials { fail :bad_material_count }
 
-  World { layout, blocks: Blocks(layout, reaches) }
+  World { layout, blocks: Blocks(layout, reaches), collapse: Collapse(layout) }
 }
 
 fn layout_of(width: Int, height: Int, depth: Int) -> Layout? {
@@ -99,7 +101,22 @@ pub fn World.fill(edit self, from: Position, to: Position, material: Material?) 
   heights = span(min(from.y, to.y), max(from.y, to.y) + 1)
   for z in min(from.z, to.z)..=max(from.z, to.z) {
     for x in min(from.x, to.x)..=max(from.x, to.x) {
-      @blocks.fill(@layout.column_at(x, z), heights, material)
+      column = @layout.column_at(x, z)
+      @collapse.note_edit(column, heights)
+      @blocks.fill(column, heights, material)
     }
   }
+}
+
+// Whether everything is known to be supported, so that there's no work left to do.
+pub fn World.is_settled(self) -> Bool { @collapse.is_idle() }
+
+// Does all of the work that's left, and returns the pieces of each fall, in order.
+pub fn World.settle(edit self) -> ignorable List<List<Piece>> {
+  var falls = List<List<Piece>>()
+  while not @is_settled() {
+    if @collapse.advance(edit @blocks) is some(pieces) { falls.push(pieces) }
+  }
+
+  falls
 }

@@ -86,3 +86,18 @@ pub inline fn each_run(column: [u64], visit: fn(Span)) {
 
   if carry == 1 { visit(span(low, column.size * 64)) }
 }
+
+// Moves a span's bits down, and leaves zeros behind. Where they arrive has to be clear.
+pub fn lower(edit column: [u64], heights: Span, drop: Int) {
+  require 0 <= drop <= heights.low
+
+  (whole_words, shift) = (drop >> 6, drop & 63)
+  for word in heights.first_word()..heights.end_word() {
+    moving = column[word] & heights.mask(word)
+    column[word] ^= moving
+    column[word - whole_words] |= moving >> shift
+    if shift > 0 and word > whole_words {
+      column[word - whole_words - 1] |= moving <<% (64 - shift)
+    }
+  }
+}

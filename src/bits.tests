@@ -37,3 +37,18 @@ test "runs are the unbroken stretches of set bits" (spans: List<(Height, Height)
     for y in Int(run.low)..Int(run.high) { expect run_around(column, y) == run }
   }
 }
+
+test "lower moves a span's bits and no others" (words: [u64; 3], a: Height, b: Height, c: Height) {
+  [drop, low, high] = [a, b, c].sorted() else panic("three were sorted")
+  var before = copy words
+  fill(edit before, span(low - drop, min(low, high - drop)), false)
+  var after = copy before
+  lower(edit after, span(low, high), drop)
+  expect unpacked(after) == List.filled_by(192, y => {
+    if low <= y + drop < high {
+      has(before, y + drop)
+    } else {
+      has(before, y) and not low <= y < high
+    }
+  })
+}

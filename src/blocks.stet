@@ -1,5 +1,5 @@
 // What the world is made of.
-import ./bits { Span }
+import ./bits { Span, span }
 import ./layout { Column, Layout }
 import ./planes { Planes }
 
@@ -78,6 +78,17 @@ pub fn Blocks.fill(edit self, column: Column, heights: Span, material: Material?
   for plane in 0..Int(@planes.count) {
     bits.fill(edit @planes.column(column, plane), heights, ((pattern >> plane) & 1) == 1)
   }
+}
+
+// Moves a run down, and returns where it ends up.
+pub fn Blocks.lower(edit self, column: Column, run: Span, drop: Int) -> Span {
+  swept = span(run.low - drop, run.low)
+  if bits.find(swept, word => @solid(column)[word]) is not none {
+    panic("a run fell through a block")
+  }
+
+  for plane in 0..Int(@planes.count) { bits.lower(edit @planes.column(column, plane), run, drop) }
+  span(run.low - drop, run.high - drop)
 }
 
 pub fn Blocks.count(self, column: Column, material: Material) -> Int {
