@@ -38,6 +38,9 @@ EditError is Shown {
   }
 }
 
+// About a millisecond of work.
+pub const frame_budget = 10_000
+
 pub type World { layout: Layout, blocks: Blocks, collapse: Collapse }
 
 // Makes a world of air. Material n has the reach `reaches[n]`.
@@ -67,7 +70,8 @@ pub fn World.contains(self, position: Position) -> Bool {
 // Returns none for air, and for anywhere outside the world.
 pub fn World.get(self, position: Position) -> Material? {
   if not @contains(position) { return none }
-  @blocks.get(@layout.column_at(position.x, position.z), position.y)
+  column = @layout.column_at(position.x, position.z)
+  @blocks.get(column, try @collapse.stored_height(column, position.y))
 }
 
 // Counts a material's blocks, by looking through the whole world.
@@ -102,7 +106,7 @@ pub fn World.fill(edit self, from: Position, to: Position, material: Material?) 
   for z in min(from.z, to.z)..=max(from.z, to.z) {
     for x in min(from.x, to.x)..=max(from.x, to.x) {
       column = @layout.column_at(x, z)
-      @collapse.note_edit(column, heights)
+      @collapse.prepare_edit(edit @blocks, column, heights)
       @blocks.fill(column, heights, material)
     }
   }
@@ -111,11 +115,32 @@ pub fn World.fill(edit self, from: Position, to: Position, material: Material?) 
 // Whether everything is known to be supported, so that there's no work left to do.
 pub fn World.is_settled(self) -> Bool { @collapse.is_idle() }
 
+// Does one frame's work, and returns the pieces of the next fall if that has been decided. They
+// start together and fall at one speed, and the world already shows them where they land.
+//
+// A unit of the budget is about one visit to a stack of blocks. A call stops early at a fall, so
+// that the caller can read the pieces' materials before anything moves again. It goes over its
+// budget only if edits have spoiled the collapse that it's working on: each time, the budget counts
+// double until that collapse is decided.
+pub fn World.step(edit self, budget: Int = frame_budget) -> List<Piece> {
+  require budget >= 0
+
+  for _ in 0..budget {
+    for _ in 0..@collapse.pace {
+      if @is_settled() { return [] }
+      if @collapse.advance(edit @blocks) is some(pieces) { return pieces }
+    }
+  }
+
+  []
+}
+
 // Does all of the work that's left, and returns the pieces of each fall, in order.
 pub fn World.settle(edit self) -> ignorable List<List<Piece>> {
   var falls = List<List<Piece>>()
   while not @is_settled() {
-    if @collapse.advance(edit @blocks) is some(pieces) { falls.push(pieces) }
+    pieces = @step()
+    if not pieces.is_empty() { falls.push(pieces) }
   }
 
   falls

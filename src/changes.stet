@@ -11,6 +11,8 @@ pub fn Changes.new(layout: Layout) -> Changes {
 
 pub fn Changes.is_empty(self) -> Bool { @queue.is_empty() }
 
+pub fn Changes.any(self, test: fn(Column) -> Bool) -> Bool { @queue.any(test) }
+
 pub fn Changes.add(edit self, column: Column, heights: Span) {
   require not heights.is_empty()
 

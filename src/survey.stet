@@ -52,10 +52,17 @@ pub fn Survey.add_change(edit self, change: Strip) { @changes.push(change) }
 
 pub fn Survey.has_changes(self) -> Bool { not @changes.is_empty() }
 
-pub fn Survey.clear(edit self) {
-  @changes.clear()
+// Forgets what was found, and keeps the changes.
+pub fn Survey.start_over(edit self) {
+  require @is_complete()
+
   @seeded = 0
   @table.clear()
+}
+
+pub fn Survey.clear(edit self) {
+  @start_over()
+  @changes.clear()
 }
 
 pub fn Survey.is_complete(self) -> Bool {

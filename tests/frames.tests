@@ -1,0 +1,119 @@
+import rubble { Piece, World, at }
+import ./pictures { reaches, stone, wood }
+import ./twins { Twins }
+
+test "the budget doesn't change what falls" (seed: u32, budget: u8) {
+  var twins = Twins(seed)
+  var stepped = copy twins.world, falls = List<List<Piece>>()
+  while not stepped.is_settled() {
+    pieces = stepped.step(Int(budget) + 1)
+    if not pieces.is_empty() { falls.push(pieces) }
+  }
+
+  expect falls == twins.world.settle()
+}
+
+test "edits between frames never release a supported block or leave one floating" (seed: u32) {
+  set_time_limit(120s)
+  var twins = Twins(seed)
+  most = twins.rng.between(3, 150)
+  for _ in 0..60 {
+    twins.follow(twins.world.step(twins.rng.below(most)))
+    twins.expect_alike()
+    if twins.world.is_settled() { expect twins.model.loose().is_empty() }
+    if twins.rng.chance(0.3) { twins.edit_at_random() }
+  }
+
+  for fall in twins.world.settle() { twins.follow(fall) }
+  twins.expect_alike()
+  expect twins.model.loose().is_empty()
+}
+
+// A stone slab at y = 5, held by one pillar in its first corner.
+fn slab_on_a_pillar(side: Int) -> World {
+  var world = World(side + 4, 8, side, reaches)
+  world.fill(at(0, 0, 0), at(0, 4, 0), stone)
+  world.fill(at(0, 5, 0), at(side - 1, 5, side - 1), stone)
+  world.settle()
+  world
+}
+
+// Steps until something falls, and returns how many frames that took, with the pieces.
+fn next_fall(edit world: World, budget: Int) -> (Int, List<Piece>) {
+  var frames = 0
+  loop {
+    expect not world.is_settled()
+    frames += 1
+    pieces = world.step(budget)
+    if not pieces.is_empty() { return (frames, pieces) }
+  }
+}
+
+test "a big collapse takes many frames, and is seen all at once" {
+  var world = slab_on_a_pillar(30)
+  world.fill(at(0, 0, 0), at(0, 4, 0), none)
+  var has_fallen = false, frames_before = 0, frames_after = 0
+  while not world.is_settled() {
+    if not world.step(100).is_empty() { has_fallen = true }
+    if has_fallen { frames_after += 1 } else { frames_before += 1 }
+    for n in 0..900 {
+      expect (world.get(at(n % 30, 0, n / 30)) == stone) == has_fallen
+      expect (world.get(at(n % 30, 5, n / 30)) == stone) != has_fallen
+    }
+  }
+
+  expect has_fallen and frames_before >= 9 and frames_after >= 9
+}
+
+test "a chip falls as soon from a huge slab as from a small one" {
+  material = each(stone, wood)
+  costs = [8, 60].map(side => {
+    var world = slab_on_a_pillar(side)
+    world.fill(at(side, 5, side - 3), at(side + 2, 5, side - 3), material)
+    world.settle()
+    world.dig(at(side, 5, side - 3))
+    (frames, pieces) = next_fall(edit world, 1)
+    expect pieces.map(piece => (piece.block_count, piece.drop)) == [(2, 5)]
+    frames
+  })
+
+  expect costs[0] == costs[1] and costs[0] < 60
+}
+
+test "a prop saves a slab, however late it's put in" {
+  var world = slab_on_a_pillar(4)
+  world.dig(at(0, 2, 0))
+  var unpropped = copy world
+  (frames, _) = next_fall(edit unpropped, 1)
+  for _ in 1..frames {
+    expect world.step(1).is_empty()
+    var propped = copy world
+    propped.fill(at(3, 0, 3), at(3, 4, 3), wood)
+    expect propped.settle().is_empty()
+  }
+}
+
+test "digging elsewhere doesn't start a collapse over" {
+  var world = slab_on_a_pillar(20)
+  world.dig(at(0, 2, 0))
+  expect world.step(700).is_empty()
+  var quiet = copy world
+  for _ in 1..next_fall(edit quiet, 50).0 {
+    world.place(at(23, 0, 0), stone)
+    expect world.step(50).is_empty()
+  }
+
+  expect world.step(50).size == 1
+}
+
+test "chipping at a doomed slab in every frame can't keep it up" {
+  var world = slab_on_a_pillar(30)
+  world.dig(at(0, 2, 0))
+  var quiet = copy world, frames = 0
+  (quiet_frames, _) = next_fall(edit quiet, 100)
+  while world.step(100).is_empty() {
+    frames += 1
+    expect frames < 3 * quiet_frames
+    world.dig(at(1 + frames % 14 * 2, 5, 1 + frames / 14 * 2))
+  }
+}
