@@ -55,6 +55,8 @@ pub inline fn Blocks.solid(self, column: Column) -> [u64] { @planes.column(colum
 
 pub inline fn Blocks.rigid(self, column: Column) -> [u64] { @planes.column(column, rigid_plane) }
 
+pub inline fn Blocks.prefetch(self, column: Column, word: Int) { @planes.prefetch(column, word) }
+
 pub fn Blocks.get(self, column: Column, y: Int) -> Material? {
   if not bits.has(@solid(column), y) { return none }
 

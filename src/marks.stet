@@ -17,6 +17,8 @@ pub inline fn Marks.anchored(self, column: Column) -> [u64] {
 
 pub inline fn Marks.rigid(self, column: Column) -> [u64] { @planes.column(column, rigid_plane) }
 
+pub inline fn Marks.prefetch(self, column: Column, word: Int) { @planes.prefetch(column, word) }
+
 // Marks a span, given the column's rigid bits. A block that's already marked stays as it is, since
 // other marks may depend on its having been rigid.
 pub fn Marks.add(edit self, column: Column, heights: Span, rigid: [u64]) {

@@ -18,3 +18,10 @@ pub inline fn Planes.column(self, column: Column, plane: Int) -> edit [u64] {
 pub inline fn Planes.word(self, column: Column, plane: Int, word: Int) -> edit u64 {
   @words[(Int(column) * @count + plane) * @words_per_column + word]
 }
+
+// Starts loading one word of each plane into the cache.
+pub inline fn Planes.prefetch(self, column: Column, word: Int) {
+  for plane in 0..Int(@count) {
+    @words.prefetch((Int(column) * @count + plane) * @words_per_column + word)
+  }
+}

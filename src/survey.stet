@@ -13,6 +13,9 @@ import ./runs { RunId, RunTable }
 
 const unreached: Steps = -unlimited
 
+// A flood's front hops from row to row, so without a prefetch it mostly waits for memory.
+const prefetch_distance = 6
+
 pub data Finding {
   is_anchored: Bool,
 
@@ -75,6 +78,7 @@ pub fn Survey.advance(edit self, blocks: Blocks, marks: Marks) {
     @seed(blocks, marks, @changes[@seeded])
     @seeded += 1
   } else if @outward.pop_front() is some(id) {
+    if @outward.get(prefetch_distance) is some(later) { @prefetch_around(blocks, marks, later) }
     @flood_outward(blocks, marks, id)
   } else if @inward.pop_front() is some(id) {
     @flood_inward(blocks, id)
@@ -109,6 +113,15 @@ inline fn Survey.load(edit self, blocks: Blocks, marks: Marks, column: Column) {
   @table.load(column, blocks.solid(column), heights => {
     Finding { is_anchored: bits.has(marks.anchored(column), heights.low) }
   })
+}
+
+inline fn Survey.prefetch_around(self, blocks: Blocks, marks: Marks, id: RunId) {
+  run = @table.runs[id]
+  for column in @layout.neighbors(run.column) {
+    if @table.has(column) { continue }
+    blocks.prefetch(column, run.heights.first_word())
+    marks.prefetch(column, run.heights.first_word())
+  }
 }
 
 fn Survey.flood_outward(edit self, blocks: Blocks, marks: Marks, id: RunId) {
