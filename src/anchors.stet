@@ -9,6 +9,7 @@ import ./blocks { Blocks }
 import ./changes { Changes }
 import ./layout { Column, Layout, Strip }
 import ./marks { Marks }
+import ./planes { prefetch_distance }
 import ./race { Race }
 
 pub type Anchors {
@@ -34,6 +35,7 @@ pub fn Anchors.advance(edit self, blocks: Blocks, edit changes: Changes) -> Stri
   }
 
   if @spreading.pop_front() is some(run) {
+    if @spreading.get(prefetch_distance) is some(later) { @prefetch_around(blocks, later) }
     @spread(blocks, run)
     return none
   }
@@ -95,6 +97,13 @@ fn Anchors.is_held(self, blocks: Blocks, column: Column, run: Span) -> Bool {
 fn Anchors.mark(edit self, blocks: Blocks, column: Column, run: Span) {
   @marks.add(column, run, blocks.rigid(column))
   @spreading.push_back(Strip { column, heights: run })
+}
+
+inline fn Anchors.prefetch_around(self, blocks: Blocks, run: Strip) {
+  for column in @layout.neighbors(run.column) {
+    blocks.prefetch(column, run.heights.first_word())
+    @marks.prefetch(column, run.heights.first_word())
+  }
 }
 
 // Marks each unmarked run that has a rigid joint with this one.

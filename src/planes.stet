@@ -2,6 +2,10 @@
 // so that one instruction looks at 64 blocks. A column's planes are side by side in memory.
 import ./layout { Column, Layout }
 
+// How far ahead in its queue a flood prefetches. Its front hops from row to row, so without that it
+// mostly waits for memory.
+pub const prefetch_distance = 6
+
 pub type Planes { pub readonly count: u8, pub readonly words_per_column: u16, words: List<u64> }
 
 pub fn Planes.new(layout: Layout, count: u8) -> Planes {

@@ -9,12 +9,10 @@ import ./bits { Span, span }
 import ./blocks { Blocks, Steps, unlimited }
 import ./layout { Column, Layout, Strip }
 import ./marks { Marks }
+import ./planes { prefetch_distance }
 import ./runs { RunId, RunTable }
 
 const unreached: Steps = -unlimited
-
-// A flood's front hops from row to row, so without a prefetch it mostly waits for memory.
-const prefetch_distance = 6
 
 pub data Finding {
   is_anchored: Bool,
