@@ -1,0 +1,63 @@
+// Collapses at a game's real size, and along the longest side that a world can have.
+import rubble { Reach, World, at }
+
+const reaches: List<Reach> = [:unlimited, :blocks(8), :blocks(65_535)]
+
+fn check(holds: Bool, what: Str) {
+  if not holds { panic("{what}") }
+}
+
+// A slab of two materials, and 16 million blocks, loses its only pillar.
+fn island() {
+  var world = World(1024, 256, 1024, reaches)
+  world.fill(at(0, 0, 0), at(0, 184, 0), 0)
+  world.fill(at(0, 185, 0), at(1023, 196, 1023), 0)
+  world.fill(at(0, 197, 0), at(1023, 200, 1023), 1)
+  check(world.settle().is_empty(), "the island stands")
+
+  world.fill(at(1000, 180, 1000), at(1000, 184, 1000), 0)
+  world.settle()
+  world.dig(at(1000, 184, 1000))
+  check(world.step(100).map(piece => piece.drop) == [180], "a chip falls in one short frame")
+
+  world.fill(at(0, 0, 0), at(0, 184, 0), none)
+  var frames = 0, falls = List<(Int, Int)>()
+  while not world.is_settled() {
+    frames += 1
+    for piece in world.step() { falls.push((piece.block_count, piece.drop)) }
+  }
+
+  check(falls == [(16 << 20, 181)], "the island lands whole on the chip")
+  check(frames > 100, "the collapse is spread over frames")
+  check(world.count(0) == (12 << 20) + 4 and world.count(1) == 4 << 20, "no block is lost")
+  check(
+    world.get(at(1023, 4, 1023)) == 0 and world.get(at(1023, 19, 1023)) == 1,
+    "it keeps its layers",
+  )
+}
+
+// One edit removes a whole layer, a million cuts at once.
+fn undermined_ground() {
+  var world = World(1024, 64, 1024, reaches)
+  world.fill(at(0, 0, 0), at(1023, 39, 1023), 0)
+  world.settle()
+  world.fill(at(0, 10, 0), at(1023, 12, 1023), none)
+  falls = world.settle().map(fall => fall.map(piece => (piece.block_count, piece.drop)))
+  check(falls == [[(27 << 20, 3)]], "the ground sinks by the layer's thickness")
+}
+
+fn longest_beam() {
+  var world = World(32_768, 2, 1, reaches)
+  world.place(at(0, 0, 0), 2)
+  world.fill(at(0, 1, 0), at(32_767, 1, 0), 2)
+  check(world.settle().is_empty(), "the beam stands")
+  world.dig(at(1, 1, 0))
+  falls = world.settle().map(fall => fall.map(piece => (piece.low.x, piece.high.x, piece.drop)))
+  check(falls == [[(2, 32_767, 1)]], "the beam falls from the cut to its end")
+}
+
+fn main() {
+  island()
+  undermined_ground()
+  longest_beam()
+}
