@@ -117,3 +117,19 @@ test "chipping at a doomed slab in every frame can't keep it up" {
     world.dig(at(1 + frames % 14 * 2, 5, 1 + frames / 14 * 2))
   }
 }
+
+test "the budget counts as usual again once a spoiled collapse is over" {
+  var world = slab_on_a_pillar(20)
+  world.dig(at(0, 2, 0))
+  expect world.step(700).is_empty()
+  var spoiled = copy world
+  spoiled.place(at(1, 5, 1), stone)
+  frames = [world, spoiled].map(start => {
+    var later = copy start
+    later.settle()
+    later.fill(at(0, 7, 0), at(19, 7, 19), wood)
+    next_fall(edit later, 10).0
+  })
+
+  expect frames[0] == frames[1]
+}
