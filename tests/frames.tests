@@ -96,7 +96,7 @@ test "a prop saves a slab, however late it's put in" {
 test "digging elsewhere doesn't start a collapse over" {
   var world = slab_on_a_pillar(20)
   world.dig(at(0, 2, 0))
-  expect world.step(700).is_empty()
+  expect world.step(1000).is_empty()  // This gets partway through the survey.
   var quiet = copy world
   for _ in 1..next_fall(edit quiet, 50).0 {
     world.place(at(23, 0, 0), stone)
@@ -121,7 +121,7 @@ test "chipping at a doomed slab in every frame can't keep it up" {
 test "the budget counts as usual again once a spoiled collapse is over" {
   var world = slab_on_a_pillar(20)
   world.dig(at(0, 2, 0))
-  expect world.step(700).is_empty()
+  expect world.step(1000).is_empty()  // This gets partway through the survey.
   var spoiled = copy world
   spoiled.place(at(1, 5, 1), stone)
   frames = [world, spoiled].map(start => {
