@@ -15,4 +15,14 @@
 3. A falling piece keeps its shape, never overlaps anything, and stops when it hits something.
 4. A collapse never changes how many blocks there are of any material.
 5. A big collapse is spread over frames, and nobody ever sees a piece half moved.
-6. Chipping a fragment off a huge structure costs about as much as the fragment.
+6. A fragment that's chipped off a huge anchored structure is found without touring the structure.
+
+## Other rules that a user would notice
+- A block that's placed in midair falls, as does anything in a loaded map that has no support.
+- The world's sides and top hold nothing up.
+- Pieces that are found together are released together, so a chip that's cut in the same frame as a
+  big collapse, or during one, waits for it.
+- Nothing is released until the steps have caught up with the edits, so a budget has to be enough
+  for a typical frame's edits.
+- A piece that lands beside or on other blocks joins them, as if it had been built there.
+- A budget of 0 does nothing, and a negative one is the caller's bug, which panics.
