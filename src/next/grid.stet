@@ -1,0 +1,79 @@
+// Numbers the world's cells. A cell is one word of one column, and a layer is the cells at one
+// height. Each layer is ringed with cells that are always empty, so a flood can look at any block's
+// four neighbors without testing for an edge.
+
+// Heights and coordinates are kept in 16 bits, and cells are numbered in 32.
+pub const max_side = 1 << 15
+pub const max_blocks = 1 << 32
+
+pub type Side = Int where 1 <= it <= max_side
+pub type Cell = u32
+
+// Some of the blocks of one cell.
+pub data Patch { cell: Cell, bits: u64 }
+
+pub type Grid {
+  pub readonly width: Side,
+  pub readonly height: Side,
+  pub readonly depth: Side,
+  pub readonly layer_size: u32,
+  pub readonly cell_count: u32,
+}
+
+pub fn Grid.new(width: Side, height: Side, depth: Side) -> Grid {
+  require width * height * depth <= max_blocks
+
+  // One empty cell is both the end of a row and the start of the next.
+  layer_size = u32((width + 1) * (depth + 2))
+  Grid { width, height, depth, layer_size, cell_count: layer_size * u32(height.ceil_div(64)) }
+}
+
+pub inline fn Grid.contains(self, x: Int, y: Int, z: Int) -> Bool {
+  0 <= x < @width and 0 <= y < @height and 0 <= z < @depth
+}
+
+// A column is known by its cell in the lowest layer.
+pub inline fn Grid.column_at(self, x: Int, z: Int) -> Cell {
+  require 0 <= x < @width, 0 <= z < @depth
+  claim @width + 1 <= result < (@width + 1) * (@depth + 1)
+
+  Cell((z + 1) * (@width + 1) + x)
+}
+
+pub inline fn Grid.cell_in(self, column: Cell, layer: Int) -> Cell {
+  Cell(Int(column) + layer * @layer_size)
+}
+
+pub inline fn Grid.column_of(self, cell: Cell) -> Cell { cell % @layer_size }
+
+pub inline fn Grid.layer_of(self, cell: Cell) -> Int { cell / @layer_size }
+
+// The x and z of a column that's inside the world.
+pub inline fn Grid.place_of(self, column: Cell) -> (Int, Int) {
+  row = u32(@width + 1)
+  (column % row, Int(column / row) - 1)
+}
+
+// The four cells beside one that's inside the world: two in its own row, and then two in others.
+pub inline fn Grid.beside(self, cell: Cell) -> [Cell; 4] {
+  row = u32(@width + 1)
+  [cell - 1, cell + 1, cell - row, cell + row]
+}
+
+pub inline fn Grid.above(self, cell: Cell) -> Cell? {
+  if cell < @cell_count - @layer_size { cell + @layer_size } else { none }
+}
+
+pub inline fn Grid.below(self, cell: Cell) -> Cell? {
+  if cell >= @layer_size { cell - @layer_size } else { none }
+}
+
+pub inline fn Grid.touches_ground(self, cell: Cell, bits: u64) -> Bool {
+  (cell < @layer_size) & ((bits & 1) != 0)
+}
+
+// Visits the blocks that touch some of a cell's from the cells above and below it.
+pub inline fn Grid.each_end(self, cell: Cell, bits: u64, visit: fn(Cell, u64)) {
+  if (bits & 1) != 0 and @below(cell) is some(under) { visit(under, u64(1) << 63) }
+  if (bits >> 63) != 0 and @above(cell) is some(over) { visit(over, 1) }
+}
