@@ -40,8 +40,9 @@ pub inline fn Grid.column_at(self, x: Int, z: Int) -> Cell {
   Cell((z + 1) * (@width + 1) + x)
 }
 
-pub inline fn Grid.cell_in(self, column: Cell, layer: Int) -> Cell {
-  Cell(Int(column) + layer * @layer_size)
+// The cell that is some layers up from another.
+pub inline fn Grid.cell_in(self, from: Cell, layers: Int) -> Cell {
+  Cell(Int(from) + layers * @layer_size)
 }
 
 pub inline fn Grid.column_of(self, cell: Cell) -> Cell { cell % @layer_size }
@@ -76,4 +77,14 @@ pub inline fn Grid.touches_ground(self, cell: Cell, bits: u64) -> Bool {
 pub inline fn Grid.each_end(self, cell: Cell, bits: u64, visit: fn(Cell, u64)) {
   if (bits & 1) != 0 and @below(cell) is some(under) { visit(under, u64(1) << 63) }
   if (bits >> 63) != 0 and @above(cell) is some(over) { visit(over, 1) }
+}
+
+// Where some of a cell's blocks are after a drop that leaves them above the ground. They may be
+// split between two cells. A part that's empty has no particular cell.
+pub inline fn Grid.lowered(self, cell: Cell, bits: u64, drop: Int) -> [Patch; 2] {
+  require drop >= 0
+
+  upper = Patch { cell: @cell_in(cell, -(drop >> 6)), bits: bits >> (drop & 63) }
+  spilled = bits.rotate_right(drop & 63) & ~upper.bits
+  [Patch { cell: if spilled != 0 { upper.cell - @layer_size } else { cell }, bits: spilled }, upper]
 }

@@ -1,0 +1,251 @@
+// The world's blocks, and what is known about their support.
+//
+// A block is anchored if it has a path to the ground whose sideways steps are all between rigid
+// blocks. It's carried if it has some other permitted path, and otherwise it's loose. An anchored
+// block that is rigid is a link.
+//
+// An edit changes the blocks at once, but leaves what's known about them as it was. So a block that
+// has been dug is still anchored until its cut is followed up, and an edit never disturbs a flood.
+import ./grid { Cell, Grid }
+import ./materials { Level, Material, Reach, longest_reach }
+import ./notes { Note, NoteId, Notes }
+import ./patterns { Pattern, Patterns }
+import ./words { all_if, between }
+
+// A cell's pattern or note, above two bits that say which. A cell with no note has blocks that are
+// all loose, or all anchored.
+type Tag = u32
+
+const all_anchored: Tag = 1
+const has_note: Tag = 2
+
+pub type Cells {
+  pub readonly grid: Grid,
+  solids: List<u64>,
+  tags: List<Tag>,
+  patterns: Patterns,
+  notes: Notes,
+  pub readonly longest_reach: u16,
+  reaches: List<u16>,  // A rigid material has the longest reach here.
+}
+
+pub fn Cells.new(grid: Grid, reaches: [Reach]) -> Cells {
+  longest = longest_reach(reaches)
+  Cells {
+    grid,
+    solids: List.filled(grid.cell_count, u64(0)),
+    tags: List.filled(grid.cell_count, Tag(0)),
+    patterns: Patterns(reaches),
+    notes: Notes(longest),
+    longest_reach: longest,
+    reaches: reaches.map(reach => if reach is :blocks(count) { count } else { longest }),
+  }
+}
+
+// The blocks as they are now.
+
+pub inline fn Cells.has_material(self, material: Material) -> Bool { material < @reaches.size }
+
+pub inline fn Cells.solid(self, cell: Cell) -> u64 { @solids[cell] }
+
+inline fn Cells.pattern(self, cell: Cell) -> Pattern {
+  tag = @tags[cell]
+  if (tag & has_note) != 0 { @notes.at(tag >> 2).pattern } else { tag >> 2 }
+}
+
+pub inline fn Cells.rigid(self, cell: Cell) -> u64 { @patterns.rigid_bits(@pattern(cell)) }
+
+// The material of a solid block.
+pub inline fn Cells.material(self, cell: Cell, bit: Int) -> Material {
+  require 0 <= bit < 64
+
+  @patterns.material_at(@pattern(cell), bit)
+}
+
+pub inline fn Cells.made_of(self, cell: Cell, material: Material) -> u64 {
+  @solids[cell] & @patterns.bits_of(@pattern(cell), material)
+}
+
+// The reach of the lowest of some solid blocks, and which of them share its material.
+pub inline fn Cells.lowest_reach(self, cell: Cell, bits: u64) -> (u16, u64) {
+  require bits != 0
+
+  (material, alike) = @patterns.lowest_alike(@pattern(cell), bits)
+  (@reaches[material], alike)
+}
+
+// Edits.
+
+pub inline fn Cells.remove(edit self, cell: Cell, bits: u64) {
+  if (@tags[cell] & all_anchored) != 0 { @add_note(cell) }
+  @solids[cell] &= ~bits
+}
+
+pub inline fn Cells.put(edit self, cell: Cell, bits: u64, material: Material) {
+  @paint(cell, bits, material, 0)
+}
+
+// Makes some blocks solid, with the materials of a pattern that's rotated down by `shift`.
+inline fn Cells.paint(edit self, cell: Cell, bits: u64, over: Pattern, shift: u8) {
+  if (@tags[cell] & all_anchored) != 0 { @add_note(cell) }
+
+  under = @pattern(cell)
+  solid = @solids[cell]
+  @solids[cell] = solid | bits
+  pattern = if shift == 0 and (under == over or (solid & ~bits) == 0) {
+    over
+  } else {
+    @patterns.blend(under, over, bits, shift)
+  }
+
+  @patterns.retain(pattern)
+  @patterns.release(under)
+  tag = @tags[cell]
+  if (tag & has_note) == 0 {
+    @tags[cell] = pattern << 2
+    return
+  }
+
+  edit note = @notes.at(tag >> 2)
+  note.pattern = pattern
+  repainted = bits & (note.anchored | note.flags)
+  if repainted != 0 {
+    note.repainted_low = min(note.repainted_low, u8(repainted.trailing_zeros()))
+    note.repainted_high = max(note.repainted_high, u8(repainted.bit_width() - 1))
+  }
+}
+
+// Moves some loose blocks down their column, into air.
+pub fn Cells.lower(edit self, cell: Cell, bits: u64, drop: Int) {
+  require bits != 0, drop >= 0
+
+  source = @pattern(cell)
+  (material, alike) = @patterns.lowest_alike(source, bits)
+  (over, shift) = if alike == bits { (Pattern(material), u8(0)) } else { (source, u8(drop & 63)) }
+
+  // The first paint may replace the source's pattern, which the second one still needs.
+  @patterns.retain(over)
+  @remove(cell, bits)
+  for part in @grid.lowered(cell, bits, drop) {
+    if part.bits != 0 { @paint(part.cell, part.bits, over, shift) }
+  }
+
+  @patterns.release(over)
+  @tidy(cell)
+}
+
+// What is known about their support.
+
+pub inline fn Cells.anchored(self, cell: Cell) -> u64 {
+  tag = @tags[cell]
+  if (tag & has_note) != 0 { return @notes.at(tag >> 2).anchored }
+  @solids[cell] & all_if((tag & all_anchored) != 0)
+}
+
+pub inline fn Cells.links(self, cell: Cell) -> u64 {
+  tag = @tags[cell]
+  if (tag & has_note) != 0 { return @notes.at(tag >> 2).links() }
+  @solids[cell] & all_if((tag & all_anchored) != 0) & @patterns.rigid_bits(tag >> 2)
+}
+
+pub inline fn Cells.carried(self, cell: Cell) -> u64 {
+  tag = @tags[cell]
+  if (tag & has_note) != 0 { @notes.at(tag >> 2).carried() } else { 0 }
+}
+
+pub inline fn Cells.supported(self, cell: Cell) -> u64 {
+  tag = @tags[cell]
+  if (tag & has_note) != 0 {
+    return @notes.at(tag >> 2).anchored | @notes.at(tag >> 2).flags
+  }
+
+  @solids[cell] & all_if((tag & all_anchored) != 0)
+}
+
+pub inline fn Cells.unanchored(self, cell: Cell) -> u64 { @solids[cell] & ~@anchored(cell) }
+
+pub inline fn Cells.loose(self, cell: Cell) -> u64 { @solids[cell] & ~@supported(cell) }
+
+// Whether an edit may have left something out of date.
+pub inline fn Cells.is_noted(self, cell: Cell) -> Bool { (@tags[cell] & has_note) != 0 }
+
+// The anchored blocks that are gone, or have gained or lost their rigidity.
+pub inline fn Cells.stale_anchors(self, cell: Cell) -> u64 {
+  @anchored(cell) & (~@solids[cell] | (@links(cell) ^ @rigid(cell)))
+}
+
+// Returns some bits that cover the supported blocks that have had a new material since the last
+// call.
+pub inline fn Cells.take_repainted(edit self, cell: Cell) -> u64 {
+  if not @is_noted(cell) { return 0 }
+  edit note = @notes.at(@tags[cell] >> 2)
+  if not note.is_repainted() { return 0 }
+  between(replace(edit note.repainted_low, 63), replace(edit note.repainted_high, 0))
+}
+
+// Anchors some solid blocks that weren't anchored.
+pub inline fn Cells.anchor(edit self, cell: Cell, bits: u64) {
+  if not @is_noted(cell) and bits == @solids[cell] {
+    @tags[cell] |= all_anchored
+    return
+  }
+
+  rigid = @rigid(cell)
+  edit note = @notes.at(@note_id(cell))
+  note.anchored |= bits
+  note.flags = (note.flags & ~bits) | (rigid & bits)
+}
+
+// Forgets that some blocks were anchored or carried.
+pub inline fn Cells.unsupport(edit self, cell: Cell, bits: u64) {
+  if not @is_noted(cell) and bits == @solids[cell] {
+    @tags[cell] &= ~all_anchored
+    return
+  }
+
+  edit note = @notes.at(@note_id(cell))
+  note.anchored &= ~bits
+  note.flags &= ~bits
+}
+
+// Carries some solid blocks that aren't anchored. The level is from 1 to the longest reach.
+pub inline fn Cells.carry(edit self, cell: Cell, bits: u64, level: Level) {
+  id = @note_id(cell)
+  @notes.set_level(id, bits, level)
+}
+
+// The level of the lowest of some carried blocks, and all of the cell's blocks that are at it.
+pub inline fn Cells.lowest_level(self, cell: Cell, bits: u64) -> (Level, u64) {
+  require bits != 0
+
+  @notes.lowest_level(@tags[cell] >> 2, bits)
+}
+
+// Which of some blocks are anchored, or carried above a level that's at most the longest reach.
+pub inline fn Cells.above_level(self, cell: Cell, bits: u64, level: Level) -> u64 {
+  if not @is_noted(cell) { return bits & @anchored(cell) }
+  id = @tags[cell] >> 2
+  (bits & @notes.at(id).anchored) | @notes.above_level(id, bits & @notes.at(id).carried(), level)
+}
+
+inline fn Cells.note_id(edit self, cell: Cell) -> NoteId {
+  if not @is_noted(cell) { @add_note(cell) }
+  @tags[cell] >> 2
+}
+
+inline fn Cells.add_note(edit self, cell: Cell) {
+  note = Note { anchored: @anchored(cell), flags: @links(cell), pattern: @pattern(cell) }
+  @tags[cell] = (@notes.add(note) << 2) | has_note
+}
+
+// Drops a cell's note, if a tag can say the same.
+pub inline fn Cells.tidy(edit self, cell: Cell) {
+  if not @is_noted(cell) { return }
+  id = @tags[cell] >> 2
+  note = @notes.at(id)
+  if note.carried() != 0 or note.is_repainted() { return }
+  if note.anchored != 0 and note.anchored != @solids[cell] { return }
+
+  @tags[cell] = (note.pattern << 2) | Tag(Int(note.anchored != 0))
+  @notes.remove(id)
+}
