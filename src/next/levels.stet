@@ -1,0 +1,201 @@
+// Keeps each carried block at the highest level that a path from the ground gives it. A change only
+// costs as much as the levels that it changes, however far the reaches go.
+//
+// A level is justified by a higher one beside it, or by the same one above or below. When a block
+// loses its support, the ones that may have relied on it are doubted, and lose theirs too unless a
+// higher level is still beside them. Then the blocks with no level ask their neighbors for one, and
+// whatever is raised gives to its own neighbors in turn.
+//
+// Each unit reads the world as it is then, so edits may come between any two, as long as the
+// anchors have caught up with them.
+import ./cells { Cells }
+import ./grid { Cell, Grid, Patch }
+import ./materials { Level, after_crossing }
+import ./words { next_to, runs_through }
+import ./worklist { Worklist }
+
+pub type Levels {
+  doubted: Deque<Patch> = Deque(),
+  asking: Worklist,
+  giving: Deque<Patch> = Deque(),
+}
+
+pub fn Levels.new(grid: Grid) -> Levels { Levels { asking: Worklist(grid) } }
+
+pub inline fn Levels.are_exact(self) -> Bool {
+  @doubted.is_empty() and @asking.is_empty() and @giving.is_empty()
+}
+
+// Says that a cell may have blocks with no support.
+pub inline fn Levels.ask(edit self, cell: Cell) { @asking.add(cell) }
+
+// Says that some blocks may have more to give their neighbors than they had.
+pub inline fn Levels.give(edit self, cell: Cell, bits: u64) {
+  if bits != 0 { @giving.push_back(Patch { cell, bits }) }
+}
+
+// Says that some blocks have lost their support, or have a new material.
+pub inline fn Levels.doubt_around(edit self, cells: Cells, cell: Cell, bits: u64) {
+  @doubt(cell, next_to(bits) & cells.carried(cell))
+  cells.grid.each_end(cell, bits, (other, end) => @doubt(other, end & cells.carried(other)))
+  for other in cells.grid.beside(cell) { @doubt(other, bits & cells.carried(other)) }
+}
+
+inline fn Levels.doubt(edit self, cell: Cell, bits: u64) {
+  if bits != 0 { @doubted.push_back(Patch { cell, bits }) }
+}
+
+// Works until the levels are exact or the fuel is gone. Adds each cell that may be left with loose
+// blocks to `loose`, and reports the blocks whose level it raises.
+pub inline fn Levels.run(
+  edit self,
+  edit cells: Cells,
+  edit fuel: Int,
+  edit loose: Worklist,
+  on_raise: fn(Cell, u64),
+) {
+  while fuel > 0 and @doubted.pop_front() is some(patch) {
+    fuel -= 1
+    @check(edit cells, patch)
+  }
+
+  while fuel > 0 and @asking.pop() is some(cell) {
+    fuel -= 1
+    bits = cells.loose(cell)
+    if bits == 0 { continue }
+    loose.add(cell)
+    @find_givers(cells, cell, bits)
+  }
+
+  while fuel > 0 and @giving.pop_front() is some(patch) {
+    fuel -= 1
+    @spread(edit cells, patch, on_raise)
+  }
+}
+
+// Takes the level from each doubted run that has no higher one beside it. What's in the next word
+// up or down doesn't count, or two parts of a run could justify each other. They can ask it
+// afterward.
+inline fn Levels.check(edit self, edit cells: Cells, doubted: Patch) {
+  cell = doubted.cell
+  var rest = doubted.bits & cells.carried(cell)
+  while rest != 0 {
+    (level, alike) = cells.lowest_level(cell, rest)
+    lost = unjustified(cells, cell, runs_through(rest, alike), level)
+    rest &= ~alike
+    if lost == 0 { continue }
+
+    cells.unsupport(cell, lost)
+    cells.tidy(cell)
+    @ask(cell)
+    cells.grid.each_end(cell, lost, (other, end) => @doubt(other, end & cells.carried(other)))
+    for other in cells.grid.beside(cell) {
+      carried = lost & cells.carried(other)
+      if carried != 0 {
+        @doubt(other, carried & ~cells.above_level(other, carried, level - 1))
+      }
+    }
+  }
+}
+
+inline fn unjustified(cells: Cells, cell: Cell, runs: u64, level: Level) -> u64 {
+  var rest = runs
+  for other in cells.grid.beside(cell) {
+    higher = cells.above_level(other, rest, level)
+    if higher == 0 { continue }
+    rest &= ~runs_through(reaching(cells, cell, reaching(cells, other, higher, level), level), rest)
+    if rest == 0 { break }
+  }
+
+  rest
+}
+
+// Which of some solid blocks have at least a certain reach.
+inline fn reaching(cells: Cells, cell: Cell, bits: u64, least: Level) -> u64 {
+  var rest = bits, found: u64 = 0
+  while rest != 0 {
+    (reach, alike) = cells.lowest_reach(cell, rest)
+    if reach >= least { found |= alike }
+    rest &= ~alike
+  }
+
+  found
+}
+
+inline fn Levels.find_givers(edit self, cells: Cells, cell: Cell, loose: u64) {
+  @give(cell, next_to(loose) & cells.carried(cell))
+  cells.grid.each_end(cell, loose, (other, end) => @give(other, end & cells.carried(other)))
+  for other in cells.grid.beside(cell) { @give(other, loose & cells.supported(other)) }
+}
+
+inline fn Levels.spread(edit self, edit cells: Cells, from: Patch, on_raise: fn(Cell, u64)) {
+  (cell, grid) = (from.cell, cells.grid)
+  var rest = from.bits & cells.supported(cell)
+  while rest != 0 {
+    anchored = rest & cells.anchored(cell)
+    (level, alike) = if anchored != 0 {
+      (cells.longest_reach + 1, anchored)
+    } else {
+      cells.lowest_level(cell, rest)
+    }
+
+    givers = rest & alike
+    rest &= ~alike
+
+    if anchored == 0 {
+      @raise(edit cells, cell, next_to(givers) & ~alike, level, on_raise)
+      grid.each_end(cell, givers, (other, end) => @raise(edit cells, other, end, level, on_raise))
+    }
+
+    if level > 1 {
+      @spread_sideways(edit cells, Patch { cell, bits: givers }, level, on_raise)
+    }
+  }
+}
+
+inline fn Levels.spread_sideways(
+  edit self,
+  edit cells: Cells,
+  from: Patch,
+  level: Level,
+  on_raise: fn(Cell, u64),
+) {
+  var givers = from.bits
+  while givers != 0 {
+    (own_reach, joints) = cells.lowest_reach(from.cell, givers)
+    givers &= ~joints
+    if own_reach == 0 { continue }
+
+    best = after_crossing(level, own_reach, own_reach)
+    for other in cells.grid.beside(from.cell) {
+      var takers = joints & cells.solid(other)
+      takers &= ~cells.above_level(other, takers, best - 1)
+      while takers != 0 {
+        (reach, alike) = cells.lowest_reach(other, takers)
+        takers &= ~alike
+        if reach > 0 {
+          @raise(edit cells, other, alike, after_crossing(level, own_reach, reach), on_raise)
+        }
+      }
+    }
+  }
+}
+
+// Raises some blocks to a level, along with the rest of their runs, wherever they're below it.
+inline fn Levels.raise(
+  edit self,
+  edit cells: Cells,
+  cell: Cell,
+  seeds: u64,
+  level: Level,
+  on_raise: fn(Cell, u64),
+) {
+  solid = cells.solid(cell)
+  if (seeds & solid) == 0 { return }
+  raised = runs_through(seeds, solid & ~cells.above_level(cell, solid, level - 1))
+  if raised == 0 { return }
+
+  cells.carry(cell, raised, level)
+  on_raise(cell, raised)
+  @give(cell, raised)
+}
