@@ -1,0 +1,28 @@
+import ./words
+
+test "each block has the owner that got to it first" (claims: List<(u8, u8, u64)>, forgotten: u8) {
+  var owners = Owners(Grid(7, 1, 3))
+  for round in 0..2 {
+    var expected = Map<(Cell, Owner), u64>()
+    for (place, who, wanted) in claims.last_items(claims.size - min(round, claims.size)) {
+      (cell, owner) = (Cell(place % 40), Owner(who % 3))
+      var bits = wanted
+      owners.each(cell, (_, taken) => { bits &= ~taken })
+      if bits == 0 { continue }
+      expect owners.add(cell, owner, bits) == (not expected.has((cell, owner)))
+      expected.get_or_insert((cell, owner), 0) |= bits
+    }
+
+    owners.forget(Cell(forgotten % 40))
+    expected.retain((key, _) => key.0 != forgotten % 40)
+    for n in 0..120 {
+      (cell, owner) = (Cell(n / 3), Owner(n % 3))
+      bits = expected.get((cell, owner)) else 0
+      expect owners.bits_of(cell, owner) == bits
+      expect owners.find(cell, words.lowest_bit(bits))
+        == if bits != 0 { (owner, bits) } else { none }
+    }
+
+    owners.clear()
+  }
+}

@@ -1,0 +1,36 @@
+import ./words { between }
+
+// Cuts an anchored side view of stone at its X, and draws it again with ! for what has been parted.
+fn parted(picture: Str) -> Text {
+  rows = picture.lines().reversed()
+  grid = Grid(rows[0].size, rows.size, 1)
+  var cells = Cells(grid, [:unlimited]), cut = Patch { cell: 0, bits: 0 }
+  for y, row in rows {
+    for x, symbol in row.bytes {
+      block = Patch { cell: grid.column_at(x, 0), bits: between(y, y) }
+      if symbol == 'X' { cut = block }
+      if symbol != '#' { continue }
+      cells.put(block.cell, block.bits, 0)
+      cells.anchor(block.cell, block.bits)
+    }
+  }
+
+  var race = Race(grid), drawn = rows.map(row => copy row.bytes)
+  race.start(cells, cut, cut.bits)
+  while race.is_running() { race.take_turn(cells) }
+  while race.next_parted() is some(patch) {
+    for y in 0..rows.size {
+      if words.has(patch.bits, y) { drawn[y][grid.place_of(patch.cell).0] = '!' }
+    }
+  }
+
+  drawn.reversed().map(row => row.utf8_lossy()).join("\n")
+}
+
+test parted {
+  "##X##\n#...."               => "##X!!\n#...."
+  "##X##\n#...#"               => "##X##\n#...#"
+  "#####\n#.#.#\n..X.."        => "!!!!!\n!.!.!\n..X.."
+  "..#..\n##X##\n#.#.."        => "..!..\n##X!!\n#.#.."
+  "#####\n#.#.#\n##X##\n#...." => "#####\n#.#.#\n##X##\n#...."
+}
