@@ -3,14 +3,15 @@
 
 pub module
 
-import ./src/bits { span }
-import ./src/blocks { Blocks, max_materials }
+import ./src/cells { Cells }
 import ./src/collapse { Collapse }
+import ./src/grid { Cell, Grid, Side, max_blocks, max_side }
+import ./src/materials { max_materials }
 import ./src/piece
-import ./src/layout { Column, Layout, Side, max_blocks, max_side }
+import ./src/words
 
-pub type Material = blocks.Material
-pub type Reach = blocks.Reach
+pub type Material = materials.Material
+pub type Reach = materials.Reach
 pub type Position = piece.Position
 pub type Piece = piece.Piece
 pub type Mask = piece.Mask
@@ -41,45 +42,40 @@ EditError is Shown {
 // About a millisecond of work.
 pub const frame_budget = 10_000
 
-pub type World { layout: Layout, blocks: Blocks, collapse: Collapse }
+pub type World { cells: Cells, collapse: Collapse }
 
 // Makes a world of air. Material n has the reach `reaches[n]`.
 pub fn World.new(width: Int, height: Int, depth: Int, reaches: [Reach]) -> World fails SetupError {
-  layout = layout_of(width, height, depth) else fail :bad_size
+  grid = grid_of(width, height, depth) else fail :bad_size
   if not 1 <= reaches.size <= max_materials { fail :bad_material_count }
 
-  World { layout, blocks: Blocks(layout, reaches), collapse: Collapse(layout) }
+  World { cells: Cells(grid, reaches), collapse: Collapse(grid) }
 }
 
-fn layout_of(width: Int, height: Int, depth: Int) -> Layout? {
-  found = Layout {
-    width: try Side.of(width),
-    height: try Side.of(height),
-    depth: try Side.of(depth),
-  }
-
-  if width * height * depth <= max_blocks { found } else { none }
+fn grid_of(width: Int, height: Int, depth: Int) -> Grid? {
+  (x, y, z) = (try Side.of(width), try Side.of(height), try Side.of(depth))
+  if x * y * z <= max_blocks { Grid(x, y, z) } else { none }
 }
 
-pub fn World.contains(self, position: Position) -> Bool {
-  0 <= position.x < @layout.width
-    and 0 <= position.y < @layout.height
-    and 0 <= position.z < @layout.depth
+pub inline fn World.contains(self, position: Position) -> Bool {
+  @cells.grid.contains(position.x, position.y, position.z)
 }
 
 // Returns none for air, and for anywhere outside the world.
-pub fn World.get(self, position: Position) -> Material? {
+pub inline fn World.get(self, position: Position) -> Material? {
   if not @contains(position) { return none }
-  column = @layout.column_at(position.x, position.z)
-  @blocks.get(column, try @collapse.stored_height(column, position.y))
+  @collapse.get(@cells, @cells.grid.column_at(position.x, position.z), position.y)
 }
 
 // Counts a material's blocks, by looking through the whole world.
 pub fn World.count(self, material: Material) -> Int {
-  if not @blocks.has_material(material) { return 0 }
+  if not @cells.has_material(material) { return 0 }
 
   var total = 0
-  for column in 0..@layout.column_count() { total += @blocks.count(Column(column), material) }
+  for cell in 0..@cells.grid.cell_count {
+    total += @cells.made_of(Cell(cell), material).count_ones()
+  }
+
   total
 }
 
@@ -90,8 +86,11 @@ pub fn World.place(edit self, position: Position, material: Material) fails Edit
 
 // Removes a block, and returns its material, or none if there was only air.
 pub fn World.dig(edit self, position: Position) -> ignorable Material? fails EditError {
-  material = @get(position)
-  @fill(position, position, none)
+  if not @contains(position) { fail :outside(position) }
+
+  material = try @get(position)
+  cell = @cells.grid.cell_in(@cells.grid.column_at(position.x, position.z), position.y >> 6)
+  @collapse.fill(edit @cells, cell, u64(1) << (position.y & 63), none)
   material
 }
 
@@ -100,14 +99,16 @@ pub fn World.dig(edit self, position: Position) -> ignorable Material? fails Edi
 pub fn World.fill(edit self, from: Position, to: Position, material: Material?) fails EditError {
   if not @contains(from) { fail :outside(from) }
   if not @contains(to) { fail :outside(to) }
-  if material is some(solid) and not @blocks.has_material(solid) { fail :unknown_material(solid) }
+  if material is some(solid) and not @cells.has_material(solid) { fail :unknown_material(solid) }
 
-  heights = span(min(from.y, to.y), max(from.y, to.y) + 1)
-  for z in min(from.z, to.z)..=max(from.z, to.z) {
-    for x in min(from.x, to.x)..=max(from.x, to.x) {
-      column = @layout.column_at(x, z)
-      @collapse.prepare_edit(edit @blocks, column, heights)
-      @blocks.fill(column, heights, material)
+  grid = @cells.grid
+  (low, high) = (min(from.y, to.y), max(from.y, to.y))
+  for layer in (low >> 6)..=(high >> 6) {
+    bits = words.in_layer(layer, low, high)
+    for z in min(from.z, to.z)..=max(from.z, to.z) {
+      for x in min(from.x, to.x)..=max(from.x, to.x) {
+        @collapse.fill(edit @cells, grid.cell_in(grid.column_at(x, z), layer), bits, material)
+      }
     }
   }
 }
@@ -125,14 +126,7 @@ pub fn World.is_settled(self) -> Bool { @collapse.is_idle() }
 pub fn World.step(edit self, budget: Int = frame_budget) -> List<Piece> {
   require budget >= 0
 
-  for _ in 0..budget {
-    for _ in 0..@collapse.pace {
-      if @is_settled() { return [] }
-      if @collapse.advance(edit @blocks) is some(pieces) { return pieces }
-    }
-  }
-
-  []
+  @collapse.step(edit @cells, budget)
 }
 
 // Does all of the work that's left, and returns the pieces of each fall, in order.

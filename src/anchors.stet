@@ -1,132 +1,157 @@
-// Keeps track of the anchored blocks: those with a path to the ground whose sideways steps are all
-// between rigid blocks. No reach limits such a path, so the search for overhangs can stop at them.
+// Keeps track of the anchored blocks, and tells the levels what each change may mean for them.
 //
-// The marks lag behind the world, and catch up one changed column at a time. They're exact once no
-// changes are left. Between races, every mark is joined to the ground through other marks. Only
-// this module changes them, so an edit to the world never disturbs work that's under way here.
-import ./bits { Span, span }
-import ./blocks { Blocks }
-import ./changes { Changes }
-import ./layout { Column, Layout, Strip }
-import ./marks { Marks }
-import ./planes { prefetch_distance }
+// The anchors lag behind the world, and catch up one changed cell at a time. They're exact once no
+// changes are left. Between races, every anchored block is joined to the ground through others, if
+// those that have been dug and not yet followed up are counted.
+import ./cells { Cells }
+import ./fall { Fall }
+import ./grid { Cell, Grid, Patch }
+import ./levels { Levels }
 import ./race { Race }
+import ./words { lowest_bit, lowest_run, next_to, runs_through }
+import ./worklist { Worklist }
 
-pub type Anchors {
-  layout: Layout,
-  pub readonly marks: Marks,
-  race: Race,
-  spreading: Deque<Strip> = Deque(),  // Newly marked runs, whose neighbors may be anchored by them.
-}
+pub type Anchors { changed: Worklist, race: Race }
 
-pub fn Anchors.new(layout: Layout) -> Anchors {
-  Anchors { layout, marks: Marks(layout), race: Race(layout) }
-}
+pub fn Anchors.new(grid: Grid) -> Anchors { Anchors { changed: Worklist(grid), race: Race(grid) } }
 
-pub fn Anchors.is_exact(self, changes: Changes) -> Bool {
-  changes.is_empty() and @race.is_over() and @spreading.is_empty()
-}
+pub inline fn Anchors.are_exact(self) -> Bool { @changed.is_empty() and @race.is_over() }
 
-// Does one unit of work. If that finishes with a change, it's taken off the list and returned.
-pub fn Anchors.advance(edit self, blocks: Blocks, edit changes: Changes) -> Strip? {
-  if not @race.is_over() {
-    @race.advance(edit @marks)
-    return none
+// This has to be called for each cell that's edited.
+pub inline fn Anchors.add_change(edit self, cell: Cell) { @changed.add(cell) }
+
+// Works until the anchors are exact or the fuel is gone.
+pub inline fn Anchors.run(
+  edit self,
+  edit cells: Cells,
+  edit fuel: Int,
+  edit levels: Levels,
+  edit fall: Fall,
+) {
+  while fuel > 0 {
+    if @race.is_running() {
+      @race.take_turn(cells)
+    } else if @race.next_parted() is some(parted) {
+      cells.unsupport(parted.cell, parted.bits)
+      cells.tidy(parted.cell)
+      levels.doubt_around(cells, parted.cell, parted.bits)
+      levels.ask(parted.cell)
+    } else {
+      cell = @changed.pop() else return
+      @follow_up(edit cells, cell, edit levels, edit fall)
+    }
+
+    fuel -= 1
   }
-
-  if @spreading.pop_front() is some(run) {
-    if @spreading.get(prefetch_distance) is some(later) { @prefetch_around(blocks, later) }
-    @spread(blocks, run)
-    return none
-  }
-
-  change = try changes.oldest()
-  if @next_cut(blocks, change) is some(cut) {
-    @race.start(edit @marks, cut)
-    return none
-  }
-
-  @mark_changed_runs(blocks, change)
-  changes.remove_oldest()
-  change
 }
 
-// The lowest stretch of marks whose blocks are gone, or have gained or lost their rigidity.
-fn Anchors.next_cut(self, blocks: Blocks, change: Strip) -> Strip? {
-  column = change.column
-  for word in change.heights.first_word()..change.heights.end_word() {
-    differs =
-      ~blocks.solid(column)[word] | (blocks.rigid(column)[word] ^ @marks.rigid(column)[word])
-    stale = @marks.anchored(column)[word] & differs
-    if stale != 0 {
-      run = bits.run_around([stale], stale.trailing_zeros())
-      return Strip { column, heights: span(word * 64 + run.low, word * 64 + run.high) }
+inline fn Anchors.follow_up(
+  edit self,
+  edit cells: Cells,
+  cell: Cell,
+  edit levels: Levels,
+  edit fall: Fall,
+) {
+  if cells.is_noted(cell) {
+    if not @make_cuts(edit cells, cell, edit levels) { return @changed.add(cell) }
+
+    // A new material changes a block's joints, which may be for better or for worse.
+    repainted = cells.take_repainted(cell)
+    changed = repainted | (cells.carried(cell) & ~cells.solid(cell))
+    if changed != 0 {
+      cells.unsupport(cell, changed & cells.carried(cell))
+      levels.doubt_around(cells, cell, changed)
+      @offer(cells, cell, repainted & cells.anchored(cell), edit levels)
     }
   }
 
-  none
-}
-
-fn Anchors.mark_changed_runs(edit self, blocks: Blocks, change: Strip) {
-  column = change.column
-  solid = blocks.solid(column)
-  var rest = change.heights
-  while bits.find(rest, word => solid[word] & ~@marks.anchored(column)[word]) is some(y) {
-    run = bits.run_around(solid, y)
-    if @is_held(blocks, column, run) { @mark(blocks, column, run) }
-    rest.low = run.high
+  held = held_runs(cells, cell)
+  if held != 0 {
+    cells.anchor(cell, held)
+    fall.disturb(cell, held)
+    @offer(cells, cell, held, edit levels)
   }
+
+  cells.tidy(cell)
+  if cells.loose(cell) != 0 { levels.ask(cell) }
 }
 
-// Whether a run stands on the ground, includes a marked block, or has a rigid joint with one.
-fn Anchors.is_held(self, blocks: Blocks, column: Column, run: Span) -> Bool {
-  if run.low == 0 { return true }
+// Removes a cell's stale anchors, a run at a time. Returns false if it has to wait for a race
+// first.
+inline fn Anchors.make_cuts(edit self, edit cells: Cells, cell: Cell, edit levels: Levels) -> Bool {
+  var stale = cells.stale_anchors(cell)
+  while stale != 0 {
+    cut = Patch { cell, bits: lowest_run(stale) }
+    stale &= ~cut.bits
+    links = cells.links(cell) & cut.bits
+    needs_race = not is_bypassed(cells, cut)
+    cells.unsupport(cell, cut.bits)
+    levels.doubt_around(cells, cell, cut.bits)
+    if needs_race {
+      @race.start(cells, cut, links)
+      return false
+    }
+  }
 
-  [west, east, north, south] = @layout.neighbors(column)
-  holding = bits.find(run, word => {
-    beside = @marks.rigid(west)[word]
-      | @marks.rigid(east)[word]
-      | @marks.rigid(north)[word]
-      | @marks.rigid(south)[word]
-    @marks.anchored(column)[word] | (blocks.rigid(column)[word] & beside)
+  true
+}
+
+// Whether everything that a cut is joined to stays joined together by the links right around it.
+// That settles most digs without a race. It may say no when a longer way round exists.
+inline fn is_bypassed(cells: Cells, cut: Patch) -> Bool {
+  if (cut.bits & (1 | words.top_bit)) != 0 { return false }
+
+  (under, over) = (lowest_bit(cut.bits) >> 1, (cut.bits <<% 1) & ~cut.bits)
+  own = cells.links(cut.cell)
+  var is_bridged = (cells.anchored(cut.cell) & (under | over)) != (under | over)
+  for other in cells.grid.beside(cut.cell) {
+    links = cells.links(other) & (cut.bits | under | over)
+
+    // The links that are stacked on a joint just under the cut, or hang from one just over it.
+    from_under = if (links & own & under) != 0 { lowest_run(links) } else { 0 }
+    rest = links & ~from_under
+    from_over = if (rest & own & over) != 0 and lowest_run(rest) == rest { rest } else { 0 }
+    if (rest & ~from_over & own & cut.bits) != 0 { return false }
+    if (from_under & own & over) != 0 { is_bridged = true }
+  }
+
+  is_bridged
+}
+
+// The unanchored runs that stand on the ground, touch an anchored block above or below, or have a
+// rigid joint with a link.
+inline fn held_runs(cells: Cells, cell: Cell) -> u64 {
+  unanchored = cells.unanchored(cell)
+  if unanchored == 0 { return 0 }
+
+  var beside: u64 = 0
+  for other in cells.grid.beside(cell) { beside |= cells.links(other) }
+  var seeds = (beside & cells.rigid(cell)) | next_to(cells.anchored(cell))
+  if (unanchored & 1) != 0 {
+    seeds |= if cells.grid.below(cell) is some(under) { cells.anchored(under) >> 63 } else { 1 }
+  }
+
+  if (unanchored >> 63) != 0 and cells.grid.above(cell) is some(over) {
+    seeds |= cells.anchored(over) <<% 63
+  }
+
+  runs_through(seeds, unanchored)
+}
+
+// Passes the support of some anchored blocks to their neighbors. A cell that's waiting its turn
+// will look for support by itself, except for its blocks that already have a level.
+inline fn Anchors.offer(edit self, cells: Cells, cell: Cell, bits: u64, edit levels: Levels) {
+  cells.grid.each_end(cell, bits, (other, end) => {
+    if (cells.unanchored(other) & end) != 0 { @changed.add(other) }
   })
 
-  holding is not none
-}
-
-fn Anchors.mark(edit self, blocks: Blocks, column: Column, run: Span) {
-  @marks.add(column, run, blocks.rigid(column))
-  @spreading.push_back(Strip { column, heights: run })
-}
-
-inline fn Anchors.prefetch_around(self, blocks: Blocks, run: Strip) {
-  for column in @layout.neighbors(run.column) {
-    blocks.prefetch(column, run.heights.first_word())
-    @marks.prefetch(column, run.heights.first_word())
+  var wanted: u64 = 0
+  for other in cells.grid.beside(cell) {
+    touching = bits & cells.unanchored(other)
+    if touching == 0 { continue }
+    if (touching & cells.links(cell) & cells.rigid(other)) != 0 { @changed.add(other) }
+    wanted |= if @changed.has(other) { touching & cells.carried(other) } else { touching }
   }
-}
 
-// Marks each unmarked run that has a rigid joint with this one.
-fn Anchors.spread(edit self, blocks: Blocks, from: Strip) {
-  for column in @layout.neighbors(from.column) {
-    var rest = from.heights
-    while @unmarked_joint(blocks, from.column, column, rest) is some(y) {
-      run = bits.run_around(blocks.solid(column), y)
-      @mark(blocks, column, run)
-      rest.low = run.high
-    }
-  }
-}
-
-inline fn Anchors.unmarked_joint(
-  self,
-  blocks: Blocks,
-  from: Column,
-  to: Column,
-  heights: Span,
-) -> Int? {
-  bits.find(
-    heights,
-    word => @marks.rigid(from)[word] & blocks.rigid(to)[word] & ~@marks.anchored(to)[word],
-  )
+  levels.give(cell, wanted)
 }

@@ -1,29 +1,42 @@
-import ./layout { Column }
+import ./words { between }
 
-// Plans the fall of a side view, in which # is fixed and o is loose.
-fn planned(picture: Str) -> List<Piece> {
+type Site { cells: Cells, fall: Fall }
+
+// A side view, in which # is fixed and o is loose.
+fn Site.new(picture: Str) -> Site {
   rows = picture.lines().reversed()
-  layout = Layout { width: rows[0].size, height: rows.size, depth: 1 }
-  var table = RunTable<Finding>(layout), fall = Fall(layout)
-  for column in 0..layout.column_count() {
-    (x, z) = layout.place_of(Column(column))
-    var solid: u64 = 0
-    for y, row in rows {
-      if z == 0 and x < row.size and row[x] != '.' { solid |= u64(1) << y }
+  grid = Grid(rows[0].size, rows.size, 1)
+  var site = Site { cells: Cells(grid, [:unlimited]), fall: Fall(grid) }
+  for y, row in rows {
+    for x, symbol in row.bytes {
+      if symbol != '.' { site.edit_block(x, y, symbol) }
     }
-
-    table.load(Column(column), [solid], heights => {
-      is_loose = not heights.is_empty() and rows[heights.low][x] == 'o'
-      if is_loose {
-        Finding { is_anchored: false, suspicion: 0 }
-      } else {
-        Finding { is_anchored: true }
-      }
-    })
   }
 
-  while fall.advance(edit table) {}
-  fall.take_pieces()
+  site
+}
+
+fn Site.edit_block(edit self, x: Int, y: Int, symbol: u8) {
+  (cell, bit) = (@cells.grid.column_at(x, 0), between(y, y))
+  if @fall.has_begun() {
+    @fall.disturb(cell, bit)
+    if symbol != '.' { @fall.build_in(cell) }
+  }
+
+  if symbol == '.' { @cells.remove(cell, bit) } else { @cells.put(cell, bit, 0) }
+  if symbol == '#' { @cells.anchor(cell, bit) }
+  if symbol == 'o' { @fall.add_loose(cell) }
+}
+
+fn Site.plan(edit self) {
+  var fuel = 1000
+  @fall.run(@cells, edit fuel)
+}
+
+fn planned(picture: Str) -> List<Piece> {
+  var site = Site(picture)
+  site.plan()
+  site.fall.release()
 }
 
 test "a piece is described by its masks, its box and its shortest gap" {
@@ -79,4 +92,30 @@ test "pieces that are hooked through each other fall together" {
     """)
 
   expect pieces.map(piece => (piece.low.x, piece.drop)) == [(0, 4), (2, 3)]
+}
+
+// Edits a block once a beam's fall has been planned. Returns the pace, and the drops that come out.
+fn after_editing(x: Int, y: Int, symbol: u8) -> (Int, List<Int>) {
+  var site = Site("""
+    ooo..
+    .....
+    .....
+    #....
+    ##...
+    """)
+
+  site.plan()
+  site.edit_block(x, y, symbol)
+  site.plan()
+  pace = site.fall.pace
+  (pace, site.fall.release().map(piece => piece.drop))
+}
+
+test after_editing {
+  1, 0, '.' => (1, [2])     // Digging under it
+  1, 2, '#' => (1, [1])     // Building under it
+  2, 2, 'o' => (1, [2, 2])  // A new piece
+  0, 1, '.' => (2, [3])     // Digging its stop
+  3, 4, 'o' => (2, [2])     // A new piece that touches it
+  1, 4, '.' => (2, [2, 4])  // Cutting it in two
 }

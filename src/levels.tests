@@ -2,17 +2,12 @@ import ./materials { Reach }
 
 // A row of blocks at y = 1. A digit is a block with that reach, # has no limit, and | is an
 // anchored pillar with no limit.
-type Row { symbols: Text, cells: Cells, levels: Levels, loose: Worklist }
+type Row { symbols: Text, cells: Cells, levels: Levels, fall: Fall }
 
 fn Row.new(symbols: Str) -> Row {
   grid = Grid(symbols.size, 2, 1)
   reaches = List.filled_by(11, n => if n == 10 { Reach.unlimited } else { :blocks(u16(n)) })
-  var row = Row {
-    symbols,
-    cells: Cells(grid, reaches),
-    levels: Levels(grid),
-    loose: Worklist(grid),
-  }
+  var row = Row { symbols, cells: Cells(grid, reaches), levels: Levels(grid), fall: Fall(grid) }
 
   for x, symbol in symbols.bytes {
     if symbol == ' ' { continue }
@@ -28,7 +23,7 @@ fn Row.new(symbols: Str) -> Row {
 // Returns how many units of work it took.
 fn Row.catch_up(edit self) -> ignorable Int {
   var fuel = 1_000_000
-  @levels.run(edit @cells, edit fuel, edit @loose, (_, _) => {})
+  @levels.run(edit @cells, edit fuel, edit @fall)
   1_000_000 - fuel
 }
 
@@ -45,7 +40,7 @@ fn Row.picture(self) -> Text {
   var picture = ""
   for x, symbol in @symbols.bytes {
     cell = @cells.grid.column_at(x, 0)
-    is_loose = @cells.loose(cell) != 0 and @loose.has(cell)
+    is_loose = @cells.loose(cell) != 0 and @fall.loose.has(cell)
     picture.push(if is_loose { '!' } else if @cells.solid(cell) < 0b10 { ' ' } else { symbol })
   }
 

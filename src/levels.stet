@@ -9,6 +9,7 @@
 // Each unit reads the world as it is then, so edits may come between any two, as long as the
 // anchors have caught up with them.
 import ./cells { Cells }
+import ./fall { Fall }
 import ./grid { Cell, Grid, Patch }
 import ./materials { Level, after_crossing }
 import ./words { next_to, runs_through }
@@ -45,15 +46,8 @@ inline fn Levels.doubt(edit self, cell: Cell, bits: u64) {
   if bits != 0 { @doubted.push_back(Patch { cell, bits }) }
 }
 
-// Works until the levels are exact or the fuel is gone. Adds each cell that may be left with loose
-// blocks to `loose`, and reports the blocks whose level it raises.
-pub inline fn Levels.run(
-  edit self,
-  edit cells: Cells,
-  edit fuel: Int,
-  edit loose: Worklist,
-  on_raise: fn(Cell, u64),
-) {
+// Works until the levels are exact or the fuel is gone.
+pub inline fn Levels.run(edit self, edit cells: Cells, edit fuel: Int, edit fall: Fall) {
   while fuel > 0 and @doubted.pop_front() is some(patch) {
     fuel -= 1
     @check(edit cells, patch)
@@ -63,13 +57,13 @@ pub inline fn Levels.run(
     fuel -= 1
     bits = cells.loose(cell)
     if bits == 0 { continue }
-    loose.add(cell)
+    fall.add_loose(cell)
     @find_givers(cells, cell, bits)
   }
 
   while fuel > 0 and @giving.pop_front() is some(patch) {
     fuel -= 1
-    @spread(edit cells, patch, on_raise)
+    @spread(edit cells, patch, edit fall)
   }
 }
 
@@ -128,13 +122,13 @@ inline fn Levels.find_givers(edit self, cells: Cells, cell: Cell, loose: u64) {
   for other in cells.grid.beside(cell) { @give(other, loose & cells.supported(other)) }
 }
 
-inline fn Levels.spread(edit self, edit cells: Cells, from: Patch, on_raise: fn(Cell, u64)) {
+inline fn Levels.spread(edit self, edit cells: Cells, from: Patch, edit fall: Fall) {
   (cell, grid) = (from.cell, cells.grid)
   var rest = from.bits & cells.supported(cell)
   while rest != 0 {
     anchored = rest & cells.anchored(cell)
     (level, alike) = if anchored != 0 {
-      (cells.longest_reach + 1, anchored)
+      (Int(cells.longest_reach) + 1, anchored)
     } else {
       cells.lowest_level(cell, rest)
     }
@@ -143,12 +137,12 @@ inline fn Levels.spread(edit self, edit cells: Cells, from: Patch, on_raise: fn(
     rest &= ~alike
 
     if anchored == 0 {
-      @raise(edit cells, cell, next_to(givers) & ~alike, level, on_raise)
-      grid.each_end(cell, givers, (other, end) => @raise(edit cells, other, end, level, on_raise))
+      @raise(edit cells, cell, next_to(givers) & ~alike, level, edit fall)
+      grid.each_end(cell, givers, (other, end) => @raise(edit cells, other, end, level, edit fall))
     }
 
     if level > 1 {
-      @spread_sideways(edit cells, Patch { cell, bits: givers }, level, on_raise)
+      @spread_sideways(edit cells, Patch { cell, bits: givers }, level, edit fall)
     }
   }
 }
@@ -158,7 +152,7 @@ inline fn Levels.spread_sideways(
   edit cells: Cells,
   from: Patch,
   level: Level,
-  on_raise: fn(Cell, u64),
+  edit fall: Fall,
 ) {
   var givers = from.bits
   while givers != 0 {
@@ -174,7 +168,7 @@ inline fn Levels.spread_sideways(
         (reach, alike) = cells.lowest_reach(other, takers)
         takers &= ~alike
         if reach > 0 {
-          @raise(edit cells, other, alike, after_crossing(level, own_reach, reach), on_raise)
+          @raise(edit cells, other, alike, after_crossing(level, own_reach, reach), edit fall)
         }
       }
     }
@@ -188,7 +182,7 @@ inline fn Levels.raise(
   cell: Cell,
   seeds: u64,
   level: Level,
-  on_raise: fn(Cell, u64),
+  edit fall: Fall,
 ) {
   solid = cells.solid(cell)
   if (seeds & solid) == 0 { return }
@@ -196,6 +190,6 @@ inline fn Levels.raise(
   if raised == 0 { return }
 
   cells.carry(cell, raised, level)
-  on_raise(cell, raised)
+  fall.disturb(cell, raised)
   @give(cell, raised)
 }

@@ -62,6 +62,11 @@ pub inline fn Cells.material(self, cell: Cell, bit: Int) -> Material {
   @patterns.material_at(@pattern(cell), bit)
 }
 
+pub inline fn Cells.get(self, column: Cell, y: Int) -> Material? {
+  cell = @grid.cell_in(column, y >> 6)
+  if words.has(@solids[cell], y & 63) { @material(cell, y & 63) } else { none }
+}
+
 pub inline fn Cells.made_of(self, cell: Cell, material: Material) -> u64 {
   @solids[cell] & @patterns.bits_of(@pattern(cell), material)
 }

@@ -8,10 +8,7 @@ fn one_column() -> (Cells, Cell) {
 }
 
 fn Cells.unpacked(self, column: Cell) -> List<Material?> {
-  List.filled_by(192, y => {
-    cell = @grid.cell_in(column, y >> 6)
-    if words.has(@solid(cell), y & 63) { @material(cell, y & 63) } else { none }
-  })
+  List.filled_by(192, y => @get(column, y))
 }
 
 test "lowered blocks keep their materials, and the rest stay put" (

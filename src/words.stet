@@ -17,6 +17,14 @@ pub inline fn between(low: Int, high: Int) -> u64 {
   (u64.max_value() <<% low) & (u64.max_value() >> (63 - high))
 }
 
+// The bits that one layer has of the heights from low to high, including both.
+pub inline fn in_layer(layer: Int, low: Int, high: Int) -> u64 {
+  require low >> 6 <= layer <= high >> 6
+  claim every bit in 0..64 { has(result, bit) == (low <= layer * 64 + bit <= high) }
+
+  between(max(low - layer * 64, 0), min(high - layer * 64, 63))
+}
+
 // A whole word of one bit.
 pub inline fn all_if(is_set: Bool) -> u64 { u64(0) -% u64(Int(is_set)) }
 

@@ -1,7 +1,11 @@
 import ./words { between }
 
+fn is_rectangle(rows: [Str]) -> Bool { rows.all(row => row.size == rows[0].size) }
+
 // Cuts an anchored side view of stone at its X, and draws it again with ! for what has been parted.
 fn parted(picture: Str) -> Text {
+  require picture.count("X") == 1, is_rectangle(picture.lines())
+
   rows = picture.lines().reversed()
   grid = Grid(rows[0].size, rows.size, 1)
   var cells = Cells(grid, [:unlimited]), cut = Patch { cell: 0, bits: 0 }
@@ -27,10 +31,10 @@ fn parted(picture: Str) -> Text {
   drawn.reversed().map(row => row.utf8_lossy()).join("\n")
 }
 
-test parted {
-  "##X##\n#...."               => "##X!!\n#...."
-  "##X##\n#...#"               => "##X##\n#...#"
-  "#####\n#.#.#\n..X.."        => "!!!!!\n!.!.!\n..X.."
-  "..#..\n##X##\n#.#.."        => "..!..\n##X!!\n#.#.."
-  "#####\n#.#.#\n##X##\n#...." => "#####\n#.#.#\n##X##\n#...."
+test "a cut parts only what has no other way to the ground" {
+  expect parted("##X##\n#....") == "##X!!\n#...."
+  expect parted("##X##\n#...#") == "##X##\n#...#"
+  expect parted("#####\n#.#.#\n..X..") == "!!!!!\n!.!.!\n..X.."
+  expect parted("..#..\n##X##\n#.#..") == "..!..\n##X!!\n#.#.."
+  expect parted("#####\n#.#.#\n##X##\n#....") == "#####\n#.#.#\n##X##\n#...."
 }

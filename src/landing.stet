@@ -1,0 +1,133 @@
+// Moves a released fall's blocks, a column at a time.
+//
+// A fall counts as having happened from the moment that its pieces are released. Until a column has
+// been rewritten, a read looks up where its block is still stored, and an edit rewrites it first.
+import hint
+import ./anchors { Anchors }
+import ./cells { Cells }
+import ./drops { PieceId }
+import ./fall { Fall, stop }
+import ./grid { Cell }
+import ./materials { Material }
+import ./piece { Piece }
+import ./words { lowest_bit }
+
+pub type Landing {
+  landed_members: Size = 0,
+
+  // The layers that the pieces are in, including both.
+  low_layer: u16,
+  high_layer: u16,
+
+  // Most of what a game reads after a big collapse is in its largest piece.
+  largest: PieceId,
+  largest_drop: u16,
+}
+
+pub fn Landing.new(fall: Fall, pieces: [Piece]) -> Landing {
+  var low = pieces[0].low.y, high = pieces[0].high.y
+  for piece in pieces {
+    (low, high) = (min(low, piece.low.y), max(high, piece.high.y))
+  }
+
+  Landing {
+    low_layer: u16(low >> 6),
+    high_layer: u16(high >> 6),
+    largest: fall.largest,
+    largest_drop: u16(fall.drops.of(fall.largest)),
+  }
+}
+
+// Reads a block as it will be once the fall has landed.
+pub inline fn Landing.get(self, fall: Fall, cells: Cells, column: Cell, y: Int) -> Material? {
+  from = y + @largest_drop
+  if from < cells.grid.height {
+    cell = cells.grid.cell_in(column, from >> 6)
+    if fall.owners.find(cell, u64(1) << (from & 63)) is some((owner, _)) and owner == @largest {
+      return cells.material(cell, from & 63)
+    }
+  }
+
+  @search_column(fall, cells, column, y)
+}
+
+fn Landing.search_column(self, fall: Fall, cells: Cells, column: Cell, y: Int) -> Material? {
+  hint.no_inline()
+  var stored: Int? = y
+  for layer in max(Int(@low_layer), y >> 6)..=@high_layer {
+    fall.owners.each(cells.grid.cell_in(column, layer), (owner, bits) => {
+      if owner == stop { return }
+      from = y + fall.drops.of(owner)
+      if from >> 6 == layer and words.has(bits, from & 63) {
+        stored = from
+      } else if stored == y and y >> 6 == layer and words.has(bits, y & 63) {
+        stored = none
+      }
+    })
+  }
+
+  cells.get(column, try stored)
+}
+
+// Works until everything has landed, and then returns true, or until the fuel is gone.
+pub fn Landing.run(
+  edit self,
+  edit fall: Fall,
+  edit cells: Cells,
+  edit fuel: Int,
+  edit anchors: Anchors,
+) -> Bool {
+  while fuel > 0 and @landed_members < fall.members.size {
+    fuel -= 1
+    @land(edit fall, edit cells, cells.grid.column_of(fall.members[@landed_members]), edit anchors)
+    @landed_members += 1
+  }
+
+  @landed_members == fall.members.size
+}
+
+// Moves whatever is left to move in a column, from the bottom up so that each run has room.
+pub inline fn Landing.land(
+  self,
+  edit fall: Fall,
+  edit cells: Cells,
+  column: Cell,
+  edit anchors: Anchors,
+) {
+  for layer in Int(@low_layer)..=@high_layer {
+    cell = cells.grid.cell_in(column, layer)
+    var leaving: u64 = 0
+    fall.owners.each(cell, (owner, bits) => if owner != stop { leaving |= bits })
+    if leaving == 0 { continue }
+
+    while fall.owners.find(cell, lowest_bit(leaving)) is some((piece, own)) {
+      // A piece's runs move together, as far up as the next block that's not its own.
+      others = cells.solid(cell) & ~own & ~(lowest_bit(leaving) - 1)
+      moving = leaving & (lowest_bit(others) -% 1)
+      leaving &= ~moving
+      drop = fall.drops.of(piece)
+      bottom = layer * 64 + moving.trailing_zeros()
+      if not is_clear(cells, column, bottom - drop, bottom - 1) {
+        panic("a run fell through a block")
+      }
+
+      cells.lower(cell, moving, drop)
+      for part in cells.grid.lowered(cell, moving, drop) {
+        if part.bits != 0 { anchors.add_change(part.cell) }
+      }
+    }
+
+    fall.owners.forget(cell)
+  }
+}
+
+// Whether a column has only air from low to high, including both.
+inline fn is_clear(cells: Cells, column: Cell, low: Int, high: Int) -> Bool {
+  for layer in (low >> 6)..=(high >> 6) {
+    if (cells.solid(cells.grid.cell_in(column, layer)) & words.in_layer(layer, low, high)) != 0 {
+      return false
+    }
+  }
+
+  true
+}

@@ -1,189 +1,0 @@
-import random
-import ./materials { Material }
-
-const stone: Material = 0
-const wood: Material = 1
-
-type Site { cells: Cells, anchors: Anchors, levels: Levels }
-
-fn Site.new(width: Int, height: Int, depth: Int) -> Site {
-  grid = Grid(width, height, depth)
-  Site {
-    cells: Cells(grid, [:unlimited, :blocks(9)]),
-    anchors: Anchors(grid),
-    levels: Levels(grid),
-  }
-}
-
-fn Site.cell_at(self, x: Int, y: Int, z: Int) -> Cell {
-  @cells.grid.cell_in(@cells.grid.column_at(x, z), y >> 6)
-}
-
-// Fills from low up to, but not including, high.
-fn Site.fill(edit self, x: Int, z: Int, low: Int, high: Int, material: Material?) {
-  for y in low..high {
-    (cell, bit) = (@cell_at(x, y, z), words.between(y & 63, y & 63))
-    if material is some(solid) { @cells.put(cell, bit, solid) } else { @cells.remove(cell, bit) }
-    @anchors.add_change(cell)
-  }
-}
-
-// Returns how many units of work it took.
-fn Site.catch_up(edit self, limit: Int = 1_000_000) -> ignorable Int {
-  var fuel = limit
-  @anchors.run(edit @cells, edit fuel, edit @levels, (_, _) => {})
-  limit - fuel
-}
-
-fn Site.marked(self) -> Set<(Int, Int, Int)> {
-  var found = Set<(Int, Int, Int)>()
-  grid = @cells.grid
-  for n in 0..grid.width * grid.height * grid.depth {
-    (x, y, z) = (n % grid.width, n / grid.width % grid.height, n / grid.width / grid.height)
-    if words.has(@cells.anchored(@cell_at(x, y, z)), y & 63) { found.add((x, y, z)) }
-  }
-
-  found
-}
-
-fn Site.get(self, x: Int, y: Int, z: Int) -> Material? {
-  if not @cells.grid.contains(x, y, z) { return none }
-  cell = @cell_at(x, y, z)
-  if words.has(@cells.solid(cell), y & 63) { @cells.material(cell, y & 63) } else { none }
-}
-
-// Floods up from the ground, a block at a time.
-fn Site.plainly_anchored(self) -> Set<(Int, Int, Int)> {
-  var found = Set<(Int, Int, Int)>()
-  grid = @cells.grid
-  var waiting = List.filled_by(grid.width * grid.depth, n => (n % grid.width, 0, n / grid.width))
-  while waiting.pop() is some((x, y, z)) {
-    if found.has((x, y, z)) { continue }
-    material = @get(x, y, z) else continue
-    found.add((x, y, z))
-    waiting.extend([(x, y - 1, z), (x, y + 1, z)])
-    for (dx, dz) in [(-1, 0), (1, 0), (0, -1), (0, 1)] {
-      if material == stone and @get(x + dx, y, z + dz) == stone {
-        waiting.push((x + dx, y, z + dz))
-      }
-    }
-  }
-
-  found
-}
-
-test "a stone arm is anchored, and a wooden one isn't" {
-  var site = Site(3, 70, 1)
-  site.fill(0, 0, 66, 67, stone)
-  site.fill(2, 0, 66, 67, wood)
-  site.fill(1, 0, 0, 70, stone)
-  site.catch_up()
-  expect site.marked().has((0, 66, 0))
-  expect site.marked().size == 71
-}
-
-test "the marks catch up with any edits, whenever those interrupt them" (seed: u32) {
-  var rng = random.new(seed), site = Site(4, 70, 3)
-  for round in 0..6 {
-    for _ in 0..if round == 0 { 40 } else { rng.between(1, 12) } {
-      low = if rng.chance(0.1) { 0 } else { rng.between(58, 67) }
-      material: Material? = if round > 0 and rng.chance(0.5) {
-        none
-      } else if rng.chance(0.8) {
-        stone
-      } else {
-        wood
-      }
-
-      site.fill(rng.below(4), rng.below(3), low, max(low, 58) + rng.between(1, 3), material)
-      site.catch_up(limit: rng.below(5))
-    }
-
-    site.catch_up()
-    expect site.marked() == site.plainly_anchored()
-  }
-}
-
-// A slab at y = 5, held by one pillar in its first corner.
-fn slab_on_a_pillar(side: Int) -> Site {
-  var site = Site(side + 3, 8, side)
-  for z in 0..side {
-    for x in 0..side {
-      site.fill(x, z, if x + z == 0 { 0 } else { 5 }, 6, stone)
-    }
-  }
-
-  site
-}
-
-test "cutting off an arm takes the same work however far away the ground is" {
-  costs = [8, 40].map(side => {
-    var site = slab_on_a_pillar(side)
-    for x in side..side + 3 { site.fill(x, side - 3, 5, 6, stone) }
-    site.catch_up()
-    site.fill(side, side - 3, 5, 6, none)
-    work = site.catch_up()
-    expect site.marked().size == side * side + 5
-    work
-  })
-
-  expect costs[0] == costs[1] and costs[0] < 20
-}
-
-test "searches around a hole stop once they've met" {
-  var site = slab_on_a_pillar(40)
-  site.catch_up()
-  site.fill(30, 30, 5, 6, none)
-  expect site.catch_up() < 20
-  expect site.marked().size == 40 * 40 + 4
-}
-
-test "cutting the only pillar unmarks all that it held, even at the ground" {
-  y = each(0, 2)
-  var site = slab_on_a_pillar(10)
-  site.catch_up()
-  site.fill(0, 0, y, y + 1, none)
-  site.catch_up()
-  expect site.marked().size == y
-}
-
-test "one cut can start as many searches as there's room for" {
-  var site = Site(3, 192, 3)
-  site.fill(1, 1, 0, 192, stone)
-  for (x, z) in [(0, 1), (2, 1), (1, 0), (1, 2)] {
-    for y in 0..192 by 2 { site.fill(x, z, y, y + 1, stone) }
-  }
-
-  site.catch_up()
-  site.fill(1, 1, 64, 128, none)
-  site.catch_up()
-  expect site.marked().size == 64 + 4 * 32
-}
-
-test "a dig in solid rock needs no race" {
-  var site = Site(3, 20, 3)
-  for n in 0..9 { site.fill(n % 3, n / 3, 0, 20, stone) }
-  site.catch_up()
-  site.fill(1, 1, 5, 9, none)
-  expect site.catch_up() == 1
-  expect site.marked() == site.plainly_anchored()
-}
-
-test "a cut in a thicket of stone and wood parts just what it should" (seed: u32) {
-  var rng = random.new(seed), site = Site(3, 70, 3)
-  floor = if rng.chance(0.5) { 1 } else { 60 }
-  site.fill(rng.below(3), rng.below(3), 0, floor + rng.below(6), stone)
-  for n in 0..9 * 7 {
-    y = floor + n / 9
-    if rng.chance(0.7) {
-      site.fill(n % 3, n / 3 % 3, y, y + 1, if rng.chance(0.85) { stone } else { wood })
-    }
-  }
-
-  for _ in 0..12 {
-    site.catch_up()
-    expect site.marked() == site.plainly_anchored()
-    low = floor + rng.below(6)
-    site.fill(rng.below(3), rng.below(3), low, low + rng.between(1, 3), none)
-  }
-}

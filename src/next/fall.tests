@@ -1,121 +1,0 @@
-import ./words { between }
-
-type Site { cells: Cells, fall: Fall }
-
-// A side view, in which # is fixed and o is loose.
-fn Site.new(picture: Str) -> Site {
-  rows = picture.lines().reversed()
-  grid = Grid(rows[0].size, rows.size, 1)
-  var site = Site { cells: Cells(grid, [:unlimited]), fall: Fall(grid) }
-  for y, row in rows {
-    for x, symbol in row.bytes {
-      if symbol != '.' { site.edit_block(x, y, symbol) }
-    }
-  }
-
-  site
-}
-
-fn Site.edit_block(edit self, x: Int, y: Int, symbol: u8) {
-  (cell, bit) = (@cells.grid.column_at(x, 0), between(y, y))
-  if @fall.has_begun() {
-    @fall.disturb(cell, bit)
-    if symbol != '.' { @fall.build_in(cell) }
-  }
-
-  if symbol == '.' { @cells.remove(cell, bit) } else { @cells.put(cell, bit, 0) }
-  if symbol == '#' { @cells.anchor(cell, bit) }
-  if symbol == 'o' { @fall.loose.add(cell) }
-}
-
-fn Site.plan(edit self) {
-  var fuel = 1000
-  @fall.run(@cells, edit fuel)
-}
-
-fn planned(picture: Str) -> List<Piece> {
-  var site = Site(picture)
-  site.plan()
-  site.fall.release()
-}
-
-test "a piece is described by its masks, its box and its shortest gap" {
-  pieces = planned("""
-    .oo
-    .o.
-    .oo
-    ...
-    ...
-    ..#
-    """)
-
-  expect pieces == [
-    Piece {
-      drop: 2,
-      block_count: 5,
-      low: Position { x: 1, y: 3, z: 0 },
-      high: Position { x: 2, y: 5, z: 0 },
-      masks: [
-        Mask { x: 1, y: 0, z: 0, bits: 0b111_000 },
-        Mask { x: 2, y: 0, z: 0, bits: 0b101_000 },
-      ],
-    },
-  ]
-
-  expect pieces[0].positions().map(p => (p.x, p.y)) == [(1, 3), (1, 4), (1, 5), (2, 3), (2, 5)]
-}
-
-test "a piece follows the one below it, and lands on it" {
-  pieces = planned("""
-    oo.
-    ...
-    .oo
-    ...
-    ...
-    """)
-
-  expect pieces.map(piece => (piece.low.y, piece.drop)) == [(4, 3), (2, 2)]
-}
-
-test "pieces that are hooked through each other fall together" {
-  pieces = planned("""
-    ooo..
-    o....
-    o.ooo
-    o...o
-    ooo.o
-    ....o
-    ..ooo
-    .....
-    .....
-    .....
-    """)
-
-  expect pieces.map(piece => (piece.low.x, piece.drop)) == [(0, 4), (2, 3)]
-}
-
-// Edits a block once a beam's fall has been planned. Returns the pace, and the drops that come out.
-fn after_editing(x: Int, y: Int, symbol: u8) -> (Int, List<Int>) {
-  var site = Site("""
-    ooo..
-    .....
-    .....
-    #....
-    ##...
-    """)
-
-  site.plan()
-  site.edit_block(x, y, symbol)
-  site.plan()
-  pace = site.fall.pace
-  (pace, site.fall.release().map(piece => piece.drop))
-}
-
-test after_editing {
-  1, 0, '.' => (1, [2])     // Digging under it
-  1, 2, '#' => (1, [1])     // Building under it
-  2, 2, 'o' => (1, [2, 2])  // A new piece
-  0, 1, '.' => (2, [3])     // Digging its stop
-  3, 4, 'o' => (2, [2])     // A new piece that touches it
-  1, 4, '.' => (2, [2, 4])  // Cutting it in two
-}

@@ -1,162 +1,0 @@
-// Finds the anchored blocks that a cut has parted from the ground.
-//
-// A search floods outward from each run that the cut was joined to, and the searches take turns.
-// Two that meet become a team. A team that reaches the ground is done, and one that runs out of
-// places to go has covered a whole fragment. Everything was anchored before the cut, so if just one
-// team is left and the ground hasn't been seen, that team is the one that holds on to it, and can
-// stop. That is why a chip off a huge structure costs no more than a few times the chip's own size.
-import ./cells { Cells }
-import ./grid { Cell, Grid, Patch }
-import ./owners { Owners }
-import ./words { lowest_bit, next_to, runs_through }
-
-type SearchId = u8
-
-// The team of the searches that are known to be anchored. A cut is within one word, so it starts at
-// most 32 searches on each side, and one at each end.
-const ground_team: SearchId = 255
-
-data Search {
-  team: SearchId,
-  cells: List<Cell>,  // Every cell that it has blocks in.
-  frontier: Deque<Patch>,
-}
-
-pub type Race {
-  visited: Owners,
-  searches: List<Search> = [],  // These are kept from race to race, to reuse their memory.
-  search_count: SearchId = 0,
-  turns: Deque<SearchId> = Deque(),  // The searches that are still going.
-  // Once it's decided, those whose fragments are still to be handed out.
-  losers: List<SearchId> = [],
-  has_seen_ground: Bool = false,
-}
-
-pub fn Race.new(grid: Grid) -> Race { Race { visited: Owners(grid) } }
-
-pub inline fn Race.is_running(self) -> Bool { not @turns.is_empty() }
-
-pub inline fn Race.is_over(self) -> Bool { @turns.is_empty() and @losers.is_empty() }
-
-// Starts a search from each run that a cut was joined to. The cut is one run of a cell, whose
-// anchors have just been removed, and `links` are those of its blocks that were links.
-pub fn Race.start(edit self, cells: Cells, cut: Patch, links: u64) {
-  require @is_over()
-
-  @search_count = 0
-  @has_seen_ground = cells.grid.touches_ground(cut.cell, cut.bits)
-  @start_searches(cells, cut.cell, next_to(cut.bits))
-  cells.grid.each_end(cut.cell, cut.bits, (other, end) => @start_searches(cells, other, end))
-  for other in cells.grid.beside(cut.cell) {
-    @start_searches(cells, other, links & cells.links(other))
-  }
-
-  @end_if_decided()
-}
-
-inline fn Race.start_searches(edit self, cells: Cells, cell: Cell, seeds: u64) {
-  anchored = cells.anchored(cell)
-  var rest = seeds & anchored
-  while rest != 0 {
-    run = runs_through(lowest_bit(rest), anchored)
-    rest &= ~run
-    @start_search(cells, cell, run)
-  }
-}
-
-fn Race.start_search(edit self, cells: Cells, cell: Cell, run: u64) {
-  id = @search_count
-  @search_count += 1
-  if id == @searches.size {
-    @searches.push(Search { team: id, cells: [], frontier: Deque() })
-  }
-
-  edit search = @searches[id]
-  search.team = id
-  search.cells.clear()
-  search.frontier.clear()
-  @turns.push_back(id)
-  @visit(cells, id, cell, run)
-}
-
-// Lets the next search flood from one cell.
-pub inline fn Race.take_turn(edit self, cells: Cells) {
-  search = @turns.first() else panic("the race is running")
-  from = @searches[search].frontier.pop_front() else panic("a search that's going has a frontier")
-  if @turns.size > 1 {
-    @turns.pop_front()
-    @turns.push_back(search)
-  }
-
-  cells.grid.each_end(from.cell, from.bits, (other, end) => {
-    @visit(cells, search, other, end & cells.anchored(other))
-  })
-
-  links = from.bits & cells.links(from.cell)
-  for other in cells.grid.beside(from.cell) {
-    @visit(cells, search, other, links & cells.links(other))
-  }
-
-  if @searches[search].team != ground_team and @searches[search].frontier.is_empty() {
-    @turns.pop_back()
-  }
-
-  @end_if_decided()
-}
-
-// Brings a search to the runs through some anchored blocks.
-inline fn Race.visit(edit self, cells: Cells, search: SearchId, cell: Cell, seeds: u64) {
-  var fresh = seeds
-  while fresh != 0 and @visited.find(cell, fresh) is some((other, taken)) {
-    fresh &= ~taken
-    if other != search { @join(@searches[search].team, @searches[other].team) }
-  }
-
-  if fresh == 0 { return }
-  bits = runs_through(fresh, cells.anchored(cell))
-  if cells.grid.touches_ground(cell, bits) { return @join(@searches[search].team, ground_team) }
-
-  if @visited.add(cell, search, bits) { @searches[search].cells.push(cell) }
-  @searches[search].frontier.push_back(Patch { cell, bits })
-}
-
-// The ground's team has the highest number, so it's the one that lasts.
-inline fn Race.join(edit self, one: SearchId, other: SearchId) {
-  if one == other { return }
-  (ending, lasting) = (min(one, other), max(one, other))
-  for edit search in @searches[..@search_count] {
-    if search.team == ending { search.team = lasting }
-  }
-
-  if lasting == ground_team {
-    @has_seen_ground = true
-    @turns.retain(search => @searches[search].team != ground_team)
-  }
-}
-
-inline fn Race.end_if_decided(edit self) {
-  if @turns.first() is some(next) {
-    team = @searches[next].team
-    if @has_seen_ground or @turns.any(search => @searches[search].team != team) { return }
-    @join(team, ground_team)
-  }
-
-  for id, search in @searches[..@search_count] {
-    if search.team != ground_team { @losers.push(SearchId(id)) }
-  }
-
-  if @losers.is_empty() { @visited.clear() }
-}
-
-// Once the race is decided, hands out the blocks that have lost the ground, a cell at a time.
-pub inline fn Race.next_parted(edit self) -> Patch? {
-  search = try @losers.last()
-  cell = @searches[search].cells.pop() else panic("a loser has blocks left")
-  bits = @visited.bits_of(cell, search)
-  if @searches[search].cells.is_empty() {
-    @losers.pop()
-    if @losers.is_empty() { @visited.clear() }
-  }
-
-  Patch { cell, bits }
-}
