@@ -21,7 +21,7 @@ pub inline fn Anchors.are_exact(self) -> Bool { @changed.is_empty() and @race.is
 pub inline fn Anchors.add_change(edit self, cell: Cell) { @changed.add(cell) }
 
 // Works until the anchors are exact or the fuel is gone.
-pub inline fn Anchors.run(
+pub simd fn Anchors.run(
   edit self,
   edit cells: Cells,
   edit fuel: Int,

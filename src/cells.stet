@@ -121,7 +121,7 @@ inline fn Cells.paint(edit self, cell: Cell, bits: u64, over: Pattern, shift: u8
 }
 
 // Moves some loose blocks down their column, into air.
-pub fn Cells.lower(edit self, cell: Cell, bits: u64, drop: Int) {
+pub inline fn Cells.lower(edit self, cell: Cell, bits: u64, drop: Int) {
   require bits != 0, drop >= 0
 
   source = @pattern(cell)

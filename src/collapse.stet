@@ -67,7 +67,7 @@ fn Collapse.warn_fall(edit self, edit cells: Cells, cell: Cell, bits: u64, is_bu
 }
 
 // Works until the budget is spent, there's nothing left to do, or it has some pieces to release.
-pub fn Collapse.step(edit self, edit cells: Cells, budget: Int) -> List<Piece> {
+pub simd fn Collapse.step(edit self, edit cells: Cells, budget: Int) -> List<Piece> {
   var fuel = budget.saturating_mul(@fall.pace)
   @land(edit cells, edit fuel)
   if fuel == 0 { return [] }

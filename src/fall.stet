@@ -10,6 +10,7 @@ import ./cells { Cells }
 import ./drops { Drops, PieceId }
 import ./grid { Cell, Grid, Patch }
 import ./owners { Owner, Owners }
+import ./queue { Queue }
 import ./words { lowest_bit, lowest_run, runs_through }
 import ./worklist { Worklist }
 
@@ -26,7 +27,7 @@ pub type Fall {
   pub readonly members: List<Cell> = [],
   starts: List<u32> = [],
 
-  frontier: Deque<Patch> = Deque(),  // Of the newest piece.
+  frontier: Queue<Patch> = Queue(),  // Of the newest piece.
   measured_members: Size = 0,
   measured_pieces: Size = 0,  // Counting one that's partly done.
   built_in: Worklist,         // The columns to measure again.
@@ -83,12 +84,12 @@ pub inline fn Fall.is_planned(self) -> Bool {
 }
 
 // Works until the fall is planned or the fuel is gone. What's known about support has to be exact.
-pub inline fn Fall.run(edit self, cells: Cells, edit fuel: Int) {
+pub simd fn Fall.run(edit self, cells: Cells, edit fuel: Int) {
   while fuel > 0 and not @is_planned() {
     fuel -= 1
     if @is_spoiled {
       if @members.pop() is some(cell) { @loose.add(cell) } else { @clear() }
-    } else if @frontier.pop_front() is some(from) {
+    } else if @frontier.pop() is some(from) {
       @flood(cells, from)
     } else if @loose.pop() is some(cell) {
       @start_piece(cells, cell)
@@ -137,7 +138,7 @@ inline fn Fall.enlist(edit self, cells: Cells, cell: Cell, seeds: u64) {
   bits = runs_through(seeds & ~own, loose) & ~own
   if @owners.find(cell, bits) is not none { @spoil() }
   if @owners.add(cell, piece, bits) { @members.push(cell) }
-  @frontier.push_back(Patch { cell, bits })
+  @frontier.push(Patch { cell, bits })
 }
 
 fn Fall.size_of(self, piece: Int) -> Int {

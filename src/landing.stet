@@ -70,7 +70,7 @@ fn Landing.search_column(self, fall: Fall, cells: Cells, column: Cell, y: Int) -
 }
 
 // Works until everything has landed, and then returns true, or until the fuel is gone.
-pub fn Landing.run(
+pub simd fn Landing.run(
   edit self,
   edit fall: Fall,
   edit cells: Cells,

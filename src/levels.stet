@@ -12,13 +12,14 @@ import ./cells { Cells }
 import ./fall { Fall }
 import ./grid { Cell, Grid, Patch }
 import ./materials { Level, after_crossing }
+import ./queue { Queue }
 import ./words { next_to, runs_through }
 import ./worklist { Worklist }
 
 pub type Levels {
-  doubted: Deque<Patch> = Deque(),
+  doubted: Queue<Patch> = Queue(),
   asking: Worklist,
-  giving: Deque<Patch> = Deque(),
+  giving: Queue<Patch> = Queue(),
 }
 
 pub fn Levels.new(grid: Grid) -> Levels { Levels { asking: Worklist(grid) } }
@@ -32,7 +33,7 @@ pub inline fn Levels.ask(edit self, cell: Cell) { @asking.add(cell) }
 
 // Says that some blocks may have more to give their neighbors than they had.
 pub inline fn Levels.give(edit self, cell: Cell, bits: u64) {
-  if bits != 0 { @giving.push_back(Patch { cell, bits }) }
+  if bits != 0 { @giving.push(Patch { cell, bits }) }
 }
 
 // Says that some blocks have lost their support, or have a new material.
@@ -43,12 +44,12 @@ pub inline fn Levels.doubt_around(edit self, cells: Cells, cell: Cell, bits: u64
 }
 
 inline fn Levels.doubt(edit self, cell: Cell, bits: u64) {
-  if bits != 0 { @doubted.push_back(Patch { cell, bits }) }
+  if bits != 0 { @doubted.push(Patch { cell, bits }) }
 }
 
 // Works until the levels are exact or the fuel is gone.
-pub inline fn Levels.run(edit self, edit cells: Cells, edit fuel: Int, edit fall: Fall) {
-  while fuel > 0 and @doubted.pop_front() is some(patch) {
+pub simd fn Levels.run(edit self, edit cells: Cells, edit fuel: Int, edit fall: Fall) {
+  while fuel > 0 and @doubted.pop() is some(patch) {
     fuel -= 1
     @check(edit cells, patch)
   }
@@ -61,7 +62,7 @@ pub inline fn Levels.run(edit self, edit cells: Cells, edit fuel: Int, edit fall
     @find_givers(cells, cell, bits)
   }
 
-  while fuel > 0 and @giving.pop_front() is some(patch) {
+  while fuel > 0 and @giving.pop() is some(patch) {
     fuel -= 1
     @spread(edit cells, patch, edit fall)
   }

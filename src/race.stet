@@ -5,9 +5,11 @@
 // places to go has covered a whole fragment. Everything was anchored before the cut, so if just one
 // team is left and the ground hasn't been seen, that team is the one that holds on to it, and can
 // stop. That is why a chip off a huge structure costs no more than a few times the chip's own size.
+import hint
 import ./cells { Cells }
 import ./grid { Cell, Grid, Patch }
 import ./owners { Owners }
+import ./queue { Queue }
 import ./words { lowest_bit, next_to, runs_through }
 
 type SearchId = u8
@@ -19,17 +21,18 @@ const ground_team: SearchId = 255
 data Search {
   team: SearchId,
   cells: List<Cell>,  // Every cell that it has blocks in.
-  frontier: Deque<Patch>,
+  frontier: Queue<Patch>,
 }
 
 pub type Race {
   visited: Owners,
   searches: List<Search> = [],  // These are kept from race to race, to reuse their memory.
   search_count: SearchId = 0,
-  turns: Deque<SearchId> = Deque(),  // The searches that are still going.
+  turns: List<SearchId> = [],  // The searches that are still going.
   // Once it's decided, those whose fragments are still to be handed out.
   losers: List<SearchId> = [],
   has_seen_ground: Bool = false,
+  next_turn: Size = 0,
 }
 
 pub fn Race.new(grid: Grid) -> Race { Race { visited: Owners(grid) } }
@@ -40,10 +43,11 @@ pub inline fn Race.is_over(self) -> Bool { @turns.is_empty() and @losers.is_empt
 
 // Starts a search from each run that a cut was joined to. The cut is one run of a cell, whose
 // anchors have just been removed, and `links` are those of its blocks that were links.
-pub fn Race.start(edit self, cells: Cells, cut: Patch, links: u64) {
+pub simd fn Race.start(edit self, cells: Cells, cut: Patch, links: u64) {
   require @is_over()
 
   @search_count = 0
+  @next_turn = 0
   @has_seen_ground = cells.grid.touches_ground(cut.cell, cut.bits)
   @start_searches(cells, cut.cell, next_to(cut.bits))
   cells.grid.each_end(cut.cell, cut.bits, (other, end) => @start_searches(cells, other, end))
@@ -64,30 +68,27 @@ inline fn Race.start_searches(edit self, cells: Cells, cell: Cell, seeds: u64) {
   }
 }
 
-fn Race.start_search(edit self, cells: Cells, cell: Cell, run: u64) {
+inline fn Race.start_search(edit self, cells: Cells, cell: Cell, run: u64) {
   id = @search_count
   @search_count += 1
   if id == @searches.size {
-    @searches.push(Search { team: id, cells: [], frontier: Deque() })
+    @searches.push(Search { team: id, cells: [], frontier: Queue() })
   }
 
   edit search = @searches[id]
   search.team = id
   search.cells.clear()
   search.frontier.clear()
-  @turns.push_back(id)
+  @turns.push(id)
   @visit(cells, id, cell, run)
 }
 
 // Lets the next search flood from one cell.
-pub inline fn Race.take_turn(edit self, cells: Cells) {
-  search = @turns.first() else panic("the race is running")
-  from = @searches[search].frontier.pop_front() else panic("a search that's going has a frontier")
-  if @turns.size > 1 {
-    @turns.pop_front()
-    @turns.push_back(search)
-  }
-
+pub simd fn Race.take_turn(edit self, cells: Cells) {
+  if @next_turn >= @turns.size { @next_turn = 0 }
+  search = @turns[@next_turn]
+  @next_turn += 1
+  from = @searches[search].frontier.pop() else panic("a search that's going has a frontier")
   cells.grid.each_end(from.cell, from.bits, (other, end) => {
     @visit(cells, search, other, end & cells.anchored(other))
   })
@@ -97,9 +98,7 @@ pub inline fn Race.take_turn(edit self, cells: Cells) {
     @visit(cells, search, other, links & cells.links(other))
   }
 
-  if @searches[search].team != ground_team and @searches[search].frontier.is_empty() {
-    @turns.pop_back()
-  }
+  if @searches[search].frontier.is_empty() { @turns.retain(other => other != search) }
 
   @end_if_decided()
 }
@@ -109,7 +108,9 @@ inline fn Race.visit(edit self, cells: Cells, search: SearchId, cell: Cell, seed
   var fresh = seeds
   while fresh != 0 and @visited.find(cell, fresh) is some((other, taken)) {
     fresh &= ~taken
-    if other != search { @join(@searches[search].team, @searches[other].team) }
+    if other != search and @searches[other].team != @searches[search].team {
+      @join(@searches[search].team, @searches[other].team)
+    }
   }
 
   if fresh == 0 { return }
@@ -117,11 +118,12 @@ inline fn Race.visit(edit self, cells: Cells, search: SearchId, cell: Cell, seed
   if cells.grid.touches_ground(cell, bits) { return @join(@searches[search].team, ground_team) }
 
   if @visited.add(cell, search, bits) { @searches[search].cells.push(cell) }
-  @searches[search].frontier.push_back(Patch { cell, bits })
+  @searches[search].frontier.push(Patch { cell, bits })
 }
 
 // The ground's team has the highest number, so it's the one that lasts.
-inline fn Race.join(edit self, one: SearchId, other: SearchId) {
+fn Race.join(edit self, one: SearchId, other: SearchId) {
+  hint.no_inline()
   if one == other { return }
   (ending, lasting) = (min(one, other), max(one, other))
   for edit search in @searches[..@search_count] {

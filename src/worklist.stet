@@ -1,10 +1,11 @@
 // A set of cells that are waiting to be looked at. A cell is listed once however often it's added.
 // They come out a page of 64 at a time, oldest page first, which keeps neighbors together.
 import ./grid { Cell, Grid }
+import ./queue { Queue }
 
 pub type Worklist {
   pages: List<u64>,
-  queue: Deque<u32> = Deque(),  // The pages that aren't empty.
+  queue: Queue<u32> = Queue(),  // The pages that aren't empty.
 }
 
 pub fn Worklist.new(grid: Grid) -> Worklist {
@@ -20,14 +21,14 @@ pub inline fn Worklist.has(self, cell: Cell) -> Bool {
 pub inline fn Worklist.add(edit self, cell: Cell) {
   page = @pages[cell >> 6]
   @pages[cell >> 6] = page | (u64(1) << (cell & 63))
-  if page == 0 { @queue.push_back(cell >> 6) }
+  if page == 0 { @queue.push(cell >> 6) }
 }
 
 pub inline fn Worklist.pop(edit self) -> Cell? {
-  number = try @queue.first()
+  number = try @queue.peek()
   page = @pages[number]
   rest = page & (page - 1)
   @pages[number] = rest
-  if rest == 0 { @queue.pop_front() }
+  if rest == 0 { @queue.pop() }
   number * 64 + u32(page.trailing_zeros())
 }
