@@ -81,16 +81,23 @@ pub fn World.count(self, material: Material) -> Int {
 
 // Puts a block in place of whatever was there.
 pub fn World.place(edit self, position: Position, material: Material) fails EditError {
-  @fill(position, position, material)
+  if not @contains(position) { fail :outside(position) }
+  if not @cells.has_material(material) { fail :unknown_material(material) }
+
+  cell = @cells.grid.cell_in(@cells.grid.column_at(position.x, position.z), position.y >> 6)
+  @cells.prefetch_beside(cell)
+  @collapse.edit_block(edit @cells, cell, position.y & 63, material)
 }
 
 // Removes a block, and returns its material, or none if there was only air.
 pub fn World.dig(edit self, position: Position) -> ignorable Material? fails EditError {
   if not @contains(position) { fail :outside(position) }
 
-  material = try @get(position)
-  cell = @cells.grid.cell_in(@cells.grid.column_at(position.x, position.z), position.y >> 6)
-  @collapse.fill(edit @cells, cell, u64(1) << (position.y & 63), none)
+  column = @cells.grid.column_at(position.x, position.z)
+  cell = @cells.grid.cell_in(column, position.y >> 6)
+  @cells.prefetch_beside(cell)
+  material = try @collapse.get(@cells, column, position.y)
+  @collapse.edit_block(edit @cells, cell, position.y & 63, none)
   material
 }
 

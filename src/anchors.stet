@@ -20,6 +20,8 @@ pub inline fn Anchors.are_exact(self) -> Bool { @changed.is_empty() and @race.is
 // This has to be called for each cell that's edited.
 pub inline fn Anchors.add_change(edit self, cell: Cell) { @changed.add(cell) }
 
+pub inline fn Anchors.has_change(self, cell: Cell) -> Bool { @changed.has(cell) }
+
 // Works until the anchors are exact or the fuel is gone.
 pub simd fn Anchors.run(
   edit self,

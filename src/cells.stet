@@ -254,3 +254,24 @@ pub inline fn Cells.tidy(edit self, cell: Cell) {
   @tags[cell] = (note.pattern << 2) | Tag(Int(note.anchored != 0))
   @notes.remove(id)
 }
+
+// Most of a flood's time would go on waiting for memory, first for a cell's tag and then for its
+// note.
+
+// Starts loading the cells beside one. Those in its own row are nearly always in its cache lines.
+pub inline fn Cells.prefetch_beside(self, cell: Int) {
+  row = @grid.width + 1
+  for other in [cell - row, cell + row] {
+    @solids.prefetch(other)
+    @tags.prefetch(other)
+  }
+}
+
+pub inline fn Cells.prefetch_note(self, cell: Cell) {
+  tag = @tags[cell]
+  if (tag & has_note) != 0 { @notes.prefetch(tag >> 2) } else { @patterns.prefetch(tag >> 2) }
+}
+
+pub inline fn Cells.prefetch_notes_beside(self, cell: Cell) {
+  for other in @grid.beside(cell) { @prefetch_note(other) }
+}

@@ -55,6 +55,24 @@ pub inline fn Collapse.fill(
   }
 }
 
+// Edits one block, and starts loading what the next step will need to follow that up.
+pub inline fn Collapse.edit_block(
+  edit self,
+  edit cells: Cells,
+  cell: Cell,
+  bit: Int,
+  material: Material?,
+) {
+  require 0 <= bit < 64
+
+  if not @anchors.has_change(cell) {
+    cells.prefetch_note(cell)
+    cells.prefetch_notes_beside(cell)
+  }
+
+  @fill(edit cells, cell, u64(1) << bit, material)
+}
+
 fn Collapse.warn_fall(edit self, edit cells: Cells, cell: Cell, bits: u64, is_building: Bool) {
   hint.no_inline()
   column = cells.grid.column_of(cell)

@@ -51,6 +51,12 @@ pub inline fn Notes.add(edit self, note: Note) -> NoteId {
 
 pub inline fn Notes.remove(edit self, id: NoteId) { @unused.push(id) }
 
+pub inline fn Notes.prefetch(self, id: NoteId) {
+  @notes.prefetch(id)
+  @planes.prefetch(Int(id) * @plane_count)
+  @planes.prefetch((Int(id) + 1) * @plane_count - 1)
+}
+
 pub fn Notes.count(self) -> Int { @notes.size - @unused.size }
 
 inline fn Notes.planes_of(self, id: NoteId) -> edit [u64] {

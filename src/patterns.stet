@@ -47,6 +47,8 @@ pub fn Patterns.new(reaches: [Reach]) -> Patterns {
 
 pub inline fn Patterns.rigid_bits(self, pattern: Pattern) -> u64 { @rigid[pattern] }
 
+pub inline fn Patterns.prefetch(self, pattern: Pattern) { @rigid.prefetch(pattern) }
+
 inline fn Patterns.is_mixed(self, pattern: Pattern) -> Bool { pattern >= @material_count }
 
 inline fn Patterns.planes_of(self, pattern: Pattern) -> [u64] {
