@@ -105,19 +105,20 @@ inline fn is_bypassed(cells: Cells, cut: Patch) -> Bool {
 
   (under, over) = (lowest_bit(cut.bits) >> 1, (cut.bits <<% 1) & ~cut.bits)
   own = cells.links(cut.cell)
+  var stranded: u64 = 0
   var is_bridged = (cells.anchored(cut.cell) & (under | over)) != (under | over)
-  for other in cells.grid.beside(cut.cell) {
+  cells.grid.each_beside(cut.cell, other => {
     links = cells.links(other) & (cut.bits | under | over)
 
     // The links that are stacked on a joint just under the cut, or hang from one just over it.
     from_under = if (links & own & under) != 0 { lowest_run(links) } else { 0 }
     rest = links & ~from_under
     from_over = if (rest & own & over) != 0 and lowest_run(rest) == rest { rest } else { 0 }
-    if (rest & ~from_over & own & cut.bits) != 0 { return false }
+    stranded |= rest & ~from_over & own & cut.bits
     if (from_under & own & over) != 0 { is_bridged = true }
-  }
+  })
 
-  is_bridged
+  is_bridged and stranded == 0
 }
 
 // The unanchored runs that stand on the ground, touch an anchored block above or below, or have a
@@ -127,7 +128,7 @@ inline fn held_runs(cells: Cells, cell: Cell) -> u64 {
   if unanchored == 0 { return 0 }
 
   var beside: u64 = 0
-  for other in cells.grid.beside(cell) { beside |= cells.links(other) }
+  cells.grid.each_beside(cell, other => { beside |= cells.links(other) })
   var seeds = (beside & cells.rigid(cell)) | next_to(cells.anchored(cell))
   if (unanchored & 1) != 0 {
     seeds |= if cells.grid.below(cell) is some(under) { cells.anchored(under) >> 63 } else { 1 }
@@ -148,12 +149,12 @@ inline fn Anchors.offer(edit self, cells: Cells, cell: Cell, bits: u64, edit lev
   })
 
   var wanted: u64 = 0
-  for other in cells.grid.beside(cell) {
+  cells.grid.each_beside(cell, other => {
     touching = bits & cells.unanchored(other)
-    if touching == 0 { continue }
+    if touching == 0 { return }
     if (touching & cells.links(cell) & cells.rigid(other)) != 0 { @changed.add(other) }
     wanted |= if @changed.has(other) { touching & cells.carried(other) } else { touching }
-  }
+  })
 
   levels.give(cell, wanted)
 }

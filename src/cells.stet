@@ -273,5 +273,5 @@ pub inline fn Cells.prefetch_note(self, cell: Cell) {
 }
 
 pub inline fn Cells.prefetch_notes_beside(self, cell: Cell) {
-  for other in @grid.beside(cell) { @prefetch_note(other) }
+  @grid.each_beside(cell, other => @prefetch_note(other))
 }

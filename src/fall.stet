@@ -124,7 +124,7 @@ inline fn Fall.start_piece(edit self, cells: Cells, cell: Cell) {
 
 inline fn Fall.flood(edit self, cells: Cells, from: Patch) {
   cells.grid.each_end(from.cell, from.bits, (other, end) => @enlist(cells, other, end))
-  for other in cells.grid.beside(from.cell) { @enlist(cells, other, from.bits) }
+  cells.grid.each_beside(from.cell, other => { @enlist(cells, other, from.bits) })
 }
 
 // Adds the loose runs through some blocks to the newest piece.

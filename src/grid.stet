@@ -55,10 +55,13 @@ pub inline fn Grid.place_of(self, column: Cell) -> (Int, Int) {
   (column % row, Int(column / row) - 1)
 }
 
-// The four cells beside one that's inside the world: two in its own row, and then two in others.
-pub inline fn Grid.beside(self, cell: Cell) -> [Cell; 4] {
+// Visits the four cells beside one that's inside the world. A loop over them wouldn't be unrolled.
+pub inline fn Grid.each_beside(self, cell: Cell, visit: fn(Cell)) {
   row = u32(@width + 1)
-  [cell - 1, cell + 1, cell - row, cell + row]
+  visit(cell - 1)
+  visit(cell + 1)
+  visit(cell - row)
+  visit(cell + row)
 }
 
 pub inline fn Grid.above(self, cell: Cell) -> Cell? {

@@ -12,8 +12,10 @@ test "each cell has its own number, and its neighbors are the cells around it or
   for cell, (x, layer, z) in places {
     expect grid.above(cell).map(over => places.get(over) == (x, layer + 1, z)) else (layer == 2)
     expect grid.below(cell).map(under => places.get(under) == (x, layer - 1, z)) else (layer == 0)
+    var beside = List<Cell>()
+    grid.each_beside(cell, other => beside.push(other))
     for n, (dx, dz) in [(-1, 0), (1, 0), (0, -1), (0, 1)] {
-      other = grid.beside(cell)[n]
+      other = beside[n]
       expect other < grid.cell_count
       expect places.has(other) == grid.contains(x + dx, 0, z + dz)
       if places.get(other) is some(place) { expect place == (x + dx, layer, z + dz) }

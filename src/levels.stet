@@ -40,7 +40,7 @@ pub inline fn Levels.give(edit self, cell: Cell, bits: u64) {
 pub inline fn Levels.doubt_around(edit self, cells: Cells, cell: Cell, bits: u64) {
   @doubt(cell, next_to(bits) & cells.carried(cell))
   cells.grid.each_end(cell, bits, (other, end) => @doubt(other, end & cells.carried(other)))
-  for other in cells.grid.beside(cell) { @doubt(other, bits & cells.carried(other)) }
+  cells.grid.each_beside(cell, other => { @doubt(other, bits & cells.carried(other)) })
 }
 
 inline fn Levels.doubt(edit self, cell: Cell, bits: u64) {
@@ -84,23 +84,22 @@ inline fn Levels.check(edit self, edit cells: Cells, doubted: Patch) {
     cells.tidy(cell)
     @ask(cell)
     cells.grid.each_end(cell, lost, (other, end) => @doubt(other, end & cells.carried(other)))
-    for other in cells.grid.beside(cell) {
+    cells.grid.each_beside(cell, other => {
       carried = lost & cells.carried(other)
       if carried != 0 {
         @doubt(other, carried & ~cells.above_level(other, carried, level - 1))
       }
-    }
+    })
   }
 }
 
 inline fn unjustified(cells: Cells, cell: Cell, runs: u64, level: Level) -> u64 {
   var rest = runs
-  for other in cells.grid.beside(cell) {
+  cells.grid.each_beside(cell, other => {
     higher = cells.above_level(other, rest, level)
-    if higher == 0 { continue }
+    if higher == 0 { return }
     rest &= ~runs_through(reaching(cells, cell, reaching(cells, other, higher, level), level), rest)
-    if rest == 0 { break }
-  }
+  })
 
   rest
 }
@@ -120,7 +119,7 @@ inline fn reaching(cells: Cells, cell: Cell, bits: u64, least: Level) -> u64 {
 inline fn Levels.find_givers(edit self, cells: Cells, cell: Cell, loose: u64) {
   @give(cell, next_to(loose) & cells.carried(cell))
   cells.grid.each_end(cell, loose, (other, end) => @give(other, end & cells.carried(other)))
-  for other in cells.grid.beside(cell) { @give(other, loose & cells.supported(other)) }
+  cells.grid.each_beside(cell, other => { @give(other, loose & cells.supported(other)) })
 }
 
 inline fn Levels.spread(edit self, edit cells: Cells, from: Patch, edit fall: Fall) {
@@ -155,6 +154,7 @@ inline fn Levels.spread_sideways(
   level: Level,
   edit fall: Fall,
 ) {
+  grid = cells.grid
   var givers = from.bits
   while givers != 0 {
     (own_reach, joints) = cells.lowest_reach(from.cell, givers)
@@ -162,7 +162,7 @@ inline fn Levels.spread_sideways(
     if own_reach == 0 { continue }
 
     best = after_crossing(level, own_reach, own_reach)
-    for other in cells.grid.beside(from.cell) {
+    grid.each_beside(from.cell, other => {
       var takers = joints & cells.solid(other)
       takers &= ~cells.above_level(other, takers, best - 1)
       while takers != 0 {
@@ -172,7 +172,7 @@ inline fn Levels.spread_sideways(
           @raise(edit cells, other, alike, after_crossing(level, own_reach, reach), edit fall)
         }
       }
-    }
+    })
   }
 }
 

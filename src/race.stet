@@ -51,9 +51,9 @@ pub simd fn Race.start(edit self, cells: Cells, cut: Patch, links: u64) {
   @has_seen_ground = cells.grid.touches_ground(cut.cell, cut.bits)
   @start_searches(cells, cut.cell, next_to(cut.bits))
   cells.grid.each_end(cut.cell, cut.bits, (other, end) => @start_searches(cells, other, end))
-  for other in cells.grid.beside(cut.cell) {
+  cells.grid.each_beside(cut.cell, other => {
     @start_searches(cells, other, links & cells.links(other))
-  }
+  })
 
   @end_if_decided()
 }
@@ -94,9 +94,9 @@ pub simd fn Race.take_turn(edit self, cells: Cells) {
   })
 
   links = from.bits & cells.links(from.cell)
-  for other in cells.grid.beside(from.cell) {
+  cells.grid.each_beside(from.cell, other => {
     @visit(cells, search, other, links & cells.links(other))
-  }
+  })
 
   if @searches[search].frontier.is_empty() { @turns.retain(other => other != search) }
 
