@@ -8,7 +8,7 @@
 import ./piece { Mask, Piece, Position }
 import ./cells { Cells }
 import ./drops { Drops, PieceId }
-import ./grid { Cell, Grid, Patch }
+import ./grid { Cell, Grid, Patch, are_in_one_row }
 import ./owners { Owner, Owners }
 import ./queue { Queue }
 import ./words { lowest_bit, lowest_run, runs_through }
@@ -124,11 +124,15 @@ inline fn Fall.start_piece(edit self, cells: Cells, cell: Cell) {
 
 inline fn Fall.flood(edit self, cells: Cells, from: Patch) {
   cells.grid.each_end(from.cell, from.bits, (other, end) => @enlist(cells, other, end))
-  cells.grid.each_beside(from.cell, other => { @enlist(cells, other, from.bits) })
+  cells.grid.each_beside(
+    from.cell,
+    other => @enlist(cells, other, from.bits, are_in_one_row(from.cell, other)),
+  )
 }
 
-// Adds the loose runs through some blocks to the newest piece.
-inline fn Fall.enlist(edit self, cells: Cells, cell: Cell, seeds: u64) {
+// Adds the loose runs through some blocks to the newest piece. The flood finishes a row before it
+// goes on, so that it and every later pass over the members read memory in order.
+inline fn Fall.enlist(edit self, cells: Cells, cell: Cell, seeds: u64, is_along_row: Bool = false) {
   piece = PieceId(@starts.size - 1)
   loose = cells.loose(cell)
   if (seeds & loose) == 0 { return }
@@ -138,7 +142,11 @@ inline fn Fall.enlist(edit self, cells: Cells, cell: Cell, seeds: u64) {
   bits = runs_through(seeds & ~own, loose) & ~own
   if @owners.find(cell, bits) is not none { @spoil() }
   if @owners.add(cell, piece, bits) { @members.push(cell) }
-  @frontier.push(Patch { cell, bits })
+  if is_along_row {
+    @frontier.push_first(Patch { cell, bits })
+  } else {
+    @frontier.push(Patch { cell, bits })
+  }
 }
 
 fn Fall.size_of(self, piece: Int) -> Int {

@@ -64,6 +64,9 @@ pub inline fn Grid.each_beside(self, cell: Cell, visit: fn(Cell)) {
   visit(cell + row)
 }
 
+// Whether two cells that touch are side by side in memory.
+pub inline fn are_in_one_row(one: Cell, other: Cell) -> Bool { (Int(one) - other).abs() == 1 }
+
 pub inline fn Grid.above(self, cell: Cell) -> Cell? {
   if cell < @cell_count - @layer_size { cell + @layer_size } else { none }
 }

@@ -6,9 +6,9 @@ import hint
 pub type Queue<T: Plain> {
   ring: List<T> = [],  // Its size is zero or a power of two.
 
-  // How many items have ever been taken and added. An item's slot is its number's low bits.
-  head: Size = 0,
-  tail: Size = 0,
+  // The items are numbered from head up to tail, and an item's slot is its number's low bits.
+  head: Int = 0,
+  tail: Int = 0,
 }
 
 pub fn Queue.new() -> Queue<T> { Queue {} }
@@ -23,6 +23,13 @@ pub inline fn Queue.push(edit self, item: T) {
   if @count() == @ring.size { @grow(item) }
   @ring[@tail & (@ring.size - 1)] = item
   @tail += 1
+}
+
+// Adds an item that jumps the queue.
+pub inline fn Queue.push_first(edit self, item: T) {
+  if @count() == @ring.size { @grow(item) }
+  @head -= 1
+  @ring[@head & (@ring.size - 1)] = item
 }
 
 // Two copies of a full ring, end to end, have every item in its slot for the larger size.

@@ -4,8 +4,8 @@ test "a queue gives its items back in order, as it wraps around and grows" (
   var queue = Queue<Int>(), expected = Deque<Int>(), next = 0
   for (pushes, pops) in bursts {
     for _ in 0..pushes % 40 {
-      queue.push(next)
-      expected.push_back(next)
+      if pops % 3 == 0 { queue.push_first(next) } else { queue.push(next) }
+      if pops % 3 == 0 { expected.push_front(next) } else { expected.push_back(next) }
       next += 1
     }
 

@@ -7,7 +7,7 @@
 // stop. That is why a chip off a huge structure costs no more than a few times the chip's own size.
 import hint
 import ./cells { Cells }
-import ./grid { Cell, Grid, Patch }
+import ./grid { Cell, Grid, Patch, are_in_one_row }
 import ./owners { Owners }
 import ./queue { Queue }
 import ./words { lowest_bit, next_to, runs_through }
@@ -17,6 +17,10 @@ type SearchId = u8
 // The team of the searches that are known to be anchored. A cut is within one word, so it starts at
 // most 32 searches on each side, and one at each end.
 const ground_team: SearchId = 255
+
+// A search spreads evenly, to find what's near. Once it has covered this many cells it goes row by
+// row instead, which reads memory in order.
+const long_search = 8192
 
 data Search {
   team: SearchId,
@@ -94,8 +98,15 @@ pub simd fn Race.take_turn(edit self, cells: Cells) {
   })
 
   links = from.bits & cells.links(from.cell)
+  is_long = @searches[search].cells.size > long_search
   cells.grid.each_beside(from.cell, other => {
-    @visit(cells, search, other, links & cells.links(other))
+    @visit(
+      cells,
+      search,
+      other,
+      links & cells.links(other),
+      is_long and are_in_one_row(from.cell, other),
+    )
   })
 
   if @searches[search].frontier.is_empty() { @turns.retain(other => other != search) }
@@ -104,7 +115,14 @@ pub simd fn Race.take_turn(edit self, cells: Cells) {
 }
 
 // Brings a search to the runs through some anchored blocks.
-inline fn Race.visit(edit self, cells: Cells, search: SearchId, cell: Cell, seeds: u64) {
+inline fn Race.visit(
+  edit self,
+  cells: Cells,
+  search: SearchId,
+  cell: Cell,
+  seeds: u64,
+  is_next: Bool = false,
+) {
   var fresh = seeds
   while fresh != 0 and @visited.find(cell, fresh) is some((other, taken)) {
     fresh &= ~taken
@@ -118,7 +136,12 @@ inline fn Race.visit(edit self, cells: Cells, search: SearchId, cell: Cell, seed
   if cells.grid.touches_ground(cell, bits) { return @join(@searches[search].team, ground_team) }
 
   if @visited.add(cell, search, bits) { @searches[search].cells.push(cell) }
-  @searches[search].frontier.push(Patch { cell, bits })
+  edit frontier = @searches[search].frontier
+  if is_next {
+    frontier.push_first(Patch { cell, bits })
+  } else {
+    frontier.push(Patch { cell, bits })
+  }
 }
 
 // The ground's team has the highest number, so it's the one that lasts.
