@@ -229,8 +229,7 @@ pub inline fn Cells.lowest_level(self, cell: Cell, bits: u64) -> (Level, u64) {
 // Which of some blocks are anchored, or carried above a level that's at most the longest reach.
 pub inline fn Cells.above_level(self, cell: Cell, bits: u64, level: Level) -> u64 {
   if not @is_noted(cell) { return bits & @anchored(cell) }
-  id = @tags[cell] >> 2
-  (bits & @notes.at(id).anchored) | @notes.above_level(id, bits & @notes.at(id).carried(), level)
+  @notes.above_level(@tags[cell] >> 2, bits, level)
 }
 
 inline fn Cells.note_id(edit self, cell: Cell) -> NoteId {

@@ -1,4 +1,5 @@
 // What is known about the few cells whose blocks aren't simply all anchored or all without support.
+import hint
 import ./materials { Level }
 import ./patterns { Pattern }
 import ./words { all_if }
@@ -12,6 +13,11 @@ pub data Note {
   // carried, which is to have a level.
   flags: u64,
   pattern: Pattern,
+
+  // Usually all of a cell's carried blocks have one level. If not this is zero, and they have a
+  // slot of planes.
+  level: u16 = 1,
+  slot: u32 = 0,
 
   // These bits, including both, cover the supported blocks that have been given a new material.
   repainted_low: u8 = 63,
@@ -29,8 +35,10 @@ pub type Notes {
   unused: List<NoteId> = [],
   plane_count: u8,
 
-  // For each note, a word for each bit of a level. They mean something only for carried blocks.
+  // For each slot, a word for each bit of a level. They mean something only for carried blocks.
   planes: List<u64> = [],
+  slot_count: u32 = 0,
+  unused_slots: List<u32> = [],
 }
 
 pub fn Notes.new(longest_reach: u16) -> Notes {
@@ -49,30 +57,55 @@ pub inline fn Notes.add(edit self, note: Note) -> NoteId {
   NoteId(@notes.size - 1)
 }
 
-pub inline fn Notes.remove(edit self, id: NoteId) { @unused.push(id) }
-
-pub inline fn Notes.prefetch(self, id: NoteId) {
-  @notes.prefetch(id)
-  @planes.prefetch(Int(id) * @plane_count)
-  @planes.prefetch((Int(id) + 1) * @plane_count - 1)
+pub inline fn Notes.remove(edit self, id: NoteId) {
+  if @notes[id].level == 0 { @unused_slots.push(@notes[id].slot) }
+  @unused.push(id)
 }
+
+pub inline fn Notes.prefetch(self, id: NoteId) { @notes.prefetch(id) }
 
 pub fn Notes.count(self) -> Int { @notes.size - @unused.size }
 
-inline fn Notes.planes_of(self, id: NoteId) -> edit [u64] {
-  start = Int(id) * @plane_count
+inline fn Notes.planes_of(self, slot: u32) -> edit [u64] {
+  start = Int(slot) * @plane_count
   @planes[start..start + @plane_count]
 }
 
 // Carries some blocks that aren't anchored. The level is from 1 to the longest reach.
 pub inline fn Notes.set_level(edit self, id: NoteId, bits: u64, level: Level) {
-  // Most notes last for one edit and never have a level, so the planes are only added now.
-  end = (Int(id) + 1) * @plane_count
-  if @planes.size < end { @planes.grow_to(end, 0) }
+  edit note = @notes[id]
+  note.flags |= bits
+  if note.level == level or bits == 0 { return }
+  if note.level != 0 and note.carried() == bits {
+    note.level = u16(level)
+  } else {
+    @set_mixed_level(id, bits, level)
+  }
+}
 
-  @notes[id].flags |= bits
+fn Notes.set_mixed_level(edit self, id: NoteId, bits: u64, level: Level) {
+  hint.no_inline()
+  if @notes[id].level != 0 {
+    @notes[id].slot = @unused_slots.pop() else @add_slot()
+    @write(@notes[id].slot, u64.max_value(), replace(edit @notes[id].level, 0))
+  }
+
+  @write(@notes[id].slot, bits, level)
+  if @lowest_level(id, bits).1 == @notes[id].carried() {
+    @unused_slots.push(@notes[id].slot)
+    @notes[id].level = u16(level)
+  }
+}
+
+fn Notes.add_slot(edit self) -> u32 {
+  @planes.grow_by(@plane_count, 0)
+  @slot_count += 1
+  @slot_count - 1
+}
+
+inline fn Notes.write(edit self, slot: u32, bits: u64, level: Level) {
   var rest = level
-  for edit plane in @planes_of(id) {
+  for edit plane in @planes_of(slot) {
     plane = (plane & ~bits) | (bits & all_if((rest & 1) == 1))
     rest >>= 1
   }
@@ -82,26 +115,34 @@ pub inline fn Notes.set_level(edit self, id: NoteId, bits: u64, level: Level) {
 pub inline fn Notes.lowest_level(self, id: NoteId, bits: u64) -> (Level, u64) {
   require bits != 0
 
+  note = @notes[id]
+  if note.level != 0 { return (note.level, note.carried()) }
+
   bit = bits.trailing_zeros()
   var level: u64 = 0, differs: u64 = 0
-  for plane in reverse @planes_of(id) {
+  for plane in reverse @planes_of(note.slot) {
     level = (level <<% 1) | ((plane >> bit) & 1)
     differs |= plane ^ all_if(words.has(plane, bit))
   }
 
-  (Level(level), @notes[id].carried() & ~differs)
+  (Level(level), note.carried() & ~differs)
 }
 
-// Which of some carried blocks are above a level, which is at most the longest reach.
+// Which of some blocks are anchored, or carried above a level that's at most the longest reach.
 pub inline fn Notes.above_level(self, id: NoteId, bits: u64, level: Level) -> u64 {
-  if bits == 0 { return 0 }
+  note = @notes[id]
+  if note.level != 0 {
+    return bits & (note.anchored | (note.flags & all_if(note.level > level)))
+  }
+
+  if (bits & note.carried()) == 0 { return bits & note.anchored }
 
   // Each higher bit of the numbers overrules the lower ones, wherever they differ in it.
   var is_above: u64 = 0, rest = level
-  for plane in @planes_of(id) {
+  for plane in @planes_of(note.slot) {
     is_above = (plane & is_above) | ((plane | is_above) & all_if((rest & 1) == 0))
     rest >>= 1
   }
 
-  bits & is_above
+  bits & (note.anchored | (note.flags & is_above))
 }
