@@ -19,10 +19,11 @@ type Tag = u32
 const all_anchored: Tag = 1
 const has_note: Tag = 2
 
+data Slot { solid: u64, tag: Tag }
+
 pub type Cells {
   pub readonly grid: Grid,
-  solids: List<u64>,
-  tags: List<Tag>,
+  slots: List<Slot>,
   patterns: Patterns,
   notes: Notes,
   pub readonly longest_reach: u16,
@@ -33,8 +34,7 @@ pub fn Cells.new(grid: Grid, reaches: [Reach]) -> Cells {
   longest = longest_reach(reaches)
   Cells {
     grid,
-    solids: List.filled(grid.cell_count, u64(0)),
-    tags: List.filled(grid.cell_count, Tag(0)),
+    slots: List.filled(grid.cell_count, Slot { solid: 0, tag: 0 }),
     patterns: Patterns(reaches),
     notes: Notes(longest),
     longest_reach: longest,
@@ -46,10 +46,10 @@ pub fn Cells.new(grid: Grid, reaches: [Reach]) -> Cells {
 
 pub inline fn Cells.has_material(self, material: Material) -> Bool { material < @reaches.size }
 
-pub inline fn Cells.solid(self, cell: Cell) -> u64 { @solids[cell] }
+pub inline fn Cells.solid(self, cell: Cell) -> u64 { @slots[cell].solid }
 
 inline fn Cells.pattern(self, cell: Cell) -> Pattern {
-  tag = @tags[cell]
+  tag = @slots[cell].tag
   if (tag & has_note) != 0 { @notes.at(tag >> 2).pattern } else { tag >> 2 }
 }
 
@@ -64,11 +64,11 @@ pub inline fn Cells.material(self, cell: Cell, bit: Int) -> Material {
 
 pub inline fn Cells.get(self, column: Cell, y: Int) -> Material? {
   cell = @grid.cell_in(column, y >> 6)
-  if words.has(@solids[cell], y & 63) { @material(cell, y & 63) } else { none }
+  if words.has(@slots[cell].solid, y & 63) { @material(cell, y & 63) } else { none }
 }
 
 pub inline fn Cells.made_of(self, cell: Cell, material: Material) -> u64 {
-  @solids[cell] & @patterns.bits_of(@pattern(cell), material)
+  @slots[cell].solid & @patterns.bits_of(@pattern(cell), material)
 }
 
 // The reach of the lowest of some solid blocks, and which of them share its material.
@@ -82,8 +82,8 @@ pub inline fn Cells.lowest_reach(self, cell: Cell, bits: u64) -> (u16, u64) {
 // Edits.
 
 pub inline fn Cells.remove(edit self, cell: Cell, bits: u64) {
-  if (@tags[cell] & all_anchored) != 0 { @add_note(cell) }
-  @solids[cell] &= ~bits
+  if (@slots[cell].tag & all_anchored) != 0 { @add_note(cell) }
+  @slots[cell].solid &= ~bits
 }
 
 pub inline fn Cells.put(edit self, cell: Cell, bits: u64, material: Material) {
@@ -92,11 +92,11 @@ pub inline fn Cells.put(edit self, cell: Cell, bits: u64, material: Material) {
 
 // Makes some blocks solid, with the materials of a pattern that's rotated down by `shift`.
 inline fn Cells.paint(edit self, cell: Cell, bits: u64, over: Pattern, shift: u8) {
-  if (@tags[cell] & all_anchored) != 0 { @add_note(cell) }
+  if (@slots[cell].tag & all_anchored) != 0 { @add_note(cell) }
 
   under = @pattern(cell)
-  solid = @solids[cell]
-  @solids[cell] = solid | bits
+  solid = @slots[cell].solid
+  @slots[cell].solid = solid | bits
   pattern = if shift == 0 and (under == over or (solid & ~bits) == 0) {
     over
   } else {
@@ -105,9 +105,9 @@ inline fn Cells.paint(edit self, cell: Cell, bits: u64, over: Pattern, shift: u8
 
   @patterns.retain(pattern)
   @patterns.release(under)
-  tag = @tags[cell]
+  tag = @slots[cell].tag
   if (tag & has_note) == 0 {
-    @tags[cell] = pattern << 2
+    @slots[cell].tag = pattern << 2
     return
   }
 
@@ -142,56 +142,56 @@ pub inline fn Cells.lower(edit self, cell: Cell, bits: u64, drop: Int) {
 // What is known about their support.
 
 pub inline fn Cells.anchored(self, cell: Cell) -> u64 {
-  tag = @tags[cell]
+  tag = @slots[cell].tag
   if (tag & has_note) != 0 { return @notes.at(tag >> 2).anchored }
-  @solids[cell] & all_if((tag & all_anchored) != 0)
+  @slots[cell].solid & all_if((tag & all_anchored) != 0)
 }
 
 pub inline fn Cells.links(self, cell: Cell) -> u64 {
-  tag = @tags[cell]
+  tag = @slots[cell].tag
   if (tag & has_note) != 0 { return @notes.at(tag >> 2).links() }
-  @solids[cell] & all_if((tag & all_anchored) != 0) & @patterns.rigid_bits(tag >> 2)
+  @slots[cell].solid & all_if((tag & all_anchored) != 0) & @patterns.rigid_bits(tag >> 2)
 }
 
 pub inline fn Cells.carried(self, cell: Cell) -> u64 {
-  tag = @tags[cell]
+  tag = @slots[cell].tag
   if (tag & has_note) != 0 { @notes.at(tag >> 2).carried() } else { 0 }
 }
 
 pub inline fn Cells.supported(self, cell: Cell) -> u64 {
-  tag = @tags[cell]
+  tag = @slots[cell].tag
   if (tag & has_note) != 0 {
     return @notes.at(tag >> 2).anchored | @notes.at(tag >> 2).flags
   }
 
-  @solids[cell] & all_if((tag & all_anchored) != 0)
+  @slots[cell].solid & all_if((tag & all_anchored) != 0)
 }
 
-pub inline fn Cells.unanchored(self, cell: Cell) -> u64 { @solids[cell] & ~@anchored(cell) }
+pub inline fn Cells.unanchored(self, cell: Cell) -> u64 { @slots[cell].solid & ~@anchored(cell) }
 
-pub inline fn Cells.loose(self, cell: Cell) -> u64 { @solids[cell] & ~@supported(cell) }
+pub inline fn Cells.loose(self, cell: Cell) -> u64 { @slots[cell].solid & ~@supported(cell) }
 
 // Whether an edit may have left something out of date.
-pub inline fn Cells.is_noted(self, cell: Cell) -> Bool { (@tags[cell] & has_note) != 0 }
+pub inline fn Cells.is_noted(self, cell: Cell) -> Bool { (@slots[cell].tag & has_note) != 0 }
 
 // The anchored blocks that are gone, or have gained or lost their rigidity.
 pub inline fn Cells.stale_anchors(self, cell: Cell) -> u64 {
-  @anchored(cell) & (~@solids[cell] | (@links(cell) ^ @rigid(cell)))
+  @anchored(cell) & (~@slots[cell].solid | (@links(cell) ^ @rigid(cell)))
 }
 
 // Returns some bits that cover the supported blocks that have had a new material since the last
 // call.
 pub inline fn Cells.take_repainted(edit self, cell: Cell) -> u64 {
   if not @is_noted(cell) { return 0 }
-  edit note = @notes.at(@tags[cell] >> 2)
+  edit note = @notes.at(@slots[cell].tag >> 2)
   if not note.is_repainted() { return 0 }
   between(replace(edit note.repainted_low, 63), replace(edit note.repainted_high, 0))
 }
 
 // Anchors some solid blocks that weren't anchored.
 pub inline fn Cells.anchor(edit self, cell: Cell, bits: u64) {
-  if not @is_noted(cell) and bits == @solids[cell] {
-    @tags[cell] |= all_anchored
+  if not @is_noted(cell) and bits == @slots[cell].solid {
+    @slots[cell].tag |= all_anchored
     return
   }
 
@@ -203,8 +203,8 @@ pub inline fn Cells.anchor(edit self, cell: Cell, bits: u64) {
 
 // Forgets that some blocks were anchored or carried.
 pub inline fn Cells.unsupport(edit self, cell: Cell, bits: u64) {
-  if not @is_noted(cell) and bits == @solids[cell] {
-    @tags[cell] &= ~all_anchored
+  if not @is_noted(cell) and bits == @slots[cell].solid {
+    @slots[cell].tag &= ~all_anchored
     return
   }
 
@@ -223,51 +223,51 @@ pub inline fn Cells.carry(edit self, cell: Cell, bits: u64, level: Level) {
 pub inline fn Cells.lowest_level(self, cell: Cell, bits: u64) -> (Level, u64) {
   require bits != 0
 
-  @notes.lowest_level(@tags[cell] >> 2, bits)
+  @notes.lowest_level(@slots[cell].tag >> 2, bits)
 }
 
 // Which of some blocks are anchored, or carried above a level that's at most the longest reach.
 pub inline fn Cells.above_level(self, cell: Cell, bits: u64, level: Level) -> u64 {
   if not @is_noted(cell) { return bits & @anchored(cell) }
-  @notes.above_level(@tags[cell] >> 2, bits, level)
+  @notes.above_level(@slots[cell].tag >> 2, bits, level)
 }
 
 inline fn Cells.note_id(edit self, cell: Cell) -> NoteId {
   if not @is_noted(cell) { @add_note(cell) }
-  @tags[cell] >> 2
+  @slots[cell].tag >> 2
 }
 
 inline fn Cells.add_note(edit self, cell: Cell) {
   note = Note { anchored: @anchored(cell), flags: @links(cell), pattern: @pattern(cell) }
-  @tags[cell] = (@notes.add(note) << 2) | has_note
+  @slots[cell].tag = (@notes.add(note) << 2) | has_note
 }
 
 // Drops a cell's note, if a tag can say the same.
 pub inline fn Cells.tidy(edit self, cell: Cell) {
   if not @is_noted(cell) { return }
-  id = @tags[cell] >> 2
+  id = @slots[cell].tag >> 2
   note = @notes.at(id)
   if note.carried() != 0 or note.is_repainted() { return }
-  if note.anchored != 0 and note.anchored != @solids[cell] { return }
+  if note.anchored != 0 and note.anchored != @slots[cell].solid { return }
 
-  @tags[cell] = (note.pattern << 2) | Tag(Int(note.anchored != 0))
+  @slots[cell].tag = (note.pattern << 2) | Tag(Int(note.anchored != 0))
   @notes.remove(id)
 }
 
 // Most of a flood's time would go on waiting for memory, first for a cell's tag and then for its
 // note.
 
-// Starts loading the cells beside one. Those in its own row are nearly always in its cache lines.
+// Starts loading the cells beside one.
 pub inline fn Cells.prefetch_beside(self, cell: Int) {
   row = @grid.width + 1
-  for other in [cell - row, cell + row] {
-    @solids.prefetch(other)
-    @tags.prefetch(other)
-  }
+  @slots.prefetch(cell - row)
+  @slots.prefetch(cell - 1)
+  @slots.prefetch(cell + 1)
+  @slots.prefetch(cell + row)
 }
 
 pub inline fn Cells.prefetch_note(self, cell: Cell) {
-  tag = @tags[cell]
+  tag = @slots[cell].tag
   if (tag & has_note) != 0 { @notes.prefetch(tag >> 2) } else { @patterns.prefetch(tag >> 2) }
 }
 
