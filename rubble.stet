@@ -113,9 +113,8 @@ pub fn World.fill(edit self, from: Position, to: Position, material: Material?) 
   for layer in (low >> 6)..=(high >> 6) {
     bits = words.in_layer(layer, low, high)
     for z in min(from.z, to.z)..=max(from.z, to.z) {
-      for x in min(from.x, to.x)..=max(from.x, to.x) {
-        @collapse.fill(edit @cells, grid.cell_in(grid.column_at(x, z), layer), bits, material)
-      }
+      first = grid.cell_in(grid.column_at(min(from.x, to.x), z), layer)
+      @collapse.fill_row(edit @cells, first, first + Cell((from.x - to.x).abs()), bits, material)
     }
   }
 }

@@ -20,6 +20,11 @@ pub inline fn Anchors.are_exact(self) -> Bool { @changed.is_empty() and @race.is
 // This has to be called for each cell that's edited.
 pub inline fn Anchors.add_change(edit self, cell: Cell) { @changed.add(cell) }
 
+// The same, for the cell at `first + n` for each bit n of a mask.
+pub inline fn Anchors.add_changes(edit self, first: Cell, mask: u64) {
+  @changed.add_many(first, mask)
+}
+
 pub inline fn Anchors.has_change(self, cell: Cell) -> Bool { @changed.has(cell) }
 
 // Works until the anchors are exact or the fuel is gone.
@@ -40,22 +45,26 @@ pub simd fn Anchors.run(
       levels.ask(parted.cell)
     } else {
       cell = @changed.pop() else return
-      @follow_up(edit cells, cell, edit levels, edit fall)
+      fuel -= @follow_up(edit cells, cell, edit levels, edit fall)
     }
 
     fuel -= 1
   }
 }
 
+// Deals with a changed cell, and returns how many of its twins were dealt with too.
 inline fn Anchors.follow_up(
   edit self,
   edit cells: Cells,
   cell: Cell,
   edit levels: Levels,
   edit fall: Fall,
-) {
+) -> Int {
   if cells.is_noted(cell) {
-    if not @make_cuts(edit cells, cell, edit levels) { return @changed.add(cell) }
+    if not @make_cuts(edit cells, cell, edit levels) {
+      @changed.add(cell)
+      return 0
+    }
 
     // A new material changes a block's joints, which may be for better or for worse.
     repainted = cells.take_repainted(cell)
@@ -63,19 +72,33 @@ inline fn Anchors.follow_up(
     if changed != 0 {
       cells.unsupport(cell, changed & cells.carried(cell))
       levels.doubt_around(cells, cell, changed)
-      @offer(cells, cell, repainted & cells.anchored(cell), edit levels)
+      if repainted != 0 {
+        @offer(cells, cell, 0, repainted & cells.anchored(cell), edit levels)
+      }
     }
   }
 
   held = held_runs(cells, cell)
+  var twins = 0
   if held != 0 {
+    // Each run with a rigid block has a joint with the same run of the next twin.
+    if held == cells.solid(cell) and runs_through(cells.rigid(cell), held) == held {
+      twins = cells.count_twins(cell, @changed.count_following(cell))
+    }
+
     cells.anchor(cell, held)
-    fall.disturb(cell, held)
-    @offer(cells, cell, held, edit levels)
+    if twins > 0 { cells.copy_to_twins(cell, twins) }
+    @changed.pop_following(cell, twins)
+    if fall.has_begun() {
+      for n in 0..=twins { fall.disturb(Cell(cell + n), held) }
+    }
+
+    @offer(cells, cell, twins, held, edit levels)
   }
 
   cells.tidy(cell)
   if cells.loose(cell) != 0 { levels.ask(cell) }
+  twins
 }
 
 // Removes a cell's stale anchors, a run at a time. Returns false if it has to wait for a race
@@ -141,20 +164,28 @@ inline fn held_runs(cells: Cells, cell: Cell) -> u64 {
   runs_through(seeds, unanchored)
 }
 
-// Passes the support of some anchored blocks to their neighbors. A cell that's waiting its turn
-// will look for support by itself, except for its blocks that already have a level.
-inline fn Anchors.offer(edit self, cells: Cells, cell: Cell, bits: u64, edit levels: Levels) {
-  cells.grid.each_end(cell, bits, (other, end) => {
-    if (cells.unanchored(other) & end) != 0 { @changed.add(other) }
-  })
+// Passes the support of some anchored blocks to their neighbors, for a cell and some of its twins.
+inline fn Anchors.offer(
+  edit self,
+  cells: Cells,
+  cell: Cell,
+  twins: Int,
+  bits: u64,
+  edit levels: Levels,
+) {
+  (row, last) = (Cell(cells.grid.width + 1), Cell(cell + twins))
+  var carried: u64 = 0
+  cells.grid.each_end(cell, bits, (other, end) => { _ = @wake(cells, other, twins, end) })
+  carried |= @wake(cells, cell - 1, 0, bits) | @wake(cells, last + 1, 0, bits)
+  carried |= @wake(cells, cell - row, twins, bits) | @wake(cells, cell + row, twins, bits)
+  if carried == 0 { return }
+  for n in 0..=twins { levels.give(Cell(cell + n), carried) }
+}
 
-  var wanted: u64 = 0
-  cells.grid.each_beside(cell, other => {
-    touching = bits & cells.unanchored(other)
-    if touching == 0 { return }
-    if (touching & cells.links(cell) & cells.rigid(other)) != 0 { @changed.add(other) }
-    wanted |= if @changed.has(other) { touching & cells.carried(other) } else { touching }
-  })
-
-  levels.give(cell, wanted)
+// Has a cell, and some more after it, look for support again if any of some blocks are unanchored.
+// Returns which of them are carried, since those won't ask for more by themselves.
+inline fn Anchors.wake(edit self, cells: Cells, first: Cell, more: Int, bits: u64) -> u64 {
+  (waking, carried) = cells.find_unanchored(first, more + 1, bits)
+  @changed.add_many(first, waking)
+  carried
 }

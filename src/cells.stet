@@ -79,6 +79,18 @@ pub inline fn Cells.lowest_reach(self, cell: Cell, bits: u64) -> (u16, u64) {
   (@reaches[material], alike)
 }
 
+// How many of the next cells are twins of one, which have the same blocks and the same support. A
+// cell with a note has none. Most of a map is in long rows of twins, and those are dealt with
+// together.
+pub inline fn Cells.count_twins(self, cell: Cell, most: Int) -> Int {
+  slot = @slots[cell]
+  for n, other in @slots[cell + 1..cell + 1 + most] {
+    if other != slot { return n }
+  }
+
+  most
+}
+
 // Edits.
 
 pub inline fn Cells.remove(edit self, cell: Cell, bits: u64) {
@@ -88,6 +100,18 @@ pub inline fn Cells.remove(edit self, cell: Cell, bits: u64) {
 
 pub inline fn Cells.put(edit self, cell: Cell, bits: u64, material: Material) {
   @paint(cell, bits, material, 0)
+}
+
+// Makes the same change to a cell's former twins as has been made to it, which left it with no
+// note.
+pub inline fn Cells.copy_to_twins(edit self, cell: Cell, count: Int) {
+  require not @is_noted(cell)
+
+  if count == 0 { return }
+  slot = @slots[cell]
+  @patterns.retain(slot.tag >> 2, count)
+  @patterns.release(@slots[cell + 1].tag >> 2, count)
+  @slots[cell + 1..cell + 1 + count].fill(slot)
 }
 
 // Makes some blocks solid, with the materials of a pattern that's rotated down by `shift`.
@@ -171,8 +195,29 @@ pub inline fn Cells.unanchored(self, cell: Cell) -> u64 { @slots[cell].solid & ~
 
 pub inline fn Cells.loose(self, cell: Cell) -> u64 { @slots[cell].solid & ~@supported(cell) }
 
+// Looks for some blocks in a row of up to 64 cells. Returns a bit for each cell in which any of
+// them are unanchored, and the blocks that are carried in any cell.
+pub inline fn Cells.find_unanchored(self, first: Cell, count: Int, bits: u64) -> (u64, u64) {
+  var found: u64 = 0, carried: u64 = 0
+  for slot in reverse @slots[first..first + count] {
+    var anchored = all_if((slot.tag & all_anchored) != 0)
+    if (slot.tag & has_note) != 0 {
+      anchored = @notes.at(slot.tag >> 2).anchored
+      carried |= @notes.at(slot.tag >> 2).carried()
+    }
+
+    found = (found <<% 1) | u64(Int((slot.solid & bits & ~anchored) != 0))
+  }
+
+  (found, carried & bits)
+}
+
 // Whether an edit may have left something out of date.
 pub inline fn Cells.is_noted(self, cell: Cell) -> Bool { (@slots[cell].tag & has_note) != 0 }
+
+pub inline fn Cells.is_all_loose(self, cell: Cell) -> Bool {
+  (@slots[cell].tag & (all_anchored | has_note)) == 0
+}
 
 // The anchored blocks that are gone, or have gained or lost their rigidity.
 pub inline fn Cells.stale_anchors(self, cell: Cell) -> u64 {

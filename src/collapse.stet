@@ -13,6 +13,7 @@ import ./landing { Landing }
 import ./levels { Levels }
 import ./materials { Material }
 import ./piece { Piece }
+import ./words
 
 pub type Collapse { anchors: Anchors, levels: Levels, fall: Fall, landing: Landing? = none }
 
@@ -55,6 +56,30 @@ pub inline fn Collapse.fill(
   }
 }
 
+// Fills the same blocks of each cell in a row.
+pub simd fn Collapse.fill_row(
+  edit self,
+  edit cells: Cells,
+  first: Cell,
+  last: Cell,
+  bits: u64,
+  material: Material?,
+) {
+  var cell = first
+  while cell <= last {
+    // Twins that are all loose need nothing but the edit itself. That's how a map is loaded.
+    is_plain = not @fall.has_begun() and cells.is_all_loose(cell)
+    twins = if is_plain { cells.count_twins(cell, min(Int(last - cell), 63)) } else { 0 }
+    @fill(edit cells, cell, bits, material)
+    if twins > 0 {
+      cells.copy_to_twins(cell, twins)
+      if material is not none { @anchors.add_changes(cell, words.between(1, twins)) }
+    }
+
+    cell += Cell(twins + 1)
+  }
+}
+
 // Edits one block, and starts loading what the next step will need to follow that up.
 pub inline fn Collapse.edit_block(
   edit self,
@@ -88,7 +113,7 @@ fn Collapse.warn_fall(edit self, edit cells: Cells, cell: Cell, bits: u64, is_bu
 pub simd fn Collapse.step(edit self, edit cells: Cells, budget: Int) -> List<Piece> {
   var fuel = budget.saturating_mul(@fall.pace)
   @land(edit cells, edit fuel)
-  if fuel == 0 { return [] }
+  if fuel <= 0 { return [] }
 
   @anchors.run(edit cells, edit fuel, edit @levels, edit @fall)
   @levels.run(edit cells, edit fuel, edit @fall)

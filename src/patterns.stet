@@ -91,13 +91,13 @@ pub inline fn Patterns.lowest_alike(self, pattern: Pattern, bits: u64) -> (Mater
   (Material(material), bits & ~differs)
 }
 
-pub inline fn Patterns.retain(edit self, pattern: Pattern) {
-  if @is_mixed(pattern) { @users[pattern] += 1 }
+pub inline fn Patterns.retain(edit self, pattern: Pattern, count: Int = 1) {
+  if @is_mixed(pattern) { @users[pattern] += u32(count) }
 }
 
-pub inline fn Patterns.release(edit self, pattern: Pattern) {
+pub inline fn Patterns.release(edit self, pattern: Pattern, count: Int = 1) {
   if not @is_mixed(pattern) { return }
-  @users[pattern] -= 1
+  @users[pattern] -= u32(count)
   if @users[pattern] == 0 { @unused.push(pattern) }
 }
 

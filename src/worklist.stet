@@ -2,6 +2,7 @@
 // They come out a page of 64 at a time, oldest page first, which keeps neighbors together.
 import ./grid { Cell, Grid }
 import ./queue { Queue }
+import ./words
 
 pub type Worklist {
   pages: List<u64>,
@@ -18,10 +19,12 @@ pub inline fn Worklist.has(self, cell: Cell) -> Bool {
   ((@pages[cell >> 6] >> (cell & 63)) & 1) == 1
 }
 
-pub inline fn Worklist.add(edit self, cell: Cell) {
-  page = @pages[cell >> 6]
-  @pages[cell >> 6] = page | (u64(1) << (cell & 63))
-  if page == 0 { @queue.push(cell >> 6) }
+pub inline fn Worklist.add(edit self, cell: Cell) { @add_to_page(cell >> 6, u64(1) << (cell & 63)) }
+
+inline fn Worklist.add_to_page(edit self, number: u32, mask: u64) {
+  page = @pages[number]
+  @pages[number] = page | mask
+  if page == 0 { @queue.push(number) }
 }
 
 pub inline fn Worklist.pop(edit self) -> Cell? {
@@ -31,4 +34,26 @@ pub inline fn Worklist.pop(edit self) -> Cell? {
   @pages[number] = rest
   if rest == 0 { @queue.pop() }
   number * 64 + u32(page.trailing_zeros())
+}
+
+// Adds the cell at `first + n` for each bit n of a mask.
+pub inline fn Worklist.add_many(edit self, first: Cell, mask: u64) {
+  low = mask <<% (first & 63)
+  if low != 0 { @add_to_page(first >> 6, low) }
+  high = mask.rotate_left(first & 63) & ~low
+  if high != 0 { @add_to_page((first >> 6) + 1, high) }
+}
+
+// How many of the cells that would be popped next follow on from one, within its page.
+pub inline fn Worklist.count_following(self, cell: Cell) -> Int {
+  number = @queue.peek() else return 0
+  if number != cell >> 6 or (@pages[number] & words.between(0, cell & 63)) != 0 { return 0 }
+  (~((@pages[number] >> (cell & 63)) >> 1)).trailing_zeros()
+}
+
+// Pops some of the cells that `count_following` counted.
+pub inline fn Worklist.pop_following(edit self, cell: Cell, count: Int) {
+  if count == 0 { return }
+  @pages[cell >> 6] &= ~words.between(0, Int(cell & 63) + count)
+  if @pages[cell >> 6] == 0 { @queue.pop() }
 }
