@@ -51,6 +51,7 @@ inline fn Levels.doubt(edit self, cell: Cell, bits: u64) {
 pub simd fn Levels.run(edit self, edit cells: Cells, edit fuel: Int, edit fall: Fall) {
   while fuel > 0 and @doubted.pop() is some(patch) {
     fuel -= 1
+    prefetch_ahead(cells, @doubted)
     @check(edit cells, patch)
   }
 
@@ -64,6 +65,7 @@ pub simd fn Levels.run(edit self, edit cells: Cells, edit fuel: Int, edit fall: 
 
   while fuel > 0 and @giving.pop() is some(patch) {
     fuel -= 1
+    prefetch_ahead(cells, @giving)
     @spread(edit cells, patch, edit fall)
   }
 }
@@ -80,6 +82,8 @@ inline fn Levels.check(edit self, edit cells: Cells, doubted: Patch) {
     rest &= ~alike
     if lost == 0 { continue }
 
+    cells.prefetch_beside(cell - cells.grid.width - 1)
+    cells.prefetch_beside(cell + cells.grid.width + 1)
     cells.unsupport(cell, lost)
     cells.tidy(cell)
     @ask(cell)
@@ -193,4 +197,9 @@ inline fn Levels.raise(
   cells.carry(cell, raised, level)
   fall.disturb(cell, raised)
   @give(cell, raised)
+}
+
+inline fn prefetch_ahead(cells: Cells, queue: Queue<Patch>) {
+  if queue.peek(1) is some(next) { cells.prefetch_notes_beside(next.cell) }
+  if queue.peek(4) is some(later) { cells.prefetch_beside(later.cell) }
 }
