@@ -5,6 +5,7 @@
 // measured again if something is put in it. Digging under a piece only matters if it removes a
 // stop, which is a block that a drop was limited by. The plan is spoiled, and starts over, if a
 // stop or a piece is edited, gets support, or is touched by a new piece.
+import hint
 import ./piece { Mask, Piece, Position }
 import ./cells { Cells }
 import ./drops { Drops, PieceId }
@@ -137,9 +138,14 @@ inline fn Fall.enlist(edit self, cells: Cells, cell: Cell, seeds: u64, is_along_
   loose = cells.loose(cell)
   if (seeds & loose) == 0 { return }
   own = @owners.bits_of(cell, piece)
-  if (seeds & loose & ~own) == 0 { return }
+  if (seeds & loose & ~own) != 0 {
+    @add_member(cell, runs_through(seeds & ~own, loose) & ~own, is_along_row)
+  }
+}
 
-  bits = runs_through(seeds & ~own, loose) & ~own
+fn Fall.add_member(edit self, cell: Cell, bits: u64, is_along_row: Bool) {
+  hint.no_inline()
+  piece = PieceId(@starts.size - 1)
   if @owners.find(cell, bits) is not none { @spoil() }
   if @owners.add(cell, piece, bits) { @members.push(cell) }
   if is_along_row {

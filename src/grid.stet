@@ -56,6 +56,8 @@ pub inline fn Grid.place_of(self, column: Cell) -> (Int, Int) {
 }
 
 // Visits the four cells beside one that's inside the world. A loop over them wouldn't be unrolled.
+// That makes four copies of `visit`, so the floods keep what it seldom does in functions of their
+// own.
 pub inline fn Grid.each_beside(self, cell: Cell, visit: fn(Cell)) {
   row = u32(@width + 1)
   visit(cell - 1)

@@ -8,6 +8,7 @@
 //
 // Each unit reads the world as it is then, so edits may come between any two, as long as the
 // anchors have caught up with them.
+import hint
 import ./cells { Cells }
 import ./fall { Fall }
 import ./grid { Cell, Grid, Patch }
@@ -101,11 +102,18 @@ inline fn unjustified(cells: Cells, cell: Cell, runs: u64, level: Level) -> u64 
   var rest = runs
   cells.grid.each_beside(cell, other => {
     higher = cells.above_level(other, rest, level)
-    if higher == 0 { return }
-    rest &= ~runs_through(reaching(cells, cell, reaching(cells, other, higher, level), level), rest)
+    if higher != 0 {
+      rest &= ~runs_through(strong_joints(cells, cell, other, higher, level), rest)
+    }
   })
 
   rest
+}
+
+// Which of some joints between two cells have at least a certain reach.
+fn strong_joints(cells: Cells, one: Cell, other: Cell, joints: u64, least: Level) -> u64 {
+  hint.no_inline()
+  reaching(cells, one, reaching(cells, other, joints, least), least)
 }
 
 // Which of some solid blocks have at least a certain reach.
@@ -141,7 +149,8 @@ inline fn Levels.spread(edit self, edit cells: Cells, from: Patch, edit fall: Fa
     rest &= ~alike
 
     if anchored == 0 {
-      @raise(edit cells, cell, next_to(givers) & ~alike, level, edit fall)
+      stacked = next_to(givers) & ~alike & cells.solid(cell)
+      if stacked != 0 { @raise(edit cells, cell, stacked, level, edit fall) }
       grid.each_end(cell, givers, (other, end) => @raise(edit cells, other, end, level, edit fall))
     }
 
@@ -165,23 +174,36 @@ inline fn Levels.spread_sideways(
     givers &= ~joints
     if own_reach == 0 { continue }
 
-    best = after_crossing(level, own_reach, own_reach)
+    best = after_crossing(level, own_reach)
     grid.each_beside(from.cell, other => {
       var takers = joints & cells.solid(other)
       takers &= ~cells.above_level(other, takers, best - 1)
-      while takers != 0 {
-        (reach, alike) = cells.lowest_reach(other, takers)
-        takers &= ~alike
-        if reach > 0 {
-          @raise(edit cells, other, alike, after_crossing(level, own_reach, reach), edit fall)
-        }
-      }
+      if takers != 0 { @cross(edit cells, other, takers, best, edit fall) }
     })
   }
 }
 
+// Raises some blocks to a level that has been brought to their sides, or as near as their reaches
+// allow.
+fn Levels.cross(
+  edit self,
+  edit cells: Cells,
+  cell: Cell,
+  takers: u64,
+  best: Level,
+  edit fall: Fall,
+) {
+  hint.no_inline()
+  var rest = takers
+  while rest != 0 {
+    (reach, alike) = cells.lowest_reach(cell, rest)
+    rest &= ~alike
+    if reach > 0 { @raise(edit cells, cell, alike, min(best, reach), edit fall) }
+  }
+}
+
 // Raises some blocks to a level, along with the rest of their runs, wherever they're below it.
-inline fn Levels.raise(
+fn Levels.raise(
   edit self,
   edit cells: Cells,
   cell: Cell,
@@ -189,8 +211,8 @@ inline fn Levels.raise(
   level: Level,
   edit fall: Fall,
 ) {
+  hint.no_inline()
   solid = cells.solid(cell)
-  if (seeds & solid) == 0 { return }
   raised = runs_through(seeds, solid & ~cells.above_level(cell, solid, level - 1))
   if raised == 0 { return }
 

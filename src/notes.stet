@@ -137,12 +137,18 @@ pub inline fn Notes.above_level(self, id: NoteId, bits: u64, level: Level) -> u6
 
   if (bits & note.carried()) == 0 { return bits & note.anchored }
 
+  bits & (note.anchored | (note.flags & @planes_above(note.slot, level)))
+}
+
+fn Notes.planes_above(self, slot: u32, level: Level) -> u64 {
+  hint.no_inline()
+
   // Each higher bit of the numbers overrules the lower ones, wherever they differ in it.
   var is_above: u64 = 0, rest = level
-  for plane in @planes_of(note.slot) {
+  for plane in @planes_of(slot) {
     is_above = (plane & is_above) | ((plane | is_above) & all_if((rest & 1) == 0))
     rest >>= 1
   }
 
-  bits & (note.anchored | (note.flags & is_above))
+  is_above
 }

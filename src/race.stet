@@ -72,7 +72,8 @@ inline fn Race.start_searches(edit self, cells: Cells, cell: Cell, seeds: u64) {
   }
 }
 
-inline fn Race.start_search(edit self, cells: Cells, cell: Cell, run: u64) {
+fn Race.start_search(edit self, cells: Cells, cell: Cell, run: u64) {
+  hint.no_inline()
   id = @search_count
   @search_count += 1
   if id == @searches.size {
@@ -131,7 +132,19 @@ inline fn Race.visit(
     }
   }
 
-  if fresh == 0 { return }
+  if fresh != 0 { @claim_runs(cells, search, cell, fresh, is_next) }
+}
+
+// Gives a search the runs through some blocks that no search has been to.
+fn Race.claim_runs(
+  edit self,
+  cells: Cells,
+  search: SearchId,
+  cell: Cell,
+  fresh: u64,
+  is_next: Bool,
+) {
+  hint.no_inline()
   bits = runs_through(fresh, cells.anchored(cell))
   if cells.grid.touches_ground(cell, bits) { return @join(@searches[search].team, ground_team) }
 
