@@ -35,7 +35,7 @@ pub fn Cells.new(grid: Grid, reaches: [Reach]) -> Cells {
   Cells {
     grid,
     slots: List.filled(grid.cell_count, Slot { solid: 0, tag: 0 }),
-    patterns: Patterns(reaches),
+    patterns: Patterns(reaches, (Int(grid.cell_count) >> 10).clamp(16, 4096)),
     notes: Notes(longest),
     longest_reach: longest,
     reaches: reaches.map(reach => if reach is :blocks(count) { count } else { longest }),

@@ -23,11 +23,11 @@ pub type Patterns {
 
   // Recent blends, by their hash. This is how cells that get the same edits come to share a
   // pattern. Each entry counts as a user of the three patterns that it names.
-  recent: [Remembered; 64],
+  recent: List<Remembered>,
 }
 
-pub fn Patterns.new(reaches: [Reach]) -> Patterns {
-  require 1 <= reaches.size <= max_materials
+pub fn Patterns.new(reaches: [Reach], memory_size: Size) -> Patterns {
+  require 1 <= reaches.size <= max_materials, 1 <= memory_size <= 1 << 16
 
   plane_count = u64(reaches.size - 1).bit_width()
   var planes = List<u64>()
@@ -41,7 +41,10 @@ pub fn Patterns.new(reaches: [Reach]) -> Patterns {
     planes,
     rigid: reaches.map(reach => all_if(reach is :unlimited)),
     users: List.filled(reaches.size, u32(0)),
-    recent: [Remembered { blend: Blend { bits: 0, under: 0, over: 0, shift: 0 }, result: 0 }; 64],
+    recent: List.filled(memory_size, Remembered {
+      blend: Blend { bits: 0, under: 0, over: 0, shift: 0 },
+      result: 0,
+    }),
   }
 }
 
@@ -111,7 +114,9 @@ pub inline fn Patterns.blend(
   shift: u8,
 ) -> Pattern {
   blend = Blend { bits, under, over, shift }
-  slot = Int((((bits ^ (bits >> 29)) +% u64(under)) *% 0x9e37_79b9_7f4a_7c15) >> 58)
+  hash = ((bits ^ (bits >> 29)) +% u64(under) *% 0x1_0001_0001 +% (u64(over) << 20))
+    *% 0x9e37_79b9_7f4a_7c15
+  slot = Int(hash.mul_high(u64(@recent.size)))
   if @recent[slot].blend != blend { @remember(slot, blend) }
   @recent[slot].result
 }

@@ -3,7 +3,7 @@ import random
 const reaches: List<Reach> = [:blocks(1), :unlimited, :blocks(0), :unlimited, :blocks(7)]
 
 test "blends have the right materials, and the unused ones are reused" (seed: u32) {
-  var rng = random.new(seed), patterns = Patterns(reaches)
+  var rng = random.new(seed), patterns = Patterns(reaches, 64)
   var held = List.filled_by(5, n => (Pattern(n), [Material(n); 64]))
   for _ in 0..500 {
     (target, source, shift) = (rng.below(5), rng.below(5), rng.below(3) * 31)
@@ -43,7 +43,7 @@ test "blends have the right materials, and the unused ones are reused" (seed: u3
 }
 
 test "the same edit to the same pattern gives the same pattern" {
-  var patterns = Patterns(reaches)
+  var patterns = Patterns(reaches, 64)
   first = patterns.blend(1, 4, 0xff00, 0)
   expect patterns.blend(1, 4, 0xff00, 0) == first
   expect patterns.blend(1, 2, 0xff00, 0) != first
