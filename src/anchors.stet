@@ -37,19 +37,24 @@ pub simd fn Anchors.run(
 ) {
   while fuel > 0 {
     if @race.is_running() {
-      @race.take_turn(cells)
+      fuel -= @race.take_turn(cells)
     } else if @race.next_parted() is some(parted) {
-      cells.unsupport(parted.cell, parted.bits)
-      cells.tidy(parted.cell)
-      levels.doubt_around(cells, parted.cell, parted.bits)
-      levels.ask(parted.cell)
+      fuel -= parted.length()
+      for cell in parted.first..=parted.last {
+        unanchor(edit cells, Cell(cell), parted.bits, edit levels)
+      }
     } else {
       cell = @changed.pop() else return
-      fuel -= @follow_up(edit cells, cell, edit levels, edit fall)
+      fuel -= 1 + @follow_up(edit cells, cell, edit levels, edit fall)
     }
-
-    fuel -= 1
   }
+}
+
+inline fn unanchor(edit cells: Cells, cell: Cell, bits: u64, edit levels: Levels) {
+  cells.unsupport(cell, bits)
+  cells.tidy(cell)
+  levels.doubt_around(cells, cell, bits)
+  levels.ask(cell)
 }
 
 // Deals with a changed cell, and returns how many of its twins were dealt with too.
@@ -81,8 +86,7 @@ inline fn Anchors.follow_up(
   held = held_runs(cells, cell)
   var twins = 0
   if held != 0 {
-    // Each run with a rigid block has a joint with the same run of the next twin.
-    if held == cells.solid(cell) and runs_through(cells.rigid(cell), held) == held {
+    if held == cells.solid(cell) and cells.is_joined_to_twins(cell) {
       twins = cells.count_twins(cell, @changed.count_following(cell))
     }
 

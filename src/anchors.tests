@@ -186,3 +186,25 @@ test "a cut in a thicket of stone and wood parts just what it should" (seed: u32
     site.fill(rng.below(3), rng.below(3), low, low + rng.between(1, 3), none)
   }
 }
+
+test "a long search takes rows of twins, but only those that are joined" (seed: u32) {
+  var rng = random.new(seed), site = Site(40, 8, 30)
+  for z in 0..30 {
+    for x in 0..40 {
+      site.fill(x, z, if x + z == 0 { 0 } else { 5 }, 6, stone)
+    }
+  }
+
+  // Wooden twins are anchored only by pillars of their own.
+  for _ in 0..6 {
+    (left, z) = (rng.between(1, 30), rng.between(20, 29))
+    material: Material? = if rng.chance(0.5) { wood } else { none }
+    for x in left..left + 9 { site.fill(x, z, 5, 6, material) }
+  }
+
+  site.fill(39, 29, rng.below(2), 6, stone)
+  site.catch_up()
+  site.fill(0, 0, 2, 3, none)
+  site.catch_up()
+  expect site.marked() == site.plainly_anchored()
+}

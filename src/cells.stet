@@ -79,9 +79,13 @@ pub inline fn Cells.lowest_reach(self, cell: Cell, bits: u64) -> (u16, u64) {
   (@reaches[material], alike)
 }
 
-// How many of the next cells are twins of one, which have the same blocks and the same support. A
-// cell with a note has none. Most of a map is in long rows of twins, and those are dealt with
-// together.
+// Twins have the same blocks and the same support, and a cell with a note has none. Most of a map
+// is in long rows of twins, and those are dealt with together.
+pub inline fn Cells.are_twins(self, cell: Cell, other: Int) -> Bool {
+  @slots[cell] == @slots[other]
+}
+
+// How many twins follow a cell.
 pub inline fn Cells.count_twins(self, cell: Cell, most: Int) -> Int {
   slot = @slots[cell]
   for n, other in @slots[cell + 1..cell + 1 + most] {
@@ -89,6 +93,11 @@ pub inline fn Cells.count_twins(self, cell: Cell, most: Int) -> Int {
   }
 
   most
+}
+
+// Whether each of a cell's runs has a rigid block, and so a rigid joint with a twin beside it.
+pub inline fn Cells.is_joined_to_twins(self, cell: Cell) -> Bool {
+  words.runs_through(@rigid(cell), @solid(cell)) == @solid(cell)
 }
 
 // Edits.

@@ -9,14 +9,16 @@ import hint
 import ./piece { Mask, Piece, Position }
 import ./cells { Cells }
 import ./drops { Drops, PieceId }
-import ./grid { Cell, Grid, Patch, are_in_one_row }
+import ./grid { Cell, Grid, Row }
 import ./owners { Owner, Owners }
-import ./queue { Queue }
 import ./words { lowest_bit, lowest_run, runs_through }
 import ./worklist { Worklist }
 
 // The owner of the stops. Every other owner is a piece.
 pub const stop: Owner = 0xffff_ffff
+
+// Where a piece's members start, and how many different cells they have.
+data Group { first_member: Size, cell_count: Int = 0 }
 
 pub type Fall {
   pub readonly loose: Worklist,  // Every loose block is in a piece, or in one of these cells.
@@ -24,14 +26,14 @@ pub type Fall {
   pub readonly drops: Drops = Drops(),
   pieces: List<Piece> = [],
 
-  // The cells of each piece in turn, and where each piece's start.
-  pub readonly members: List<Cell> = [],
-  starts: List<u32> = [],
+  // What the flood reached, for each piece in turn. A cell is listed again if it's reached again.
+  pub readonly members: List<Row> = [],
+  groups: List<Group> = [],
 
-  frontier: Queue<Patch> = Queue(),  // Of the newest piece.
-  measured_members: Size = 0,
-  measured_pieces: Size = 0,  // Counting one that's partly done.
-  built_in: Worklist,         // The columns to measure again.
+  // How far each pass has got.
+  flooded: Size = 0,
+  measured: Size = 0,
+  built_in: Worklist,  // The columns to measure again.
   pub readonly largest: PieceId = 0,
 
   is_spoiled: Bool = false,
@@ -45,17 +47,16 @@ pub fn Fall.new(grid: Grid) -> Fall {
   Fall { loose: Worklist(grid), owners: Owners(grid), built_in: Worklist(grid) }
 }
 
-pub inline fn Fall.has_begun(self) -> Bool { not @starts.is_empty() }
+pub inline fn Fall.has_begun(self) -> Bool { not @groups.is_empty() }
 
 pub fn Fall.clear(edit self) {
   @owners.clear()
   @drops.clear()
   @pieces.clear()
   @members.clear()
-  @starts.clear()
-  @frontier.clear()
-  @measured_members = 0
-  @measured_pieces = 0
+  @groups.clear()
+  @flooded = 0
+  @measured = 0
   @largest = 0
   @is_spoiled = false
 }
@@ -78,7 +79,7 @@ fn Fall.spoil(edit self) {
 
 pub inline fn Fall.is_planned(self) -> Bool {
   @loose.is_empty()
-    and @measured_members == @members.size
+    and @measured == @members.size
     and not @is_spoiled
     and @built_in.is_empty()
     and @drops.are_exact()
@@ -87,21 +88,30 @@ pub inline fn Fall.is_planned(self) -> Bool {
 // Works until the fall is planned or the fuel is gone. What's known about support has to be exact.
 pub simd fn Fall.run(edit self, cells: Cells, edit fuel: Int) {
   while fuel > 0 and not @is_planned() {
-    fuel -= 1
+    var cost = 1
     if @is_spoiled {
-      if @members.pop() is some(cell) { @loose.add(cell) } else { @clear() }
-    } else if @frontier.pop() is some(from) {
-      @flood(cells, from)
+      cost = @forget_member()
+    } else if @flooded < @members.size {
+      cost = @flood(cells)
     } else if @loose.pop() is some(cell) {
       @start_piece(cells, cell)
-    } else if @measured_members < @members.size {
-      @measure_next(cells)
+    } else if @measured < @members.size {
+      cost = @measure_member(cells)
     } else if @built_in.pop() is some(column) {
       @measure_again(cells, column)
     } else {
       @drops.advance()
     }
+
+    fuel -= cost
   }
+}
+
+fn Fall.forget_member(edit self) -> Int {
+  row = @members.pop() else panic("a spoiled plan has a member")
+  @loose.add_many(row.first, words.between(0, row.length() - 1))
+  if @members.is_empty() { @clear() }
+  row.length()
 }
 
 // Hands over the pieces of a fall that's planned. There may be none.
@@ -118,62 +128,78 @@ inline fn Fall.start_piece(edit self, cells: Cells, cell: Cell) {
   if unclaimed == 0 { return }
 
   if unclaimed != lowest_run(unclaimed) { @loose.add(cell) }
-  @starts.push(u32(@members.size))
+  @groups.push(Group { first_member: @members.size })
   @drops.add_piece()
-  @enlist(cells, cell, lowest_bit(unclaimed))
+  @add_member(cells, cell, lowest_run(unclaimed), cells.loose(cell))
 }
 
-inline fn Fall.flood(edit self, cells: Cells, from: Patch) {
-  cells.grid.each_end(from.cell, from.bits, (other, end) => @enlist(cells, other, end))
-  cells.grid.each_beside(
-    from.cell,
-    other => @enlist(cells, other, from.bits, are_in_one_row(from.cell, other)),
-  )
+// Floods from the next member, and returns how long it is.
+inline fn Fall.flood(edit self, cells: Cells) -> Int {
+  from = @members[@flooded]
+  @flooded += 1
+  cells.grid.each_end_of_row(from, (other, end) => @enlist(cells, other, end))
+  cells.grid.each_beside_row(from, other => @enlist(cells, other, from.bits))
+  from.length()
 }
 
-// Adds the loose runs through some blocks to the newest piece. The flood finishes a row before it
-// goes on, so that it and every later pass over the members read memory in order.
-inline fn Fall.enlist(edit self, cells: Cells, cell: Cell, seeds: u64, is_along_row: Bool = false) {
-  piece = PieceId(@starts.size - 1)
+// Adds the loose runs through some blocks to the newest piece.
+inline fn Fall.enlist(edit self, cells: Cells, cell: Cell, seeds: u64) {
   loose = cells.loose(cell)
   if (seeds & loose) == 0 { return }
-  own = @owners.bits_of(cell, piece)
-  if (seeds & loose & ~own) != 0 {
-    @add_member(cell, runs_through(seeds & ~own, loose) & ~own, is_along_row)
-  }
+  rest = loose & ~@owners.bits_of(cell, PieceId(@groups.size - 1))
+  if (seeds & rest) != 0 { @add_member(cells, cell, seeds, rest) }
 }
 
-fn Fall.add_member(edit self, cell: Cell, bits: u64, is_along_row: Bool) {
+fn Fall.add_member(edit self, cells: Cells, cell: Cell, seeds: u64, loose: u64) {
   hint.no_inline()
-  piece = PieceId(@starts.size - 1)
-  if @owners.find(cell, bits) is not none { @spoil() }
-  if @owners.add(cell, piece, bits) { @members.push(cell) }
-  if is_along_row {
-    @frontier.push_first(Patch { cell, bits })
-  } else {
-    @frontier.push(Patch { cell, bits })
+  piece = PieceId(@groups.size - 1)
+  var row = Row { first: cell, last: cell, bits: runs_through(seeds, loose) }
+  if @owners.find(cell, row.bits) is not none {
+    @spoil()
+  } else if @owners.add(cell, piece, row.bits) {
+    if row.bits == cells.solid(cell) { row = @owners.add_twins(cells, cell) }
+    @groups[piece].cell_count += row.length()
   }
+
+  @members.push(row)
 }
 
-fn Fall.size_of(self, piece: Int) -> Int {
-  (if piece + 1 < @starts.size { Int(@starts[piece + 1]) } else { @members.size }) - @starts[piece]
+// Describes and measures the next member, and returns how long it is.
+inline fn Fall.measure_member(edit self, cells: Cells) -> Int {
+  row = @members[@measured]
+  layer = cells.grid.layer_of(row.first)
+  (x, z) = cells.grid.place_of(cells.grid.cell_in(row.first, -layer))
+  if @groups.get(@pieces.size) is some(next) and next.first_member == @measured {
+    @add_description(Position { x, y: layer * 64 + row.bits.trailing_zeros(), z })
+  }
+
+  @measured += 1
+  id = PieceId(@pieces.size - 1)
+  for n in 0..row.length() {
+    cell = Cell(row.first + n)
+    bits = @owners.bits_of(cell, id)
+
+    // Of the members that share a cell, the one with its lowest block speaks for them all.
+    if (row.bits & lowest_bit(bits)) == 0 { continue }
+    add_mask(edit @pieces[id], Mask { x: u16(x + n), y: u16(layer * 64), z: u16(z), bits })
+    @measure(cells, cell, id, bits)
+  }
+
+  row.length()
 }
 
-inline fn Fall.measure_next(edit self, cells: Cells) {
-  cell = @members[@measured_members]
-  is_first = @measured_pieces < @starts.size and @starts[@measured_pieces] == @measured_members
-  @measured_members += 1
-  @measured_pieces += Int(is_first)
-  id = PieceId(@measured_pieces - 1)
-  bits = @owners.bits_of(cell, id)
+fn Fall.add_description(edit self, corner: Position) {
+  id = PieceId(@pieces.size)
+  var masks = List<Mask>()
+  masks.reserve_exact(@groups[id].cell_count)
+  @pieces.push(Piece { drop: 0, block_count: 0, low: corner, high: corner, masks })
+  if @groups[id].cell_count > @groups[@largest].cell_count { @largest = id }
+}
 
-  layer = cells.grid.layer_of(cell)
-  (x, z) = cells.grid.place_of(cells.grid.cell_in(cell, -layer))
-  (low, high) = (layer * 64 + bits.trailing_zeros(), layer * 64 + bits.bit_width() - 1)
-  if is_first { @add_description(id, Position { x, y: low, z }) }
-
-  edit piece = @pieces[id]
-  piece.block_count += bits.count_ones()
+inline fn add_mask(edit piece: Piece, mask: Mask) {
+  (x, z) = (Int(mask.x), Int(mask.z))
+  (low, high) = (Int(mask.y) + mask.bits.trailing_zeros(), Int(mask.y) + mask.bits.bit_width() - 1)
+  piece.block_count += mask.bits.count_ones()
   piece.low = Position { x: min(piece.low.x, x), y: min(piece.low.y, low), z: min(piece.low.z, z) }
   piece.high = Position {
     x: max(piece.high.x, x),
@@ -181,15 +207,7 @@ inline fn Fall.measure_next(edit self, cells: Cells) {
     z: max(piece.high.z, z),
   }
 
-  piece.masks.push(Mask { x: u16(x), y: u16(layer * 64), z: u16(z), bits })
-  @measure(cells, cell, id, bits)
-}
-
-fn Fall.add_description(edit self, id: PieceId, corner: Position) {
-  var masks = List<Mask>()
-  masks.reserve_exact(@size_of(id))
-  @pieces.push(Piece { drop: 0, block_count: 0, low: corner, high: corner, masks })
-  if @size_of(id) > @size_of(@largest) { @largest = id }
+  piece.masks.push(mask)
 }
 
 // Limits a piece's drop by what's under its blocks in one cell.

@@ -12,6 +12,11 @@ pub type Cell = u32
 // Some of the blocks of one cell.
 pub data Patch { cell: Cell, bits: u64 }
 
+// The same blocks of some cells that are side by side, including both ends.
+pub data Row { first: Cell, last: Cell, bits: u64 }
+
+pub inline fn Row.length(self) -> Int { Int(@last) - @first + 1 }
+
 pub type Grid {
   pub readonly width: Side,
   pub readonly height: Side,
@@ -66,8 +71,15 @@ pub inline fn Grid.each_beside(self, cell: Cell, visit: fn(Cell)) {
   visit(cell + row)
 }
 
-// Whether two cells that touch are side by side in memory.
-pub inline fn are_in_one_row(one: Cell, other: Cell) -> Bool { (Int(one) - other).abs() == 1 }
+// The same for a row, without the cells that are in it.
+pub inline fn Grid.each_beside_row(self, row: Row, visit: fn(Cell)) {
+  visit(row.first - 1)
+  visit(row.last + 1)
+  for cell in row.first..=row.last {
+    visit(Cell(cell - (@width + 1)))
+    visit(Cell(cell + (@width + 1)))
+  }
+}
 
 pub inline fn Grid.above(self, cell: Cell) -> Cell? {
   if cell < @cell_count - @layer_size { cell + @layer_size } else { none }
@@ -85,6 +97,11 @@ pub inline fn Grid.touches_ground(self, cell: Cell, bits: u64) -> Bool {
 pub inline fn Grid.each_end(self, cell: Cell, bits: u64, visit: fn(Cell, u64)) {
   if (bits & 1) != 0 and @below(cell) is some(under) { visit(under, u64(1) << 63) }
   if (bits >> 63) != 0 and @above(cell) is some(over) { visit(over, 1) }
+}
+
+pub inline fn Grid.each_end_of_row(self, row: Row, visit: fn(Cell, u64)) {
+  if (row.bits & (1 | (u64(1) << 63))) == 0 { return }
+  for cell in row.first..=row.last { @each_end(Cell(cell), row.bits, visit) }
 }
 
 // Where some of a cell's blocks are after a drop that leaves them above the ground. They may be

@@ -78,8 +78,10 @@ pub simd fn Landing.run(
   edit anchors: Anchors,
 ) -> Bool {
   while fuel > 0 and @landed_members < fall.members.size {
-    fuel -= 1
-    @land(edit fall, edit cells, cells.grid.column_of(fall.members[@landed_members]), edit anchors)
+    row = fall.members[@landed_members]
+    fuel -= row.length()
+    column = cells.grid.column_of(row.first)
+    for n in 0..row.length() { @land(edit fall, edit cells, Cell(column + n), edit anchors) }
     @landed_members += 1
   }
 

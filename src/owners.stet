@@ -1,5 +1,6 @@
 // Which blocks a flood has come to, and who got to each. It takes room only near those blocks.
-import ./grid { Cell, Grid }
+import ./cells { Cells }
+import ./grid { Cell, Grid, Row }
 
 pub type Owner = u32
 
@@ -84,6 +85,28 @@ pub inline fn Owners.add(edit self, cell: Cell, owner: Owner, bits: u64) -> igno
   edit share = @shares[at]
   share.owner = owner
   replace(edit share.bits, share.bits | bits) == 0
+}
+
+// Once all of a cell's blocks have one owner, gives it those of the twins on either side that have
+// no owner yet, as far as the ends of the page.
+pub inline fn Owners.add_twins(edit self, cells: Cells, cell: Cell) -> Row {
+  page_start = cell - cell % page_size
+  start = @first_share(page_start)
+  edit shares = @shares[start..start + page_size]
+  var low = Int(cell % page_size), high = Int(cell % page_size)
+  share = copy shares[low]
+  while low > 0 and shares[low - 1].bits == 0 and cells.are_twins(cell, page_start + low - 1) {
+    low -= 1
+  }
+
+  while high < page_size - 1
+      and shares[high + 1].bits == 0
+      and cells.are_twins(cell, page_start + high + 1) {
+    high += 1
+  }
+
+  shares[low..=high].fill(share)
+  Row { first: Cell(page_start + low), last: Cell(page_start + high), bits: share.bits }
 }
 
 fn Owners.add_page(edit self, page: u32) {

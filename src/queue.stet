@@ -7,8 +7,8 @@ pub type Queue<T: Plain> {
   ring: List<T> = [],  // Its size is zero or a power of two.
 
   // The items are numbered from head up to tail, and an item's slot is its number's low bits.
-  head: Int = 0,
-  tail: Int = 0,
+  head: Size = 0,
+  tail: Size = 0,
 }
 
 pub fn Queue.new() -> Queue<T> { Queue {} }
@@ -17,19 +17,10 @@ pub inline fn Queue.is_empty(self) -> Bool { @head == @tail }
 
 pub inline fn Queue.count(self) -> Int { @tail - @head }
 
-pub inline fn Queue.clear(edit self) { @head = @tail }
-
 pub inline fn Queue.push(edit self, item: T) {
   if @count() == @ring.size { @grow(item) }
   @ring[@tail & (@ring.size - 1)] = item
   @tail += 1
-}
-
-// Adds an item that jumps the queue.
-pub inline fn Queue.push_first(edit self, item: T) {
-  if @count() == @ring.size { @grow(item) }
-  @head -= 1
-  @ring[@head & (@ring.size - 1)] = item
 }
 
 // Two copies of a full ring, end to end, have every item in its slot for the larger size.

@@ -4,15 +4,12 @@ test "a queue gives its items back in order, as it wraps around and grows" (
   var queue = Queue<Int>(), expected = Deque<Int>(), next = 0
   for (pushes, pops) in bursts {
     for _ in 0..pushes % 40 {
-      if pops % 3 == 0 { queue.push_first(next) } else { queue.push(next) }
-      if pops % 3 == 0 { expected.push_front(next) } else { expected.push_back(next) }
+      queue.push(next)
+      expected.push_back(next)
       next += 1
     }
 
     expect queue.count() == expected.size and queue.peek(3) == expected.get(3)
     for _ in 0..pops % 30 { expect queue.pop() == expected.pop_front() }
   }
-
-  queue.clear()
-  expect queue.is_empty() and queue.pop() is none
 }

@@ -7,9 +7,8 @@
 // stop. That is why a chip off a huge structure costs no more than a few times the chip's own size.
 import hint
 import ./cells { Cells }
-import ./grid { Cell, Grid, Patch, are_in_one_row }
+import ./grid { Cell, Grid, Patch, Row }
 import ./owners { Owners }
-import ./queue { Queue }
 import ./words { lowest_bit, next_to, runs_through }
 
 type SearchId = u8
@@ -18,15 +17,11 @@ type SearchId = u8
 // most 32 searches on each side, and one at each end.
 const ground_team: SearchId = 255
 
-// A search spreads evenly, to find what's near. Once it has covered this many cells it goes row by
-// row instead, which reads memory in order.
-const long_search = 8192
+// A search spreads evenly, to find what's near. After this many turns it takes whole rows of twins.
+const long_search = 512
 
-data Search {
-  team: SearchId,
-  cells: List<Cell>,  // Every cell that it has blocks in.
-  frontier: Queue<Patch>,
-}
+// Its frontier is what it has reached and hasn't yet flooded from.
+data Search { team: SearchId, reached: List<Row> = [], flooded: Size = 0 }
 
 pub type Race {
   visited: Owners,
@@ -76,54 +71,37 @@ fn Race.start_search(edit self, cells: Cells, cell: Cell, run: u64) {
   hint.no_inline()
   id = @search_count
   @search_count += 1
-  if id == @searches.size {
-    @searches.push(Search { team: id, cells: [], frontier: Queue() })
-  }
-
+  if id == @searches.size { @searches.push(Search { team: id }) }
   edit search = @searches[id]
   search.team = id
-  search.cells.clear()
-  search.frontier.clear()
+  search.reached.clear()
+  search.flooded = 0
   @turns.push(id)
   @visit(cells, id, cell, run)
 }
 
-// Lets the next search flood from one cell.
-pub simd fn Race.take_turn(edit self, cells: Cells) {
+// Lets the next search flood from one row, and returns how long that was.
+pub simd fn Race.take_turn(edit self, cells: Cells) -> Int {
   if @next_turn >= @turns.size { @next_turn = 0 }
-  search = @turns[@next_turn]
+  id = @turns[@next_turn]
   @next_turn += 1
-  from = @searches[search].frontier.pop() else panic("a search that's going has a frontier")
-  cells.grid.each_end(from.cell, from.bits, (other, end) => {
-    @visit(cells, search, other, end & cells.anchored(other))
-  })
+  from = @searches[id].reached[@searches[id].flooded]
+  @searches[id].flooded += 1
 
-  links = from.bits & cells.links(from.cell)
-  is_long = @searches[search].cells.size > long_search
-  cells.grid.each_beside(from.cell, other => {
-    @visit(
-      cells,
-      search,
-      other,
-      links & cells.links(other),
-      is_long and are_in_one_row(from.cell, other),
-    )
-  })
+  cells.grid.each_end_of_row(
+    from,
+    (other, end) => @visit(cells, id, other, end & cells.anchored(other)),
+  )
+  links = from.bits & cells.links(from.first)
+  cells.grid.each_beside_row(from, other => @visit(cells, id, other, links & cells.links(other)))
 
-  if @searches[search].frontier.is_empty() { @turns.retain(other => other != search) }
-
+  if @searches[id].flooded == @searches[id].reached.size { @turns.retain(other => other != id) }
   @end_if_decided()
+  from.length()
 }
 
 // Brings a search to the runs through some anchored blocks.
-inline fn Race.visit(
-  edit self,
-  cells: Cells,
-  search: SearchId,
-  cell: Cell,
-  seeds: u64,
-  is_next: Bool = false,
-) {
+inline fn Race.visit(edit self, cells: Cells, search: SearchId, cell: Cell, seeds: u64) {
   var fresh = seeds
   while fresh != 0 and @visited.find(cell, fresh) is some((other, taken)) {
     fresh &= ~taken
@@ -132,28 +110,23 @@ inline fn Race.visit(
     }
   }
 
-  if fresh != 0 { @claim_runs(cells, search, cell, fresh, is_next) }
+  if fresh != 0 { @claim_runs(cells, search, cell, fresh) }
 }
 
 // Gives a search the runs through some blocks that no search has been to.
-fn Race.claim_runs(
-  edit self,
-  cells: Cells,
-  search: SearchId,
-  cell: Cell,
-  fresh: u64,
-  is_next: Bool,
-) {
+fn Race.claim_runs(edit self, cells: Cells, id: SearchId, cell: Cell, fresh: u64) {
   hint.no_inline()
   bits = runs_through(fresh, cells.anchored(cell))
-  if cells.grid.touches_ground(cell, bits) { return @join(@searches[search].team, ground_team) }
+  if cells.grid.touches_ground(cell, bits) { return @join(@searches[id].team, ground_team) }
 
-  if @visited.add(cell, search, bits) { @searches[search].cells.push(cell) }
-  edit frontier = @searches[search].frontier
-  if is_next {
-    frontier.push_first(Patch { cell, bits })
+  @visited.add(cell, id, bits)
+  edit search = @searches[id]
+  if search.flooded > long_search
+      and bits == cells.anchored(cell)
+      and cells.is_joined_to_twins(cell) {
+    search.reached.push(@visited.add_twins(cells, cell))
   } else {
-    frontier.push(Patch { cell, bits })
+    search.reached.push(Row { first: cell, last: cell, bits })
   }
 }
 
@@ -183,18 +156,13 @@ inline fn Race.end_if_decided(edit self) {
     if search.team != ground_team { @losers.push(SearchId(id)) }
   }
 
-  if @losers.is_empty() { @visited.clear() }
+  @visited.clear()
 }
 
-// Once the race is decided, hands out the blocks that have lost the ground, a cell at a time.
-pub inline fn Race.next_parted(edit self) -> Patch? {
-  search = try @losers.last()
-  cell = @searches[search].cells.pop() else panic("a loser has blocks left")
-  bits = @visited.bits_of(cell, search)
-  if @searches[search].cells.is_empty() {
-    @losers.pop()
-    if @losers.is_empty() { @visited.clear() }
-  }
-
-  Patch { cell, bits }
+// Once the race is decided, hands out the blocks that have lost the ground, a row at a time.
+pub inline fn Race.next_parted(edit self) -> Row? {
+  edit search = @searches[try @losers.last()]
+  row = search.reached.pop() else panic("a loser has blocks left")
+  if search.reached.is_empty() { @losers.pop() }
+  row
 }

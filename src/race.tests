@@ -21,10 +21,10 @@ fn parted(picture: Str) -> Text {
 
   var race = Race(grid), drawn = rows.map(row => copy row.bytes)
   race.start(cells, cut, cut.bits)
-  while race.is_running() { race.take_turn(cells) }
-  while race.next_parted() is some(patch) {
+  while race.is_running() { _ = race.take_turn(cells) }
+  while race.next_parted() is some(row) {
     for y in 0..rows.size {
-      if words.has(patch.bits, y) { drawn[y][grid.place_of(patch.cell).0] = '!' }
+      if words.has(row.bits, y) { drawn[y][grid.place_of(row.first).0] = '!' }
     }
   }
 
