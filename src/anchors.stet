@@ -91,8 +91,11 @@ inline fn Anchors.follow_up(
     }
 
     cells.anchor(cell, held)
-    if twins > 0 { cells.copy_to_twins(cell, twins) }
-    @changed.pop_following(cell, twins)
+    if twins > 0 {
+      cells.copy_to_twins(cell, twins)
+      @changed.remove(cell + 1, Cell(cell + twins))
+    }
+
     if fall.has_begun() {
       for n in 0..=twins { fall.disturb(Cell(cell + n), held) }
     }

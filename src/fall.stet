@@ -159,6 +159,7 @@ fn Fall.add_member(edit self, cells: Cells, cell: Cell, seeds: u64, loose: u64) 
   } else if @owners.add(cell, piece, row.bits) {
     if row.bits == cells.solid(cell) { row = @owners.add_twins(cells, cell) }
     @groups[piece].cell_count += row.length()
+    if row.bits == cells.loose(cell) { @loose.remove(row.first, row.last) }
   }
 
   @members.push(row)

@@ -6,7 +6,7 @@ import ./words
 
 pub type Worklist {
   pages: List<u64>,
-  queue: Queue<u32> = Queue(),  // The pages that aren't empty.
+  queue: Queue<u32> = Queue(),  // Every page that isn't empty is here, and the first one isn't.
 }
 
 pub fn Worklist.new(grid: Grid) -> Worklist {
@@ -30,10 +30,21 @@ inline fn Worklist.add_to_page(edit self, number: u32, mask: u64) {
 pub inline fn Worklist.pop(edit self) -> Cell? {
   number = try @queue.peek()
   page = @pages[number]
-  rest = page & (page - 1)
-  @pages[number] = rest
-  if rest == 0 { @queue.pop() }
+  @pages[number] = page & (page - 1)
+  if @pages[number] == 0 { @skip_empty_pages() }
   number * 64 + u32(page.trailing_zeros())
+}
+
+// Removes some cells of one page, including both ends.
+pub inline fn Worklist.remove(edit self, first: Cell, last: Cell) {
+  require first >> 6 == last >> 6
+
+  @pages[first >> 6] &= ~words.between(first & 63, last & 63)
+  if @pages[first >> 6] == 0 { @skip_empty_pages() }
+}
+
+inline fn Worklist.skip_empty_pages(edit self) {
+  while @queue.peek() is some(number) and @pages[number] == 0 { @queue.pop() }
 }
 
 // Adds the cell at `first + n` for each bit n of a mask.
@@ -44,16 +55,7 @@ pub inline fn Worklist.add_many(edit self, first: Cell, mask: u64) {
   if high != 0 { @add_to_page((first >> 6) + 1, high) }
 }
 
-// How many of the cells that would be popped next follow on from one, within its page.
+// How many of the cells that follow one in its page are listed, without a gap.
 pub inline fn Worklist.count_following(self, cell: Cell) -> Int {
-  number = @queue.peek() else return 0
-  if number != cell >> 6 or (@pages[number] & words.between(0, cell & 63)) != 0 { return 0 }
-  (~((@pages[number] >> (cell & 63)) >> 1)).trailing_zeros()
-}
-
-// Pops some of the cells that `count_following` counted.
-pub inline fn Worklist.pop_following(edit self, cell: Cell, count: Int) {
-  if count == 0 { return }
-  @pages[cell >> 6] &= ~words.between(0, Int(cell & 63) + count)
-  if @pages[cell >> 6] == 0 { @queue.pop() }
+  (~((@pages[cell >> 6] >> (cell & 63)) >> 1)).trailing_zeros()
 }
