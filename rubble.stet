@@ -85,7 +85,7 @@ pub fn World.place(edit self, position: Position, material: Material) fails Edit
   if not @cells.has_material(material) { fail :unknown_material(material) }
 
   cell = @cells.grid.cell_in(@cells.grid.column_at(position.x, position.z), position.y >> 6)
-  @cells.prefetch_beside(cell)
+  @collapse.prefetch(@cells, cell)
   @collapse.edit_block(edit @cells, cell, position.y & 63, material)
 }
 
@@ -95,7 +95,7 @@ pub fn World.dig(edit self, position: Position) -> ignorable Material? fails Edi
 
   column = @cells.grid.column_at(position.x, position.z)
   cell = @cells.grid.cell_in(column, position.y >> 6)
-  @cells.prefetch_beside(cell)
+  @collapse.prefetch(@cells, cell)
   material = try @collapse.get(@cells, column, position.y)
   @collapse.edit_block(edit @cells, cell, position.y & 63, none)
   material

@@ -25,6 +25,8 @@ pub inline fn Anchors.add_changes(edit self, first: Cell, mask: u64) {
   @changed.add_many(first, mask)
 }
 
+pub inline fn Anchors.prefetch(self, cell: Cell) { @changed.prefetch(cell) }
+
 pub inline fn Anchors.has_change(self, cell: Cell) -> Bool { @changed.has(cell) }
 
 // Works until the anchors are exact or the fuel is gone.

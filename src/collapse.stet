@@ -80,6 +80,12 @@ pub simd fn Collapse.fill_row(
   }
 }
 
+// Starts loading a cell that's about to be edited, and what's around it.
+pub inline fn Collapse.prefetch(self, cells: Cells, cell: Cell) {
+  cells.prefetch_beside(cell)
+  @anchors.prefetch(cell)
+}
+
 // Edits one block, and starts loading what the next step will need to follow that up.
 pub inline fn Collapse.edit_block(
   edit self,
@@ -91,6 +97,8 @@ pub inline fn Collapse.edit_block(
   require 0 <= bit < 64
 
   if not @anchors.has_change(cell) {
+    @levels.prefetch(cell)
+    @fall.loose.prefetch(cell)
     cells.prefetch_note(cell)
     cells.prefetch_notes_beside(cell)
   }

@@ -163,6 +163,7 @@ fn Fall.add_member(edit self, cells: Cells, cell: Cell, seeds: u64, loose: u64) 
   }
 
   @members.push(row)
+  @owners.prefetch_around(cells.grid, cell)
 }
 
 // Describes and measures the next member, and returns how long it is.

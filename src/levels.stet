@@ -29,6 +29,8 @@ pub inline fn Levels.are_exact(self) -> Bool {
   @doubted.is_empty() and @asking.is_empty() and @giving.is_empty()
 }
 
+pub inline fn Levels.prefetch(self, cell: Cell) { @asking.prefetch(cell) }
+
 // Says that a cell may have blocks with no support.
 pub inline fn Levels.ask(edit self, cell: Cell) { @asking.add(cell) }
 

@@ -41,6 +41,14 @@ inline fn Owners.first_share(self, cell: Cell) -> Int {
   Int(@starts[cell / page_size]) + cell % page_size
 }
 
+// Starts loading what it takes to look up a cell, or one beside it.
+pub inline fn Owners.prefetch_around(self, grid: Grid, cell: Cell) {
+  row = grid.width + 1
+  @starts.prefetch((cell - row) / page_size)
+  @starts.prefetch(cell / page_size)
+  @starts.prefetch((cell + row) / page_size)
+}
+
 // Visits each owner of a cell's blocks, with those blocks.
 pub inline fn Owners.each(self, cell: Cell, visit: fn(Owner, u64)) {
   var at = @first_share(cell)

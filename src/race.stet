@@ -45,6 +45,7 @@ pub inline fn Race.is_over(self) -> Bool { @turns.is_empty() and @losers.is_empt
 pub simd fn Race.start(edit self, cells: Cells, cut: Patch, links: u64) {
   require @is_over()
 
+  @visited.prefetch_around(cells.grid, cut.cell)
   @search_count = 0
   @next_turn = 0
   @has_seen_ground = cells.grid.touches_ground(cut.cell, cut.bits)
@@ -120,6 +121,8 @@ fn Race.claim_runs(edit self, cells: Cells, id: SearchId, cell: Cell, fresh: u64
   if cells.grid.touches_ground(cell, bits) { return @join(@searches[id].team, ground_team) }
 
   @visited.add(cell, id, bits)
+  @visited.prefetch_around(cells.grid, cell)
+  cells.prefetch_beside(cell)
   edit search = @searches[id]
   if search.flooded > long_search
       and bits == cells.anchored(cell)

@@ -19,6 +19,8 @@ pub inline fn Worklist.has(self, cell: Cell) -> Bool {
   ((@pages[cell >> 6] >> (cell & 63)) & 1) == 1
 }
 
+pub inline fn Worklist.prefetch(self, cell: Cell) { @pages.prefetch(cell >> 6) }
+
 pub inline fn Worklist.add(edit self, cell: Cell) { @add_to_page(cell >> 6, u64(1) << (cell & 63)) }
 
 inline fn Worklist.add_to_page(edit self, number: u32, mask: u64) {
