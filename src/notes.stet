@@ -1,5 +1,6 @@
 // What is known about the few cells whose blocks aren't simply all anchored or all without support.
 import hint
+import ./growth { skip_middle_sizes }
 import ./materials { Level }
 import ./patterns { Pattern }
 import ./words { all_if }
@@ -53,6 +54,7 @@ pub inline fn Notes.add(edit self, note: Note) -> NoteId {
     return id
   }
 
+  skip_middle_sizes(edit @notes, 32)
   @notes.push(note)
   NoteId(@notes.size - 1)
 }
@@ -98,6 +100,7 @@ fn Notes.set_mixed_level(edit self, id: NoteId, bits: u64, level: Level) {
 }
 
 fn Notes.add_slot(edit self) -> u32 {
+  skip_middle_sizes(edit @planes, 8)
   @planes.grow_by(@plane_count, 0)
   @slot_count += 1
   @slot_count - 1

@@ -1,6 +1,7 @@
 // Which blocks a flood has come to, and who got to each. It takes room only near those blocks.
 import ./cells { Cells }
 import ./grid { Cell, Grid, Row }
+import ./growth { skip_middle_sizes }
 
 pub type Owner = u32
 
@@ -119,6 +120,7 @@ pub inline fn Owners.add_twins(edit self, cells: Cells, cell: Cell) -> Row {
 
 fn Owners.add_page(edit self, page: u32) {
   @starts[page] = u32(@shares.size)
+  skip_middle_sizes(edit @shares, 16)
   @shares.grow_by(page_size, no_share)
   @pages.push(page)
 }

@@ -3,6 +3,7 @@
 //
 // A pattern never changes. Pattern n is all of material n, for each of the world's materials. The
 // mixed ones after those are counted, and reused once nothing has them.
+import ./growth { skip_middle_sizes }
 import ./materials { Material, Reach, max_materials }
 import ./words { all_if }
 
@@ -140,6 +141,7 @@ fn Patterns.remember(edit self, slot: Int, blend: Blend) {
 }
 
 fn Patterns.add_blank(edit self) -> Pattern {
+  skip_middle_sizes(edit @planes, 8)
   @planes.grow_by(@plane_count, 0)
   @rigid.push(0)
   @users.push(0)
