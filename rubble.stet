@@ -5,7 +5,7 @@ pub module
 
 import ./src/cells { Cells }
 import ./src/collapse { Collapse }
-import ./src/grid { Cell, Grid, Side, max_blocks, max_side }
+import ./src/grid { Cell, Grid, Row, Side, max_blocks, max_side }
 import ./src/materials { max_materials }
 import ./src/piece
 import ./src/words
@@ -84,9 +84,9 @@ pub fn World.place(edit self, position: Position, material: Material) fails Edit
   if not @contains(position) { fail :outside(position) }
   if not @cells.has_material(material) { fail :unknown_material(material) }
 
-  cell = @cells.grid.cell_in(@cells.grid.column_at(position.x, position.z), position.y >> 6)
-  @collapse.prefetch(@cells, cell)
-  @collapse.edit_block(edit @cells, cell, position.y & 63, material)
+  column = @cells.grid.column_at(position.x, position.z)
+  @collapse.prefetch(@cells, column, position.y)
+  @collapse.edit_block(edit @cells, column, position.y, material)
 }
 
 // Removes a block, and returns its material, or none if there was only air.
@@ -94,10 +94,9 @@ pub fn World.dig(edit self, position: Position) -> ignorable Material? fails Edi
   if not @contains(position) { fail :outside(position) }
 
   column = @cells.grid.column_at(position.x, position.z)
-  cell = @cells.grid.cell_in(column, position.y >> 6)
-  @collapse.prefetch(@cells, cell)
+  @collapse.prefetch(@cells, column, position.y)
   material = try @collapse.get(@cells, column, position.y)
-  @collapse.edit_block(edit @cells, cell, position.y & 63, none)
+  @collapse.edit_block(edit @cells, column, position.y, none)
   material
 }
 
@@ -109,12 +108,20 @@ pub fn World.fill(edit self, from: Position, to: Position, material: Material?) 
   if material is some(solid) and not @cells.has_material(solid) { fail :unknown_material(solid) }
 
   grid = @cells.grid
-  (low, high) = (min(from.y, to.y), max(from.y, to.y))
-  for layer in (low >> 6)..=(high >> 6) {
-    bits = words.in_layer(layer, low, high)
-    for z in min(from.z, to.z)..=max(from.z, to.z) {
-      first = grid.cell_in(grid.column_at(min(from.x, to.x), z), layer)
-      @collapse.fill_row(edit @cells, first, first + Cell((from.x - to.x).abs()), bits, material)
+  low = at(min(from.x, to.x), min(from.y, to.y), min(from.z, to.z))
+  high = at(max(from.x, to.x), max(from.y, to.y), max(from.z, to.z))
+  for z in low.z..=high.z {
+    (first, last) = (grid.column_at(low.x, z), grid.column_at(high.x, z))
+    if @collapse.has_fall() {
+      for column in first..=last {
+        @collapse.warn_fall(edit @cells, Cell(column), low.y, high.y, material is not none)
+      }
+    }
+
+    for layer in (low.y >> 6)..=(high.y >> 6) {
+      bits = words.in_layer(layer, low.y, high.y)
+      row = Row { first: grid.cell_in(first, layer), last: grid.cell_in(last, layer), bits }
+      @collapse.fill_row(edit @cells, row, material)
     }
   }
 }

@@ -8,7 +8,7 @@ import hint
 import ./anchors { Anchors }
 import ./cells { Cells }
 import ./fall { Fall }
-import ./grid { Cell, Grid }
+import ./grid { Cell, Grid, Row }
 import ./landing { Landing }
 import ./levels { Levels }
 import ./materials { Material }
@@ -35,42 +35,53 @@ pub inline fn Collapse.get(self, cells: Cells, column: Cell, y: Int) -> Material
   }
 }
 
-// Fills some of a cell's blocks with a material, or with air for none.
-pub inline fn Collapse.fill(
+pub inline fn Collapse.has_fall(self) -> Bool { @fall.has_begun() }
+
+// While there's a fall, this has to be called before a column is edited from low to high.
+pub fn Collapse.warn_fall(
   edit self,
   edit cells: Cells,
-  cell: Cell,
-  bits: u64,
-  material: Material?,
+  column: Cell,
+  low: Int,
+  high: Int,
+  is_building: Bool,
 ) {
-  if @fall.has_begun() { @warn_fall(edit cells, cell, bits, material is not none) }
+  hint.no_inline()
+  if @landing is some(landing) {
+    return landing.land(edit @fall, edit cells, column, edit @anchors)
+  }
 
+  for layer in (low >> 6)..=(high >> 6) {
+    @fall.disturb(cells.grid.cell_in(column, layer), words.in_layer(layer, low, high))
+  }
+
+  if is_building { @fall.build_in(column) }
+}
+
+// Fills some of a cell's blocks with a material, or with air for none.
+inline fn Collapse.fill(edit self, edit cells: Cells, cell: Cell, bits: u64, material: Material?) {
   if material is some(solid) {
     if (bits & ~cells.made_of(cell, solid)) == 0 { return }
     cells.put(cell, bits, solid)
     @anchors.add_change(cell)
   } else if (bits & cells.solid(cell)) != 0 {
-    // Loose blocks held nothing up.
+    // A cell that's left without a note was all loose, and held nothing up.
     cells.remove(cell, bits)
     if cells.is_noted(cell) { @anchors.add_change(cell) }
   }
 }
 
-// Fills the same blocks of each cell in a row.
-pub simd fn Collapse.fill_row(
-  edit self,
-  edit cells: Cells,
-  first: Cell,
-  last: Cell,
-  bits: u64,
-  material: Material?,
-) {
-  var cell = first
-  while cell <= last {
+pub simd fn Collapse.fill_row(edit self, edit cells: Cells, row: Row, material: Material?) {
+  var cell = row.first
+  while cell <= row.last {
     // Twins that are all loose need nothing but the edit itself. That's how a map is loaded.
-    is_plain = not @fall.has_begun() and cells.is_all_loose(cell)
-    twins = if is_plain { cells.count_twins(cell, min(Int(last - cell), 63)) } else { 0 }
-    @fill(edit cells, cell, bits, material)
+    twins = if cells.is_all_loose(cell) {
+      cells.count_twins(cell, min(Int(row.last - cell), 63))
+    } else {
+      0
+    }
+
+    @fill(edit cells, cell, row.bits, material)
     if twins > 0 {
       cells.copy_to_twins(cell, twins)
       if material is not none { @anchors.add_changes(cell, words.between(1, twins)) }
@@ -80,8 +91,9 @@ pub simd fn Collapse.fill_row(
   }
 }
 
-// Starts loading a cell that's about to be edited, and what's around it.
-pub inline fn Collapse.prefetch(self, cells: Cells, cell: Cell) {
+// Starts loading a block that's about to be edited, and what's around it.
+pub inline fn Collapse.prefetch(self, cells: Cells, column: Cell, y: Int) {
+  cell = cells.grid.cell_in(column, y >> 6)
   cells.prefetch_beside(cell)
   @anchors.prefetch(cell)
 }
@@ -90,12 +102,12 @@ pub inline fn Collapse.prefetch(self, cells: Cells, cell: Cell) {
 pub inline fn Collapse.edit_block(
   edit self,
   edit cells: Cells,
-  cell: Cell,
-  bit: Int,
+  column: Cell,
+  y: Int,
   material: Material?,
 ) {
-  require 0 <= bit < 64
-
+  if @has_fall() { @warn_fall(edit cells, column, y, y, material is not none) }
+  cell = cells.grid.cell_in(column, y >> 6)
   if not @anchors.has_change(cell) {
     @levels.prefetch(cell)
     @fall.loose.prefetch(cell)
@@ -103,18 +115,7 @@ pub inline fn Collapse.edit_block(
     cells.prefetch_notes_beside(cell)
   }
 
-  @fill(edit cells, cell, u64(1) << bit, material)
-}
-
-fn Collapse.warn_fall(edit self, edit cells: Cells, cell: Cell, bits: u64, is_building: Bool) {
-  hint.no_inline()
-  column = cells.grid.column_of(cell)
-  if @landing is some(landing) {
-    landing.land(edit @fall, edit cells, column, edit @anchors)
-  } else {
-    @fall.disturb(cell, bits)
-    if is_building { @fall.build_in(column) }
-  }
+  @fill(edit cells, cell, u64(1) << (y & 63), material)
 }
 
 // Works until the budget is spent, there's nothing left to do, or it has some pieces to release.

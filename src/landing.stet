@@ -18,6 +18,7 @@ pub type Landing {
   // The layers that the pieces are in, including both.
   low_layer: u16,
   high_layer: u16,
+  longest_drop: u16,
 
   // Most of what a game reads after a big collapse is in its largest piece.
   largest: PieceId,
@@ -25,14 +26,17 @@ pub type Landing {
 }
 
 pub fn Landing.new(fall: Fall, pieces: [Piece]) -> Landing {
-  var low = pieces[0].low.y, high = pieces[0].high.y
+  var low = pieces[0].low.y, high = pieces[0].high.y, longest_drop = 0
   for piece in pieces {
-    (low, high) = (min(low, piece.low.y), max(high, piece.high.y))
+    low = min(low, piece.low.y)
+    high = max(high, piece.high.y)
+    longest_drop = max(longest_drop, piece.drop)
   }
 
   Landing {
     low_layer: u16(low >> 6),
     high_layer: u16(high >> 6),
+    longest_drop: u16(longest_drop),
     largest: fall.largest,
     largest_drop: u16(fall.drops.of(fall.largest)),
   }
@@ -54,7 +58,7 @@ pub inline fn Landing.get(self, fall: Fall, cells: Cells, column: Cell, y: Int) 
 fn Landing.search_column(self, fall: Fall, cells: Cells, column: Cell, y: Int) -> Material? {
   hint.no_inline()
   var stored: Int? = y
-  for layer in max(Int(@low_layer), y >> 6)..=@high_layer {
+  for layer in max(Int(@low_layer), y >> 6)..=min(Int(@high_layer), (y + @longest_drop) >> 6) {
     fall.owners.each(cells.grid.cell_in(column, layer), (owner, bits) => {
       if owner == stop { return }
       from = y + fall.drops.of(owner)
@@ -81,7 +85,13 @@ pub simd fn Landing.run(
     row = fall.members[@landed_members]
     fuel -= row.length()
     column = cells.grid.column_of(row.first)
-    for n in 0..row.length() { @land(edit fall, edit cells, Cell(column + n), edit anchors) }
+    for n in 0..row.length() {
+      // A tall column has many members, and the first of them lands it all.
+      if fall.owners.find(Cell(row.first + n), row.bits) is not none {
+        @land(edit fall, edit cells, Cell(column + n), edit anchors)
+      }
+    }
+
     @landed_members += 1
   }
 
