@@ -69,14 +69,7 @@ pub inline fn World.get(self, position: Position) -> Material? {
 
 // Counts a material's blocks, by looking through the whole world.
 pub fn World.count(self, material: Material) -> Int {
-  if not @cells.has_material(material) { return 0 }
-
-  var total = 0
-  for cell in 0..@cells.grid.cell_count {
-    total += @cells.made_of(Cell(cell), material).count_ones()
-  }
-
-  total
+  if @cells.has_material(material) { @cells.count(material) } else { 0 }
 }
 
 // Puts a block in place of whatever was there.

@@ -71,6 +71,23 @@ pub inline fn Cells.made_of(self, cell: Cell, material: Material) -> u64 {
   @slots[cell].solid & @patterns.bits_of(@pattern(cell), material)
 }
 
+pub simd fn Cells.count(self, material: Material) -> Int {
+  var total = 0, tag: Tag = 0, matching = @patterns.bits_of(0, material)
+  for cell, slot in @slots {
+    if slot.solid == 0 { continue }
+
+    // A cell usually has the same pattern as the one before.
+    if (slot.tag | all_anchored) != (tag | all_anchored) {
+      tag = slot.tag
+      matching = @patterns.bits_of(@pattern(Cell(cell)), material)
+    }
+
+    total += (slot.solid & matching).count_ones()
+  }
+
+  total
+}
+
 // The reach of the lowest of some solid blocks, and which of them share its material.
 pub inline fn Cells.lowest_reach(self, cell: Cell, bits: u64) -> (u16, u64) {
   require bits != 0

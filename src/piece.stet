@@ -19,6 +19,7 @@ pub data Piece {
 // Unpacks the masks.
 pub fn Piece.positions(self) -> List<Position> {
   var found = List<Position>()
+  found.reserve_exact(@masks.sum(mask => mask.bits.count_ones()))
   for mask in @masks {
     var rest = mask.bits
     while rest != 0 {
