@@ -48,7 +48,8 @@ pub fn Collapse.warn_fall(
 ) {
   hint.no_inline()
   if @landing is some(landing) {
-    return landing.land(edit @fall, edit cells, column, edit @anchors)
+    landing.land(edit @fall, edit cells, column, edit @anchors)
+    return
   }
 
   for layer in (low >> 6)..=(high >> 6) {

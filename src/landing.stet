@@ -83,15 +83,16 @@ pub simd fn Landing.run(
 ) -> Bool {
   while fuel > 0 and @landed_members < fall.members.size {
     row = fall.members[@landed_members]
-    fuel -= row.length()
+    var moved = 0
     column = cells.grid.column_of(row.first)
     for n in 0..row.length() {
       // A tall column has many members, and the first of them lands it all.
       if fall.owners.find(Cell(row.first + n), row.bits) is not none {
-        @land(edit fall, edit cells, Cell(column + n), edit anchors)
+        moved += @land(edit fall, edit cells, Cell(column + n), edit anchors)
       }
     }
 
+    fuel -= max(moved, 1)
     @landed_members += 1
   }
 
@@ -99,13 +100,15 @@ pub simd fn Landing.run(
 }
 
 // Moves whatever is left to move in a column, from the bottom up so that each run has room.
+// Returns how many cells that was.
 pub inline fn Landing.land(
   self,
   edit fall: Fall,
   edit cells: Cells,
   column: Cell,
   edit anchors: Anchors,
-) {
+) -> ignorable Int {
+  var moved = 0, last_top = -1
   for layer in Int(@low_layer)..=@high_layer {
     cell = cells.grid.cell_in(column, layer)
     var leaving: u64 = 0
@@ -119,10 +122,13 @@ pub inline fn Landing.land(
       leaving &= ~moving
       drop = fall.drops.of(piece)
       bottom = layer * 64 + moving.trailing_zeros()
-      if not is_clear(cells, column, bottom - drop, bottom - 1) {
+
+      // A run that goes on from the cell below follows in its wake.
+      if bottom != last_top and not is_clear(cells, column, bottom - drop, bottom - 1) {
         panic("a run fell through a block")
       }
 
+      last_top = layer * 64 + moving.bit_width()
       cells.lower(cell, moving, drop)
       for part in cells.grid.lowered(cell, moving, drop) {
         if part.bits != 0 { anchors.add_change(part.cell) }
@@ -130,7 +136,10 @@ pub inline fn Landing.land(
     }
 
     fall.owners.forget(cell)
+    moved += 1
   }
+
+  moved
 }
 
 // Whether a column has only air from low to high, including both.
