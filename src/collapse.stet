@@ -56,7 +56,7 @@ pub fn Collapse.warn_fall(
     @fall.disturb(cells.grid.cell_in(column, layer), words.in_layer(layer, low, high))
   }
 
-  if is_building { @fall.build_in(column) }
+  if is_building { @fall.build_in(cells.grid, column, low) }
 }
 
 // Fills some of a cell's blocks with a material, or with air for none.

@@ -69,8 +69,14 @@ pub inline fn Fall.disturb(edit self, cell: Cell, bits: u64) {
   if @has_begun() and @owners.find(cell, bits) is not none { @spoil() }
 }
 
-// This has to be called when a block is put in a column, once a plan has begun.
-pub fn Fall.build_in(edit self, column: Cell) { @built_in.add(column) }
+// This has to be called when blocks are put in a column from some height up, once a plan has begun.
+pub fn Fall.build_in(edit self, grid: Grid, column: Cell, low: Int) {
+  for layer in (low >> 6)..grid.height.ceil_div(64) {
+    if @owners.find(grid.cell_in(column, layer), u64.max_value()) is not none {
+      return @built_in.add(column)
+    }
+  }
+}
 
 fn Fall.spoil(edit self) {
   if not @is_spoiled { @pace *= 2 }

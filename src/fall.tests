@@ -20,7 +20,7 @@ fn Site.edit_block(edit self, x: Int, y: Int, symbol: u8) {
   (cell, bit) = (@cells.grid.column_at(x, 0), between(y, y))
   if @fall.has_begun() {
     @fall.disturb(cell, bit)
-    if symbol != '.' { @fall.build_in(cell) }
+    if symbol != '.' { @fall.build_in(@cells.grid, cell, y) }
   }
 
   if symbol == '.' { @cells.remove(cell, bit) } else { @cells.put(cell, bit, 0) }

@@ -49,6 +49,15 @@ fn next_fall(edit world: World, budget: Int) -> (Int, List<Piece>) {
   }
 }
 
+// A slab whose pillar has been cut, and whose fall is partly planned.
+fn doomed_slab() -> World {
+  var world = slab_on_a_pillar(20)
+  world.fill(at(0, 0, 0), at(0, 4, 0), none)
+  var ahead = copy world
+  for _ in 0..next_fall(edit ahead, 1).0 - 30 { expect world.step(1).is_empty() }
+  world
+}
+
 test "a big collapse takes many frames, and is seen all at once" {
   var world = slab_on_a_pillar(30)
   world.fill(at(0, 0, 0), at(0, 4, 0), none)
@@ -94,16 +103,34 @@ test "a prop saves a slab, however late it's put in" {
 }
 
 test "digging elsewhere doesn't start a collapse over" {
-  var world = slab_on_a_pillar(20)
-  world.dig(at(0, 2, 0))
-  expect world.step(1000).is_empty()  // This gets partway through the survey.
+  var world = doomed_slab()
   var quiet = copy world
-  for _ in 1..next_fall(edit quiet, 50).0 {
-    world.place(at(23, 0, 0), stone)
-    expect world.step(50).is_empty()
+  for frame in 1..next_fall(edit quiet, 50).0 {
+    world.place(at(23, 0, frame), stone)
+    expect world.step(50 + 1).is_empty()  // Following up the edit takes one unit.
   }
 
   expect world.step(50).size == 1
+}
+
+test "building and digging under a doomed slab don't start it over, and it lands on what's built" {
+  corner = each(0, 19)
+  var world = doomed_slab()
+  var quiet = copy world
+  (quiet_frames, _) = next_fall(edit quiet, 50)
+  expect quiet_frames > 2 and world.step(50).is_empty()
+
+  world.fill(at(corner, 0, corner), at(corner, 1, corner), stone)
+  for frame in 2..=quiet_frames + 1 {
+    world.place(at(frame, 0, 9), wood)
+    world.dig(at(frame, 0, 9))
+    if world.step(50) is [piece] {
+      expect frame >= quiet_frames and piece.drop == 3 and piece.block_count == 400
+      return
+    }
+  }
+
+  panic("the slab was late")
 }
 
 test "chipping at a doomed slab in every frame can't keep it up" {
@@ -119,11 +146,9 @@ test "chipping at a doomed slab in every frame can't keep it up" {
 }
 
 test "the budget counts as usual again once a spoiled collapse is over" {
-  var world = slab_on_a_pillar(20)
-  world.dig(at(0, 2, 0))
-  expect world.step(1000).is_empty()  // This gets partway through the survey.
+  world = doomed_slab()
   var spoiled = copy world
-  spoiled.place(at(1, 5, 1), stone)
+  spoiled.dig(at(1, 5, 1))
   frames = [world, spoiled].map(start => {
     var later = copy start
     later.settle()

@@ -84,13 +84,13 @@ pub fn Twins.edit_at_random(edit self) {
   }
 }
 
-// Checks a fall against the model as it was just before, and then makes it in the model too.
+// Checks that a fall has just the pieces that the model had loose, and then makes it there too.
 pub fn Twins.follow(edit self, pieces: [Piece]) {
   blocks = pieces.map(piece => Set.of(piece.positions()))
-  loose = @model.loose()
+  expected = if pieces.is_empty() { [] } else { pieces_of(@model.loose()) }
+  expect pieces.size == expected.size
   for n, piece in pieces {
-    expect loose.has_all(blocks[n])
-    expect pieces_of(blocks[n]).size == 1
+    expect expected.has(blocks[n]) and blocks.find(blocks[n]) == n
     expect_described(piece)
   }
 
