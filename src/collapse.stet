@@ -4,7 +4,6 @@
 // Each stage runs only once those before it have caught up: landing the last fall, then the
 // anchors, the levels, and the plan for the next fall. A landing is a change like any other, so
 // they go round again until nothing is loose.
-import hint
 import ./anchors { Anchors }
 import ./cells { Cells }
 import ./fall { Fall }
@@ -46,7 +45,6 @@ pub fn Collapse.warn_fall(
   high: Int,
   is_building: Bool,
 ) {
-  hint.no_inline()
   if @landing is some(landing) {
     landing.land(edit @fall, edit cells, column, edit @anchors)
     return

@@ -5,12 +5,11 @@
 // measured again if something is put in it. Digging under a piece only matters if it removes a
 // stop, which is a block that a drop was limited by. The plan is spoiled, and starts over, if a
 // stop or a piece is edited, gets support, or is touched by a new piece.
-import hint
-import ./piece { Mask, Piece, Position }
 import ./cells { Cells }
 import ./drops { Drops, PieceId }
 import ./grid { Cell, Grid, Row }
 import ./owners { Owner, Owners }
+import ./piece { Mask, Piece, Position }
 import ./words { lowest_bit, lowest_run, runs_through }
 import ./worklist { Worklist }
 
@@ -157,7 +156,6 @@ inline fn Fall.enlist(edit self, cells: Cells, cell: Cell, seeds: u64) {
 }
 
 fn Fall.add_member(edit self, cells: Cells, cell: Cell, seeds: u64, loose: u64) {
-  hint.no_inline()
   piece = PieceId(@groups.size - 1)
   var row = Row { first: cell, last: cell, bits: runs_through(seeds, loose) }
   if @owners.find(cell, row.bits) is not none {

@@ -2,7 +2,6 @@
 //
 // A fall counts as having happened from the moment that its pieces are released. Until a column has
 // been rewritten, a read looks up where its block is still stored, and an edit rewrites it first.
-import hint
 import ./anchors { Anchors }
 import ./cells { Cells }
 import ./drops { PieceId }
@@ -56,7 +55,6 @@ pub inline fn Landing.get(self, fall: Fall, cells: Cells, column: Cell, y: Int) 
 }
 
 fn Landing.search_column(self, fall: Fall, cells: Cells, column: Cell, y: Int) -> Material? {
-  hint.no_inline()
   var stored: Int? = y
   for layer in max(Int(@low_layer), y >> 6)..=min(Int(@high_layer), (y + @longest_drop) >> 6) {
     fall.owners.each(cells.grid.cell_in(column, layer), (owner, bits) => {

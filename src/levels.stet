@@ -8,7 +8,6 @@
 //
 // Each unit reads the world as it is then, so edits may come between any two, as long as the
 // anchors have caught up with them.
-import hint
 import ./cells { Cells }
 import ./fall { Fall }
 import ./grid { Cell, Grid, Patch }
@@ -114,7 +113,6 @@ inline fn unjustified(cells: Cells, cell: Cell, runs: u64, level: Level) -> u64 
 
 // Which of some joints between two cells have at least a certain reach.
 fn strong_joints(cells: Cells, one: Cell, other: Cell, joints: u64, least: Level) -> u64 {
-  hint.no_inline()
   reaching(cells, one, reaching(cells, other, joints, least), least)
 }
 
@@ -195,7 +193,6 @@ fn Levels.cross(
   best: Level,
   edit fall: Fall,
 ) {
-  hint.no_inline()
   var rest = takers
   while rest != 0 {
     (reach, alike) = cells.lowest_reach(cell, rest)
@@ -213,7 +210,6 @@ fn Levels.raise(
   level: Level,
   edit fall: Fall,
 ) {
-  hint.no_inline()
   solid = cells.solid(cell)
   raised = runs_through(seeds, solid & ~cells.above_level(cell, solid, level - 1))
   if raised == 0 { return }

@@ -1,5 +1,4 @@
 // What is known about the few cells whose blocks aren't simply all anchored or all without support.
-import hint
 import ./growth { skip_middle_sizes }
 import ./materials { Level }
 import ./patterns { Pattern }
@@ -86,7 +85,6 @@ pub inline fn Notes.set_level(edit self, id: NoteId, bits: u64, level: Level) {
 }
 
 fn Notes.set_mixed_level(edit self, id: NoteId, bits: u64, level: Level) {
-  hint.no_inline()
   if @notes[id].level != 0 {
     @notes[id].slot = @unused_slots.pop() else @add_slot()
     @write(@notes[id].slot, u64.max_value(), replace(edit @notes[id].level, 0))
@@ -144,8 +142,6 @@ pub inline fn Notes.above_level(self, id: NoteId, bits: u64, level: Level) -> u6
 }
 
 fn Notes.planes_above(self, slot: u32, level: Level) -> u64 {
-  hint.no_inline()
-
   // Each higher bit of the numbers overrules the lower ones, wherever they differ in it.
   var is_above: u64 = 0, rest = level
   for plane in @planes_of(slot) {

@@ -1,8 +1,6 @@
 // A first-in, first-out queue of plain values, in a ring. It's a good deal lighter than a Deque,
 // which has to mark its empty slots.
 
-import hint
-
 pub type Queue<T: Plain> {
   ring: List<T> = [],  // Its size is zero or a power of two.
 
@@ -25,7 +23,6 @@ pub inline fn Queue.push(edit self, item: T) {
 
 // Two copies of a full ring, end to end, have every item in its slot for the larger size.
 fn Queue.grow(edit self, filler: T) {
-  hint.no_inline()
   size = @ring.size
   @ring.grow_by(max(size, 16), filler)
   @ring.copy_items(0, size, size)

@@ -5,7 +5,6 @@
 // places to go has covered a whole fragment. Everything was anchored before the cut, so if just one
 // team is left and the ground hasn't been seen, that team is the one that holds on to it, and can
 // stop. That is why a chip off a huge structure costs no more than a few times the chip's own size.
-import hint
 import ./cells { Cells }
 import ./grid { Cell, Grid, Patch, Row }
 import ./owners { Owners }
@@ -69,7 +68,6 @@ inline fn Race.start_searches(edit self, cells: Cells, cell: Cell, seeds: u64) {
 }
 
 fn Race.start_search(edit self, cells: Cells, cell: Cell, run: u64) {
-  hint.no_inline()
   id = @search_count
   @search_count += 1
   if id == @searches.size { @searches.push(Search { team: id }) }
@@ -116,7 +114,6 @@ inline fn Race.visit(edit self, cells: Cells, search: SearchId, cell: Cell, seed
 
 // Gives a search the runs through some blocks that no search has been to.
 fn Race.claim_runs(edit self, cells: Cells, id: SearchId, cell: Cell, fresh: u64) {
-  hint.no_inline()
   bits = runs_through(fresh, cells.anchored(cell))
   if cells.grid.touches_ground(cell, bits) { return @join(@searches[id].team, ground_team) }
 
@@ -135,7 +132,6 @@ fn Race.claim_runs(edit self, cells: Cells, id: SearchId, cell: Cell, fresh: u64
 
 // The ground's team has the highest number, so it's the one that lasts.
 fn Race.join(edit self, one: SearchId, other: SearchId) {
-  hint.no_inline()
   if one == other { return }
   (ending, lasting) = (min(one, other), max(one, other))
   for edit search in @searches[..@search_count] {
