@@ -40,7 +40,7 @@ fn run_edits(title: Str, edit world: World, change: fn(edit World) fails rubble.
     falls += world.settle().size
   }
 
-  Console.print("{title}: {(Clock.monotonic() - start) / dig_count} each, with {falls} falls")
+  Console.print("{title}: {Clock.monotonic() - start} for {dig_count}, with {falls} falls")
 }
 
 fn caves(side: Int) {

@@ -36,6 +36,37 @@ fn island() {
   )
 }
 
+// A player goes on digging and building under an island as it comes down, in every frame.
+fn island_over_a_mine() {
+  var world = World(1024, 256, 1024, reaches)
+  world.fill(at(0, 0, 0), at(1023, 99, 1023), 0)
+  world.fill(at(500, 100, 500), at(500, 169, 500), 0)
+  world.fill(at(256, 170, 256), at(767, 185, 767), 0)
+  check(world.settle().is_empty(), "the island stands over the mine")
+
+  world.fill(at(500, 100, 500), at(500, 169, 500), none)
+  var quiet = copy world, quiet_frames = 0, frames = 0
+  while quiet.step().is_empty() { quiet_frames += 1 }
+
+  loop {
+    world.dig(at(300 + frames, 50, 300))
+    world.place(at(300 + frames, 100, 400), 1)
+    if world.step() is [piece] {
+      check(piece.drop == 69, "the island lands on what was built")
+      break
+    }
+
+    frames += 1
+    check(frames <= quiet_frames + 1, "the edits don't hold the island up")
+  }
+
+  check(frames >= quiet_frames, "nor do they lengthen its frames")
+  check(
+    world.get(at(767, 101, 767)) == 0 and world.get(at(767, 117, 767)) is none,
+    "it's seen landed",
+  )
+}
+
 // One edit removes a whole layer, a million cuts at once.
 fn undermined_ground() {
   var world = World(1024, 64, 1024, reaches)
@@ -58,6 +89,7 @@ fn longest_beam() {
 
 fn main() {
   island()
+  island_over_a_mine()
   undermined_ground()
   longest_beam()
 }
