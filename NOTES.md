@@ -20,9 +20,10 @@
 ## Other rules that a user would notice
 - A block that's placed in midair falls, as does anything in a loaded map that has no support.
 - The world's sides and top hold nothing up.
-- Pieces that are found together are released together, so a chip that's cut in the same frame as a
-  big collapse, or during one, waits for it.
+- Everything that's loose is released together, so a chip that's cut in the same frame as a big
+  collapse, or while one is being worked out, waits for it and falls with it.
 - Nothing is released until the steps have caught up with the edits, so a budget has to be enough
   for a typical frame's edits.
 - A piece that lands beside or on other blocks joins them, as if it had been built there.
+- An edit that changes nothing, such as digging air, leaves a settled world settled.
 - A budget of 0 does nothing, and a negative one is the caller's bug, which panics.
