@@ -22,11 +22,10 @@ test "edits between frames never release a supported block or leave one floating
     twins.expect_alike()
     if twins.world.is_settled() { expect twins.model.loose().is_empty() }
     if twins.rng.chance(0.3) { twins.edit_at_random() }
+    if twins.rng.chance(0.15) { twins.edit_near_a_fall() }
   }
 
-  for fall in twins.world.settle() { twins.follow(fall) }
-  twins.expect_alike()
-  expect twins.model.loose().is_empty()
+  twins.settle()
 }
 
 // A stone slab at y = 5, held by one pillar in its first corner.

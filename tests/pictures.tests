@@ -9,7 +9,7 @@ pub const steel: Material = 3
 const symbols = "#=:H"
 pub const reaches: List<Reach> = [:unlimited, :blocks(3), :blocks(0), :blocks(6)]
 
-pub type Scene { pub world: World, width: Int, height: Int }
+pub type Scene { pub world: World, pub readonly width: Int, pub readonly height: Int }
 
 // Builds a scene, which has to stand as it's drawn.
 pub fn Scene.new(picture: Str) -> Scene {

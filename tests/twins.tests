@@ -9,6 +9,7 @@ pub type Twins {
   pub rng: Rng,
   size: Position,
   floor: Int,  // Building goes on above this height, on pillars.
+  last_fall: List<Drop> = [],
 }
 
 // One world in four is built around y = 64, where a column's first word ends.
@@ -27,7 +28,27 @@ pub fn Twins.new(seed: u32) -> Twins {
   twins
 }
 
-fn Twins.fill(edit self, from: Position, to: Position, material: Material?) {
+// Starts from a world that has been built by hand.
+pub fn Twins.of(take world: World, size: Position, reaches: [Reach]) -> Twins {
+  var model = Model { reaches }
+  for n in 0..size.x * size.y * size.z {
+    block = at(n % size.x, n / size.x % size.y, n / size.x / size.y)
+    if world.get(block) is some(material) { model.blocks[block] = material }
+  }
+
+  Twins { world, model, rng: random.new(0), size, floor: 0 }
+}
+
+pub fn Twins.place(edit self, block: Position, material: Material) {
+  @world.place(block, material)
+  @model.blocks[block] = material
+}
+
+pub fn Twins.dig(edit self, block: Position) {
+  expect @world.dig(block) == @model.blocks.swap_remove(block)
+}
+
+pub fn Twins.fill(edit self, from: Position, to: Position, material: Material?) {
   @world.fill(from, to, material)
   for x in from.x..=to.x {
     for y in from.y..=to.y {
@@ -75,13 +96,40 @@ fn Twins.add_beam(edit self) { @fill_line(@any_material()) }
 
 pub fn Twins.edit_at_random(edit self) {
   block = @near_a_block()
-  match @rng.below(12) {
+  match @rng.below(14) {
     0 => @add_pillar()
     1..=4 => @add_beam()
     5 => @fill_line(none)
     6 => @fill(block, block, @any_material())
-    else => @fill(block, block, none)
+    7..=8 => @place(if @rng.chance(0.5) { block } else { @anywhere() }, @any_material())
+    9..=10 => @fill(block, block, none)
+    else => @dig(block)
   }
+}
+
+// Edits one block where that's most likely to upset a fall: in or under a block that's about to
+// fall, or else on the way that one has just come down.
+pub fn Twins.edit_near_a_fall(edit self) {
+  fallen = @last_fall.flat_map(drop => drop.blocks.keys())
+  top = @rng.choice(@model.loose().keys()) else @rng.choice(fallen) else return
+  block = if @rng.chance(0.3) { top } else { lowered(top, @rng.between(0, top.y)) }
+  match @rng.below(6) {
+    0 => @fill(block, block, @any_material())
+    1 => @fill(block, block, none)
+    2..=3 => @place(block, @any_material())
+    else => @dig(block)
+  }
+}
+
+// Settles the world, and checks each fall and what's left standing.
+pub fn Twins.settle(edit self) {
+  for fall in @world.settle() {
+    expect not fall.is_empty()
+    @follow(fall)
+  }
+
+  expect @model.loose().is_empty()
+  @expect_alike()
 }
 
 // Checks that a fall has just the pieces that the model had loose, and then makes it there too.
@@ -98,6 +146,7 @@ pub fn Twins.follow(edit self, pieces: [Piece]) {
   expect pieces.map(piece => piece.drop) == drops.map(drop => drop.distance)
   expect_no_overlap(@model, drops)
   @model.apply(drops)
+  if not drops.is_empty() { @last_fall = drops }
 }
 
 fn expect_described(piece: Piece) {
@@ -125,9 +174,14 @@ fn expect_no_overlap(model: Model, drops: [Drop]) {
   }
 }
 
-// Equal counts mean that the world has no blocks beyond the model's.
+// Equal counts mean that the world stores no blocks beyond the model's. But it goes on storing a
+// fall's blocks where they were for a while, so those places are read too.
 pub fn Twins.expect_alike(self) {
   expect @model.blocks.all((block, material) => @world.get(block) == material)
+  for drop in @last_fall {
+    expect drop.blocks.all(block => @world.get(block) == @model.blocks.get(block))
+  }
+
   for material in 0..@model.reaches.size {
     expect @world.count(Material(material)) == @model.blocks.count((_, each) => each == material)
   }
