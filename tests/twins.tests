@@ -8,8 +8,9 @@ pub type Twins {
   pub model: Model,
   pub rng: Rng,
   size: Position,
-  floor: Int,  // Building goes on above this height, on pillars.
-  last_fall: List<Drop> = [],
+  heights: List<Int>,       // Building goes on at these, on pillars.
+  has_boxes: Bool = false,  // Whether whole slabs and walls are built and dug, as well as lines.
+  pub readonly last_fall: List<Drop> = [],
 }
 
 // One world in four is built around y = 64, where a column's first word ends.
@@ -21,11 +22,65 @@ pub fn Twins.new(seed: u32) -> Twins {
     if rng.chance(0.35) { Reach.unlimited } else { :blocks(u16(rng.below(6))) }
   })
 
-  world = World(size.x, size.y, size.z, reaches)
-  var twins = Twins { world, model: Model { reaches }, rng, size, floor }
-  for _ in 0..twins.rng.between(1, 3) { twins.add_pillar() }
-  for _ in 0..twins.rng.below(24) { twins.add_beam() }
+  var twins = Twins.empty(size, reaches, rng, from_to(floor, size.y - 1))
+  twins.build(twins.rng.between(1, 3), twins.rng.below(24))
   twins
+}
+
+// Slabs and walls make rows of identical cells, which may be longer than a worklist's page.
+pub fn Twins.wide(seed: u32) -> Twins {
+  var rng = random.new(seed)
+  floor = if rng.chance(0.25) { 61 } else { rng.below(3) }
+  width = if rng.chance(0.3) { rng.between(66, 140) } else { rng.between(6, 40) }
+  size = at(width, floor + rng.between(3, 6), rng.between(2, 2 + 150 / width))
+  var twins = Twins.empty(size, many_reaches(edit rng), rng, from_to(floor, size.y - 1))
+  twins.has_boxes = true
+  twins.build(twins.rng.between(1, 5), twins.rng.below(12))
+  twins
+}
+
+// Storeys are up to five layers of cells apart, and half of them are where two layers meet.
+pub fn Twins.tall(seed: u32) -> Twins {
+  var rng = random.new(seed), heights = List<Int>()
+  size = at(rng.between(3, 8), rng.between(140, 330), rng.between(1, 2))
+  for _ in 0..rng.between(2, 4) {
+    floor = if rng.chance(0.5) {
+      62 + 64 * rng.below(size.y / 64 - 1)
+    } else {
+      rng.below(size.y - 4)
+    }
+
+    heights.extend(from_to(floor, floor + 3))
+  }
+
+  var twins = Twins.empty(size, many_reaches(edit rng), rng, heights + [0, size.y - 1])
+  twins.build(twins.rng.between(1, 2), twins.rng.below(16))
+  twins
+}
+
+// Up to 300 materials, of which the first few get used most. A few reaches are far beyond any
+// world.
+fn many_reaches(edit rng: Rng) -> List<Reach> {
+  List.filled_by(if rng.chance(0.3) { rng.between(6, 300) } else { rng.between(2, 5) }, _ => {
+    match rng.below(10) {
+      0..=3 => Reach.unlimited
+      4..=6 => :blocks(u16(rng.below(6)))
+      7..=8 => :blocks(u16(rng.between(6, 70)))
+      else => :blocks(u16(65_535 - rng.below(2) * rng.below(65_000)))
+    }
+  })
+}
+
+fn from_to(low: Int, high: Int) -> List<Int> { List.filled_by(high - low + 1, n => low + n) }
+
+fn Twins.empty(size: Position, reaches: [Reach], rng: Rng, heights: [Int]) -> Twins {
+  world = World(size.x, size.y, size.z, reaches)
+  Twins { world, model: Model { reaches }, rng, size, heights }
+}
+
+fn Twins.build(edit self, pillars: Int, beams: Int) {
+  for _ in 0..pillars { @add_pillar() }
+  for _ in 0..beams { @add_beam() }
 }
 
 // Starts from a world that has been built by hand.
@@ -36,7 +91,7 @@ pub fn Twins.of(take world: World, size: Position, reaches: [Reach]) -> Twins {
     if world.get(block) is some(material) { model.blocks[block] = material }
   }
 
-  Twins { world, model, rng: random.new(0), size, floor: 0 }
+  Twins { world, model, rng: random.new(0), size, heights: from_to(0, size.y - 1) }
 }
 
 pub fn Twins.place(edit self, block: Position, material: Material) {
@@ -63,15 +118,19 @@ pub fn Twins.fill(edit self, from: Position, to: Position, material: Material?) 
   }
 }
 
-fn Twins.any_material(edit self) -> Material { Material(@rng.below(@model.reaches.size)) }
+fn Twins.any_material(edit self) -> Material {
+  Material(
+    @rng.below(if @rng.chance(0.5) { min(@model.reaches.size, 5) } else { @model.reaches.size })
+  )
+}
 
 fn Twins.anywhere(edit self) -> Position {
-  at(@rng.below(@size.x), @rng.between(@floor, @size.y - 1), @rng.below(@size.z))
+  at(@rng.below(@size.x), @heights[@rng.below(@heights.size)], @rng.below(@size.z))
 }
 
 // Most edits start from a block, so that structures grow and get cut.
 fn Twins.near_a_block(edit self) -> Position {
-  high = @model.blocks.keys().filter(block => block.y >= @floor)
+  high = @model.blocks.keys().filter(block => @heights.has(block.y))
   if @rng.chance(0.15) { @anywhere() } else { @rng.choice(high) else @anywhere() }
 }
 
@@ -80,26 +139,29 @@ fn Twins.add_pillar(edit self) {
   @fill(Position { ..top, y: 0 }, top, @any_material())
 }
 
-fn Twins.fill_line(edit self, material: Material?) {
+fn Twins.fill_shape(edit self, material: Material?) {
   (from, far) = (@near_a_block(), @anywhere())
-  to = match @rng.below(4) {
+  to = match @rng.below(if @has_boxes { 8 } else { 4 }) {
     0 => Position { ..from, y: far.y }
     1 => Position { ..from, z: far.z }
-    else => Position { ..from, x: far.x }
+    2..=3 => Position { ..from, x: far.x }
+    4..=5 => Position { ..far, y: from.y }
+    6 => Position { ..far, z: from.z }
+    else => at(far.x, 0, from.z)
   }
 
   low = at(min(from.x, to.x), min(from.y, to.y), min(from.z, to.z))
   @fill(low, at(max(from.x, to.x), max(from.y, to.y), max(from.z, to.z)), material)
 }
 
-fn Twins.add_beam(edit self) { @fill_line(@any_material()) }
+fn Twins.add_beam(edit self) { @fill_shape(@any_material()) }
 
 pub fn Twins.edit_at_random(edit self) {
   block = @near_a_block()
   match @rng.below(14) {
     0 => @add_pillar()
     1..=4 => @add_beam()
-    5 => @fill_line(none)
+    5 => @fill_shape(none)
     6 => @fill(block, block, @any_material())
     7..=8 => @place(if @rng.chance(0.5) { block } else { @anywhere() }, @any_material())
     9..=10 => @fill(block, block, none)
@@ -182,7 +244,7 @@ pub fn Twins.expect_alike(self) {
     expect drop.blocks.all(block => @world.get(block) == @model.blocks.get(block))
   }
 
-  for material in 0..@model.reaches.size {
-    expect @world.count(Material(material)) == @model.blocks.count((_, each) => each == material)
-  }
+  var counts = List.filled(@model.reaches.size, 0)
+  for _, material in @model.blocks { counts[material] += 1 }
+  expect List.filled_by(counts.size, material => @world.count(Material(material))) == counts
 }
