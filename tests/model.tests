@@ -28,9 +28,10 @@ fn allows(reach: Reach, steps: Int) -> Bool {
 }
 
 // Walks back from a block toward the ground, counting sideways steps. Fewer are always better, so
-// the steps up and down are tried first. The lowest come first only to save time.
-pub fn Model.is_supported(self, block: Position) -> Bool {
-  var seen = Set<Position>(), waiting = Deque.of([(block, 0)])
+// the steps up and down are tried first. The lowest come first only to save time. With `spare`,
+// the path has to allow that many more sideways steps after it has come to the block.
+pub fn Model.is_supported(self, block: Position, spare: Int = 0) -> Bool {
+  var seen = Set<Position>(), waiting = Deque.of([(block, spare)])
   while waiting.pop_front() is some((here, steps)) {
     if here.y == 0 { return true }
     if seen.has(here) { continue }

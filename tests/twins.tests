@@ -32,7 +32,7 @@ pub fn Twins.wide(seed: u32) -> Twins {
   var rng = random.new(seed)
   floor = if rng.chance(0.25) { 61 } else { rng.below(3) }
   width = if rng.chance(0.3) { rng.between(66, 140) } else { rng.between(6, 40) }
-  size = at(width, floor + rng.between(3, 6), rng.between(2, 2 + 150 / width))
+  size = at(width, floor + rng.between(3, 6), rng.between(2, 3 + 150 / width))
   var twins = Twins.empty(size, many_reaches(edit rng), rng, from_to(floor, size.y - 1))
   twins.has_boxes = true
   twins.build(twins.rng.between(1, 5), twins.rng.below(12))
@@ -141,13 +141,12 @@ fn Twins.add_pillar(edit self) {
 
 fn Twins.fill_shape(edit self, material: Material?) {
   (from, far) = (@near_a_block(), @anywhere())
-  to = match @rng.below(if @has_boxes { 8 } else { 4 }) {
+  to = match @rng.below(if @has_boxes { 7 } else { 4 }) {
     0 => Position { ..from, y: far.y }
     1 => Position { ..from, z: far.z }
     2..=3 => Position { ..from, x: far.x }
     4..=5 => Position { ..far, y: from.y }
-    6 => Position { ..far, z: from.z }
-    else => at(far.x, 0, from.z)
+    else => Position { ..far, z: from.z }
   }
 
   low = at(min(from.x, to.x), min(from.y, to.y), min(from.z, to.z))
@@ -156,16 +155,26 @@ fn Twins.fill_shape(edit self, material: Material?) {
 
 fn Twins.add_beam(edit self) { @fill_shape(@any_material()) }
 
+// Builds up from the ground, along one side of a block that overhangs.
+fn Twins.add_wall(edit self) {
+  overhanging = @model.blocks.keys().filter(p => p.y > 0 and not @model.blocks.has(lowered(p, 1)))
+  block = @rng.choice(overhanging) else @anywhere()
+  z = (block.z + @rng.below(2) * 2 - 1).clamp(0, @size.z - 1)
+  (left, right) = (@rng.between(0, block.x), @rng.between(block.x, @size.x - 1))
+  @fill(at(left, 0, z), at(right, block.y, z), @any_material())
+}
+
 pub fn Twins.edit_at_random(edit self) {
   block = @near_a_block()
-  match @rng.below(14) {
+  match @rng.below(if @has_boxes { 17 } else { 14 }) {
     0 => @add_pillar()
     1..=4 => @add_beam()
     5 => @fill_shape(none)
     6 => @fill(block, block, @any_material())
     7..=8 => @place(if @rng.chance(0.5) { block } else { @anywhere() }, @any_material())
     9..=10 => @fill(block, block, none)
-    else => @dig(block)
+    11..=13 => @dig(block)
+    else => @add_wall()
   }
 }
 

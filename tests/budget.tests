@@ -1,0 +1,76 @@
+// Every stage of a collapse has to be paid for from the budget, or it could fill one frame.
+import rubble { Material, Position, Reach, World, at }
+
+const stone: Material = 0
+const cable: Material = 1
+const reaches: List<Reach> = [:unlimited, :blocks(65_535)]
+
+const length = 20_000
+const budget = 1000
+
+// The columns of a beam along x are dealt with in rows, and those along z one at a time.
+type Axis = x | z
+
+fn Axis.at(self, distance: Int, y: Int) -> Position {
+  match self {
+    :x => at(distance, y, 0)
+    :z => at(0, y, distance)
+  }
+}
+
+fn fill_post(edit world: World, foot: Position, material: Material?) {
+  world.fill(foot, Position { ..foot, y: 1 }, material)
+}
+
+// A beam at y = 2, on a post at its start. It hasn't been settled.
+fn beam(axis: Axis, material: Material) -> World {
+  far = axis.at(length - 1, 2)
+  var world = World(far.x + 1, 3, far.z + 1, reaches)
+  fill_post(edit world, at(0, 0, 0), stone)
+  world.fill(at(0, 2, 0), far, material)
+  world
+}
+
+// Settles a world, and returns about how many units that took for each column of its beam.
+fn units_to_settle(edit world: World) -> Int {
+  var frames = 0
+  while not world.is_settled() {
+    _ = world.step(budget)
+    frames += 1
+  }
+
+  (frames * budget + length / 2) / length
+}
+
+type Job = load | cut_a_bridge | add_a_prop | remove_a_prop | cut_the_post
+
+fn units_per_column(job: Job, material: Material, axis: Axis) -> Int {
+  var world = beam(axis, material)
+  if job is :cut_a_bridge { fill_post(edit world, axis.at(length - 1, 0), stone) }
+  if job is :remove_a_prop { fill_post(edit world, axis.at(9, 0), stone) }
+  if job is not :load { world.settle() }
+  match job {
+    :load => {}
+    :cut_a_bridge => world.dig(axis.at(length / 2, 2))
+    :add_a_prop => fill_post(edit world, axis.at(9, 0), stone)
+    :remove_a_prop => fill_post(edit world, axis.at(9, 0), none)
+    :cut_the_post => fill_post(edit world, at(0, 0, 0), none)
+  }
+
+  units_to_settle(edit world)
+}
+
+test "each visit to a column costs a unit, whichever stage makes it" {
+  (job, material, visits) = each(
+    (Job.load, stone, 1),  // It's anchored.
+    (Job.load, cable, 4),  // It's followed up, asks, gives, and is struck off the loose list.
+    (Job.cut_a_bridge, stone, 1),  // A search of the race passes through it.
+    (Job.add_a_prop, cable, 1),  // It gives its higher level.
+    (Job.remove_a_prop, cable, 4),  // It's doubted, asks, gives, and is struck off.
+    // It loses a race and its anchor, asks, is flooded and measured, lands, and is anchored.
+    (Job.cut_the_post, stone, 7),
+    (Job.cut_the_post, cable, 6),  // The same, with a doubt in place of the first two.
+  )
+
+  expect units_per_column(job, material, each(Axis.all)) == visits
+}
