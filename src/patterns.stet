@@ -3,9 +3,12 @@
 //
 // A pattern never changes. Pattern n is all of material n, for each of the world's materials. The
 // mixed ones after those are counted, and reused once nothing has them.
+part proofs/patterns
+
 import ./growth { skip_middle_sizes }
 import ./materials { Material, Reach, max_materials }
-import ./words { all_if }
+import ./planes { number_at, others_stay, planes_in, pure_planes, same_digits, sets_are_apart }
+import ./words { all_if, has }
 
 pub type Pattern = u32
 
@@ -26,20 +29,113 @@ pub type Patterns {
   // pattern. Each entry counts as a user of the three patterns that it names.
   recent: List<Remembered>,
 }
+  claim 1 <= @material_count <= @users.size and @plane_count <= 16
+  claim @material_count <= 1 << @plane_count and @planes.size == @users.size * @plane_count
+  claim every material in 0..@material_count {
+    every bit in 0..64 { @material(material, bit) == material }
+  }
+  // What's remembered is still true.
+  claim every entry in @recent {
+    max(entry.blend.under, entry.blend.over) < @users.size
+      and entry.result < @users.size
+      and @is_blend(entry.result, entry.blend)
+  }
+  // A pattern isn't reused while anything has it.
+  claim every pattern in @material_count..@users.size {
+    @users[pattern] >= mentions(@recent, pattern)
+  }
+  claim every pattern in @unused {
+    @material_count <= pattern < @users.size and @users[pattern] == 0
+  }
+  claim every later in 0..@unused.size {
+    every at in 0..later { @unused[at] != @unused[later] }
+  }
+
+pub spec fn Patterns.material(self, pattern: Int, bit: Int) -> Int {
+  require 0 <= bit < 64
+
+  number_at(planes_in(@planes, @plane_count, pattern), bit)
+}
+
+spec fn Patterns.is_blend(self, pattern: Pattern, blend: Blend) -> Bool {
+  every bit in 0..64 {
+    @material(pattern, bit)
+      == if has(blend.bits, bit) {
+        @material(blend.over, (bit + blend.shift) % 64)
+      } else {
+        @material(blend.under, bit)
+      }
+  }
+}
+
+spec fn mentions(recent: [Remembered], pattern: Int) -> Int {
+  claim result >= 0
+  claim every entry in recent { result >= mentions_in(entry, pattern) }
+
+  recent.sum(entry => mentions_in(entry, pattern))
+}
+
+spec fn mentions_in(entry: Remembered, pattern: Int) -> Int {
+  Int(entry.blend.under == pattern)
+    + Int(entry.blend.over == pattern)
+    + Int(entry.result == pattern)
+}
+
+// How many times a mixed pattern has been retained by this module's callers, and not released.
+pub spec fn Patterns.holds(self, pattern: Int) -> Int {
+  if @material_count <= pattern < @users.size {
+    @users[pattern] - mentions(@recent, pattern)
+  } else {
+    0
+  }
+}
+
+// Whether a pattern is safe from being reused.
+pub spec fn Patterns.is_held(self, pattern: Pattern) -> Bool {
+  pattern < @material_count or @holds(pattern) > 0
+}
+
+pub spec fn Patterns.is_live(self, pattern: Pattern) -> Bool {
+  pattern < @users.size and not @unused.has(pattern)
+}
+
+// Whether all that has changed since earlier is that a pattern has some more holds.
+pub spec fn Patterns.has_added_holds(
+  self,
+  earlier: Patterns,
+  pattern: Pattern,
+  count: Int,
+) -> Bool {
+  @material_count == earlier.material_count
+    and @planes == earlier.planes
+    and @plane_count == earlier.plane_count
+    and every other: Pattern {
+      @holds(other)
+        == earlier.holds(other)
+          + if other == pattern and other >= @material_count { count } else { 0 }
+    }
+}
+
+// Whether each pattern has the holds that it had earlier, and those with any are as they were.
+pub spec fn Patterns.keeps_held(self, earlier: Patterns) -> Bool {
+  @material_count == earlier.material_count
+    and (every pattern: Pattern { @holds(pattern) == earlier.holds(pattern) })
+    and every pattern: Pattern {
+      if earlier.is_held(pattern) {
+        every bit in 0..64 { @material(pattern, bit) == earlier.material(pattern, bit) }
+      }
+    }
+}
 
 pub fn Patterns.new(reaches: [Reach], memory_size: Size) -> Patterns {
   require 1 <= reaches.size <= max_materials, 1 <= memory_size <= 1 << 16
+  claim result.material_count == reaches.size
 
   plane_count = u64(reaches.size - 1).bit_width()
-  var planes = List<u64>()
-  for material in 0..reaches.size {
-    for plane in 0..plane_count { planes.push(all_if(((material >> plane) & 1) == 1)) }
-  }
-
   Patterns {
     material_count: u32(reaches.size),
     plane_count: u8(plane_count),
-    planes,
+    planes: pure_planes(reaches.size, plane_count),
     rigid: reaches.map(reach => all_if(reach is :unlimited)),
     users: List.filled(reaches.size, u32(0)),
     recent: List.filled(memory_size, Remembered {
@@ -56,23 +152,43 @@ pub inline fn Patterns.prefetch(self, pattern: Pattern) { @rigid.prefetch(patter
 inline fn Patterns.is_mixed(self, pattern: Pattern) -> Bool { pattern >= @material_count }
 
 inline fn Patterns.planes_of(self, pattern: Pattern) -> [u64] {
+  claim result == planes_in(@planes, @plane_count, pattern) and result.size == @plane_count
+
   start = Int(pattern) * @plane_count
   @planes[start..start + @plane_count]
 }
 
 pub inline fn Patterns.material_at(self, pattern: Pattern, bit: Int) -> Material {
   require 0 <= bit < 64
+  claim result == @material(pattern, bit)
 
   if not @is_mixed(pattern) { return Material(pattern) }
   var material: u64 = 0
-  for plane in reverse @planes_of(pattern) { material = (material <<% 1) | ((plane >> bit) & 1) }
+  spec own = @planes_of(pattern)
+  for at, plane in reverse @planes_of(pattern) {
+    invariant material == number_at(own[at..], bit)
+
+    material = (material <<% 1) | ((plane >> bit) & 1)
+  }
+
   Material(material)
 }
 
 pub inline fn Patterns.bits_of(self, pattern: Pattern, material: Material) -> u64 {
+  claim if material < @material_count {
+    every bit in 0..64 { has(result, bit) == (@material(pattern, bit) == material) }
+  }
+
   if not @is_mixed(pattern) { return all_if(pattern == material) }
   var differs: u64 = 0, rest = material
-  for plane in @planes_of(pattern) {
+  spec own = @planes_of(pattern)
+  for at, plane in @planes_of(pattern) {
+    invariant if material < @material_count { rest < 1 << (own.size - at) }
+    invariant every bit in 0..64 {
+      (number_at(own, bit) == material)
+        == (not has(differs, bit) and number_at(own[at..], bit) == rest)
+    }
+
     differs |= plane ^ all_if((rest & 1) == 1)
     rest >>= 1
   }
@@ -83,11 +199,21 @@ pub inline fn Patterns.bits_of(self, pattern: Pattern, material: Material) -> u6
 // The material of the lowest of some bits, and which of them share it.
 pub inline fn Patterns.lowest_alike(self, pattern: Pattern, bits: u64) -> (Material, u64) {
   require bits != 0
+  claim result.0 == @material(pattern, bits.trailing_zeros())
+  claim every bit in 0..64 {
+    has(result.1, bit) == (has(bits, bit) and @material(pattern, bit) == result.0)
+  }
 
   if not @is_mixed(pattern) { return (Material(pattern), bits) }
   bit = bits.trailing_zeros()
   var material: u64 = 0, differs: u64 = 0
-  for plane in reverse @planes_of(pattern) {
+  spec own = @planes_of(pattern)
+  for at, plane in reverse @planes_of(pattern) {
+    invariant material == number_at(own[at..], bit)
+    invariant every other in 0..64 {
+      has(differs, other) == (number_at(own[at..], other) != material)
+    }
+
     material = (material <<% 1) | ((plane >> bit) & 1)
     differs |= plane ^ all_if(words.has(plane, bit))
   }
@@ -96,10 +222,16 @@ pub inline fn Patterns.lowest_alike(self, pattern: Pattern, bits: u64) -> (Mater
 }
 
 pub inline fn Patterns.retain(edit self, pattern: Pattern, count: Int = 1) {
+  proved require @is_live(pattern)
+  claim @has_added_holds(old self, pattern, count)
+
   if @is_mixed(pattern) { @users[pattern] += u32(count) }
 }
 
 pub inline fn Patterns.release(edit self, pattern: Pattern, count: Int = 1) {
+  proved require count >= 1 and (pattern < @material_count or @holds(pattern) >= count)
+  claim @has_added_holds(old self, pattern, -count)
+
   if not @is_mixed(pattern) { return }
   @users[pattern] -= u32(count)
   if @users[pattern] == 0 { @unused.push(pattern) }
@@ -114,6 +246,10 @@ pub inline fn Patterns.blend(
   bits: u64,
   shift: u8,
 ) -> Pattern {
+  proved require @is_held(under) and @is_held(over) and shift < 64
+  claim @is_live(result) and @keeps_held(old self)
+  claim @is_blend(result, Blend { bits, under, over, shift })
+
   blend = Blend { bits, under, over, shift }
   hash = ((bits ^ (bits >> 29)) +% u64(under) *% 0x1_0001_0001 +% (u64(over) << 20))
     *% 0x9e37_79b9_7f4a_7c15
@@ -123,26 +259,103 @@ pub inline fn Patterns.blend(
 }
 
 fn Patterns.remember(edit self, slot: Int, blend: Blend) {
+  proved require @is_held(blend.under) and @is_held(blend.over) and blend.shift < 64
+  claim @keeps_held(old self) and 0 <= slot < @recent.size and @recent[slot].blend == blend
+
   result = @unused.pop() else @add_blank()
-  (bits, count) = (blend.bits, Int(@plane_count))
-  for plane in 0..count {
-    over = @planes[blend.over * count + plane].rotate_right(blend.shift)
-    @planes[result * count + plane] = (@planes[blend.under * count + plane] & ~bits) | (over & bits)
-  }
+  prove mentions(@recent, result) == 0
+  blend_planes(edit @planes, @plane_count, @users.size, result, blend)
+  @rigid[result] = blend.of(@rigid[blend.under], @rigid[blend.over])
+  prove @keeps_held(old self) and @is_blend(result, blend)
 
-  over = @rigid[blend.over].rotate_right(blend.shift)
-  @rigid[result] = (@rigid[blend.under] & ~bits) | (over & bits)
-
+  @retain(blend.under)
+  @retain(blend.over)
+  @retain(result)
   forgotten = replace(edit @recent[slot], Remembered { blend, result })
-  for pattern in [blend.under, blend.over, result] { @retain(pattern) }
-  for pattern in [forgotten.blend.under, forgotten.blend.over, forgotten.result] {
-    @release(pattern)
+  @release(forgotten.blend.under)
+  @release(forgotten.blend.over)
+  @release(forgotten.result)
+}
+
+inline fn blend_planes(edit all: List<u64>, count: Int, sets: Int, blended: Pattern, blend: Blend) {
+  proved require count >= 0 and all.size == sets * count and blend.shift < 64
+  proved require blended < sets and blend.under < sets and blend.over < sets
+  proved require blended != blend.under and blended != blend.over
+  claim all.size == old all.size
+  claim every set in 0..sets {
+    set == blended or planes_in(all, count, set) == planes_in(old all, count, set)
   }
+
+  claim every bit in 0..64 {
+    number_at(planes_in(all, count, blended), bit)
+      == if has(blend.bits, bit) {
+        number_at(planes_in(old all, count, blend.over), (bit + blend.shift) % 64)
+      } else {
+        number_at(planes_in(old all, count, blend.under), bit)
+      }
+  }
+
+  (start, under, over) = (blended * count, blend.under * count, blend.over * count)
+  proof sets_are_apart(count, blended, sets)
+  proof sets_are_apart(count, blend.under, sets)
+  proof sets_are_apart(count, blend.over, sets)
+  prove under + count <= start or start + count <= under by {
+    sets_are_apart(count, blended, blend.under)
+    sets_are_apart(count, blend.under, blended)
+  }
+
+  prove over + count <= start or start + count <= over by {
+    sets_are_apart(count, blended, blend.over)
+    sets_are_apart(count, blend.over, blended)
+  }
+
+  for plane in 0..count {
+    invariant all.size == old all.size
+    invariant every at in 0..all.size { start <= at < start + plane or all[at] == (old all)[at] }
+    invariant every at in 0..plane {
+      all[start + at] == blend.of((old all)[under + at], (old all)[over + at])
+    }
+
+    all[start + plane] = blend.of(all[under + plane], all[over + plane])
+  }
+
+  prove every set in 0..sets {
+    if set != blended { planes_in(all, count, set) == planes_in(old all, count, set) }
+  } by {
+    sets_are_apart(count, set, sets)
+    others_stay(old all, all, count, blended, set)
+  }
+
+  proof blended_numbers(
+    planes_in(all, count, blended),
+    planes_in(old all, count, blend.under),
+    planes_in(old all, count, blend.over),
+    blend,
+  )
+}
+
+inline fn Blend.of(self, under: u64, over: u64) -> u64 {
+  claim every bit in 0..64 {
+    has(result, bit)
+      == if has(@bits, bit) { has(over, (bit + @shift) % 64) } else { has(under, bit) }
+  }
+
+  (under & ~@bits) | (over.rotate_right(@shift) & @bits)
 }
 
 fn Patterns.add_blank(edit self) -> Pattern {
+  claim result == old @users.size and @users == old @users + [0] and @keeps_held(old self)
+
   skip_middle_sizes(edit @planes, 8)
   @planes.grow_by(@plane_count, 0)
+  prove every set in 0..@users.size {
+    planes_in(@planes, @plane_count, set) == planes_in(old @planes, @plane_count, set)
+  } by {
+    sets_are_apart(@plane_count, set, @users.size)
+    others_stay(old @planes, @planes, @plane_count, @users.size, set)
+  }
+
+  prove mentions(@recent, @users.size) == 0
   @rigid.push(0)
   @users.push(0)
   Pattern(@users.size - 1)

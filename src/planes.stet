@@ -1,0 +1,69 @@
+// Materials and levels are kept in planes, so that 64 blocks can be compared at once. Each plane is
+// a word that has one binary digit of every block's number, starting with the least.
+part proofs/planes
+
+import ./words { all_if, has }
+
+pub spec fn number_at(planes: [u64], bit: Int) -> Int {
+  require 0 <= bit < 64
+  claim 0 <= result < 1 << planes.size
+
+  if planes.is_empty() { 0 } else { Int(has(planes[0], bit)) + 2 * number_at(planes[1..], bit) }
+}
+
+// The planes of one of many sets of numbers, which are kept end to end.
+pub spec fn planes_in(all: [u64], count: Int, set: Int) -> [u64] {
+  if 0 <= set and 0 <= count and set * count + count <= all.size {
+    all[set * count..set * count + count]
+  } else {
+    []
+  }
+}
+
+// A set of planes for each number below a limit, in which every block has that number.
+pub fn pure_planes(limit: Size, count: Size) -> List<u64> {
+  proved require count <= 16 and limit <= 1 << count
+  claim result.size == limit * count
+  claim every number in 0..limit {
+    every bit in 0..64 { number_at(planes_in(result, count, number), bit) == number }
+  }
+
+  var all = List<u64>()
+  for number in 0..limit {
+    invariant all.size == number * count
+    invariant every done in 0..number {
+      every bit in 0..64 { number_at(planes_in(all, count, done), bit) == done }
+    }
+
+    spec before = all
+    add_planes(edit all, count, number)
+    prove every done in 0..number {
+      planes_in(all, count, done) == planes_in(before, count, done)
+    } by {
+      sets_are_apart(count, done, number)
+      others_stay(before, all, count, number, done)
+    }
+
+    prove planes_in(all, count, number) == all[before.size..]
+  }
+
+  all
+}
+
+fn add_planes(edit all: List<u64>, count: Size, number: Size) {
+  proved require count <= 16 and number < 1 << count
+  claim all.size == old all.size + count and all[..old all.size] == old all
+  claim every bit in 0..64 { number_at(all[old all.size..], bit) == number }
+
+  spec start = all.size
+  for plane in 0..count {
+    invariant all.size == start + plane and all[..start] == old all
+    invariant every at in 0..plane { all[start + at] == all_if(((number >> at) & 1) == 1) }
+
+    all.push(all_if(((number >> plane) & 1) == 1))
+  }
+
+  prove every bit in 0..64 { number_at(all[start..], bit) == number } by {
+    spells(all[start..], number, bit)
+  }
+}
