@@ -6,11 +6,14 @@
 //
 // An edit changes the blocks at once, but leaves what's known about them as it was. So a block that
 // has been dug is still anchored until its cut is followed up, and an edit never disturbs a flood.
+part proofs/cells
+
+import ./blocks { Block, count_in, with_blocks }
 import ./grid { Cell, Grid }
 import ./materials { Level, Material, Reach, longest_reach }
 import ./notes { Note, NoteId, Notes }
 import ./patterns { Pattern, Patterns }
-import ./words { all_if, between }
+import ./words { all_if, between, has }
 
 // A cell's pattern or note, above two bits that say which. A cell with no note has blocks that are
 // all loose, or all anchored.
@@ -28,7 +31,27 @@ pub type Cells {
   notes: Notes,
   pub readonly longest_reach: u16,
   reaches: List<u16>,  // A rigid material has the longest reach here.
+
+  // What the cells stand for, and each one's pattern. These take no room.
+  pub readonly blocks: ProofOnly<List<List<Block>>>,
+  uses: ProofOnly<List<Pattern>>,
 }
+  claim @blocks.size == @slots.size and @uses.size == @slots.size
+  claim @patterns.material_count == @reaches.size
+  claim every cell in 0..@slots.size {
+    shows(@blocks[cell], @slots[cell].solid, @patterns, @uses[cell])
+  }
+  claim every cell in 0..@slots.size { pattern_under(@slots[cell].tag, @notes) == @uses[cell] }
+  // No two cells share a note, and each holds its pattern.
+  claim every one in 0..@slots.size {
+    every other in 0..@slots.size {
+      one == other
+        or not is_note(@slots[one].tag)
+        or not is_note(@slots[other].tag)
+        or id_in(@slots[one].tag) != id_in(@slots[other].tag)
+    }
+  }
+  claim every pattern: Pattern { pattern < @reaches.size or @spare_holds(pattern) >= 0 }
 
 pub fn Cells.new(grid: Grid, reaches: [Reach]) -> Cells {
   longest = longest_reach(reaches)
@@ -39,6 +62,8 @@ pub fn Cells.new(grid: Grid, reaches: [Reach]) -> Cells {
     notes: Notes(longest),
     longest_reach: longest,
     reaches: reaches.map(reach => if reach is :blocks(count) { count } else { longest }),
+    blocks: proof_only(range_list(0, grid.cell_count).map(_ => range_list(0, 64).map(_ => none))),
+    uses: proof_only(range_list(0, grid.cell_count).map(_ => 0)),
   }
 }
 
@@ -49,6 +74,9 @@ pub inline fn Cells.has_material(self, material: Material) -> Bool { material < 
 pub inline fn Cells.solid(self, cell: Cell) -> u64 { @slots[cell].solid }
 
 inline fn Cells.pattern(self, cell: Cell) -> Pattern {
+  claim cell < @slots.size and result == @uses[cell] and @patterns.is_held(result)
+
+  prove if cell < @slots.size { @uses.count_of(@uses[cell]) > 0 }
   tag = @slots[cell].tag
   if (tag & has_note) != 0 { @notes.at(tag >> 2).pattern } else { tag >> 2 }
 }
@@ -58,11 +86,16 @@ pub inline fn Cells.rigid(self, cell: Cell) -> u64 { @patterns.rigid_bits(@patte
 // The material of a solid block.
 pub inline fn Cells.material(self, cell: Cell, bit: Int) -> Material {
   require 0 <= bit < 64
+  claim if @blocks[cell][bit] is some(material) { result == material }
 
   @patterns.material_at(@pattern(cell), bit)
 }
 
 pub inline fn Cells.get(self, column: Cell, y: Int) -> Material? {
+  spec block = @blocks[column + (y >> 6) * @grid.layer_size][y & 63]
+
+  claim if result is some(material) { block == Int(material) } else { block is none }
+
   cell = @grid.cell_in(column, y >> 6)
   if words.has(@slots[cell].solid, y & 63) { @material(cell, y & 63) } else { none }
 }
@@ -104,6 +137,9 @@ pub inline fn Cells.are_twins(self, cell: Cell, other: Int) -> Bool {
 
 // How many twins follow a cell.
 pub inline fn Cells.count_twins(self, cell: Cell, most: Int) -> Int {
+  claim @is_followed_by_row(cell, result)
+  claim every other in cell..=cell + result { @blocks[other] == @blocks[cell] }
+
   slot = @slots[cell]
   for n, other in @slots[cell + 1..cell + 1 + most] {
     if other != slot { return n }
@@ -120,11 +156,19 @@ pub inline fn Cells.is_joined_to_twins(self, cell: Cell) -> Bool {
 // Edits.
 
 pub inline fn Cells.remove(edit self, cell: Cell, bits: u64) {
+  claim @differs_only_at(old self, cell)
+  claim @blocks == with_blocks(old @blocks, cell, bits, none)
+
   if (@slots[cell].tag & all_anchored) != 0 { @add_note(cell) }
   @slots[cell].solid &= ~bits
+  @blocks = proof_only(with_blocks(@blocks, cell, bits, none))
 }
 
 pub inline fn Cells.put(edit self, cell: Cell, bits: u64, material: Material) {
+  proved require @has_material(material)
+  claim @differs_only_at(old self, cell)
+  claim @blocks == with_blocks(old @blocks, cell, bits, Int(material))
+
   @paint(cell, bits, material, 0)
 }
 
@@ -132,16 +176,45 @@ pub inline fn Cells.put(edit self, cell: Cell, bits: u64, material: Material) {
 // note.
 pub inline fn Cells.copy_to_twins(edit self, cell: Cell, count: Int) {
   require not @is_noted(cell)
+  proved require @is_followed_by_row(cell, count)
+  claim @blocks == copied(old @blocks, cell, count)
 
   if count == 0 { return }
   slot = @slots[cell]
+  prove every other in cell + 1..cell + 1 + count { @uses[other] == @uses[cell + 1] }
+  proof copying_counts(@uses, cell, count)
+  prove @uses.count_of(@uses[cell]) > 0 and @patterns.is_live(@uses[cell])
+  prove slot.tag >> 2 == @uses[cell] and @slots[cell + 1].tag >> 2 == @uses[cell + 1]
+  prove copied(@uses, cell, count).count_of(@uses[cell + 1]) >= 0
   @patterns.retain(slot.tag >> 2, count)
   @patterns.release(@slots[cell + 1].tag >> 2, count)
   @slots[cell + 1..cell + 1 + count].fill(slot)
+  @uses = proof_only(copied(@uses, cell, count))
+  @blocks = proof_only(copied(@blocks, cell, count))
 }
 
 // Makes some blocks solid, with the materials of a pattern that's rotated down by `shift`.
 inline fn Cells.paint(edit self, cell: Cell, bits: u64, over: Pattern, shift: u8) {
+  proved require @patterns.is_held(over) and shift < 64
+  claim @differs_only_at(old self, cell) and cell < @slots.size
+  claim every other in 0..@slots.size { other == cell or @blocks[other] == (old @blocks)[other] }
+  claim every bit in 0..64 {
+    @blocks[cell][bit]
+      == if has(bits, bit) {
+        some((old @patterns).material(over, (bit + shift) % 64))
+      } else {
+        (old @blocks)[cell][bit]
+      }
+  }
+
+  claim every pattern: Pattern {
+    pattern < @reaches.size or @spare_holds(pattern) == (old self).spare_holds(pattern)
+  }
+
+  claim every bit in 0..64 {
+    @patterns.material(over, bit) == (old @patterns).material(over, bit)
+  }
+
   if (@slots[cell].tag & all_anchored) != 0 { @add_note(cell) }
 
   under = @pattern(cell)
@@ -155,6 +228,14 @@ inline fn Cells.paint(edit self, cell: Cell, bits: u64, over: Pattern, shift: u8
 
   @patterns.retain(pattern)
   @patterns.release(under)
+  @uses = proof_only(@uses.with_item_at(cell, pattern))
+  @blocks = proof_only(
+    @blocks.with_item_at(cell, range_list(0, 64).map(bit => if has(bits, bit) {
+      some(@patterns.material(pattern, bit))
+    } else {
+      @blocks[cell][bit]
+    }))
+  )
   tag = @slots[cell].tag
   if (tag & has_note) == 0 {
     @slots[cell].tag = pattern << 2
@@ -173,15 +254,19 @@ inline fn Cells.paint(edit self, cell: Cell, bits: u64, over: Pattern, shift: u8
 // Moves some loose blocks down their column, into air.
 pub inline fn Cells.lower(edit self, cell: Cell, bits: u64, drop: Int) {
   require bits != 0, drop >= 0
+  claim @blocks.size == old @blocks.size
 
   source = @pattern(cell)
   (material, alike) = @patterns.lowest_alike(source, bits)
   (over, shift) = if alike == bits { (Pattern(material), u8(0)) } else { (source, u8(drop & 63)) }
 
   // The first paint may replace the source's pattern, which the second one still needs.
+  prove @patterns.is_held(over) and @patterns.is_live(over)
   @patterns.retain(over)
   @remove(cell, bits)
   for part in @grid.lowered(cell, bits, drop) {
+    invariant over < @reaches.size or @spare_holds(over) > 0
+
     if part.bits != 0 { @paint(part.cell, part.bits, over, shift) }
   }
 
@@ -261,6 +346,8 @@ pub inline fn Cells.take_repainted(edit self, cell: Cell) -> u64 {
 
 // Anchors some solid blocks that weren't anchored.
 pub inline fn Cells.anchor(edit self, cell: Cell, bits: u64) {
+  claim @differs_only_at(old self, cell)
+
   if not @is_noted(cell) and bits == @slots[cell].solid {
     @slots[cell].tag |= all_anchored
     return
@@ -304,11 +391,17 @@ pub inline fn Cells.above_level(self, cell: Cell, bits: u64, level: Level) -> u6
 }
 
 inline fn Cells.note_id(edit self, cell: Cell) -> NoteId {
+  claim @differs_only_at(old self, cell) and cell < @slots.size
+  claim is_note(@slots[cell].tag) and result == id_in(@slots[cell].tag)
+
   if not @is_noted(cell) { @add_note(cell) }
   @slots[cell].tag >> 2
 }
 
 inline fn Cells.add_note(edit self, cell: Cell) {
+  claim @differs_only_at(old self, cell) and cell < @slots.size
+  claim is_note(@slots[cell].tag) and @slots[cell].solid == (old @slots)[cell].solid
+
   note = Note { anchored: @anchored(cell), flags: @links(cell), pattern: @pattern(cell) }
   @slots[cell].tag = (@notes.add(note) << 2) | has_note
 }

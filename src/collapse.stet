@@ -59,6 +59,9 @@ pub fn Collapse.warn_fall(
 
 // Fills some of a cell's blocks with a material, or with air for none.
 inline fn Collapse.fill(edit self, edit cells: Cells, cell: Cell, bits: u64, material: Material?) {
+  proved require material is not some(solid) or cells.has_material(solid)
+  claim cells.differs_only_at(old cells, cell)
+
   if material is some(solid) {
     if (bits & ~cells.made_of(cell, solid)) == 0 { return }
     cells.put(cell, bits, solid)
@@ -71,6 +74,8 @@ inline fn Collapse.fill(edit self, edit cells: Cells, cell: Cell, bits: u64, mat
 }
 
 pub simd fn Collapse.fill_row(edit self, edit cells: Cells, row: Row, material: Material?) {
+  proved require material is not some(solid) or cells.has_material(solid)
+
   var cell = row.first
   while cell <= row.last {
     // Twins that are all loose need nothing but the edit itself. That's how a map is loaded.
@@ -105,6 +110,8 @@ pub inline fn Collapse.edit_block(
   y: Int,
   material: Material?,
 ) {
+  proved require material is not some(solid) or cells.has_material(solid)
+
   if @has_fall() { @warn_fall(edit cells, column, y, y, material is not none) }
   cell = cells.grid.cell_in(column, y >> 6)
   if not @anchors.has_change(cell) {

@@ -24,6 +24,7 @@ pub type Grid {
   pub readonly layer_size: u32,
   pub readonly cell_count: u32,
 }
+  claim @layer_size > 0
 
 pub fn Grid.new(width: Side, height: Side, depth: Side) -> Grid {
   require width * height * depth <= max_blocks

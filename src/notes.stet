@@ -40,6 +40,19 @@ pub type Notes {
   slot_count: u32 = 0,
   unused_slots: List<u32> = [],
 }
+  claim every id in @unused { id < @notes.size }
+  claim every later in 0..@unused.size {
+    every at in 0..later { @unused[at] != @unused[later] }
+  }
+
+// The pattern in a note, or none if the note isn't in use.
+pub spec fn Notes.pattern_in(self, id: NoteId) -> Pattern? {
+  if id < @notes.size and not @unused.has(id) { @notes[id].pattern } else { none }
+}
+
+pub spec fn Notes.keeps_patterns(self, earlier: Notes) -> Bool {
+  every id: NoteId { @pattern_in(id) == earlier.pattern_in(id) }
+}
 
 pub fn Notes.new(longest_reach: u16) -> Notes {
   Notes { plane_count: u8(u64(longest_reach).bit_width()) }
@@ -48,6 +61,9 @@ pub fn Notes.new(longest_reach: u16) -> Notes {
 pub inline fn Notes.at(self, id: NoteId) -> edit Note { @notes[id] }
 
 pub inline fn Notes.add(edit self, note: Note) -> NoteId {
+  claim (old self).pattern_in(result) is none and @pattern_in(result) == note.pattern
+  claim every id: NoteId { id == result or @pattern_in(id) == (old self).pattern_in(id) }
+
   if @unused.pop() is some(id) {
     @notes[id] = note
     return id
@@ -59,6 +75,11 @@ pub inline fn Notes.add(edit self, note: Note) -> NoteId {
 }
 
 pub inline fn Notes.remove(edit self, id: NoteId) {
+  proved require @pattern_in(id) is not none
+  claim every other: NoteId {
+    other == id or @pattern_in(other) == (old self).pattern_in(other)
+  }
+
   if @notes[id].level == 0 { @unused_slots.push(@notes[id].slot) }
   @unused.push(id)
 }
@@ -74,6 +95,8 @@ inline fn Notes.planes_of(self, slot: u32) -> edit [u64] {
 
 // Carries some blocks that aren't anchored. The level is from 1 to the longest reach.
 pub inline fn Notes.set_level(edit self, id: NoteId, bits: u64, level: Level) {
+  claim @keeps_patterns(old self)
+
   edit note = @notes[id]
   note.flags |= bits
   if note.level == level or bits == 0 { return }
@@ -85,6 +108,8 @@ pub inline fn Notes.set_level(edit self, id: NoteId, bits: u64, level: Level) {
 }
 
 fn Notes.set_mixed_level(edit self, id: NoteId, bits: u64, level: Level) {
+  claim @keeps_patterns(old self)
+
   if @notes[id].level != 0 {
     @notes[id].slot = @unused_slots.pop() else @add_slot()
     @write(@notes[id].slot, u64.max_value(), replace(edit @notes[id].level, 0))

@@ -7,7 +7,9 @@ part proofs/patterns
 
 import ./growth { skip_middle_sizes }
 import ./materials { Material, Reach, max_materials }
-import ./planes { number_at, others_stay, planes_in, pure_planes, same_digits, sets_are_apart }
+import ./planes {
+  number_at, others_stay, planes_in, pure_planes, same_digits, sets_are_apart, spells,
+}
 import ./words { all_if, has }
 
 pub type Pattern = u32
@@ -33,6 +35,9 @@ pub type Patterns {
   claim @material_count <= 1 << @plane_count and @planes.size == @users.size * @plane_count
   claim every material in 0..@material_count {
     every bit in 0..64 { @material(material, bit) == material }
+  }
+  claim every pattern in 0..@users.size {
+    every bit in 0..64 { @material(pattern, bit) < @material_count }
   }
   // What's remembered is still true.
   claim every entry in @recent {
@@ -199,6 +204,7 @@ pub inline fn Patterns.bits_of(self, pattern: Pattern, material: Material) -> u6
 // The material of the lowest of some bits, and which of them share it.
 pub inline fn Patterns.lowest_alike(self, pattern: Pattern, bits: u64) -> (Material, u64) {
   require bits != 0
+  claim result.0 < @material_count
   claim result.0 == @material(pattern, bits.trailing_zeros())
   claim every bit in 0..64 {
     has(result.1, bit) == (has(bits, bit) and @material(pattern, bit) == result.0)
@@ -356,6 +362,10 @@ fn Patterns.add_blank(edit self) -> Pattern {
   }
 
   prove mentions(@recent, @users.size) == 0
+  prove every bit in 0..64 { @material(@users.size, bit) == 0 } by {
+    spells(planes_in(@planes, @plane_count, @users.size), 0, bit)
+  }
+
   @rigid.push(0)
   @users.push(0)
   Pattern(@users.size - 1)
