@@ -8,12 +8,12 @@
 // has been dug is still anchored until its cut is followed up, and an edit never disturbs a flood.
 part proofs/cells
 
-import ./blocks { Block, count_in, with_blocks }
+import ./blocks { Block, count_in, have_same_counts, move_keeps_counts, with_blocks }
 import ./grid { Cell, Grid }
 import ./materials { Level, Material, Reach, longest_reach }
 import ./notes { Note, NoteId, Notes }
 import ./patterns { Pattern, Patterns }
-import ./words { all_if, between, has }
+import ./words { all_if, between, has, is_within }
 
 // A cell's pattern or note, above two bits that say which. A cell with no note has blocks that are
 // all loose, or all anchored.
@@ -251,10 +251,34 @@ inline fn Cells.paint(edit self, cell: Cell, bits: u64, over: Pattern, shift: u8
   }
 }
 
+// Whether some blocks are all solid, and would land only in air or where others of them were.
+pub inline fn Cells.has_room(self, cell: Cell, bits: u64, drop: Int) -> Bool {
+  require drop >= 0
+  claim if result {
+    @are_solid(cell, bits) and @grid.move(cell, bits, drop).has_room(@blocks)
+  }
+
+  [spilled, upper] = @grid.lowered(cell, bits, drop)
+  (bits & ~@solid(cell)) == 0
+    and (upper.bits & @solid(upper.cell) & ~(bits & all_if(upper.cell == cell))) == 0
+    and (spilled.bits & @solid(spilled.cell)) == 0
+}
+
+pub spec fn Cells.are_solid(self, cell: Cell, bits: u64) -> Bool {
+  cell < @blocks.size
+    and every bit in 0..64 { not has(bits, bit) or @blocks[cell][bit] is not none }
+}
+
 // Moves some loose blocks down their column, into air.
 pub inline fn Cells.lower(edit self, cell: Cell, bits: u64, drop: Int) {
   require bits != 0, drop >= 0
-  claim @blocks.size == old @blocks.size
+  spec move = (old @grid).move(cell, bits, drop)
+  claim if (old self).are_solid(cell, bits) { move.turns(old @blocks, @blocks) }
+  claim if (old self).are_solid(cell, bits) and move.has_room(old @blocks) {
+    have_same_counts(old @blocks, @blocks)
+  } by {
+    move_keeps_counts(move, old @blocks, @blocks)
+  }
 
   source = @pattern(cell)
   (material, alike) = @patterns.lowest_alike(source, bits)
@@ -263,13 +287,16 @@ pub inline fn Cells.lower(edit self, cell: Cell, bits: u64, drop: Int) {
   // The first paint may replace the source's pattern, which the second one still needs.
   prove @patterns.is_held(over) and @patterns.is_live(over)
   @patterns.retain(over)
-  @remove(cell, bits)
-  for part in @grid.lowered(cell, bits, drop) {
-    invariant over < @reaches.size or @spare_holds(over) > 0
-
-    if part.bits != 0 { @paint(part.cell, part.bits, over, shift) }
+  prove every bit in 0..64 {
+    if has(bits, (bit + drop) % 64) and (old self).are_solid(cell, bits) {
+      (old @blocks)[cell][(bit + drop) % 64] == @patterns.material(over, (bit + shift) % 64)
+    }
   }
 
+  @remove(cell, bits)
+  [spilled, upper] = @grid.lowered(cell, bits, drop)
+  if spilled.bits != 0 { @paint(spilled.cell, spilled.bits, over, shift) }
+  if upper.bits != 0 { @paint(upper.cell, upper.bits, over, shift) }
   @patterns.release(over)
   @tidy(cell)
 }

@@ -39,6 +39,18 @@ test "lowered blocks keep their materials, and the rest stay put" (
   expect cells.unpacked(column) == expected
 }
 
+test "blocks have room only in air, or where others of them were" {
+  (blank, column) = one_column()
+  var cells = blank
+  upper = cells.grid.cell_in(column, 1)
+  cells.put(column, words.between(60, 60), stone)
+  cells.put(upper, 0b110_0011, wood)
+  expect cells.has_room(upper, 0b110_0011, 1) and cells.has_room(upper, 0b110_0000, 3)
+  expect not cells.has_room(upper, 0b110_0000, 4)  // A block of the same cell is in the way.
+  expect not cells.has_room(upper, 0b11, 4)        // One of the cell below is.
+  expect not cells.has_room(upper, 0b111, 1)       // One of them is air.
+}
+
 test "an edit leaves the anchors as they were, and stale" {
   (blank, cell) = one_column()
   var cells = blank

@@ -1,6 +1,8 @@
 // Numbers the world's cells. A cell is one word of one column, and a layer is the cells at one
 // height. Each layer is ringed with cells that are always empty, so a flood can look at any block's
 // four neighbors without testing for an edge.
+import ./blocks { Move }
+import ./words { has }
 
 // Heights and coordinates are kept in 16 bits, and cells are numbered in 32.
 pub const max_side = 1 << 15
@@ -11,6 +13,10 @@ pub type Cell = u32
 
 // Some of the blocks of one cell.
 pub data Patch { cell: Cell, bits: u64 }
+
+pub spec fn Patch.has(self, cell: Int, bit: Int) -> Bool {
+  cell == @cell and 0 <= bit < 64 and words.has(@bits, bit)
+}
 
 // The same blocks of some cells that are side by side, including both ends.
 pub data Row { first: Cell, last: Cell, bits: u64 }
@@ -109,8 +115,48 @@ pub inline fn Grid.each_end_of_row(self, row: Row, visit: fn(Cell, u64)) {
 // split between two cells. A part that's empty has no particular cell.
 pub inline fn Grid.lowered(self, cell: Cell, bits: u64, drop: Int) -> [Patch; 2] {
   require drop >= 0
+  spec move = @move(cell, bits, drop)
+  claim every other: Cell {
+    every bit in 0..64 {
+      move.starts_above(other, bit, drop)
+        == (result[0].has(other, bit) or result[1].has(other, bit))
+    }
+  }
+
+  claim every bit in 0..64 { not has(bits, bit) or move.landing_cell(bit) >= 0 }
 
   upper = Patch { cell: @cell_in(cell, -(drop >> 6)), bits: bits >> (drop & 63) }
   spilled = bits.rotate_right(drop & 63) & ~upper.bits
+  proof split_by_a_drop(bits, drop & 63)
+  prove every bit in 0..64 {
+    (bit + drop) / 64 * @layer_size
+      == (drop >> 6) * @layer_size + if bit + (drop & 63) >= 64 { Int(@layer_size) } else { 0 }
+  } by {
+    cases bit + (drop & 63) >= 64
+  }
+
+  prove every bit in 0..64 {
+    move.landing_cell(bit) == upper.cell - if bit < (drop & 63) { Int(@layer_size) } else { 0 }
+  } by {
+    prove (drop - bit + 63) / 64 == (drop >> 6) + Int(bit < (drop & 63))
+  }
+
+  prove every bit in 0..(drop & 63) { has(bits, bit) == has(spilled, bit + 64 - (drop & 63)) }
   [Patch { cell: if spilled != 0 { upper.cell - @layer_size } else { cell }, bits: spilled }, upper]
+}
+
+pub spec fn Grid.move(self, cell: Cell, bits: u64, drop: Int) -> Move {
+  Move { cell, bits, drop, layer_size: @layer_size }
+}
+
+proof fn split_by_a_drop(bits: u64, shift: Int) {
+  require 0 <= shift < 64
+  claim every bit in 0..64 {
+    has(bits >> shift, bit) == (bit + shift < 64 and has(bits, bit + shift))
+  }
+
+  claim every bit in 0..64 {
+    has(bits.rotate_right(shift) & ~(bits >> shift), bit)
+      == (bit + shift >= 64 and has(bits, bit + shift - 64))
+  }
 }

@@ -126,6 +126,8 @@ pub inline fn Landing.land(
         panic("a run fell through a block")
       }
 
+      if not cells.has_room(cell, moving, drop) { panic("a run landed in a block") }
+
       last_top = layer * 64 + moving.bit_width()
       cells.lower(cell, moving, drop)
       for part in cells.grid.lowered(cell, moving, drop) {
