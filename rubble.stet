@@ -3,6 +3,7 @@
 
 pub module
 
+import ./src/blocks { count_in, have_same_counts }
 import ./src/cells { Cells }
 import ./src/collapse { Collapse }
 import ./src/grid { Cell, Grid, Row, Side, max_blocks, max_side }
@@ -69,6 +70,8 @@ pub inline fn World.get(self, position: Position) -> Material? {
 
 // Counts a material's blocks, by looking through the whole world.
 pub fn World.count(self, material: Material) -> Int {
+  claim result == count_in(@cells.blocks, material)
+
   if @cells.has_material(material) { @cells.count(material) } else { 0 }
 }
 
@@ -132,12 +135,16 @@ pub fn World.is_settled(self) -> Bool { @collapse.is_idle() }
 // decided.
 pub fn World.step(edit self, budget: Int = frame_budget) -> List<Piece> {
   require budget >= 0
+  claim have_same_counts(old @cells.blocks, @cells.blocks)
 
   @collapse.step(edit @cells, budget)
 }
 
 // Does all of the work that's left, and returns the pieces of each fall, in order.
 pub fn World.settle(edit self) -> ignorable List<List<Piece>> {
+  claim @is_settled()
+  claim have_same_counts(old @cells.blocks, @cells.blocks)
+
   var falls = List<List<Piece>>()
   while not @is_settled() {
     pieces = @step()

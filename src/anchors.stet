@@ -37,6 +37,8 @@ pub simd fn Anchors.run(
   edit levels: Levels,
   edit fall: Fall,
 ) {
+  claim cells.blocks == old cells.blocks
+
   while fuel > 0 {
     if @race.is_running() {
       fuel -= @race.take_turn(cells)
@@ -67,6 +69,8 @@ inline fn Anchors.follow_up(
   edit levels: Levels,
   edit fall: Fall,
 ) -> Int {
+  claim cells.blocks == old cells.blocks
+
   if cells.is_noted(cell) {
     if not @make_cuts(edit cells, cell, edit levels) {
       @changed.add(cell)

@@ -8,7 +8,9 @@
 // has been dug is still anchored until its cut is followed up, and an edit never disturbs a flood.
 part proofs/cells
 
-import ./blocks { Block, count_in, have_same_counts, move_keeps_counts, with_blocks }
+import ./blocks {
+  Block, count_in, have_same_counts, move_keeps_counts, ones_count_blocks, with_blocks,
+}
 import ./grid { Cell, Grid }
 import ./materials { Level, Material, Reach, longest_reach }
 import ./notes { Note, NoteId, Notes }
@@ -105,14 +107,35 @@ pub inline fn Cells.made_of(self, cell: Cell, material: Material) -> u64 {
 }
 
 pub simd fn Cells.count(self, material: Material) -> Int {
+  claim if @has_material(material) { result == count_in(@blocks, material) }
+
   var total = 0, tag: Tag = 0, matching = @patterns.bits_of(0, material)
   for cell, slot in @slots {
+    invariant if @has_material(material) { total == count_in(@blocks[..cell], material) }
+    invariant pattern_under(tag, @notes) is some(pattern)
+      and if @has_material(material) {
+        every bit in 0..64 {
+          has(matching, bit) == (@patterns.material(pattern, bit) == material)
+        }
+      }
+
+    prove if slot.solid == 0 { @blocks[cell].count_of(Int(material)) == 0 } by {
+      ones_count_blocks(0, @blocks[cell], material)
+    }
+
     if slot.solid == 0 { continue }
 
     // A cell usually has the same pattern as the one before.
     if (slot.tag | all_anchored) != (tag | all_anchored) {
       tag = slot.tag
       matching = @patterns.bits_of(@pattern(Cell(cell)), material)
+    }
+
+    prove pattern_under(tag, @notes) == @uses[cell]
+    prove if @has_material(material) {
+      (slot.solid & matching).count_ones() == @blocks[cell].count_of(Int(material))
+    } by {
+      ones_count_blocks(slot.solid & matching, @blocks[cell], material)
     }
 
     total += (slot.solid & matching).count_ones()

@@ -5,6 +5,7 @@
 // anchors, the levels, and the plan for the next fall. A landing is a change like any other, so
 // they go round again until nothing is loose.
 import ./anchors { Anchors }
+import ./blocks { have_same_counts }
 import ./cells { Cells }
 import ./fall { Fall }
 import ./grid { Cell, Grid, Row }
@@ -126,6 +127,8 @@ pub inline fn Collapse.edit_block(
 
 // Works until the budget is spent, there's nothing left to do, or it has some pieces to release.
 pub simd fn Collapse.step(edit self, edit cells: Cells, budget: Int) -> List<Piece> {
+  claim have_same_counts(old cells.blocks, cells.blocks)
+
   var fuel = budget.saturating_mul(@fall.pace)
   @land(edit cells, edit fuel)
   if fuel <= 0 { return [] }

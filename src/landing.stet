@@ -3,6 +3,7 @@
 // A fall counts as having happened from the moment that its pieces are released. Until a column has
 // been rewritten, a read looks up where its block is still stored, and an edit rewrites it first.
 import ./anchors { Anchors }
+import ./blocks { have_same_counts }
 import ./cells { Cells }
 import ./drops { PieceId }
 import ./fall { Fall, stop }
@@ -79,6 +80,8 @@ pub simd fn Landing.run(
   edit fuel: Int,
   edit anchors: Anchors,
 ) -> Bool {
+  claim have_same_counts(old cells.blocks, cells.blocks)
+
   while fuel > 0 and @landed_members < fall.members.size {
     row = fall.members[@landed_members]
     var moved = 0
@@ -106,6 +109,8 @@ pub inline fn Landing.land(
   column: Cell,
   edit anchors: Anchors,
 ) -> ignorable Int {
+  claim have_same_counts(old cells.blocks, cells.blocks)
+
   var moved = 0, last_top = -1
   for layer in Int(@low_layer)..=@high_layer {
     cell = cells.grid.cell_in(column, layer)

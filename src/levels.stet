@@ -51,6 +51,8 @@ inline fn Levels.doubt(edit self, cell: Cell, bits: u64) {
 
 // Works until the levels are exact or the fuel is gone.
 pub simd fn Levels.run(edit self, edit cells: Cells, edit fuel: Int, edit fall: Fall) {
+  claim cells.blocks == old cells.blocks
+
   while fuel > 0 and @doubted.pop() is some(patch) {
     fuel -= 1
     prefetch_ahead(cells, @doubted)

@@ -121,3 +121,24 @@ proof fn moved_so_far(move: Move, blocks: [List<Block>], end: Int) {
     prove earlier[cell][bit] == block_so_far(move, blocks, from, cell, bit)
   }
 }
+
+// Counting the bits of a mask counts the blocks that it picks out.
+pub proof fn ones_count_blocks(mask: u64, cell: [Block], material: Int) {
+  require cell.size == 64, every bit in 0..64 { has(mask, bit) == (cell[bit] == material) }
+  claim mask.count_ones() == cell.count_of(material)
+
+  prove every end in 0..65 { lowest_ones(mask, end) == cell[..end].count_of(material) } by {
+    if end > 0 { one_more_bit(mask, end - 1) }
+  }
+}
+
+spec fn lowest_ones(mask: u64, end: Int) -> Int {
+  require 0 <= end <= 64
+
+  if end == 64 { mask.count_ones() } else { (mask & ~(u64.max_value() <<% end)).count_ones() }
+}
+
+proof fn one_more_bit(mask: u64, bit: Int) {
+  require 0 <= bit < 64
+  claim lowest_ones(mask, bit + 1) == lowest_ones(mask, bit) + Int(has(mask, bit)) by bits
+}
