@@ -56,6 +56,10 @@ pub type Cells {
   claim every pattern: Pattern { pattern < @reaches.size or @spare_holds(pattern) >= 0 }
 
 pub fn Cells.new(grid: Grid, reaches: [Reach]) -> Cells {
+  claim every material, reach in reaches {
+    result.reach_of(material) == if reach is :blocks(count) { count } else { result.longest_reach }
+  }
+
   longest = longest_reach(reaches)
   Cells {
     grid,
@@ -144,9 +148,20 @@ pub simd fn Cells.count(self, material: Material) -> Int {
   total
 }
 
+pub spec fn Cells.reach_of(self, material: Int) -> u16 { @reaches.get(material) else 0 }
+
+// The reach of a block, or none for air.
+pub spec fn Cells.reach_at(self, cell: Cell, bit: Int) -> u16? {
+  @reach_of(try try (try @blocks.get(cell)).get(bit))
+}
+
 // The reach of the lowest of some solid blocks, and which of them share its material.
 pub inline fn Cells.lowest_reach(self, cell: Cell, bits: u64) -> (u16, u64) {
   require bits != 0
+  claim is_within(result.1, bits)
+  claim every bit in 0..64 {
+    if has(result.1, bit) and @reach_at(cell, bit) is some(reach) { reach == result.0 }
+  }
 
   (material, alike) = @patterns.lowest_alike(@pattern(cell), bits)
   (@reaches[material], alike)

@@ -13,7 +13,7 @@ import ./fall { Fall }
 import ./grid { Cell, Grid, Patch }
 import ./materials { Level, after_crossing }
 import ./queue { Queue }
-import ./words { next_to, runs_through }
+import ./words { has, is_within, next_to, runs_through }
 import ./worklist { Worklist }
 
 pub type Levels {
@@ -115,13 +115,33 @@ inline fn unjustified(cells: Cells, cell: Cell, runs: u64, level: Level) -> u64 
 
 // Which of some joints between two cells have at least a certain reach.
 fn strong_joints(cells: Cells, one: Cell, other: Cell, joints: u64, least: Level) -> u64 {
+  claim every bit in 0..64 {
+    if cells.reach_at(one, bit) is some(one_reach)
+        and cells.reach_at(other, bit) is some(other_reach) {
+      has(result, bit) == (has(joints, bit) and min(one_reach, other_reach) >= least)
+    }
+  }
+
   reaching(cells, one, reaching(cells, other, joints, least), least)
 }
 
 // Which of some solid blocks have at least a certain reach.
 inline fn reaching(cells: Cells, cell: Cell, bits: u64, least: Level) -> u64 {
+  claim every bit in 0..64 {
+    if cells.reach_at(cell, bit) is some(reach) {
+      has(result, bit) == (has(bits, bit) and reach >= least)
+    }
+  }
+
   var rest = bits, found: u64 = 0
   while rest != 0 {
+    invariant is_within(rest, bits)
+    invariant every bit in 0..64 {
+      if cells.reach_at(cell, bit) is some(reach) {
+        has(found, bit) == (has(bits, bit) and not has(rest, bit) and reach >= least)
+      }
+    }
+
     (reach, alike) = cells.lowest_reach(cell, rest)
     if reach >= least { found |= alike }
     rest &= ~alike
@@ -169,37 +189,57 @@ inline fn Levels.spread_sideways(
   level: Level,
   edit fall: Fall,
 ) {
+  // What crosses a joint is limited by the weaker of the two blocks that are really there.
+  claim before Levels.raise(cell: other, seeds: seeds, level: crossed) {
+    every bit in 0..64 {
+      if has(seeds, bit)
+          and (old cells).reach_at(from.cell, bit) is some(one_reach)
+          and (old cells).reach_at(other, bit) is some(other_reach) {
+        has(from.bits, bit) and crossed == min(level - 1, min(one_reach, other_reach))
+      }
+    }
+  }
+
   grid = cells.grid
   var givers = from.bits
   while givers != 0 {
+    invariant is_within(givers, from.bits)
+
     (own_reach, joints) = cells.lowest_reach(from.cell, givers)
     givers &= ~joints
     if own_reach == 0 { continue }
 
-    best = after_crossing(level, own_reach)
+    // No block beside these could get more than one of their own material would.
+    best = after_crossing(level, own_reach, own_reach)
     grid.each_beside(from.cell, other => {
       var takers = joints & cells.solid(other)
       takers &= ~cells.above_level(other, takers, best - 1)
-      if takers != 0 { @cross(edit cells, other, takers, best, edit fall) }
+      if takers != 0 {
+        @cross(edit cells, other, takers, level, own_reach, edit fall)
+      }
     })
   }
 }
 
-// Raises some blocks to a level that has been brought to their sides, or as near as their reaches
-// allow.
+// Raises some blocks as far as they can be from beside, by blocks with some level and reach.
 fn Levels.cross(
   edit self,
   edit cells: Cells,
   cell: Cell,
   takers: u64,
-  best: Level,
+  level: Level,
+  giver_reach: u16,
   edit fall: Fall,
 ) {
   var rest = takers
   while rest != 0 {
+    invariant is_within(rest, takers)
+
     (reach, alike) = cells.lowest_reach(cell, rest)
     rest &= ~alike
-    if reach > 0 { @raise(edit cells, cell, alike, min(best, reach), edit fall) }
+    if reach > 0 {
+      @raise(edit cells, cell, alike, after_crossing(level, giver_reach, reach), edit fall)
+    }
   }
 }
 
