@@ -135,6 +135,7 @@ pub fn World.is_settled(self) -> Bool { @collapse.is_idle() }
 // decided.
 pub fn World.step(edit self, budget: Int = frame_budget) -> List<Piece> {
   require budget >= 0
+  claim collapse.units_done() <= max(budget * (old @collapse).pace(), 0)
   claim have_same_counts(old @cells.blocks, @cells.blocks)
 
   @collapse.step(edit @cells, budget)

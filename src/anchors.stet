@@ -5,7 +5,7 @@
 // those that have been dug and not yet followed up are counted.
 import ./cells { Cells }
 import ./fall { Fall }
-import ./grid { Cell, Grid, Patch }
+import ./grid { Cell, Grid, Patch, Row }
 import ./levels { Levels }
 import ./race { Race }
 import ./words { lowest_bit, lowest_run, next_to, runs_through }
@@ -38,15 +38,17 @@ pub simd fn Anchors.run(
   edit fall: Fall,
 ) {
   claim cells.blocks == old cells.blocks
+  claim units_done() <= max(old fuel, 0) - max(fuel, 0)
+  claim if fuel > 0 { @are_exact() }
 
   while fuel > 0 {
+    invariant units_done() <= max(old fuel, 0) - max(fuel, 0)
+
     if @race.is_running() {
       fuel -= @race.take_turn(cells)
     } else if @race.next_parted() is some(parted) {
       fuel -= parted.length()
-      for cell in parted.first..=parted.last {
-        unanchor(edit cells, Cell(cell), parted.bits, edit levels)
-      }
+      unanchor(edit cells, parted, edit levels)
     } else {
       cell = @changed.pop() else return
       fuel -= 1 + @follow_up(edit cells, cell, edit levels, edit fall)
@@ -54,11 +56,19 @@ pub simd fn Anchors.run(
   }
 }
 
-inline fn unanchor(edit cells: Cells, cell: Cell, bits: u64, edit levels: Levels) {
-  cells.unsupport(cell, bits)
-  cells.tidy(cell)
-  levels.doubt_around(cells, cell, bits)
-  levels.ask(cell)
+// How many units of the anchors' work a call has done. Each is a cell or a row.
+pub spec fn units_done() -> Int {
+  Race.take_turn.calls.size + unanchor.calls.size + Anchors.follow_up.calls.size
+}
+
+inline fn unanchor(edit cells: Cells, row: Row, edit levels: Levels) {
+  for n in row.first..=row.last {
+    cell = Cell(n)
+    cells.unsupport(cell, row.bits)
+    cells.tidy(cell)
+    levels.doubt_around(cells, cell, row.bits)
+    levels.ask(cell)
+  }
 }
 
 // Deals with a changed cell, and returns how many of its twins were dealt with too.
@@ -69,7 +79,7 @@ inline fn Anchors.follow_up(
   edit levels: Levels,
   edit fall: Fall,
 ) -> Int {
-  claim cells.blocks == old cells.blocks
+  claim cells.blocks == old cells.blocks and result >= 0
 
   if cells.is_noted(cell) {
     if not @make_cuts(edit cells, cell, edit levels) {

@@ -125,9 +125,12 @@ pub inline fn Collapse.edit_block(
   @fill(edit cells, cell, u64(1) << (y & 63), material)
 }
 
+pub spec fn Collapse.pace(self) -> Int { @fall.pace }
+
 // Works until the budget is spent, there's nothing left to do, or it has some pieces to release.
 pub simd fn Collapse.step(edit self, edit cells: Cells, budget: Int) -> List<Piece> {
   claim have_same_counts(old cells.blocks, cells.blocks)
+  claim units_done() <= max(budget * (old self).pace(), 0)
 
   var fuel = budget.saturating_mul(@fall.pace)
   @land(edit cells, edit fuel)
@@ -135,6 +138,9 @@ pub simd fn Collapse.step(edit self, edit cells: Cells, budget: Int) -> List<Pie
 
   @anchors.run(edit cells, edit fuel, edit @levels, edit @fall)
   @levels.run(edit cells, edit fuel, edit @fall)
+
+  // Nothing is taken for loose while an edit or a landing has yet to be followed up.
+  prove fuel <= 0 or (@anchors.are_exact() and @levels.are_exact())
   @fall.run(cells, edit fuel)
   if not @is_caught_up() { return [] }
 
@@ -145,6 +151,11 @@ pub simd fn Collapse.step(edit self, edit cells: Cells, budget: Int) -> List<Pie
   }
 
   pieces
+}
+
+// How many units of work a call has done, in all of the stages.
+pub spec fn units_done() -> Int {
+  landing.units_done() + anchors.units_done() + levels.units_done() + fall.units_done()
 }
 
 inline fn Collapse.land(edit self, edit cells: Cells, edit fuel: Int) {

@@ -92,7 +92,11 @@ pub inline fn Fall.is_planned(self) -> Bool {
 
 // Works until the fall is planned or the fuel is gone. What's known about support has to be exact.
 pub simd fn Fall.run(edit self, cells: Cells, edit fuel: Int) {
+  claim units_done() <= max(old fuel, 0) - max(fuel, 0)
+
   while fuel > 0 and not @is_planned() {
+    invariant units_done() <= max(old fuel, 0) - max(fuel, 0)
+
     var cost = 1
     if @is_spoiled {
       cost = @forget_member()
@@ -110,6 +114,16 @@ pub simd fn Fall.run(edit self, cells: Cells, edit fuel: Int) {
 
     fuel -= cost
   }
+}
+
+// How many units of planning a call has done. Each is a cell, a row, a column or a gap.
+pub spec fn units_done() -> Int {
+  Fall.forget_member.calls.size
+    + Fall.flood.calls.size
+    + Fall.start_piece.calls.size
+    + Fall.measure_member.calls.size
+    + Fall.measure_again.calls.size
+    + Drops.advance.calls.size
 }
 
 fn Fall.forget_member(edit self) -> Int {

@@ -19,7 +19,7 @@ pub spec fn Patch.has(self, cell: Int, bit: Int) -> Bool {
 }
 
 // The same blocks of some cells that are side by side, including both ends.
-pub data Row { first: Cell, last: Cell, bits: u64 }
+pub data Row { first: Cell, last: Cell, bits: u64 } where first <= last
 
 pub inline fn Row.length(self) -> Int { Int(@last) - @first + 1 }
 

@@ -7,7 +7,7 @@ import ./blocks { have_same_counts }
 import ./cells { Cells }
 import ./drops { PieceId }
 import ./fall { Fall, stop }
-import ./grid { Cell }
+import ./grid { Cell, Row }
 import ./materials { Material }
 import ./piece { Piece }
 import ./words { lowest_bit }
@@ -81,23 +81,41 @@ pub simd fn Landing.run(
   edit anchors: Anchors,
 ) -> Bool {
   claim have_same_counts(old cells.blocks, cells.blocks)
+  claim units_done() <= max(old fuel, 0) - max(fuel, 0)
 
   while fuel > 0 and @landed_members < fall.members.size {
-    row = fall.members[@landed_members]
-    var moved = 0
-    column = cells.grid.column_of(row.first)
-    for n in 0..row.length() {
-      // A tall column has many members, and the first of them lands it all.
-      if fall.owners.find(Cell(row.first + n), row.bits) is not none {
-        moved += @land(edit fall, edit cells, Cell(column + n), edit anchors)
-      }
-    }
+    invariant units_done() <= max(old fuel, 0) - max(fuel, 0)
 
-    fuel -= max(moved, 1)
+    fuel -= max(@land_row(edit fall, edit cells, fall.members[@landed_members], edit anchors), 1)
     @landed_members += 1
   }
 
   @landed_members == fall.members.size
+}
+
+// How many units of landing a call has done. Each is a row of columns.
+pub spec fn units_done() -> Int { Landing.land_row.calls.size }
+
+// Lands the columns of one of a fall's members, and returns how many cells that moved.
+inline fn Landing.land_row(
+  self,
+  edit fall: Fall,
+  edit cells: Cells,
+  row: Row,
+  edit anchors: Anchors,
+) -> Int {
+  claim have_same_counts(old cells.blocks, cells.blocks)
+
+  var moved = 0
+  column = cells.grid.column_of(row.first)
+  for n in 0..row.length() {
+    // A tall column has many members, and the first of them lands it all.
+    if fall.owners.find(Cell(row.first + n), row.bits) is not none {
+      moved += @land(edit fall, edit cells, Cell(column + n), edit anchors)
+    }
+  }
+
+  moved
 }
 
 // Moves whatever is left to move in a column, from the bottom up so that each run has room.

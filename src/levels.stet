@@ -52,14 +52,20 @@ inline fn Levels.doubt(edit self, cell: Cell, bits: u64) {
 // Works until the levels are exact or the fuel is gone.
 pub simd fn Levels.run(edit self, edit cells: Cells, edit fuel: Int, edit fall: Fall) {
   claim cells.blocks == old cells.blocks
+  claim units_done() <= max(old fuel, 0) - max(fuel, 0)
+  claim if fuel > 0 { @are_exact() }
 
   while fuel > 0 and @doubted.pop() is some(patch) {
+    invariant units_done() <= max(old fuel, 0) - max(fuel, 0)
+
     fuel -= 1
     prefetch_ahead(cells, @doubted)
     @check(edit cells, patch)
   }
 
   while fuel > 0 and @asking.pop() is some(cell) {
+    invariant units_done() <= max(old fuel, 0) - max(fuel, 0)
+
     fuel -= 1
     bits = cells.loose(cell)
     if bits == 0 { continue }
@@ -68,10 +74,17 @@ pub simd fn Levels.run(edit self, edit cells: Cells, edit fuel: Int, edit fall: 
   }
 
   while fuel > 0 and @giving.pop() is some(patch) {
+    invariant units_done() <= max(old fuel, 0) - max(fuel, 0)
+
     fuel -= 1
     prefetch_ahead(cells, @giving)
     @spread(edit cells, patch, edit fall)
   }
+}
+
+// How many units of the levels' work a call has done. Each is a cell.
+pub spec fn units_done() -> Int {
+  Levels.check.calls.size + Levels.find_givers.calls.size + Levels.spread.calls.size
 }
 
 // Takes the level from each doubted run that has no higher one beside it. What's in the next word

@@ -8,6 +8,7 @@ pub type Queue<T: Plain> {
   head: Size = 0,
   tail: Size = 0,
 }
+  claim @head <= @tail
 
 pub fn Queue.new() -> Queue<T> { Queue {} }
 

@@ -81,6 +81,8 @@ fn Race.start_search(edit self, cells: Cells, cell: Cell, run: u64) {
 
 // Lets the next search flood from one row, and returns how long that was.
 pub simd fn Race.take_turn(edit self, cells: Cells) -> Int {
+  claim result >= 1
+
   if @next_turn >= @turns.size { @next_turn = 0 }
   id = @turns[@next_turn]
   @next_turn += 1
