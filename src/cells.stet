@@ -77,7 +77,15 @@ pub fn Cells.new(grid: Grid, reaches: [Reach]) -> Cells {
 
 pub inline fn Cells.has_material(self, material: Material) -> Bool { material < @reaches.size }
 
-pub inline fn Cells.solid(self, cell: Cell) -> u64 { @slots[cell].solid }
+pub spec fn Cells.is_solid(self, cell: Cell, bit: Int) -> Bool {
+  cell < @blocks.size and 0 <= bit < 64 and @blocks[cell][bit] is not none
+}
+
+pub inline fn Cells.solid(self, cell: Cell) -> u64 {
+  claim every bit in 0..64 { has(result, bit) == @is_solid(cell, bit) }
+
+  @slots[cell].solid
+}
 
 inline fn Cells.pattern(self, cell: Cell) -> Pattern {
   claim cell < @slots.size and result == @uses[cell] and @patterns.is_held(result)
@@ -303,8 +311,7 @@ pub inline fn Cells.has_room(self, cell: Cell, bits: u64, drop: Int) -> Bool {
 }
 
 pub spec fn Cells.are_solid(self, cell: Cell, bits: u64) -> Bool {
-  cell < @blocks.size
-    and every bit in 0..64 { not has(bits, bit) or @blocks[cell][bit] is not none }
+  cell < @blocks.size and every bit in 0..64 { not has(bits, bit) or @is_solid(cell, bit) }
 }
 
 // Moves some loose blocks down their column, into air.

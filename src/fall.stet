@@ -5,12 +5,14 @@
 // measured again if something is put in it. Digging under a piece only matters if it removes a
 // stop, which is a block that a drop was limited by. The plan is spoiled, and starts over, if a
 // stop or a piece is edited, gets support, or is touched by a new piece.
+part proofs/fall
+
 import ./cells { Cells }
 import ./drops { Drops, PieceId }
 import ./grid { Cell, Grid, Row }
 import ./owners { Owner, Owners }
 import ./piece { Mask, Piece, Position }
-import ./words { lowest_bit, lowest_run, runs_through }
+import ./words { exposed_bottoms, has, lowest_bit, lowest_run, runs_through }
 import ./worklist { Worklist }
 
 // The owner of the stops. Every other owner is a piece.
@@ -135,6 +137,10 @@ fn Fall.forget_member(edit self) -> Int {
 
 // Hands over the pieces of a fall that's planned. There may be none.
 pub inline fn Fall.release(edit self) -> List<Piece> {
+  proved require @is_planned()
+  claim every id, piece in result { id < @drops.piece_count() and piece.drop == @drops.all()[id] }
+  claim @drops.allows(@drops.all())
+
   @pace = 1
   for id, edit piece in @pieces { piece.drop = @drops.of(PieceId(id)) }
   @pieces.take()
@@ -232,27 +238,91 @@ inline fn add_mask(edit piece: Piece, mask: Mask) {
 
 // Limits a piece's drop by what's under its blocks in one cell.
 inline fn Fall.measure(edit self, cells: Cells, cell: Cell, piece: PieceId, bits: u64) {
-  // A carry crosses the air from the top of each of its runs, to find those that are over their
-  // own.
-  air = ~cells.solid(cell)
-  over_own = air +% ((bits <<% 1) & air)
-  var bottoms = bits & ~(bits <<% 1) & ~over_own
+  claim every bit in 0..64 {
+    if has(exposed_bottoms(bits, cells.solid(cell)), bit) {
+      Fall.measure_gap(cell: cell, piece: piece, bottom: bit) called
+    }
+  }
+
+  var bottoms = exposed_bottoms(bits, cells.solid(cell))
+  spec all = bottoms
   while bottoms != 0 {
+    invariant every bit in 0..64 {
+      if has(all, bit) and not has(bottoms, bit) {
+        Fall.measure_gap(cell: cell, piece: piece, bottom: bit) called
+      }
+    }
+
     @measure_gap(cells, cell, piece, bottoms.trailing_zeros())
     bottoms &= bottoms - 1
   }
 }
 
+// What a block would hit first, and how much air is between them. The ground has no cell.
+spec data Floor { gap: Int, cell: Cell?, bit: Int }
+
+spec fn floor_under(cells: Cells, cell: Cell, bit: Int) -> Floor {
+  require 0 <= bit <= 64
+  decreases (cell, bit)
+  claim result.gap >= 0 and 0 <= result.bit < 64
+
+  if bit == 0 {
+    if cell < cells.grid.layer_size { return Floor { gap: 0, cell: none, bit: 0 } }
+    return floor_under(cells, cell - cells.grid.layer_size, 64)
+  }
+
+  if cells.is_solid(cell, bit - 1) { return Floor { gap: 0, cell, bit: bit - 1 } }
+  lower = floor_under(cells, cell, bit - 1)
+  Floor { ..lower, gap: lower.gap + 1 }
+}
+
+// Limits a piece's drop by the first thing under one of its blocks.
 inline fn Fall.measure_gap(edit self, cells: Cells, cell: Cell, piece: PieceId, bottom: Int) {
+  require 0 <= bottom < 64
+
+  // The piece may now drop through the air that's there, and as much further as a piece under that
+  // does. Nothing else is asked of it.
+  spec hit = floor_under(cells, cell, bottom)
+
+  claim if (old @owners).find(hit.cell else cell, u64(1) << hit.bit) returns found {
+    every distances: List<u16> {
+      @drops.allows(distances)
+        == ((old @drops).allows(distances)
+          and distances[piece]
+            <= hit.gap
+              + if hit.cell is not none and found is some((lower, _)) and lower != stop {
+                distances.get(lower) else 0
+              } else {
+                0
+              })
+    }
+  }
+
   // The height of the run's bottom is counted from the start of the cell that's being looked at.
   var floor = cell, height = bottom, under = cells.solid(cell) & ((u64(1) << bottom) - 1)
+  spec var top = bottom
   while under == 0 {
+    invariant 0 <= top <= 64 and floor < cells.blocks.size
+    invariant every bit in 0..64 {
+      has(under, bit) == (bit < top and cells.is_solid(floor, bit))
+    }
+
+    invariant hit == Floor {
+      ..floor_under(cells, floor, top),
+      gap: floor_under(cells, floor, top).gap + height - top,
+    }
+
+    proof through_air(cells, floor, 0, top)
     if height >= @drops.of(piece) { return }
     floor = cells.grid.below(floor) else return @drops.limit(piece, height)
     height += 64
     under = cells.solid(floor)
+    spec top = 64
   }
 
+  proof highest_bit(under)
+  proof through_air(cells, floor, under.bit_width(), top)
+  prove hit == Floor { gap: height - under.bit_width(), cell: floor, bit: under.bit_width() - 1 }
   gap = height - under.bit_width()
   if gap >= @drops.of(piece) { return }
   block = u64(1) << (under.bit_width() - 1)

@@ -108,3 +108,24 @@ pub inline fn runs_through(seeds: u64, word: u64) -> u64 {
   proof grown_both_ways(found, tops, seeds, word)
   found
 }
+
+// Those of a piece's blocks that don't have another of its blocks as the next solid one down.
+pub inline fn exposed_bottoms(own: u64, solid: u64) -> u64 {
+  // Of two masks with no bit in common, the larger has the highest bit.
+  claim if is_within(own, solid) {
+    every bit in 0..64 {
+      has(result, bit) == (has(own, bit) and under(own, bit) <= under(solid & ~own, bit))
+    }
+  } by bits
+
+  // A carry crosses the air from the top of each run, to find those that are over their own.
+  air = ~solid
+  over_own = air +% ((own <<% 1) & air)
+  own & ~(own <<% 1) & ~over_own
+}
+
+spec fn under(word: u64, bit: Int) -> u64 {
+  require 0 <= bit < 64
+
+  word & ~(u64.max_value() <<% bit)
+}
