@@ -11,6 +11,9 @@ fn World.spare_steps(self, block: Position) -> Int {
   cell = @cells.grid.cell_in(@cells.grid.column_at(block.x, block.z), block.y >> 6)
   bit = words.between(block.y & 63, block.y & 63)
   expect (@cells.supported(cell) & bit) != 0
+
+  // Only a cell with an overhang should go on taking extra memory.
+  expect @cells.is_noted(cell) == (@cells.carried(cell) != 0)
   if (@cells.anchored(cell) & bit) != 0 { endless } else { @cells.lowest_level(cell, bit).0 - 1 }
 }
 

@@ -208,3 +208,55 @@ test "a long search takes rows of twins, but only those that are joined" (seed: 
   site.catch_up()
   expect site.marked() == site.plainly_anchored()
 }
+
+test "a long search follows rows of twins from one layer of cells to the next" (seed: u32) {
+  set_time_limit(120s)
+  var rng = random.new(seed), site = Site(32, 68, 28)
+  deck = rng.between(63, 64)
+  for n in 0..32 * 28 {
+    site.fill(n % 32, n / 32, if n == 0 { 0 } else { deck }, deck + 1, stone)
+  }
+
+  // Far from the pillar, rows and single blocks are added to the deck or taken out of it.
+  for _ in 0..14 {
+    (left, z, low) = (rng.between(4, 26), rng.between(24, 27), rng.between(60, 66))
+    material = rng.choice([some(stone), some(stone), some(wood), none]) else none
+    (bottom, top) = (if rng.chance(0.04) { 0 } else { low }, low + rng.between(1, 2))
+    for x in left..left + if rng.chance(0.3) { 1 } else { 6 } {
+      site.fill(x, z, bottom, top, material)
+    }
+  }
+
+  // A row of wooden posts, of which only one touches the deck.
+  if rng.chance(0.5) {
+    for x in 8..14 {
+      site.fill(x, 22, 0, 68, none)
+      site.fill(x, 22, 64, 66, wood)
+      site.fill(x, 22, if x == 10 { 63 } else { 0 }, 64, if x == 10 { stone } else { wood })
+    }
+  }
+
+  site.catch_up()
+  site.fill(0, 0, 2, 3, none)
+  site.catch_up()
+  expect site.marked() == site.plainly_anchored()
+}
+
+test "two long searches pass over each other without mixing up their decks" {
+  held = each(5, 7)
+  var site = Site(40, 8, 30)
+  for n in 0..40 * 30 {
+    site.fill(n % 40, n / 40, 5, 6, stone)
+    site.fill(n % 40, n / 40, 7, 8, stone)
+  }
+
+  // The decks are joined in one corner, and one of them has a pillar in the opposite one.
+  site.fill(0, 0, 6, 7, stone)
+  site.fill(38, 29, 5, 6, none)
+  site.fill(39, 28, 5, 6, if held == 5 { stone } else { none })
+  site.fill(39, 29, 0, held + 1, stone)
+  site.catch_up()
+  site.fill(0, 0, 6, 7, none)
+  site.catch_up()
+  expect site.marked() == site.plainly_anchored()
+}

@@ -1,5 +1,5 @@
 // A game may edit between any two units of a collapse's work. These tests try every such moment.
-import rubble { Material, Position, at }
+import rubble { Material, Position, World, at }
 import ./pictures { Scene, reaches, steel, stone, wood }
 import ./twins { Twins }
 
@@ -15,11 +15,8 @@ fn apply(edit twins: Twins, change: Edit, block: Position) {
   }
 }
 
-// Digs a box out of a scene, and returns the world as it is after each unit of the collapse.
-fn moments(picture: Str, from: Position, to: Position) -> List<Twins> {
-  scene = Scene(picture)
-  var twins = Twins.of(scene.world, at(scene.width, scene.height, 1), reaches)
-  twins.fill(from, to, none)
+// Returns the world as it is after each unit of its collapse.
+fn moments(take twins: Twins) -> List<Twins> {
   var found: List<Twins> = [twins]
   while not twins.world.is_settled() {
     twins.follow(twins.world.step(1))
@@ -30,9 +27,27 @@ fn moments(picture: Str, from: Position, to: Position) -> List<Twins> {
   found
 }
 
+// Digs out the top of a scene's left wall, and then tries an edit at every moment and every place.
+// Returns the world as it ends up with no edit.
+fn interrupt(picture: Str, cut_height: Int, change: Edit) -> World {
+  scene = Scene(picture)
+  var start = Twins.of(scene.world, at(scene.width, scene.height, 1), reaches)
+  start.fill(at(0, cut_height, 0), at(0, scene.height - 1, 0), none)
+  all = moments(start)
+  for moment in all {
+    for n in 0..scene.width * scene.height {
+      var twins = copy moment
+      apply(edit twins, change, at(n % scene.width, n / scene.width, 0))
+      twins.expect_alike()
+      twins.settle()
+    }
+  }
+
+  all[all.size - 1].world
+}
+
 test "any block may be edited at any moment of a collapse" {
   set_time_limit(120s)
-  change = edits[each(0..5)]
 
   // Two pieces fall, one onto the other, and then their left ends break off.
   picture = """
@@ -44,14 +59,36 @@ test "any block may be edited at any moment of a collapse" {
     :....:
     """
 
-  all = moments(picture, at(0, 3, 0), at(0, 5, 0))
-  expect all[all.size - 1].world.get(at(1, 0, 0)) == steel
-  for moment in all {
-    for n in 0..36 {
-      var twins = copy moment
-      apply(edit twins, change, at(n % 6, n / 6, 0))
-      twins.expect_alike()
-      twins.settle()
-    }
+  expect interrupt(picture, 3, edits[each(0..5)]).get(at(1, 0, 0)) == steel
+}
+
+test "a row of identical cells may be edited at any moment of its fall" {
+  picture = """
+    #####
+    #....
+    """
+
+  expect interrupt(picture, 1, edits[each(0..5)]).get(at(4, 0, 0)) == stone
+}
+
+test "a wall that's built along a beam saves it at any moment, even as the beam is made longer" {
+  var start = Twins.of(World(6, 3, 3, reaches), at(6, 3, 3), reaches)
+  start.fill(at(1, 2, 1), at(5, 2, 1), stone)
+  start.place(at(3, 1, 2), wood)  // This keeps the plan going once the beam is in it.
+  for moment in moments(start).filter(twins => twins.last_fall.is_empty()) {
+    var twins = copy moment
+    twins.fill(at(0, 0, 0), at(5, 2, 0), stone)
+    twins.place(at(0, 2, 1), stone)
+    twins.settle()
+    expect twins.world.get(at(5, 2, 1)) == stone
   }
+}
+
+test "pieces that fall through many layers are seen landed at every moment" {
+  var start = Twins.of(World(3, 330, 3, reaches), at(3, 330, 3), reaches)
+  start.fill(at(0, 60, 0), at(0, 70, 2), stone)
+  start.fill(at(0, 250, 0), at(0, 260, 1), wood)
+  start.fill(at(2, 315, 0), at(2, 329, 1), steel)
+  all = moments(start)
+  expect all[all.size - 1].last_fall.map(drop => drop.distance).sorted() == [60, 239, 315]
 }

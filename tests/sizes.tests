@@ -69,3 +69,13 @@ test "a piece lands on what's built under it meanwhile, however many layers down
     start.follow(start.world.step(1))
   }
 }
+
+test "a pillar falls when just one whole cell is dug out of it" {
+  low = each(0, 64)
+  var twins = empty(1, 140, 1)
+  twins.fill(at(0, 0, 0), at(0, 139, 0), stone)
+  twins.settle()
+  twins.fill(at(0, low, 0), at(0, low + 63, 0), none)
+  twins.settle()
+  expect twins.last_fall.map(drop => drop.distance) == [64]
+}
