@@ -119,3 +119,20 @@ test after_editing {
   3, 4, 'o' => (2, [2])     // A new piece that touches it
   1, 4, '.' => (2, [2, 4])  // Cutting it in two
 }
+
+test "edits that spoil a plan together double the pace once, and forgetting it is paid for" {
+  var site = Site("oooooooooooo\n............")
+  site.plan()
+  site.edit_block(3, 1, '.')
+  site.edit_block(7, 1, '.')
+  expect site.fall.pace == 2
+
+  var cost = 0
+  while site.fall.has_begun() {
+    var fuel = 1
+    site.fall.run(site.cells, edit fuel)
+    cost += 1 - fuel
+  }
+
+  expect cost == 12
+}

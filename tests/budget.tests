@@ -74,3 +74,12 @@ test "each visit to a column costs a unit, whichever stage makes it" {
 
   expect units_per_column(job, material, each(Axis.all)) == visits
 }
+
+test "a landing costs a unit for each cell of a tall column" {
+  var world = World(1, 32_768, 40, reaches)
+  world.fill(at(0, 1, 0), at(0, length * 64 / 40, 39), stone)
+  while world.step(budget).is_empty() {}
+
+  // Each cell is moved with its column, passed over when its own turn comes, and anchored.
+  expect units_to_settle(edit world) == 3
+}

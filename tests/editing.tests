@@ -16,6 +16,8 @@ test "a refused edit changes nothing" {
   expect world.fill(at(0, 0, 0), outside, 0) fails :outside(_)
   expect world.fill(outside, at(0, 0, 0), 0) fails :outside(_)
   expect world.dig(outside) fails :outside(_)
+  expect world.place(outside, 0) fails :outside(_)
+  expect world.fill(at(0, 0, 0), at(1, 1, 1), 1) fails :unknown_material(1)
   expect world.place(at(0, 0, 0), 1) fails :unknown_material(1)
   expect world.get(outside) is none and world.count(0) == 0 and world.count(1) == 0
 }

@@ -88,6 +88,51 @@ test "a chip falls as soon from a huge slab as from a small one" {
   expect costs[0] == costs[1] and costs[0] < 60
 }
 
+test "a chip is found as soon on any side of a cut, whatever else the cut was joined to" {
+  (dx, dy, dz) = each((1, 0, 0), (-1, 0, 0), (0, 1, 0), (0, -1, 0), (0, 0, 1), (0, 0, -1))
+  costs = [16, 60].map(side => {
+    // A thick slab has a hollow in it, into which the chip sticks out.
+    var world = World(side, 12, side, reaches)
+    world.fill(at(0, 0, 0), at(0, 1, 0), stone)
+    world.fill(at(0, 2, 0), at(side - 1, 11, side - 1), stone)
+    cut = at(side - 6, 7, side - 6)
+    along = [1, 2].map(n => at(cut.x + n * dx, cut.y + n * dy, cut.z + n * dz))
+    (x, y, z) = (1 - dx.abs(), 1 - dy.abs(), 1 - dz.abs())
+    world.fill(
+      at(along[0].x - x, along[0].y - y, along[0].z - z),
+      at(along[1].x + x, along[1].y + y, along[1].z + z),
+      none,
+    )
+    world.place(along[0], stone)
+    expect world.settle().is_empty()
+
+    world.dig(cut)
+    (frames, pieces) = next_fall(edit world, 1)
+    expect pieces.map(piece => piece.low) == [along[0]]
+    frames
+  })
+
+  expect costs[0] == costs[1] and costs[0] < 60
+}
+
+test "a dig in a huge roof costs little, if the rest has other paths that are as good" {
+  costs = [12, 60].map(side => {
+    var world = World(side, 3, side, [:blocks(500)]), frames = 0
+    world.fill(at(0, 0, 0), at(0, 1, 0), 0)
+    world.fill(at(0, 2, 0), at(side - 1, 2, side - 1), 0)
+    world.settle()
+    world.dig(at(2, 2, 2))
+    while not world.is_settled() {
+      expect world.step(1).is_empty()
+      frames += 1
+    }
+
+    frames
+  })
+
+  expect costs[0] == costs[1] and costs[0] < 20
+}
+
 test "a prop saves a slab, however late it's put in" {
   var world = slab_on_a_pillar(4)
   world.dig(at(0, 2, 0))
