@@ -44,7 +44,7 @@ pub type Cells {
     shows(@blocks[cell], @slots[cell].solid, @patterns, @uses[cell])
   }
   claim every cell in 0..@slots.size { pattern_under(@slots[cell].tag, @notes) == @uses[cell] }
-  // No two cells share a note, and each holds its pattern.
+  // No two cells share a note.
   claim every one in 0..@slots.size {
     every other in 0..@slots.size {
       one == other
@@ -53,6 +53,7 @@ pub type Cells {
         or id_in(@slots[one].tag) != id_in(@slots[other].tag)
     }
   }
+  // Each cell holds its pattern, so that can't be reused.
   claim every pattern: Pattern { pattern < @reaches.size or @spare_holds(pattern) >= 0 }
 
 pub fn Cells.new(grid: Grid, reaches: [Reach]) -> Cells {
@@ -90,7 +91,6 @@ pub inline fn Cells.solid(self, cell: Cell) -> u64 {
 inline fn Cells.pattern(self, cell: Cell) -> Pattern {
   claim cell < @slots.size and result == @uses[cell] and @patterns.is_held(result)
 
-  prove if cell < @slots.size { @uses.count_of(@uses[cell]) > 0 }
   tag = @slots[cell].tag
   if (tag & has_note) != 0 { @notes.at(tag >> 2).pattern } else { tag >> 2 }
 }
@@ -130,10 +130,6 @@ pub simd fn Cells.count(self, material: Material) -> Int {
           has(matching, bit) == (@patterns.material(pattern, bit) == material)
         }
       }
-
-    prove if slot.solid == 0 { @blocks[cell].count_of(Int(material)) == 0 } by {
-      ones_count_blocks(0, @blocks[cell], material)
-    }
 
     if slot.solid == 0 { continue }
 
@@ -227,11 +223,7 @@ pub inline fn Cells.copy_to_twins(edit self, cell: Cell, count: Int) {
 
   if count == 0 { return }
   slot = @slots[cell]
-  prove every other in cell + 1..cell + 1 + count { @uses[other] == @uses[cell + 1] }
   proof copying_counts(@uses, cell, count)
-  prove @uses.count_of(@uses[cell]) > 0 and @patterns.is_live(@uses[cell])
-  prove slot.tag >> 2 == @uses[cell] and @slots[cell + 1].tag >> 2 == @uses[cell + 1]
-  prove copied(@uses, cell, count).count_of(@uses[cell + 1]) >= 0
   @patterns.retain(slot.tag >> 2, count)
   @patterns.release(@slots[cell + 1].tag >> 2, count)
   @slots[cell + 1..cell + 1 + count].fill(slot)

@@ -127,36 +127,15 @@ pub inline fn Grid.lowered(self, cell: Cell, bits: u64, drop: Int) -> [Patch; 2]
 
   upper = Patch { cell: @cell_in(cell, -(drop >> 6)), bits: bits >> (drop & 63) }
   spilled = bits.rotate_right(drop & 63) & ~upper.bits
-  proof split_by_a_drop(bits, drop & 63)
-  prove every bit in 0..64 {
-    (bit + drop) / 64 * @layer_size
-      == (drop >> 6) * @layer_size + if bit + (drop & 63) >= 64 { Int(@layer_size) } else { 0 }
-  } by {
-    cases bit + (drop & 63) >= 64
-  }
+  proof words.split_by_a_drop(bits, drop & 63)
 
   prove every bit in 0..64 {
     move.landing_cell(bit) == upper.cell - if bit < (drop & 63) { Int(@layer_size) } else { 0 }
-  } by {
-    prove (drop - bit + 63) / 64 == (drop >> 6) + Int(bit < (drop & 63))
   }
 
-  prove every bit in 0..(drop & 63) { has(bits, bit) == has(spilled, bit + 64 - (drop & 63)) }
   [Patch { cell: if spilled != 0 { upper.cell - @layer_size } else { cell }, bits: spilled }, upper]
 }
 
 pub spec fn Grid.move(self, cell: Cell, bits: u64, drop: Int) -> Move {
   Move { cell, bits, drop, layer_size: @layer_size }
-}
-
-proof fn split_by_a_drop(bits: u64, shift: Int) {
-  require 0 <= shift < 64
-  claim every bit in 0..64 {
-    has(bits >> shift, bit) == (bit + shift < 64 and has(bits, bit + shift))
-  }
-
-  claim every bit in 0..64 {
-    has(bits.rotate_right(shift) & ~(bits >> shift), bit)
-      == (bit + shift >= 64 and has(bits, bit + shift - 64))
-  }
 }

@@ -7,9 +7,7 @@ part proofs/patterns
 
 import ./growth { skip_middle_sizes }
 import ./materials { Material, Reach, max_materials }
-import ./planes {
-  number_at, others_stay, planes_in, pure_planes, same_digits, sets_are_apart, spells,
-}
+import ./planes { number_at, planes_in, pure_planes, same_digits, spells }
 import ./words { all_if, has }
 
 pub type Pattern = u32
@@ -302,34 +300,9 @@ inline fn blend_planes(edit all: List<u64>, count: Int, sets: Int, blended: Patt
   }
 
   (start, under, over) = (blended * count, blend.under * count, blend.over * count)
-  proof sets_are_apart(count, blended, sets)
-  proof sets_are_apart(count, blend.under, sets)
-  proof sets_are_apart(count, blend.over, sets)
-  prove under + count <= start or start + count <= under by {
-    sets_are_apart(count, blended, blend.under)
-    sets_are_apart(count, blend.under, blended)
-  }
-
-  prove over + count <= start or start + count <= over by {
-    sets_are_apart(count, blended, blend.over)
-    sets_are_apart(count, blend.over, blended)
-  }
 
   for plane in 0..count {
-    invariant all.size == old all.size
-    invariant every at in 0..all.size { start <= at < start + plane or all[at] == (old all)[at] }
-    invariant every at in 0..plane {
-      all[start + at] == blend.of((old all)[under + at], (old all)[over + at])
-    }
-
     all[start + plane] = blend.of(all[under + plane], all[over + plane])
-  }
-
-  prove every set in 0..sets {
-    if set != blended { planes_in(all, count, set) == planes_in(old all, count, set) }
-  } by {
-    sets_are_apart(count, set, sets)
-    others_stay(old all, all, count, blended, set)
   }
 
   proof blended_numbers(
@@ -356,12 +329,8 @@ fn Patterns.add_blank(edit self) -> Pattern {
   @planes.grow_by(@plane_count, 0)
   prove every set in 0..@users.size {
     planes_in(@planes, @plane_count, set) == planes_in(old @planes, @plane_count, set)
-  } by {
-    sets_are_apart(@plane_count, set, @users.size)
-    others_stay(old @planes, @planes, @plane_count, @users.size, set)
   }
 
-  prove mentions(@recent, @users.size) == 0
   prove every bit in 0..64 { @material(@users.size, bit) == 0 } by {
     spells(planes_in(@planes, @plane_count, @users.size), 0, bit)
   }

@@ -31,20 +31,12 @@ pub fn pure_planes(limit: Size, count: Size) -> List<u64> {
   var all = List<u64>()
   for number in 0..limit {
     invariant all.size == number * count
-    invariant every done in 0..number {
-      every bit in 0..64 { number_at(planes_in(all, count, done), bit) == done }
-    }
 
     spec before = all
     add_planes(edit all, count, number)
     prove every done in 0..number {
       planes_in(all, count, done) == planes_in(before, count, done)
-    } by {
-      sets_are_apart(count, done, number)
-      others_stay(before, all, count, number, done)
     }
-
-    prove planes_in(all, count, number) == all[before.size..]
   }
 
   all
@@ -56,12 +48,7 @@ fn add_planes(edit all: List<u64>, count: Size, number: Size) {
   claim every bit in 0..64 { number_at(all[old all.size..], bit) == number }
 
   spec start = all.size
-  for plane in 0..count {
-    invariant all.size == start + plane and all[..start] == old all
-    invariant every at in 0..plane { all[start + at] == all_if(((number >> at) & 1) == 1) }
-
-    all.push(all_if(((number >> plane) & 1) == 1))
-  }
+  for plane in 0..count { all.push(all_if(((number >> plane) & 1) == 1)) }
 
   prove every bit in 0..64 { number_at(all[start..], bit) == number } by {
     spells(all[start..], number, bit)

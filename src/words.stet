@@ -98,12 +98,10 @@ pub inline fn runs_through(seeds: u64, word: u64) -> u64 {
         == (has(found, bit) or (has(unbroken, bit) and hangs_from(tops, word, bit + (1 << round))))
     }
 
-    proof one_stride(found, unbroken, 1 << round)
     found |= (found >> (1 << round)) & unbroken
     unbroken &= unbroken >> (1 << round)
   }
 
-  prove every bit in 0..64 { has(found, bit) == hangs_from(tops, word, bit) }
   proof grown_downward(found, tops, word)
   proof grown_both_ways(found, tops, seeds, word)
   found

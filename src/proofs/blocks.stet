@@ -6,12 +6,9 @@ pub proof fn move_keeps_counts(move: Move, before: [List<Block>], after: [List<B
   claim have_same_counts(before, after)
 
   moved_so_far(move, before, 64)
-  plain = one_by_one(move, before, 64)
-  prove every cell in 0..after.size { after[cell] == plain[cell] } by {
-    prove every bit in 0..64 { after[cell][bit] == plain[cell][bit] }
-  }
 
-  prove after == plain
+  // Both ways leave the same block in every place.
+  prove after == one_by_one(move, before, 64)
 }
 
 spec fn with_block(blocks: [List<Block>], cell: Int, bit: Int, new: Block) -> [List<Block>] {
@@ -70,8 +67,6 @@ proof fn lands_once(move: Move, from: Int) {
   claim ((from - move.drop).floor_mod(64) + move.drop) % 64 == from
   claim move.landing_cell(from) <= move.cell
   claim move.landing_cell(from) < move.cell or (from - move.drop).floor_mod(64) == from - move.drop
-
-  prove ((from - move.drop).floor_mod(64) + move.drop) / 64 == (move.drop - from + 63) / 64
 }
 
 proof fn comes_from(move: Move, cell: Int, bit: Int) {
@@ -83,8 +78,6 @@ proof fn comes_from(move: Move, cell: Int, bit: Int) {
       and bit == (from - move.drop).floor_mod(64)
       and (cell < move.cell or (cell == move.cell and from == bit + move.drop))
   }
-
-  prove (bit + move.drop) / 64 == (move.drop - from + 63) / 64
 }
 
 proof fn moved_so_far(move: Move, blocks: [List<Block>], end: Int) {

@@ -50,9 +50,7 @@ proof fn copying_counts(uses: [Pattern], from: Int, count: Int) {
         - (if pattern == uses[from + 1] { count } else { 0 })
   }
 
-  if count == 0 {
-    prove copied(uses, from, 0) == uses
-  } else {
+  if count > 0 {
     copying_counts(uses, from, count - 1)
     prove copied(uses, from, count)
       == copied(uses, from, count - 1).with_item_at(from + count, uses[from])
