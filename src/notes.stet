@@ -2,7 +2,8 @@
 import ./growth { skip_middle_sizes }
 import ./materials { Level }
 import ./patterns { Pattern }
-import ./words { all_if }
+import ./planes { number_at, planes_in }
+import ./words { all_if, has }
 
 pub type NoteId = u32
 
@@ -40,6 +41,7 @@ pub type Notes {
   slot_count: u32 = 0,
   unused_slots: List<u32> = [],
 }
+  claim @plane_count <= 16
   claim every id in @unused { id < @notes.size }
   claim every later in 0..@unused.size {
     every at in 0..later { @unused[at] != @unused[later] }
@@ -93,6 +95,17 @@ inline fn Notes.planes_of(self, slot: u32) -> edit [u64] {
   @planes[start..start + @plane_count]
 }
 
+// The level of a block, if it's carried.
+spec fn Notes.level_at(self, note: Note, bit: Int) -> Int {
+  require 0 <= bit < 64
+
+  if note.level != 0 {
+    note.level
+  } else {
+    number_at(planes_in(@planes, @plane_count, note.slot), bit)
+  }
+}
+
 // Carries some blocks that aren't anchored. The level is from 1 to the longest reach.
 pub inline fn Notes.set_level(edit self, id: NoteId, bits: u64, level: Level) {
   claim @keeps_patterns(old self)
@@ -140,13 +153,24 @@ inline fn Notes.write(edit self, slot: u32, bits: u64, level: Level) {
 // The level of the lowest of some carried blocks, and all of the cell's blocks that are at it.
 pub inline fn Notes.lowest_level(self, id: NoteId, bits: u64) -> (Level, u64) {
   require bits != 0
+  claim result.0 == @level_at(@notes[id], bits.trailing_zeros())
+  claim every bit in 0..64 {
+    has(result.1, bit)
+      == (has(@notes[id].carried(), bit) and @level_at(@notes[id], bit) == result.0)
+  }
 
   note = @notes[id]
   if note.level != 0 { return (note.level, note.carried()) }
 
   bit = bits.trailing_zeros()
   var level: u64 = 0, differs: u64 = 0
-  for plane in reverse @planes_of(note.slot) {
+  spec own = planes_in(@planes, @plane_count, note.slot)
+  for at, plane in reverse @planes_of(note.slot) {
+    invariant level == number_at(own[at..], bit)
+    invariant every other in 0..64 {
+      has(differs, other) == (number_at(own[at..], other) != level)
+    }
+
     level = (level <<% 1) | ((plane >> bit) & 1)
     differs |= plane ^ all_if(words.has(plane, bit))
   }
@@ -156,6 +180,15 @@ pub inline fn Notes.lowest_level(self, id: NoteId, bits: u64) -> (Level, u64) {
 
 // Which of some blocks are anchored, or carried above a level that's at most the longest reach.
 pub inline fn Notes.above_level(self, id: NoteId, bits: u64, level: Level) -> u64 {
+  claim if level < 1 << @plane_count {
+    every bit in 0..64 {
+      has(result, bit)
+        == (has(bits, bit)
+          and (has(@notes[id].anchored, bit)
+            or (has(@notes[id].flags, bit) and @level_at(@notes[id], bit) > level)))
+    }
+  }
+
   note = @notes[id]
   if note.level != 0 {
     return bits & (note.anchored | (note.flags & all_if(note.level > level)))
@@ -167,9 +200,21 @@ pub inline fn Notes.above_level(self, id: NoteId, bits: u64, level: Level) -> u6
 }
 
 fn Notes.planes_above(self, slot: u32, level: Level) -> u64 {
+  spec own = planes_in(@planes, @plane_count, slot)
+
+  claim if level < 1 << @plane_count {
+    every bit in 0..64 { has(result, bit) == (number_at(own, bit) > level) }
+  }
+
   // Each higher bit of the numbers overrules the lower ones, wherever they differ in it.
   var is_above: u64 = 0, rest = level
-  for plane in @planes_of(slot) {
+  for at, plane in @planes_of(slot) {
+    invariant own.size == @plane_count and rest >= 0
+    invariant if level < 1 << own.size { rest < 1 << (own.size - at) }
+    invariant every bit in 0..64 {
+      (number_at(own, bit) > level) == (number_at(own[at..], bit) + Int(has(is_above, bit)) > rest)
+    }
+
     is_above = (plane & is_above) | ((plane | is_above) & all_if((rest & 1) == 0))
     rest >>= 1
   }
