@@ -219,7 +219,7 @@ pub inline fn Cells.put(edit self, cell: Cell, bits: u64, material: Material) {
 pub inline fn Cells.copy_to_twins(edit self, cell: Cell, count: Int) {
   require not @is_noted(cell)
   proved require @is_followed_by_row(cell, count)
-  claim @blocks == copied(old @blocks, cell, count)
+  claim @blocks == copied(old @blocks, cell, count) and @leaks_nothing(old self)
 
   if count == 0 { return }
   slot = @slots[cell]
@@ -245,10 +245,7 @@ inline fn Cells.paint(edit self, cell: Cell, bits: u64, over: Pattern, shift: u8
       }
   }
 
-  claim every pattern: Pattern {
-    pattern < @reaches.size or @spare_holds(pattern) == (old self).spare_holds(pattern)
-  }
-
+  claim @leaks_nothing(old self)
   claim every bit in 0..64 {
     @patterns.material(over, bit) == (old @patterns).material(over, bit)
   }
@@ -310,6 +307,7 @@ pub spec fn Cells.are_solid(self, cell: Cell, bits: u64) -> Bool {
 pub inline fn Cells.lower(edit self, cell: Cell, bits: u64, drop: Int) {
   require bits != 0, drop >= 0
   spec move = (old @grid).move(cell, bits, drop)
+  claim @leaks_nothing(old self)
   claim if (old self).are_solid(cell, bits) { move.turns(old @blocks, @blocks) }
   claim if (old self).are_solid(cell, bits) and move.has_room(old @blocks) {
     have_same_counts(old @blocks, @blocks)

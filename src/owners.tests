@@ -24,5 +24,6 @@ test "each block has the owner that got to it first" (claims: List<(u8, u8, u64)
     }
 
     owners.clear()
+    expect owners.shares.size == page_size and owners.pages.is_empty()
   }
 }

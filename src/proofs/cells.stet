@@ -19,6 +19,13 @@ spec fn Cells.spare_holds(self, pattern: Pattern) -> Int {
   @patterns.holds(pattern) - @uses.count_of(pattern)
 }
 
+// Whether each pattern has been retained and released just as often as cells took it and left it.
+pub spec fn Cells.leaks_nothing(self, earlier: Cells) -> Bool {
+  every pattern: Pattern {
+    pattern < @reaches.size or @spare_holds(pattern) == earlier.spare_holds(pattern)
+  }
+}
+
 spec fn copied<T: Exact>(items: [T], from: Int, count: Int) -> [T] {
   require 0 <= from < items.size
 
