@@ -7,7 +7,7 @@ part proofs/patterns
 
 import ./growth { skip_middle_sizes }
 import ./materials { Material, Reach, max_materials }
-import ./planes { number_at, planes_in, pure_planes, same_digits, spells }
+import ./planes { number_at, planes_in, pure_planes, same_digits }
 import ./words { all_if, has }
 
 pub type Pattern = u32
@@ -331,9 +331,7 @@ fn Patterns.add_blank(edit self) -> Pattern {
     planes_in(@planes, @plane_count, set) == planes_in(old @planes, @plane_count, set)
   }
 
-  prove every bit in 0..64 { @material(@users.size, bit) == 0 } by {
-    spells(planes_in(@planes, @plane_count, @users.size), 0, bit)
-  }
+  prove every bit in 0..64 { @material(@users.size, bit) == 0 }
 
   @rigid.push(0)
   @users.push(0)

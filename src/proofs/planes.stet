@@ -1,7 +1,7 @@
 // Lemmas about sets of planes.
 part of planes
 
-pub proof fn spells(own: [u64], number: Int, bit: Int) {
+proof fn spells(own: [u64], number: Int, bit: Int) {
   require 0 <= bit < 64, own.size <= 16, 0 <= number < 1 << own.size
   require every at in 0..own.size { own[at] == all_if(((number >> at) & 1) == 1) }
   claim number_at(own, bit) == number
