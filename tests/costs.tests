@@ -1,5 +1,6 @@
 // The work that follows some edits has to be in proportion to what they can affect.
-import rubble { Piece, World, at }
+import random
+import rubble { Piece, Position, World, at }
 import ./pictures { reaches, stone }
 
 // Settles a world, and returns about how many units that took, with the pieces that fell.
@@ -23,5 +24,44 @@ test "a trench across all the bars of a grate doesn't tour the grate once for ea
   world.fill(at(0, 2, 75), at(299, 2, 75), none)
   (units, pieces) = settle(edit world, 1000)
   expect pieces.map(piece => piece.block_count) == [300 + 150 * 74]
+  expect units < 25 * world.count(stone)
+}
+
+// Swaps x and z, if a structure is to be built the other way round.
+fn turned(is_turned: Bool, x: Int, y: Int, z: Int) -> Position {
+  if is_turned { at(z, y, x) } else { at(x, y, z) }
+}
+
+test "any number of digs in one frame cost no more than a few tours of their structure" (
+  seed: u32,
+) {
+  set_time_limit(120s)
+  var rng = random.new(seed)
+  (is_turned, tiers, floor) = (rng.chance(0.5), rng.between(1, 3), rng.between(1, 70))
+  (width, length, top) = (rng.between(60, 200), rng.between(20, 100), floor + 2 * tiers)
+  size = turned(is_turned, width, top + 1, length)
+  var world = World(size.x, size.y, size.z, reaches), digs = List<Position>()
+
+  // Bars join a wall that's on a pillar to one that isn't, and each is cut once or twice.
+  world.fill(at(0, 0, 0), at(0, floor, 0), stone)
+  for z in [0, length - 1] {
+    world.fill(turned(is_turned, 0, floor, z), turned(is_turned, width - 1, top, z), stone)
+  }
+
+  for y in floor..top by 2 {
+    for x in 0..width by 2 {
+      world.fill(turned(is_turned, x, y, 0), turned(is_turned, x, y, length - 1), stone)
+      for _ in 0..rng.between(1, 2) {
+        digs.push(turned(is_turned, x, y, rng.between(1, length - 2)))
+      }
+    }
+  }
+
+  if rng.chance(0.5) { rng.shuffle(edit digs) }
+  world.settle()
+  for block in digs { world.dig(block) }
+  (units, pieces) = settle(edit world, 1000)
+  expect pieces.any(piece => piece.high == turned(is_turned, width - 1, top, length - 1))
+  expect pieces.all(piece => turned(is_turned, piece.low.x, 0, piece.low.z).z > 1)
   expect units < 25 * world.count(stone)
 }
