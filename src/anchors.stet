@@ -49,8 +49,11 @@ pub simd fn Anchors.run(
     } else if @race.next_parted() is some(parted) {
       fuel -= parted.length()
       unanchor(edit cells, parted, edit levels)
+      if @race.has_swept() {
+        @add_changes(parted.first, words.between(0, parted.length() - 1))
+      }
     } else {
-      cell = @changed.pop() else return
+      cell = @changed.pop() else return @race.forget_costs()
       fuel -= 1 + @follow_up(edit cells, cell, edit levels, edit fall)
     }
   }

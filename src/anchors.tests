@@ -260,3 +260,55 @@ test "two long searches pass over each other without mixing up their decks" {
   site.catch_up()
   expect site.marked() == site.plainly_anchored()
 }
+
+test "the marks are right after many long races, however a sweep is interrupted" (seed: u32) {
+  set_time_limit(120s)
+  var rng = random.new(seed)
+  (deck, bars, length) = (if rng.chance(0.2) { 63 } else { 1 }, rng.between(10, 16), 100)
+  var site = Site(2 * bars, deck + 2, length)
+
+  // Bars along z join two beams, which stand on a pillar or two.
+  for x in 0..2 * bars {
+    for z in 0..length {
+      if x % 2 == 0 or z == 0 or z == length - 1 { site.fill(x, z, deck, deck + 2, stone) }
+    }
+  }
+
+  site.fill(0, 0, 0, deck, stone)
+  if rng.chance(0.5) {
+    site.fill(rng.below(bars) * 2, rng.below(length), 0, deck, stone)
+  }
+
+  site.catch_up()
+  for x in 0..2 * bars by 2 {
+    if rng.chance(0.95) { site.fill(x, rng.between(40, 60), deck, deck + 2, none) }
+  }
+
+  for _ in 0..rng.below(12) {
+    site.catch_up(limit: rng.below(4000))
+    material = rng.choice([some(stone), some(wood), none]) else none
+    low = if rng.chance(0.1) { 0 } else { deck }
+    site.fill(rng.below(2 * bars), rng.below(length), low, deck + rng.between(1, 2), material)
+  }
+
+  site.catch_up()
+  expect site.marked() == site.plainly_anchored()
+}
+
+test "a sweep takes a knob that's in the same cell as a post on the ground" {
+  var site = Site(81, 4, 100)
+  for x in 0..80 {
+    for z in 0..100 {
+      if x % 2 == 0 or z == 0 or z == 99 { site.fill(x, z, 1, 4, stone) }
+    }
+  }
+
+  site.fill(0, 0, 0, 1, stone)
+  site.fill(80, 99, 0, 2, stone)
+  site.fill(80, 99, 3, 4, stone)
+  site.catch_up()
+  for x in 0..80 by 2 { site.fill(x, 50, 1, 4, none) }
+  site.fill(79, 99, 1, 4, none)
+  site.catch_up()
+  expect site.marked() == site.plainly_anchored()
+}

@@ -5,10 +5,15 @@
 // places to go has covered a whole fragment. Everything was anchored before the cut, so if just one
 // team is left and the ground hasn't been seen, that team is the one that holds on to it, and can
 // stop. That is why a chip off a huge structure costs no more than a few times the chip's own size.
+//
+// If the way round a cut is far, its race is long, and many cuts at once could each tour the same
+// structure. So once long races have cost enough, the winners of one go on to *sweep* everything
+// that they can reach above the ground. All of that is handed out, to be anchored afresh, which
+// deals with every cut in it at once. A sweep is given up if the structure turns out too large.
 import ./cells { Cells }
 import ./grid { Cell, Grid, Patch, Row }
 import ./owners { Owners }
-import ./words { lowest_bit, next_to, runs_through }
+import ./words { lowest_bit, lowest_run, next_to, runs_through }
 
 type SearchId = u8
 
@@ -18,6 +23,11 @@ const ground_team: SearchId = 255
 
 // A search spreads evenly, to find what's near. After this many turns it takes whole rows of twins.
 const long_search = 512
+
+// About how many units it takes to sweep a cell and anchor it afresh.
+const sweep_cost = 4
+
+type Stage = racing | sweeping | swept
 
 // Its frontier is what it has reached and hasn't yet flooded from.
 data Search { team: SearchId, reached: List<Row> = [], flooded: Size = 0 }
@@ -31,6 +41,13 @@ pub type Race {
   losers: List<SearchId> = [],
   has_seen_ground: Bool = false,
   next_turn: Size = 0,
+  stage: Stage = :racing,
+  length: Int = 0,  // How many cells this race has flooded.
+
+  // What the long races have cost since the anchors were exact or a sweep was finished, and what
+  // that has to come to before a sweep is tried again.
+  spent: Int = 0,
+  next_sweep_at: Int = 0,
 }
 
 pub fn Race.new(grid: Grid) -> Race { Race { visited: Owners(grid) } }
@@ -38,6 +55,15 @@ pub fn Race.new(grid: Grid) -> Race { Race { visited: Owners(grid) } }
 pub inline fn Race.is_running(self) -> Bool { not @turns.is_empty() }
 
 pub inline fn Race.is_over(self) -> Bool { @turns.is_empty() and @losers.is_empty() }
+
+// Whether the blocks that are handed out may still have a way to the ground.
+pub inline fn Race.has_swept(self) -> Bool { @stage is :swept }
+
+// Says that the races so far are no reason for a sweep, as when no cuts are left.
+pub inline fn Race.forget_costs(edit self) {
+  @spent = 0
+  @next_sweep_at = 0
+}
 
 // Starts a search from each run that a cut was joined to. The cut is one run of a cell, whose
 // anchors have just been removed, and `links` are those of its blocks that were links.
@@ -47,6 +73,8 @@ pub simd fn Race.start(edit self, cells: Cells, cut: Patch, links: u64) {
   @visited.prefetch_around(cells.grid, cut.cell)
   @search_count = 0
   @next_turn = 0
+  @stage = :racing
+  @length = 0
   @has_seen_ground = cells.grid.touches_ground(cut.cell, cut.bits)
   @start_searches(cells, cut.cell, next_to(cut.bits))
   cells.grid.each_end(cut.cell, cut.bits, (other, end) => @start_searches(cells, other, end))
@@ -97,7 +125,8 @@ pub simd fn Race.take_turn(edit self, cells: Cells) -> Int {
   cells.grid.each_beside_row(from, other => @visit(cells, id, other, links & cells.links(other)))
 
   if @searches[id].flooded == @searches[id].reached.size { @turns.retain(other => other != id) }
-  @end_if_decided()
+  @length += from.length()
+  if @stage is :sweeping { @end_sweep_if_over() } else { @end_if_decided() }
   from.length()
 }
 
@@ -116,8 +145,14 @@ inline fn Race.visit(edit self, cells: Cells, search: SearchId, cell: Cell, seed
 
 // Gives a search the runs through some blocks that no search has been to.
 fn Race.claim_runs(edit self, cells: Cells, id: SearchId, cell: Cell, fresh: u64) {
-  bits = runs_through(fresh, cells.anchored(cell))
-  if cells.grid.touches_ground(cell, bits) { return @join(@searches[id].team, ground_team) }
+  var bits = runs_through(fresh, cells.anchored(cell))
+  if cells.grid.touches_ground(cell, bits) {
+    @join(@searches[id].team, ground_team)
+
+    // A sweep would still need the runs that are over that one.
+    bits &= ~lowest_run(bits)
+    if bits == 0 { return }
+  }
 
   @visited.add(cell, id, bits)
   @visited.prefetch_around(cells.grid, cell)
@@ -157,10 +192,42 @@ inline fn Race.end_if_decided(edit self) {
     if search.team != ground_team { @losers.push(SearchId(id)) }
   }
 
+  if @length > long_search {
+    @spent += @length
+    if @spent >= max(@next_sweep_at, @length * sweep_cost) { return @start_sweep() }
+  }
+
   @visited.clear()
 }
 
-// Once the race is decided, hands out the blocks that have lost the ground, a row at a time.
+// Lets the winners of a race go on from where they stopped.
+fn Race.start_sweep(edit self) {
+  for id, search in @searches[..@search_count] {
+    if search.flooded < search.reached.size { @turns.push(SearchId(id)) }
+  }
+
+  @stage = :sweeping
+  @end_sweep_if_over()
+}
+
+fn Race.end_sweep_if_over(edit self) {
+  if @turns.is_empty() {
+    for id, search in @searches[..@search_count] {
+      if search.team == ground_team and search.flooded > 0 { @losers.push(SearchId(id)) }
+    }
+
+    @stage = :swept
+    @forget_costs()
+  } else if @length * sweep_cost > @spent {
+    @turns.clear()
+    @next_sweep_at = @spent * 2
+  }
+
+  if not @is_running() { @visited.clear() }
+}
+
+// Once the race is over, hands out the blocks that have lost the ground or have been swept, a row
+// at a time.
 pub inline fn Race.next_parted(edit self) -> Row? {
   edit search = @searches[try @losers.last()]
   row = search.reached.pop() else panic("a loser has blocks left")

@@ -65,3 +65,19 @@ test "any number of digs in one frame cost no more than a few tours of their str
   expect pieces.all(piece => turned(is_turned, piece.low.x, 0, piece.low.z).z > 1)
   expect units < 25 * world.count(stone)
 }
+
+test "many large chips that are cut off a huge slab at once cost about their own size" {
+  var world = World(640, 3, 631, reaches)
+  world.fill(at(0, 0, 0), at(0, 1, 0), stone)
+  world.fill(at(0, 2, 0), at(639, 2, 599), stone)
+  for x in 0..640 by 32 {
+    world.place(at(x, 2, 600), stone)
+    world.fill(at(x, 2, 601), at(x + 29, 2, 630), stone)
+  }
+
+  world.settle()
+  world.fill(at(0, 2, 600), at(639, 2, 600), none)
+  (units, pieces) = settle(edit world, 1000)
+  expect pieces.map(piece => piece.block_count) == List.filled(20, 900)
+  expect units < 10 * 20 * 900
+}
