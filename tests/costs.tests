@@ -81,3 +81,17 @@ test "many large chips that are cut off a huge slab at once cost about their own
   expect pieces.map(piece => piece.block_count) == List.filled(20, 900)
   expect units < 10 * 20 * 900
 }
+
+test "a knob comes off a post without touring the roof on it, wherever the post's cells meet" {
+  foot = each(20, 60)
+  var world = World(104, 80, 100, [:unlimited, :blocks(500)])
+  world.fill(at(0, 0, 0), at(0, foot, 0), 0)
+  world.fill(at(1, foot, 0), at(1, foot + 10, 0), 1)
+  world.fill(at(1, foot + 10, 0), at(100, foot + 10, 99), 1)
+  world.fill(at(2, foot + 6, 0), at(3, foot + 6, 0), 1)
+  world.settle()
+
+  world.dig(at(2, foot + 6, 0))
+  (units, pieces) = settle(edit world, 1)
+  expect pieces.map(piece => piece.block_count) == [1] and units < 30
+}
