@@ -1,5 +1,6 @@
 // A world remembers how well each block is supported. If that's wrong, it may take several more
 // edits before anything falls that shouldn't, so these tests read it directly.
+import random { Rng }
 import ./tests/model { lowered }
 import ./tests/twins { Twins }
 
@@ -44,5 +45,92 @@ test "a settled world knows just how far each block's support can go" (seed: u32
       twins.edit_at_random()
       twins.follow(twins.world.step(twins.rng.below(20)))
     }
+  }
+}
+
+// Cable that's built out from one stone pillar, and never comes down to the ground.
+type Frame { world: World, blocks: Set<Position> = Set(), rng: Rng }
+
+const frame_side = 40
+
+fn Frame.new(seed: u32) -> Frame {
+  world = World(frame_side + 1, 200, frame_side, [:unlimited, :blocks(10_000)])
+  var frame = Frame { world, rng: random.new(seed) }
+  start = at(1, frame.rng.between(1, 199), 0)
+  frame.world.fill(at(0, 0, 0), at(0, start.y, 0), 0)
+  frame.build(start, start)
+  frame
+}
+
+fn Frame.build(edit self, from: Position, to: Position) {
+  @world.fill(from, to, 1)
+  for x in min(from.x, to.x)..=max(from.x, to.x) {
+    for y in min(from.y, to.y)..=max(from.y, to.y) {
+      for z in min(from.z, to.z)..=max(from.z, to.z) { @blocks.add(at(x, y, z)) }
+    }
+  }
+}
+
+fn Frame.anywhere(edit self) -> Position {
+  at(@rng.between(2, frame_side), @rng.between(1, 199), @rng.below(frame_side))
+}
+
+fn Frame.any_block(edit self) -> Position { @rng.choice(@blocks.keys()) else panic("it has one") }
+
+// The steps that each cable has left, by its cell.
+fn Frame.support(self) -> Map<Position, List<(Int, Int)>> {
+  var found = Map<Position, List<(Int, Int)>>()
+  for block in @blocks {
+    cell = Position { ..block, y: block.y >> 6 }
+    found.get_or_insert(cell, []).push((block.y, @world.spare_steps(block)))
+  }
+
+  found
+}
+
+// Expects an edit to cost no more than a few units for each cell whose support it changes, unless
+// something falls. Returns whether the frame still stands.
+fn Frame.expect_cheap(edit self, change: fn(edit Frame) fails EditError) -> Bool {
+  before = @support()
+  change(edit self)
+  var units = 0
+  while not @world.is_settled() {
+    if not @world.step(1).is_empty() { return false }
+    units += 1
+  }
+
+  changed = @support().count((cell, steps) => before.get(cell) != steps)
+  expect units <= 20 + 10 * changed
+  true
+}
+
+test "a dig costs only as much as the support that it changes, at any height" (seed: u32) {
+  set_time_limit(120s)
+  var frame = Frame(seed), top = frame.any_block(), knobs = List<Position>()
+
+  // Posts go up and down from one deck to the next, and have knobs on them.
+  for _ in 0..frame.rng.between(1, 4) {
+    far = frame.anywhere()
+    frame.build(top, Position { ..top, y: far.y })
+    frame.build(Position { ..top, y: far.y }, far)
+    knob = Position {
+      ..top,
+      x: top.x + 1,
+      y: frame.rng.between(min(top.y, far.y), max(top.y, far.y)),
+    }
+
+    if frame.world.contains(knob) { knobs.push(knob) }
+    top = far
+  }
+
+  for knob in knobs { frame.build(knob, knob) }
+  expect frame.world.settle().is_empty()
+  for block in knobs + List.filled_by(3, _ => frame.any_block()) {
+    is_standing = frame.expect_cheap((edit it) => {
+      it.world.dig(block)
+      it.blocks.swap_remove(block)
+    })
+
+    if not is_standing { return }
   }
 }
