@@ -150,7 +150,7 @@ inline fn Anchors.make_cuts(edit self, edit cells: Cells, cell: Cell, edit level
 // Whether everything that a cut is joined to stays joined together by the links right around it.
 // That settles most digs without a race. It may say no when a longer way round exists.
 inline fn is_bypassed(cells: Cells, cut: Patch) -> Bool {
-  if (cut.bits & (1 | words.top_bit)) != 0 { return false }
+  if (cut.bits & words.end_bits) != 0 { return false }
 
   (under, over) = (lowest_bit(cut.bits) >> 1, (cut.bits <<% 1) & ~cut.bits)
   own = cells.links(cut.cell)

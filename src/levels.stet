@@ -1,10 +1,10 @@
 // Keeps each carried block at the highest level that a path from the ground gives it. A change only
 // costs as much as the levels that it changes, however far the reaches go.
 //
-// A level is justified by a higher one beside it, or by the same one above or below. When a block
-// loses its support, the ones that may have relied on it are doubted, and lose theirs too unless a
-// higher level is still beside them. Then the blocks with no level ask their neighbors for one, and
-// whatever is raised gives to its own neighbors in turn.
+// The blocks of a stack share one level, which is justified by a higher one beside any of them.
+// When a block loses its support, the stacks that may have relied on it are doubted, and lose
+// theirs too unless they're still justified. Then the blocks with no level ask their neighbors for
+// one, and whatever is raised gives to its own neighbors in turn.
 //
 // Each unit reads the world as it is then, so edits may come between any two, as long as the
 // anchors have caught up with them.
@@ -13,7 +13,7 @@ import ./fall { Fall }
 import ./grid { Cell, Grid, Patch }
 import ./materials { Level, after_crossing }
 import ./queue { Queue }
-import ./words { has, is_within, next_to, runs_through }
+import ./words { end_bits, has, is_within, lowest_bit, next_to, runs_through }
 import ./worklist { Worklist }
 
 pub type Levels {
@@ -58,9 +58,8 @@ pub simd fn Levels.run(edit self, edit cells: Cells, edit fuel: Int, edit fall: 
   while fuel > 0 and @doubted.pop() is some(patch) {
     invariant units_done() <= max(old fuel, 0) - max(fuel, 0)
 
-    fuel -= 1
     prefetch_ahead(cells, @doubted)
-    @check(edit cells, patch)
+    fuel -= 1 + @check(edit cells, patch)
   }
 
   while fuel > 0 and @asking.pop() is some(cell) {
@@ -82,36 +81,72 @@ pub simd fn Levels.run(edit self, edit cells: Cells, edit fuel: Int, edit fall: 
   }
 }
 
-// How many units of the levels' work a call has done. Each is a cell.
+// How many units of the levels' work a call has done. Each is a cell or a stack.
 pub spec fn units_done() -> Int {
   Levels.check.calls.size + Levels.find_givers.calls.size + Levels.spread.calls.size
 }
 
-// Takes the level from each doubted run that has no higher one beside it. What's in the next word
-// up or down doesn't count, or two parts of a run could justify each other. They can ask it
-// afterward.
-inline fn Levels.check(edit self, edit cells: Cells, doubted: Patch) {
+// Takes the level from each doubted stack that has no higher one beside it. Returns how many other
+// cells it looked through.
+inline fn Levels.check(edit self, edit cells: Cells, doubted: Patch) -> Size {
   cell = doubted.cell
-  var rest = doubted.bits & cells.carried(cell)
+  var rest = doubted.bits & cells.carried(cell), others: Size = 0
   while rest != 0 {
     (level, alike) = cells.lowest_level(cell, rest)
-    lost = unjustified(cells, cell, runs_through(rest, alike), level)
+    var lost = unjustified(cells, cell, runs_through(rest, alike), level)
     rest &= ~alike
-    if lost == 0 { continue }
 
-    cells.prefetch_beside(cell - cells.grid.width - 1)
-    cells.prefetch_beside(cell + cells.grid.width + 1)
-    cells.unsupport(cell, lost)
-    cells.tidy(cell)
-    @ask(cell)
-    cells.grid.each_end(cell, lost, (other, end) => @doubt(other, end & cells.carried(other)))
-    cells.grid.each_beside(cell, other => {
-      carried = lost & cells.carried(other)
-      if carried != 0 {
-        @doubt(other, carried & ~cells.above_level(other, carried, level - 1))
-      }
-    })
+    // A run at either end of the cell may be justified further along its stack.
+    while (lost & end_bits) != 0 {
+      run = runs_through(lowest_bit(lost & end_bits), lost)
+      lost &= ~run
+      others += @check_stack(edit cells, Patch { cell, bits: run }, level)
+    }
+
+    if lost != 0 { @withdraw(edit cells, Patch { cell, bits: lost }, level) }
   }
+
+  others
+}
+
+// Follows a run up and down through the cells that have more of it at its level. Unless one of
+// those parts is justified, they all lose it. Returns how many cells that was, besides its own.
+fn Levels.check_stack(edit self, edit cells: Cells, run: Patch, level: Level) -> Size {
+  var parts: List<Patch> = [run], others: Size = 0, low = run.cell, high = run.cell
+  loop {
+    cells.grid.each_end(parts[others].cell, parts[others].bits, (other, end) => {
+      if low <= other <= high or (end & cells.carried(other)) == 0 { return }
+      (other_level, alike) = cells.lowest_level(other, end)
+      if other_level != level { return }
+      parts.push(Patch { cell: other, bits: runs_through(end, alike) })
+      low = min(low, other)
+      high = max(high, other)
+    })
+
+    next = parts.get(others + 1) else break
+    others += 1
+    if unjustified(cells, next.cell, next.bits, level) == 0 { return others }
+  }
+
+  for part in parts { @withdraw(edit cells, part, level) }
+  others
+}
+
+// Takes a level from some blocks, and doubts those that may have relied on it.
+inline fn Levels.withdraw(edit self, edit cells: Cells, from: Patch, level: Level) {
+  (cell, lost) = (from.cell, from.bits)
+  cells.prefetch_beside(cell - cells.grid.width - 1)
+  cells.prefetch_beside(cell + cells.grid.width + 1)
+  cells.unsupport(cell, lost)
+  cells.tidy(cell)
+  @ask(cell)
+  cells.grid.each_end(cell, lost, (other, end) => @doubt(other, end & cells.carried(other)))
+  cells.grid.each_beside(cell, other => {
+    carried = lost & cells.carried(other)
+    if carried != 0 {
+      @doubt(other, carried & ~cells.above_level(other, carried, level - 1))
+    }
+  })
 }
 
 inline fn unjustified(cells: Cells, cell: Cell, runs: u64, level: Level) -> u64 {

@@ -2,7 +2,8 @@
 // bits.
 part proofs/words
 
-pub const top_bit: u64 = 0x8000_0000_0000_0000
+// The blocks that touch the words below and above.
+pub const end_bits: u64 = 0x8000_0000_0000_0001
 
 pub inline fn has(word: u64, bit: Int) -> Bool {
   require 0 <= bit < 64
