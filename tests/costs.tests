@@ -95,3 +95,16 @@ test "a knob comes off a post without touring the roof on it, wherever the post'
   (units, pieces) = settle(edit world, 1)
   expect pieces.map(piece => piece.block_count) == [1] and units < 30
 }
+
+test "a walkway that's built along a zigzag costs a few units for each block" {
+  var world = World(1000, 3, 5, [:unlimited, :blocks(5000)])
+  world.fill(at(0, 0, 1), at(0, 2, 1), 0)
+  for x in 0..1000 by 2 {
+    world.fill(at(x, 2, 1), at(x, 2, 4), 1)
+    world.place(at(x + 1, 2, if x % 4 == 0 { 4 } else { 1 }), 1)
+  }
+
+  expect world.settle().is_empty()
+  world.fill(at(0, 2, 0), at(999, 2, 0), 1)
+  expect settle(edit world, 1000).0 < 10 * world.count(1)
+}
