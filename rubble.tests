@@ -134,3 +134,27 @@ test "a dig costs only as much as the support that it changes, at any height" (s
     if not is_standing { return }
   }
 }
+
+test "building costs only as much as the support that it changes, from however many sides" (
+  seed: u32,
+) {
+  set_time_limit(120s)
+  var frame = Frame(seed), here = frame.any_block()
+
+  // A path winds to and fro, so that its bends are far apart along it.
+  (width, spacing) = (frame.rng.between(3, 15), frame.rng.between(2, 3))
+  for x in 2..frame_side by spacing {
+    next = Position { ..here, x }
+    frame.build(here, next)
+    here = Position { ..next, z: if here.z == width { frame.rng.below(3) } else { width } }
+    frame.build(next, here)
+  }
+
+  // Decks are built against the bends, or over them.
+  expect frame.world.settle().is_empty()
+  for _ in 0..3 {
+    from = at(frame.rng.between(1, 9), here.y, width + frame.rng.between(0, 1))
+    to = Position { ..frame.anywhere(), y: here.y }
+    if not frame.expect_cheap((edit it) => it.build(from, to)) { return }
+  }
+}
