@@ -205,7 +205,7 @@ inline fn Anchors.offer(
   carried |= @wake(cells, cell - 1, 0, bits) | @wake(cells, last + 1, 0, bits)
   carried |= @wake(cells, cell - row, twins, bits) | @wake(cells, cell + row, twins, bits)
   if carried == 0 { return }
-  for n in 0..=twins { levels.give(Cell(cell + n), carried) }
+  for n in 0..=twins { levels.give(cells, Cell(cell + n), carried) }
 }
 
 // Has a cell, and some more after it, look for support again if any of some blocks are unanchored.

@@ -4,23 +4,20 @@
 // The blocks of a stack share one level, which is justified by a higher one beside any of them.
 // When a block loses its support, the stacks that may have relied on it are doubted, and lose
 // theirs too unless they're still justified. Then the blocks with no level ask their neighbors for
-// one, and whatever is raised gives to its own neighbors in turn.
+// one, and whatever is raised gives to its own neighbors in turn, highest first.
 //
 // Each unit reads the world as it is then, so edits may come between any two, as long as the
 // anchors have caught up with them.
 import ./cells { Cells }
 import ./fall { Fall }
+import ./givers { Givers }
 import ./grid { Cell, Grid, Patch }
 import ./materials { Level, after_crossing }
 import ./queue { Queue }
 import ./words { end_bits, has, is_within, lowest_bit, next_to, runs_through }
 import ./worklist { Worklist }
 
-pub type Levels {
-  doubted: Queue<Patch> = Queue(),
-  asking: Worklist,
-  giving: Queue<Patch> = Queue(),
-}
+pub type Levels { doubted: Queue<Patch> = Queue(), asking: Worklist, giving: Givers = Givers() }
 
 pub fn Levels.new(grid: Grid) -> Levels { Levels { asking: Worklist(grid) } }
 
@@ -34,8 +31,24 @@ pub inline fn Levels.prefetch(self, cell: Cell) { @asking.prefetch(cell) }
 pub inline fn Levels.ask(edit self, cell: Cell) { @asking.add(cell) }
 
 // Says that some blocks may have more to give their neighbors than they had.
-pub inline fn Levels.give(edit self, cell: Cell, bits: u64) {
-  if bits != 0 { @giving.push(Patch { cell, bits }) }
+pub inline fn Levels.give(edit self, cells: Cells, cell: Cell, bits: u64) {
+  var rest = bits & cells.supported(cell)
+  while rest != 0 {
+    (level, alike) = next_level(cells, cell, rest)
+    @giving.push(Patch { cell, bits: rest & alike }, level)
+    rest &= ~alike
+  }
+}
+
+// The level of one of some supported blocks, and the blocks that are at it. Anchored blocks count
+// as higher than any that are carried.
+inline fn next_level(cells: Cells, cell: Cell, bits: u64) -> (Level, u64) {
+  anchored = bits & cells.anchored(cell)
+  if anchored != 0 {
+    (Int(cells.longest_reach) + 1, anchored)
+  } else {
+    cells.lowest_level(cell, bits)
+  }
 }
 
 // Says that some blocks have lost their support, or have a new material.
@@ -58,7 +71,7 @@ pub simd fn Levels.run(edit self, edit cells: Cells, edit fuel: Int, edit fall: 
   while fuel > 0 and @doubted.pop() is some(patch) {
     invariant units_done() <= max(old fuel, 0) - max(fuel, 0)
 
-    prefetch_ahead(cells, @doubted)
+    prefetch_ahead(cells, @doubted.peek(1)?.cell, @doubted.peek(4)?.cell)
     fuel -= 1 + @check(edit cells, patch)
   }
 
@@ -76,7 +89,7 @@ pub simd fn Levels.run(edit self, edit cells: Cells, edit fuel: Int, edit fall: 
     invariant units_done() <= max(old fuel, 0) - max(fuel, 0)
 
     fuel -= 1
-    prefetch_ahead(cells, @giving)
+    prefetch_ahead(cells, @giving.coming(1), @giving.coming(4))
     @spread(edit cells, patch, edit fall)
   }
 }
@@ -199,26 +212,20 @@ inline fn reaching(cells: Cells, cell: Cell, bits: u64, least: Level) -> u64 {
 }
 
 inline fn Levels.find_givers(edit self, cells: Cells, cell: Cell, loose: u64) {
-  @give(cell, next_to(loose) & cells.carried(cell))
-  cells.grid.each_end(cell, loose, (other, end) => @give(other, end & cells.carried(other)))
-  cells.grid.each_beside(cell, other => { @give(other, loose & cells.supported(other)) })
+  @give(cells, cell, next_to(loose) & cells.carried(cell))
+  cells.grid.each_end(cell, loose, (other, end) => @give(cells, other, end & cells.carried(other)))
+  cells.grid.each_beside(cell, other => { @give(cells, other, loose) })
 }
 
 inline fn Levels.spread(edit self, edit cells: Cells, from: Patch, edit fall: Fall) {
   (cell, grid) = (from.cell, cells.grid)
   var rest = from.bits & cells.supported(cell)
   while rest != 0 {
-    anchored = rest & cells.anchored(cell)
-    (level, alike) = if anchored != 0 {
-      (Int(cells.longest_reach) + 1, anchored)
-    } else {
-      cells.lowest_level(cell, rest)
-    }
-
+    (level, alike) = next_level(cells, cell, rest)
     givers = rest & alike
     rest &= ~alike
 
-    if anchored == 0 {
+    if level <= cells.longest_reach {
       stacked = next_to(givers) & ~alike & cells.solid(cell)
       if stacked != 0 { @raise(edit cells, cell, stacked, level, edit fall) }
       grid.each_end(cell, givers, (other, end) => @raise(edit cells, other, end, level, edit fall))
@@ -306,10 +313,10 @@ fn Levels.raise(
 
   cells.carry(cell, raised, level)
   fall.disturb(cell, raised)
-  @give(cell, raised)
+  @giving.push(Patch { cell, bits: raised }, level)
 }
 
-inline fn prefetch_ahead(cells: Cells, queue: Queue<Patch>) {
-  if queue.peek(1) is some(next) { cells.prefetch_notes_beside(next.cell) }
-  if queue.peek(4) is some(later) { cells.prefetch_beside(later.cell) }
+inline fn prefetch_ahead(cells: Cells, next: Cell?, later: Cell?) {
+  if next is some(cell) { cells.prefetch_notes_beside(cell) }
+  if later is some(cell) { cells.prefetch_beside(cell) }
 }

@@ -1,0 +1,43 @@
+// Blocks that are waiting to pass their support on. The highest level comes out first, so a block
+// is raised straight to its final level, and not once for each of its paths.
+import ./grid { Cell, Patch }
+import ./materials { Level }
+import ./queue { Queue }
+
+data Giver { bits: u64, cell: Cell, level: u32 }
+
+fn is_higher(a: Giver, b: Giver) -> Bool { a.level > b.level }
+
+// A flood's levels mostly arrive in order, and then a queue is much faster than a heap.
+pub type Givers {
+  in_order: Queue<Giver> = Queue(),
+  last_level: Level = 0,  // That of the newest one in the queue.
+  out_of_order: Heap<Giver> = Heap(),
+}
+
+pub fn Givers.new() -> Givers { Givers {} }
+
+pub inline fn Givers.is_empty(self) -> Bool { @in_order.is_empty() and @out_of_order.is_empty() }
+
+pub inline fn Givers.push(edit self, patch: Patch, level: Level) {
+  giver = Giver { bits: patch.bits, cell: patch.cell, level: u32(level) }
+  if @in_order.is_empty() or level <= @last_level {
+    @in_order.push(giver)
+    @last_level = level
+  } else {
+    @out_of_order.push(giver, is_higher)
+  }
+}
+
+pub inline fn Givers.pop(edit self) -> Patch? {
+  claim (result is none) == (old self).is_empty()
+  claim result is not none or @is_empty()
+
+  is_queued = @in_order.peek() is some(first)
+    and (@out_of_order.peek() is not some(top) or not is_higher(top, first))
+  giver = try if is_queued { @in_order.pop() } else { @out_of_order.pop(is_higher) }
+  Patch { cell: giver.cell, bits: giver.bits }
+}
+
+// A cell that's likely to come out after `ahead` others.
+pub inline fn Givers.coming(self, ahead: Size) -> Cell? { @in_order.peek(ahead)?.cell }
