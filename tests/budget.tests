@@ -83,3 +83,12 @@ test "a landing costs a unit for each cell of a tall column" {
   // Each cell is moved with its column, passed over when its own turn comes, and anchored.
   expect units_to_settle(edit world) == 3
 }
+
+test "a slab that falls through the tallest world pays for the air under it" {
+  var world = World(1, 32_768, 2000, reaches), frames = 0
+  world.fill(at(0, 32_767, 0), at(0, 32_767, 1999), stone)
+  while world.step(budget).is_empty() { frames += 1 }
+
+  // Each column is looked down through 512 cells, and a unit may stand for only a few of them.
+  expect frames >= 2000 * 512 / 8 / budget
+}
