@@ -1,4 +1,5 @@
 // Every stage of a collapse has to be paid for from the budget, or it could fill one frame.
+import random
 import rubble { Material, Position, Reach, World, at }
 
 const stone: Material = 0
@@ -91,4 +92,41 @@ test "a slab that falls through the tallest world pays for the air under it" {
 
   // Each column is looked down through 512 cells, and a unit may stand for only a few of them.
   expect frames >= 2000 * 512 / 8 / budget
+}
+
+type Air = under_it | under_it_again | on_its_way | up_to_a_chip
+
+// How many frames pass before a fall is returned or the world has settled.
+fn frames_to_next_fall(edit world: World) -> Int {
+  var frames = 0
+  while not world.is_settled() and world.step(budget).is_empty() { frames += 1 }
+  frames
+}
+
+test "each stage that passes through a column's air pays a unit for every eight cells" (seed: u32) {
+  set_time_limit(120s)
+  var rng = random.new(seed)
+  (layers, columns, air) = (rng.between(200, 512), rng.between(400, 600), each(Air.all))
+  top = layers * 64 - 1
+  end = at(0, if air is :up_to_a_chip { 2 } else { top }, columns - 1)
+  var world = World(1, top + 1, columns, reaches)
+  world.fill(Position { ..end, z: 0 }, end, stone)
+  match air {
+    :under_it => {}
+    :under_it_again => {
+      // Once the beam has nearly all been measured, something is built under the whole of it.
+      var ahead = copy world
+      for _ in 0..frames_to_next_fall(edit ahead) { _ = world.step(budget) }
+      world.fill(at(0, 0, 0), Position { ..end, y: 0 }, stone)
+    }
+    :on_its_way => _ = frames_to_next_fall(edit world)
+    :up_to_a_chip => {
+      world.place(at(0, top, 0), stone)
+      _ = frames_to_next_fall(edit world)
+    }
+  }
+
+  // Measuring again goes up the column as well as down.
+  due = columns * layers / 8 * if air is :under_it_again { 2 } else { 1 }
+  expect due * 3 / 4 <= frames_to_next_fall(edit world) * budget <= due * 5 / 4
 }
