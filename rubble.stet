@@ -128,11 +128,11 @@ pub fn World.is_settled(self) -> Bool { @collapse.is_idle() }
 // Does one frame's work, and returns the pieces of the next fall if that has been decided. They
 // start together and fall at one speed, and the world already shows them where they land.
 //
-// A unit of the budget is about one visit to 64 blocks of a column, and a short row of columns that
-// has been started is finished. A call stops early at a fall, so that the caller can read the
-// pieces' materials before anything moves again. It goes further over its budget only if edits have
-// spoiled the collapse that it's working on: each time, the budget counts double until that is
-// decided.
+// A unit of the budget is about one visit to 64 blocks of a column, or a look through 512 blocks of
+// air, and a short row of columns that has been started is finished. A call stops early at a fall,
+// so that the caller can read the pieces' materials before anything moves again. It goes further
+// over its budget only if edits have spoiled the collapse that it's working on: each time, the
+// budget counts double until that is decided.
 pub fn World.step(edit self, budget: Int = frame_budget) -> List<Piece> {
   require budget >= 0
   claim collapse.units_done() <= max(budget * (old @collapse).pace(), 0)

@@ -9,7 +9,7 @@ part proofs/fall
 
 import ./cells { Cells }
 import ./drops { Drops, PieceId }
-import ./grid { Cell, Grid, Row }
+import ./grid { Cell, Grid, Row, units_to_pass }
 import ./owners { Owner, Owners }
 import ./piece { Mask, Piece, Position }
 import ./words { exposed_bottoms, has, lowest_bit, lowest_run, runs_through }
@@ -109,7 +109,7 @@ pub simd fn Fall.run(edit self, cells: Cells, edit fuel: Int) {
     } else if @measured < @members.size {
       cost = @measure_member(cells)
     } else if @built_in.pop() is some(column) {
-      @measure_again(cells, column)
+      cost += @measure_again(cells, column)
     } else {
       @drops.advance()
     }
@@ -190,7 +190,7 @@ fn Fall.add_member(edit self, cells: Cells, cell: Cell, seeds: u64, loose: u64) 
   @owners.prefetch_around(cells.grid, cell)
 }
 
-// Describes and measures the next member, and returns how long it is.
+// Describes and measures the next member, and returns what that cost.
 inline fn Fall.measure_member(edit self, cells: Cells) -> Int {
   row = @members[@measured]
   layer = cells.grid.layer_of(row.first)
@@ -201,6 +201,7 @@ inline fn Fall.measure_member(edit self, cells: Cells) -> Int {
 
   @measured += 1
   id = PieceId(@pieces.size - 1)
+  var air: Size = 0
   for n in 0..row.length() {
     cell = Cell(row.first + n)
     bits = @owners.bits_of(cell, id)
@@ -208,10 +209,10 @@ inline fn Fall.measure_member(edit self, cells: Cells) -> Int {
     // Of the members that share a cell, the one with its lowest block speaks for them all.
     if (row.bits & lowest_bit(bits)) == 0 { continue }
     add_mask(edit @pieces[id], Mask { x: u16(x + n), y: u16(layer * 64), z: u16(z), bits })
-    @measure(cells, cell, id, bits)
+    air += @measure(cells, cell, id, bits)
   }
 
-  row.length()
+  row.length() + units_to_pass(air)
 }
 
 fn Fall.add_description(edit self, corner: Position) {
@@ -236,15 +237,16 @@ inline fn add_mask(edit piece: Piece, mask: Mask) {
   piece.masks.push(mask)
 }
 
-// Limits a piece's drop by what's under its blocks in one cell.
-inline fn Fall.measure(edit self, cells: Cells, cell: Cell, piece: PieceId, bits: u64) {
+// Limits a piece's drop by what's under its blocks in one cell. Returns how many lower cells it
+// looked at.
+inline fn Fall.measure(edit self, cells: Cells, cell: Cell, piece: PieceId, bits: u64) -> Size {
   claim every bit in 0..64 {
     if has(exposed_bottoms(bits, cells.solid(cell)), bit) {
       Fall.measure_gap(cell: cell, piece: piece, bottom: bit) called
     }
   }
 
-  var bottoms = exposed_bottoms(bits, cells.solid(cell))
+  var bottoms = exposed_bottoms(bits, cells.solid(cell)), passed: Size = 0
   spec all = bottoms
   while bottoms != 0 {
     invariant every bit in 0..64 {
@@ -253,9 +255,11 @@ inline fn Fall.measure(edit self, cells: Cells, cell: Cell, piece: PieceId, bits
       }
     }
 
-    @measure_gap(cells, cell, piece, bottoms.trailing_zeros())
+    passed += @measure_gap(cells, cell, piece, bottoms.trailing_zeros())
     bottoms &= bottoms - 1
   }
+
+  passed
 }
 
 // What a block would hit first, and how much air is between them. The ground has no cell.
@@ -276,8 +280,15 @@ spec fn floor_under(cells: Cells, cell: Cell, bit: Int) -> Floor {
   Floor { ..lower, gap: lower.gap + 1 }
 }
 
-// Limits a piece's drop by the first thing under one of its blocks.
-inline fn Fall.measure_gap(edit self, cells: Cells, cell: Cell, piece: PieceId, bottom: Int) {
+// Limits a piece's drop by the first thing under one of its blocks. Returns how many lower cells it
+// looked at.
+inline fn Fall.measure_gap(
+  edit self,
+  cells: Cells,
+  cell: Cell,
+  piece: PieceId,
+  bottom: Int,
+) -> Size {
   require 0 <= bottom < 64
 
   // The piece may now drop through the air that's there, and as much further as a piece under that
@@ -313,8 +324,12 @@ inline fn Fall.measure_gap(edit self, cells: Cells, cell: Cell, piece: PieceId, 
     }
 
     proof through_air(cells, floor, 0, top)
-    if height >= @drops.of(piece) { return }
-    floor = cells.grid.below(floor) else return @drops.limit(piece, height)
+    if height >= @drops.of(piece) { return height >> 6 }
+    floor = cells.grid.below(floor) else {
+      @drops.limit(piece, height)
+      return height >> 6
+    }
+
     height += 64
     under = cells.solid(floor)
     spec top = 64
@@ -324,7 +339,7 @@ inline fn Fall.measure_gap(edit self, cells: Cells, cell: Cell, piece: PieceId, 
   proof through_air(cells, floor, under.bit_width(), top)
   prove hit == Floor { gap: height - under.bit_width(), cell: floor, bit: under.bit_width() - 1 }
   gap = height - under.bit_width()
-  if gap >= @drops.of(piece) { return }
+  if gap >= @drops.of(piece) { return height >> 6 }
   block = u64(1) << (under.bit_width() - 1)
   if @owners.find(floor, block) is some((owner, _)) and owner != stop {
     if owner != piece { @drops.add_gap(piece, owner, u16(gap)) }
@@ -332,15 +347,22 @@ inline fn Fall.measure_gap(edit self, cells: Cells, cell: Cell, piece: PieceId, 
     @drops.limit(piece, gap)
     @owners.add(floor, stop, block)
   }
+
+  height >> 6
 }
 
-fn Fall.measure_again(edit self, cells: Cells, column: Cell) {
-  for layer in 0..cells.grid.height.ceil_div(64) {
+// Measures all of a column's pieces, and returns what it cost to pass over its cells.
+fn Fall.measure_again(edit self, cells: Cells, column: Cell) -> Size {
+  layers = cells.grid.height.ceil_div(64)
+  var passed: Size = layers
+  for layer in 0..layers {
     cell = cells.grid.cell_in(column, layer)
     var rest = cells.loose(cell)
     while @owners.find(cell, rest) is some((piece, bits)) {
       rest &= ~bits
-      @measure(cells, cell, piece, bits)
+      passed += @measure(cells, cell, piece, bits)
     }
   }
+
+  units_to_pass(passed)
 }

@@ -11,6 +11,9 @@ pub const max_blocks = 1 << 32
 pub type Side = Int where 1 <= it <= max_side
 pub type Cell = u32
 
+// Passing over cells is quick, but in a tall world a column has hundreds. So that's paid for too.
+pub inline fn units_to_pass(cell_count: Size) -> Size { cell_count / 8 }
+
 // Some of the blocks of one cell.
 pub data Patch { cell: Cell, bits: u64 }
 

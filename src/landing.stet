@@ -7,7 +7,7 @@ import ./blocks { have_same_counts }
 import ./cells { Cells }
 import ./drops { PieceId }
 import ./fall { Fall, stop }
-import ./grid { Cell, Row }
+import ./grid { Cell, Row, units_to_pass }
 import ./materials { Material }
 import ./piece { Piece }
 import ./words { lowest_bit }
@@ -96,7 +96,7 @@ pub simd fn Landing.run(
 // How many units of landing a call has done. Each is a row of columns.
 pub spec fn units_done() -> Int { Landing.land_row.calls.size }
 
-// Lands the columns of one of a fall's members, and returns how many cells that moved.
+// Lands the columns of one of a fall's members, and returns what that cost.
 inline fn Landing.land_row(
   self,
   edit fall: Fall,
@@ -106,20 +106,20 @@ inline fn Landing.land_row(
 ) -> Int {
   claim have_same_counts(old cells.blocks, cells.blocks)
 
-  var moved = 0
+  var cost = 0
   column = cells.grid.column_of(row.first)
   for n in 0..row.length() {
     // A tall column has many members, and the first of them lands it all.
     if fall.owners.find(Cell(row.first + n), row.bits) is not none {
-      moved += @land(edit fall, edit cells, Cell(column + n), edit anchors)
+      cost += @land(edit fall, edit cells, Cell(column + n), edit anchors)
     }
   }
 
-  moved
+  cost
 }
 
 // Moves whatever is left to move in a column, from the bottom up so that each run has room.
-// Returns how many cells that was.
+// Returns what that cost: a unit for each cell that moved, and some for those that it passed over.
 pub inline fn Landing.land(
   self,
   edit fall: Fall,
@@ -129,12 +129,15 @@ pub inline fn Landing.land(
 ) -> ignorable Int {
   claim have_same_counts(old cells.blocks, cells.blocks)
 
-  var moved = 0, last_top = -1
+  var moved = 0, passed: Size = 0, last_top = -1
   for layer in Int(@low_layer)..=@high_layer {
     cell = cells.grid.cell_in(column, layer)
     var leaving: u64 = 0
     fall.owners.each(cell, (owner, bits) => if owner != stop { leaving |= bits })
-    if leaving == 0 { continue }
+    if leaving == 0 {
+      passed += 1
+      continue
+    }
 
     while fall.owners.find(cell, lowest_bit(leaving)) is some((piece, own)) {
       // A piece's runs move together, as far up as the next block that's not its own.
@@ -145,8 +148,12 @@ pub inline fn Landing.land(
       bottom = layer * 64 + moving.trailing_zeros()
 
       // A run that goes on from the cell below follows in its wake.
-      if bottom != last_top and not is_clear(cells, column, bottom - drop, bottom - 1) {
-        panic("a run fell through a block")
+      if bottom != last_top {
+        if not is_clear(cells, column, bottom - drop, bottom - 1) {
+          panic("a run fell through a block")
+        }
+
+        passed += drop >> 6
       }
 
       if not cells.has_room(cell, moving, drop) { panic("a run landed in a block") }
@@ -162,7 +169,7 @@ pub inline fn Landing.land(
     moved += 1
   }
 
-  moved
+  moved + units_to_pass(passed)
 }
 
 // Whether a column has only air from low to high, including both.
