@@ -202,3 +202,20 @@ test "the budget counts as usual again once a spoiled collapse is over" {
 
   expect frames[0] == frames[1]
 }
+
+test "a slab that was chipped at while it was doomed still lands over many frames" {
+  var world = doomed_slab()
+  world.dig(at(2, 5, 1))
+
+  // Starting over takes more than this budget, and less than twice it.
+  expect world.step(1000).size == 1
+
+  // Nearly 400 cells are still to be moved, and then anchored.
+  var frames = 0
+  while not world.is_settled() {
+    expect world.step(100).is_empty()
+    frames += 1
+  }
+
+  expect frames >= 7
+}
