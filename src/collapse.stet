@@ -131,6 +131,7 @@ pub spec fn Collapse.pace(self) -> Int { @fall.pace }
 pub simd fn Collapse.step(edit self, edit cells: Cells, budget: Int) -> List<Piece> {
   claim have_same_counts(old cells.blocks, cells.blocks)
   claim units_done() <= max(budget * (old self).pace(), 0)
+  claim landing.units_done() <= max(budget, 0)
 
   var fuel = budget.saturating_mul(@fall.pace)
   @land(edit cells, edit fuel)
