@@ -7,7 +7,7 @@
 import ./anchors { Anchors }
 import ./blocks { have_same_counts }
 import ./cells { Cells }
-import ./fall { Fall }
+import ./fall { Fall, Pace }
 import ./grid { Cell, Grid, Row }
 import ./landing { Landing }
 import ./levels { Levels }
@@ -125,7 +125,7 @@ pub inline fn Collapse.edit_block(
   @fill(edit cells, cell, u64(1) << (y & 63), material)
 }
 
-pub spec fn Collapse.pace(self) -> Int { @fall.pace }
+pub spec fn Collapse.pace(self) -> Pace { @fall.pace }
 
 // Works until the budget is spent, there's nothing left to do, or it has some pieces to release.
 pub simd fn Collapse.step(edit self, edit cells: Cells, budget: Int) -> List<Piece> {
@@ -133,10 +133,13 @@ pub simd fn Collapse.step(edit self, edit cells: Cells, budget: Int) -> List<Pie
   claim units_done() <= max(budget * (old self).pace(), 0)
   claim landing.units_done() <= max(budget, 0)
 
-  var fuel = budget.saturating_mul(@fall.pace)
+  var fuel = budget
   @land(edit cells, edit fuel)
   if fuel <= 0 { return [] }
 
+  // The pace only hurries the work of deciding a fall, so landing gets none of the extra fuel.
+  extra = budget.saturating_mul(@fall.pace) - budget
+  fuel += extra
   @anchors.run(edit cells, edit fuel, edit @levels, edit @fall)
   @levels.run(edit cells, edit fuel, edit @fall)
 
@@ -148,6 +151,7 @@ pub simd fn Collapse.step(edit self, edit cells: Cells, budget: Int) -> List<Pie
   pieces = @fall.release()
   if not pieces.is_empty() {
     @landing = Landing(@fall, pieces)
+    fuel -= extra
     @land(edit cells, edit fuel)
   }
 

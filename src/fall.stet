@@ -18,6 +18,8 @@ import ./worklist { Worklist }
 // The owner of the stops. Every other owner is a piece.
 pub const stop: Owner = 0xffff_ffff
 
+pub type Pace = Int where it >= 1
+
 // Where a piece's members start, and how many different cells they have.
 data Group { first_member: Size, cell_count: Int = 0 }
 
@@ -41,7 +43,7 @@ pub type Fall {
 
   // How many units to do for each one of the budget. It doubles whenever a plan is spoiled, or else
   // a player who kept chipping at a doomed tower could hold up every collapse in the world.
-  pub readonly pace: Int = 1,
+  pub readonly pace: Pace = 1,
 }
 
 pub fn Fall.new(grid: Grid) -> Fall {
