@@ -219,3 +219,18 @@ test "a slab that was chipped at while it was doomed still lands over many frame
 
   expect frames >= 7
 }
+
+test "propping up the ledge that a doomed slab will land on doesn't start it over" {
+  frames = [false, true].map(is_propped => {
+    var world = World(43, 8, 40, reaches)
+    world.fill(at(0, 0, 0), at(0, 3, 0), stone)
+    world.fill(at(1, 3, 0), at(3, 3, 0), wood)
+    world.settle()
+    world.fill(at(3, 6, 0), at(42, 6, 39), stone)
+    for _ in 0..55 { expect world.step(100).is_empty() }
+    if is_propped { world.fill(at(1, 0, 0), at(1, 2, 0), stone) }
+    next_fall(edit world, 100).0
+  })
+
+  expect frames[1] <= frames[0] + 1
+}
