@@ -1,7 +1,7 @@
 // A world remembers how well each block is supported. If that's wrong, it may take several more
 // edits before anything falls that shouldn't, so these tests read it directly.
 import random { Rng }
-import ./tests/model { lowered }
+import ./tests/model { Model, lowered }
 import ./tests/twins { Twins }
 
 // More sideways steps than any reach allows, unless it's unlimited.
@@ -157,4 +157,54 @@ test "building costs only as much as the support that it changes, from however m
     to = Position { ..frame.anywhere(), y: here.y }
     if not frame.expect_cheap((edit it) => it.build(from, to)) { return }
   }
+}
+
+test "no edit starts a collapse over unless it touches a piece or digs what one would land on" (
+  seed: u32,
+) {
+  set_time_limit(120s)
+  var twins = Twins(seed)
+  twins.settle()
+  twins.edit_at_random()
+  loose = twins.model.loose()
+
+  // Stop when the fall is all but planned.
+  var planned = copy twins
+  while not twins.world.is_settled() {
+    planned = twins
+    if not twins.world.step(1).is_empty() { break }
+  }
+
+  for _ in 0..30 {
+    // Some of a column is dug or built, under a loose block or beside that.
+    near = twins.rng.choice(loose.keys()) else return
+    top = at(near.x + twins.rng.between(-1, 1), twins.rng.between(0, near.y), near.z)
+    foot = lowered(top, twins.rng.between(0, top.y))
+    if not twins.world.contains(top) or loose.any(block => is_within(block, foot, top)) { continue }
+
+    var edited = copy planned
+    if twins.rng.chance(0.7) {
+      edited.fill(foot, top, Material(twins.rng.below(twins.model.reaches.size)))
+    } else if not loose.any(block => is_within(first_under(planned.model, block), foot, top)) {
+      edited.fill(foot, top, none)
+    }
+
+    if edited.model.loose() != loose { continue }
+    while not edited.world.is_settled() {
+      claim edited.world.collapse.pace() == 1
+
+      if not edited.world.step(1).is_empty() { break }
+    }
+  }
+}
+
+fn is_within(block: Position, foot: Position, top: Position) -> Bool {
+  block.x == top.x and block.z == top.z and foot.y <= block.y <= top.y
+}
+
+// What a block would land on. The ground is at y = -1.
+fn first_under(model: Model, block: Position) -> Position {
+  var under = lowered(block, 1)
+  while under.y >= 0 and not model.blocks.has(under) { under = lowered(under, 1) }
+  under
 }
