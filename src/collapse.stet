@@ -52,7 +52,8 @@ pub fn Collapse.warn_fall(
   }
 
   for layer in (low >> 6)..=(high >> 6) {
-    @fall.disturb(cells.grid.cell_in(column, layer), words.in_layer(layer, low, high))
+    (cell, bits) = (cells.grid.cell_in(column, layer), words.in_layer(layer, low, high))
+    if is_building { @fall.disturb(cell, bits) } else { @fall.dig(cell, bits) }
   }
 
   if is_building { @fall.build_in(cells.grid, column, low) }

@@ -4,7 +4,7 @@
 // A plan lasts through most edits. Blocks that come loose meanwhile join it, and a column is
 // measured again if something is put in it. Digging under a piece only matters if it removes a
 // stop, which is a block that a drop was limited by. The plan is spoiled, and starts over, if a
-// stop or a piece is edited, gets support, or is touched by a new piece.
+// stop is dug or comes loose, or if a piece is edited, gets support, or is touched by a new one.
 part proofs/fall
 
 import ./cells { Cells }
@@ -67,8 +67,16 @@ pub fn Fall.clear(edit self) {
 // This has to be called for each cell that may have new loose blocks.
 pub inline fn Fall.add_loose(edit self, cell: Cell) { @loose.add(cell) }
 
-// This has to be called when blocks are edited or get support.
+// This has to be called when blocks are built or get support. A stop is still a stop after that.
 pub inline fn Fall.disturb(edit self, cell: Cell, bits: u64) {
+  if not @has_begun() { return }
+  var in_pieces: u64 = 0
+  @owners.each(cell, (owner, owned) => if owner != stop { in_pieces |= owned })
+  if (bits & in_pieces) != 0 { @spoil() }
+}
+
+// This has to be called when blocks are dug.
+pub inline fn Fall.dig(edit self, cell: Cell, bits: u64) {
   if @has_begun() and @owners.find(cell, bits) is not none { @spoil() }
 }
 

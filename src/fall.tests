@@ -19,7 +19,7 @@ fn Site.new(picture: Str) -> Site {
 fn Site.edit_block(edit self, x: Int, y: Int, symbol: u8) {
   (cell, bit) = (@cells.grid.column_at(x, 0), between(y, y))
   if @fall.has_begun() {
-    @fall.disturb(cell, bit)
+    if symbol == '.' { @fall.dig(cell, bit) } else { @fall.disturb(cell, bit) }
     if symbol != '.' { @fall.build_in(@cells.grid, cell, y) }
   }
 
@@ -115,6 +115,7 @@ test after_editing {
   1, 0, '.' => (1, [2])     // Digging under it
   1, 2, '#' => (1, [1])     // Building under it
   2, 2, 'o' => (1, [2, 2])  // A new piece
+  0, 1, '#' => (1, [2])     // Replacing its stop
   0, 1, '.' => (2, [3])     // Digging its stop
   3, 4, 'o' => (2, [2])     // A new piece that touches it
   1, 4, '.' => (2, [2, 4])  // Cutting it in two
