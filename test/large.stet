@@ -87,9 +87,28 @@ fn longest_beam() {
   check(falls == [[(2, 32_767, 1)]], "the beam falls from the cut to its end")
 }
 
+// A trench cuts 800 bars at once, and the way round each cut is through the others.
+fn grate() {
+  var world = World(1600, 3, 801, reaches), frames = 0, blocks = 0
+  world.fill(at(0, 0, 0), at(0, 1, 0), 0)
+  for z in [0, 800] { world.fill(at(0, 2, z), at(1599, 2, z), 0) }
+  for x in 0..1600 by 2 { world.fill(at(x, 2, 0), at(x, 2, 800), 0) }
+  check(world.settle().is_empty(), "the grate stands")
+
+  world.fill(at(0, 2, 400), at(1599, 2, 400), none)
+  while not world.is_settled() {
+    frames += 1
+    blocks += world.step().sum(piece => piece.block_count)
+  }
+
+  check(blocks == 1600 + 800 * 399, "the far half of the grate falls")
+  check(frames < 1500, "the grate is toured only a few times")
+}
+
 fn main() {
   island()
   island_over_a_mine()
   undermined_ground()
   longest_beam()
+  grate()
 }
