@@ -7,7 +7,17 @@
 - **May a block hang from the one above it?** Here it may, whatever its material, since hanging
   isn't overhanging. So sand falls off a wall, but sticks under a beam.
 - **May a piece break when it lands?** Here it lands whole. If part of it then overhangs too far,
-  that part is a new piece in a later fall.
+  that part is a new piece in a later fall. So sand comes down a slope in one fall for each step of
+  it: a sheet of 512 × 512 on a slope of 200 takes 14,000 frames.
+- **May one player hold up every collapse?** Here nothing falls until the steps have caught up with
+  all edits. Digging and replacing one block of a 1024 × 1024 island's only pillar, every 120 frames,
+  keeps them behind for good, and then not even a chip falls anywhere. The budget could grow while
+  they're behind, which would make those frames longer.
+- **How long may a frame be when a player digs at a doomed structure?** Here the budget doubles
+  without limit, so that it falls on time. Digging at that island in every frame makes one of 35 ms.
+  With a limit, the digging could keep it up.
+- **May one fall's pieces be returned over several frames?** Here they come in one list, and each
+  million of them adds about 20 ms to that frame, and as much again for the game to read and free.
 
 ## Rules that must always hold
 1. Nothing falls while it has a permitted support path to the ground.
