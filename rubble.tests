@@ -191,7 +191,7 @@ test "no edit starts a collapse over unless it touches a piece or digs what one 
 
     if edited.model.loose() != loose { continue }
     while not edited.world.is_settled() {
-      claim edited.world.collapse.pace() == 1
+      expect edited.world.collapse.pace() == 1
 
       if not edited.world.step(1).is_empty() { break }
     }

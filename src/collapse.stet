@@ -126,7 +126,7 @@ pub inline fn Collapse.edit_block(
   @fill(edit cells, cell, u64(1) << (y & 63), material)
 }
 
-pub spec fn Collapse.pace(self) -> Pace { @fall.pace }
+pub fn Collapse.pace(self) -> Pace { @fall.pace }
 
 // Works until the budget is spent, there's nothing left to do, or it has some pieces to release.
 pub simd fn Collapse.step(edit self, edit cells: Cells, budget: Int) -> List<Piece> {
