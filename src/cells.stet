@@ -439,6 +439,9 @@ pub inline fn Cells.carry(edit self, cell: Cell, bits: u64, level: Level) {
   @notes.set_level(id, bits, level)
 }
 
+// Anchored blocks count as higher than any that are carried.
+pub inline fn Cells.anchored_level(self) -> Level { Int(@longest_reach) + 1 }
+
 // The level of the lowest of some carried blocks, and all of the cell's blocks that are at it.
 pub inline fn Cells.lowest_level(self, cell: Cell, bits: u64) -> (Level, u64) {
   require bits != 0

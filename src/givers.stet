@@ -39,5 +39,10 @@ pub inline fn Givers.pop(edit self) -> Patch? {
   Patch { cell: giver.cell, bits: giver.bits }
 }
 
+// The level of the blocks that come out next, or 0 if there are none.
+pub inline fn Givers.highest_level(self) -> Level {
+  Level(max(@in_order.peek()?.level else 0, @out_of_order.peek()?.level else 0))
+}
+
 // A cell that's likely to come out after `ahead` others.
 pub inline fn Givers.coming(self, ahead: Size) -> Cell? { @in_order.peek(ahead)?.cell }

@@ -109,6 +109,12 @@ pub inline fn Grid.each_end(self, cell: Cell, bits: u64, visit: fn(Cell, u64)) {
   if (bits >> 63) != 0 and @above(cell) is some(over) { visit(over, 1) }
 }
 
+// Visits the blocks of other cells that would share a face with a patch.
+pub inline fn Grid.each_touching(self, patch: Patch, visit: fn(Cell, u64)) {
+  @each_end(patch.cell, patch.bits, visit)
+  @each_beside(patch.cell, other => visit(other, patch.bits))
+}
+
 pub inline fn Grid.each_end_of_row(self, row: Row, visit: fn(Cell, u64)) {
   if (row.bits & (1 | (u64(1) << 63))) == 0 { return }
   for cell in row.first..=row.last { @each_end(Cell(cell), row.bits, visit) }

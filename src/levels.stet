@@ -40,12 +40,11 @@ pub inline fn Levels.give(edit self, cells: Cells, cell: Cell, bits: u64) {
   }
 }
 
-// The level of one of some supported blocks, and the blocks that are at it. Anchored blocks count
-// as higher than any that are carried.
+// The level of one of some supported blocks, and the blocks that are at it.
 inline fn next_level(cells: Cells, cell: Cell, bits: u64) -> (Level, u64) {
   anchored = bits & cells.anchored(cell)
   if anchored != 0 {
-    (Int(cells.longest_reach) + 1, anchored)
+    (cells.anchored_level(), anchored)
   } else {
     cells.lowest_level(cell, bits)
   }
