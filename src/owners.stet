@@ -127,3 +127,17 @@ fn Owners.add_page(edit self, page: u32) {
 
 // Forgets a cell that has an owner.
 pub inline fn Owners.forget(edit self, cell: Cell) { @shares[@first_share(cell)] = no_share }
+
+// Forgets what one owner has in a cell, if anything. The cell's last share fills the gap.
+pub fn Owners.remove(edit self, cell: Cell, owner: Owner) {
+  var at = @first_share(cell), last = at, gap: Int? = none
+  while @shares[at].bits != 0 {
+    if @shares[at].owner == owner { gap = at }
+    last = at
+    at = @shares[at].next
+  }
+
+  emptied = gap else return
+  @shares[emptied] = Share { ..@shares[last], next: @shares[emptied].next }
+  @shares[last].bits = 0
+}

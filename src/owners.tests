@@ -8,7 +8,12 @@ test "each block has the owner that got to it first" (claims: List<(u8, u8, u64)
       (cell, owner) = (Cell(place % 40), Owner(who % 3))
       var bits = wanted
       owners.each(cell, (_, taken) => { bits &= ~taken })
-      if bits == 0 { continue }
+      if who >= 200 {
+        owners.remove(cell, owner)
+        expected.swap_remove((cell, owner))
+      }
+
+      if bits == 0 or who >= 200 { continue }
       expect owners.add(cell, owner, bits) == (not expected.has((cell, owner)))
       expected.get_or_insert((cell, owner), 0) |= bits
     }
