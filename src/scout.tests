@@ -1,0 +1,66 @@
+import random
+import /tests/model { pieces_of }
+import ./materials { Material }
+import ./piece { Position }
+import ./sites { Site }
+
+fn Scout.edit_block(edit self, edit site: Site, block: Position, material: Material?) {
+  @disturb(site.cells.grid, site.patch(block), material is not none)
+  site.set(block, material)
+  @changes.add(Region { low: block, high: block })
+}
+
+// Takes some turns, and returns whether there's more to do.
+fn Scout.work(edit self, site: Site, turns: Int) -> ignorable Bool {
+  for _ in 0..turns {
+    if @take_turn(site.cells, 1_000_000, _ => false) is :idle { return false }
+  }
+
+  true
+}
+
+// Expects whatever has been found to be whole pieces, and takes those out of the world.
+fn Scout.remove_pieces(edit self, edit site: Site) {
+  expected = pieces_of(site.model.loose())
+  pieces = @found.map(piece => site.positions(piece))
+  for n, piece in pieces { expect expected.has(piece) and pieces.find(piece) == n }
+  @let_pieces_go()
+  for piece in pieces {
+    for block in piece { site.set(block, none) }
+  }
+}
+
+test "a scout finds every piece and nothing else, whenever edits interrupt it" (seed: u32) {
+  set_time_limit(120s)
+  var rng = random.new(seed)
+  var site = Site(edit rng), scout = Scout(site.cells.grid)
+  for block in site.model.loose() { site.set(block, none) }
+  most_turns = 1 << rng.between(1, 8)
+  for _ in 0..rng.between(1, patience) {
+    for _ in 0..rng.below(3) {
+      if rng.chance(0.5) and rng.choice(site.model.blocks.keys()) is some(block) {
+        scout.edit_block(edit site, block, none)
+      } else {
+        scout.edit_block(edit site, site.anywhere(edit rng), Material(rng.below(2)))
+      }
+    }
+
+    if rng.chance(0.3) and not scout.found.is_empty() { scout.remove_pieces(edit site) }
+    scout.begin_step()
+    scout.work(site, rng.below(most_turns))
+  }
+
+  while scout.work(site, 100) or not scout.found.is_empty() { scout.remove_pieces(edit site) }
+  expect site.model.loose().is_empty() and not scout.is_searching()
+}
+
+test "a scout gives up on a change that's too old" {
+  var rng = random.new(1)
+  var site = Site(edit rng), scout = Scout(site.cells.grid)
+  for block in site.model.blocks.keys() { site.set(block, none) }
+  scout.edit_block(edit site, site.anywhere(edit rng), 0)
+  for _ in 0..patience { scout.begin_step() }
+  expect scout.work(site, 1) and scout.is_searching()
+  scout.begin_step()
+  expect not scout.work(site, 1) and not scout.is_searching()
+}
