@@ -50,6 +50,17 @@ pub spec fn Drops.piece_count(self) -> Int { @pieces.size }
 
 // Whether the pieces could drop by some distances, and none go past a limit or close a gap by more
 // than its size. Each method says how it changes that, and `are_exact` says what the answer is.
+// Whether a piece of some kind has a gap to one under it.
+pub fn Drops.has_rider(self, lower: PieceId, is_wanted: fn(PieceId) -> Bool) -> Bool {
+  var next = @pieces[lower].first_rider
+  while next is some(at) {
+    if is_wanted(@riders[at].piece) { return true }
+    next = @riders[at].next
+  }
+
+  false
+}
+
 pub spec fn Drops.allows(self, distances: [u16]) -> Bool {
   distances.size == @pieces.size
     and (every id, falling in @pieces { distances[id] <= falling.drop })

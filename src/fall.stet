@@ -5,11 +5,13 @@
 // measured again if something is put in it. Digging under a piece only matters if it removes a
 // stop, which is a block that a drop was limited by. The plan is spoiled, and starts over, if a
 // stop is dug or comes loose, or if a piece is edited, gets support, or is touched by a new one.
+//
+// A piece may be withdrawn from the plan, to fall ahead of it. It's then left with no blocks.
 part proofs/fall
 
 import ./cells { Cells }
 import ./drops { Drops, PieceId }
-import ./grid { Cell, Grid, Row, units_to_pass }
+import ./grid { Cell, Grid, Patch, Row, units_to_pass }
 import ./owners { Owner, Owners }
 import ./piece { Mask, Piece, Position }
 import ./words { exposed_bottoms, has, lowest_bit, lowest_run, runs_through }
@@ -39,7 +41,7 @@ pub type Fall {
   built_in: Worklist,  // The columns to measure again.
   pub readonly largest: PieceId = 0,
 
-  is_spoiled: Bool = false,
+  pub readonly is_spoiled: Bool = false,
 
   // How many units to do for each one of the budget. It doubles whenever a plan is spoiled, or else
   // a player who kept chipping at a doomed tower could hold up every collapse in the world.
@@ -64,15 +66,41 @@ pub fn Fall.clear(edit self) {
   @is_spoiled = false
 }
 
+// Drops the plan for good, where a spoiled one would be made again.
+pub fn Fall.abandon(edit self) {
+  @clear()
+  @pace = 1
+}
+
+// Adds a whole piece that has been found some other way, before any has been measured.
+pub fn Fall.add_piece(edit self, patches: [Patch]) {
+  piece = @add_group()
+  for patch in patches {
+    if @owners.add(patch.cell, piece, patch.bits) { @groups[piece].cell_count += 1 }
+    @members.push(Row { first: patch.cell, last: patch.cell, bits: patch.bits })
+  }
+
+  @flooded = @members.size
+}
+
+inline fn Fall.add_group(edit self) -> ignorable PieceId {
+  @groups.push(Group { first_member: @members.size })
+  @drops.add_piece()
+  PieceId(@groups.size - 1)
+}
+
 // This has to be called for each cell that may have new loose blocks.
 pub inline fn Fall.add_loose(edit self, cell: Cell) { @loose.add(cell) }
 
 // This has to be called when blocks are built or get support. A stop is still a stop after that.
 pub inline fn Fall.disturb(edit self, cell: Cell, bits: u64) {
-  if not @has_begun() { return }
-  var in_pieces: u64 = 0
-  @owners.each(cell, (owner, owned) => if owner != stop { in_pieces |= owned })
-  if (bits & in_pieces) != 0 { @spoil() }
+  if @has_begun() and (bits & @in_pieces(cell)) != 0 { @spoil() }
+}
+
+pub inline fn Fall.in_pieces(self, cell: Cell) -> u64 {
+  var found: u64 = 0
+  @owners.each(cell, (owner, owned) => if owner != stop { found |= owned })
+  found
 }
 
 // This has to be called when blocks are dug.
@@ -87,6 +115,39 @@ pub fn Fall.build_in(edit self, grid: Grid, column: Cell, low: Int) {
       return @built_in.add(column)
     }
   }
+}
+
+// This has to be called when some blocks are about to leave in another fall. It's like digging
+// them, except that the pieces that they're in are withdrawn, if that changes nothing for the rest.
+pub fn Fall.give_up(edit self, leaving: [Patch]) {
+  if not @has_begun() or @is_spoiled { return }
+  var withdrawn = Set<Owner>()
+  for patch in leaving {
+    @owners.each(patch.cell, (owner, bits) => if (bits & patch.bits) != 0 { withdrawn.add(owner) })
+  }
+
+  // Pieces with more cells than that have been propped up, which would spoil the plan anyway.
+  if withdrawn.has(stop)
+      or withdrawn.keys().sum(piece => @groups[piece].cell_count) > leaving.size {
+    return @spoil()
+  }
+
+  for piece in withdrawn { @withdraw(piece) }
+  if withdrawn.any(piece => @drops.has_rider(piece, rider => @groups[rider].cell_count > 0)) {
+    @spoil()
+  }
+}
+
+fn Fall.withdraw(edit self, piece: PieceId) {
+  end = @groups.get(piece + 1)?.first_member else @members.size
+  for row in @members[@groups[piece].first_member..end] {
+    for cell in row.first..=row.last { @owners.remove(Cell(cell), piece) }
+    @loose.add_many(row.first, words.between(0, row.length() - 1))
+  }
+
+  @flooded = max(@flooded, end)
+  @groups[piece].cell_count = 0
+  if edit @pieces.get(piece) is some(described) { described.block_count = 0 }
 }
 
 fn Fall.spoil(edit self) {
@@ -145,7 +206,7 @@ fn Fall.forget_member(edit self) -> Int {
   row.length()
 }
 
-// Hands over the pieces of a fall that's planned. There may be none.
+// Hands over the pieces of a fall that's planned, with any that were withdrawn. There may be none.
 pub inline fn Fall.release(edit self) -> List<Piece> {
   proved require @is_planned()
   claim every id, piece in result { id < @drops.piece_count() and piece.drop == @drops.all()[id] }
@@ -158,13 +219,11 @@ pub inline fn Fall.release(edit self) -> List<Piece> {
 
 // Starts a piece at a cell's lowest loose run that isn't in one yet, if there is any.
 inline fn Fall.start_piece(edit self, cells: Cells, cell: Cell) {
-  var unclaimed = cells.loose(cell)
-  @owners.each(cell, (owner, bits) => if owner != stop { unclaimed &= ~bits })
+  unclaimed = cells.loose(cell) & ~@in_pieces(cell)
   if unclaimed == 0 { return }
 
   if unclaimed != lowest_run(unclaimed) { @loose.add(cell) }
-  @groups.push(Group { first_member: @members.size })
-  @drops.add_piece()
+  @add_group()
   @add_member(cells, cell, lowest_run(unclaimed), cells.loose(cell))
 }
 
@@ -367,7 +426,7 @@ fn Fall.measure_again(edit self, cells: Cells, column: Cell) -> Size {
   var passed: Size = layers
   for layer in 0..layers {
     cell = cells.grid.cell_in(column, layer)
-    var rest = cells.loose(cell)
+    var rest = @in_pieces(cell)
     while @owners.find(cell, rest) is some((piece, bits)) {
       rest &= ~bits
       passed += @measure(cells, cell, piece, bits)

@@ -137,3 +137,51 @@ test "edits that spoil a plan together double the pace once, and forgetting it i
 
   expect cost == 12
 }
+
+test "pieces that are added whole are planned as if they had been flooded" {
+  picture = "oo.\n...\n.oo\n...\n..#"
+  site = Site(picture)
+  var fall = Fall(site.cells.grid), fuel = 1000
+  fall.add_piece([site.patch(0, 4), site.patch(1, 4)])
+  fall.add_piece([site.patch(1, 2), site.patch(2, 2)])
+  fall.run(site.cells, edit fuel)
+  expect fall.release() == planned(picture)
+}
+
+fn Site.patch(self, x: Int, y: Int) -> Patch {
+  Patch { cell: @cells.grid.column_at(x, 0), bits: between(y, y) }
+}
+
+// Has some blocks leave after some units of planning. Returns the pace, and the size and the drop
+// of each piece that's left.
+fn after_giving_up(blocks: [(Int, Int)], units: Int) -> (Int, List<(Int, Int)>) {
+  var fuel = units
+  var site = Site("""
+    oo.ooo.o
+    ........
+    o......o
+    ........
+    ...#....
+    """)
+
+  site.fall.run(site.cells, edit fuel)
+  leaving = blocks.map(((x, y)) => site.patch(x, y))
+  site.fall.give_up(leaving)
+  for patch in leaving { site.cells.remove(patch.cell, patch.bits) }
+  site.plan()
+  pace = site.fall.pace
+  pieces = site.fall.release().filter(piece => piece.block_count > 0)
+  (pace, pieces.map(piece => (piece.block_count, piece.drop)).sorted())
+}
+
+test "a piece may leave at any moment without spoiling the plan, along with all that rides on it" {
+  units = each(0..40)
+  expect after_giving_up([(3, 4), (4, 4), (5, 4)], units) == (1, [(1, 2), (1, 2), (1, 3), (2, 3)])
+  expect after_giving_up([(7, 2), (7, 4)], units) == (1, [(1, 2), (2, 3), (3, 3)])
+}
+
+test "a plan starts over if a stop leaves, or part of a piece, or a piece that another rides on" {
+  expect after_giving_up([(3, 0)], 99) == (2, [(1, 2), (1, 2), (1, 3), (2, 3), (3, 4)])
+  expect after_giving_up([(3, 4)], 99) == (2, [(1, 2), (1, 2), (1, 3), (2, 3), (2, 4)])
+  expect after_giving_up([(0, 2)], 99) == (2, [(1, 2), (1, 3), (2, 4), (3, 3)])
+}

@@ -132,8 +132,7 @@ pub inline fn Landing.land(
   var moved = 0, passed: Size = 0, last_top = -1
   for layer in Int(@low_layer)..=@high_layer {
     cell = cells.grid.cell_in(column, layer)
-    var leaving: u64 = 0
-    fall.owners.each(cell, (owner, bits) => if owner != stop { leaving |= bits })
+    var leaving = fall.in_pieces(cell)
     if leaving == 0 {
       passed += 1
       continue

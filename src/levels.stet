@@ -43,11 +43,7 @@ pub inline fn Levels.give(edit self, cells: Cells, cell: Cell, bits: u64) {
 // The level of one of some supported blocks, and the blocks that are at it.
 inline fn next_level(cells: Cells, cell: Cell, bits: u64) -> (Level, u64) {
   anchored = bits & cells.anchored(cell)
-  if anchored != 0 {
-    (cells.anchored_level(), anchored)
-  } else {
-    cells.lowest_level(cell, bits)
-  }
+  if anchored != 0 { (cells.anchored_level(), anchored) } else { cells.lowest_level(cell, bits) }
 }
 
 // Says that some blocks have lost their support, or have a new material.

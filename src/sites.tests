@@ -20,7 +20,9 @@ pub fn Site.new(edit rng: Rng) -> Site {
   var site = Site { cells: Cells(grid, reaches), model: Model { reaches }, floor }
   for _ in 0..rng.between(1, 3) {
     top = site.anywhere(edit rng)
-    for y in 0..=top.y { site.set(Position { ..top, y }, Material(rng.below(reaches.size))) }
+    for y in 0..=top.y {
+      site.set(Position { ..top, y }, Material(rng.below(reaches.size)))
+    }
   }
 
   for _ in 0..rng.between(1, 2 * grid.width * grid.depth / 3) {
