@@ -1,0 +1,206 @@
+// However big work keeps the world busy, a small collapse takes at most five times as many steps as
+// it would at rest.
+import random { Rng }
+import rubble { Material, Piece, Position, Reach, World, at }
+
+const stone: Material = 0
+const wood: Material = 1
+const steel: Material = 2
+const cable: Material = 3
+const reaches: List<Reach> = [:unlimited, :blocks(4), :blocks(24), :blocks(65_535)]
+
+// The island is from x = 0 and z = 0, at this height, and on a pillar in that corner.
+const side = 140
+const sky = 130
+const cut = at(0, 100, 0)
+
+type Big =
+  | island
+  | roof  // It's carried, so the work is in its levels.
+  | built_in_midair
+  | built_in_rows
+  | flickering  // Its pillar is dug and replaced over and over.
+  | quarried    // The island stands, but it's dug at in every frame while another one falls.
+  | trench
+
+type Small =
+  | chip
+  | chips
+  | tower
+  | slab_in_midair
+  | bridge   // One of its walls is taken away.
+  | balcony  // Its first row is made of something weaker.
+  | spike
+  | hole_in_a_roof  // Four posts are taken from under a wide wooden roof.
+
+type Job { kind: Big, period: Int, rng: Rng }
+
+fn Job.prepare(self, edit world: World) {
+  world.fill(at(0, 1, 0), at(0, sky, 0), stone)
+  match @kind {
+    :island | :flickering | :quarried => fill_island(edit world, sky, stone)
+    :roof => fill_island(edit world, sky, cable)
+    :built_in_midair | :built_in_rows => {}
+    :trench => {
+      for z in 0..side by 2 { world.fill(at(0, sky, z), at(side - 1, sky, z), stone) }
+      for x in [0, side - 1] { world.fill(at(x, sky, 0), at(x, sky, side - 1), stone) }
+    }
+  }
+}
+
+fn fill_island(edit world: World, y: Int, material: Material) {
+  world.fill(at(0, y, 0), at(side - 1, y + 1, side - 1), material)
+}
+
+// Makes the edits that come after some number of steps.
+fn Job.edit(edit self, edit world: World, step: Int) {
+  match @kind {
+    :island | :roof => if step == 0 { world.dig(cut) }
+    :built_in_midair => if step == 0 { fill_island(edit world, sky + 5, stone) }
+    :built_in_rows => if step == 0 {
+      for z in 0..side { world.fill(at(0, sky, z), at(side - 1, sky, z), cable) }
+    }
+    :flickering => {
+      if step % @period == @period / 2 { world.place(cut, stone) }
+      if step % @period == 0 { world.dig(cut) }
+    }
+    :quarried => {
+      if step == 0 { fill_island(edit world, sky + 5, stone) }
+      for _ in 0..2 {
+        world.dig(at(@rng.between(70, side - 1), sky, @rng.between(70, side - 1)))
+      }
+    }
+    :trench => if step == 0 { world.fill(at(70, sky, 0), at(70, sky, side - 1), none) }
+  }
+}
+
+// A small structure, whose first corner is under the island or beside it.
+data Site { kind: Small, x: Int, z: Int, width: Int, depth: Int, height: Int }
+
+fn Site.new(kind: Small, edit rng: Rng) -> Site {
+  most = if rng.chance(0.5) { 6 } else { 24 }
+  (width, depth) = (rng.between(2, most), rng.between(2, most))
+  x = if rng.chance(0.5) { rng.between(5, 15) } else { side + 5 }
+  Site { kind, x, z: rng.between(5, 40), width, depth, height: rng.between(3, 70) }
+}
+
+fn Site.at(self, x: Int, y: Int, z: Int) -> Position { at(@x + x, y, @z + z) }
+
+fn Site.fill_wall(self, edit world: World, x: Int, material: Material?) {
+  world.fill(@at(x, 1, 0), @at(x, @height, @depth), material)
+}
+
+fn fill_roof_post(edit world: World, column: Int, row: Int, roof: Int, material: Material?) {
+  foot = at(side + 2 + 4 * column, 1, 4 * row)
+  world.fill(foot, Position { ..foot, y: roof - 1 }, material)
+}
+
+fn Site.prepare(self, edit world: World) {
+  (y, post) = (@height, @at(0, 1, 0))
+  match @kind {
+    :chip => world.fill(post, @at(0, y + 4, 0), stone)
+    :chips => for n in 0..@width { world.fill(@at(2 * n, 1, 0), @at(2 * n, y + 4, 0), wood) }
+    :tower => {
+      world.fill(post, @at(0, y, 0), stone)
+      world.fill(@at(0, y + 1, 0), @at(@width, y + 20, @depth), stone)
+    }
+    :slab_in_midair => {}
+    :bridge => {
+      for x in [0, 25 + @width] { @fill_wall(edit world, x, stone) }
+      world.fill(@at(1, y, 0), @at(24 + @width, y, @depth), steel)
+    }
+    :balcony => {
+      @fill_wall(edit world, 0, stone)
+      world.fill(@at(1, y, 0), @at(4 + min(@width, 20), y, @depth), steel)
+    }
+    :hole_in_a_roof => {
+      world.fill(at(side + 2, y, 0), at(side + 62, y, 60), wood)
+      for n in 0..16 * 16 { fill_roof_post(edit world, n % 16, n / 16, y, stone) }
+    }
+    :spike => {
+      // It hangs under a deck that's too large to tour, and whose post is far away.
+      world.fill(at(2 * side, 1, side - 1), at(2 * side, 90, side - 1), stone)
+      world.fill(at(side + 2, 90, 0), at(2 * side, 90, side - 1), stone)
+      world.fill(at(side + 9, 89 - @width, @z), at(side + 9, 89, @z), stone)
+    }
+  }
+}
+
+fn Site.edit(self, edit world: World) {
+  match @kind {
+    :chip | :tower => world.dig(@at(0, @height, 0))
+    :chips => for n in 0..@width { world.dig(@at(2 * n, @height, 0)) }
+    :slab_in_midair =>
+      world.fill(@at(0, @height, 0), @at(@width, @height + 2, @depth), Material(@z % 2))
+    :bridge => @fill_wall(edit world, 0, none)
+    :balcony => world.fill(@at(1, @height, 0), @at(1, @height, @depth), wood)
+    :hole_in_a_roof => for n in 0..4 {
+      fill_roof_post(edit world, 7 + n % 2, 7 + n / 2, @height, none)
+    }
+    :spike => world.dig(at(side + 9, 89, @z))
+  }
+}
+
+// Steps until something falls, and returns how many steps that took, with the pieces.
+fn next_fall(edit world: World, budget: Int) -> (Int, List<Piece>) {
+  var steps = 0
+  loop {
+    expect not world.is_settled()
+    steps += 1
+    pieces = world.step(budget)
+    if not pieces.is_empty() { return (steps, pieces) }
+  }
+}
+
+fn least_budget(world: World, steps: Int, least: Int) -> Int {
+  var low = least, high = 1 << 15
+  while low < high {
+    var tried = copy world
+    middle = (low + high) / 2
+    if next_fall(edit tried, middle).0 <= steps { high = middle } else { low = middle + 1 }
+  }
+
+  low
+}
+
+fn summary(piece: Piece) -> (Position, Position, Int, Int) {
+  (piece.low, piece.high, piece.block_count, piece.drop)
+}
+
+test "a small collapse takes at most five times as long as at rest, whatever else goes on" (
+  seed: u32,
+) {
+  set_time_limit(120s)
+  var rng = random.new(seed)
+  site = Site(rng.choice(Small.all) else :chip, edit rng)
+  kind = rng.choice(Big.all) else :island
+  var job = Job { kind, period: rng.between(1, 1 << rng.below(6)), rng: random.new(seed) }
+  var world = World(2 * side + 1, sky + 8, side, reaches)
+  world.fill(at(0, 0, 0), at(2 * side, 0, side - 1), stone)
+  job.prepare(edit world)
+  site.prepare(edit world)
+  expect world.settle().is_empty()
+
+  // The budget is the least for which the collapse takes that few steps, since that's the hardest.
+  var at_rest = copy world
+  site.edit(edit at_rest)
+  var budget = least_budget(at_rest, rng.between(1, 3), if kind is :quarried { 500 } else { 100 })
+
+  // An overhang may wait if there isn't time to trace the support of the blocks that it touches.
+  if site.kind is :bridge { budget += budget / 4 }
+  if site.kind is :hole_in_a_roof { budget = max(budget, 1500) }
+  (steps, pieces) = next_fall(edit at_rest, budget)
+
+  // It may be made in the same frame as the big edit, either before it or after.
+  start = if rng.chance(0.4) { rng.below(3) } else { rng.below(8 * side * side / budget) }
+  is_first = rng.chance(0.5)
+  var fallen = List<(Position, Position, Int, Int)>()
+  for step in 0..start + 5 * steps {
+    if step == start and is_first { site.edit(edit world) }
+    job.edit(edit world, step)
+    if step == start and not is_first { site.edit(edit world) }
+    fallen.append(world.step(budget).map(summary))
+  }
+
+  expect pieces.all(piece => fallen.has(summary(piece)))
+}
