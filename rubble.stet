@@ -10,6 +10,7 @@ import ./src/grid { Cell, Grid, Row, Side, max_blocks, max_side }
 import ./src/landing
 import ./src/materials { max_materials }
 import ./src/piece
+import ./src/regions { Region }
 import ./src/words
 
 pub type Material = materials.Material
@@ -83,7 +84,7 @@ pub fn World.place(edit self, position: Position, material: Material) fails Edit
 
   column = @cells.grid.column_at(position.x, position.z)
   @collapse.prefetch(@cells, column, position.y)
-  @collapse.edit_block(edit @cells, column, position.y, material)
+  @collapse.edit_block(edit @cells, column, position, material)
 }
 
 // Removes a block, and returns its material, or none if there was only air.
@@ -93,7 +94,7 @@ pub fn World.dig(edit self, position: Position) -> ignorable Material? fails Edi
   column = @cells.grid.column_at(position.x, position.z)
   @collapse.prefetch(@cells, column, position.y)
   material = try @collapse.get(@cells, column, position.y)
-  @collapse.edit_block(edit @cells, column, position.y, none)
+  @collapse.edit_block(edit @cells, column, position, none)
   material
 }
 
@@ -118,7 +119,7 @@ pub fn World.fill(edit self, from: Position, to: Position, material: Material?) 
     for layer in (low.y >> 6)..=(high.y >> 6) {
       bits = words.in_layer(layer, low.y, high.y)
       row = Row { first: grid.cell_in(first, layer), last: grid.cell_in(last, layer), bits }
-      @collapse.fill_row(edit @cells, row, material)
+      @collapse.fill_row(edit @cells, row, material, Region { low, high })
     }
   }
 }
@@ -140,7 +141,7 @@ pub fn World.step(edit self, budget: Int = frame_budget) -> List<Piece> {
   claim landing.units_done() <= budget
   claim have_same_counts(old @cells.blocks, @cells.blocks)
 
-  @collapse.step(edit @cells, budget)
+  @collapse.step(edit @cells, budget, may_overtake: true)
 }
 
 // Does all of the work that's left, and returns the pieces of each fall, in order.
@@ -150,7 +151,7 @@ pub fn World.settle(edit self) -> ignorable List<List<Piece>> {
 
   var falls = List<List<Piece>>()
   while not @is_settled() {
-    pieces = @step()
+    pieces = @collapse.step(edit @cells, frame_budget, may_overtake: false)
     if not pieces.is_empty() { falls.push(pieces) }
   }
 

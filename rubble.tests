@@ -208,3 +208,8 @@ fn first_under(model: Model, block: Position) -> Position {
   while under.y >= 0 and not model.blocks.has(under) { under = lowered(under, 1) }
   under
 }
+
+// A step in which the main stages get the whole budget.
+pub fn step_in_order(edit world: World, budget: Int) -> List<Piece> {
+  world.collapse.step(edit world.cells, budget, may_overtake: false)
+}

@@ -4,38 +4,57 @@
 // Each stage runs only once those before it have caught up: landing the last fall, then the
 // anchors, the levels, and the plan for the next fall. A landing is a change like any other, so
 // they go round again until nothing is loose.
+//
+// That makes everything wait for the largest job. So while those stages are behind, an express lane
+// gets up to half of the budget, to release small collapses ahead of them.
 import ./anchors { Anchors }
 import ./blocks { have_same_counts }
 import ./cells { Cells }
+import ./express { Express }
 import ./fall { Fall, Pace }
-import ./grid { Cell, Grid, Row }
+import ./grid { Cell, Grid, Patch, Row }
 import ./landing { Landing }
 import ./levels { Levels }
 import ./materials { Material }
-import ./piece { Piece }
+import ./piece { Piece, Position }
+import ./regions { Region }
+import ./scout
 import ./words
 
-pub type Collapse { anchors: Anchors, levels: Levels, fall: Fall, landing: Landing? = none }
-
-pub fn Collapse.new(grid: Grid) -> Collapse {
-  Collapse { anchors: Anchors(grid), levels: Levels(grid), fall: Fall(grid) }
+pub type Collapse {
+  anchors: Anchors,
+  levels: Levels,
+  fall: Fall,
+  landing: Landing? = none,
+  express: Express,
 }
 
-pub inline fn Collapse.is_idle(self) -> Bool { @is_caught_up() and not @fall.has_begun() }
+pub fn Collapse.new(grid: Grid) -> Collapse {
+  Collapse {
+    anchors: Anchors(grid),
+    levels: Levels(grid),
+    fall: Fall(grid),
+    express: Express(grid),
+  }
+}
+
+pub inline fn Collapse.is_idle(self) -> Bool { @is_caught_up() and not @has_fall() }
 
 inline fn Collapse.is_caught_up(self) -> Bool {
   @anchors.are_exact() and @levels.are_exact() and @fall.is_planned()
 }
 
+// The express lane's fall is always the later one.
 pub inline fn Collapse.get(self, cells: Cells, column: Cell, y: Int) -> Material? {
+  stored = try @express.stored_height(cells.grid, column, y)
   if @landing is some(landing) {
-    landing.get(@fall, cells, column, y)
+    landing.get(@fall, cells, column, stored)
   } else {
-    cells.get(column, y)
+    cells.get(column, stored)
   }
 }
 
-pub inline fn Collapse.has_fall(self) -> Bool { @fall.has_begun() }
+pub inline fn Collapse.has_fall(self) -> Bool { @fall.has_begun() or @express.is_busy() }
 
 // While there's a fall, this has to be called before a column is edited from low to high.
 pub fn Collapse.warn_fall(
@@ -46,38 +65,52 @@ pub fn Collapse.warn_fall(
   high: Int,
   is_building: Bool,
 ) {
+  @express.land_column(edit cells, column, edit @anchors)
+  @express.warn(cells.grid, column, low, high, is_building)
   if @landing is some(landing) {
     landing.land(edit @fall, edit cells, column, edit @anchors)
-    return
+  } else if @fall.has_begun() {
+    @fall.warn(cells.grid, column, low, high, is_building)
   }
-
-  for layer in (low >> 6)..=(high >> 6) {
-    (cell, bits) = (cells.grid.cell_in(column, layer), words.in_layer(layer, low, high))
-    if is_building { @fall.disturb(cell, bits) } else { @fall.dig(cell, bits) }
-  }
-
-  if is_building { @fall.build_in(cells.grid, column, low) }
 }
 
-// Fills some of a cell's blocks with a material, or with air for none.
-inline fn Collapse.fill(edit self, edit cells: Cells, cell: Cell, bits: u64, material: Material?) {
+// Fills some of a cell's blocks with a material, or with air for none. Returns whether that changed
+// anything.
+inline fn Collapse.fill(
+  edit self,
+  edit cells: Cells,
+  cell: Cell,
+  bits: u64,
+  material: Material?,
+) -> Bool {
   proved require material is not some(solid) or cells.has_material(solid)
   claim cells.differs_only_at(old cells, cell)
 
   if material is some(solid) {
-    if (bits & ~cells.made_of(cell, solid)) == 0 { return }
+    if (bits & ~cells.made_of(cell, solid)) == 0 { return false }
     cells.put(cell, bits, solid)
     @anchors.add_change(cell)
-  } else if (bits & cells.solid(cell)) != 0 {
+  } else {
+    if (bits & cells.solid(cell)) == 0 { return false }
+
     // A cell that's left without a note was all loose, and held nothing up.
     cells.remove(cell, bits)
     if cells.is_noted(cell) { @anchors.add_change(cell) }
   }
+
+  true
 }
 
-pub simd fn Collapse.fill_row(edit self, edit cells: Cells, row: Row, material: Material?) {
+pub simd fn Collapse.fill_row(
+  edit self,
+  edit cells: Cells,
+  row: Row,
+  material: Material?,
+  edited: Region,
+) {
   proved require material is not some(solid) or cells.has_material(solid)
 
+  first = Region.of(cells.grid, Patch { cell: row.first, bits: row.bits })
   var cell = row.first
   while cell <= row.last {
     // Twins that are all loose need nothing but the edit itself. That's how a map is loaded.
@@ -87,7 +120,14 @@ pub simd fn Collapse.fill_row(edit self, edit cells: Cells, row: Row, material: 
       0
     }
 
-    @fill(edit cells, cell, row.bits, material)
+    if @fill(edit cells, cell, row.bits, material) {
+      x = first.low.x + (cell - row.first)
+      @express.add_change(
+        Region { low: Position { ..first.low, x }, high: Position { ..first.high, x: x + twins } },
+        edited,
+      )
+    }
+
     if twins > 0 {
       cells.copy_to_twins(cell, twins)
       if material is not none { @anchors.add_changes(cell, words.between(1, twins)) }
@@ -109,11 +149,12 @@ pub inline fn Collapse.edit_block(
   edit self,
   edit cells: Cells,
   column: Cell,
-  y: Int,
+  block: Position,
   material: Material?,
 ) {
   proved require material is not some(solid) or cells.has_material(solid)
 
+  y = block.y
   if @has_fall() { @warn_fall(edit cells, column, y, y, material is not none) }
   cell = cells.grid.cell_in(column, y >> 6)
   if not @anchors.has_change(cell) {
@@ -123,45 +164,135 @@ pub inline fn Collapse.edit_block(
     cells.prefetch_notes_beside(cell)
   }
 
-  @fill(edit cells, cell, u64(1) << (y & 63), material)
+  if @fill(edit cells, cell, u64(1) << (y & 63), material) {
+    region = Region { low: block, high: block }
+    @express.add_change(region, region)
+  }
 }
 
 pub fn Collapse.pace(self) -> Pace { @fall.pace }
 
 // Works until the budget is spent, there's nothing left to do, or it has some pieces to release.
-pub simd fn Collapse.step(edit self, edit cells: Cells, budget: Int) -> List<Piece> {
+// Without `may_overtake`, a fall has everything that's loose.
+pub simd fn Collapse.step(
+  edit self,
+  edit cells: Cells,
+  budget: Int,
+  may_overtake: Bool,
+) -> List<Piece> {
   claim have_same_counts(old cells.blocks, cells.blocks)
   claim units_done() <= max(budget * (old self).pace(), 0)
   claim landing.units_done() <= max(budget, 0)
 
-  var fuel = budget
-  @land(edit cells, edit fuel)
-  if fuel <= 0 { return [] }
+  if budget <= 0 { return [] }
 
   // The pace only hurries the work of deciding a fall, so landing gets none of the extra fuel.
   extra = budget.saturating_mul(@fall.pace) - budget
-  fuel += extra
+  var fuel = budget
+  small = if may_overtake and @express.is_due() {
+    @overtake(edit cells, edit fuel, budget)
+  } else {
+    []
+  }
+
+  // Nothing else goes on while a small fall is landing, so no stage sees it half moved.
+  if @express.is_landing() { @express.land(edit cells, edit fuel, edit @anchors) }
+  @land(edit cells, edit fuel)
+  if fuel > 0 {
+    fuel += extra
+    @decide(edit cells, edit fuel)
+    fuel -= extra
+  }
+
+  if @express.is_landing() or @landing is not none or not @is_caught_up() {
+    if may_overtake { @express.end_step(budget) }
+    return small
+  }
+
+  // A step returns only one fall, so the lane makes way for the other in the next.
+  if not small.is_empty() and @fall.has_begun() {
+    @express.give_way()
+    return small
+  }
+
+  pieces = @release(cells.grid, budget)
+  @land(edit cells, edit fuel)
+  if small.is_empty() { pieces } else { small }
+}
+
+// Hands over everything that's loose, which may be nothing, and starts to land it.
+inline fn Collapse.release(edit self, grid: Grid, budget: Int) -> List<Piece> {
+  proved require @fall.is_planned()
+
+  var pieces = @fall.release()
+  @express.clear()
+  if not @fall.has_begun() { return pieces }
+
+  pieces.retain(piece => piece.block_count > 0)
+  if pieces.is_empty() {
+    @fall.clear()
+  } else {
+    @landing = Landing(@fall, pieces)
+    @express.add_landed(grid, pieces, budget)
+  }
+
+  pieces
+}
+
+inline fn Collapse.decide(edit self, edit cells: Cells, edit fuel: Int) {
+  claim cells.blocks == old cells.blocks
+
   @anchors.run(edit cells, edit fuel, edit @levels, edit @fall)
   @levels.run(edit cells, edit fuel, edit @fall)
 
   // Nothing is taken for loose while an edit or a landing has yet to be followed up.
   prove fuel <= 0 or (@anchors.are_exact() and @levels.are_exact())
   @fall.run(cells, edit fuel)
-  if not @is_caught_up() { return [] }
+}
 
-  pieces = @fall.release()
-  if not pieces.is_empty() {
-    @landing = Landing(@fall, pieces)
-    fuel -= extra
-    @land(edit cells, edit fuel)
+// Gives the express lane its share of a step, and returns the pieces that it releases.
+fn Collapse.overtake(edit self, edit cells: Cells, edit fuel: Int, budget: Int) -> List<Piece> {
+  claim have_same_counts(old cells.blocks, cells.blocks)
+  claim fuel <= old fuel and units_done() <= max(old fuel, 0) - max(fuel, 0)
+
+  var landed = 0
+  pieces = @express.run(edit cells, edit fuel, budget, (edit stored, cell) => {
+    landing = @landing else return 0
+    cost = landing.uncover(edit @fall, edit stored, cell, edit @anchors)
+    landed += cost
+    cost
+  })
+
+  @express.refund(landed)
+  if not pieces.is_empty() { @report(cells, pieces) }
+  pieces
+}
+
+// Tells the main stages of a small fall. To them it's like digging its pieces and building them
+// lower.
+fn Collapse.report(edit self, cells: Cells, pieces: [Piece]) {
+  grid = cells.grid
+  leaving = pieces.flat_map(piece => piece.masks.map(mask => grid.patch_of(mask)))
+  for patch in leaving {
+    if (cells.supported(patch.cell) & patch.bits) != 0 { @anchors.add_change(patch.cell) }
   }
 
-  pieces
+  if @landing is not none or not @fall.has_begun() { return }
+  @fall.give_up(leaving)
+  for piece in pieces {
+    for mask in piece.masks {
+      @fall.build_in(grid, grid.column_at(mask.x, mask.z), piece.low.y - piece.drop)
+    }
+  }
 }
 
 // How many units of work a call has done, in all of the stages.
 pub spec fn units_done() -> Int {
-  landing.units_done() + anchors.units_done() + levels.units_done() + fall.units_done()
+  landing.units_done()
+    + anchors.units_done()
+    + levels.units_done()
+    + fall.units_done()
+    + scout.units_done()
 }
 
 inline fn Collapse.land(edit self, edit cells: Cells, edit fuel: Int) {

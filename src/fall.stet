@@ -37,7 +37,7 @@ pub type Fall {
 
   // How far each pass has got.
   flooded: Size = 0,
-  measured: Size = 0,
+  pub readonly measured: Size = 0,
   built_in: Worklist,  // The columns to measure again.
   pub readonly largest: PieceId = 0,
 
@@ -103,6 +103,16 @@ pub inline fn Fall.in_pieces(self, cell: Cell) -> u64 {
   found
 }
 
+// Once a plan has begun, this has to be called when a column is edited from low to high.
+pub fn Fall.warn(edit self, grid: Grid, column: Cell, low: Int, high: Int, is_building: Bool) {
+  for layer in (low >> 6)..=(high >> 6) {
+    (cell, bits) = (grid.cell_in(column, layer), words.in_layer(layer, low, high))
+    if is_building { @disturb(cell, bits) } else { @dig(cell, bits) }
+  }
+
+  if is_building { @build_in(grid, column, low) }
+}
+
 // This has to be called when blocks are dug.
 pub inline fn Fall.dig(edit self, cell: Cell, bits: u64) {
   if @has_begun() and @owners.find(cell, bits) is not none { @spoil() }
@@ -165,10 +175,10 @@ pub inline fn Fall.is_planned(self) -> Bool {
 
 // Works until the fall is planned or the fuel is gone. What's known about support has to be exact.
 pub simd fn Fall.run(edit self, cells: Cells, edit fuel: Int) {
-  claim units_done() <= max(old fuel, 0) - max(fuel, 0)
+  claim fuel <= old fuel and units_done() <= max(old fuel, 0) - max(fuel, 0)
 
   while fuel > 0 and not @is_planned() {
-    invariant units_done() <= max(old fuel, 0) - max(fuel, 0)
+    invariant fuel <= old fuel and units_done() <= max(old fuel, 0) - max(fuel, 0)
 
     var cost = 1
     if @is_spoiled {

@@ -2,6 +2,7 @@
 // height. Each layer is ringed with cells that are always empty, so a flood can look at any block's
 // four neighbors without testing for an edge.
 import ./blocks { Move }
+import ./piece { Mask }
 import ./words { has }
 
 // Heights and coordinates are kept in 16 bits, and cells are numbered in 32.
@@ -58,6 +59,10 @@ pub inline fn Grid.column_at(self, x: Int, z: Int) -> Cell {
 // The cell that is some layers up from another.
 pub inline fn Grid.cell_in(self, from: Cell, layers: Int) -> Cell {
   Cell(Int(from) + layers * @layer_size)
+}
+
+pub inline fn Grid.patch_of(self, mask: Mask) -> Patch {
+  Patch { cell: @cell_in(@column_at(mask.x, mask.z), mask.y >> 6), bits: mask.bits }
 }
 
 pub inline fn Grid.column_of(self, cell: Cell) -> Cell { cell % @layer_size }

@@ -7,13 +7,16 @@ import ./blocks { have_same_counts }
 import ./cells { Cells }
 import ./drops { PieceId }
 import ./fall { Fall, stop }
-import ./grid { Cell, Row, units_to_pass }
+import ./grid { Cell, Grid, Row, units_to_pass }
 import ./materials { Material }
-import ./piece { Piece }
+import ./piece { Piece, Position }
+import ./regions { Region }
 import ./words { lowest_bit }
 
 pub type Landing {
   landed_members: Size = 0,
+
+  bounds: Region,  // Of the pieces, before they fall.
 
   // The layers that the pieces are in, including both.
   low_layer: u16,
@@ -26,16 +29,16 @@ pub type Landing {
 }
 
 pub fn Landing.new(fall: Fall, pieces: [Piece]) -> Landing {
-  var low = pieces[0].low.y, high = pieces[0].high.y, longest_drop = 0
+  var bounds = Region { low: pieces[0].low, high: pieces[0].high }, longest_drop = 0
   for piece in pieces {
-    low = min(low, piece.low.y)
-    high = max(high, piece.high.y)
+    bounds = bounds.around(Region { low: piece.low, high: piece.high })
     longest_drop = max(longest_drop, piece.drop)
   }
 
   Landing {
-    low_layer: u16(low >> 6),
-    high_layer: u16(high >> 6),
+    bounds,
+    low_layer: u16(bounds.low.y >> 6),
+    high_layer: u16(bounds.high.y >> 6),
     longest_drop: u16(longest_drop),
     largest: fall.largest,
     largest_drop: u16(fall.drops.of(fall.largest)),
@@ -52,13 +55,14 @@ pub inline fn Landing.get(self, fall: Fall, cells: Cells, column: Cell, y: Int) 
     }
   }
 
-  @search_column(fall, cells, column, y)
+  cells.get(column, try @stored_height(fall, cells.grid, column, y))
 }
 
-fn Landing.search_column(self, fall: Fall, cells: Cells, column: Cell, y: Int) -> Material? {
+// Where the block that will be at some height is still stored, or none if that place is being left.
+pub fn Landing.stored_height(self, fall: Fall, grid: Grid, column: Cell, y: Int) -> Int? {
   var stored: Int? = y
   for layer in max(Int(@low_layer), y >> 6)..=min(Int(@high_layer), (y + @longest_drop) >> 6) {
-    fall.owners.each(cells.grid.cell_in(column, layer), (owner, bits) => {
+    fall.owners.each(grid.cell_in(column, layer), (owner, bits) => {
       if owner == stop { return }
       from = y + fall.drops.of(owner)
       if from >> 6 == layer and words.has(bits, from & 63) {
@@ -69,7 +73,37 @@ fn Landing.search_column(self, fall: Fall, cells: Cells, column: Cell, y: Int) -
     })
   }
 
-  cells.get(column, try stored)
+  stored
+}
+
+// Lands a cell's column and those beside it, if they may have blocks to land at about the cell's
+// height or lower. Returns what that cost.
+pub fn Landing.uncover(
+  self,
+  edit fall: Fall,
+  edit cells: Cells,
+  cell: Cell,
+  edit anchors: Anchors,
+) -> Size {
+  claim have_same_counts(old cells.blocks, cells.blocks)
+
+  grid = cells.grid
+  middle = grid.column_of(cell)
+  (x, z) = grid.place_of(middle)
+  place = Position { x, y: @bounds.low.y, z }
+  if not @bounds.meets(Region { low: place, high: place }) { return 0 }
+
+  top = min(Int(@high_layer), grid.layer_of(cell) + 1 + Int(@longest_drop).ceil_div(64))
+  var cost: Size = 0
+  for offset in [0, -1, 1, -grid.width - 1, grid.width + 1] {
+    column = Cell(middle + offset)
+    var layer = Int(@low_layer)
+    while layer <= top and fall.in_pieces(grid.cell_in(column, layer)) == 0 { layer += 1 }
+    cost += units_to_pass(layer - @low_layer)
+    if layer <= top { cost += @land(edit fall, edit cells, column, edit anchors) }
+  }
+
+  cost
 }
 
 // Works until everything has landed, and then returns true, or until the fuel is gone.
@@ -81,10 +115,10 @@ pub simd fn Landing.run(
   edit anchors: Anchors,
 ) -> Bool {
   claim have_same_counts(old cells.blocks, cells.blocks)
-  claim units_done() <= max(old fuel, 0) - max(fuel, 0)
+  claim fuel <= old fuel and units_done() <= max(old fuel, 0) - max(fuel, 0)
 
   while fuel > 0 and @landed_members < fall.members.size {
-    invariant units_done() <= max(old fuel, 0) - max(fuel, 0)
+    invariant fuel <= old fuel and units_done() <= max(old fuel, 0) - max(fuel, 0)
 
     fuel -= max(@land_row(edit fall, edit cells, fall.members[@landed_members], edit anchors), 1)
     @landed_members += 1

@@ -6,6 +6,16 @@ import ./words
 // A box of blocks. Both corners are inside it.
 pub data Region { low: Position, high: Position }
 
+// The region from the lowest of a patch's blocks to the highest.
+pub fn Region.of(grid: Grid, patch: Patch) -> Region {
+  (x, z) = grid.place_of(grid.column_of(patch.cell))
+  y = grid.layer_of(patch.cell) * 64
+  Region {
+    low: Position { x, y: y + patch.bits.trailing_zeros(), z },
+    high: Position { x, y: y + patch.bits.bit_width() - 1, z },
+  }
+}
+
 inline fn Region.layer_count(self) -> Int { (@high.y >> 6) - (@low.y >> 6) + 1 }
 
 pub inline fn Region.cell_count(self) -> Int {
@@ -20,6 +30,13 @@ pub fn Region.patch(self, grid: Grid, number: Int) -> Patch {
   width = @high.x - @low.x + 1
   cell = grid.cell_in(grid.column_at(@low.x + column % width, @low.z + column / width), layer)
   Patch { cell, bits: words.in_layer(layer, @low.y, @high.y) }
+}
+
+pub fn Region.lowered(self, drop: Int) -> Region {
+  Region {
+    low: Position { ..@low, y: @low.y - drop },
+    high: Position { ..@high, y: @high.y - drop },
+  }
 }
 
 // Whether two regions overlap, or meet at a face, an edge or a corner.
@@ -38,8 +55,8 @@ pub inline fn Region.around(self, other: Region) -> Region {
   }
 }
 
-// Changes that follow on from each other share a region, as long as they fill half of its cells. So
-// a big structure is one region, even if it's built a block at a time.
+// Changes that follow on from each other share a region, as long as they fill a quarter of its
+// cells. So a big structure is one region, even if it's built a block at a time.
 pub type Changes {
   regions: List<Region> = [],
   filled: Int = 0,  // How many cells of the last region have been changed, counting repeats.
@@ -51,11 +68,12 @@ pub type Changes {
 
 pub fn Changes.new(grid: Grid) -> Changes { Changes { most: max(Int(grid.cell_count) / 64, 1024) } }
 
-pub inline fn Changes.add(edit self, region: Region) {
-  if edit @regions.last() is some(last) and last.meets(region) {
+// Adds a change, which may be only part of the region that one call edited.
+pub inline fn Changes.add(edit self, region: Region, edited: Region) {
+  if edit @regions.last() is some(last) and last.meets(edited) {
     both = last.around(region)
     @filled += region.cell_count()
-    if both.cell_count() <= 2 * @filled {
+    if both.cell_count() <= 4 * @filled {
       last = both
       return
     }

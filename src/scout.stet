@@ -1,65 +1,44 @@
 // Looks for loose pieces around the recent changes, by searches that go only by the blocks.
 //
-// Nothing says beforehand which changes are small, so they all take turns: each step's changes
-// with the other steps', each region with the rest of its step's, and each side of a region with
-// its other sides. Searches that meet become one. A search is given up once it's too large or too
-// old to be for a small collapse, and starts over if the world changes where it has been.
+// Nothing says beforehand which changes are small, so they all take turns: each step's changes with
+// the other steps', each region with the rest of its step's, and each side of a region with its
+// other sides. Searches that meet become one. A search is given up once it's too large or too old
+// to be for a small collapse, and starts over if the world changes where it has been.
+import ./blocks { have_same_counts }
 import ./cells { Cells }
 import ./grid { Cell, Grid, Patch }
 import ./owners { Owner, Owners }
 import ./regions { Changes, Region }
+import ./rota { Job, JobId, Lead, Rota }
 import ./search { Search }
-import ./words { lowest_bit, lowest_run, next_to, runs_through }
+import ./words { lowest_run, next_to, runs_through }
 
 // How many steps a change is looked into for. That's twice as long as a small collapse may take.
 const patience = 30
 
-// While anything else is waiting, the long shots get one turn in this many between them.
-const long_shot_odds = 8
+// The largest piece that the main stages could release for some units. They follow up, ask, flood
+// and measure each cell, but may finish a row for nothing.
+fn largest_piece(units: Int) -> Int { units / 4 + 64 }
 
-// One region of one step's changes.
-data Lead { step: Int, number: Size }
+// Regions, each with the last step in which it was changed.
+type Leads = Map<Region, Int>
 
-// A job scans its region for seeds, and then lets the searches from those take turns.
-data Job {
-  lead: Lead,
-  region: Region,
-  scanned: Size = 0,
-  searches: Deque<Owner> = Deque(),  // Some may have ended, or moved to another job.
-  turn_count: Int = 0,
-  has_seen_ground: Bool = false,
-}
-
-// One step's changes.
-data Round {
-  regions: List<Region>,
-  opened: Size = 0,
-  reopened: Set<Size> = Set(),
-  jobs: Deque<Job> = Deque(),
-  turns_to_next_opening: Size = 0,
-}
-
-// A search, the regions that it has seeds from, and the job that runs it. It has no job once it has
-// found pieces.
-data Entry { search: Search, leads: Set<Lead> = Set(), job: Lead? }
+// A search, where its seeds are from, and the job that runs it. It has none once it has found
+// pieces.
+data Entry { search: Search, leads: Leads = Map(), job: JobId? }
 
 pub type Scout {
-  pub changes: Changes,                        // Those since the last step.
+  pub changes: Changes,                        // Those that haven't been taken up yet.
   pub readonly found: List<List<Patch>> = [],  // Whole pieces, each with no support.
 
-  rounds: Deque<Round> = Deque(),
-  first_step: Int = 0,
-  next_round: Size = 0,
-  long_shots: Deque<Job> = Deque(),
-  turns_to_next_long_shot: Size = 0,
-
+  pub readonly found_cells: Int = 0,
+  step: Int = 0,
+  rota: Rota = Rota(),
+  restarts: Leads = Map(),
   entries: Map<Owner, Entry> = Map(),
   owners: Owners,
   next_id: Owner = 0,
 }
-
-// A turn can't read a cell while blocks are still to land in or around it.
-pub type Turn = cost(Int) | blocked_at(Cell) | idle
 
 pub fn Scout.new(grid: Grid) -> Scout { Scout { changes: Changes(grid), owners: Owners(grid) } }
 
@@ -68,32 +47,35 @@ pub inline fn Scout.is_searching(self) -> Bool { not @entries.is_empty() }
 // Forgets everything, as when nothing is left loose.
 pub inline fn Scout.clear(edit self) {
   @changes.clear()
-  if @rounds.is_empty() { return }
+  if @step == 0 { return }
 
   @found.clear()
-  @rounds.clear()
-  @long_shots.clear()
+  @found_cells = 0
+  @step = 0
+  @rota = Rota()
+  @restarts = Map()
   @entries = Map()
   @owners.clear()
 }
 
-// Takes up the changes since the last step, and gives up on the oldest.
-pub fn Scout.begin_step(edit self) {
-  @rounds.push_back(Round { regions: @changes.take_all() })
-  if @rounds.size > patience {
-    @rounds.pop_front()
-    @first_step += 1
-    @long_shots.retain(job => job.lead.step >= @first_step)
-    for id in @entries_where(entry => entry.job is some(job) and job.step < @first_step) {
-      @start_over(id)
+// Makes a round of the latest changes, and another of the searches that have to start over.
+pub fn Scout.take_up_changes(edit self) {
+  @rota.add_round(@changes.take_all().map(region => Lead { region, step: @step }))
+  @rota.add_round(@restarts.map((region, step) => Lead { region, step }))
+  @restarts.clear()
+}
+
+// Counts a step, and gives up on the changes that are then too old.
+pub fn Scout.end_step(edit self) {
+  @take_up_changes()
+  @step += 1
+  for job in @rota.remove_older_than(@step - patience) {
+    for id in job.searches {
+      if @entries.get(id)?.job == job.id { @start_over(id) }
     }
   }
 
   if not @is_searching() { @owners.clear() }
-}
-
-fn Scout.entries_where(self, is_wanted: fn(Entry) -> Bool) -> List<Owner> {
-  @entries.filter_map((id, entry) => if is_wanted(entry) { id } else { none })
 }
 
 // This has to be called when blocks are dug or built. It may take back what has been found.
@@ -113,128 +95,110 @@ inline fn Scout.disturb_cell(edit self, cell: Cell, bits: u64) {
 // Forgets the pieces that have been found, and looks for them again.
 pub fn Scout.take_back_pieces(edit self) {
   @found.clear()
-  for id in @entries_where(entry => entry.job is none) { @start_over(id) }
+  @found_cells = 0
+  for id in @finders() { @start_over(id) }
+}
+
+// The same, but leaves out the largest search, whose pieces have turned out not to be small.
+pub fn Scout.give_up_on_pieces(edit self) {
+  if @finders().max_by(id => @entries[id].search.cell_count()) is some(id) { @end(id) }
+  @take_back_pieces()
 }
 
 // Forgets the pieces that have been found, since they've fallen. There may be more further on.
 pub fn Scout.let_pieces_go(edit self) {
   @found.clear()
-  for id in @entries_where(entry => entry.job is none) {
+  @found_cells = 0
+  for id in @finders() {
     if @entries[id].search.has_an_edge() { @start_over(id) } else { @end(id) }
   }
 }
 
+fn Scout.finders(self) -> List<Owner> {
+  @entries.filter_map((id, entry) => if entry.job is none { id } else { none })
+}
+
 fn Scout.start_over(edit self, id: Owner) {
-  for lead in @end(id) {
-    if edit @rounds.get(lead.step - @first_step) is some(round) { round.reopened.add(lead.number) }
+  for region, step in @end(id) {
+    if step >= @step - patience { add_lead(edit @restarts, region, step) }
   }
 }
 
+fn add_lead(edit leads: Leads, region: Region, step: Int) {
+  edit latest = leads.get_or_insert(region, step)
+  latest = max(latest, step)
+}
+
 // Ends a search, and returns its leads.
-fn Scout.end(edit self, id: Owner) -> ignorable Set<Lead> {
+fn Scout.end(edit self, id: Owner) -> ignorable Leads {
   entry = @entries.swap_remove(id) else panic("only a search that's going is ended")
   entry.search.disown(edit @owners)
   entry.leads
 }
 
-// Does one unit of work or a little more, and gives up on anything of more than `most_cells`.
+// Gives the next job a turn of about `length` units, and returns false if there's none. It gives up
+// on a region or a search of more than `most_cells`.
+//
+// `uncover` is called before the blocks around a cell are read, and returns what it cost.
 pub fn Scout.take_turn(
   edit self,
-  cells: Cells,
+  edit cells: Cells,
+  edit fuel: Int,
+  length: Int,
   most_cells: Int,
-  is_blocked: fn(Cell) -> Bool,
-) -> Turn {
-  var job = @next_job() else return :idle
-  if job.region.cell_count() > most_cells { return :cost(1) }
+  uncover: fn(edit Cells, Cell) -> Size,
+) -> Bool {
+  claim have_same_counts(old cells.blocks, cells.blocks)
+  claim fuel <= old fuel and units_done() <= max(old fuel, 0) - max(fuel, 0)
 
-  turn = if job.scanned < job.region.cell_count() {
-    @scan(cells, edit job, is_blocked)
-  } else {
-    @run_a_search(cells, edit job, most_cells, is_blocked)
+  var job = @rota.next() else return false
+  if job.lead.region.cell_count() > most_cells {
+    fuel -= 1
+    return true
   }
 
-  if turn is :cost(_) { job.turn_count += 1 }
-  if job.is_a_long_shot() {
-    @long_shots.push_back(job)
-  } else if job.scanned < job.region.cell_count() or not job.searches.is_empty() {
-    @rounds[job.lead.step - @first_step].jobs.push_back(job)
-  }
+  // An overhang takes more work to be sure of than a piece that's cut right off.
+  allowance = min(fuel, if job.is_weighing_an_overhang { 4 * length } else { length })
+  var left = allowance
+  while left > 0 and not job.is_done() {
+    invariant left <= allowance and units_done() <= max(allowance, 0) - max(left, 0)
 
-  turn
-}
-
-// Whether a change has only one side, which is larger than the change and hasn't come to the
-// ground. Most likely it's a hole or a patch in something huge, and a few of those could take all
-// the turns.
-fn Job.is_a_long_shot(self) -> Bool {
-  @searches.size == 1 and not @has_seen_ground and @turn_count > 4 * @region.cell_count()
-}
-
-fn Scout.next_job(edit self) -> Job? {
-  if @turns_to_next_long_shot == 0 and not @long_shots.is_empty() {
-    @turns_to_next_long_shot = long_shot_odds - 1
-    return @long_shots.pop_front()
-  }
-
-  for n in 0..@rounds.size {
-    number = (@next_round + n) % @rounds.size
-    if @rounds[number].has_work() {
-      @next_round = number + 1
-      if @turns_to_next_long_shot > 0 { @turns_to_next_long_shot -= 1 }
-      return @rounds[number].next_job(@first_step + number)
+    if job.is_scanned() {
+      @run_a_search(edit cells, edit left, edit job, most_cells, uncover)
+    } else {
+      patch = job.lead.region.patch(cells.grid, job.scanned)
+      job.scanned += 1
+      left -= uncover(edit cells, patch.cell)
+      left -= max(@scan(cells, edit job, patch), 1)
     }
   }
 
-  @long_shots.pop_front()
+  fuel -= allowance - left
+  job.spent += allowance - left
+  @rota.put_back(job)
+  true
 }
 
-inline fn Round.has_work(self) -> Bool {
-  not @jobs.is_empty() or @opened < @regions.size or not @reopened.is_empty()
+// How many units of scouting a call has done. Each is a cell or a merger.
+pub spec fn units_done() -> Int {
+  Scout.scan.calls.size + Search.take_turn.calls.size + Scout.merge.calls.size
 }
 
-// Opens one more region whenever each job has had a turn, so that a long list holds nothing up.
-fn Round.next_job(edit self, step: Int) -> Job? {
-  if (@turns_to_next_opening == 0 or @jobs.is_empty()) and @next_region() is some(number) {
-    @turns_to_next_opening = @jobs.size
-    return Job { lead: Lead { step, number }, region: @regions[number] }
-  }
-
-  if @turns_to_next_opening > 0 { @turns_to_next_opening -= 1 }
-  @jobs.pop_front()
-}
-
-// They're taken from both ends, since a player's edit may come before or after a great many others.
-fn Round.next_region(edit self) -> Size? {
-  for number in @reopened {
-    @reopened.swap_remove(number)
-    return number
-  }
-
-  if @opened == @regions.size { return none }
-  @opened += 1
-  if @opened % 2 == 1 { @opened / 2 } else { @regions.size - @opened / 2 }
-}
-
-// Takes the seeds in and around the next cell of a job's region.
-fn Scout.scan(edit self, cells: Cells, edit job: Job, is_blocked: fn(Cell) -> Bool) -> Turn {
-  patch = job.region.patch(cells.grid, job.scanned)
-  if is_blocked(patch.cell) { return :blocked_at(patch.cell) }
-
-  job.scanned += 1
+// Takes the seeds in and around some blocks of a job's region, and returns what that cost.
+fn Scout.scan(edit self, cells: Cells, edit job: Job, patch: Patch) -> Size {
   if cells.grid.touches_ground(patch.cell, patch.bits) { job.has_seen_ground = true }
   var cost = @add_seeds(cells, edit job, patch.cell, patch.bits | next_to(patch.bits))
   cells.grid.each_touching(patch, (cell, bits) => {
     cost += @add_seeds(cells, edit job, cell, bits)
   })
 
-  :cost(max(cost, 1))
+  cost
 }
 
 // Gives each run through some blocks to a search. Returns a unit for each search that it started,
 // and what they cost.
 fn Scout.add_seeds(edit self, cells: Cells, edit job: Job, cell: Cell, bits: u64) -> Size {
-  solid = cells.solid(cell)
-  var rest = runs_through(bits, solid), cost: Size = 0
+  var rest = runs_through(bits, cells.solid(cell)), cost: Size = 0
   if cells.grid.touches_ground(cell, rest) {
     job.has_seen_ground = true
     rest &= ~lowest_run(rest)
@@ -242,21 +206,18 @@ fn Scout.add_seeds(edit self, cells: Cells, edit job: Job, cell: Cell, bits: u64
 
   while rest != 0 {
     run = Patch { cell, bits: lowest_run(rest) }
-    (id, seeds) = @owners.find(cell, run.bits) else {
-      (
-        @search_touching(cells.grid, run, none) else {
-          cost += 1
-          @start_search(edit job)
-        },
-        run.bits,
-      )
+    owned = @owners.find(cell, run.bits)
+    id = owned?.0 else owner_touching(@owners, cells.grid, run, none) else {
+      cost += 1
+      @start_search(edit job)
     }
 
+    seeds = Patch { cell, bits: rest & (owned?.1 else run.bits) }
     edit entry = @entries[id]
-    cost += entry.search.add_seeds(cells, edit @owners, Patch { cell, bits: seeds & rest })
-    entry.leads.add(job.lead)
-    job.adopt(edit entry)
-    rest &= ~seeds
+    cost += entry.search.add_seeds(cells, edit @owners, seeds)
+    add_lead(edit entry.leads, job.lead.region, job.lead.step)
+    adopt(edit job, edit entry)
+    rest &= ~seeds.bits
   }
 
   cost
@@ -265,61 +226,78 @@ fn Scout.add_seeds(edit self, cells: Cells, edit job: Job, cell: Cell, bits: u64
 fn Scout.start_search(edit self, edit job: Job) -> Owner {
   id = @next_id
   @next_id +%= 1  // A search is long over by the time that its number comes round again.
-  @entries[id] = Entry { search: Search(id), job: job.lead }
+  @entries[id] = Entry { search: Search(id), job: job.id }
   job.searches.push_back(id)
   id
 }
 
-// Takes over the running of a search, unless it has found its pieces.
-fn Job.adopt(edit self, edit entry: Entry) {
-  if entry.job is none or entry.job == @lead { return }
-  entry.job = @lead
-  @searches.push_back(entry.search.id)
+// Has a job take over the running of a search, unless that has found its pieces.
+fn adopt(edit job: Job, edit entry: Entry) {
+  if entry.job is none or entry.job == job.id { return }
+  entry.job = job.id
+  job.searches.push_back(entry.search.id)
 }
 
 // A search that has a block in another cell that touches a patch.
-fn Scout.search_touching(self, grid: Grid, patch: Patch, except: Owner?) -> Owner? {
+inline fn owner_touching(owners: Owners, grid: Grid, patch: Patch, except: Owner?) -> Owner? {
   var touching: Owner? = none
-  grid.each_touching(patch, (cell, bits) => @owners.each(cell, (id, owned) => {
+  grid.each_touching(patch, (cell, bits) => owners.each(cell, (id, owned) => {
     if (owned & bits) != 0 and except != id { touching = id }
   }))
 
   touching
 }
 
+// Runs a job's next search until it ends or meets another, or the fuel is gone.
 fn Scout.run_a_search(
   edit self,
-  cells: Cells,
+  edit cells: Cells,
+  edit fuel: Int,
   edit job: Job,
   most_cells: Int,
-  is_blocked: fn(Cell) -> Bool,
-) -> Turn {
-  while job.searches.first() is some(id) and @entries.get(id)?.job != job.lead {
-    job.searches.pop_front()
-  }
+  uncover: fn(edit Cells, Cell) -> Size,
+) {
+  claim have_same_counts(old cells.blocks, cells.blocks)
+  claim fuel <= old fuel and units_done() <= max(old fuel, 0) - max(fuel, 0)
 
-  id = copy job.searches.first() else return :cost(1)
-  if @entries[id].search.upcoming() is some(patch) and patch.bits != 0 {
-    if is_blocked(patch.cell) { return :blocked_at(patch.cell) }
-    if @search_touching(cells.grid, patch, id) is some(other) {
-      return :cost(1 + @merge(edit job, id, other))
+  // A long shot is only of use if it's a piece itself.
+  most_in_a_piece = largest_piece(most_cells)
+  limit = if job.is_a_long_shot() { min(most_in_a_piece, most_cells) } else { most_cells }
+  id = job.searches.pop_front() else return
+  edit entry = @entries.get(id) else return
+  if entry.job != job.id { return }
+
+  job.searches.push_back(id)
+  while fuel > 0 {
+    invariant fuel <= old fuel and units_done() <= max(old fuel, 0) - max(fuel, 0)
+
+    if entry.search.upcoming() is some(patch) and patch.bits != 0 {
+      fuel -= uncover(edit cells, patch.cell)
+      if owner_touching(@owners, cells.grid, patch, id) is some(other) {
+        fuel -= 1 + @merge(edit job, id, other)
+        break
+      }
     }
-  }
 
-  job.searches.pop_front()
-  edit entry = @entries[id]
-  if entry.search.has_found_ground() { job.has_seen_ground = true }
-  (cost, outcome) = entry.search.take_turn(cells, edit @owners)
-  match take outcome {
-    some(:pieces(pieces)) => {
+    (cost, outcome) = entry.search.take_turn(cells, edit @owners)
+    fuel -= cost
+    job.is_weighing_an_overhang = outcome is none and entry.search.has_found_ground()
+    if entry.search.has_found_ground() { job.has_seen_ground = true }
+    if outcome is none and entry.search.cell_count() <= limit { continue }
+
+    job.searches.pop_back()
+    var pieces = if take outcome is some(:pieces(all)) { all } else { [] }
+    pieces.retain(piece => piece.size <= most_in_a_piece)
+    if pieces.is_empty() {
+      @end(id)
+    } else {
+      @found_cells += pieces.sum(piece => piece.size)
       @found.append(pieces)
       entry.job = none
     }
-    none if entry.search.cell_count() <= most_cells => job.searches.push_back(id)
-    else => @end(id)
-  }
 
-  :cost(cost)
+    break
+  }
 }
 
 // Has the larger of two searches absorb the other, and returns what that cost.
@@ -328,8 +306,8 @@ fn Scout.merge(edit self, edit job: Job, one: Owner, other: Owner) -> Size {
   (lasting, ending) = if is_larger { (one, other) } else { (other, one) }
   ended = @entries.swap_remove(ending) else panic("an owner is a search that's going")
   edit entry = @entries[lasting]
-  entry.leads.add_all(ended.leads)
+  for region, step in ended.leads { add_lead(edit entry.leads, region, step) }
   if ended.job is none { entry.job = none }
-  job.adopt(edit entry)
+  adopt(edit job, edit entry)
   entry.search.absorb(ended.search, edit @owners)
 }

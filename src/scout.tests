@@ -7,13 +7,16 @@ import ./sites { Site }
 fn Scout.edit_block(edit self, edit site: Site, block: Position, material: Material?) {
   @disturb(site.cells.grid, site.patch(block), material is not none)
   site.set(block, material)
-  @changes.add(Region { low: block, high: block })
+  region = Region { low: block, high: block }
+  @changes.add(region, region)
 }
 
 // Takes some turns, and returns whether there's more to do.
-fn Scout.work(edit self, site: Site, turns: Int) -> ignorable Bool {
-  for _ in 0..turns {
-    if @take_turn(site.cells, 1_000_000, _ => false) is :idle { return false }
+fn Scout.work(edit self, edit site: Site, turns: Int) -> ignorable Bool {
+  @take_up_changes()
+  for n in 0..turns {
+    var fuel = 1 + n % 2
+    if not @take_turn(edit site.cells, edit fuel, 2, 1_000_000, (edit _, _) => 0) { return false }
   }
 
   true
@@ -46,11 +49,11 @@ test "a scout finds every piece and nothing else, whenever edits interrupt it" (
     }
 
     if rng.chance(0.3) and not scout.found.is_empty() { scout.remove_pieces(edit site) }
-    scout.begin_step()
-    scout.work(site, rng.below(most_turns))
+    scout.end_step()
+    scout.work(edit site, rng.below(most_turns))
   }
 
-  while scout.work(site, 100) or not scout.found.is_empty() { scout.remove_pieces(edit site) }
+  while scout.work(edit site, 100) or not scout.found.is_empty() { scout.remove_pieces(edit site) }
   expect site.model.loose().is_empty() and not scout.is_searching()
 }
 
@@ -59,8 +62,8 @@ test "a scout gives up on a change that's too old" {
   var site = Site(edit rng), scout = Scout(site.cells.grid)
   for block in site.model.blocks.keys() { site.set(block, none) }
   scout.edit_block(edit site, site.anywhere(edit rng), 0)
-  for _ in 0..patience { scout.begin_step() }
-  expect scout.work(site, 1) and scout.is_searching()
-  scout.begin_step()
-  expect not scout.work(site, 1) and not scout.is_searching()
+  for _ in 0..patience { scout.end_step() }
+  expect scout.work(edit site, 1) and scout.is_searching()
+  scout.end_step()
+  expect not scout.work(edit site, 1) and not scout.is_searching()
 }

@@ -3,12 +3,12 @@
 // It goes no further than the blocks that it finds to be anchored, so most searches run out of
 // places to go. For those that wouldn't, as in a wide roof, it tries a verdict whenever it has
 // grown.
+import ./area { Area, Spot }
 import ./cells { Cells }
 import ./grid { Cell, Patch, units_to_pass }
-import ./marks { Marks }
 import ./owners { Owner, Owners }
 import ./queue { Queue }
-import ./verdict { Area, Outcome, Verdict }
+import ./verdict { Outcome, Verdict }
 import ./words { end_bits, lowest_run, runs_through }
 
 // A verdict is first tried on this many cells, and then whenever there are this many times more.
@@ -19,99 +19,128 @@ const verdict_growth = 3
 pub type Search {
   pub readonly id: Owner,
   area: Area = Area {},
-  edge_order: Queue<Cell> = Queue(),
+  edge: Queue<Cell> = Queue(),  // The cells that have any of the area's edge.
   anchoring: List<Patch> = [],  // Anchored blocks that haven't yet passed that on.
+  open_seeds: Int = 0,          // Nothing can have relied on a change whose seeds are all anchored.
   verdict: Verdict? = none,
   next_verdict_at: Int = first_verdict_at,
 }
 
 pub fn Search.new(id: Owner) -> Search { Search { id } }
 
-pub inline fn Search.cell_count(self) -> Size {
-  @area.open.cell_count() + @area.anchored.cell_count()
-}
+pub inline fn Search.cell_count(self) -> Size { @area.spots.size }
 
-pub inline fn Search.has_found_ground(self) -> Bool { not @area.anchored.is_empty() }
+pub inline fn Search.has_found_ground(self) -> Bool { @area.has_anchors }
 
-pub inline fn Search.has_an_edge(self) -> Bool { not @area.edge.is_empty() }
+pub inline fn Search.has_an_edge(self) -> Bool { not @edge.is_empty() }
 
 // Adds some blocks that are by a change, and that no other search has. Returns what that cost.
 pub fn Search.add_seeds(edit self, cells: Cells, edit owners: Owners, seeds: Patch) -> Size {
   @verdict = none
-  @area.seeds.add(seeds.cell, seeds.bits)
-  units_to_pass(@reach(cells, edit owners, seeds.cell, seeds.bits))
+  passed = @reach(cells, edit owners, seeds.cell, seeds.bits)
+  edit spot = @area.at(seeds.cell)
+  @open_seeds += (seeds.bits & spot.open & ~spot.seeds).count_ones()
+  spot.seeds |= seeds.bits
+  units_to_pass(passed)
 }
 
 // The blocks that the next turn floods from, if that's what it does. No other search may have any
 // that touch them by then.
-pub fn Search.upcoming(self) -> Patch? {
+pub inline fn Search.upcoming(self) -> Patch? {
   if not @anchoring.is_empty() or @verdict is not none { return none }
-  cell = try @edge_order.peek()
-  Patch { cell, bits: @area.edge.of(cell) & @area.open.of(cell) }
+  cell = try @edge.peek()
+  spot = @area.spots[cell]
+  Patch { cell, bits: spot.edge & spot.open }
 }
 
 // Does one turn, and returns what that cost, with the outcome once there's a clear one.
-pub fn Search.take_turn(edit self, cells: Cells, edit owners: Owners) -> (Int, Outcome?) {
-  var cost = 1
+pub simd fn Search.take_turn(edit self, cells: Cells, edit owners: Owners) -> (Size, Outcome?) {
+  claim result.0 >= 1
+
+  var passed: Size = 0
   if @anchoring.pop() is some(patch) {
     @pass_anchors_on(cells, patch)
-  } else if @upcoming() is some(from) {
-    @edge_order.pop()
-    @area.edge.remove(from.cell, u64.max_value())
-    if from.bits != 0 { cost += units_to_pass(@flood(cells, edit owners, from)) }
+  } else if @verdict is none and @edge.pop() is some(cell) {
+    edit spot = @area.spots[cell]
+    bits = replace(edit spot.edge, 0) & spot.open
+    if bits != 0 { passed = @flood(cells, edit owners, Patch { cell, bits }) }
+  } else if @has_found_ground() {
+    return (1, @judge(cells))
   } else {
-    return (cost, @judge(cells))
+    // Nothing else touches the area, so it's one piece.
+    piece = @area.spots.map((cell, spot) => Patch { cell, bits: spot.open })
+    return (1 + units_to_pass(piece.size), :pieces([piece]))
   }
 
-  if @area.open.is_empty() { return (cost, :all_supported) }
-  if @anchoring.is_empty() and @has_found_ground() and @cell_count() >= @next_verdict_at {
-    @verdict = Verdict(cells, @area)
+  // The search goes no further from blocks that have turned out to be anchored.
+  while @verdict is none
+      and @edge.peek() is some(cell)
+      and (@area.spots[cell].edge & @area.spots[cell].open) == 0 {
+    @area.spots[cell].edge = 0
+    @edge.pop()
+    passed += 1
+  }
+
+  cost = 1 + units_to_pass(passed)
+  if @open_seeds == 0 { return (cost, :all_supported) }
+  if not @has_found_ground() {
+    // A search that finds the ground is often about to run out, so a verdict then would be wasted.
+    @next_verdict_at = max(@next_verdict_at, @cell_count() * 2)
+  } else if @anchoring.is_empty() and @cell_count() >= @next_verdict_at {
+    @next_verdict_at = @cell_count() * verdict_growth
+    @verdict = Verdict(cells, edit @area)
   }
 
   (cost, none)
 }
 
-fn Search.judge(edit self, cells: Cells) -> Outcome? {
-  if @verdict is none { @verdict = Verdict(cells, @area) }
+inline fn Search.judge(edit self, cells: Cells) -> Outcome? {
+  if @verdict is none { @verdict = Verdict(cells, edit @area) }
   edit verdict = @verdict else panic("it has just been begun")
-  outcome = try verdict.advance(cells, @area)
+  outcome = try verdict.advance(cells, edit @area)
   @verdict = none
-  @next_verdict_at = @cell_count() * verdict_growth
   if outcome is :unclear { none } else { outcome }
 }
 
 // Returns how many cells it passed on the way down.
-fn Search.flood(edit self, cells: Cells, edit owners: Owners, from: Patch) -> Size {
-  var passed: Size = 0, held: u64 = 0
+inline fn Search.flood(edit self, cells: Cells, edit owners: Owners, from: Patch) -> Size {
+  var passed: Size = 0
   cells.grid.each_touching(from, (other, bits) => {
-    passed += @reach(cells, edit owners, other, bits)
+    if (bits & cells.solid(other)) != 0 { passed += @reach(cells, edit owners, other, bits) }
   })
 
   if not @has_found_ground() { return passed }
+  var held: u64 = 0
   cells.grid.each_end(from.cell, from.bits, (other, end) => {
-    if (@area.anchored.of(other) & end) != 0 { held |= end_bits & ~end }
+    if @anchored_in(cells, other, end) != 0 { held |= end_bits & ~end }
   })
 
+  rigid = from.bits & cells.rigid(from.cell)
   cells.grid.each_beside(from.cell, other => {
-    held |= @area.anchored.of(other) & cells.rigid(other) & cells.rigid(from.cell)
+    held |= @anchored_in(cells, other, rigid & cells.rigid(other))
   })
 
   @anchor(from.cell, held)
   passed
 }
 
+inline fn Search.anchored_in(self, cells: Cells, cell: Cell, bits: u64) -> u64 {
+  if (bits & cells.solid(cell)) == 0 { 0 } else { bits & @area.spots[cell].anchored }
+}
+
 // Takes the runs through some blocks that no search has, and follows their stack down at once,
 // since that's the likeliest way to the ground. Returns how many lower cells it took.
 fn Search.reach(edit self, cells: Cells, edit owners: Owners, top: Cell, seeds: u64) -> Size {
   var cell = top, fresh = seeds & cells.solid(top), passed: Size = 0
-  while fresh != 0 {
+  loop {
     owners.each(cell, (_, taken) => { fresh &= ~taken })
     if fresh == 0 { break }
 
     runs = runs_through(fresh, cells.solid(cell))
     owners.add(cell, @id, runs)
-    @area.open.add(cell, runs)
-    @add_to_edge(Patch { cell, bits: runs })
+    owners.prefetch_around(cells.grid, cell)
+    cells.prefetch_beside(cell)
+    @add(cell, Spot { open: runs, edge: runs })
     if (runs & 1) == 0 { break }
 
     cell = cells.grid.below(cell) else {
@@ -126,35 +155,50 @@ fn Search.reach(edit self, cells: Cells, edit owners: Owners, top: Cell, seeds: 
   passed
 }
 
-inline fn Search.add_to_edge(edit self, patch: Patch) {
-  if @area.edge.add(patch.cell, patch.bits) { @edge_order.push(patch.cell) }
+inline fn Search.add(edit self, cell: Cell, more: Spot) {
+  @area.open_count += more.open.count_ones()
+  edit spot = @area.at(cell)
+  if spot.edge == 0 and more.edge != 0 { @edge.push(cell) }
+
+  spot.anchored |= more.anchored
+  spot.open |= more.open
+  spot.edge |= more.edge
+  spot.seeds |= more.seeds
 }
 
 // Anchors the open runs through some blocks.
 fn Search.anchor(edit self, cell: Cell, seeds: u64) {
   if seeds == 0 { return }
-  runs = runs_through(seeds, @area.open.of(cell))
+  edit spot = @area.spots.get(cell) else return
+  runs = runs_through(seeds, spot.open)
   if runs == 0 { return }
 
-  @area.open.remove(cell, runs)
-  @area.anchored.add(cell, runs)
+  spot.open &= ~runs
+  spot.anchored |= runs
+  @area.open_count -= runs.count_ones()
+  @open_seeds -= (runs & spot.seeds).count_ones()
+  @area.has_anchors = true
   @anchoring.push(Patch { cell, bits: runs })
 }
 
-fn Search.pass_anchors_on(edit self, cells: Cells, from: Patch) {
+inline fn Search.pass_anchors_on(edit self, cells: Cells, from: Patch) {
   cells.grid.each_end(from.cell, from.bits, (other, end) => @anchor(other, end))
   links = from.bits & cells.rigid(from.cell)
-  cells.grid.each_beside(from.cell, other => @anchor(other, links & cells.rigid(other)))
+  cells.grid.each_beside(from.cell, other => {
+    @anchor(other, links & cells.solid(other) & cells.rigid(other))
+  })
 }
 
 // Takes over another search, and returns what that cost.
-pub fn Search.absorb(edit self, take other: Search, edit owners: Owners) -> Size {
+pub fn Search.absorb(edit self, other: Search, edit owners: Owners) -> Size {
   other.disown(edit owners)
-  other.each_patch(patch => { owners.add(patch.cell, @id, patch.bits) })
-  @area.open.add_all(other.area.open)
-  @area.anchored.add_all(other.area.anchored)
-  @area.seeds.add_all(other.area.seeds)
-  other.area.edge.each(patch => @add_to_edge(patch))
+  for cell, spot in other.area.spots {
+    owners.add(cell, @id, spot.open | spot.anchored)
+    @add(cell, spot)
+  }
+
+  if other.has_found_ground() { @area.has_anchors = true }
+  @open_seeds += other.open_seeds
   @anchoring.extend(other.anchoring)
   @verdict = none
   units_to_pass(other.cell_count())
@@ -162,10 +206,5 @@ pub fn Search.absorb(edit self, take other: Search, edit owners: Owners) -> Size
 
 // Leaves its blocks for other searches to find.
 pub fn Search.disown(self, edit owners: Owners) {
-  @each_patch(patch => owners.remove(patch.cell, @id))
-}
-
-inline fn Search.each_patch(self, visit: fn(Patch)) {
-  @area.open.each(visit)
-  @area.anchored.each(visit)
+  for cell, _ in @area.spots { owners.remove(cell, @id) }
 }

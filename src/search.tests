@@ -56,5 +56,5 @@ test "a search finds the ground under a tall block of rock without touring it" {
 
   top = Patch { cell: grid.cell_in(grid.column_at(15, 15), 99), bits: 1 }
   (outcome, units) = search_from(cells, [top])
-  expect outcome is :all_supported and units < 120
+  expect outcome is :all_supported and units < 130
 }

@@ -4,20 +4,12 @@
 // A block is supported if a path inside the area leads to it. It's loose if none would, even if
 // everything at the area's edge were anchored. Loose blocks make a piece once all that touches them
 // is known to be supported.
+import ./area { Area, Spot }
 import ./cells { Cells }
 import ./givers { Givers }
 import ./grid { Cell, Patch }
-import ./marks { Marks }
 import ./materials { Level, after_crossing }
 import ./words { lowest_run, runs_through }
-
-// Some whole runs of blocks. The area has every block that touches an open one, except at its edge.
-pub data Area {
-  anchored: Marks = Marks(),  // Those that are known to be anchored.
-  open: Marks = Marks(),      // The rest.
-  edge: Marks = Marks(),
-  seeds: Marks = Marks(),  // The blocks in and next to the changes that the area is around.
-}
 
 // Each stage is a flood, which passes a level on as support does.
 type Stage =
@@ -31,73 +23,73 @@ pub type Outcome = all_supported | unclear | pieces(List<List<Patch>>)
 pub type Verdict {
   stage: Stage = :supporting,
   givers: Givers = Givers(),
-  supported: Marks = Marks(),
-  reached: Marks = Marks(),  // By the later floods.
-  unexplained: Int,          // How many open blocks aren't yet supported, doubted or in a piece.
-  scanned: Size = 0,         // The open cells before this one have no piece left in them.
+  has_an_edge: Bool = false,
+  unexplained: Int,   // How many open blocks aren't yet supported, doubted or in a piece.
+  scanned: Size = 0,  // The spots before this one have no piece left in them.
   pieces: List<List<Patch>> = [],
 }
 
-pub fn Verdict.new(cells: Cells, area: Area) -> Verdict {
-  var verdict = Verdict { unexplained: area.open.block_count }
-  area.anchored.each(patch => verdict.givers.push(patch, cells.anchored_level()))
+pub fn Verdict.new(cells: Cells, edit area: Area) -> Verdict {
+  var verdict = Verdict { unexplained: area.open_count }
+  for _, edit spot in area.spots {
+    spot.supported = 0
+    if (spot.edge & spot.open) != 0 { verdict.has_an_edge = true }
+  }
+
+  verdict.begin(:supporting, cells, edit area, spot => spot.anchored)
   verdict
 }
 
-// Does one unit of work, and returns the outcome if it's known. The area's blocks, and those that
-// touch them, mustn't have been changed since the verdict was begun.
-pub fn Verdict.advance(edit self, cells: Cells, area: Area) -> Outcome? {
-  loop {
-    level = @givers.highest_level()
-    giver = @givers.pop() else {
-      match @stage {
-        :supporting if area.edge.is_empty() => @stage = :gathering
-        :supporting => @begin(:following, cells, area, area.seeds)
-        :following => return :all_supported
-        :doubting => @stage = :gathering
-        :gathering if @unexplained > 0 => if not @start_piece(area) { return none }
-        :gathering if not @pieces.is_empty() => return :pieces(@pieces.take())
-        :gathering => return if area.edge.is_empty() { :all_supported } else { :unclear }
-      }
-
-      continue
-    }
-
-    // A block may have been offered several levels, and only the highest counts.
-    bits = runs_through(giver.bits, cells.solid(giver.cell)) & ~@marks().of(giver.cell)
-    if bits != 0 {
-      @flood(cells, area, Patch { cell: giver.cell, bits }, level)
-      return none
-    }
-  }
-}
-
-inline fn Verdict.marks(self) -> edit Marks {
-  if @stage is :supporting { @supported } else { @reached }
-}
-
-// Starts a flood from the open ones of some blocks, as if they were anchored.
-fn Verdict.begin(edit self, stage: Stage, cells: Cells, area: Area, from: Marks) {
+// Starts a stage, whose flood is from some blocks as if they were anchored.
+inline fn Verdict.begin(
+  edit self,
+  stage: Stage,
+  cells: Cells,
+  edit area: Area,
+  from: fn(Spot) -> u64,
+) {
   @stage = stage
   @givers = Givers()
-  @reached = Marks()
-  from.each(
-    patch => @offer(patch.cell, patch.bits & area.open.of(patch.cell), cells.anchored_level())
-  )
+  for cell, edit spot in area.spots {
+    spot.reached = 0
+    @offer(cell, from(spot), cells.anchored_level())
+  }
 }
 
 inline fn Verdict.offer(edit self, cell: Cell, bits: u64, level: Level) {
   if bits != 0 { @givers.push(Patch { cell, bits }, level) }
 }
 
-// Looks through a few cells for a loose run that's in no piece, and returns whether it found one.
+// Does one unit of work, and returns the outcome if it's known. The area's blocks, and those that
+// touch them, mustn't have been changed since the verdict was begun.
+pub simd fn Verdict.advance(edit self, cells: Cells, edit area: Area) -> Outcome? {
+  loop {
+    level = @givers.highest_level()
+    if @givers.pop() is some(giver) {
+      if @flood(cells, edit area, giver, level) { return none }
+      continue
+    }
+
+    match @stage {
+      :supporting if @has_an_edge =>
+        @begin(:following, cells, edit area, spot => spot.seeds & spot.open)
+      :following => return :all_supported
+      :supporting | :doubting => @stage = :gathering
+      :gathering if @unexplained > 0 => if not @start_piece(area) { return none }
+      :gathering if not @pieces.is_empty() => return :pieces(@pieces.take())
+      :gathering => return if @has_an_edge { :unclear } else { :all_supported }
+    }
+  }
+}
+
+// Looks through a few spots for a loose run that's in no piece, and returns whether it found one.
 fn Verdict.start_piece(edit self, area: Area) -> Bool {
-  for _ in 0..4 {
-    Patch { cell, bits } = area.open.patch(@scanned)
-    loose = bits & ~@supported.of(cell) & ~@reached.of(cell)
+  for _ in 0..8 {
+    spot = area.spots.value_at(@scanned)
+    loose = spot.open & ~spot.supported & ~spot.reached
     if loose != 0 {
       @pieces.push([])
-      @offer(cell, lowest_run(loose), 0)
+      @offer(area.spots.key_at(@scanned), lowest_run(loose), 0)
       return true
     }
 
@@ -107,41 +99,51 @@ fn Verdict.start_piece(edit self, area: Area) -> Bool {
   false
 }
 
-fn Verdict.flood(edit self, cells: Cells, area: Area, from: Patch, level: Level) {
-  @marks().add(from.cell, from.bits)
-  unsupported = Patch { ..from, bits: from.bits & ~@supported.of(from.cell) }
-  match @stage {
-    :supporting => @unexplained -= (from.bits & area.open.of(from.cell)).count_ones()
-    :following => if unsupported.bits != 0 { return @begin(:doubting, cells, area, area.edge) }
-    :doubting => @spread_by_touch(cells, area, unsupported)
-    :gathering => {
-      @pieces[@pieces.size - 1].push(from)
-      @spread_by_touch(cells, area, from)
-    }
+// Floods from the runs through some blocks. Returns false if they've had a higher level already.
+inline fn Verdict.flood(
+  edit self,
+  cells: Cells,
+  edit area: Area,
+  giver: Patch,
+  level: Level,
+) -> Bool {
+  edit spot = area.spots.get(giver.cell) else panic("only an area's blocks are offered a level")
+  from = Patch {
+    ..giver,
+    bits: runs_through(giver.bits, spot.open | spot.anchored) & ~spot.reached,
   }
 
-  if level == 0 { return }
+  if from.bits == 0 { return false }
+
+  spot.reached |= from.bits
+  if @stage is :supporting {
+    spot.supported |= from.bits
+    @unexplained -= (from.bits & spot.open).count_ones()
+  }
+
+  unsupported = from.bits & ~spot.supported
+  if @stage is :following and (unsupported | (from.bits & spot.edge)) != 0 {
+    @begin(:doubting, cells, edit area, other => other.edge & other.open)
+    return true
+  }
+
+  @unexplained -= unsupported.count_ones()
+  if @stage is :gathering { @pieces[@pieces.size - 1].push(from) }
   cells.grid.each_end(from.cell, from.bits, (other, end) => {
-    @offer(other, end & @takers(cells, area, other), level)
+    if area.spots.get(other) is some(next) { @offer(other, end & next.open & ~next.reached, level) }
   })
 
   cells.grid.each_beside(from.cell, other => {
-    joints = from.bits & cells.solid(other)
-    if joints != 0 {
-      @cross(cells, from.cell, other, joints & @takers(cells, area, other), level)
+    if (from.bits & cells.solid(other)) != 0 and area.spots.get(other) is some(next) {
+      takers = from.bits & next.open & ~next.reached
+      @offer(other, takers & unsupported & ~next.supported, 0)
+      if takers != 0 and (level > 1 or level == cells.anchored_level()) {
+        @cross(cells, from.cell, other, takers, level)
+      }
     }
   })
-}
 
-// The blocks that this flood may still come to. Only the one from the seeds may leave the area.
-fn Verdict.takers(self, cells: Cells, area: Area, cell: Cell) -> u64 {
-  within = if @stage is :following {
-    cells.solid(cell) & ~area.anchored.of(cell)
-  } else {
-    area.open.of(cell)
-  }
-
-  within & ~@marks().of(cell)
+  true
 }
 
 // Passes a level across some joints between two cells.
@@ -160,14 +162,4 @@ fn Verdict.cross(edit self, cells: Cells, one: Cell, other: Cell, joints: u64, l
     crossed = after_crossing(level, one_reach, other_reach)
     if crossed > 0 { @offer(other, alike, crossed) }
   }
-}
-
-// Accounts for some unsupported blocks, and goes on to those that touch them.
-fn Verdict.spread_by_touch(edit self, cells: Cells, area: Area, from: Patch) {
-  @unexplained -= from.bits.count_ones()
-  cells.grid.each_touching(from, (other, bits) => {
-    if (bits & cells.solid(other)) != 0 {
-      @offer(other, bits & @takers(cells, area, other) & ~@supported.of(other), 0)
-    }
-  })
 }

@@ -9,23 +9,24 @@ fn window(site: Site, left: Int, right: Int) -> Area {
     Patch { cell, bits } = site.patch(block)
     if not left <= block.x <= right { continue }
     if site.cells.grid.touches_ground(cell, runs_through(bits, site.cells.solid(cell))) {
-      area.anchored.add(cell, bits)
+      area.at(cell).anchored |= bits
     } else {
-      area.open.add(cell, bits)
+      area.at(cell).open |= bits
+      area.open_count += 1
     }
 
     if 0 < block.x == left or block.x == right < site.cells.grid.width - 1 {
-      area.edge.add(cell, bits)
+      area.at(cell).edge |= bits
     }
   }
 
   area
 }
 
-fn judge(site: Site, area: Area) -> Outcome {
-  var verdict = Verdict(site.cells, area)
+fn judge(site: Site, take area: Area) -> Outcome {
+  var verdict = Verdict(site.cells, edit area)
   loop {
-    if verdict.advance(site.cells, area) is some(outcome) { return outcome }
+    if verdict.advance(site.cells, edit area) is some(outcome) { return outcome }
   }
 }
 
@@ -57,7 +58,7 @@ test "part of a world gives only whole pieces, and no all-clear if a dig has loo
     var area = window(dug, cut.x - rng.between(1, 9), cut.x + rng.between(1, 9))
     for block, _ in dug.model.blocks {
       if (block.x - cut.x).abs() + (block.y - cut.y).abs() + (block.z - cut.z).abs() == 1 {
-        area.seeds.add(dug.patch(block).cell, dug.patch(block).bits)
+        area.at(dug.patch(block).cell).seeds |= dug.patch(block).bits
       }
     }
 

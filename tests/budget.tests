@@ -1,6 +1,7 @@
-// Every stage of a collapse has to be paid for from the budget, or it could fill one frame.
+// Every stage of a collapse has to be paid for from the budget, or it could fill one frame. These
+// tests count the main stages, so they leave out the search for small collapses.
 import random
-import rubble { Material, Position, Reach, World, at }
+import rubble { Material, Position, Reach, World, at, step_in_order }
 
 const stone: Material = 0
 const cable: Material = 1
@@ -36,7 +37,7 @@ fn beam(axis: Axis, material: Material) -> World {
 fn units_to_settle(edit world: World) -> Int {
   var frames = 0
   while not world.is_settled() {
-    _ = world.step(budget)
+    _ = step_in_order(edit world, budget)
     frames += 1
   }
 
@@ -79,7 +80,7 @@ test "each visit to a column costs a unit, whichever stage makes it" {
 test "a landing costs a unit for each cell of a tall column" {
   var world = World(1, 32_768, 40, reaches)
   world.fill(at(0, 1, 0), at(0, length * 64 / 40, 39), stone)
-  while world.step(budget).is_empty() {}
+  while step_in_order(edit world, budget).is_empty() {}
 
   // Each cell is moved with its column, passed over when its own turn comes, and anchored.
   expect units_to_settle(edit world) == 3
@@ -88,7 +89,7 @@ test "a landing costs a unit for each cell of a tall column" {
 test "a slab that falls through the tallest world pays for the air under it" {
   var world = World(1, 32_768, 2000, reaches), frames = 0
   world.fill(at(0, 32_767, 0), at(0, 32_767, 1999), stone)
-  while world.step(budget).is_empty() { frames += 1 }
+  while step_in_order(edit world, budget).is_empty() { frames += 1 }
 
   // Each column is looked down through 512 cells, and a unit may stand for only a few of them.
   expect frames >= 2000 * 512 / 8 / budget
@@ -99,7 +100,7 @@ type Air = under_it | under_it_again | on_its_way | up_to_a_chip
 // How many frames pass before a fall is returned or the world has settled.
 fn frames_to_next_fall(edit world: World) -> Int {
   var frames = 0
-  while not world.is_settled() and world.step(budget).is_empty() { frames += 1 }
+  while not world.is_settled() and step_in_order(edit world, budget).is_empty() { frames += 1 }
   frames
 }
 
@@ -116,7 +117,7 @@ test "each stage that passes through a column's air pays a unit for every eight 
     :under_it_again => {
       // Once the beam has nearly all been measured, something is built under the whole of it.
       var ahead = copy world
-      for _ in 0..frames_to_next_fall(edit ahead) { _ = world.step(budget) }
+      for _ in 0..frames_to_next_fall(edit ahead) { _ = step_in_order(edit world, budget) }
       world.fill(at(0, 0, 0), Position { ..end, y: 0 }, stone)
     }
     :on_its_way => _ = frames_to_next_fall(edit world)

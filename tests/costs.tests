@@ -60,7 +60,11 @@ test "any number of digs in one frame cost no more than a few tours of their str
   if rng.chance(0.5) { rng.shuffle(edit digs) }
   world.settle()
   for block in digs { world.dig(block) }
-  (units, pieces) = settle(edit world, 1000)
+
+  // A stub that falls early could bridge a cut in the tier below, so what falls is read from a
+  // copy.
+  var settled = copy world
+  (units, pieces) = (settle(edit world, 1000).0, settled.settle().flat_map(fall => fall))
   expect pieces.any(piece => piece.high == turned(is_turned, width - 1, top, length - 1))
   expect pieces.all(piece => turned(is_turned, piece.low.x, 0, piece.low.z).z > 1)
   expect units < 25 * world.count(stone)

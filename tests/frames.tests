@@ -2,15 +2,32 @@ import rubble { Piece, World, at }
 import ./pictures { reaches, stone, wood }
 import ./twins { Twins }
 
-test "the budget doesn't change what falls" (seed: u32, budget: u8) {
-  var twins = Twins(seed)
-  var stepped = copy twins.world, falls = List<List<Piece>>()
-  while not stepped.is_settled() {
-    pieces = stepped.step(Int(budget) + 1)
+fn falls_by_steps(take world: World, budget: Int) -> List<List<Piece>> {
+  var falls = List<List<Piece>>()
+  while not world.is_settled() {
+    pieces = world.step(budget)
     if not pieces.is_empty() { falls.push(pieces) }
   }
 
-  expect falls == twins.world.settle()
+  falls
+}
+
+test "the budget doesn't change what falls, if it's enough for all of the work" (seed: u32) {
+  var twins = Twins(seed), enough = 1
+  loop {
+    // The work fits if each step ends in a fall or at rest.
+    var tried = copy twins.world
+    while not tried.step(enough).is_empty() {}
+    if tried.is_settled() { break }
+    enough += 1 + enough / 8
+  }
+
+  expect falls_by_steps(twins.world, enough) == twins.world.settle()
+}
+
+test "the same calls always give the same falls" (seed: u32, budget: u8) {
+  expect falls_by_steps(Twins(seed).world, Int(budget) + 1)
+    == falls_by_steps(Twins(seed).world, Int(budget) + 1)
 }
 
 test "edits between frames never release a supported block or leave one floating" (seed: u32) {

@@ -195,7 +195,7 @@ pub fn Twins.edit_near_a_fall(edit self) {
 // Settles the world, and checks each fall and what's left standing.
 pub fn Twins.settle(edit self) {
   for fall in @world.settle() {
-    expect not fall.is_empty()
+    expect not fall.is_empty() and fall.size == pieces_of(@model.loose()).size
     @follow(fall)
   }
 
@@ -203,11 +203,10 @@ pub fn Twins.settle(edit self) {
   @expect_alike()
 }
 
-// Checks that a fall has just the pieces that the model had loose, and then makes it there too.
+// Checks that a fall has only whole pieces that the model had loose, and then makes it there too.
 pub fn Twins.follow(edit self, pieces: [Piece]) {
   blocks = pieces.map(piece => Set.of(piece.positions()))
   expected = if pieces.is_empty() { [] } else { pieces_of(@model.loose()) }
-  expect pieces.size == expected.size
   for n, piece in pieces {
     expect expected.has(blocks[n]) and blocks.find(blocks[n]) == n
     expect_described(piece)
