@@ -213,3 +213,6 @@ fn first_under(model: Model, block: Position) -> Position {
 pub fn step_in_order(edit world: World, budget: Int) -> List<Piece> {
   world.collapse.step(edit world.cells, budget, may_overtake: false)
 }
+
+// How many times over the budget counts, which is more than once if a collapse has started over.
+pub fn pace(world: World) -> Int { world.collapse.pace() }

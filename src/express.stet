@@ -81,7 +81,10 @@ pub fn Express.run(
     and scout.units_done() + fall.units_done() <= max(old fuel, 0) - max(fuel, 0)
 
   @scout.take_up_changes()
-  share = min(fuel, @credit.saturating_add(budget) / 2)
+
+  // A landing may have left the lane in debt. It can still afford a quarter, since landing a piece
+  // costs no more than finding and planning it.
+  share = min(fuel, max(@credit.saturating_add(budget) / 2, budget / 4))
   var left = share, pieces = List<Piece>()
   @find_pieces(edit cells, edit left, budget, uncover)
   if left > 0 and not @scout.found.is_empty() { @plan(cells, edit left, budget) }
@@ -138,10 +141,11 @@ fn Express.plan(edit self, cells: Cells, edit fuel: Int, budget: Int) {
   @fall.run(cells, edit fuel)
   @plan_cost += at_start - fuel
 
-  // A few blocks may have so much air to be looked through that they'd block the lane.
-  if @plan_cost >= budget / 2
-      and not @fall.is_planned()
-      and @plan_cost * @fall.members.size / max(@fall.measured, 1) / (small_steps + 1) > budget {
+  // A few blocks may have so much air to be looked through that they'd block the lane. The main
+  // stages would take three more units for each cell.
+  size = @fall.members.size
+  expected = @plan_cost * size / max(@fall.measured, 1) + 3 * size
+  if @plan_cost >= budget / 2 and not @fall.is_planned() and expected / (small_steps + 1) > budget {
     @fall.abandon()
     @scout.give_up_on_pieces()
   }

@@ -1,7 +1,7 @@
 // However big work keeps the world busy, a small collapse takes at most five times as many steps as
 // it would at rest.
 import random { Rng }
-import rubble { Material, Piece, Position, Reach, World, at }
+import rubble { EditError, Material, Piece, Position, Reach, World, at, pace, step_in_order }
 
 const stone: Material = 0
 const wood: Material = 1
@@ -203,4 +203,111 @@ test "a small collapse takes at most five times as long as at rest, whatever els
   }
 
   expect pieces.all(piece => fallen.has(summary(piece)))
+}
+
+// An island whose pillar has just been cut.
+fn doomed_island(height: Int) -> World {
+  var world = World(side + 60, height, side, reaches)
+  world.fill(at(0, 0, 0), at(side + 59, 0, side - 1), stone)
+  world.fill(at(0, 1, 0), at(0, sky, 0), stone)
+  fill_island(edit world, sky, stone)
+  world.settle()
+  world.dig(cut)
+  world
+}
+
+// Makes some edits before each step, and returns how many steps the island takes to fall.
+fn steps_to_drop(
+  take world: World,
+  budget: Int,
+  change: fn(edit World, Int) fails EditError,
+) -> Int {
+  for step in 0..10_000 {
+    change(edit world, step)
+    if world.step(budget).any(piece => piece.block_count > side * side) { return step + 1 }
+  }
+
+  panic("the island never fell")
+}
+
+test "a stream of small collapses doesn't start a big one over, or take half of its speed" {
+  set_time_limit(120s)
+  (width, period, x) =
+    each((1, 1, side + 5), (1, 1, 30), (6, 1, 30), (12, 3, side + 5), (22, 12, 30))
+  world = doomed_island(sky + 8)
+  alone = steps_to_drop(world, 1000, (edit _, _) => {})
+  busy = steps_to_drop(world, 1000, (edit it, step) => {
+    expect pace(it) == 1
+    if step % period != 0 { return }
+    z = 5 + step % 4 * 30
+    it.fill(at(x, 90, z), at(x + width - 1, 90, z + width - 1), stone)
+  })
+
+  expect alone <= busy <= 2 * alone
+}
+
+fn build_on_the_second_island(edit world: World, step: Int) {
+  world.place(at(side + 3 + step % 20, 61, side - 1 - step / 20 % 60), stone)
+}
+
+test "edits that keep the search busy leave a big collapse half of its speed" {
+  budget = each(101, 1000)
+  var world = doomed_island(sky + 8)
+
+  // A second island stands, but its pillar is far from what's built on it.
+  world.place(cut, stone)
+  world.fill(at(side + 59, 1, 0), at(side + 59, 60, 0), stone)
+  world.fill(at(side + 2, 60, 0), at(side + 59, 60, side - 1), stone)
+  world.settle()
+  world.dig(cut)
+
+  var in_order = copy world, usual = 1
+  while step_in_order(edit in_order, budget).is_empty() {
+    build_on_the_second_island(edit in_order, usual)
+    usual += 1
+  }
+
+  busy = steps_to_drop(world, budget, (edit it, step) => build_on_the_second_island(edit it, step))
+  expect usual * 3 / 2 < busy <= 2 * usual
+}
+
+test "a piece that lands on a doomed island joins it, and falls again with it" {
+  var world = doomed_island(sky + 8)
+  for _ in 0..each(0, 30, 70, 90) { expect world.step(1000).is_empty() }
+  world.place(at(50, sky + 7, 50), stone)
+  expect next_fall(edit world, 1000).1.map(piece => (piece.block_count, piece.drop)) == [(1, 5)]
+  expect next_fall(edit world, 1000).1.map(piece => piece.block_count) == [2 * side * side + 29 + 1]
+}
+
+test "a piece that breaks where it lands doesn't wait for a big collapse either" {
+  var world = doomed_island(sky + 8)
+  world.place(at(side + 5, 1, 5), stone)
+  world.fill(at(side + 5, 9, 5), at(side + 11, 9, 5), wood)
+  for expected in [(7, 7), (2, 1)] {
+    (steps, pieces) = next_fall(edit world, 1000)
+    expect steps <= 5 and pieces.map(piece => (piece.block_count, piece.drop)) == [expected]
+  }
+}
+
+test "a chip doesn't wait for a collapse that's a little too large, or has too far to fall" {
+  set_time_limit(120s)
+  (width, y) = each((20, 60), (26, 60), (28, 60), (40, 60), (20, 4000))
+  var world = doomed_island(y + 200)
+  world.fill(at(side + 5, y, 5), at(side + 4 + width, y, 4 + width), stone)
+  for _ in 0..12 {
+    var chipped = copy world
+    chipped.place(at(side + 5, 9, 100), stone)
+    expect List
+      .filled_by(5, _ => chipped.step(1000))
+      .any(fall => fall.any(piece => piece.drop == 8))
+    _ = world.step(1000)
+  }
+}
+
+test "settle, or a step that's enough, drops a chip along with a big collapse" {
+  var world = doomed_island(sky + 8)
+  world.place(at(side + 5, 9, 5), stone)
+  var stepped = copy world
+  falls = world.settle()
+  expect falls.map(fall => fall.size) == [2] and stepped.step(1_000_000) == falls[0]
 }

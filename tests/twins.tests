@@ -10,6 +10,7 @@ pub type Twins {
   size: Position,
   heights: List<Int>,       // Building goes on at these, on pillars.
   has_boxes: Bool = false,  // Whether whole slabs and walls are built and dug, as well as lines.
+  slab_side: Int = 0,
   pub readonly last_fall: List<Drop> = [],
 }
 
@@ -92,6 +93,32 @@ pub fn Twins.of(take world: World, size: Position, reaches: [Reach]) -> Twins {
   }
 
   Twins { world, model, rng: random.new(0), size, heights: from_to(0, size.y - 1) }
+}
+
+// Moves the twins to a world that has room beside them for a slab, of a material of its own. The
+// model knows nothing of that, and it's only there to keep the world busy.
+pub fn Twins.make_room_for_a_slab(edit self, side: Int) {
+  @world = World(max(@size.x, side), @size.y + 2, @size.z + 1 + side, @model.reaches + [:unlimited])
+  for block, material in @model.blocks { @world.place(block, material) }
+  @slab_side = side
+}
+
+// Builds the slab afresh, so that it's doomed.
+pub fn Twins.rebuild_the_slab(edit self) {
+  (near, far) = (at(0, 0, @size.z + 1), at(@slab_side - 1, 2, @size.z + @slab_side))
+  @world.fill(near, far, none)
+  @world.fill(Position { ..near, y: 2 }, far, Material(@model.reaches.size))
+}
+
+// Builds or digs a post under the slab.
+pub fn Twins.toggle_the_slabs_post(edit self) {
+  post = at(0, 1, @size.z + 1)
+  material: Material? = if @world.get(post) is none { Material(@model.reaches.size) } else { none }
+  @world.fill(lowered(post, 1), post, material)
+}
+
+fn Twins.without_the_slab(self, pieces: [Piece]) -> List<Piece> {
+  pieces.filter(piece => piece.low.z < @size.z)
 }
 
 pub fn Twins.place(edit self, block: Position, material: Material) {
@@ -195,7 +222,7 @@ pub fn Twins.edit_near_a_fall(edit self) {
 // Settles the world, and checks each fall and what's left standing.
 pub fn Twins.settle(edit self) {
   for fall in @world.settle() {
-    expect not fall.is_empty() and fall.size == pieces_of(@model.loose()).size
+    expect not fall.is_empty() and @without_the_slab(fall).size == pieces_of(@model.loose()).size
     @follow(fall)
   }
 
@@ -204,7 +231,8 @@ pub fn Twins.settle(edit self) {
 }
 
 // Checks that a fall has only whole pieces that the model had loose, and then makes it there too.
-pub fn Twins.follow(edit self, pieces: [Piece]) {
+pub fn Twins.follow(edit self, fall: [Piece]) {
+  pieces = @without_the_slab(fall)
   blocks = pieces.map(piece => Set.of(piece.positions()))
   expected = if pieces.is_empty() { [] } else { pieces_of(@model.loose()) }
   for n, piece in pieces {
