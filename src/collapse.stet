@@ -268,22 +268,15 @@ fn Collapse.overtake(edit self, edit cells: Cells, edit fuel: Int, budget: Int) 
   pieces
 }
 
-// Tells the main stages of a small fall. To them it's like digging its pieces and building them
-// lower.
+// Tells the main stages of a small fall. Its pieces stay under whatever they were under, so they
+// can only matter to a plan by leaving.
 fn Collapse.report(edit self, cells: Cells, pieces: [Piece]) {
-  grid = cells.grid
-  leaving = pieces.flat_map(piece => piece.masks.map(mask => grid.patch_of(mask)))
+  leaving = pieces.flat_map(piece => piece.masks.map(mask => cells.grid.patch_of(mask)))
   for patch in leaving {
     if (cells.supported(patch.cell) & patch.bits) != 0 { @anchors.add_change(patch.cell) }
   }
 
-  if @landing is not none or not @fall.has_begun() { return }
-  @fall.give_up(leaving)
-  for piece in pieces {
-    for mask in piece.masks {
-      @fall.build_in(grid, grid.column_at(mask.x, mask.z), piece.low.y - piece.drop)
-    }
-  }
+  if @landing is none { @fall.give_up(leaving) }
 }
 
 // How many units of work a call has done, in all of the stages.

@@ -38,9 +38,9 @@ test "a scout finds every piece and nothing else, whenever edits interrupt it" (
   var rng = random.new(seed)
   var site = Site(edit rng), scout = Scout(site.cells.grid)
   for block in site.model.loose() { site.set(block, none) }
-  most_turns = 1 << rng.between(1, 8)
+  (most_turns, most_edits) = (1 << rng.between(1, 8), rng.between(2, 9))
   for _ in 0..rng.between(1, patience) {
-    for _ in 0..rng.below(3) {
+    for _ in 0..rng.below(most_edits) {
       if rng.chance(0.5) and rng.choice(site.model.blocks.keys()) is some(block) {
         scout.edit_block(edit site, block, none)
       } else {

@@ -16,7 +16,7 @@ pub fn Site.new(edit rng: Rng) -> Site {
   })
 
   floor = if rng.chance(0.5) { 62 } else { 1 }
-  grid = Grid(rng.between(4, 24), floor + 4, rng.between(1, 4))
+  grid = Grid(rng.between(4, 24), floor + 4, rng.between(1, 8))
   var site = Site { cells: Cells(grid, reaches), model: Model { reaches }, floor }
   for _ in 0..rng.between(1, 3) {
     top = site.anywhere(edit rng)

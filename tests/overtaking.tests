@@ -311,3 +311,44 @@ test "settle, or a step that's enough, drops a chip along with a big collapse" {
   falls = world.settle()
   expect falls.map(fall => fall.size) == [2] and stepped.step(1_000_000) == falls[0]
 }
+
+test "a small collapse in a world at rest is released as soon as it ever was" {
+  var world = World(30, 8, 30, reaches)
+  world.fill(at(0, 5, 0), at(29, 5, each(5, 14, 22)), stone)
+  var in_order = copy world
+  for _ in 0..3 {
+    expect world.step(1000) == step_in_order(edit in_order, 1000)
+  }
+
+  expect world.get(at(0, 0, 0)) == stone
+}
+
+test "a piece that's already in a big collapse's plan may leave it without starting it over" {
+  var world = doomed_island(sky + 8)
+  for _ in 0..each(65, 75, 85) { expect world.step(1000).is_empty() }
+  world.fill(at(side + 5, 9, 5), at(side + 7, 9, 7), stone)
+  expect step_in_order(edit world, 200).is_empty()
+  expect world.step(1000).map(piece => piece.block_count) == [9] and pace(world) == 1
+  expect next_fall(edit world, 1000).1.map(piece => piece.block_count) == [2 * side * side + 29]
+}
+
+test "a piece that landed just before a big cut doesn't wait for it to break" {
+  var world = doomed_island(sky + 8)
+  world.place(cut, stone)
+  world.place(at(side + 5, 1, 5), stone)
+  world.fill(at(side + 5, 9, 5), at(side + 11, 9, 5), wood)
+  expect world.step(1000).size == 1
+  world.dig(cut)
+  (steps, pieces) = next_fall(edit world, 1000)
+  expect steps <= 5 and pieces.map(piece => piece.block_count) == [2]
+}
+
+test "a slab under a very thick island doesn't wait for that to land" {
+  var world = World(60, 1000, 60, reaches)
+  world.fill(at(59, 0, 59), at(59, 62, 59), stone)
+  world.fill(at(0, 64, 0), at(59, 959, 59), stone)
+  _ = next_fall(edit world, 1000)
+  for _ in 0..4 { _ = world.step(1000) }
+  world.fill(at(30, 30, 30), at(44, 30, 44), stone)
+  expect next_fall(edit world, 1000).0 <= 5
+}

@@ -84,6 +84,10 @@ fn Twins.build(edit self, pillars: Int, beams: Int) {
   for _ in 0..beams { @add_beam() }
 }
 
+pub fn Twins.of_air(size: Position, reaches: [Reach]) -> Twins {
+  Twins.empty(size, reaches, random.new(0), from_to(0, size.y - 1))
+}
+
 // Starts from a world that has been built by hand.
 pub fn Twins.of(take world: World, size: Position, reaches: [Reach]) -> Twins {
   var model = Model { reaches }
