@@ -16,8 +16,10 @@ pub data Spot {
 
 pub data Area {
   spots: Map<Cell, Spot> = Map(),
-  open_count: Int = 0,  // Of blocks.
   has_anchors: Bool = false,
+
+  // Whether pieces with no seed are wanted too. An edit may loosen those, but a landing can't.
+  is_far_reaching: Bool = false,
 }
 
 // The spot for a cell, which is added if it's new.

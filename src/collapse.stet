@@ -122,7 +122,7 @@ pub simd fn Collapse.fill_row(
 
     if @fill(edit cells, cell, row.bits, material) {
       x = first.low.x + (cell - row.first)
-      @express.add_change(
+      @express.add_edit(
         Region { low: Position { ..first.low, x }, high: Position { ..first.high, x: x + twins } },
         edited,
       )
@@ -166,7 +166,7 @@ pub inline fn Collapse.edit_block(
 
   if @fill(edit cells, cell, u64(1) << (y & 63), material) {
     region = Region { low: block, high: block }
-    @express.add_change(region, region)
+    @express.add_edit(region, region)
   }
 }
 
@@ -255,15 +255,11 @@ fn Collapse.overtake(edit self, edit cells: Cells, edit fuel: Int, budget: Int) 
   claim have_same_counts(old cells.blocks, cells.blocks)
   claim fuel <= old fuel and units_done() <= max(old fuel, 0) - max(fuel, 0)
 
-  var landed = 0
   pieces = @express.run(edit cells, edit fuel, budget, (edit stored, cell) => {
     landing = @landing else return 0
-    cost = landing.uncover(edit @fall, edit stored, cell, edit @anchors)
-    landed += cost
-    cost
+    landing.uncover(edit @fall, edit stored, cell, edit @anchors)
   })
 
-  @express.refund(landed)
   if not pieces.is_empty() { @report(cells, pieces) }
   pieces
 }

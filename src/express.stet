@@ -17,6 +17,8 @@ import ./words
 // long to themselves, so the lane changes nothing for a small collapse in a world at rest.
 const small_steps = 3
 
+fn small_units(budget: Int) -> Int { budget.saturating_mul(small_steps) }
+
 // Longer turns would be less fair, and shorter ones would spend more time on taking turns.
 fn turn_length(budget: Int) -> Int { (budget / 64).clamp(1, 16) }
 
@@ -43,15 +45,15 @@ pub inline fn Express.is_busy(self) -> Bool { @scout.is_searching() or @is_landi
 pub inline fn Express.is_due(self) -> Bool { @steps_behind >= small_steps and not @is_landing() }
 
 // This has to be called for each part of an edited region that's changed.
-pub inline fn Express.add_change(edit self, region: Region, edited: Region) {
-  @scout.changes.add(region, edited)
+pub inline fn Express.add_edit(edit self, region: Region, edited: Region) {
+  @scout.edits.add(region, edited)
 }
 
 // This has to be called for each step that leaves the main stages behind.
 pub fn Express.end_step(edit self, budget: Int) {
   @steps_behind += 1
-  @credit = min(@credit.saturating_add(budget), budget.saturating_mul(small_steps))
-  @scout.end_step()
+  @credit = min(@credit.saturating_add(budget), small_units(budget))
+  @scout.end_step(small_units(budget))
 }
 
 // Leaves the next few steps to the main stages.
@@ -80,7 +82,7 @@ pub fn Express.run(
   claim fuel <= old fuel
     and scout.units_done() + fall.units_done() <= max(old fuel, 0) - max(fuel, 0)
 
-  @scout.take_up_changes()
+  @scout.take_up_changes(small_units(budget))
 
   // A landing may have left the lane in debt. It can still afford a quarter, since landing a piece
   // costs no more than finding and planning it.
@@ -89,7 +91,7 @@ pub fn Express.run(
   @find_pieces(edit cells, edit left, budget, uncover)
   if left > 0 and not @scout.found.is_empty() { @plan(cells, edit left, budget) }
   if @fall.has_begun() and @fall.is_planned() {
-    pieces = @release(cells.grid, budget)
+    pieces = @release(cells.grid)
     left -= @fall.members.size  // That's for telling the scout and the main stages of it.
   }
 
@@ -97,9 +99,6 @@ pub fn Express.run(
   @credit -= 2 * (share - left)
   pieces
 }
-
-// Gives back some units that were spent on the main stages' work.
-pub fn Express.refund(edit self, units: Int) { @credit += 2 * units }
 
 // Pieces that are found at about the same time share a fall, or else each would need its own step.
 // But there has to be fuel left to plan them.
@@ -115,7 +114,7 @@ fn Express.find_pieces(
 
   // How many more units the scout may take to add to what it has found.
   var grace = 0
-  most_cells = budget.saturating_mul(small_steps)
+  most_cells = small_units(budget)
   while fuel > 2 * @scout.found_cells and (@scout.found.is_empty() or grace > 0) {
     invariant fuel <= old fuel and scout.units_done() <= max(old fuel, 0) - max(fuel, 0)
 
@@ -152,40 +151,24 @@ fn Express.plan(edit self, cells: Cells, edit fuel: Int, budget: Int) {
 }
 
 // Hands over the pieces of the fall, and starts to land them.
-fn Express.release(edit self, grid: Grid, budget: Int) -> List<Piece> {
+fn Express.release(edit self, grid: Grid) -> List<Piece> {
   proved require @fall.is_planned()
 
   pieces = @fall.release()
   @landing = Landing(@fall, pieces)
   @scout.let_pieces_go()
-  for piece in pieces {
-    for mask in piece.masks {
-      patch = grid.patch_of(mask)
-      for part in grid.lowered(patch.cell, patch.bits, piece.drop) {
-        if part.bits != 0 { @scout.disturb(grid, part, true) }
-      }
-    }
-  }
-
-  @add_landed(grid, pieces, budget)
+  for piece in pieces { @scout.add_landed(grid, piece) }
   pieces
 }
 
-// A piece may break where it lands, so that's a change like any other. There's no need to go past
-// as many cells as a small collapse could have.
+// This has to be called for each of the main stages' falls. Pieces that can't be landed within a
+// few steps, alone or between them, don't lead to a small collapse.
 pub fn Express.add_landed(edit self, grid: Grid, pieces: [Piece], budget: Int) {
-  var room = budget
+  size = pieces.sum(piece => if piece.masks.size <= budget { piece.masks.size } else { 0 })
+  if size > small_units(budget) { return }
+
   for piece in pieces {
-    if piece.masks.size > room { continue }
-    room -= piece.masks.size
-    region = Region { low: piece.low, high: piece.high }.lowered(piece.drop)
-    if region.cell_count() <= 2 * piece.masks.size {
-      @add_change(region, region)
-    } else {
-      for mask in piece.masks {
-        @add_change(Region.of(grid, grid.patch_of(mask)).lowered(piece.drop), region)
-      }
-    }
+    if piece.masks.size <= budget { @scout.add_landed(grid, piece) }
   }
 }
 

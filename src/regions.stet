@@ -32,13 +32,6 @@ pub fn Region.patch(self, grid: Grid, number: Int) -> Patch {
   Patch { cell, bits: words.in_layer(layer, @low.y, @high.y) }
 }
 
-pub fn Region.lowered(self, drop: Int) -> Region {
-  Region {
-    low: Position { ..@low, y: @low.y - drop },
-    high: Position { ..@high, y: @high.y - drop },
-  }
-}
-
 // Whether two regions overlap, or meet at a face, an edge or a corner.
 pub inline fn Region.meets(self, other: Region) -> Bool {
   (@low.x - 1 <= other.high.x and other.low.x <= @high.x + 1)
@@ -62,11 +55,13 @@ pub type Changes {
   filled: Int = 0,  // How many cells of the last region have been changed, counting repeats.
 
   // Loading a map may make any number of scattered changes. Past this many, all but the newest
-  // share a region, which keeps the list to about a byte for each cell of the world.
+  // share a region, which keeps the list to about a byte for each cell of a large world.
   most: Size,
 }
 
-pub fn Changes.new(grid: Grid) -> Changes { Changes { most: max(Int(grid.cell_count) / 64, 1024) } }
+pub fn Changes.new(grid: Grid) -> Changes {
+  Changes { most: max(Int(grid.cell_count) / 64, 1 << 15) }
+}
 
 // Adds a change, which may be only part of the region that one call edited.
 pub inline fn Changes.add(edit self, region: Region, edited: Region) {

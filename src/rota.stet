@@ -1,13 +1,21 @@
 // Says which change the scout looks into next. Rounds of changes take turns, and so do the jobs of
 // a round, so that no number of big changes in one step can hold up a small one in another.
+import ./grid { Patch }
 import ./owners { Owner }
 import ./regions { Region }
 
 // While anything else is waiting, the long shots get one turn in this many between them.
 const long_shot_odds = 8
 
-// A region, and the step in which it was changed.
-pub data Lead { region: Region, step: Int }
+// A region that has been edited, or that a piece has fallen from.
+pub data Lead {
+  region: Region,
+  step: Int,
+  is_far_reaching: Bool,               // Whether to look for pieces that don't touch it too.
+  piece: Frozen<List<Patch>>? = none,  // Where it landed.
+}
+
+pub inline fn Lead.patch_count(self) -> Int { @piece?.size else @region.cell_count() }
 
 pub type JobId = Int
 
@@ -22,7 +30,7 @@ pub data Job {
   is_weighing_an_overhang: Bool = false,  // Its last search has found the ground, and goes on.
 }
 
-pub inline fn Job.is_scanned(self) -> Bool { @scanned == @lead.region.cell_count() }
+pub inline fn Job.is_scanned(self) -> Bool { @scanned == @lead.patch_count() }
 
 pub inline fn Job.is_done(self) -> Bool { @searches.is_empty() and @is_scanned() }
 
@@ -33,7 +41,7 @@ pub inline fn Job.is_a_long_shot(self) -> Bool {
   @searches.size == 1
     and not @has_seen_ground
     and @is_scanned()
-    and @spent > 8 + 4 * @lead.region.cell_count()
+    and @spent > 8 + 4 * @lead.patch_count()
 }
 
 data Round {

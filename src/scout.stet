@@ -8,6 +8,7 @@ import ./blocks { have_same_counts }
 import ./cells { Cells }
 import ./grid { Cell, Grid, Patch }
 import ./owners { Owner, Owners }
+import ./piece { Piece }
 import ./regions { Changes, Region }
 import ./rota { Job, JobId, Lead, Rota }
 import ./search { Search }
@@ -16,22 +17,28 @@ import ./words { lowest_run, next_to, runs_through }
 // How many steps a change is looked into for. That's twice as long as a small collapse may take.
 const patience = 30
 
+// Of more edits in one step than any small collapse could have.
+const kept_at_each_end = 8
+
 // The largest piece that the main stages could release for some units. They follow up, ask, flood
 // and measure each cell, but may finish a row for nothing.
 fn largest_piece(units: Int) -> Int { units / 4 + 64 }
 
-// Regions, each with the last step in which it was changed.
-type Leads = Map<Region, Int>
+// The latest lead of each kind for each region.
+type Leads = Map<(Region, Bool), Lead>
 
 // A search, where its seeds are from, and the job that runs it. It has none once it has found
 // pieces.
 data Entry { search: Search, leads: Leads = Map(), job: JobId? }
 
 pub type Scout {
-  pub changes: Changes,                        // Those that haven't been taken up yet.
-  pub readonly found: List<List<Patch>> = [],  // Whole pieces, each with no support.
+  // The changes that haven't been taken up yet.
+  pub edits: Changes,
+  landings: List<Lead> = [],
 
+  pub readonly found: List<List<Patch>> = [],  // Whole pieces, each with no support.
   pub readonly found_cells: Int = 0,
+
   step: Int = 0,
   rota: Rota = Rota(),
   restarts: Leads = Map(),
@@ -40,13 +47,14 @@ pub type Scout {
   next_id: Owner = 0,
 }
 
-pub fn Scout.new(grid: Grid) -> Scout { Scout { changes: Changes(grid), owners: Owners(grid) } }
+pub fn Scout.new(grid: Grid) -> Scout { Scout { edits: Changes(grid), owners: Owners(grid) } }
 
 pub inline fn Scout.is_searching(self) -> Bool { not @entries.is_empty() }
 
 // Forgets everything, as when nothing is left loose.
 pub inline fn Scout.clear(edit self) {
-  @changes.clear()
+  @edits.clear()
+  @landings.clear()
   if @step == 0 { return }
 
   @found.clear()
@@ -58,16 +66,40 @@ pub inline fn Scout.clear(edit self) {
   @owners.clear()
 }
 
-// Makes a round of the latest changes, and another of the searches that have to start over.
-pub fn Scout.take_up_changes(edit self) {
-  @rota.add_round(@changes.take_all().map(region => Lead { region, step: @step }))
-  @rota.add_round(@restarts.map((region, step) => Lead { region, step }))
+// A piece may break where it lands, or join something else that's loose.
+pub fn Scout.add_landed(edit self, grid: Grid, piece: Piece) {
+  var patches = List<Patch>()
+  for mask in piece.masks {
+    from = grid.patch_of(mask)
+    for part in grid.lowered(from.cell, from.bits, piece.drop) {
+      if part.bits == 0 { continue }
+      if @is_searching() { @disturb(grid, part, true) }
+      patches.push(part)
+    }
+  }
+
+  region = Region { low: piece.low, high: piece.high }
+  @landings.push(Lead { region, step: @step, is_far_reaching: false, piece: Frozen.of(patches) })
+}
+
+// Makes rounds of the latest changes, and of the searches that have to start over.
+pub fn Scout.take_up_changes(edit self, most_cells: Int) {
+  // So many edits are big work between them, but a player's may have come before or after.
+  var regions = @edits.take_all()
+  is_few = regions.size <= max(most_cells, 2 * kept_at_each_end)
+  if not is_few {
+    regions.remove_range(kept_at_each_end, regions.size - kept_at_each_end)
+  }
+
+  @rota.add_round(regions.map(region => Lead { region, step: @step, is_far_reaching: is_few }))
+  @rota.add_round(@landings.take())
+  @rota.add_round(@restarts.values())
   @restarts.clear()
 }
 
 // Counts a step, and gives up on the changes that are then too old.
-pub fn Scout.end_step(edit self) {
-  @take_up_changes()
+pub fn Scout.end_step(edit self, most_cells: Int) {
+  @take_up_changes(most_cells)
   @step += 1
   for job in @rota.remove_older_than(@step - patience) {
     for id in job.searches {
@@ -119,14 +151,14 @@ fn Scout.finders(self) -> List<Owner> {
 }
 
 fn Scout.start_over(edit self, id: Owner) {
-  for region, step in @end(id) {
-    if step >= @step - patience { add_lead(edit @restarts, region, step) }
+  for _, lead in @end(id) {
+    if lead.step >= @step - patience { add_lead(edit @restarts, lead) }
   }
 }
 
-fn add_lead(edit leads: Leads, region: Region, step: Int) {
-  edit latest = leads.get_or_insert(region, step)
-  latest = max(latest, step)
+fn add_lead(edit leads: Leads, lead: Lead) {
+  key = (lead.region, lead.is_far_reaching)
+  if leads.get(key) is not some(known) or known.step < lead.step { leads[key] = lead }
 }
 
 // Ends a search, and returns its leads.
@@ -152,7 +184,7 @@ pub fn Scout.take_turn(
   claim fuel <= old fuel and units_done() <= max(old fuel, 0) - max(fuel, 0)
 
   var job = @rota.next() else return false
-  if job.lead.region.cell_count() > most_cells {
+  if job.lead.patch_count() > most_cells {
     fuel -= 1
     return true
   }
@@ -166,7 +198,12 @@ pub fn Scout.take_turn(
     if job.is_scanned() {
       @run_a_search(edit cells, edit left, edit job, most_cells, uncover)
     } else {
-      patch = job.lead.region.patch(cells.grid, job.scanned)
+      patch = if job.lead.piece is some(piece) {
+        piece[job.scanned]
+      } else {
+        job.lead.region.patch(cells.grid, job.scanned)
+      }
+
       job.scanned += 1
       left -= uncover(edit cells, patch.cell)
       left -= max(@scan(cells, edit job, patch), 1)
@@ -184,8 +221,11 @@ pub spec fn units_done() -> Int {
   Scout.scan.calls.size + Search.take_turn.calls.size + Scout.merge.calls.size
 }
 
-// Takes the seeds in and around some blocks of a job's region, and returns what that cost.
+// Takes the seeds in one of a job's patches, and around it if it was edited. Returns what that
+// cost.
 fn Scout.scan(edit self, cells: Cells, edit job: Job, patch: Patch) -> Size {
+  if job.lead.piece is not none { return @add_seeds(cells, edit job, patch.cell, patch.bits) }
+
   if cells.grid.touches_ground(patch.cell, patch.bits) { job.has_seen_ground = true }
   var cost = @add_seeds(cells, edit job, patch.cell, patch.bits | next_to(patch.bits))
   cells.grid.each_touching(patch, (cell, bits) => {
@@ -214,8 +254,8 @@ fn Scout.add_seeds(edit self, cells: Cells, edit job: Job, cell: Cell, bits: u64
 
     seeds = Patch { cell, bits: rest & (owned?.1 else run.bits) }
     edit entry = @entries[id]
-    cost += entry.search.add_seeds(cells, edit @owners, seeds)
-    add_lead(edit entry.leads, job.lead.region, job.lead.step)
+    cost += entry.search.add_seeds(cells, edit @owners, seeds, job.lead.is_far_reaching)
+    add_lead(edit entry.leads, job.lead)
     adopt(edit job, edit entry)
     rest &= ~seeds.bits
   }
@@ -306,7 +346,7 @@ fn Scout.merge(edit self, edit job: Job, one: Owner, other: Owner) -> Size {
   (lasting, ending) = if is_larger { (one, other) } else { (other, one) }
   ended = @entries.swap_remove(ending) else panic("an owner is a search that's going")
   edit entry = @entries[lasting]
-  for region, step in ended.leads { add_lead(edit entry.leads, region, step) }
+  for _, lead in ended.leads { add_lead(edit entry.leads, lead) }
   if ended.job is none { entry.job = none }
   adopt(edit job, edit entry)
   entry.search.absorb(ended.search, edit @owners)

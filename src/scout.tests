@@ -8,12 +8,12 @@ fn Scout.edit_block(edit self, edit site: Site, block: Position, material: Mater
   @disturb(site.cells.grid, site.patch(block), material is not none)
   site.set(block, material)
   region = Region { low: block, high: block }
-  @changes.add(region, region)
+  @edits.add(region, region)
 }
 
 // Takes some turns, and returns whether there's more to do.
 fn Scout.work(edit self, edit site: Site, turns: Int) -> ignorable Bool {
-  @take_up_changes()
+  @take_up_changes(1000)
   for n in 0..turns {
     var fuel = 1 + n % 2
     if not @take_turn(edit site.cells, edit fuel, 2, 1_000_000, (edit _, _) => 0) { return false }
@@ -49,7 +49,7 @@ test "a scout finds every piece and nothing else, whenever edits interrupt it" (
     }
 
     if rng.chance(0.3) and not scout.found.is_empty() { scout.remove_pieces(edit site) }
-    scout.end_step()
+    scout.end_step(1000)
     scout.work(edit site, rng.below(most_turns))
   }
 
@@ -62,8 +62,8 @@ test "a scout gives up on a change that's too old" {
   var site = Site(edit rng), scout = Scout(site.cells.grid)
   for block in site.model.blocks.keys() { site.set(block, none) }
   scout.edit_block(edit site, site.anywhere(edit rng), 0)
-  for _ in 0..patience { scout.end_step() }
+  for _ in 0..patience { scout.end_step(1000) }
   expect scout.work(edit site, 1) and scout.is_searching()
-  scout.end_step()
+  scout.end_step(1000)
   expect not scout.work(edit site, 1) and not scout.is_searching()
 }

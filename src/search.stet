@@ -35,7 +35,14 @@ pub inline fn Search.has_found_ground(self) -> Bool { @area.has_anchors }
 pub inline fn Search.has_an_edge(self) -> Bool { not @edge.is_empty() }
 
 // Adds some blocks that are by a change, and that no other search has. Returns what that cost.
-pub fn Search.add_seeds(edit self, cells: Cells, edit owners: Owners, seeds: Patch) -> Size {
+pub fn Search.add_seeds(
+  edit self,
+  cells: Cells,
+  edit owners: Owners,
+  seeds: Patch,
+  is_far_reaching: Bool = true,
+) -> Size {
+  if is_far_reaching { @area.is_far_reaching = true }
   @verdict = none
   passed = @reach(cells, edit owners, seeds.cell, seeds.bits)
   edit spot = @area.at(seeds.cell)
@@ -156,7 +163,6 @@ fn Search.reach(edit self, cells: Cells, edit owners: Owners, top: Cell, seeds: 
 }
 
 inline fn Search.add(edit self, cell: Cell, more: Spot) {
-  @area.open_count += more.open.count_ones()
   edit spot = @area.at(cell)
   if spot.edge == 0 and more.edge != 0 { @edge.push(cell) }
 
@@ -175,7 +181,6 @@ fn Search.anchor(edit self, cell: Cell, seeds: u64) {
 
   spot.open &= ~runs
   spot.anchored |= runs
-  @area.open_count -= runs.count_ones()
   @open_seeds -= (runs & spot.seeds).count_ones()
   @area.has_anchors = true
   @anchoring.push(Patch { cell, bits: runs })
@@ -197,6 +202,7 @@ pub fn Search.absorb(edit self, other: Search, edit owners: Owners) -> Size {
     @add(cell, spot)
   }
 
+  if other.area.is_far_reaching { @area.is_far_reaching = true }
   if other.has_found_ground() { @area.has_anchors = true }
   @open_seeds += other.open_seeds
   @anchoring.extend(other.anchoring)

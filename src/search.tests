@@ -58,3 +58,22 @@ test "a search finds the ground under a tall block of rock without touring it" {
   (outcome, units) = search_from(cells, [top])
   expect outcome is :all_supported and units < 130
 }
+
+test "a search that has absorbed another goes on until both of their seeds are settled" {
+  grid = Grid(9, 3, 1)
+  var cells = Cells(grid, [:unlimited, :blocks(1)]), owners = Owners(grid)
+  cells.put(grid.column_at(0, 0), 0b111, 0)
+  for x in 1..=3 {
+    cells.put(grid.column_at(x, 0), 0b100, if x == 1 { 0 } else { 1 })
+  }
+
+  var search = Search(1), other = Search(2)
+  _ = search.add_seeds(cells, edit owners, Patch { cell: grid.column_at(1, 0), bits: 0b100 })
+  _ = other.add_seeds(cells, edit owners, Patch { cell: grid.column_at(2, 0), bits: 0b100 })
+  _ = search.absorb(other, edit owners)
+  loop {
+    outcome = search.take_turn(cells, edit owners).1 else continue
+    expect outcome == :pieces([[Patch { cell: grid.column_at(3, 0), bits: 0b100 }]])
+    break
+  }
+}

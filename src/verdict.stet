@@ -24,27 +24,26 @@ pub type Verdict {
   stage: Stage = :supporting,
   givers: Givers = Givers(),
   has_an_edge: Bool = false,
-  unexplained: Int,   // How many open blocks aren't yet supported, doubted or in a piece.
   scanned: Size = 0,  // The spots before this one have no piece left in them.
   pieces: List<List<Patch>> = [],
 }
 
 pub fn Verdict.new(cells: Cells, edit area: Area) -> Verdict {
-  var verdict = Verdict { unexplained: area.open_count }
+  var verdict = Verdict {}
   for _, edit spot in area.spots {
     spot.supported = 0
     if (spot.edge & spot.open) != 0 { verdict.has_an_edge = true }
   }
 
-  verdict.begin(:supporting, cells, edit area, spot => spot.anchored)
+  verdict.begin(:supporting, cells.anchored_level(), edit area, spot => spot.anchored)
   verdict
 }
 
-// Starts a stage, whose flood is from some blocks as if they were anchored.
+// Starts a stage, whose flood is from some blocks at a level.
 inline fn Verdict.begin(
   edit self,
   stage: Stage,
-  cells: Cells,
+  level: Level,
   edit area: Area,
   from: fn(Spot) -> u64,
 ) {
@@ -52,7 +51,7 @@ inline fn Verdict.begin(
   @givers = Givers()
   for cell, edit spot in area.spots {
     spot.reached = 0
-    @offer(cell, from(spot), cells.anchored_level())
+    @offer(cell, from(spot), level)
   }
 }
 
@@ -71,11 +70,13 @@ pub simd fn Verdict.advance(edit self, cells: Cells, edit area: Area) -> Outcome
     }
 
     match @stage {
-      :supporting if @has_an_edge =>
-        @begin(:following, cells, edit area, spot => spot.seeds & spot.open)
+      :supporting if @has_an_edge => {
+        reach = if area.is_far_reaching { cells.anchored_level() } else { 0 }
+        @begin(:following, reach, edit area, spot => spot.seeds & spot.open)
+      }
       :following => return :all_supported
       :supporting | :doubting => @stage = :gathering
-      :gathering if @unexplained > 0 => if not @start_piece(area) { return none }
+      :gathering if @scanned < area.spots.size => if not @start_piece(area) { return none }
       :gathering if not @pieces.is_empty() => return :pieces(@pieces.take())
       :gathering => return if @has_an_edge { :unclear } else { :all_supported }
     }
@@ -84,9 +85,10 @@ pub simd fn Verdict.advance(edit self, cells: Cells, edit area: Area) -> Outcome
 
 // Looks through a few spots for a loose run that's in no piece, and returns whether it found one.
 fn Verdict.start_piece(edit self, area: Area) -> Bool {
-  for _ in 0..8 {
+  for _ in 0..min(8, area.spots.size - @scanned) {
     spot = area.spots.value_at(@scanned)
-    loose = spot.open & ~spot.supported & ~spot.reached
+    wanted = if area.is_far_reaching { spot.open } else { spot.open & spot.seeds }
+    loose = wanted & ~spot.supported & ~spot.reached
     if loose != 0 {
       @pieces.push([])
       @offer(area.spots.key_at(@scanned), lowest_run(loose), 0)
@@ -116,18 +118,13 @@ inline fn Verdict.flood(
   if from.bits == 0 { return false }
 
   spot.reached |= from.bits
-  if @stage is :supporting {
-    spot.supported |= from.bits
-    @unexplained -= (from.bits & spot.open).count_ones()
-  }
-
+  if @stage is :supporting { spot.supported |= from.bits }
   unsupported = from.bits & ~spot.supported
   if @stage is :following and (unsupported | (from.bits & spot.edge)) != 0 {
-    @begin(:doubting, cells, edit area, other => other.edge & other.open)
+    @begin(:doubting, cells.anchored_level(), edit area, other => other.edge & other.open)
     return true
   }
 
-  @unexplained -= unsupported.count_ones()
   if @stage is :gathering { @pieces[@pieces.size - 1].push(from) }
   cells.grid.each_end(from.cell, from.bits, (other, end) => {
     if area.spots.get(other) is some(next) { @offer(other, end & next.open & ~next.reached, level) }

@@ -4,7 +4,7 @@ import ./sites { Site }
 
 // The blocks from one x to another, of which only those on the ground are known to be anchored.
 fn window(site: Site, left: Int, right: Int) -> Area {
-  var area = Area {}
+  var area = Area { is_far_reaching: true }
   for block, _ in site.model.blocks {
     Patch { cell, bits } = site.patch(block)
     if not left <= block.x <= right { continue }
@@ -12,7 +12,6 @@ fn window(site: Site, left: Int, right: Int) -> Area {
       area.at(cell).anchored |= bits
     } else {
       area.at(cell).open |= bits
-      area.open_count += 1
     }
 
     if 0 < block.x == left or block.x == right < site.cells.grid.width - 1 {

@@ -344,11 +344,20 @@ test "a piece that landed just before a big cut doesn't wait for it to break" {
 }
 
 test "a slab under a very thick island doesn't wait for that to land" {
-  var world = World(60, 1000, 60, reaches)
+  var world = World(60, 1152, 60, reaches)
   world.fill(at(59, 0, 59), at(59, 62, 59), stone)
-  world.fill(at(0, 64, 0), at(59, 959, 59), stone)
+  world.fill(at(0, 64, 0), at(59, 1151, 59), stone)
   _ = next_fall(edit world, 1000)
   for _ in 0..4 { _ = world.step(1000) }
   world.fill(at(30, 30, 30), at(44, 30, 44), stone)
   expect next_fall(edit world, 1000).0 <= 5
+}
+
+test "a chip doesn't wait for a great many scattered edits in its own frame" {
+  is_first = each(false, true)
+  var world = World(side + 60, 9, side, reaches)
+  if is_first { world.place(at(side + 5, 8, 5), stone) }
+  for n in 0..70 * 70 { world.place(at(n % 70 * 2, 4, n / 70 * 2), stone) }
+  if not is_first { world.place(at(side + 5, 8, 5), stone) }
+  expect List.filled_by(5, _ => world.step(1000)).any(fall => fall.any(piece => piece.drop == 8))
 }
