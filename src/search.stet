@@ -79,15 +79,7 @@ pub simd fn Search.take_turn(edit self, cells: Cells, edit owners: Owners) -> (S
     return (1 + units_to_pass(piece.size), :pieces([piece]))
   }
 
-  // The search goes no further from blocks that have turned out to be anchored.
-  while @verdict is none
-      and @edge.peek() is some(cell)
-      and (@area.spots[cell].edge & @area.spots[cell].open) == 0 {
-    @area.spots[cell].edge = 0
-    @edge.pop()
-    passed += 1
-  }
-
+  if @has_found_ground() { passed += @skip_anchored_edge() }
   cost = 1 + units_to_pass(passed)
   if @open_seeds == 0 { return (cost, :all_supported) }
   if not @has_found_ground() {
@@ -101,6 +93,21 @@ pub simd fn Search.take_turn(edit self, cells: Cells, edit owners: Owners) -> (S
   (cost, none)
 }
 
+// The search goes no further from blocks that have turned out to be anchored. Returns how many
+// cells it passed over.
+inline fn Search.skip_anchored_edge(edit self) -> Size {
+  var passed: Size = 0
+  while @edge.peek() is some(cell) {
+    edit spot = @area.spots[cell]
+    if (spot.edge & spot.open) != 0 { break }
+    spot.edge = 0
+    @edge.pop()
+    passed += 1
+  }
+
+  passed
+}
+
 inline fn Search.judge(edit self, cells: Cells) -> Outcome? {
   if @verdict is none { @verdict = Verdict(cells, edit @area) }
   edit verdict = @verdict else panic("it has just been begun")
@@ -111,28 +118,39 @@ inline fn Search.judge(edit self, cells: Cells) -> Outcome? {
 
 // Returns how many cells it passed on the way down.
 inline fn Search.flood(edit self, cells: Cells, edit owners: Owners, from: Patch) -> Size {
-  var passed: Size = 0
-  cells.grid.each_touching(from, (other, bits) => {
-    if (bits & cells.solid(other)) != 0 { passed += @reach(cells, edit owners, other, bits) }
-  })
-
-  if not @has_found_ground() { return passed }
-  var held: u64 = 0
+  var passed: Size = 0, held: u64 = 0
   cells.grid.each_end(from.cell, from.bits, (other, end) => {
-    if @anchored_in(cells, other, end) != 0 { held |= end_bits & ~end }
+    if @visit(cells, edit owners, other, end, edit passed) != 0 { held |= end_bits & ~end }
   })
 
-  rigid = from.bits & cells.rigid(from.cell)
   cells.grid.each_beside(from.cell, other => {
-    held |= @anchored_in(cells, other, rigid & cells.rigid(other))
+    anchored = @visit(cells, edit owners, other, from.bits, edit passed)
+    if anchored != 0 {
+      held |= anchored & cells.rigid(other) & cells.rigid(from.cell)
+    }
   })
 
-  @anchor(from.cell, held)
+  if held != 0 { @anchor(from.cell, held) }
   passed
 }
 
-inline fn Search.anchored_in(self, cells: Cells, cell: Cell, bits: u64) -> u64 {
-  if (bits & cells.solid(cell)) == 0 { 0 } else { bits & @area.spots[cell].anchored }
+// Takes whichever of some blocks are new, and returns those that were known to be anchored.
+inline fn Search.visit(
+  edit self,
+  cells: Cells,
+  edit owners: Owners,
+  cell: Cell,
+  bits: u64,
+  edit passed: Size,
+) -> u64 {
+  var fresh = bits & cells.solid(cell), anchored: u64 = 0
+  if fresh != 0 and @area.spots.get(cell) is some(spot) {
+    anchored = fresh & spot.anchored
+    fresh &= ~(spot.open | spot.anchored)
+  }
+
+  if fresh != 0 { passed += @reach(cells, edit owners, cell, fresh) }
+  anchored
 }
 
 // Takes the runs through some blocks that no search has, and follows their stack down at once,
