@@ -207,6 +207,9 @@ pub fn Scout.take_turn(
       job.scanned += 1
       left -= uncover(edit cells, patch.cell)
       left -= max(@scan(cells, edit job, patch), 1)
+
+      // So many sides are big work between them.
+      if job.searches.size > largest_piece(most_cells) { job.scanned = job.lead.patch_count() }
     }
   }
 

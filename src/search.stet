@@ -11,7 +11,8 @@ import ./queue { Queue }
 import ./verdict { Outcome, Verdict }
 import ./words { end_bits, lowest_run, runs_through }
 
-// A verdict is first tried on this many cells, and then whenever there are this many times more.
+// A verdict is first tried on this many cells, and then whenever there are this many times more,
+// or sooner if the last one was partly clear.
 const first_verdict_at = 32
 const verdict_growth = 3
 
@@ -113,7 +114,8 @@ inline fn Search.judge(edit self, cells: Cells) -> Outcome? {
   edit verdict = @verdict else panic("it has just been begun")
   outcome = try verdict.advance(cells, edit @area)
   @verdict = none
-  if outcome is :unclear { none } else { outcome }
+  if outcome is :partly_clear { @next_verdict_at = @cell_count() * 3 / 2 }
+  if outcome is :unclear | :partly_clear { none } else { outcome }
 }
 
 // Returns how many cells it passed on the way down.

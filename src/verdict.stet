@@ -18,12 +18,17 @@ type Stage =
   | doubting    // From the edge, and on through any unsupported blocks that touch those it gets to.
   | gathering   // Through each piece of what's left.
 
-pub type Outcome = all_supported | unclear | pieces(List<List<Patch>>)
+pub type Outcome =
+  | all_supported
+  | unclear
+  | partly_clear  // Some blocks are loose, but it isn't known where their piece ends.
+  | pieces(List<List<Patch>>)
 
 pub type Verdict {
   stage: Stage = :supporting,
   givers: Givers = Givers(),
   has_an_edge: Bool = false,
+  has_loose: Bool = false,
   scanned: Size = 0,  // The spots before this one have no piece left in them.
   pieces: List<List<Patch>> = [],
 }
@@ -78,6 +83,7 @@ pub simd fn Verdict.advance(edit self, cells: Cells, edit area: Area) -> Outcome
       :supporting | :doubting => @stage = :gathering
       :gathering if @scanned < area.spots.size => if not @start_piece(area) { return none }
       :gathering if not @pieces.is_empty() => return :pieces(@pieces.take())
+      :gathering if @has_loose => return :partly_clear
       :gathering => return if @has_an_edge { :unclear } else { :all_supported }
     }
   }
@@ -125,6 +131,7 @@ inline fn Verdict.flood(
     return true
   }
 
+  if @stage is :doubting and level == 0 { @has_loose = true }
   if @stage is :gathering { @pieces[@pieces.size - 1].push(from) }
   cells.grid.each_end(from.cell, from.bits, (other, end) => {
     if area.spots.get(other) is some(next) { @offer(other, end & next.open & ~next.reached, level) }

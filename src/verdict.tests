@@ -39,7 +39,7 @@ test "an area with no edge has exactly the model's pieces" (seed: u32) {
       expect expected.all(piece => pieces.any(found => site.positions(found) == piece))
     }
     :all_supported => expect expected.is_empty()
-    :unclear => panic("nothing is left to look at")
+    :unclear | :partly_clear => panic("nothing is left to look at")
   }
 }
 
@@ -65,7 +65,7 @@ test "part of a world gives only whole pieces, and no all-clear if a dig has loo
     match judge(dug, area) {
       :pieces(pieces) => expect pieces.all(piece => expected.has(dug.positions(piece)))
       :all_supported => expect expected.is_empty()
-      :unclear => {}
+      :unclear | :partly_clear => {}
     }
   }
 }

@@ -3,6 +3,7 @@ import rubble { Material, Piece, World, at }
 
 const stone: Material = 0
 const wood: Material = 1
+const steel: Material = 2
 const island_size = 16_777_315
 
 fn check(holds: Bool, what: Str) {
@@ -13,7 +14,7 @@ fn check(holds: Bool, what: Str) {
 type Game { world: World, steps: Int = 0, fallen: List<(Int, Piece)> = [] }
 
 fn Game.new(add: fn(edit World) fails rubble.EditError) -> Game {
-  var world = World(1100, 256, 1024, [:unlimited, :blocks(4)])
+  var world = World(1100, 256, 1024, [:unlimited, :blocks(4), :blocks(24)])
   world.fill(at(0, 0, 0), at(1099, 9, 1023), stone)
   world.fill(at(0, 10, 0), at(0, 199, 0), stone)
   world.fill(at(0, 200, 0), at(1023, 215, 1023), stone)
@@ -136,6 +137,25 @@ fn stone_after_stone() {
   check(game.fallen_after(505) == [(island_size, 1)], "the stones don't hold up the island")
 }
 
+// It takes two steps at rest, and the support of what's around the hole has to be traced.
+fn hole_in_a_wide_steel_roof() {
+  var game = Game((edit world) => {
+    world.fill(at(100, 30, 100), at(580, 30, 580), steel)
+    for n in 0..21 * 21 { fill_post(edit world, n % 21, n / 21, stone) }
+  })
+
+  game.cut()
+  game.run_to(2)
+  for n in 0..4 { fill_post(edit game.world, 10 + n % 2, 10 + n / 2, none) }
+  game.run_to(12)
+  check(game.fallen.size == 1, "part of a wide roof doesn't wait for the island")
+}
+
+fn fill_post(edit world: World, column: Int, row: Int, material: Material?) {
+  (x, z) = (100 + 24 * column, 100 + 24 * row)
+  world.fill(at(x, 10, z), at(x, 29, z), material)
+}
+
 fn main() {
   chip_after_the_cut()
   for step in [1000, 1100] { chip_while_the_pillar_comes_and_goes(step) }
@@ -143,4 +163,5 @@ fn main() {
   bridge_under_the_island()
   tower_beside_the_island()
   stone_after_stone()
+  hole_in_a_wide_steel_roof()
 }
