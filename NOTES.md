@@ -24,6 +24,10 @@ None.
 - The world's sides and top hold nothing up.
 - A big collapse isn't released until the steps have caught up with the edits, so a budget has to be
   enough for a typical frame's edits.
+- A change is looked into as a small collapse for 30 steps. If the steps are so crowded with edits
+  that it hasn't been decided by then, it waits with the big ones.
+- A collapse that's a little too large to be small may take three steps longer than the work needs,
+  even in a world at rest, since that isn't known until it has been looked into.
 - A piece that lands beside or on other blocks joins them, as if it had been built there.
 - An edit that changes nothing, such as digging air, leaves a settled world settled.
 - A budget of 0 does nothing, and a negative one is the caller's bug, which panics.

@@ -135,6 +135,9 @@ pub fn World.is_settled(self) -> Bool { @collapse.is_idle() }
 // so that the caller can read the pieces' materials before anything moves again. It goes further
 // over its budget only if edits have spoiled the collapse that it's working on: each time, the
 // budget counts double until that is decided.
+//
+// While big work takes many steps, up to half of the budget goes on releasing small collapses ahead
+// of it.
 pub fn World.step(edit self, budget: Int = frame_budget) -> List<Piece> {
   require budget >= 0
   claim collapse.units_done() <= max(budget * (old @collapse).pace(), 0)
@@ -144,7 +147,8 @@ pub fn World.step(edit self, budget: Int = frame_budget) -> List<Piece> {
   @collapse.step(edit @cells, budget, may_overtake: true)
 }
 
-// Does all of the work that's left, and returns the pieces of each fall, in order.
+// Does all of the work that's left, and returns the pieces of each fall, in order. Each of them has
+// everything that's loose by then.
 pub fn World.settle(edit self) -> ignorable List<List<Piece>> {
   claim @is_settled()
   claim have_same_counts(old @cells.blocks, @cells.blocks)

@@ -17,7 +17,7 @@ import ./words { lowest_run, next_to, runs_through }
 // How many steps a change is looked into for. That's twice as long as a small collapse may take.
 const patience = 30
 
-// Of more edits in one step than any small collapse could have.
+// How many regions are looked into from each end of a step's edits, if it has too many to be small.
 const kept_at_each_end = 8
 
 // The largest piece that the main stages could release for some units. They follow up, ask, flood
@@ -84,7 +84,7 @@ pub fn Scout.add_landed(edit self, grid: Grid, piece: Piece) {
 
 // Makes rounds of the latest changes, and of the searches that have to start over.
 pub fn Scout.take_up_changes(edit self, most_cells: Int) {
-  // So many edits are big work between them, but a player's may have come before or after.
+  // A player's edit may have come before or after a great many others.
   var regions = @edits.take_all()
   is_few = regions.size <= max(most_cells, 2 * kept_at_each_end)
   if not is_few {
@@ -169,7 +169,7 @@ fn Scout.end(edit self, id: Owner) -> ignorable Leads {
 }
 
 // Gives the next job a turn of about `length` units, and returns false if there's none. It gives up
-// on a region or a search of more than `most_cells`.
+// on a change or a search of more than `most_cells`.
 //
 // `uncover` is called before the blocks around a cell are read, and returns what it cost.
 pub fn Scout.take_turn(
