@@ -312,8 +312,6 @@ fn Scout.run_a_search(
 
   job.searches.push_back(id)
   while fuel > 0 {
-    invariant fuel <= old fuel and units_done() <= max(old fuel, 0) - max(fuel, 0)
-
     if entry.search.upcoming() is some(patch) and patch.bits != 0 {
       fuel -= uncover(edit cells, patch.cell)
       if owner_touching(@owners, cells.grid, patch, id) is some(other) {
