@@ -26,6 +26,7 @@ pub data Job {
   scanned: Size = 0,
   searches: Deque<Owner> = Deque(),  // Some may have ended, or moved to another job.
   spent: Int = 0,
+  overrun: Int = 0,  // What it has taken beyond its turns, which comes out of the next ones.
   has_seen_ground: Bool = false,
   is_weighing_an_overhang: Bool = false,  // Its last search has found the ground, and goes on.
 }

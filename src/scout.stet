@@ -190,7 +190,8 @@ pub fn Scout.take_turn(
   }
 
   // An overhang takes more work to be sure of than a piece that's cut right off.
-  allowance = min(fuel, if job.is_weighing_an_overhang { 4 * length } else { length })
+  due = if job.is_weighing_an_overhang { 4 * length } else { length }
+  allowance = min(fuel, max(due - job.overrun, 0))
   var left = allowance
   while left > 0 and not job.is_done() {
     invariant left <= allowance and units_done() <= max(allowance, 0) - max(left, 0)
@@ -215,6 +216,7 @@ pub fn Scout.take_turn(
 
   fuel -= allowance - left
   job.spent += allowance - left
+  job.overrun = max(job.overrun + allowance - left - due, 0)
   @rota.put_back(job)
   true
 }

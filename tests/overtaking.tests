@@ -167,10 +167,7 @@ fn summary(piece: Piece) -> (Position, Position, Int, Int) {
   (piece.low, piece.high, piece.block_count, piece.drop)
 }
 
-test "a small collapse takes at most five times as long as at rest, whatever else goes on" (
-  seed: u32,
-) {
-  set_time_limit(120s)
+fn expect_on_time(seed: u32) {
   var rng = random.new(seed)
   site = Site(rng.choice(Small.all) else :chip, edit rng)
   kind = rng.choice(Big.all) else :island
@@ -203,6 +200,17 @@ test "a small collapse takes at most five times as long as at rest, whatever els
   }
 
   expect pieces.all(piece => fallen.has(summary(piece)))
+}
+
+test "a small collapse takes at most five times as long as at rest, whatever else goes on" (
+  seed: u32,
+) {
+  set_time_limit(120s)
+  expect_on_time(seed)
+}
+
+test "a small collapse isn't late while the many sides of a trench are being merged" {
+  expect_on_time(each(1_390_643_597, 4_011_429_780, 1_125_885_316, 779_816_844))
 }
 
 // An island whose pillar has just been cut.
