@@ -11,6 +11,9 @@ None.
 5. A big collapse is spread over frames, and nobody ever sees a piece half moved.
 6. A fragment that's chipped off a huge anchored structure is found without touring the structure.
 7. A small collapse doesn't wait for a big one that has nothing to do with it.
+8. Asking for a preview never changes anything: not a block, and not what falls or when.
+9. A preview may say that it can't tell, but it's never wrong.
+10. A question never costs more than its budget, however much it would bring down.
 
 ## Other rules that a user would notice
 - Reach counts a path's sideways steps, and a path doesn't get them back by going up. So a staircase
@@ -30,4 +33,8 @@ None.
   even in a world at rest, since that isn't known until it has been looked into.
 - A piece that lands beside or on other blocks joins them, as if it had been built there.
 - An edit that changes nothing, such as digging air, leaves a settled world settled.
-- A budget of 0 does nothing, and a negative one is the caller's bug, which panics.
+- A budget of 0 does nothing, so a preview then can't tell unless it has no edits. A negative one is
+  the caller's bug, which panics.
+- A preview's edits are all checked before any work is done, and the first bad one is reported.
+- The budget that's promised to get a preview an answer goes by the first fall that `settle` would
+  give. A small piece that `step` would release ahead of a big one doesn't make the question small.
