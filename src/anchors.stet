@@ -3,11 +3,11 @@
 // The anchors lag behind the world, and catch up one changed cell at a time. They're exact once no
 // changes are left. Between races, every anchored block is joined to the ground through others, if
 // those that have been dug and not yet followed up are counted.
-import ./cells { Cells }
 import ./fall { Fall }
 import ./grid { Cell, Grid, Patch, Row }
 import ./levels { Levels }
 import ./race { Race }
+import ./terrain { Terrain }
 import ./words { lowest_bit, lowest_run, next_to, runs_through }
 import ./worklist { Worklist }
 
@@ -32,12 +32,12 @@ pub inline fn Anchors.has_change(self, cell: Cell) -> Bool { @changed.has(cell) 
 // Works until the anchors are exact or the fuel is gone.
 pub simd fn Anchors.run(
   edit self,
-  edit cells: Cells,
+  edit cells: any Terrain,
   edit fuel: Int,
   edit levels: Levels,
   edit fall: Fall,
 ) {
-  claim cells.blocks == old cells.blocks
+  claim cells.stored() == (old cells).stored()
   claim units_done() <= max(old fuel, 0) - max(fuel, 0)
   claim if fuel > 0 { @are_exact() }
 
@@ -64,7 +64,7 @@ pub spec fn units_done() -> Int {
   Race.take_turn.calls.size + unanchor.calls.size + Anchors.follow_up.calls.size
 }
 
-inline fn unanchor(edit cells: Cells, row: Row, edit levels: Levels) {
+inline fn unanchor(edit cells: any Terrain, row: Row, edit levels: Levels) {
   for n in row.first..=row.last {
     cell = Cell(n)
     cells.unsupport(cell, row.bits)
@@ -77,12 +77,12 @@ inline fn unanchor(edit cells: Cells, row: Row, edit levels: Levels) {
 // Deals with a changed cell, and returns how many of its twins were dealt with too.
 inline fn Anchors.follow_up(
   edit self,
-  edit cells: Cells,
+  edit cells: any Terrain,
   cell: Cell,
   edit levels: Levels,
   edit fall: Fall,
 ) -> Int {
-  claim cells.blocks == old cells.blocks and result >= 0
+  claim cells.stored() == (old cells).stored() and result >= 0
 
   if cells.is_noted(cell) {
     if not @make_cuts(edit cells, cell, edit levels) {
@@ -105,16 +105,8 @@ inline fn Anchors.follow_up(
   held = held_runs(cells, cell)
   var twins = 0
   if held != 0 {
-    if held == cells.solid(cell) and cells.is_joined_to_twins(cell) {
-      twins = cells.count_twins(cell, @changed.count_following(cell))
-    }
-
-    cells.anchor(cell, held)
-    if twins > 0 {
-      cells.copy_to_twins(cell, twins)
-      @changed.remove(cell + 1, Cell(cell + twins))
-    }
-
+    twins = cells.anchor_with_twins(cell, held, @changed.count_following(cell))
+    if twins > 0 { @changed.remove(cell + 1, Cell(cell + twins)) }
     if fall.has_begun() {
       for n in 0..=twins { fall.disturb(Cell(cell + n), held) }
     }
@@ -129,7 +121,12 @@ inline fn Anchors.follow_up(
 
 // Removes a cell's stale anchors, a run at a time. Returns false if it has to wait for a race
 // first.
-inline fn Anchors.make_cuts(edit self, edit cells: Cells, cell: Cell, edit levels: Levels) -> Bool {
+inline fn Anchors.make_cuts(
+  edit self,
+  edit cells: any Terrain,
+  cell: Cell,
+  edit levels: Levels,
+) -> Bool {
   var stale = cells.stale_anchors(cell)
   while stale != 0 {
     cut = Patch { cell, bits: lowest_run(stale) }
@@ -149,14 +146,14 @@ inline fn Anchors.make_cuts(edit self, edit cells: Cells, cell: Cell, edit level
 
 // Whether everything that a cut is joined to stays joined together by the links right around it.
 // That settles most digs without a race. It may say no when a longer way round exists.
-inline fn is_bypassed(cells: Cells, cut: Patch) -> Bool {
+inline fn is_bypassed(cells: any Terrain, cut: Patch) -> Bool {
   if (cut.bits & words.end_bits) != 0 { return false }
 
   (under, over) = (lowest_bit(cut.bits) >> 1, (cut.bits <<% 1) & ~cut.bits)
   own = cells.links(cut.cell)
   var stranded: u64 = 0
   var is_bridged = (cells.anchored(cut.cell) & (under | over)) != (under | over)
-  cells.grid.each_beside(cut.cell, other => {
+  cells.grid().each_beside(cut.cell, other => {
     links = cells.links(other) & (cut.bits | under | over)
 
     // The links that are stacked on a joint just under the cut, or hang from one just over it.
@@ -172,18 +169,18 @@ inline fn is_bypassed(cells: Cells, cut: Patch) -> Bool {
 
 // The unanchored runs that stand on the ground, touch an anchored block above or below, or have a
 // rigid joint with a link.
-inline fn held_runs(cells: Cells, cell: Cell) -> u64 {
+inline fn held_runs(cells: any Terrain, cell: Cell) -> u64 {
   unanchored = cells.unanchored(cell)
   if unanchored == 0 { return 0 }
 
   var beside: u64 = 0
-  cells.grid.each_beside(cell, other => { beside |= cells.links(other) })
+  cells.grid().each_beside(cell, other => { beside |= cells.links(other) })
   var seeds = (beside & cells.rigid(cell)) | next_to(cells.anchored(cell))
   if (unanchored & 1) != 0 {
-    seeds |= if cells.grid.below(cell) is some(under) { cells.anchored(under) >> 63 } else { 1 }
+    seeds |= if cells.grid().below(cell) is some(under) { cells.anchored(under) >> 63 } else { 1 }
   }
 
-  if (unanchored >> 63) != 0 and cells.grid.above(cell) is some(over) {
+  if (unanchored >> 63) != 0 and cells.grid().above(cell) is some(over) {
     seeds |= cells.anchored(over) <<% 63
   }
 
@@ -193,15 +190,15 @@ inline fn held_runs(cells: Cells, cell: Cell) -> u64 {
 // Passes the support of some anchored blocks to their neighbors, for a cell and some of its twins.
 inline fn Anchors.offer(
   edit self,
-  cells: Cells,
+  cells: any Terrain,
   cell: Cell,
   twins: Int,
   bits: u64,
   edit levels: Levels,
 ) {
-  (row, last) = (Cell(cells.grid.width + 1), Cell(cell + twins))
+  (row, last) = (Cell(cells.grid().width + 1), Cell(cell + twins))
   var carried: u64 = 0
-  cells.grid.each_end(cell, bits, (other, end) => { _ = @wake(cells, other, twins, end) })
+  cells.grid().each_end(cell, bits, (other, end) => { _ = @wake(cells, other, twins, end) })
   carried |= @wake(cells, cell - 1, 0, bits) | @wake(cells, last + 1, 0, bits)
   carried |= @wake(cells, cell - row, twins, bits) | @wake(cells, cell + row, twins, bits)
   if carried == 0 { return }
@@ -210,7 +207,7 @@ inline fn Anchors.offer(
 
 // Has a cell, and some more after it, look for support again if any of some blocks are unanchored.
 // Returns which of them are carried, since those won't ask for more by themselves.
-inline fn Anchors.wake(edit self, cells: Cells, first: Cell, more: Int, bits: u64) -> u64 {
+inline fn Anchors.wake(edit self, cells: any Terrain, first: Cell, more: Int, bits: u64) -> u64 {
   (waking, carried) = cells.find_unanchored(first, more + 1, bits)
   @changed.add_many(first, waking)
   carried

@@ -1,4 +1,5 @@
 import random
+import ./cells { Cells }
 import ./materials { Material }
 
 const stone: Material = 0

@@ -190,11 +190,6 @@ pub inline fn Cells.count_twins(self, cell: Cell, most: Int) -> Int {
   most
 }
 
-// Whether each of a cell's runs has a rigid block, and so a rigid joint with a twin beside it.
-pub inline fn Cells.is_joined_to_twins(self, cell: Cell) -> Bool {
-  words.runs_through(@rigid(cell), @solid(cell)) == @solid(cell)
-}
-
 // Edits.
 
 pub inline fn Cells.remove(edit self, cell: Cell, bits: u64) {
@@ -364,10 +359,6 @@ pub inline fn Cells.supported(self, cell: Cell) -> u64 {
   @slots[cell].solid & all_if((tag & all_anchored) != 0)
 }
 
-pub inline fn Cells.unanchored(self, cell: Cell) -> u64 { @slots[cell].solid & ~@anchored(cell) }
-
-pub inline fn Cells.loose(self, cell: Cell) -> u64 { @slots[cell].solid & ~@supported(cell) }
-
 // Looks for some blocks in a row of up to 64 cells. Returns a bit for each cell in which any of
 // them are unanchored, and the blocks that are carried in any cell.
 pub inline fn Cells.find_unanchored(self, first: Cell, count: Int, bits: u64) -> (u64, u64) {
@@ -390,11 +381,6 @@ pub inline fn Cells.is_noted(self, cell: Cell) -> Bool { (@slots[cell].tag & has
 
 pub inline fn Cells.is_all_loose(self, cell: Cell) -> Bool {
   (@slots[cell].tag & (all_anchored | has_note)) == 0
-}
-
-// The anchored blocks that are gone, or have gained or lost their rigidity.
-pub inline fn Cells.stale_anchors(self, cell: Cell) -> u64 {
-  @anchored(cell) & (~@slots[cell].solid | (@links(cell) ^ @rigid(cell)))
 }
 
 // Returns some bits that cover the supported blocks that have had a new material since the last
@@ -438,9 +424,6 @@ pub inline fn Cells.carry(edit self, cell: Cell, bits: u64, level: Level) {
   id = @note_id(cell)
   @notes.set_level(id, bits, level)
 }
-
-// Anchored blocks count as higher than any that are carried.
-pub inline fn Cells.anchored_level(self) -> Level { Int(@longest_reach) + 1 }
 
 // The level of the lowest of some carried blocks, and all of the cell's blocks that are at it.
 pub inline fn Cells.lowest_level(self, cell: Cell, bits: u64) -> (Level, u64) {

@@ -1,3 +1,5 @@
+import ./terrain { Terrain }
+
 const stone: Material = 0
 const wood: Material = 1
 const reaches: List<Reach> = [:unlimited, :blocks(9), :blocks(2)]

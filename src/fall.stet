@@ -9,11 +9,11 @@
 // A piece may be withdrawn from the plan, to fall ahead of it. It's then left with no blocks.
 part proofs/fall
 
-import ./cells { Cells }
 import ./drops { Drops, PieceId }
 import ./grid { Cell, Grid, Patch, Row, units_to_pass }
 import ./owners { Owner, Owners }
 import ./piece { Mask, Piece, Position }
+import ./terrain { Terrain }
 import ./words { exposed_bottoms, has, lowest_bit, lowest_run, runs_through }
 import ./worklist { Worklist }
 
@@ -174,7 +174,7 @@ pub inline fn Fall.is_planned(self) -> Bool {
 }
 
 // Works until the fall is planned or the fuel is gone. What's known about support has to be exact.
-pub simd fn Fall.run(edit self, cells: Cells, edit fuel: Int) {
+pub simd fn Fall.run(edit self, cells: any Terrain, edit fuel: Int) {
   claim fuel <= old fuel and units_done() <= max(old fuel, 0) - max(fuel, 0)
 
   while fuel > 0 and not @is_planned() {
@@ -228,7 +228,7 @@ pub inline fn Fall.release(edit self) -> List<Piece> {
 }
 
 // Starts a piece at a cell's lowest loose run that isn't in one yet, if there is any.
-inline fn Fall.start_piece(edit self, cells: Cells, cell: Cell) {
+inline fn Fall.start_piece(edit self, cells: any Terrain, cell: Cell) {
   unclaimed = cells.loose(cell) & ~@in_pieces(cell)
   if unclaimed == 0 { return }
 
@@ -238,23 +238,23 @@ inline fn Fall.start_piece(edit self, cells: Cells, cell: Cell) {
 }
 
 // Floods from the next member, and returns how long it is.
-inline fn Fall.flood(edit self, cells: Cells) -> Int {
+inline fn Fall.flood(edit self, cells: any Terrain) -> Int {
   from = @members[@flooded]
   @flooded += 1
-  cells.grid.each_end_of_row(from, (other, end) => @enlist(cells, other, end))
-  cells.grid.each_beside_row(from, other => @enlist(cells, other, from.bits))
+  cells.grid().each_end_of_row(from, (other, end) => @enlist(cells, other, end))
+  cells.grid().each_beside_row(from, other => @enlist(cells, other, from.bits))
   from.length()
 }
 
 // Adds the loose runs through some blocks to the newest piece.
-inline fn Fall.enlist(edit self, cells: Cells, cell: Cell, seeds: u64) {
+inline fn Fall.enlist(edit self, cells: any Terrain, cell: Cell, seeds: u64) {
   loose = cells.loose(cell)
   if (seeds & loose) == 0 { return }
   rest = loose & ~@owners.bits_of(cell, PieceId(@groups.size - 1))
   if (seeds & rest) != 0 { @add_member(cells, cell, seeds, rest) }
 }
 
-fn Fall.add_member(edit self, cells: Cells, cell: Cell, seeds: u64, loose: u64) {
+fn Fall.add_member(edit self, cells: any Terrain, cell: Cell, seeds: u64, loose: u64) {
   piece = PieceId(@groups.size - 1)
   var row = Row { first: cell, last: cell, bits: runs_through(seeds, loose) }
   if @owners.find(cell, row.bits) is not none {
@@ -266,14 +266,14 @@ fn Fall.add_member(edit self, cells: Cells, cell: Cell, seeds: u64, loose: u64) 
   }
 
   @members.push(row)
-  @owners.prefetch_around(cells.grid, cell)
+  @owners.prefetch_around(cells.grid(), cell)
 }
 
 // Describes and measures the next member, and returns what that cost.
-inline fn Fall.measure_member(edit self, cells: Cells) -> Int {
+inline fn Fall.measure_member(edit self, cells: any Terrain) -> Int {
   row = @members[@measured]
-  layer = cells.grid.layer_of(row.first)
-  (x, z) = cells.grid.place_of(cells.grid.cell_in(row.first, -layer))
+  layer = cells.grid().layer_of(row.first)
+  (x, z) = cells.grid().place_of(cells.grid().cell_in(row.first, -layer))
   if @groups.get(@pieces.size) is some(next) and next.first_member == @measured {
     @add_description(Position { x, y: layer * 64 + row.bits.trailing_zeros(), z })
   }
@@ -318,7 +318,13 @@ inline fn add_mask(edit piece: Piece, mask: Mask) {
 
 // Limits a piece's drop by what's under its blocks in one cell. Returns how many lower cells it
 // looked at.
-inline fn Fall.measure(edit self, cells: Cells, cell: Cell, piece: PieceId, bits: u64) -> Size {
+inline fn Fall.measure(
+  edit self,
+  cells: any Terrain,
+  cell: Cell,
+  piece: PieceId,
+  bits: u64,
+) -> Size {
   claim every bit in 0..64 {
     if has(exposed_bottoms(bits, cells.solid(cell)), bit) {
       Fall.measure_gap(cell: cell, piece: piece, bottom: bit) called
@@ -344,14 +350,14 @@ inline fn Fall.measure(edit self, cells: Cells, cell: Cell, piece: PieceId, bits
 // What a block would hit first, and how much air is between them. The ground has no cell.
 spec data Floor { gap: Int, cell: Cell?, bit: Int }
 
-spec fn floor_under(cells: Cells, cell: Cell, bit: Int) -> Floor {
+spec fn floor_under(cells: any Terrain, cell: Cell, bit: Int) -> Floor {
   require 0 <= bit <= 64
   decreases (cell, bit)
   claim result.gap >= 0 and 0 <= result.bit < 64
 
   if bit == 0 {
-    if cell < cells.grid.layer_size { return Floor { gap: 0, cell: none, bit: 0 } }
-    return floor_under(cells, cell - cells.grid.layer_size, 64)
+    if cell < cells.grid().layer_size { return Floor { gap: 0, cell: none, bit: 0 } }
+    return floor_under(cells, cell - cells.grid().layer_size, 64)
   }
 
   if cells.is_solid(cell, bit - 1) { return Floor { gap: 0, cell, bit: bit - 1 } }
@@ -363,7 +369,7 @@ spec fn floor_under(cells: Cells, cell: Cell, bit: Int) -> Floor {
 // looked at.
 inline fn Fall.measure_gap(
   edit self,
-  cells: Cells,
+  cells: any Terrain,
   cell: Cell,
   piece: PieceId,
   bottom: Int,
@@ -392,7 +398,7 @@ inline fn Fall.measure_gap(
   var floor = cell, height = bottom, under = cells.solid(cell) & ((u64(1) << bottom) - 1)
   spec var top = bottom
   while under == 0 {
-    invariant 0 <= top <= 64 and floor < cells.blocks.size
+    invariant 0 <= top <= 64 and floor < cells.stored().size
     invariant every bit in 0..64 {
       has(under, bit) == (bit < top and cells.is_solid(floor, bit))
     }
@@ -404,7 +410,7 @@ inline fn Fall.measure_gap(
 
     proof through_air(cells, floor, 0, top)
     if height >= @drops.of(piece) { return height >> 6 }
-    floor = cells.grid.below(floor) else {
+    floor = cells.grid().below(floor) else {
       @drops.limit(piece, height)
       return height >> 6
     }
@@ -431,11 +437,11 @@ inline fn Fall.measure_gap(
 }
 
 // Measures all of a column's pieces, and returns what it cost to pass over its cells.
-fn Fall.measure_again(edit self, cells: Cells, column: Cell) -> Size {
-  layers = cells.grid.height.ceil_div(64)
+fn Fall.measure_again(edit self, cells: any Terrain, column: Cell) -> Size {
+  layers = cells.grid().height.ceil_div(64)
   var passed: Size = layers
   for layer in 0..layers {
-    cell = cells.grid.cell_in(column, layer)
+    cell = cells.grid().cell_in(column, layer)
     var rest = @in_pieces(cell)
     while @owners.find(cell, rest) is some((piece, bits)) {
       rest &= ~bits

@@ -1,3 +1,4 @@
+import ./cells { Cells }
 import ./words { between }
 
 type Site { cells: Cells, fall: Fall }

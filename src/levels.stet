@@ -8,12 +8,12 @@
 //
 // Each unit reads the world as it is then, so edits may come between any two, as long as the
 // anchors have caught up with them.
-import ./cells { Cells }
 import ./fall { Fall }
 import ./givers { Givers }
 import ./grid { Cell, Grid, Patch }
 import ./materials { Level, after_crossing }
 import ./queue { Queue }
+import ./terrain { Terrain }
 import ./words { end_bits, has, is_within, lowest_bit, next_to, runs_through }
 import ./worklist { Worklist }
 
@@ -31,7 +31,7 @@ pub inline fn Levels.prefetch(self, cell: Cell) { @asking.prefetch(cell) }
 pub inline fn Levels.ask(edit self, cell: Cell) { @asking.add(cell) }
 
 // Says that some blocks may have more to give their neighbors than they had.
-pub inline fn Levels.give(edit self, cells: Cells, cell: Cell, bits: u64) {
+pub inline fn Levels.give(edit self, cells: any Terrain, cell: Cell, bits: u64) {
   var rest = bits & cells.supported(cell)
   while rest != 0 {
     (level, alike) = next_level(cells, cell, rest)
@@ -41,16 +41,16 @@ pub inline fn Levels.give(edit self, cells: Cells, cell: Cell, bits: u64) {
 }
 
 // The level of one of some supported blocks, and the blocks that are at it.
-inline fn next_level(cells: Cells, cell: Cell, bits: u64) -> (Level, u64) {
+inline fn next_level(cells: any Terrain, cell: Cell, bits: u64) -> (Level, u64) {
   anchored = bits & cells.anchored(cell)
   if anchored != 0 { (cells.anchored_level(), anchored) } else { cells.lowest_level(cell, bits) }
 }
 
 // Says that some blocks have lost their support, or have a new material.
-pub inline fn Levels.doubt_around(edit self, cells: Cells, cell: Cell, bits: u64) {
+pub inline fn Levels.doubt_around(edit self, cells: any Terrain, cell: Cell, bits: u64) {
   @doubt(cell, next_to(bits) & cells.carried(cell))
-  cells.grid.each_end(cell, bits, (other, end) => @doubt(other, end & cells.carried(other)))
-  cells.grid.each_beside(cell, other => { @doubt(other, bits & cells.carried(other)) })
+  cells.grid().each_end(cell, bits, (other, end) => @doubt(other, end & cells.carried(other)))
+  cells.grid().each_beside(cell, other => { @doubt(other, bits & cells.carried(other)) })
 }
 
 inline fn Levels.doubt(edit self, cell: Cell, bits: u64) {
@@ -58,8 +58,8 @@ inline fn Levels.doubt(edit self, cell: Cell, bits: u64) {
 }
 
 // Works until the levels are exact or the fuel is gone.
-pub simd fn Levels.run(edit self, edit cells: Cells, edit fuel: Int, edit fall: Fall) {
-  claim cells.blocks == old cells.blocks
+pub simd fn Levels.run(edit self, edit cells: any Terrain, edit fuel: Int, edit fall: Fall) {
+  claim cells.stored() == (old cells).stored()
   claim units_done() <= max(old fuel, 0) - max(fuel, 0)
   claim if fuel > 0 { @are_exact() }
 
@@ -96,7 +96,7 @@ pub spec fn units_done() -> Int {
 
 // Takes the level from each doubted stack that has no higher one beside it. Returns how many other
 // cells it looked through.
-inline fn Levels.check(edit self, edit cells: Cells, doubted: Patch) -> Size {
+inline fn Levels.check(edit self, edit cells: any Terrain, doubted: Patch) -> Size {
   cell = doubted.cell
   var rest = doubted.bits & cells.carried(cell), others: Size = 0
   while rest != 0 {
@@ -119,10 +119,10 @@ inline fn Levels.check(edit self, edit cells: Cells, doubted: Patch) -> Size {
 
 // Follows a run up and down through the cells that have more of it at its level. Unless one of
 // those parts is justified, they all lose it. Returns how many cells that was, besides its own.
-fn Levels.check_stack(edit self, edit cells: Cells, run: Patch, level: Level) -> Size {
+fn Levels.check_stack(edit self, edit cells: any Terrain, run: Patch, level: Level) -> Size {
   var parts: List<Patch> = [run], others: Size = 0, low = run.cell, high = run.cell
   loop {
-    cells.grid.each_end(parts[others].cell, parts[others].bits, (other, end) => {
+    cells.grid().each_end(parts[others].cell, parts[others].bits, (other, end) => {
       if low <= other <= high or (end & cells.carried(other)) == 0 { return }
       (other_level, alike) = cells.lowest_level(other, end)
       if other_level != level { return }
@@ -141,15 +141,15 @@ fn Levels.check_stack(edit self, edit cells: Cells, run: Patch, level: Level) ->
 }
 
 // Takes a level from some blocks, and doubts those that may have relied on it.
-inline fn Levels.withdraw(edit self, edit cells: Cells, from: Patch, level: Level) {
+inline fn Levels.withdraw(edit self, edit cells: any Terrain, from: Patch, level: Level) {
   (cell, lost) = (from.cell, from.bits)
-  cells.prefetch_beside(cell - cells.grid.width - 1)
-  cells.prefetch_beside(cell + cells.grid.width + 1)
+  cells.prefetch_beside(cell - cells.grid().width - 1)
+  cells.prefetch_beside(cell + cells.grid().width + 1)
   cells.unsupport(cell, lost)
   cells.tidy(cell)
   @ask(cell)
-  cells.grid.each_end(cell, lost, (other, end) => @doubt(other, end & cells.carried(other)))
-  cells.grid.each_beside(cell, other => {
+  cells.grid().each_end(cell, lost, (other, end) => @doubt(other, end & cells.carried(other)))
+  cells.grid().each_beside(cell, other => {
     carried = lost & cells.carried(other)
     if carried != 0 {
       @doubt(other, carried & ~cells.above_level(other, carried, level - 1))
@@ -157,9 +157,9 @@ inline fn Levels.withdraw(edit self, edit cells: Cells, from: Patch, level: Leve
   })
 }
 
-inline fn unjustified(cells: Cells, cell: Cell, runs: u64, level: Level) -> u64 {
+inline fn unjustified(cells: any Terrain, cell: Cell, runs: u64, level: Level) -> u64 {
   var rest = runs
-  cells.grid.each_beside(cell, other => {
+  cells.grid().each_beside(cell, other => {
     higher = cells.above_level(other, rest, level)
     if higher != 0 {
       rest &= ~runs_through(strong_joints(cells, cell, other, higher, level), rest)
@@ -170,7 +170,7 @@ inline fn unjustified(cells: Cells, cell: Cell, runs: u64, level: Level) -> u64 
 }
 
 // Which of some joints between two cells have at least a certain reach.
-fn strong_joints(cells: Cells, one: Cell, other: Cell, joints: u64, least: Level) -> u64 {
+fn strong_joints(cells: any Terrain, one: Cell, other: Cell, joints: u64, least: Level) -> u64 {
   claim every bit in 0..64 {
     if cells.reach_at(one, bit) is some(one_reach)
         and cells.reach_at(other, bit) is some(other_reach) {
@@ -182,7 +182,7 @@ fn strong_joints(cells: Cells, one: Cell, other: Cell, joints: u64, least: Level
 }
 
 // Which of some solid blocks have at least a certain reach.
-inline fn reaching(cells: Cells, cell: Cell, bits: u64, least: Level) -> u64 {
+inline fn reaching(cells: any Terrain, cell: Cell, bits: u64, least: Level) -> u64 {
   claim every bit in 0..64 {
     if cells.reach_at(cell, bit) is some(reach) {
       has(result, bit) == (has(bits, bit) and reach >= least)
@@ -206,21 +206,22 @@ inline fn reaching(cells: Cells, cell: Cell, bits: u64, least: Level) -> u64 {
   found
 }
 
-inline fn Levels.find_givers(edit self, cells: Cells, cell: Cell, loose: u64) {
+inline fn Levels.find_givers(edit self, cells: any Terrain, cell: Cell, loose: u64) {
   @give(cells, cell, next_to(loose) & cells.carried(cell))
-  cells.grid.each_end(cell, loose, (other, end) => @give(cells, other, end & cells.carried(other)))
-  cells.grid.each_beside(cell, other => { @give(cells, other, loose) })
+  cells.grid()
+    .each_end(cell, loose, (other, end) => @give(cells, other, end & cells.carried(other)))
+  cells.grid().each_beside(cell, other => { @give(cells, other, loose) })
 }
 
-inline fn Levels.spread(edit self, edit cells: Cells, from: Patch, edit fall: Fall) {
-  (cell, grid) = (from.cell, cells.grid)
+inline fn Levels.spread(edit self, edit cells: any Terrain, from: Patch, edit fall: Fall) {
+  (cell, grid) = (from.cell, cells.grid())
   var rest = from.bits & cells.supported(cell)
   while rest != 0 {
     (level, alike) = next_level(cells, cell, rest)
     givers = rest & alike
     rest &= ~alike
 
-    if level <= cells.longest_reach {
+    if level <= cells.longest_reach() {
       stacked = next_to(givers) & ~alike & cells.solid(cell)
       if stacked != 0 { @raise(edit cells, cell, stacked, level, edit fall) }
       grid.each_end(cell, givers, (other, end) => @raise(edit cells, other, end, level, edit fall))
@@ -234,7 +235,7 @@ inline fn Levels.spread(edit self, edit cells: Cells, from: Patch, edit fall: Fa
 
 inline fn Levels.spread_sideways(
   edit self,
-  edit cells: Cells,
+  edit cells: any Terrain,
   from: Patch,
   level: Level,
   edit fall: Fall,
@@ -250,7 +251,7 @@ inline fn Levels.spread_sideways(
     }
   }
 
-  grid = cells.grid
+  grid = cells.grid()
   var givers = from.bits
   while givers != 0 {
     invariant is_within(givers, from.bits)
@@ -274,7 +275,7 @@ inline fn Levels.spread_sideways(
 // Raises some blocks as far as they can be from beside, by blocks with some level and reach.
 fn Levels.cross(
   edit self,
-  edit cells: Cells,
+  edit cells: any Terrain,
   cell: Cell,
   takers: u64,
   level: Level,
@@ -296,7 +297,7 @@ fn Levels.cross(
 // Raises some blocks to a level, along with the rest of their runs, wherever they're below it.
 fn Levels.raise(
   edit self,
-  edit cells: Cells,
+  edit cells: any Terrain,
   cell: Cell,
   seeds: u64,
   level: Level,
@@ -311,7 +312,7 @@ fn Levels.raise(
   @giving.push(Patch { cell, bits: raised }, level)
 }
 
-inline fn prefetch_ahead(cells: Cells, next: Cell?, later: Cell?) {
+inline fn prefetch_ahead(cells: any Terrain, next: Cell?, later: Cell?) {
   if next is some(cell) { cells.prefetch_notes_beside(cell) }
   if later is some(cell) { cells.prefetch_beside(cell) }
 }

@@ -1,3 +1,4 @@
+import ./cells { Cells }
 import ./materials { Reach }
 
 // A row of blocks at y = 1. A digit is a block with that reach, # has no limit, and | is an

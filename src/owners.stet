@@ -1,7 +1,7 @@
 // Which blocks a flood has come to, and who got to each. It takes room only near those blocks.
-import ./cells { Cells }
 import ./grid { Cell, Grid, Row }
 import ./growth { skip_middle_sizes }
+import ./terrain { Terrain }
 
 pub type Owner = u32
 
@@ -98,7 +98,7 @@ pub inline fn Owners.add(edit self, cell: Cell, owner: Owner, bits: u64) -> igno
 
 // Once all of a cell's blocks have one owner, gives it those of the twins on either side that have
 // no owner yet, as far as the ends of the page.
-pub inline fn Owners.add_twins(edit self, cells: Cells, cell: Cell) -> Row {
+pub inline fn Owners.add_twins(edit self, cells: any Terrain, cell: Cell) -> Row {
   page_start = cell - cell % page_size
   start = @first_share(page_start)
   edit shares = @shares[start..start + page_size]

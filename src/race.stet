@@ -10,9 +10,9 @@
 // structure. So once long races have cost enough, the winners of one go on to *sweep* everything
 // that they can reach above the ground. All of that is handed out, to be anchored afresh, which
 // deals with every cut in it at once. A sweep is given up if the structure turns out too large.
-import ./cells { Cells }
 import ./grid { Cell, Grid, Patch, Row }
 import ./owners { Owners }
+import ./terrain { Terrain }
 import ./words { lowest_bit, lowest_run, next_to, runs_through }
 
 type SearchId = u8
@@ -67,25 +67,24 @@ pub inline fn Race.forget_costs(edit self) {
 
 // Starts a search from each run that a cut was joined to. The cut is one run of a cell, whose
 // anchors have just been removed, and `links` are those of its blocks that were links.
-pub simd fn Race.start(edit self, cells: Cells, cut: Patch, links: u64) {
+pub simd fn Race.start(edit self, cells: any Terrain, cut: Patch, links: u64) {
   require @is_over()
 
-  @visited.prefetch_around(cells.grid, cut.cell)
+  @visited.prefetch_around(cells.grid(), cut.cell)
   @search_count = 0
   @next_turn = 0
   @stage = :racing
   @length = 0
-  @has_seen_ground = cells.grid.touches_ground(cut.cell, cut.bits)
+  @has_seen_ground = cells.grid().touches_ground(cut.cell, cut.bits)
   @start_searches(cells, cut.cell, next_to(cut.bits))
-  cells.grid.each_end(cut.cell, cut.bits, (other, end) => @start_searches(cells, other, end))
-  cells.grid.each_beside(cut.cell, other => {
-    @start_searches(cells, other, links & cells.links(other))
-  })
+  cells.grid().each_end(cut.cell, cut.bits, (other, end) => @start_searches(cells, other, end))
+  cells.grid()
+    .each_beside(cut.cell, other => { @start_searches(cells, other, links & cells.links(other)) })
 
   @end_if_decided()
 }
 
-inline fn Race.start_searches(edit self, cells: Cells, cell: Cell, seeds: u64) {
+inline fn Race.start_searches(edit self, cells: any Terrain, cell: Cell, seeds: u64) {
   anchored = cells.anchored(cell)
   var rest = seeds & anchored
   while rest != 0 {
@@ -95,7 +94,7 @@ inline fn Race.start_searches(edit self, cells: Cells, cell: Cell, seeds: u64) {
   }
 }
 
-fn Race.start_search(edit self, cells: Cells, cell: Cell, run: u64) {
+fn Race.start_search(edit self, cells: any Terrain, cell: Cell, run: u64) {
   id = @search_count
   @search_count += 1
   if id == @searches.size { @searches.push(Search { team: id }) }
@@ -108,7 +107,7 @@ fn Race.start_search(edit self, cells: Cells, cell: Cell, run: u64) {
 }
 
 // Lets the next search flood from one row, and returns how long that was.
-pub simd fn Race.take_turn(edit self, cells: Cells) -> Int {
+pub simd fn Race.take_turn(edit self, cells: any Terrain) -> Int {
   claim result >= 1
 
   if @next_turn >= @turns.size { @next_turn = 0 }
@@ -117,12 +116,10 @@ pub simd fn Race.take_turn(edit self, cells: Cells) -> Int {
   from = @searches[id].reached[@searches[id].flooded]
   @searches[id].flooded += 1
 
-  cells.grid.each_end_of_row(
-    from,
-    (other, end) => @visit(cells, id, other, end & cells.anchored(other)),
-  )
+  cells.grid()
+    .each_end_of_row(from, (other, end) => @visit(cells, id, other, end & cells.anchored(other)))
   links = from.bits & cells.links(from.first)
-  cells.grid.each_beside_row(from, other => @visit(cells, id, other, links & cells.links(other)))
+  cells.grid().each_beside_row(from, other => @visit(cells, id, other, links & cells.links(other)))
 
   if @searches[id].flooded == @searches[id].reached.size { @turns.retain(other => other != id) }
   @length += from.length()
@@ -131,7 +128,7 @@ pub simd fn Race.take_turn(edit self, cells: Cells) -> Int {
 }
 
 // Brings a search to the runs through some anchored blocks.
-inline fn Race.visit(edit self, cells: Cells, search: SearchId, cell: Cell, seeds: u64) {
+inline fn Race.visit(edit self, cells: any Terrain, search: SearchId, cell: Cell, seeds: u64) {
   var fresh = seeds
   while fresh != 0 and @visited.find(cell, fresh) is some((other, taken)) {
     fresh &= ~taken
@@ -144,9 +141,9 @@ inline fn Race.visit(edit self, cells: Cells, search: SearchId, cell: Cell, seed
 }
 
 // Gives a search the runs through some blocks that no search has been to.
-fn Race.claim_runs(edit self, cells: Cells, id: SearchId, cell: Cell, fresh: u64) {
+fn Race.claim_runs(edit self, cells: any Terrain, id: SearchId, cell: Cell, fresh: u64) {
   var bits = runs_through(fresh, cells.anchored(cell))
-  if cells.grid.touches_ground(cell, bits) {
+  if cells.grid().touches_ground(cell, bits) {
     @join(@searches[id].team, ground_team)
 
     // A sweep would still need the runs that are over that one.
@@ -155,7 +152,7 @@ fn Race.claim_runs(edit self, cells: Cells, id: SearchId, cell: Cell, fresh: u64
   }
 
   @visited.add(cell, id, bits)
-  @visited.prefetch_around(cells.grid, cell)
+  @visited.prefetch_around(cells.grid(), cell)
   cells.prefetch_beside(cell)
   edit search = @searches[id]
   if search.flooded > long_search

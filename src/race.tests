@@ -1,4 +1,5 @@
 import random
+import ./cells { Cells }
 import ./words { between }
 
 fn is_rectangle(rows: [Str]) -> Bool { rows.all(row => row.size == rows[0].size) }

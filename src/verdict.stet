@@ -9,6 +9,7 @@ import ./cells { Cells }
 import ./givers { Givers }
 import ./grid { Cell, Patch }
 import ./materials { Level, after_crossing }
+import ./terrain { Terrain }
 import ./words { lowest_run, runs_through }
 
 // Each stage is a flood, which passes a level on as support does.

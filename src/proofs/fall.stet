@@ -1,7 +1,7 @@
 // Why looking down a word at a time finds what looking down a block at a time does.
 part of fall
 
-proof fn through_air(cells: Cells, cell: Cell, low: Int, high: Int) {
+proof fn through_air(cells: any Terrain, cell: Cell, low: Int, high: Int) {
   require 0 <= low <= high <= 64, every bit in low..high { not cells.is_solid(cell, bit) }
   decreases high
 
