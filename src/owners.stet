@@ -1,6 +1,7 @@
 // Which blocks a flood has come to, and who got to each. It takes room only near those blocks.
 import ./grid { Cell, Grid, Row }
 import ./growth { skip_middle_sizes }
+import ./table { Table }
 import ./terrain { Terrain }
 
 pub type Owner = u32
@@ -17,18 +18,22 @@ const kept_shares = 1 << 15
 pub type Owners {
   // Where the first shares of each page of cells start. The shares begin with a page that stays
   // empty, for the pages that have no place of their own.
-  starts: List<u32>,
+  starts: Table<u32>,
   shares: List<Share>,
   pages: List<u32> = [],  // The pages that have a place.
 }
 
 pub fn Owners.new(grid: Grid) -> Owners {
-  starts = List.filled(Int(grid.cell_count).ceil_div(page_size), u32(0))
+  starts = Table.dense(Int(grid.cell_count).ceil_div(page_size), u32(0))
   Owners { starts, shares: List.filled(page_size, no_share) }
 }
 
+pub fn Owners.sparse() -> Owners {
+  Owners { starts: Table.sparse(u32(0)), shares: List.filled(page_size, no_share) }
+}
+
 pub fn Owners.clear(edit self) {
-  for page in @pages { @starts[page] = 0 }
+  for page in @pages { @starts.set(page, 0) }
   @pages.clear()
   if @shares.size > kept_shares {
     @shares = List.filled(page_size, no_share)
@@ -39,7 +44,7 @@ pub fn Owners.clear(edit self) {
 }
 
 inline fn Owners.first_share(self, cell: Cell) -> Int {
-  Int(@starts[cell / page_size]) + cell % page_size
+  Int(@starts.get(cell / page_size)) + cell % page_size
 }
 
 // Starts loading what it takes to look up a cell, or one beside it.
@@ -80,7 +85,7 @@ pub inline fn Owners.bits_of(self, cell: Cell, owner: Owner) -> u64 {
 pub inline fn Owners.add(edit self, cell: Cell, owner: Owner, bits: u64) -> ignorable Bool {
   require bits != 0
 
-  if @starts[cell / page_size] == 0 { @add_page(cell / page_size) }
+  if @starts.get(cell / page_size) == 0 { @add_page(cell / page_size) }
   var at = @first_share(cell)
   while @shares[at].bits != 0 and @shares[at].owner != owner {
     if @shares[at].next == 0 {
@@ -119,7 +124,7 @@ pub inline fn Owners.add_twins(edit self, cells: any Terrain, cell: Cell) -> Row
 }
 
 fn Owners.add_page(edit self, page: u32) {
-  @starts[page] = u32(@shares.size)
+  @starts.set(page, u32(@shares.size))
   skip_middle_sizes(edit @shares, 16)
   @shares.grow_by(page_size, no_share)
   @pages.push(page)

@@ -1,7 +1,7 @@
 import ./words
 
 test "each block has the owner that got to it first" (claims: List<(u8, u8, u64)>, forgotten: u8) {
-  var owners = Owners(Grid(7, 1, 3))
+  var owners = if each(true, false) { Owners(Grid(7, 1, 3)) } else { Owners.sparse() }
   for round in 0..2 {
     var expected = Map<(Cell, Owner), u64>()
     for (place, who, wanted) in claims.last_items(claims.size - min(round, claims.size)) {

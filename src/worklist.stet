@@ -2,21 +2,24 @@
 // They come out a page of 64 at a time, oldest page first, which keeps neighbors together.
 import ./grid { Cell, Grid }
 import ./queue { Queue }
+import ./table { Table }
 import ./words
 
 pub type Worklist {
-  pages: List<u64>,
+  pages: Table<u64>,
   queue: Queue<u32> = Queue(),  // Every page that isn't empty is here, and the first one isn't.
 }
 
 pub fn Worklist.new(grid: Grid) -> Worklist {
-  Worklist { pages: List.filled(Int(grid.cell_count).ceil_div(64), u64(0)) }
+  Worklist { pages: Table.dense(Int(grid.cell_count).ceil_div(64), u64(0)) }
 }
+
+pub fn Worklist.sparse() -> Worklist { Worklist { pages: Table.sparse(u64(0)) } }
 
 pub inline fn Worklist.is_empty(self) -> Bool { @queue.is_empty() }
 
 pub inline fn Worklist.has(self, cell: Cell) -> Bool {
-  ((@pages[cell >> 6] >> (cell & 63)) & 1) == 1
+  ((@pages.get(cell >> 6) >> (cell & 63)) & 1) == 1
 }
 
 pub inline fn Worklist.prefetch(self, cell: Cell) { @pages.prefetch(cell >> 6) }
@@ -24,16 +27,15 @@ pub inline fn Worklist.prefetch(self, cell: Cell) { @pages.prefetch(cell >> 6) }
 pub inline fn Worklist.add(edit self, cell: Cell) { @add_to_page(cell >> 6, u64(1) << (cell & 63)) }
 
 inline fn Worklist.add_to_page(edit self, number: u32, mask: u64) {
-  page = @pages[number]
-  @pages[number] = page | mask
+  page = @pages.get(number)
+  @pages.set(number, page | mask)
   if page == 0 { @queue.push(number) }
 }
 
 pub inline fn Worklist.pop(edit self) -> Cell? {
   number = try @queue.peek()
-  page = @pages[number]
-  @pages[number] = page & (page - 1)
-  if @pages[number] == 0 { @skip_empty_pages() }
+  page = @pages.get(number)
+  @set_page(number, page & (page - 1))
   number * 64 + u32(page.trailing_zeros())
 }
 
@@ -41,12 +43,13 @@ pub inline fn Worklist.pop(edit self) -> Cell? {
 pub inline fn Worklist.remove(edit self, first: Cell, last: Cell) {
   require first >> 6 == last >> 6
 
-  @pages[first >> 6] &= ~words.between(first & 63, last & 63)
-  if @pages[first >> 6] == 0 { @skip_empty_pages() }
+  @set_page(first >> 6, @pages.get(first >> 6) & ~words.between(first & 63, last & 63))
 }
 
-inline fn Worklist.skip_empty_pages(edit self) {
-  while @queue.peek() is some(number) and @pages[number] == 0 { @queue.pop() }
+inline fn Worklist.set_page(edit self, number: u32, page: u64) {
+  @pages.set(number, page)
+  if page != 0 { return }
+  while @queue.peek() is some(first) and @pages.get(first) == 0 { @queue.pop() }
 }
 
 // Adds the cell at `first + n` for each bit n of a mask.
@@ -59,5 +62,5 @@ pub inline fn Worklist.add_many(edit self, first: Cell, mask: u64) {
 
 // How many of the cells that follow one in its page are listed, without a gap.
 pub inline fn Worklist.count_following(self, cell: Cell) -> Int {
-  (~((@pages[cell >> 6] >> (cell & 63)) >> 1)).trailing_zeros()
+  (~((@pages.get(cell >> 6) >> (cell & 63)) >> 1)).trailing_zeros()
 }

@@ -1,7 +1,8 @@
 type Step = add(u8) | add_many(u8, u64) | remove(u8, u8) | pop
 
 test "a worklist gives back each cell once" (steps: List<Step>) {
-  var list = Worklist(Grid(19, 1, 14)), expected = Set<Cell>()
+  var list = if each(true, false) { Worklist(Grid(19, 1, 14)) } else { Worklist.sparse() }
+  var expected = Set<Cell>()
   for step in steps {
     match step {
       :add(cell) => {
