@@ -78,6 +78,10 @@ pub fn Cells.new(grid: Grid, reaches: [Reach]) -> Cells {
 
 pub inline fn Cells.has_material(self, material: Material) -> Bool { material < @reaches.size }
 
+pub inline fn Cells.is_rigid(self, material: Material) -> Bool {
+  @patterns.rigid_bits(material) != 0
+}
+
 pub spec fn Cells.is_solid(self, cell: Cell, bit: Int) -> Bool {
   cell < @blocks.size and 0 <= bit < 64 and @blocks[cell][bit] is not none
 }
@@ -115,7 +119,16 @@ pub inline fn Cells.get(self, column: Cell, y: Int) -> Material? {
 }
 
 pub inline fn Cells.made_of(self, cell: Cell, material: Material) -> u64 {
-  @slots[cell].solid & @patterns.bits_of(@pattern(cell), material)
+  @slots[cell].solid & @in_pattern(cell, material)
+}
+
+// Where a cell's pattern has a material, even if there's air there.
+pub inline fn Cells.in_pattern(self, cell: Cell, material: Material) -> u64 {
+  @patterns.bits_of(@pattern(cell), material)
+}
+
+pub inline fn Cells.share_a_pattern(self, cell: Cell, other: Cell) -> Bool {
+  @pattern(cell) == @pattern(other)
 }
 
 pub simd fn Cells.count(self, material: Material) -> Int {
