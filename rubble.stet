@@ -10,6 +10,7 @@ import ./src/grid { Cell, Grid, Row, Side, max_blocks, max_side }
 import ./src/landing
 import ./src/materials { max_materials }
 import ./src/piece
+import ./src/preview
 import ./src/regions { Region }
 import ./src/words
 
@@ -18,6 +19,8 @@ pub type Reach = materials.Reach
 pub type Position = piece.Position
 pub type Piece = piece.Piece
 pub type Mask = piece.Mask
+pub type Edit = preview.Edit
+pub type Preview = preview.Preview
 
 pub fn at(x: Int, y: Int, z: Int) -> Position { Position { x, y, z } }
 
@@ -101,13 +104,10 @@ pub fn World.dig(edit self, position: Position) -> ignorable Material? fails Edi
 // Fills a box with a material, or with air for none. The box includes the two opposite corners,
 // which may come in any order. If it fails, nothing has changed.
 pub fn World.fill(edit self, from: Position, to: Position, material: Material?) fails EditError {
-  if not @contains(from) { fail :outside(from) }
-  if not @contains(to) { fail :outside(to) }
-  if material is some(solid) and not @cells.has_material(solid) { fail :unknown_material(solid) }
+  @check(Edit { from, to, material })
 
   grid = @cells.grid
-  low = at(min(from.x, to.x), min(from.y, to.y), min(from.z, to.z))
-  high = at(max(from.x, to.x), max(from.y, to.y), max(from.z, to.z))
+  Region { low, high } = Region.between(from, to)
   for z in low.z..=high.z {
     (first, last) = (grid.column_at(low.x, z), grid.column_at(high.x, z))
     if @collapse.has_fall() {
@@ -122,6 +122,22 @@ pub fn World.fill(edit self, from: Position, to: Position, material: Material?) 
       @collapse.fill_row(edit @cells, row, material, Region { low, high })
     }
   }
+}
+
+inline fn World.check(self, change: Edit) fails EditError {
+  Edit { from, to, material } = change
+  if not @contains(from) { fail :outside(from) }
+  if not @contains(to) { fail :outside(to) }
+  if material is some(solid) and not @cells.has_material(solid) { fail :unknown_material(solid) }
+}
+
+// Says what would fall if some edits were made in order, and changes nothing. It fails as `fill`
+// would for the first edit that's refused. The budget is in a step's units, and is never doubled.
+pub fn World.preview(self, edits: [Edit], budget: Int = frame_budget) -> Preview fails EditError {
+  require budget >= 0
+
+  for change in edits { @check(change) }
+  preview.answer(@cells, @collapse, edits, budget)
 }
 
 // Whether everything is known to be supported, so that there's no work left to do.

@@ -15,6 +15,8 @@ pub type Anchors { changed: Worklist, race: Race }
 
 pub fn Anchors.new(grid: Grid) -> Anchors { Anchors { changed: Worklist(grid), race: Race(grid) } }
 
+pub fn Anchors.sparse() -> Anchors { Anchors { changed: Worklist.sparse(), race: Race.sparse() } }
+
 pub inline fn Anchors.are_exact(self) -> Bool { @changed.is_empty() and @race.is_over() }
 
 // This has to be called for each cell that's edited.

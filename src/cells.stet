@@ -165,6 +165,8 @@ pub simd fn Cells.count(self, material: Material) -> Int {
   total
 }
 
+pub inline fn Cells.reach(self, material: Material) -> u16 { @reaches[material] }
+
 pub spec fn Cells.reach_of(self, material: Int) -> u16 { @reaches.get(material) else 0 }
 
 // The reach of a block, or none for air.
@@ -416,8 +418,7 @@ pub inline fn Cells.anchor(edit self, cell: Cell, bits: u64) {
 
   rigid = @rigid(cell)
   edit note = @notes.at(@note_id(cell))
-  note.anchored |= bits
-  note.flags = (note.flags & ~bits) | (rigid & bits)
+  note.anchor(bits, rigid)
 }
 
 // Forgets that some blocks were anchored or carried.
@@ -428,8 +429,7 @@ pub inline fn Cells.unsupport(edit self, cell: Cell, bits: u64) {
   }
 
   edit note = @notes.at(@note_id(cell))
-  note.anchored &= ~bits
-  note.flags &= ~bits
+  note.unsupport(bits)
 }
 
 // Carries some solid blocks that aren't anchored. The level is from 1 to the longest reach.

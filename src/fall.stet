@@ -52,6 +52,10 @@ pub fn Fall.new(grid: Grid) -> Fall {
   Fall { loose: Worklist(grid), owners: Owners(grid), built_in: Worklist(grid) }
 }
 
+pub fn Fall.sparse() -> Fall {
+  Fall { loose: Worklist.sparse(), owners: Owners.sparse(), built_in: Worklist.sparse() }
+}
+
 pub inline fn Fall.has_begun(self) -> Bool { not @groups.is_empty() }
 
 pub fn Fall.clear(edit self) {

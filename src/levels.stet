@@ -21,6 +21,8 @@ pub type Levels { doubted: Queue<Patch> = Queue(), asking: Worklist, giving: Giv
 
 pub fn Levels.new(grid: Grid) -> Levels { Levels { asking: Worklist(grid) } }
 
+pub fn Levels.sparse() -> Levels { Levels { asking: Worklist.sparse() } }
+
 pub inline fn Levels.are_exact(self) -> Bool {
   @doubted.is_empty() and @asking.is_empty() and @giving.is_empty()
 }

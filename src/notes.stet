@@ -31,6 +31,16 @@ pub inline fn Note.carried(self) -> u64 { @flags & ~@anchored }
 
 pub inline fn Note.is_repainted(self) -> Bool { @repainted_low <= @repainted_high }
 
+pub inline fn Note.anchor(edit self, bits: u64, rigid: u64) {
+  @anchored |= bits
+  @flags = (@flags & ~bits) | (rigid & bits)
+}
+
+pub inline fn Note.unsupport(edit self, bits: u64) {
+  @anchored &= ~bits
+  @flags &= ~bits
+}
+
 pub type Notes {
   notes: List<Note> = [],
   unused: List<NoteId> = [],

@@ -52,6 +52,8 @@ pub type Race {
 
 pub fn Race.new(grid: Grid) -> Race { Race { visited: Owners(grid) } }
 
+pub fn Race.sparse() -> Race { Race { visited: Owners.sparse() } }
+
 pub inline fn Race.is_running(self) -> Bool { not @turns.is_empty() }
 
 pub inline fn Race.is_over(self) -> Bool { @turns.is_empty() and @losers.is_empty() }

@@ -6,6 +6,11 @@ import ./words
 // A box of blocks. Both corners are inside it.
 pub data Region { low: Position, high: Position }
 
+// The region with two opposite corners, which may come in any order.
+pub inline fn Region.between(from: Position, to: Position) -> Region {
+  Region { low: from, high: from }.around(Region { low: to, high: to })
+}
+
 // The region from the lowest of a patch's blocks to the highest.
 pub fn Region.of(grid: Grid, patch: Patch) -> Region {
   (x, z) = grid.place_of(grid.column_of(patch.cell))
@@ -30,6 +35,18 @@ pub fn Region.patch(self, grid: Grid, number: Int) -> Patch {
   width = @high.x - @low.x + 1
   cell = grid.cell_in(grid.column_at(@low.x + column % width, @low.z + column / width), layer)
   Patch { cell, bits: words.in_layer(layer, @low.y, @high.y) }
+}
+
+// Visits the region's blocks in each of its cells, in the order that `World.fill` changes them.
+pub fn Region.each_patch(self, grid: Grid, visit: fn(Patch)) {
+  for z in @low.z..=@high.z {
+    for layer in (@low.y >> 6)..=(@high.y >> 6) {
+      bits = words.in_layer(layer, @low.y, @high.y)
+      for x in @low.x..=@high.x {
+        visit(Patch { cell: grid.cell_in(grid.column_at(x, z), layer), bits })
+      }
+    }
+  }
 }
 
 // Whether two regions overlap, or meet at a face, an edge or a corner.

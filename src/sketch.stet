@@ -46,6 +46,12 @@ pub fn Sketch.lowest_alike(self, cell: Cell, bits: u64) -> (Material, u64) {
   (material, @made_of(cell, bits, material))
 }
 
+// The reach of the lowest of some solid blocks, and which of them share its material.
+pub fn Sketch.lowest_reach(self, cell: Cell, bits: u64) -> (u16, u64) {
+  (material, alike) = @lowest_alike(cell, bits)
+  (@cells.reach(material), alike)
+}
+
 pub fn Sketch.have_same_blocks(self, cell: Cell, other: Cell) -> Bool {
   @solid(cell) == @solid(other)
     and @cells.share_a_pattern(cell, other)

@@ -1,6 +1,6 @@
 // A world and its model, which get the same random edits.
 import random { Rng }
-import rubble { Material, Piece, Position, Reach, World, at }
+import rubble { Edit, Material, Piece, Position, Reach, World, at }
 import ./model { Drop, Model, lowered, pieces_of }
 
 pub type Twins {
@@ -12,6 +12,7 @@ pub type Twins {
   has_boxes: Bool = false,  // Whether whole slabs and walls are built and dug, as well as lines.
   slab_side: Int = 0,
   pub readonly last_fall: List<Drop> = [],
+  question: List<Edit>? = none,  // While one is being made up, edits go here and not to the world.
 }
 
 // One world in four is built around y = 64, where a column's first word ends.
@@ -126,16 +127,23 @@ fn Twins.without_the_slab(self, pieces: [Piece]) -> List<Piece> {
 }
 
 pub fn Twins.place(edit self, block: Position, material: Material) {
+  if @question is not none { return @fill(block, block, material) }
   @world.place(block, material)
   @model.blocks[block] = material
 }
 
 pub fn Twins.dig(edit self, block: Position) {
+  if @question is not none { return @fill(block, block, none) }
   expect @world.dig(block) == @model.blocks.swap_remove(block)
 }
 
 pub fn Twins.fill(edit self, from: Position, to: Position, material: Material?) {
-  @world.fill(from, to, material)
+  if edit @question is some(edits) {
+    edits.push(Edit { from, to, material })
+  } else {
+    @world.fill(from, to, material)
+  }
+
   for x in from.x..=to.x {
     for y in from.y..=to.y {
       for z in from.z..=to.z {
@@ -221,6 +229,30 @@ pub fn Twins.edit_near_a_fall(edit self) {
     2..=3 => @place(block, @any_material())
     else => @dig(block)
   }
+}
+
+// Makes up a few edits, and returns them with the model as they would leave it.
+pub fn Twins.make_up_a_question(edit self) -> (List<Edit>, Model) {
+  model = @model
+  @question = []
+  for _ in 0..@rng.between(1, 4) {
+    if @rng.chance(0.15) { @edit_near_a_fall() } else { @edit_at_random() }
+  }
+
+  (@question.take() else [], replace(edit @model, model))
+}
+
+// Checks a preview's pieces, given the model as the edits would leave it.
+pub fn Twins.expect_foreseen(self, pieces: [Piece], edited: Model) {
+  (loose_now, expected) = (@model.loose(), pieces_of(edited.loose()))
+  blocks = pieces.map(piece => Set.of(piece.positions()))
+  for n, piece in pieces {
+    expect expected.has(blocks[n]) and blocks.find(blocks[n]) == n
+    expect_described(piece)
+  }
+
+  expect expected.all(piece => blocks.has(piece) or loose_now.has_all(piece))
+  expect pieces.map(piece => piece.drop) == edited.drops(blocks).map(drop => drop.distance)
 }
 
 // Settles the world, and checks each fall and what's left standing.

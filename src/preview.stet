@@ -1,0 +1,53 @@
+// Works out what some edits would bring down, while only reading the world.
+import ./anchors { Anchors }
+import ./cells { Cells }
+import ./collapse { Collapse }
+import ./draft { Draft }
+import ./fall { Fall }
+import ./levels { Levels }
+import ./materials { Material }
+import ./piece { Piece, Position }
+import ./regions { Region }
+import ./sketch { Sketch }
+
+// Fills a box with a material, or with air for none. The box includes the two opposite corners,
+// which may come in any order.
+pub data Edit { from: Position, to: Position, material: Material? }
+
+fn Edit.region(self) -> Region { Region.between(@from, @to) }
+
+// No pieces means that everything would hold, which "can't tell" mustn't be taken for.
+pub type Preview = cant_tell | pieces(List<Piece>)
+
+// The edits have to be inside the world, and of its materials.
+pub fn answer(cells: Cells, collapse: Collapse, edits: [Edit], budget: Int) -> Preview {
+  if edits.is_empty() { return :pieces([]) }
+
+  var fuel = budget
+  for change in edits {
+    fuel -= change.region().cell_count()
+    if fuel < 0 { return :cant_tell }
+  }
+
+  if not collapse.is_idle() { return :cant_tell }
+
+  var fall = Fall.sparse()
+  is_decided = rehearse(cells, edits, edit fall, edit fuel)
+  if is_decided and fall.is_planned() and fuel >= 0 { :pieces(fall.release()) } else { :cant_tell }
+}
+
+// Runs the main stages on a draft of a settled world, so it costs what the edits themselves would.
+// Returns whether they got as far as knowing what's loose.
+fn rehearse(cells: Cells, edits: [Edit], edit fall: Fall, edit fuel: Int) -> Bool {
+  var draft = Draft(Sketch(cells)), anchors = Anchors.sparse(), levels = Levels.sparse()
+  for change in edits {
+    change.region().each_patch(cells.grid, patch => {
+      if draft.fill(patch.cell, patch.bits, change.material) { anchors.add_change(patch.cell) }
+    })
+  }
+
+  anchors.run(edit draft, edit fuel, edit levels, edit fall)
+  levels.run(edit draft, edit fuel, edit fall)
+  fall.run(draft, edit fuel)
+  anchors.are_exact() and levels.are_exact()
+}

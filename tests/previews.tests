@@ -1,0 +1,114 @@
+// What a preview says, in worlds that are made by hand and compared with the model.
+import rubble { Edit, Material, Piece, Position, Preview, World, at }
+import ./twins { Twins }
+
+const stone: Material = 0
+const wood: Material = 1
+const sand: Material = 2
+const plenty = 1_000_000_000
+
+// Two posts, with a bridge between their tops.
+fn bridge() -> World {
+  var world = World(32, 32, 32, [:unlimited, :blocks(4), :blocks(0)])
+  for x in [0, 9] { world.fill(at(x, 0, 0), at(x, 9, 0), stone) }
+  world.fill(at(1, 9, 0), at(8, 9, 0), wood)
+  expect world.settle().is_empty()
+  world
+}
+
+fn put(block: Position, material: Material?) -> Edit { Edit { from: block, to: block, material } }
+
+fn answered(take preview: Preview) -> List<Piece> {
+  :pieces(pieces) = take preview else panic("it can't tell")
+  pieces
+}
+
+// The size and the drop of each piece that some edits would bring down.
+fn foreseen(world: World, edits: [Edit]) -> List<(Int, Int)> {
+  answered(world.preview(edits)).map(piece => (piece.block_count, piece.drop)).sorted()
+}
+
+test "a preview of a dig is the fall that the dig then gives" {
+  var world = bridge()
+  pieces = answered(world.preview([put(at(9, 5, 0), none)]))
+  expect pieces.map(piece => (piece.block_count, piece.drop)) == [(8, 1)]
+  expect Set.of(pieces[0].positions())
+    == Set.of(List.filled_by(4, n => at(9, 6 + n, 0)) + List.filled_by(4, n => at(5 + n, 9, 0)))
+  expect world.is_settled() and world.get(at(9, 5, 0)) == stone
+  expect pieces[0].positions().all(block => world.get(block) is not none)
+
+  world.dig(at(9, 5, 0))
+  expect world.settle()[0] == pieces
+}
+
+test "a preview says whether a plank would hold, and what a weaker one would drop" {
+  world = bridge()
+  expect foreseen(world, [put(at(3, 9, 1), wood)]).is_empty()
+  expect foreseen(world, [put(at(4, 9, 1), wood)]) == [(1, 9)]
+
+  pieces = answered(world.preview([put(at(2, 9, 0), sand)]))
+  expect pieces.map(piece => (piece.low, piece.high, piece.block_count, piece.drop))
+    == [(at(2, 9, 0), at(4, 9, 0), 3, 9)]
+}
+
+test "edits apply in order, and are judged together" {
+  world = bridge()
+  no_post = Edit { from: at(9, 0, 0), to: at(9, 9, 0), material: none }
+  prop = Edit { from: at(5, 8, 0), to: at(5, 0, 0), material: stone }
+  no_foot = put(at(5, 0, 0), none)
+  expect foreseen(world, [no_post]) == [(4, 9)]
+  expect foreseen(world, [no_post, prop]).is_empty()
+  expect foreseen(world, [no_post, prop, no_foot]) == [(12, 1)]
+  expect foreseen(world, [no_foot, no_post, prop]).is_empty()
+}
+
+test "a preview fails as filling would, whatever its budget" {
+  (world, budget) = (bridge(), each(0, 1, plenty))
+  no_post = Edit { from: at(9, 0, 0), to: at(9, 9, 0), material: none }
+  (outside, unknown) = (put(at(32, 0, 0), stone), put(at(1, 1, 1), 3))
+  expect world.preview([no_post, outside, unknown], budget) fails :outside(at(32, 0, 0))
+  expect world.preview([no_post, unknown, outside], budget) fails :unknown_material(3)
+  expect world.preview([Edit { ..unknown, to: at(0, -1, 0) }], budget) fails :outside(at(0, -1, 0))
+}
+
+test "only a question with no edits is answered for nothing" {
+  expect bridge().preview([], 0) == :pieces([])
+  expect bridge().preview([put(at(9, 5, 0), none)], 0) == :cant_tell
+}
+
+test "pieces drop together, and what would break after landing isn't listed" {
+  world = bridge()
+  expect foreseen(world, [put(at(20, 10, 20), stone), put(at(20, 20, 20), stone)])
+    == [(1, 10), (1, 19)]
+  expect foreseen(world, [Edit { from: at(0, 15, 0), to: at(0, 15, 2), material: sand }])
+    == [(3, 5)]
+}
+
+fn any_twins(seed: u32) -> Twins {
+  match seed % 4 {
+    0..=1 => Twins(seed)
+    2 => Twins.wide(seed)
+    else => Twins.tall(seed)
+  }
+}
+
+// Checks the answer for a large budget, and that a small one gives the same or can't tell.
+fn ask_at_random(edit twins: Twins) {
+  (edits, edited) = twins.make_up_a_question()
+  preview = twins.world.preview(edits, plenty)
+  twins.expect_foreseen(answered(preview), edited)
+  for _ in 0..4 {
+    hurried = twins.world.preview(edits, twins.rng.below(1 << twins.rng.between(1, 9)))
+    expect hurried == :cant_tell or hurried == preview
+  }
+}
+
+test "a preview of a settled world has exactly the model's pieces and drops" (seed: u32) {
+  set_time_limit(120s)
+  var twins = any_twins(seed)
+  for _ in 0..4 {
+    twins.settle()
+    for _ in 0..3 { ask_at_random(edit twins) }
+    for _ in 0..twins.rng.between(1, 4) { twins.edit_at_random() }
+  }
+}
