@@ -1,6 +1,7 @@
 // A world remembers how well each block is supported. If that's wrong, it may take several more
 // edits before anything falls that shouldn't, so these tests read it directly.
 import random { Rng }
+import ./src/sketch { Sketch }
 import ./tests/model { Model, lowered }
 import ./tests/twins { Twins }
 
@@ -207,6 +208,42 @@ fn first_under(model: Model, block: Position) -> Position {
   var under = lowered(block, 1)
   while under.y >= 0 and not model.blocks.has(under) { under = lowered(under, 1) }
   under
+}
+
+// Expects a sketch to show what reading does, around each of some blocks and under them.
+fn World.expect_sketched(self, blocks: [Position]) {
+  grid = @cells.grid
+  var sketch = Sketch(@cells)
+  for block in blocks {
+    _ = @collapse.uncover(edit sketch, grid.cell_in(grid.column_at(block.x, block.z), block.y >> 6))
+    for (x, z) in [(0, 0), (-1, 0), (1, 0), (0, -1), (0, 1)] {
+      for y in 0..=(block.y | 63) + 1 {
+        place = at(block.x + x, y, block.z + z)
+        if not @contains(place) { continue }
+        (cell, bit) = (grid.cell_in(grid.column_at(place.x, place.z), y >> 6), u64(1) << (y & 63))
+        is_solid = (sketch.solid(cell) & bit) != 0
+        expect @get(place) == if is_solid { sketch.lowest_alike(cell, bit).0 } else { none }
+      }
+    }
+  }
+}
+
+test "a sketch shows every fall landed, however much of it is still stored where it was" (
+  seed: u32,
+) {
+  set_time_limit(120s)
+  var twins = if seed % 2 == 0 { Twins(seed) } else { Twins.tall(seed) }
+  twins.make_room_for_a_slab(8)
+  for _ in 0..60 {
+    if twins.rng.chance(0.1) { twins.rebuild_the_slab() }
+    if twins.rng.chance(0.2) { twins.edit_at_random() }
+    fall = twins.world.step(twins.rng.between(4, 60))
+    twins.follow(fall)
+    for piece in fall {
+      landed = lowered(piece.low, piece.drop)
+      twins.world.expect_sketched([lowered(landed, min(landed.y, 1)), landed, piece.high])
+    }
+  }
 }
 
 // A step in which the main stages get the whole budget.

@@ -19,6 +19,7 @@ import ./materials { Material }
 import ./piece { Piece, Position }
 import ./regions { Region }
 import ./scout
+import ./sketch { Sketch }
 import ./words
 
 pub type Collapse {
@@ -52,6 +53,26 @@ pub inline fn Collapse.get(self, cells: Cells, column: Cell, y: Int) -> Material
   } else {
     cells.get(column, stored)
   }
+}
+
+// Makes a sketch show what `get` does in a cell, in those that touch it, and in all that's under
+// them. This has to be called before the sketch is read or edited there. Returns what it cost.
+pub fn Collapse.uncover(self, edit sketch: Sketch, cell: Cell) -> Size {
+  grid = sketch.cells.grid
+  may_change = @landing is some(landing) and landing.may_change_around(grid, cell)
+  if not may_change and not @express.may_change_around(grid, cell) { return 0 }
+
+  var cost: Size = 0
+  middle = grid.column_of(cell)
+  for offset in [0, -1, 1, -grid.width - 1, grid.width + 1] {
+    column = Cell(middle + offset)
+    if sketch.landed.has(column) { continue }
+    sketch.landed.add(column)
+    if @landing is some(landing) { cost += landing.draw(@fall, edit sketch, column) }
+    cost += @express.draw_landing(edit sketch, column)
+  }
+
+  cost
 }
 
 pub inline fn Collapse.has_fall(self) -> Bool { @fall.has_begun() or @express.is_busy() }

@@ -11,6 +11,7 @@ import ./landing { Landing }
 import ./piece { Piece }
 import ./regions { Region }
 import ./scout { Scout }
+import ./sketch { Sketch }
 import ./words
 
 // A collapse is small if the main stages would release it within this many steps. They get that
@@ -189,6 +190,14 @@ pub fn Express.land(edit self, edit cells: Cells, edit fuel: Int, edit anchors: 
 
 pub fn Express.land_column(edit self, edit cells: Cells, column: Cell, edit anchors: Anchors) {
   if @landing is some(landing) { landing.land(edit @fall, edit cells, column, edit anchors) }
+}
+
+pub fn Express.may_change_around(self, grid: Grid, cell: Cell) -> Bool {
+  @landing is some(landing) and landing.may_change_around(grid, cell)
+}
+
+pub fn Express.draw_landing(self, edit sketch: Sketch, column: Cell) -> Size {
+  if @landing is some(landing) { landing.draw(@fall, edit sketch, column) } else { 0 }
 }
 
 // Where the block that's seen at some height is still stored, or none if it's air.

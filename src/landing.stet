@@ -7,10 +7,11 @@ import ./blocks { have_same_counts }
 import ./cells { Cells }
 import ./drops { PieceId }
 import ./fall { Fall, stop }
-import ./grid { Cell, Grid, Row, units_to_pass }
+import ./grid { Cell, Grid, Patch, Row, units_to_pass }
 import ./materials { Material }
 import ./piece { Piece, Position }
 import ./regions { Region }
+import ./sketch { Sketch }
 import ./words { lowest_bit }
 
 pub type Landing {
@@ -104,6 +105,42 @@ pub fn Landing.uncover(
   }
 
   cost
+}
+
+// Whether a cell, or one that touches it or is under those, may have blocks leave or arrive.
+pub fn Landing.may_change_around(self, grid: Grid, cell: Cell) -> Bool {
+  (x, z) = grid.place_of(grid.column_of(cell))
+  place = Position { x, y: @bounds.low.y, z }
+  @bounds.meets(Region { low: place, high: place })
+    and grid.layer_of(cell) + 1 >= (@bounds.low.y - @longest_drop) >> 6
+}
+
+// Draws a column as it will be once it has landed, and returns what that cost.
+pub fn Landing.draw(self, fall: Fall, edit sketch: Sketch, column: Cell) -> Size {
+  grid = sketch.cells.grid
+  var arrivals = List<(Patch, Material)>(), moved: Size = 0
+  for layer in Int(@low_layer)..=@high_layer {
+    cell = grid.cell_in(column, layer)
+    if fall.in_pieces(cell) == 0 { continue }
+
+    fall.owners.each(cell, (piece, bits) => {
+      var rest = if piece == stop { 0 } else { bits }
+      while rest != 0 {
+        (material, alike) = sketch.lowest_alike(cell, rest)
+        for part in grid.lowered(cell, alike, fall.drops.of(piece)) {
+          if part.bits != 0 { arrivals.push((part, material)) }
+        }
+
+        rest &= ~alike
+      }
+    })
+
+    sketch.fill(cell, fall.in_pieces(cell), none)
+    moved += 1
+  }
+
+  for (part, material) in arrivals { sketch.fill(part.cell, part.bits, material) }
+  moved + units_to_pass(Int(@high_layer) - @low_layer + 1 - moved)
 }
 
 // Works until everything has landed, and then returns true, or until the fuel is gone.

@@ -11,7 +11,11 @@ data Coat { bits: u64, material: Material }
 // No block is in two coats, and no coat is empty.
 data Redrawn { solid: u64, rigid: u64, coats: List<Coat> = [] }
 
-pub type Sketch { pub readonly cells: read Cells, redrawn: Map<Cell, Redrawn> = Map() }
+pub type Sketch {
+  pub readonly cells: read Cells,
+  redrawn: Map<Cell, Redrawn> = Map(),
+  pub landed: Set<Cell> = Set(),  // The columns in which the world's landings have been drawn.
+}
 
 pub fn Sketch.new(cells: Cells) -> Sketch { Sketch { cells } }
 
