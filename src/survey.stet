@@ -1,0 +1,221 @@
+// Finds how well some blocks of a sketch are supported, from the blocks alone. So it's right
+// however far behind the main stages are.
+//
+// It keeps the level that each block has by the paths among the blocks that it has visited, which
+// may be too low. To be sure of one, it asks backward from there for more, as far as the joints
+// would let that come.
+import ./collapse { Collapse }
+import ./flood { Flood }
+import ./givers { Givers }
+import ./grid { Cell, Patch, units_to_pass }
+import ./materials { Level }
+import ./notes { Note, NoteId, Notes }
+import ./sketch { Sketch }
+import ./ways { Way, ways_from }
+import ./words { lowest_run, runs_through }
+
+pub type OutOfFuel {}
+
+// This has to be called before each unit of work.
+pub inline fn spend(edit fuel: Int) fails OutOfFuel {
+  if fuel <= 0 { fail OutOfFuel {} }
+  fuel -= 1
+}
+
+data Spot { note: NoteId, visited: u64 = 0 }
+
+pub type Survey {
+  collapse: read Collapse,
+  pub sketch: Sketch,
+  pub readonly top: Level,  // The level of an anchored block.
+  spots: Map<Cell, Spot> = Map(),
+  notes: Notes,
+  offers: Givers = Givers(),  // Higher levels that visited blocks are about to get.
+
+  // How many of a column's lowest cells have been seen to have no air.
+  full_layers: Map<Cell, Int> = Map(),
+  owed: Size = 0,  // For looking through columns.
+}
+
+// The sketch's blocks mustn't be edited from now on.
+pub fn Survey.new(collapse: Collapse, take sketch: Sketch) -> Survey {
+  longest = sketch.cells.longest_reach
+  Survey { collapse, sketch, top: Int(longest) + 1, notes: Notes(longest) }
+}
+
+// This has to be called before a cell, or one that touches it, is looked at.
+pub inline fn Survey.uncover(edit self, cell: Cell) {
+  @owed += @collapse.uncover(edit @sketch, cell)
+}
+
+// Returns what has been done besides the turns themselves, since the last call.
+pub inline fn Survey.take_cost(edit self) -> Size { replace(edit @owed, 0) }
+
+// A cell's spot starts out knowing of the blocks that are stacked on the ground.
+inline fn Survey.spot(edit self, cell: Cell) -> Spot { @spots.get(cell) else @add_spot(cell) }
+
+fn Survey.add_spot(edit self, cell: Cell) -> Spot {
+  solid = @sketch.solid(cell)
+  anchored = if (solid & 1) != 0 and @is_over_solid_ground(cell) { lowest_run(solid) } else { 0 }
+  spot = Spot { note: @notes.add(Note { anchored, flags: 0, pattern: 0 }) }
+  @spots[cell] = spot
+  spot
+}
+
+fn Survey.is_over_solid_ground(edit self, cell: Cell) -> Bool {
+  grid = @sketch.cells.grid
+  (column, layer) = (grid.column_of(cell), grid.layer_of(cell))
+  if layer == 0 { return true }
+
+  edit full = @full_layers.get_or_insert(column, 0)
+  at_start = full
+  while full < layer and @sketch.solid(grid.cell_in(column, full)) == u64.max_value() { full += 1 }
+  @owed += units_to_pass(full - at_start)
+  full >= layer
+}
+
+// Which of some solid blocks aren't known to have a level.
+pub inline fn Survey.under(edit self, patch: Patch, level: Level) -> u64 {
+  require level >= 1
+
+  note = @spot(patch.cell).note
+  patch.bits & ~@notes.above_level(note, patch.bits, level - 1)
+}
+
+// Visits those of some solid blocks that are known to be supported, a level at a time.
+inline fn Survey.each_level(edit self, patch: Patch, visit: fn(u64, Level)) {
+  id = @spot(patch.cell).note
+  anchored = patch.bits & @notes.at(id).anchored
+  if anchored != 0 { visit(anchored, @top) }
+  var rest = patch.bits & @notes.at(id).carried()
+  while rest != 0 {
+    (level, alike) = @notes.lowest_level(id, rest)
+    visit(rest & alike, level)
+    rest &= ~alike
+  }
+}
+
+// The levels that some blocks would get by some ways from them, for each of those that leads to a
+// block that's known to be supported.
+pub fn Survey.levels_by(edit self, from: Patch, ways: [Way]) -> List<(u64, Level)> {
+  var found = List<(u64, Level)>()
+  top = @top
+  for way in ways {
+    @each_level(way.to, (bits, level) => {
+      passed = way.joint.passes(level, top)
+      if passed > 0 { found.push((way.back(from, bits), passed)) }
+    })
+  }
+
+  found
+}
+
+// Lets some whole runs have support from what touches them, now and from now on.
+fn Survey.link(edit self, runs: Patch, ways: [Way]) {
+  fresh = runs.bits & ~@spot(runs.cell).visited
+  if fresh == 0 { return }
+
+  @spots[runs.cell].visited |= fresh
+  for (bits, level) in @levels_by(runs, ways) { @offer(Patch { ..runs, bits }, level) }
+}
+
+inline fn Survey.offer(edit self, patch: Patch, level: Level) {
+  bits = @under(patch, level)
+  if bits != 0 { @offers.push(Patch { ..patch, bits }, level) }
+}
+
+// Visits the runs through some blocks. They get their support at the next `spread`.
+pub fn Survey.visit(edit self, patch: Patch) {
+  runs = Patch { ..patch, bits: runs_through(patch.bits, @sketch.solid(patch.cell)) }
+  if (runs.bits & ~@spot(patch.cell).visited) != 0 { @link(runs, ways_from(@sketch, runs)) }
+}
+
+// Passes support on through the visited blocks, highest first.
+pub fn Survey.spread(edit self, edit fuel: Int) fails OutOfFuel {
+  loop {
+    level = @offers.highest_level()
+    offer = @offers.pop() else return
+    bits = runs_through(@under(offer, level), @sketch.solid(offer.cell))
+    if bits == 0 { continue }
+
+    spend(edit fuel)
+    @raise(Patch { ..offer, bits }, level)
+  }
+}
+
+fn Survey.raise(edit self, runs: Patch, level: Level) {
+  id = @spot(runs.cell).note
+  if level == @top {
+    @notes.at(id).anchor(runs.bits, 0)
+  } else {
+    @notes.set_level(id, runs.bits, level)
+  }
+
+  for way in ways_from(@sketch, runs) {
+    passed = way.joint.passes(level, @top)
+    if passed > 0 {
+      @offer(Patch { ..way.to, bits: way.to.bits & @spot(way.to.cell).visited }, passed)
+    }
+  }
+}
+
+// Works until each of some solid blocks is known to have `enough` of a level, or else its level is
+// exact. If that's 0, then so is the level of each unsupported block that's in its piece.
+//
+// It goes in rounds. Each asks for one more than the blocks have, until some support has turned up
+// and the round is twice as long as the last. The last round asks all that it can, and gets
+// nothing.
+pub fn Survey.trace(edit self, take blocks: List<Patch>, enough: Level, edit fuel: Int)
+    fails OutOfFuel {
+  var length = 0
+  loop {
+    var flood = Flood(), asked = List<(Patch, Level)>()
+    fuel -= units_to_pass(blocks.size)
+    for edit patch in blocks { patch.bits = @under(patch, enough) }
+    blocks.retain(patch => patch.bits != 0)
+    for patch in blocks { @ask_for_more(patch, edit flood) }
+
+    length = max(2 * length, blocks.size)
+    var is_over = false
+    while asked.size < length or @offers.is_empty() {
+      patch = flood.next() else {
+        is_over = true
+        break
+      }
+
+      spend(edit fuel)
+      asked.push(@ask(patch, edit flood))
+      fuel -= @take_cost()
+    }
+
+    @spread(edit fuel)
+    fuel -= units_to_pass(asked.size)
+    if is_over and asked.all(((runs, need)) => @under(runs, need) == runs.bits) { return }
+    length = asked.size
+  }
+}
+
+// The least that's needed is asked for first, since more can only come where that could.
+fn Survey.ask_for_more(edit self, patch: Patch, edit flood: Flood) {
+  top = @top
+  flood.offer(patch.cell, @under(patch, 1), top - 1)
+  @each_level(patch, (bits, level) => flood.offer(patch.cell, bits, top - (level + 1)))
+}
+
+// Passes a need on from the runs through some blocks, and returns them with that need.
+fn Survey.ask(edit self, patch: Patch, edit flood: Flood) -> (Patch, Level) {
+  @uncover(patch.cell)
+  (runs, need) = (flood.reach(patch, @sketch.solid(patch.cell)), @top - flood.level)
+  ways = ways_from(@sketch, runs)
+  @link(runs, ways)
+  for way in ways {
+    // If these blocks are loose, their piece has any others that touch them, whatever the joint.
+    joined = if need == 1 { @under(way.to, 1) } else { 0 }
+    flood.offer(way.to.cell, joined, flood.level)
+    if way.joint.needs(need, @top) is some(more) {
+      flood.offer(way.to.cell, @under(way.to, more) & ~joined, @top - more)
+    }
+  }
+
+  (runs, need)
+}
