@@ -4,6 +4,8 @@ import ./cells { Cells }
 import ./collapse { Collapse }
 import ./draft { Draft }
 import ./fall { Fall }
+import ./grid { units_to_pass }
+import ./inquiry { Inquiry }
 import ./levels { Levels }
 import ./materials { Material }
 import ./piece { Piece, Position }
@@ -29,10 +31,13 @@ pub fn answer(cells: Cells, collapse: Collapse, edits: [Edit], budget: Int) -> P
     if fuel < 0 { return :cant_tell }
   }
 
-  if not collapse.is_idle() { return :cant_tell }
-
   var fall = Fall.sparse()
-  is_decided = rehearse(cells, edits, edit fall, edit fuel)
+  is_decided = if collapse.is_idle() {
+    rehearse(cells, edits, edit fall, edit fuel)
+  } else {
+    inquire(cells, collapse, edits, edit fall, edit fuel)
+  }
+
   if is_decided and fall.is_planned() and fuel >= 0 { :pieces(fall.release()) } else { :cant_tell }
 }
 
@@ -50,4 +55,26 @@ fn rehearse(cells: Cells, edits: [Edit], edit fall: Fall, edit fuel: Int) -> Boo
   levels.run(edit draft, edit fuel, edit fall)
   fall.run(draft, edit fuel)
   anchors.are_exact() and levels.are_exact()
+}
+
+// The same for a world that isn't settled, where only the blocks themselves can be trusted.
+fn inquire(
+  cells: Cells,
+  collapse: Collapse,
+  edits: [Edit],
+  edit fall: Fall,
+  edit fuel: Int,
+) -> Bool {
+  var inquiry = Inquiry(cells, collapse)
+  for change in edits {
+    change.region().each_patch(cells.grid, patch => {
+      if fuel >= 0 { fuel -= inquiry.fill(patch, change.material) }
+    })
+  }
+
+  pieces = inquiry.find_pieces(edit fuel) catch _ { return false }
+  for piece in pieces { fall.add_piece(piece) }
+  fuel -= units_to_pass(fall.members.size)
+  fall.run(Draft(inquiry.into_sketch()), edit fuel)
+  true
 }

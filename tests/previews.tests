@@ -84,6 +84,13 @@ test "pieces drop together, and what would break after landing isn't listed" {
     == [(3, 5)]
 }
 
+test "a preview counts the edits that haven't been followed up yet" {
+  var world = bridge()
+  world.dig(at(9, 5, 0))
+  expect foreseen(world, [put(at(9, 5, 0), stone)]).is_empty()
+  expect foreseen(world, [put(at(9, 10, 0), stone)]) == [(9, 1)]
+}
+
 fn any_twins(seed: u32) -> Twins {
   match seed % 4 {
     0..=1 => Twins(seed)
@@ -110,5 +117,19 @@ test "a preview of a settled world has exactly the model's pieces and drops" (se
     twins.settle()
     for _ in 0..3 { ask_at_random(edit twins) }
     for _ in 0..twins.rng.between(1, 4) { twins.edit_at_random() }
+  }
+}
+
+test "a preview is right at any moment of small and big falls" (seed: u32) {
+  set_time_limit(120s)
+  var twins = any_twins(seed)
+  twins.make_room_for_a_slab(16)
+  most = 1 << twins.rng.between(2, 8)
+  for _ in 0..24 {
+    if twins.world.is_settled() or twins.rng.chance(0.03) { twins.rebuild_the_slab() }
+    fall = twins.world.step(twins.rng.between(most / 8, most))
+    twins.follow(fall)
+    if twins.rng.chance(0.3) { twins.edit_at_random() }
+    if not fall.is_empty() or twins.rng.chance(0.3) { ask_at_random(edit twins) }
   }
 }
