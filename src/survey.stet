@@ -22,7 +22,11 @@ pub inline fn spend(edit fuel: Int) fails OutOfFuel {
   fuel -= 1
 }
 
-data Spot { note: NoteId, visited: u64 = 0 }
+data Spot {
+  note: NoteId,
+  visited: u64 = 0,
+  traced: u64 = 0,  // Those that a finished round has asked for any support at all.
+}
 
 pub type Survey {
   collapse: read Collapse,
@@ -160,38 +164,40 @@ fn Survey.raise(edit self, runs: Patch, level: Level) {
 }
 
 // Works until each of some solid blocks is known to have `enough` of a level, or else its level is
-// exact. If that's 0, then so is the level of each unsupported block that's in its piece.
+// exact. If that's 0, it's then known just where its piece ends.
 //
-// It goes in rounds. Each asks for one more than the blocks have, until some support has turned up
-// and the round is twice as long as the last. The last round asks all that it can, and gets
-// nothing.
+// It goes in rounds, which ask for one more than the blocks have, until one has asked everywhere
+// that it could. A round that has turned up some support may be asking for too little, and so too
+// widely. So it's cut short, once it's twice as long as the last.
 pub fn Survey.trace(edit self, take blocks: List<Patch>, enough: Level, edit fuel: Int)
     fails OutOfFuel {
   var length = 0
   loop {
-    var flood = Flood(), asked = List<(Patch, Level)>()
+    var flood = Flood(), unsupported = List<Patch>()
     fuel -= units_to_pass(blocks.size)
-    for edit patch in blocks { patch.bits = @under(patch, enough) }
+    for edit patch in blocks {
+      patch.bits = @under(patch, enough) & ~@spot(patch.cell).traced
+    }
+
     blocks.retain(patch => patch.bits != 0)
     for patch in blocks { @ask_for_more(patch, edit flood) }
 
-    length = max(2 * length, blocks.size)
-    var is_over = false
-    while asked.size < length or @offers.is_empty() {
-      patch = flood.next() else {
-        is_over = true
-        break
-      }
-
+    least = max(2 * length, blocks.size)
+    length = 0
+    var next = flood.next()
+    while next is some(patch) and (length < least or @offers.is_empty()) {
       spend(edit fuel)
-      asked.push(@ask(patch, edit flood))
+      @ask(patch, edit flood, edit unsupported)
       fuel -= @take_cost()
+      length += 1
+      next = flood.next()
     }
 
     @spread(edit fuel)
-    fuel -= units_to_pass(asked.size)
-    if is_over and asked.all(((runs, need)) => @under(runs, need) == runs.bits) { return }
-    length = asked.size
+    if next is none {
+      for runs in unsupported { @spots[runs.cell].traced |= runs.bits }
+      return
+    }
   }
 }
 
@@ -202,20 +208,19 @@ fn Survey.ask_for_more(edit self, patch: Patch, edit flood: Flood) {
   @each_level(patch, (bits, level) => flood.offer(patch.cell, bits, top - (level + 1)))
 }
 
-// Passes a need on from the runs through some blocks, and returns them with that need.
-fn Survey.ask(edit self, patch: Patch, edit flood: Flood) -> (Patch, Level) {
+// Passes a need on from the runs through some blocks, and lists them if they have no level yet.
+fn Survey.ask(edit self, patch: Patch, edit flood: Flood, edit unsupported: List<Patch>) {
   @uncover(patch.cell)
   (runs, need) = (flood.reach(patch, @sketch.solid(patch.cell)), @top - flood.level)
   ways = ways_from(@sketch, runs)
   @link(runs, ways)
+  if need == 1 { unsupported.push(runs) }
   for way in ways {
     // If these blocks are loose, their piece has any others that touch them, whatever the joint.
     joined = if need == 1 { @under(way.to, 1) } else { 0 }
     flood.offer(way.to.cell, joined, flood.level)
     if way.joint.needs(need, @top) is some(more) {
-      flood.offer(way.to.cell, @under(way.to, more) & ~joined, @top - more)
+      flood.offer(way.to.cell, @under(way.to, @top) & ~joined, @top - more)
     }
   }
-
-  (runs, need)
 }
