@@ -171,6 +171,9 @@ fn Survey.raise(edit self, runs: Patch, level: Level) {
 // widely. So it's cut short, once it's twice as long as the last.
 pub fn Survey.trace(edit self, take blocks: List<Patch>, enough: Level, edit fuel: Int)
     fails OutOfFuel {
+  for patch in blocks { @retrace(patch, edit fuel) }
+  @spread(edit fuel)
+
   var length = 0
   loop {
     var flood = Flood(), unsupported = List<Patch>()
@@ -199,6 +202,43 @@ pub fn Survey.trace(edit self, take blocks: List<Patch>, enough: Level, edit fue
       return
     }
   }
+}
+
+// Visits the path that the main stages last knew some blocks to be carried by. If that's still
+// there, it's far less to look at than all that's within reach. If it isn't, no harm is done.
+fn Survey.retrace(edit self, start: Patch, edit fuel: Int) fails OutOfFuel {
+  var next: Patch? = start
+  while next is some(patch) and (@under(patch, 1) & ~@spot(patch.cell).visited) != 0 {
+    spend(edit fuel)
+    next = @climb(patch)
+    fuel -= @take_cost()
+  }
+}
+
+// Visits the runs through some blocks, and returns some that were giving the first its support.
+fn Survey.climb(edit self, patch: Patch) -> Patch? {
+  @uncover(patch.cell)
+  runs = Patch { ..patch, bits: runs_through(patch.bits, @sketch.solid(patch.cell)) }
+  ways = ways_from(@sketch, runs)
+  @link(runs, ways)
+
+  own = @last_known_level(patch)
+  if own == @top { return none }
+  for way in ways {
+    higher = Patch { ..way.to, bits: @sketch.cells.above_level(way.to.cell, way.to.bits, own) }
+    if higher.bits != 0 and way.joint.passes(@last_known_level(higher), @top) >= max(own, 1) {
+      return higher
+    }
+  }
+
+  none
+}
+
+// What the main stages have for the lowest of some blocks. It may be out of date.
+fn Survey.last_known_level(self, patch: Patch) -> Level {
+  (cells, block) = (@sketch.cells, words.lowest_bit(patch.bits))
+  if (cells.anchored(patch.cell) & block) != 0 { return @top }
+  if (cells.carried(patch.cell) & block) != 0 { cells.lowest_level(patch.cell, block).0 } else { 0 }
 }
 
 // The least that's needed is asked for first, since more can only come where that could.
