@@ -28,6 +28,12 @@ data Spot {
   traced: u64 = 0,  // Those that a finished round has asked for any support at all.
 }
 
+data Wish { blocks: Patch, need: Level }
+
+// The flood's level is how far a need is below the top. So the least is asked for first, which
+// covers any greater need of the same blocks. The wishes are the needs that others came from.
+data Round { flood: Flood = Flood(), wishes: List<Wish> = [] }
+
 pub type Survey {
   collapse: read Collapse,
   pub sketch: Sketch,
@@ -167,40 +173,45 @@ fn Survey.raise(edit self, runs: Patch, level: Level) {
 // exact. If that's 0, it's then known just where its piece ends.
 //
 // It goes in rounds, which ask for one more than the blocks have, until one has asked everywhere
-// that it could. A round that has turned up some support may be asking for too little, and so too
-// widely. So it's cut short, once it's twice as long as the last.
+// that it could. Once a block gets what was asked, its round is asking for too little, and so too
+// widely. That's only checked each time that the length has doubled, or most of the work might go
+// on starting over.
 pub fn Survey.trace(edit self, take blocks: List<Patch>, enough: Level, edit fuel: Int)
     fails OutOfFuel {
   for patch in blocks { @retrace(patch, edit fuel) }
   @spread(edit fuel)
 
-  var length = 0
+  var check_at = blocks.size
   loop {
-    var flood = Flood(), unsupported = List<Patch>()
     fuel -= units_to_pass(blocks.size)
     for edit patch in blocks {
       patch.bits = @under(patch, enough) & ~@spot(patch.cell).traced
     }
 
     blocks.retain(patch => patch.bits != 0)
-    for patch in blocks { @ask_for_more(patch, edit flood) }
-
-    least = max(2 * length, blocks.size)
-    length = 0
-    var next = flood.next()
-    while next is some(patch) and (length < least or @offers.is_empty()) {
+    var round = @start_round(blocks), length = 0
+    var next = round.flood.next()
+    while next is some(patch) {
       spend(edit fuel)
-      @ask(patch, edit flood, edit unsupported)
+      @ask(patch, edit round)
       fuel -= @take_cost()
       length += 1
-      next = flood.next()
+      next = round.flood.next()
+      if length < check_at or @offers.is_empty() { continue }
+
+      check_at = 2 * length
+      @spread(edit fuel)
+      fuel -= units_to_pass(round.wishes.size)
+      if round.wishes.any(wish => @under(wish.blocks, wish.need) != wish.blocks.bits) { break }
     }
 
+    if next is not none { continue }
     @spread(edit fuel)
-    if next is none {
-      for runs in unsupported { @spots[runs.cell].traced |= runs.bits }
-      return
+    for wish in round.wishes {
+      if wish.need == 1 { @spots[wish.blocks.cell].traced |= wish.blocks.bits }
     }
+
+    return
   }
 }
 
@@ -241,26 +252,33 @@ fn Survey.last_known_level(self, patch: Patch) -> Level {
   if (cells.carried(patch.cell) & block) != 0 { cells.lowest_level(patch.cell, block).0 } else { 0 }
 }
 
-// The least that's needed is asked for first, since more can only come where that could.
-fn Survey.ask_for_more(edit self, patch: Patch, edit flood: Flood) {
+fn Survey.start_round(edit self, blocks: [Patch]) -> Round {
+  var round = Round {}
   top = @top
-  flood.offer(patch.cell, @under(patch, 1), top - 1)
-  @each_level(patch, (bits, level) => flood.offer(patch.cell, bits, top - (level + 1)))
+  for patch in blocks {
+    round.flood.offer(patch.cell, @under(patch, 1), top - 1)
+    @each_level(patch, (bits, level) => {
+      round.flood.offer(patch.cell, bits, top - (level + 1))
+      round.wishes.push(Wish { blocks: Patch { ..patch, bits }, need: level + 1 })
+    })
+  }
+
+  round
 }
 
-// Passes a need on from the runs through some blocks, and lists them if they have no level yet.
-fn Survey.ask(edit self, patch: Patch, edit flood: Flood, edit unsupported: List<Patch>) {
+// Passes a need on from the runs through some blocks.
+fn Survey.ask(edit self, patch: Patch, edit round: Round) {
   @uncover(patch.cell)
-  (runs, need) = (flood.reach(patch, @sketch.solid(patch.cell)), @top - flood.level)
+  (runs, need) = (round.flood.reach(patch, @sketch.solid(patch.cell)), @top - round.flood.level)
   ways = ways_from(@sketch, runs)
   @link(runs, ways)
-  if need == 1 { unsupported.push(runs) }
+  if need == 1 { round.wishes.push(Wish { blocks: runs, need }) }
   for way in ways {
     // If these blocks are loose, their piece has any others that touch them, whatever the joint.
     joined = if need == 1 { @under(way.to, 1) } else { 0 }
-    flood.offer(way.to.cell, joined, flood.level)
+    round.flood.offer(way.to.cell, joined, @top - 1)
     if way.joint.needs(need, @top) is some(more) {
-      flood.offer(way.to.cell, @under(way.to, @top) & ~joined, @top - more)
+      round.flood.offer(way.to.cell, @under(way.to, @top) & ~joined, @top - more)
     }
   }
 }
