@@ -10,7 +10,7 @@ import ./flood { Flood }
 import ./grid { Cell, Patch, units_to_pass }
 import ./materials { Level, Material }
 import ./sketch { Sketch }
-import ./survey { OutOfFuel, Survey, spend }
+import ./survey { OutOfFuel, Survey }
 import ./ways { ways_from }
 import ./words
 
@@ -26,17 +26,17 @@ pub fn Inquiry.new(cells: Cells, collapse: Collapse) -> Inquiry {
   Inquiry { collapse, before: Sketch(cells), after: Survey(collapse, Sketch(cells)) }
 }
 
-// Makes one cell's part of an edit, and returns what it cost to land any fall there first.
-pub fn Inquiry.fill(edit self, patch: Patch, material: Material?) -> Size {
-  cost = @uncover(patch.cell)
+// Makes one cell's part of an edit. The caller pays for the cell itself.
+pub fn Inquiry.fill(edit self, patch: Patch, material: Material?, edit fuel: Int) fails OutOfFuel {
+  @uncover(patch.cell)
+  @after.spend(edit fuel, 0)
   bits = @after.sketch.fill(patch.cell, patch.bits, material)
   if bits != 0 { @changed.get_or_insert(patch.cell, 0) |= bits }
-  cost
 }
 
-fn Inquiry.uncover(edit self, cell: Cell) -> Size {
+fn Inquiry.uncover(edit self, cell: Cell) {
   @after.uncover(cell)
-  @after.take_cost() + @collapse.uncover(edit @before, cell)
+  @after.owed += @collapse.uncover(edit @before, cell)
 }
 
 // Once the edits have been made, returns whole pieces. They have all of the suspects that are
@@ -48,7 +48,7 @@ pub fn Inquiry.find_pieces(edit self, edit fuel: Int) -> List<List<Patch>> fails
     patch = Patch { cell, bits: bits & @before.solid(cell) }
     if patch.bits == 0 { continue }
 
-    spend(edit fuel)
+    @after.spend(edit fuel)
     replaced.push(patch)
     @add_touching(patch, edit around)
   }
@@ -79,13 +79,13 @@ inline fn Inquiry.changed_in(self, cell: Cell) -> u64 { @changed.get(cell) else 
 fn Inquiry.follow(edit self, replaced: [Patch], edit fuel: Int) fails OutOfFuel {
   var flood = Flood()
   for patch in replaced {
-    spend(edit fuel)
+    @after.spend(edit fuel)
     @enter(patch, edit flood)
   }
 
   while flood.next() is some(patch) {
-    spend(edit fuel)
-    fuel -= @uncover(patch.cell)
+    @after.spend(edit fuel)
+    @uncover(patch.cell)
     @after.visit(patch)
     @after.spread(edit fuel)
     @pass_on(patch, edit flood)
@@ -123,14 +123,14 @@ inline fn Inquiry.at_risk(edit self, patch: Patch, level: Level) -> u64 {
 // Floods each piece that has a suspect. The suspects have to have been traced.
 fn Inquiry.gather(edit self, edit fuel: Int) -> List<List<Patch>> fails OutOfFuel {
   var pieces = List<List<Patch>>(), flood = Flood()
-  fuel -= units_to_pass(@suspects.size)
+  @after.spend(edit fuel, units_to_pass(@suspects.size))
   for suspect in @suspects.take() {
     var rest = @after.under(suspect, 1)
     while rest != 0 {
       var piece = List<Patch>()
       flood.offer(suspect.cell, words.lowest_bit(rest), 0)
       while flood.next() is some(patch) {
-        spend(edit fuel)
+        @after.spend(edit fuel)
         piece.push(@join(patch, edit flood))
       }
 
@@ -139,6 +139,7 @@ fn Inquiry.gather(edit self, edit fuel: Int) -> List<List<Patch>> fails OutOfFue
     }
   }
 
+  @after.spend(edit fuel, units_to_pass(pieces.sum(piece => piece.size)))  // To hand them over.
   pieces
 }
 

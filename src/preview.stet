@@ -4,13 +4,13 @@ import ./cells { Cells }
 import ./collapse { Collapse }
 import ./draft { Draft }
 import ./fall { Fall }
-import ./grid { units_to_pass }
 import ./inquiry { Inquiry }
 import ./levels { Levels }
 import ./materials { Material }
 import ./piece { Piece, Position }
 import ./regions { Region }
 import ./sketch { Sketch }
+import ./survey { OutOfFuel }
 
 // Fills a box with a material, or with air for none. The box includes the two opposite corners,
 // which may come in any order.
@@ -32,18 +32,18 @@ pub fn answer(cells: Cells, collapse: Collapse, edits: [Edit], budget: Int) -> P
   }
 
   var fall = Fall.sparse()
-  is_decided = if collapse.is_idle() {
-    rehearse(cells, edits, edit fall, edit fuel)
+  if collapse.is_idle() {
+    rehearse(cells, edits, edit fall, edit fuel) catch _ { return :cant_tell }
   } else {
-    inquire(cells, collapse, edits, edit fall, edit fuel)
+    inquire(cells, collapse, edits, edit fall, edit fuel) catch _ { return :cant_tell }
   }
 
-  if is_decided and fall.is_planned() and fuel >= 0 { :pieces(fall.release()) } else { :cant_tell }
+  if fall.is_planned() and fuel >= 0 { :pieces(fall.release()) } else { :cant_tell }
 }
 
 // Runs the main stages on a draft of a settled world, so it costs what the edits themselves would.
-// Returns whether they got as far as knowing what's loose.
-fn rehearse(cells: Cells, edits: [Edit], edit fall: Fall, edit fuel: Int) -> Bool {
+// It fails unless they get as far as knowing what's loose.
+fn rehearse(cells: Cells, edits: [Edit], edit fall: Fall, edit fuel: Int) fails OutOfFuel {
   var draft = Draft(Sketch(cells)), anchors = Anchors.sparse(), levels = Levels.sparse()
   for change in edits {
     change.region().each_patch(cells.grid, patch => {
@@ -53,28 +53,18 @@ fn rehearse(cells: Cells, edits: [Edit], edit fall: Fall, edit fuel: Int) -> Boo
 
   anchors.run(edit draft, edit fuel, edit levels, edit fall)
   levels.run(edit draft, edit fuel, edit fall)
+  if not anchors.are_exact() or not levels.are_exact() { fail OutOfFuel {} }
   fall.run(draft, edit fuel)
-  anchors.are_exact() and levels.are_exact()
 }
 
 // The same for a world that isn't settled, where only the blocks themselves can be trusted.
-fn inquire(
-  cells: Cells,
-  collapse: Collapse,
-  edits: [Edit],
-  edit fall: Fall,
-  edit fuel: Int,
-) -> Bool {
+fn inquire(cells: Cells, collapse: Collapse, edits: [Edit], edit fall: Fall, edit fuel: Int)
+    fails OutOfFuel {
   var inquiry = Inquiry(cells, collapse)
   for change in edits {
-    change.region().each_patch(cells.grid, patch => {
-      if fuel >= 0 { fuel -= inquiry.fill(patch, change.material) }
-    })
+    change.region().each_patch(cells.grid, patch => inquiry.fill(patch, change.material, edit fuel))
   }
 
-  pieces = inquiry.find_pieces(edit fuel) catch _ { return false }
-  for piece in pieces { fall.add_piece(piece) }
-  fuel -= units_to_pass(fall.members.size)
+  for piece in inquiry.find_pieces(edit fuel) { fall.add_piece(piece) }
   fall.run(Draft(inquiry.into_sketch()), edit fuel)
-  true
 }

@@ -38,7 +38,7 @@ pub fn Region.patch(self, grid: Grid, number: Int) -> Patch {
 }
 
 // Visits the region's blocks in each of its cells, in the order that `World.fill` changes them.
-pub fn Region.each_patch(self, grid: Grid, visit: fn(Patch)) {
+pub fn Region.each_patch<E>(self, grid: Grid, visit: fn(Patch) fails E) fails E {
   for z in @low.z..=@high.z {
     for layer in (@low.y >> 6)..=(@high.y >> 6) {
       bits = words.in_layer(layer, @low.y, @high.y)

@@ -14,13 +14,7 @@ import ./sketch { Sketch }
 import ./ways { Way, ways_from }
 import ./words { lowest_run, runs_through }
 
-pub type OutOfFuel {}
-
-// This has to be called before each unit of work.
-pub inline fn spend(edit fuel: Int) fails OutOfFuel {
-  if fuel <= 0 { fail OutOfFuel {} }
-  fuel -= 1
-}
+pub data OutOfFuel {}
 
 data Spot {
   note: NoteId,
@@ -44,7 +38,7 @@ pub type Survey {
 
   // How many of a column's lowest cells have been seen to have no air.
   full_layers: Map<Cell, Int> = Map(),
-  owed: Size = 0,  // For looking through columns.
+  pub owed: Size = 0,  // For landing and looking through columns.
 }
 
 // The sketch's blocks mustn't be edited from now on.
@@ -58,8 +52,12 @@ pub inline fn Survey.uncover(edit self, cell: Cell) {
   @owed += @collapse.uncover(edit @sketch, cell)
 }
 
-// Returns what has been done besides the turns themselves, since the last call.
-pub inline fn Survey.take_cost(edit self) -> Size { replace(edit @owed, 0) }
+// Pays for some units that are about to be done, and for what's owed. This has to be called before
+// each turn, so that no more than one turn is ever owed for.
+pub inline fn Survey.spend(edit self, edit fuel: Int, units: Size = 1) fails OutOfFuel {
+  fuel -= replace(edit @owed, 0) + units
+  if fuel < 0 { fail OutOfFuel {} }
+}
 
 // A cell's spot starts out knowing of the blocks that are stacked on the ground.
 inline fn Survey.spot(edit self, cell: Cell) -> Spot { @spots.get(cell) else @add_spot(cell) }
@@ -148,7 +146,7 @@ pub fn Survey.spread(edit self, edit fuel: Int) fails OutOfFuel {
     bits = runs_through(@under(offer, level), @sketch.solid(offer.cell))
     if bits == 0 { continue }
 
-    spend(edit fuel)
+    @spend(edit fuel)
     @raise(Patch { ..offer, bits }, level)
   }
 }
@@ -183,7 +181,7 @@ pub fn Survey.trace(edit self, take blocks: List<Patch>, enough: Level, edit fue
 
   var check_at = blocks.size
   loop {
-    fuel -= units_to_pass(blocks.size)
+    @spend(edit fuel, units_to_pass(blocks.size))
     for edit patch in blocks {
       patch.bits = @under(patch, enough) & ~@spot(patch.cell).traced
     }
@@ -192,16 +190,15 @@ pub fn Survey.trace(edit self, take blocks: List<Patch>, enough: Level, edit fue
     var round = @start_round(blocks), length = 0
     var next = round.flood.next()
     while next is some(patch) {
-      spend(edit fuel)
+      @spend(edit fuel)
       @ask(patch, edit round)
-      fuel -= @take_cost()
       length += 1
       next = round.flood.next()
       if length < check_at or @offers.is_empty() { continue }
 
       check_at = 2 * length
       @spread(edit fuel)
-      fuel -= units_to_pass(round.wishes.size)
+      @spend(edit fuel, units_to_pass(round.wishes.size))
       if round.wishes.any(wish => @under(wish.blocks, wish.need) != wish.blocks.bits) { break }
     }
 
@@ -220,10 +217,11 @@ pub fn Survey.trace(edit self, take blocks: List<Patch>, enough: Level, edit fue
 fn Survey.retrace(edit self, start: Patch, edit fuel: Int) fails OutOfFuel {
   var next: Patch? = start
   while next is some(patch) and (@under(patch, 1) & ~@spot(patch.cell).visited) != 0 {
-    spend(edit fuel)
+    @spend(edit fuel)
     next = @climb(patch)
-    fuel -= @take_cost()
   }
+
+  @spend(edit fuel, 0)
 }
 
 // Visits the runs through some blocks, and returns some that were giving the first its support.
