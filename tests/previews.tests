@@ -133,3 +133,23 @@ test "a preview is right at any moment of small and big falls" (seed: u32) {
     if not fall.is_empty() or twins.rng.chance(0.3) { ask_at_random(edit twins) }
   }
 }
+
+test "asking changes no read, step or later preview" (seed: u32) {
+  set_time_limit(120s)
+  var twins = any_twins(seed)
+  twins.make_room_for_a_slab(16)
+  twins.rebuild_the_slab()
+  var unasked = copy twins.world
+  for _ in 0..12 {
+    (edits, _) = twins.make_up_a_question()
+    expect twins.world.preview(edits + [put(at(-1, 0, 0), none)]) fails :outside(_)
+    for budget in [twins.rng.below(20), plenty] { _ = twins.world.preview(edits, budget) }
+    expect twins.world.preview(edits) == (copy unasked).preview(edits)
+    twins.expect_alike()
+
+    budget = twins.rng.below(400)
+    fall = twins.world.step(budget)
+    twins.follow(fall)
+    expect fall == unasked.step(budget) and twins.world.is_settled() == unasked.is_settled()
+  }
+}
