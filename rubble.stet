@@ -135,6 +135,12 @@ inline fn World.check(self, change: Edit) fails EditError {
 // would for the first edit that's refused. The budget is in a step's units, and is never doubled.
 pub fn World.preview(self, edits: [Edit], budget: Int = frame_budget) -> Preview fails EditError {
   require budget >= 0
+  claim preview.units_done() <= budget
+  claim fails == edits.any(change => {
+    not @contains(change.from)
+      or not @contains(change.to)
+      or (change.material is some(solid) and not @cells.has_material(solid))
+  })
 
   for change in edits { @check(change) }
   preview.answer(@cells, @collapse, edits, budget)

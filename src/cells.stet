@@ -122,8 +122,18 @@ pub inline fn Cells.made_of(self, cell: Cell, material: Material) -> u64 {
   @slots[cell].solid & @in_pattern(cell, material)
 }
 
-// Where a cell's pattern has a material, even if there's air there.
+// What a cell's pattern has for a block, even if there's air there.
+pub spec fn Cells.pattern_at(self, cell: Cell, bit: Int) -> Int {
+  require 0 <= bit < 64
+
+  @patterns.material(@uses.get(cell) else 0, bit)
+}
+
 pub inline fn Cells.in_pattern(self, cell: Cell, material: Material) -> u64 {
+  claim if @has_material(material) {
+    every bit in 0..64 { has(result, bit) == (@pattern_at(cell, bit) == material) }
+  }
+
   @patterns.bits_of(@pattern(cell), material)
 }
 

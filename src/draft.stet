@@ -6,7 +6,6 @@ import ./materials { Level, Material }
 import ./notes { Note, NoteId, Notes }
 import ./sketch { Sketch }
 import ./terrain { Terrain }
-import ./words { has }
 
 pub type Draft {
   sketch: Sketch,
@@ -56,19 +55,21 @@ fn Draft.note_id(edit self, cell: Cell) -> NoteId {
 pub Draft is Terrain {
   spec fn stored(self) -> [List<Block>] { @sketch.cells.blocks }
 
-  spec fn is_solid(self, cell: Cell, bit: Int) -> Bool {
-    cell < @sketch.cells.blocks.size and 0 <= bit < 64 and has(@sketch.solid(cell), bit)
-  }
+  spec fn is_solid(self, cell: Cell, bit: Int) -> Bool { @sketch.is_solid(cell, bit) }
 
   spec fn reach_at(self, cell: Cell, bit: Int) -> u16? {
-    if @is_solid(cell, bit) { @sketch.lowest_reach(cell, u64(1) << bit).0 } else { none }
+    if not 0 <= bit < 64 or not @is_solid(cell, bit) { return none }
+    @sketch.cells.reach_of(@sketch.material_at(cell, bit))
   }
 
   inline fn grid(self) -> read Grid { @sketch.cells.grid }
   inline fn longest_reach(self) -> u16 { @sketch.cells.longest_reach }
-  fn solid(self, cell: Cell) -> u64 { @sketch.solid(cell) }
+  inline fn solid(self, cell: Cell) -> u64 { @sketch.solid(cell) }
   fn rigid(self, cell: Cell) -> u64 { @sketch.rigid(cell) }
-  fn lowest_reach(self, cell: Cell, bits: u64) -> (u16, u64) { @sketch.lowest_reach(cell, bits) }
+
+  inline fn lowest_reach(self, cell: Cell, bits: u64) -> (u16, u64) {
+    @sketch.lowest_reach(cell, bits)
+  }
 
   // A race through rows of twins goes a very different way from one that goes a cell at a time. So
   // the cells that would be twins in the world have to be here too, or it might cost far more.

@@ -9,6 +9,7 @@ import ./collapse { Collapse }
 import ./flood { Flood }
 import ./grid { Cell, Patch, units_to_pass }
 import ./materials { Level, Material }
+import ./regions { Region }
 import ./sketch { Sketch }
 import ./survey { OutOfFuel, Survey }
 import ./ways { ways_from }
@@ -26,10 +27,21 @@ pub fn Inquiry.new(cells: Cells, collapse: Collapse) -> Inquiry {
   Inquiry { collapse, before: Sketch(cells), after: Survey(collapse, Sketch(cells)) }
 }
 
-// Makes one cell's part of an edit. The caller pays for the cell itself.
-pub fn Inquiry.fill(edit self, patch: Patch, material: Material?, edit fuel: Int) fails OutOfFuel {
+// Fills a box with a material, or with air for none.
+pub fn Inquiry.make_edit(edit self, region: Region, material: Material?, edit fuel: Int)
+    fails OutOfFuel {
+  claim units_done() <= max(old fuel, 0) - max(fuel, 0)
+
+  for n in 0..region.cell_count() {
+    invariant units_done() <= max(old fuel, 0) - max(fuel, 0)
+
+    @after.spend(edit fuel)
+    @fill(region.patch_to_fill(@before.cells.grid, n), material)
+  }
+}
+
+fn Inquiry.fill(edit self, patch: Patch, material: Material?) {
   @uncover(patch.cell)
-  @after.spend(edit fuel, 0)
   bits = @after.sketch.fill(patch.cell, patch.bits, material)
   if bits != 0 { @changed.get_or_insert(patch.cell, 0) |= bits }
 }
@@ -42,8 +54,12 @@ fn Inquiry.uncover(edit self, cell: Cell) {
 // Once the edits have been made, returns whole pieces. They have all of the suspects that are
 // loose.
 pub fn Inquiry.find_pieces(edit self, edit fuel: Int) -> List<List<Patch>> fails OutOfFuel {
+  claim units_done() <= max(old fuel, 0) - max(fuel, 0)
+
   var replaced = List<Patch>(), around = List<Patch>()
   for cell, bits in copy @changed {
+    invariant units_done() <= max(old fuel, 0) - max(fuel, 0)
+
     @suspect(Patch { cell, bits })
     patch = Patch { cell, bits: bits & @before.solid(cell) }
     if patch.bits == 0 { continue }
@@ -57,6 +73,16 @@ pub fn Inquiry.find_pieces(edit self, edit fuel: Int) -> List<List<Patch>> fails
   @follow(replaced, edit fuel)
   @after.trace(@suspects, 1, edit fuel)
   @gather(edit fuel)
+}
+
+// How many units of an inquiry a call has done. Each is a cell.
+pub spec fn units_done() -> Int {
+  Inquiry.fill.calls.size
+    + Inquiry.add_touching.calls.size
+    + Inquiry.enter.calls.size
+    + Inquiry.pass_on.calls.size
+    + Inquiry.join.calls.size
+    + survey.units_done()
 }
 
 fn Inquiry.suspect(edit self, patch: Patch) {
@@ -77,13 +103,19 @@ inline fn Inquiry.changed_in(self, cell: Cell) -> u64 { @changed.get(cell) else 
 // Suspects whatever may have relied on the blocks that have been dug or replaced. The levels of the
 // blocks that touched them have to be exact.
 fn Inquiry.follow(edit self, replaced: [Patch], edit fuel: Int) fails OutOfFuel {
+  claim units_done() <= max(old fuel, 0) - max(fuel, 0)
+
   var flood = Flood()
   for patch in replaced {
+    invariant units_done() <= max(old fuel, 0) - max(fuel, 0)
+
     @after.spend(edit fuel)
     @enter(patch, edit flood)
   }
 
   while flood.next() is some(patch) {
+    invariant units_done() <= max(old fuel, 0) - max(fuel, 0)
+
     @after.spend(edit fuel)
     @uncover(patch.cell)
     @after.visit(patch)
@@ -122,14 +154,22 @@ inline fn Inquiry.at_risk(edit self, patch: Patch, level: Level) -> u64 {
 
 // Floods each piece that has a suspect. The suspects have to have been traced.
 fn Inquiry.gather(edit self, edit fuel: Int) -> List<List<Patch>> fails OutOfFuel {
+  claim units_done() <= max(old fuel, 0) - max(fuel, 0)
+
   var pieces = List<List<Patch>>(), flood = Flood()
   @after.spend(edit fuel, units_to_pass(@suspects.size))
   for suspect in @suspects.take() {
+    invariant units_done() <= max(old fuel, 0) - max(fuel, 0)
+
     var rest = @after.under(suspect, 1)
     while rest != 0 {
+      invariant units_done() <= max(old fuel, 0) - max(fuel, 0)
+
       var piece = List<Patch>()
       flood.offer(suspect.cell, words.lowest_bit(rest), 0)
       while flood.next() is some(patch) {
+        invariant units_done() <= max(old fuel, 0) - max(fuel, 0)
+
         @after.spend(edit fuel)
         piece.push(@join(patch, edit flood))
       }

@@ -23,15 +23,9 @@ pub type Preview = cant_tell | pieces(List<Piece>)
 
 // The edits have to be inside the world, and of its materials.
 pub fn answer(cells: Cells, collapse: Collapse, edits: [Edit], budget: Int) -> Preview {
-  if edits.is_empty() { return :pieces([]) }
+  claim units_done() <= max(budget, 0)
 
-  var fuel = budget
-  for change in edits {
-    fuel -= change.region().cell_count()
-    if fuel < 0 { return :cant_tell }
-  }
-
-  var fall = Fall.sparse()
+  var fall = Fall.sparse(), fuel = budget
   if collapse.is_idle() {
     rehearse(cells, edits, edit fall, edit fuel) catch _ { return :cant_tell }
   } else {
@@ -41,14 +35,33 @@ pub fn answer(cells: Cells, collapse: Collapse, edits: [Edit], budget: Int) -> P
   if fall.is_planned() and fuel >= 0 { :pieces(fall.release()) } else { :cant_tell }
 }
 
+// How many units of work a call has done on a preview.
+pub spec fn units_done() -> Int {
+  Draft.fill.calls.size
+    + anchors.units_done()
+    + levels.units_done()
+    + inquiry.units_done()
+    + fall.units_done()
+}
+
 // Runs the main stages on a draft of a settled world, so it costs what the edits themselves would.
 // It fails unless they get as far as knowing what's loose.
 fn rehearse(cells: Cells, edits: [Edit], edit fall: Fall, edit fuel: Int) fails OutOfFuel {
+  claim units_done() <= max(old fuel, 0) - max(fuel, 0)
+
   var draft = Draft(Sketch(cells)), anchors = Anchors.sparse(), levels = Levels.sparse()
   for change in edits {
-    change.region().each_patch(cells.grid, patch => {
+    invariant units_done() <= max(old fuel, 0) - max(fuel, 0)
+
+    region = change.region()
+    for n in 0..region.cell_count() {
+      invariant units_done() <= max(old fuel, 0) - max(fuel, 0)
+
+      if fuel <= 0 { fail OutOfFuel {} }
+      fuel -= 1
+      patch = region.patch_to_fill(cells.grid, n)
       if draft.fill(patch.cell, patch.bits, change.material) { anchors.add_change(patch.cell) }
-    })
+    }
   }
 
   anchors.run(edit draft, edit fuel, edit levels, edit fall)
@@ -60,9 +73,13 @@ fn rehearse(cells: Cells, edits: [Edit], edit fall: Fall, edit fuel: Int) fails 
 // The same for a world that isn't settled, where only the blocks themselves can be trusted.
 fn inquire(cells: Cells, collapse: Collapse, edits: [Edit], edit fall: Fall, edit fuel: Int)
     fails OutOfFuel {
+  claim units_done() <= max(old fuel, 0) - max(fuel, 0)
+
   var inquiry = Inquiry(cells, collapse)
   for change in edits {
-    change.region().each_patch(cells.grid, patch => inquiry.fill(patch, change.material, edit fuel))
+    invariant units_done() <= max(old fuel, 0) - max(fuel, 0)
+
+    inquiry.make_edit(change.region(), change.material, edit fuel)
   }
 
   for piece in inquiry.find_pieces(edit fuel) { fall.add_piece(piece) }

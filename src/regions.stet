@@ -37,16 +37,15 @@ pub fn Region.patch(self, grid: Grid, number: Int) -> Patch {
   Patch { cell, bits: words.in_layer(layer, @low.y, @high.y) }
 }
 
-// Visits the region's blocks in each of its cells, in the order that `World.fill` changes them.
-pub fn Region.each_patch<E>(self, grid: Grid, visit: fn(Patch) fails E) fails E {
-  for z in @low.z..=@high.z {
-    for layer in (@low.y >> 6)..=(@high.y >> 6) {
-      bits = words.in_layer(layer, @low.y, @high.y)
-      for x in @low.x..=@high.x {
-        visit(Patch { cell: grid.cell_in(grid.column_at(x, z), layer), bits })
-      }
-    }
-  }
+// The same, in the order that `World.fill` changes them.
+pub fn Region.patch_to_fill(self, grid: Grid, number: Int) -> Patch {
+  require 0 <= number < @cell_count()
+
+  width = @high.x - @low.x + 1
+  (row, x) = (number / width, @low.x + number % width)
+  (z, layer) = (@low.z + row / @layer_count(), (@low.y >> 6) + row % @layer_count())
+  cell = grid.cell_in(grid.column_at(x, z), layer)
+  Patch { cell, bits: words.in_layer(layer, @low.y, @high.y) }
 }
 
 // Whether two regions overlap, or meet at a face, an edge or a corner.

@@ -3,7 +3,7 @@
 import ./cells { Cells }
 import ./grid { Cell }
 import ./materials { Material }
-import ./words { all_if, lowest_bit }
+import ./words { all_if, has, is_within, lowest_bit }
 
 // The blocks of one material that aren't what their cell's pattern says.
 data Coat { bits: u64, material: Material }
@@ -19,8 +19,38 @@ pub type Sketch {
 
 pub fn Sketch.new(cells: Cells) -> Sketch { Sketch { cells } }
 
+pub spec fn Sketch.is_solid(self, cell: Cell, bit: Int) -> Bool {
+  if @redrawn.get(cell) is some(redrawn) {
+    cell < @cells.blocks.size and 0 <= bit < 64 and has(redrawn.solid, bit)
+  } else {
+    @cells.is_solid(cell, bit)
+  }
+}
+
+pub spec fn Sketch.material_at(self, cell: Cell, bit: Int) -> Int {
+  require 0 <= bit < 64
+
+  under_coats(@coats(cell), @cells.pattern_at(cell, bit), bit)
+}
+
+// The material that a block has once some coats are over it.
+spec fn under_coats(coats: [Coat], material: Int, bit: Int) -> Int {
+  require 0 <= bit < 64
+
+  top = coats.last() else return material
+  if has(top.bits, bit) {
+    top.material
+  } else {
+    under_coats(coats[..coats.size - 1], material, bit)
+  }
+}
+
 pub inline fn Sketch.solid(self, cell: Cell) -> u64 {
-  @redrawn.get(cell)?.solid else @cells.solid(cell)
+  claim cell < @cells.blocks.size
+  claim every bit in 0..64 { has(result, bit) == @is_solid(cell, bit) }
+
+  stored = @cells.solid(cell)
+  @redrawn.get(cell)?.solid else stored
 }
 
 pub inline fn Sketch.rigid(self, cell: Cell) -> u64 {
@@ -33,8 +63,22 @@ inline fn Sketch.coats(self, cell: Cell) -> [Coat] {
 
 // Which of some solid blocks are made of a material.
 fn Sketch.made_of(self, cell: Cell, bits: u64, material: Material) -> u64 {
+  claim is_within(result, bits)
+  claim if @cells.has_material(material) {
+    every bit in 0..64 {
+      has(result, bit) == (has(bits, bit) and @material_at(cell, bit) == material)
+    }
+  }
+
   var found = @cells.in_pattern(cell, material)
-  for coat in @coats(cell) {
+  coats = @coats(cell)
+  for at, coat in coats {
+    invariant if @cells.has_material(material) {
+      every bit in 0..64 {
+        has(found, bit) == (under_coats(coats[..at], @cells.pattern_at(cell, bit), bit) == material)
+      }
+    }
+
     found = (found & ~coat.bits) | (coat.bits & all_if(coat.material == material))
   }
 
@@ -52,6 +96,11 @@ pub fn Sketch.lowest_alike(self, cell: Cell, bits: u64) -> (Material, u64) {
 
 // The reach of the lowest of some solid blocks, and which of them share its material.
 pub fn Sketch.lowest_reach(self, cell: Cell, bits: u64) -> (u16, u64) {
+  claim is_within(result.1, bits)
+  claim every bit in 0..64 {
+    if has(result.1, bit) { @cells.reach_of(@material_at(cell, bit)) == result.0 }
+  }
+
   (material, alike) = @lowest_alike(cell, bits)
   (@cells.reach(material), alike)
 }

@@ -140,7 +140,11 @@ pub fn Survey.visit(edit self, patch: Patch) {
 
 // Passes support on through the visited blocks, highest first.
 pub fn Survey.spread(edit self, edit fuel: Int) fails OutOfFuel {
+  claim units_done() <= max(old fuel, 0) - max(fuel, 0)
+
   loop {
+    invariant units_done() <= max(old fuel, 0) - max(fuel, 0)
+
     level = @offers.highest_level()
     offer = @offers.pop() else return
     bits = runs_through(@under(offer, level), @sketch.solid(offer.cell))
@@ -176,11 +180,20 @@ fn Survey.raise(edit self, runs: Patch, level: Level) {
 // on starting over.
 pub fn Survey.trace(edit self, take blocks: List<Patch>, enough: Level, edit fuel: Int)
     fails OutOfFuel {
-  for patch in blocks { @retrace(patch, edit fuel) }
+  claim units_done() <= max(old fuel, 0) - max(fuel, 0)
+
+  for patch in blocks {
+    invariant units_done() <= max(old fuel, 0) - max(fuel, 0)
+
+    @retrace(patch, edit fuel)
+  }
+
   @spread(edit fuel)
 
   var check_at = blocks.size
   loop {
+    invariant units_done() <= max(old fuel, 0) - max(fuel, 0)
+
     @spend(edit fuel, units_to_pass(blocks.size))
     for edit patch in blocks {
       patch.bits = @under(patch, enough) & ~@spot(patch.cell).traced
@@ -190,6 +203,8 @@ pub fn Survey.trace(edit self, take blocks: List<Patch>, enough: Level, edit fue
     var round = @start_round(blocks), length = 0
     var next = round.flood.next()
     while next is some(patch) {
+      invariant units_done() <= max(old fuel, 0) - max(fuel, 0)
+
       @spend(edit fuel)
       @ask(patch, edit round)
       length += 1
@@ -212,11 +227,20 @@ pub fn Survey.trace(edit self, take blocks: List<Patch>, enough: Level, edit fue
   }
 }
 
+// How many units of surveying a call has done. Each is a cell.
+pub spec fn units_done() -> Int {
+  Survey.climb.calls.size + Survey.ask.calls.size + Survey.raise.calls.size
+}
+
 // Visits the path that the main stages last knew some blocks to be carried by. If that's still
 // there, it's far less to look at than all that's within reach. If it isn't, no harm is done.
 fn Survey.retrace(edit self, start: Patch, edit fuel: Int) fails OutOfFuel {
+  claim units_done() <= max(old fuel, 0) - max(fuel, 0)
+
   var next: Patch? = start
   while next is some(patch) and (@under(patch, 1) & ~@spot(patch.cell).visited) != 0 {
+    invariant units_done() <= max(old fuel, 0) - max(fuel, 0)
+
     @spend(edit fuel)
     next = @climb(patch)
   }

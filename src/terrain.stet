@@ -4,7 +4,7 @@ import ./blocks { Block }
 import ./cells { Cells }
 import ./grid { Cell, Grid }
 import ./materials { Level }
-import ./words { has, is_within }
+import ./words
 
 pub trait Terrain {
   // The blocks that the world really stores.
