@@ -1,6 +1,6 @@
 // Times the package on worlds of about a million columns. Give another side length as the argument.
 import random
-import rubble { Material, Reach, World, at }
+import rubble { Edit, Material, Position, Reach, World, at }
 
 const stone: Material = 0
 const wood: Material = 1
@@ -10,6 +10,7 @@ const reaches: List<Reach> = [:unlimited, :blocks(8), :blocks(2), :blocks(24)]
 
 const height = 256
 const dig_count = 20_000
+const question_count = 1000
 
 // Steps a world until it settles, and reports on the frames.
 fn run_frames(title: Str, edit world: World) {
@@ -43,6 +44,23 @@ fn run_edits(title: Str, edit world: World, change: fn(edit World) fails rubble.
   Console.print("{title}: {Clock.monotonic() - start} for {dig_count}, with {falls} falls")
 }
 
+// Asks about many edits of one block, with the world settled and then with a chip waiting to fall.
+fn run_previews(title: Str, world: World, material: Material?, pick: fn() -> Position) {
+  var busy = copy world
+  busy.place(at(0, height - 1, 0), stone)
+  for (state, asked) in [("settled", world), ("not settled", busy)] {
+    start = Clock.monotonic()
+    var unknown = 0
+    for _ in 0..question_count {
+      block = pick()
+      if asked.preview([Edit { from: block, to: block, material }]) is :cant_tell { unknown += 1 }
+    }
+
+    time = Clock.monotonic() - start
+    Console.print("{title}, {state}: {time} for {question_count}, and {unknown} can't tell")
+  }
+}
+
 fn caves(side: Int) {
   var world = World(side, height, side, reaches), rng = random.new(1)
   world.fill(at(0, 0, 0), at(side - 1, 99, side - 1), stone)
@@ -56,6 +74,13 @@ fn caves(side: Int) {
   run_edits("digging in it", edit world, (edit it) => {
     it.dig(at(rng.below(side), rng.below(110), rng.below(side)))
   })
+
+  run_previews(
+    "asking about a dig",
+    world,
+    none,
+    () => at(rng.below(side), rng.below(110), rng.below(side)),
+  )
 }
 
 fn island(side: Int) {
@@ -69,6 +94,14 @@ fn island(side: Int) {
     it.settle()
     it.dig(at(x, 199, z))
   })
+
+  run_previews(
+    "asking about a plank on it",
+    world,
+    wood,
+    () => at(rng.below(side), 216, rng.below(side)),
+  )
+  run_previews("asking about its pillar", world, none, () => at(0, 100, 0))
 
   world.dig(at(0, 199, 0))
   world.fill(at(0, 0, 0), at(0, 198, 0), none)
@@ -86,6 +119,8 @@ fn roof(side: Int) {
   run_edits("digging in it", edit world, (edit it) => {
     it.dig(at(rng.below(side), 10, rng.below(side)))
   })
+
+  run_previews("asking about a dig", world, none, () => at(rng.below(side), 10, rng.below(side)))
 }
 
 // Random blocks of every material make many runs, many pieces and many falls.
