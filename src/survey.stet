@@ -299,6 +299,8 @@ fn Survey.ask(edit self, patch: Patch, edit round: Round) {
     // If these blocks are loose, their piece has any others that touch them, whatever the joint.
     joined = if need == 1 { @under(way.to, 1) } else { 0 }
     round.flood.offer(way.to.cell, joined, @top - 1)
+
+    // A block that already has enough may have more than is known, unless it's anchored.
     if way.joint.needs(need, @top) is some(more) {
       round.flood.offer(way.to.cell, @under(way.to, @top) & ~joined, @top - more)
     }

@@ -171,6 +171,14 @@ test "a plank on a wide steel roof is traced along the path that carries it" {
   expect world.preview([put(at(36, 6, 36), wood)], 60) == :pieces([])
 }
 
+test "a stone deck is traced to a leg that's 45 blocks away, as README.md says" {
+  var world = World(130, 9, 130, reaches)
+  make(edit world, [post(20, 5, 65, stone), box(at(0, 5, 0), at(129, 5, 129), stone)])
+  expect world.settle().is_empty()
+  unsettle(edit world, at(0, 8, 0))
+  expect world.preview([put(at(20 + 45, 6, 65), wood)]) == :pieces([])
+}
+
 test "a question pays for each cell of what it would bring down, and for the air under that" {
   (height, is_settled) = (each(8, 32_768), each(true, false))
   var world = World(3, height, 500, reaches)
@@ -183,6 +191,13 @@ test "a question pays for each cell of what it would bring down, and for the air
   cut = [put(at(0, top, 1), none)]
   expect world.preview(cut, 498 * (3 + top / 64 / 8)) == :cant_tell
   expect world.preview(cut, plenty) != :cant_tell
+}
+
+test "a question whose last turn goes over its budget gets no answer" {
+  world = World(1, 32_768, 1, reaches)
+  in_the_sky = [put(at(0, 32_767, 0), stone)]
+  expect world.preview(in_the_sky, 511 / 8) == :cant_tell
+  expect world.preview(in_the_sky, 511 / 8 + 10) != :cant_tell
 }
 
 test "a box costs a unit for each of its cells, even if it changes nothing" {

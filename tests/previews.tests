@@ -91,6 +91,16 @@ test "a preview counts the edits that haven't been followed up yet" {
   expect foreseen(world, [put(at(9, 10, 0), stone)]) == [(9, 1)]
 }
 
+test "a far block may rely on a dug one, though all that's near has other support" {
+  // Nothing is known about support yet. A steel beam is also held by wood on each side of the dig.
+  steel: Material = 2
+  var world = World(24, 4, 3, [:unlimited, :blocks(4), :blocks(24)])
+  for (x, z) in [(0, 0), (11, 2), (13, 2)] { world.fill(at(x, 0, z), at(x, 3, z), stone) }
+  world.fill(at(1, 3, 0), at(20, 3, 0), steel)
+  for x in [11, 13] { world.place(at(x, 3, 1), wood) }
+  expect foreseen(world, [put(at(12, 3, 0), none)]) == [(5, 3)]
+}
+
 fn any_twins(seed: u32) -> Twins {
   match seed % 4 {
     0..=1 => Twins(seed)
