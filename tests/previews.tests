@@ -72,8 +72,10 @@ test "a preview fails as filling would, whatever its budget" {
 }
 
 test "only a question with no edits is answered for nothing" {
-  expect bridge().preview([], 0) == :pieces([])
-  expect bridge().preview([put(at(9, 5, 0), none)], 0) == :cant_tell
+  var world = bridge()
+  if each(true, false) { world.dig(at(0, 5, 0)) }
+  expect world.preview([], 0) == :pieces([])
+  expect world.preview([put(at(9, 5, 0), none)], 0) == :cant_tell
 }
 
 test "pieces drop together, and what would break after landing isn't listed" {
