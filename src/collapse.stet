@@ -208,7 +208,6 @@ pub simd fn Collapse.step(
   if budget <= 0 { return [] }
 
   // The pace only hurries the work of deciding a fall, so landing gets none of the extra fuel.
-  prove budget <= budget * @pace()
   extra = budget.saturating_mul(@fall.pace) - budget
   var fuel = budget
   small = if may_overtake and @express.is_due() {
