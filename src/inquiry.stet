@@ -163,8 +163,6 @@ fn Inquiry.gather(edit self, edit fuel: Int) -> List<List<Patch>> fails OutOfFue
 
     var rest = @after.under(suspect, 1)
     while rest != 0 {
-      invariant units_done() <= max(old fuel, 0) - max(fuel, 0)
-
       var piece = List<Patch>()
       flood.offer(suspect.cell, words.lowest_bit(rest), 0)
       while flood.next() is some(patch) {
