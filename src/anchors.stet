@@ -7,15 +7,16 @@ import ./fall { Fall }
 import ./grid { Cell, Grid, Patch, Row }
 import ./levels { Levels }
 import ./race { Race }
+import ./table { Dense, Layout }
 import ./terrain { Terrain }
 import ./words { lowest_bit, lowest_run, next_to, runs_through }
 import ./worklist { Worklist }
 
-pub type Anchors { changed: Worklist, race: Race }
+pub type Anchors<L: Layout = Dense> { changed: Worklist<L>, race: Race<L> }
 
-pub fn Anchors.new(grid: Grid) -> Anchors { Anchors { changed: Worklist(grid), race: Race(grid) } }
-
-pub fn Anchors.sparse() -> Anchors { Anchors { changed: Worklist.sparse(), race: Race.sparse() } }
+pub fn Anchors.new(grid: Grid) -> Anchors<L> {
+  Anchors { changed: Worklist(grid), race: Race(grid) }
+}
 
 pub inline fn Anchors.are_exact(self) -> Bool { @changed.is_empty() and @race.is_over() }
 
@@ -36,8 +37,8 @@ pub simd fn Anchors.run(
   edit self,
   edit cells: any Terrain,
   edit fuel: Int,
-  edit levels: Levels,
-  edit fall: Fall,
+  edit levels: Levels<L>,
+  edit fall: Fall<L>,
 ) {
   claim cells.stored() == (old cells).stored()
   claim units_done() <= max(old fuel, 0) - max(fuel, 0)
@@ -66,7 +67,7 @@ pub spec fn units_done() -> Int {
   Race.take_turn.calls.size + unanchor.calls.size + Anchors.follow_up.calls.size
 }
 
-inline fn unanchor(edit cells: any Terrain, row: Row, edit levels: Levels) {
+inline fn unanchor<L: Layout>(edit cells: any Terrain, row: Row, edit levels: Levels<L>) {
   for n in row.first..=row.last {
     cell = Cell(n)
     cells.unsupport(cell, row.bits)
@@ -81,8 +82,8 @@ inline fn Anchors.follow_up(
   edit self,
   edit cells: any Terrain,
   cell: Cell,
-  edit levels: Levels,
-  edit fall: Fall,
+  edit levels: Levels<L>,
+  edit fall: Fall<L>,
 ) -> Int {
   claim cells.stored() == (old cells).stored() and result >= 0
 
@@ -127,7 +128,7 @@ inline fn Anchors.make_cuts(
   edit self,
   edit cells: any Terrain,
   cell: Cell,
-  edit levels: Levels,
+  edit levels: Levels<L>,
 ) -> Bool {
   var stale = cells.stale_anchors(cell)
   while stale != 0 {
@@ -196,7 +197,7 @@ inline fn Anchors.offer(
   cell: Cell,
   twins: Int,
   bits: u64,
-  edit levels: Levels,
+  edit levels: Levels<L>,
 ) {
   (row, last) = (Cell(cells.grid().width + 1), Cell(cell + twins))
   var carried: u64 = 0

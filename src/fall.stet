@@ -13,6 +13,7 @@ import ./drops { Drops, PieceId }
 import ./grid { Cell, Grid, Patch, Row, units_to_pass }
 import ./owners { Owner, Owners }
 import ./piece { Mask, Piece, Position }
+import ./table { Dense, Layout }
 import ./terrain { Terrain }
 import ./words { exposed_bottoms, has, lowest_bit, lowest_run, runs_through }
 import ./worklist { Worklist }
@@ -25,9 +26,9 @@ pub type Pace = Int where it >= 1
 // Where a piece's members start, and how many different cells they have.
 data Group { first_member: Size, cell_count: Int = 0 }
 
-pub type Fall {
-  pub readonly loose: Worklist,  // Every loose block is in a piece, or in one of these cells.
-  pub owners: Owners,
+pub type Fall<L: Layout = Dense> {
+  pub readonly loose: Worklist<L>,  // Every loose block is in a piece, or in one of these cells.
+  pub owners: Owners<L>,
   pub readonly drops: Drops = Drops(),
   pieces: List<Piece> = [],
 
@@ -38,7 +39,7 @@ pub type Fall {
   // How far each pass has got.
   flooded: Size = 0,
   pub readonly measured: Size = 0,
-  built_in: Worklist,  // The columns to measure again.
+  built_in: Worklist<L>,  // The columns to measure again.
   pub readonly largest: PieceId = 0,
 
   pub readonly is_spoiled: Bool = false,
@@ -48,12 +49,8 @@ pub type Fall {
   pub readonly pace: Pace = 1,
 }
 
-pub fn Fall.new(grid: Grid) -> Fall {
+pub fn Fall.new(grid: Grid) -> Fall<L> {
   Fall { loose: Worklist(grid), owners: Owners(grid), built_in: Worklist(grid) }
-}
-
-pub fn Fall.sparse() -> Fall {
-  Fall { loose: Worklist.sparse(), owners: Owners.sparse(), built_in: Worklist.sparse() }
 }
 
 pub inline fn Fall.has_begun(self) -> Bool { not @groups.is_empty() }

@@ -13,15 +13,18 @@ import ./givers { Givers }
 import ./grid { Cell, Grid, Patch }
 import ./materials { Level, after_crossing }
 import ./queue { Queue }
+import ./table { Dense, Layout }
 import ./terrain { Terrain }
 import ./words { end_bits, has, is_within, lowest_bit, next_to, runs_through }
 import ./worklist { Worklist }
 
-pub type Levels { doubted: Queue<Patch> = Queue(), asking: Worklist, giving: Givers = Givers() }
+pub type Levels<L: Layout = Dense> {
+  doubted: Queue<Patch> = Queue(),
+  asking: Worklist<L>,
+  giving: Givers = Givers(),
+}
 
-pub fn Levels.new(grid: Grid) -> Levels { Levels { asking: Worklist(grid) } }
-
-pub fn Levels.sparse() -> Levels { Levels { asking: Worklist.sparse() } }
+pub fn Levels.new(grid: Grid) -> Levels<L> { Levels { asking: Worklist(grid) } }
 
 pub inline fn Levels.are_exact(self) -> Bool {
   @doubted.is_empty() and @asking.is_empty() and @giving.is_empty()
@@ -60,7 +63,7 @@ inline fn Levels.doubt(edit self, cell: Cell, bits: u64) {
 }
 
 // Works until the levels are exact or the fuel is gone.
-pub simd fn Levels.run(edit self, edit cells: any Terrain, edit fuel: Int, edit fall: Fall) {
+pub simd fn Levels.run(edit self, edit cells: any Terrain, edit fuel: Int, edit fall: Fall<L>) {
   claim cells.stored() == (old cells).stored()
   claim units_done() <= max(old fuel, 0) - max(fuel, 0)
   claim if fuel > 0 { @are_exact() }
@@ -215,7 +218,7 @@ inline fn Levels.find_givers(edit self, cells: any Terrain, cell: Cell, loose: u
   cells.grid().each_beside(cell, other => { @give(cells, other, loose) })
 }
 
-inline fn Levels.spread(edit self, edit cells: any Terrain, from: Patch, edit fall: Fall) {
+inline fn Levels.spread(edit self, edit cells: any Terrain, from: Patch, edit fall: Fall<L>) {
   (cell, grid) = (from.cell, cells.grid())
   var rest = from.bits & cells.supported(cell)
   while rest != 0 {
@@ -240,7 +243,7 @@ inline fn Levels.spread_sideways(
   edit cells: any Terrain,
   from: Patch,
   level: Level,
-  edit fall: Fall,
+  edit fall: Fall<L>,
 ) {
   // What crosses a joint is limited by the weaker of the two blocks that are really there.
   claim before Levels.raise(cell: other, seeds: seeds, level: crossed) {
@@ -282,7 +285,7 @@ fn Levels.cross(
   takers: u64,
   level: Level,
   giver_reach: u16,
-  edit fall: Fall,
+  edit fall: Fall<L>,
 ) {
   var rest = takers
   while rest != 0 {
@@ -303,7 +306,7 @@ fn Levels.raise(
   cell: Cell,
   seeds: u64,
   level: Level,
-  edit fall: Fall,
+  edit fall: Fall<L>,
 ) {
   solid = cells.solid(cell)
   raised = runs_through(seeds, solid & ~cells.above_level(cell, solid, level - 1))

@@ -1,7 +1,7 @@
 // Which blocks a flood has come to, and who got to each. It takes room only near those blocks.
 import ./grid { Cell, Grid, Row }
 import ./growth { skip_middle_sizes }
-import ./table { Table }
+import ./table { Dense, Layout, Table }
 import ./terrain { Terrain }
 
 pub type Owner = u32
@@ -15,21 +15,17 @@ const page_size = 16
 // A table that has grown past this many shares gives its memory back when it's cleared.
 const kept_shares = 1 << 15
 
-pub type Owners {
+pub type Owners<L: Layout = Dense> {
   // Where the first shares of each page of cells start. The shares begin with a page that stays
   // empty, for the pages that have no place of their own.
-  starts: Table<u32>,
+  starts: Table<u32, L>,
   shares: List<Share>,
   pages: List<u32> = [],  // The pages that have a place.
 }
 
-pub fn Owners.new(grid: Grid) -> Owners {
-  starts = Table.dense(Int(grid.cell_count).ceil_div(page_size), u32(0))
+pub fn Owners.new(grid: Grid) -> Owners<L> {
+  starts = Table<u32, L>(Int(grid.cell_count).ceil_div(page_size), u32(0))
   Owners { starts, shares: List.filled(page_size, no_share) }
-}
-
-pub fn Owners.sparse() -> Owners {
-  Owners { starts: Table.sparse(u32(0)), shares: List.filled(page_size, no_share) }
 }
 
 pub fn Owners.clear(edit self) {

@@ -1,7 +1,12 @@
+import ./table { Sparse }
 import ./words
 
 test "each block has the owner that got to it first" (claims: List<(u8, u8, u64)>, forgotten: u8) {
-  var owners = if each(true, false) { Owners(Grid(7, 1, 3)) } else { Owners.sparse() }
+  expect_first_owners(Owners<Dense>(Grid(7, 1, 3)), claims, forgotten)
+  expect_first_owners(Owners<Sparse>(Grid(7, 1, 3)), claims, forgotten)
+}
+
+fn expect_first_owners<L: Layout>(take owners: Owners<L>, claims: [(u8, u8, u64)], forgotten: u8) {
   for round in 0..2 {
     var expected = Map<(Cell, Owner), u64>()
     for (place, who, wanted) in claims.last_items(claims.size - min(round, claims.size)) {

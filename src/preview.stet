@@ -11,6 +11,7 @@ import ./piece { Piece, Position }
 import ./regions { Region }
 import ./sketch { Sketch }
 import ./survey { OutOfFuel }
+import ./table { Sparse }
 
 // Fills a box with a material, or with air for none. The box includes the two opposite corners,
 // which may come in any order.
@@ -25,7 +26,7 @@ pub type Preview = cant_tell | pieces(List<Piece>)
 pub fn answer(cells: Cells, collapse: Collapse, edits: [Edit], budget: Int) -> Preview {
   claim units_done() <= max(budget, 0)
 
-  var fall = Fall.sparse(), fuel = budget
+  var fall = Fall<Sparse>(cells.grid), fuel = budget
   if collapse.is_idle() {
     rehearse(cells, edits, edit fall, edit fuel) catch _ { return :cant_tell }
   } else {
@@ -46,10 +47,12 @@ pub spec fn units_done() -> Int {
 
 // Runs the main stages on a draft of a settled world, so it costs what the edits themselves would.
 // It fails unless they get as far as knowing what's loose.
-fn rehearse(cells: Cells, edits: [Edit], edit fall: Fall, edit fuel: Int) fails OutOfFuel {
+fn rehearse(cells: Cells, edits: [Edit], edit fall: Fall<Sparse>, edit fuel: Int) fails OutOfFuel {
   claim units_done() <= max(old fuel, 0) - max(fuel, 0)
 
-  var draft = Draft(Sketch(cells)), anchors = Anchors.sparse(), levels = Levels.sparse()
+  var draft = Draft(Sketch(cells))
+  var anchors = Anchors<Sparse>(cells.grid)
+  var levels = Levels<Sparse>(cells.grid)
   for change in edits {
     invariant units_done() <= max(old fuel, 0) - max(fuel, 0)
 
@@ -71,7 +74,7 @@ fn rehearse(cells: Cells, edits: [Edit], edit fall: Fall, edit fuel: Int) fails 
 }
 
 // The same for a world that isn't settled, where only the blocks themselves can be trusted.
-fn inquire(cells: Cells, collapse: Collapse, edits: [Edit], edit fall: Fall, edit fuel: Int)
+fn inquire(cells: Cells, collapse: Collapse, edits: [Edit], edit fall: Fall<Sparse>, edit fuel: Int)
     fails OutOfFuel {
   claim units_done() <= max(old fuel, 0) - max(fuel, 0)
 

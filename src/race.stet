@@ -12,6 +12,7 @@
 // deals with every cut in it at once. A sweep is given up if the structure turns out too large.
 import ./grid { Cell, Grid, Patch, Row }
 import ./owners { Owners }
+import ./table { Dense, Layout }
 import ./terrain { Terrain }
 import ./words { lowest_bit, lowest_run, next_to, runs_through }
 
@@ -32,8 +33,8 @@ type Stage = racing | sweeping | swept
 // Its frontier is what it has reached and hasn't yet flooded from.
 data Search { team: SearchId, reached: List<Row> = [], flooded: Size = 0 }
 
-pub type Race {
-  visited: Owners,
+pub type Race<L: Layout = Dense> {
+  visited: Owners<L>,
   searches: List<Search> = [],  // These are kept from race to race, to reuse their memory.
   search_count: SearchId = 0,
   turns: List<SearchId> = [],  // The searches that are still going.
@@ -50,9 +51,7 @@ pub type Race {
   next_sweep_at: Int = 0,
 }
 
-pub fn Race.new(grid: Grid) -> Race { Race { visited: Owners(grid) } }
-
-pub fn Race.sparse() -> Race { Race { visited: Owners.sparse() } }
+pub fn Race.new(grid: Grid) -> Race<L> { Race { visited: Owners(grid) } }
 
 pub inline fn Race.is_running(self) -> Bool { not @turns.is_empty() }
 

@@ -2,19 +2,17 @@
 // They come out a page of 64 at a time, oldest page first, which keeps neighbors together.
 import ./grid { Cell, Grid }
 import ./queue { Queue }
-import ./table { Table }
+import ./table { Dense, Layout, Table }
 import ./words
 
-pub type Worklist {
-  pages: Table<u64>,
+pub type Worklist<L: Layout = Dense> {
+  pages: Table<u64, L>,
   queue: Queue<u32> = Queue(),  // Every page that isn't empty is here, and the first one isn't.
 }
 
-pub fn Worklist.new(grid: Grid) -> Worklist {
-  Worklist { pages: Table.dense(Int(grid.cell_count).ceil_div(64), u64(0)) }
+pub fn Worklist.new(grid: Grid) -> Worklist<L> {
+  Worklist { pages: Table(Int(grid.cell_count).ceil_div(64), u64(0)) }
 }
-
-pub fn Worklist.sparse() -> Worklist { Worklist { pages: Table.sparse(u64(0)) } }
 
 pub inline fn Worklist.is_empty(self) -> Bool { @queue.is_empty() }
 

@@ -1,7 +1,13 @@
+import ./table { Sparse }
+
 type Step = add(u8) | add_many(u8, u64) | remove(u8, u8) | pop
 
 test "a worklist gives back each cell once" (steps: List<Step>) {
-  var list = if each(true, false) { Worklist(Grid(19, 1, 14)) } else { Worklist.sparse() }
+  expect_each_once(Worklist<Dense>(Grid(19, 1, 14)), steps)
+  expect_each_once(Worklist<Sparse>(Grid(19, 1, 14)), steps)
+}
+
+fn expect_each_once<L: Layout>(take list: Worklist<L>, steps: [Step]) {
   var expected = Set<Cell>()
   for step in steps {
     match step {
