@@ -14,6 +14,8 @@ None.
 8. Asking for a preview never changes anything: not a block, and not what falls or when.
 9. A preview may say that it can't tell, but it's never wrong.
 10. A question never costs more than its budget, however much it would bring down.
+11. A piece names the right material for every one of its blocks, however long it's kept. For a fall,
+    that's what the block was made of when it fell, and for a preview, what it would be after the edits.
 
 ## Other rules that a user would notice
 - Reach counts a path's sideways steps, and a path doesn't get them back by going up. So a staircase
@@ -38,3 +40,7 @@ None.
 - A preview's edits are all checked before any work is done, and the first bad one is reported.
 - The budget that's promised to get a preview an answer goes by the first fall that `settle` would
   give. A small piece that `step` would release ahead of a big one doesn't make the question small.
+- Mixed materials don't split a piece or a mask.
+- A game may sort or filter a piece's masks, and still get their materials.
+- `==` on pieces takes in their materials. On masks it also takes in where their piece keeps those,
+  so shapes are compared by `x`, `y`, `z` and `bits`.
