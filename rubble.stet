@@ -19,6 +19,7 @@ pub type Reach = materials.Reach
 pub type Position = piece.Position
 pub type Piece = piece.Piece
 pub type Mask = piece.Mask
+pub type Block = piece.Block
 pub type Edit = preview.Edit
 pub type Preview = preview.Preview
 
@@ -153,10 +154,9 @@ pub fn World.is_settled(self) -> Bool { @collapse.is_idle() }
 // start together and fall at one speed, and the world already shows them where they land.
 //
 // A unit of the budget is about one visit to 64 blocks of a column, or a look through 512 blocks of
-// air, and a short row of columns that has been started is finished. A call stops early at a fall,
-// so that the caller can read the pieces' materials before anything moves again. It goes further
-// over its budget only if edits have spoiled the collapse that it's working on: each time, the
-// budget counts double until that is decided.
+// air, and a short row of columns that has been started is finished. A call stops early at a fall.
+// It goes further over its budget only if edits have spoiled the collapse that it's working on:
+// each time, the budget counts double until that is decided.
 //
 // While big work takes many steps, up to half of the budget goes on releasing small collapses ahead
 // of it.

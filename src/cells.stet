@@ -118,6 +118,16 @@ pub inline fn Cells.get(self, column: Cell, y: Int) -> Material? {
   if words.has(@slots[cell].solid, y & 63) { @material(cell, y & 63) } else { none }
 }
 
+// The material of the lowest of some solid blocks, and which of them share it.
+pub inline fn Cells.lowest_alike(self, cell: Cell, bits: u64) -> (Material, u64) {
+  @patterns.lowest_alike(@pattern(cell), bits)
+}
+
+// Adds a set of planes to a list, which has the materials of a cell's solid blocks.
+pub inline fn Cells.copy_planes(self, cell: Cell, edit planes: List<u64>) {
+  planes.extend(@patterns.planes_of(@pattern(cell)))
+}
+
 pub inline fn Cells.made_of(self, cell: Cell, material: Material) -> u64 {
   @slots[cell].solid & @in_pattern(cell, material)
 }
@@ -192,7 +202,7 @@ pub inline fn Cells.lowest_reach(self, cell: Cell, bits: u64) -> (u16, u64) {
     if has(result.1, bit) and @reach_at(cell, bit) is some(reach) { reach == result.0 }
   }
 
-  (material, alike) = @patterns.lowest_alike(@pattern(cell), bits)
+  (material, alike) = @lowest_alike(cell, bits)
   (@reaches[material], alike)
 }
 

@@ -71,6 +71,14 @@ pub Draft is Terrain {
     @sketch.lowest_reach(cell, bits)
   }
 
+  inline fn lowest_alike(self, cell: Cell, bits: u64) -> (Material, u64) {
+    @sketch.lowest_alike(cell, bits)
+  }
+
+  inline fn copy_planes(self, cell: Cell, edit planes: List<u64>) {
+    @sketch.copy_planes(cell, edit planes)
+  }
+
   // A race through rows of twins goes a very different way from one that goes a cell at a time. So
   // the cells that would be twins in the world have to be here too, or it might cost far more.
   fn are_twins(self, cell: Cell, other: Int) -> Bool {

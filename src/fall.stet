@@ -5,6 +5,8 @@
 // measured again if something is put in it. Digging under a piece only matters if it removes a
 // stop, which is a block that a drop was limited by. The plan is spoiled, and starts over, if a
 // stop is dug or comes loose, or if a piece is edited, gets support, or is touched by a new one.
+// A piece's materials are copied as it's described, so even an edit that only changes one of those
+// has to spoil the plan.
 //
 // A piece may be withdrawn from the plan, to fall ahead of it. It's then left with no blocks.
 part proofs/fall
@@ -12,7 +14,7 @@ part proofs/fall
 import ./drops { Drops, PieceId }
 import ./grid { Cell, Grid, Patch, Row, units_to_pass }
 import ./owners { Owner, Owners }
-import ./piece { Mask, Piece, Position }
+import ./piece { Mask, Piece, Position, with_materials }
 import ./table { Dense, Layout }
 import ./terrain { Terrain }
 import ./words { exposed_bottoms, has, lowest_bit, lowest_run, runs_through }
@@ -288,7 +290,8 @@ inline fn Fall.measure_member(edit self, cells: any Terrain) -> Int {
 
     // Of the members that share a cell, the one with its lowest block speaks for them all.
     if (row.bits & lowest_bit(bits)) == 0 { continue }
-    add_mask(edit @pieces[id], Mask { x: u16(x + n), y: u16(layer * 64), z: u16(z), bits })
+    shape = Mask { x: u16(x + n), y: u16(layer * 64), z: u16(z), bits }
+    add_mask(edit @pieces[id], shape, cells, cell)
     air += @measure(cells, cell, id, bits)
   }
 
@@ -303,7 +306,7 @@ fn Fall.add_description(edit self, corner: Position) {
   if @groups[id].cell_count > @groups[@largest].cell_count { @largest = id }
 }
 
-inline fn add_mask(edit piece: Piece, mask: Mask) {
+inline fn add_mask(edit piece: Piece, mask: Mask, cells: any Terrain, cell: Cell) {
   (x, z) = (Int(mask.x), Int(mask.z))
   (low, high) = (Int(mask.y) + mask.bits.trailing_zeros(), Int(mask.y) + mask.bits.bit_width() - 1)
   piece.block_count += mask.bits.count_ones()
@@ -314,7 +317,7 @@ inline fn add_mask(edit piece: Piece, mask: Mask) {
     z: max(piece.high.z, z),
   }
 
-  piece.masks.push(mask)
+  piece.masks.push(with_materials(mask, cells, cell, edit piece.planes))
 }
 
 // Limits a piece's drop by what's under its blocks in one cell. Returns how many lower cells it

@@ -7,7 +7,7 @@ part proofs/patterns
 
 import ./growth { skip_middle_sizes }
 import ./materials { Material, Reach, max_materials }
-import ./planes { number_at, planes_in, pure_planes, same_digits }
+import ./planes { number_at, planes_in, pure_planes, read_number, same_digits }
 import ./words { all_if, has }
 
 pub type Pattern = u32
@@ -154,7 +154,7 @@ pub inline fn Patterns.prefetch(self, pattern: Pattern) { @rigid.prefetch(patter
 
 inline fn Patterns.is_mixed(self, pattern: Pattern) -> Bool { pattern >= @material_count }
 
-inline fn Patterns.planes_of(self, pattern: Pattern) -> [u64] {
+pub inline fn Patterns.planes_of(self, pattern: Pattern) -> [u64] {
   claim result == planes_in(@planes, @plane_count, pattern) and result.size == @plane_count
 
   start = Int(pattern) * @plane_count
@@ -166,15 +166,7 @@ pub inline fn Patterns.material_at(self, pattern: Pattern, bit: Int) -> Material
   claim result == @material(pattern, bit)
 
   if not @is_mixed(pattern) { return Material(pattern) }
-  var material: u64 = 0
-  spec own = @planes_of(pattern)
-  for at, plane in reverse @planes_of(pattern) {
-    invariant material == number_at(own[at..], bit)
-
-    material = (material <<% 1) | ((plane >> bit) & 1)
-  }
-
-  Material(material)
+  read_number(@planes_of(pattern), bit)
 }
 
 pub inline fn Patterns.bits_of(self, pattern: Pattern, material: Material) -> u64 {

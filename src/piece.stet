@@ -1,32 +1,100 @@
 // What a game is told about a falling piece.
+import ./grid { Cell }
+import ./growth { skip_middle_sizes }
+import ./materials { Material }
+import ./planes { read_number, write_number }
+import ./terrain { Terrain }
+import ./words { has }
 
 // y is up, and the blocks at y = 0 stand on the ground.
 pub data Position { x: Int, y: Int, z: Int }
 
 // Up to 64 blocks of one column. Bit n stands for the block at y + n, and y is a multiple of 64.
-pub data Mask { x: u16, y: u16, z: u16, bits: u64 }
+pub data Mask {
+  x: u16,
+  y: u16,
+  z: u16,
 
-// Loose blocks that are joined by their faces. All positions are from before the fall, so a block's
-// material is now found `drop` lower in the world.
+  // These are for `Piece.material`. The blocks' materials are in this many of their piece's planes,
+  // starting at `pattern`. With no planes, they're all of material `pattern`.
+  plane_count: u8 = 0,
+  pattern: Size = 0,
+
+  bits: u64,
+}
+
+pub data Block { position: Position, material: Material }
+
+// Loose blocks that are joined by their faces. All positions are from before the fall. A piece has
+// its own copy of their materials, and needs nothing of its world.
 pub data Piece {
   drop: Int,
   block_count: Int,
   low: Position,  // The corners of the smallest box that holds the piece. Both are inside it.
   high: Position,
-  masks: List<Mask>,  // No two have the same position, and none is empty.
+  masks: List<Mask>,       // No two have the same position, and none is empty.
+  planes: List<u64> = [],  // For the masks that have more than one material.
 }
 
-// Unpacks the masks.
-pub fn Piece.positions(self) -> List<Position> {
-  var found = List<Position>()
+// The material of the block at `mask.y + bit`, or none if the mask has no block there. The mask has
+// to be one of this piece's.
+pub inline fn Piece.material(self, mask: Mask, bit: Int) -> Material? {
+  require 0 <= bit < 64
+
+  if not has(mask.bits, bit) { return none }
+  if mask.plane_count == 0 { return Material(mask.pattern) }
+  read_number(@planes[mask.pattern..mask.pattern + mask.plane_count], bit)
+}
+
+// Unpacks the masks, each from the bottom up.
+pub fn Piece.positions(self) -> List<Position> { @unpack((mask, bit) => mask.position(bit)) }
+
+// The same, with each block's material.
+pub fn Piece.blocks(self) -> List<Block> {
+  @unpack((mask, bit) => Block {
+    position: mask.position(bit),
+    material: @material(mask, bit) else panic("only a mask's blocks are unpacked"),
+  })
+}
+
+inline fn Piece.unpack<T: Plain>(self, describe: fn(Mask, Int) -> T) -> List<T> {
+  var found = List<T>()
   found.reserve_exact(@masks.sum(mask => mask.bits.count_ones()))
   for mask in @masks {
     var rest = mask.bits
     while rest != 0 {
-      found.push(Position { x: mask.x, y: Int(mask.y) + rest.trailing_zeros(), z: mask.z })
+      found.push(describe(mask, rest.trailing_zeros()))
       rest &= rest - 1
     }
   }
 
   found
+}
+
+inline fn Mask.position(self, bit: Int) -> Position { Position { x: @x, y: @y + bit, z: @z } }
+
+// Gives a mask the materials that its blocks have in a cell, and adds any planes that it needs to
+// its piece's.
+pub inline fn with_materials(
+  mask: Mask,
+  cells: any Terrain,
+  cell: Cell,
+  edit planes: List<u64>,
+) -> Mask {
+  (material, alike) = cells.lowest_alike(cell, mask.bits)
+  if alike == mask.bits { return Mask { ..mask, plane_count: 0, pattern: material } }
+
+  start = planes.size
+  skip_middle_sizes(edit planes, 8)
+  cells.copy_planes(cell, edit planes)
+
+  // Nothing is kept of the cell's other blocks, or of how many materials the world has. So pieces
+  // with the same blocks are equal.
+  write_number(edit planes[start..], ~mask.bits, 0)
+  while planes.last() == 0 { planes.pop() }
+
+  // A mask is often just like the one before it.
+  count = planes.size - start
+  if count <= start and planes[start - count..start] == planes[start..] { planes.truncate(start) }
+  Mask { ..mask, plane_count: u8(count), pattern: planes.size - count }
 }

@@ -20,6 +20,27 @@ pub spec fn planes_in(all: [u64], count: Int, set: Int) -> [u64] {
   }
 }
 
+pub inline fn read_number(planes: [u64], bit: Int) -> u16 {
+  require 0 <= bit < 64
+  claim if planes.size <= 16 { result == number_at(planes, bit) }
+
+  var number: u64 = 0
+  for at, plane in reverse planes {
+    invariant if planes.size <= 16 { number == number_at(planes[at..], bit) }
+
+    number = (number <<% 1) | ((plane >> bit) & 1)
+  }
+
+  u16(number)
+}
+
+// Gives some blocks one number.
+pub inline fn write_number(edit planes: [u64], bits: u64, number: u16) {
+  for at, edit plane in planes {
+    plane = (plane & ~bits) | (bits & all_if(((number >> at) & 1) == 1))
+  }
+}
+
 // A set of planes for each number below a limit, in which every block has that number.
 pub fn pure_planes(limit: Size, count: Size) -> List<u64> {
   proved require count <= 16 and limit <= 1 << count

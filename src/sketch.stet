@@ -3,6 +3,7 @@
 import ./cells { Cells }
 import ./grid { Cell }
 import ./materials { Material }
+import ./planes { write_number }
 import ./words { all_if, has, is_within, lowest_bit }
 
 // The blocks of one material that aren't what their cell's pattern says.
@@ -103,6 +104,13 @@ pub fn Sketch.lowest_reach(self, cell: Cell, bits: u64) -> (u16, u64) {
 
   (material, alike) = @lowest_alike(cell, bits)
   (@cells.reach(material), alike)
+}
+
+// Adds a set of planes to a list, which has the materials of a cell's solid blocks.
+pub fn Sketch.copy_planes(self, cell: Cell, edit planes: List<u64>) {
+  start = planes.size
+  @cells.copy_planes(cell, edit planes)
+  for coat in @coats(cell) { write_number(edit planes[start..], coat.bits, coat.material) }
 }
 
 pub fn Sketch.have_same_blocks(self, cell: Cell, other: Cell) -> Bool {

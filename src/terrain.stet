@@ -3,7 +3,7 @@
 import ./blocks { Block }
 import ./cells { Cells }
 import ./grid { Cell, Grid }
-import ./materials { Level }
+import ./materials { Level, Material }
 import ./words
 
 pub trait Terrain {
@@ -17,6 +17,8 @@ pub trait Terrain {
   solid(self, cell: Cell) -> u64
   rigid(self, cell: Cell) -> u64
   lowest_reach(self, cell: Cell, bits: u64) -> (u16, u64)
+  lowest_alike(self, cell: Cell, bits: u64) -> (Material, u64)
+  copy_planes(self, cell: Cell, edit planes: List<u64>)
   are_twins(self, cell: Cell, other: Int) -> Bool
 
   anchored(self, cell: Cell) -> u64
@@ -65,6 +67,15 @@ pub Cells is Terrain {
   inline fn solid(self, cell: Cell) -> u64 { @solid(cell) }
   inline fn rigid(self, cell: Cell) -> u64 { @rigid(cell) }
   inline fn lowest_reach(self, cell: Cell, bits: u64) -> (u16, u64) { @lowest_reach(cell, bits) }
+
+  inline fn lowest_alike(self, cell: Cell, bits: u64) -> (Material, u64) {
+    @lowest_alike(cell, bits)
+  }
+
+  inline fn copy_planes(self, cell: Cell, edit planes: List<u64>) {
+    @copy_planes(cell, edit planes)
+  }
+
   inline fn are_twins(self, cell: Cell, other: Int) -> Bool { @are_twins(cell, other) }
 
   inline fn anchored(self, cell: Cell) -> u64 { @anchored(cell) }
