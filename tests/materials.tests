@@ -1,5 +1,7 @@
 // What a piece says that it's made of.
-import rubble { Edit, Material, Piece, Position, Preview, World, at }
+import random
+import rubble { Edit, Material, Piece, Position, Preview, Reach, World, at }
+import ./twins { Twins }
 
 const stone: Material = 0
 const wood: Material = 1
@@ -119,7 +121,7 @@ test "a block that gets a new material at any moment before its fall has it in t
 }
 
 test "a column of many materials is one piece, with a mask for each cell" {
-  var world = World(4, 200, 4, List.filled(300, rubble.Reach.unlimited))
+  var world = World(4, 200, 4, List.filled(300, Reach.unlimited))
   for y in 60..=69 { world.place(at(1, y, 1), Material(230 + y)) }
   falls = world.settle()
   expect falls.size == 1
@@ -127,4 +129,94 @@ test "a column of many materials is one piece, with a mask for each cell" {
   expect piece.block_count == 10 and piece.drop == 60 and piece.masks.size == 2
   expect in_mask(piece, 1, 0) == [290, 291, 292, 293]
   expect in_mask(piece, 1, 64) == [294, 295, 296, 297, 298, 299]
+}
+
+// Masks of one material, of a few and of many, some of which are like the one before.
+test "a piece tells all of a world's materials apart, in any order of its masks" (seed: u32) {
+  set_time_limit(120s)
+  var rng = random.new(seed)
+  count = min(1 << rng.between(1, 17), 65_536) - rng.below(2)
+  reaches = List.filled(count, Reach.unlimited)
+  var world = World(6, 140, 1, reaches), edits = List<Edit>()
+  for y in 60..rng.between(61, 140) {
+    edits.push(Edit { from: at(0, y, 0), to: at(5, y, 0), material: Material(count - 1) })
+  }
+
+  top = 59 + edits.size
+  for _ in 0..rng.below(40) {
+    from = at(rng.below(6), rng.between(60, top), 0)
+    to = if rng.chance(0.7) { from } else { at(rng.below(6), rng.between(60, top), 0) }
+    material = Material(rng.below(min(count, 1 << rng.between(0, 16))))
+    edits.push(Edit { from, to, material })
+  }
+
+  previewed = foreseen(world.preview(edits))
+  for change in edits { world.fill(change.from, change.to, change.material) }
+  blocks = Twins.of(world, at(6, 140, 1), reaches).model.blocks
+  for piece in [previewed, only(world.settle()[0])] {
+    var shuffled = copy piece
+    rng.shuffle(edit shuffled.masks)
+    expect_piece(shuffled, 60, blocks)
+  }
+}
+
+// A post of stone under wood falls beside a block that stays, in the same cell.
+fn post_over(under: Material, material_count: Int) -> Piece {
+  var world = World(1, 8, 1, List.filled(material_count, Reach.unlimited))
+  for (y, material) in [(0, under), (4, stone), (5, wood)] { world.place(at(0, y, 0), material) }
+  only(world.settle()[0])
+}
+
+test "pieces are equal if their own blocks are, whatever else their worlds have" {
+  expect post_over(stone, 2) == post_over(299, 300)
+
+  var world = bridge()
+  world.dig(at(9, 5, 0))
+  var repainted = copy world
+  repainted.place(at(9, 7, 0), sand)
+  expect world.step() != repainted.step()
+}
+
+test "a small fall that goes ahead of a big one has a material that was changed at any step" {
+  set_time_limit(120s)
+  var start = Twins.of_air(at(40, 8, 1), [:unlimited, :unlimited, :unlimited])
+  start.make_room_for_a_slab(30)
+  start.rebuild_the_slab()
+  start.fill(at(1, 5, 0), at(38, 5, 0), stone)
+  start.fill(at(1, 6, 0), at(38, 6, 0), wood)
+  x = each(1, 20, 38)
+  while start.last_fall.is_empty() {
+    var twins = copy start
+    twins.place(at(x, 5, 0), sand)
+    while twins.last_fall.is_empty() {
+      twins.rebuild_the_slab()
+      twins.follow(twins.world.step(50))
+    }
+
+    start.rebuild_the_slab()
+    start.follow(start.world.step(50))
+  }
+}
+
+test "a preview has the materials of a fall at any moment of its landing" {
+  var twins = Twins.of_air(at(3, 140, 2), [:unlimited, :unlimited, :unlimited])
+  twins.fill(at(1, 0, 0), at(1, 29, 0), stone)
+  twins.settle()
+  for n in 0..60 {
+    twins.place(at(n % 3, 120 + n / 6, n / 3 % 2), Material(n * n / 7 % 3))
+  }
+
+  while twins.last_fall.is_empty() { twins.follow(twins.world.step(1)) }
+
+  // The slab is on the post now, and would fall again without its top.
+  var edited = copy twins
+  edited.dig(at(1, 29, 0))
+  while not twins.world.is_settled() {
+    expect_piece(
+      foreseen(twins.world.preview([put(at(1, 29, 0), none)])),
+      1,
+      Map.of(edited.model.loose().keys(), block => (block, edited.model.blocks[block])),
+    )
+    twins.follow(twins.world.step(1))
+  }
 }

@@ -249,6 +249,7 @@ pub fn Twins.expect_foreseen(self, pieces: [Piece], edited: Model) {
   for n, piece in pieces {
     expect expected.has(blocks[n]) and blocks.find(blocks[n]) == n
     expect_described(piece)
+    expect_made_of(piece, edited)
   }
 
   expect expected.all(piece => blocks.has(piece) or loose_now.has_all(piece))
@@ -274,6 +275,7 @@ pub fn Twins.follow(edit self, fall: [Piece]) {
   for n, piece in pieces {
     expect expected.has(blocks[n]) and blocks.find(blocks[n]) == n
     expect_described(piece)
+    expect_made_of(piece, @model)
   }
 
   drops = @model.drops(blocks)
@@ -291,6 +293,20 @@ fn expect_described(piece: Piece) {
   (xs, ys, zs) = (blocks.map(p => p.x), blocks.map(p => p.y), blocks.map(p => p.z))
   expect xs.min() == piece.low.x and ys.min() == piece.low.y and zs.min() == piece.low.z
   expect xs.max() == piece.high.x and ys.max() == piece.high.y and zs.max() == piece.high.z
+}
+
+// Both ways of asking a piece give the materials that the model has before the fall.
+fn expect_made_of(piece: Piece, model: Model) {
+  blocks = piece.blocks()
+  expect blocks.map(block => block.position) == piece.positions()
+  expect blocks.all(block => model.blocks.get(block.position) == block.material)
+  for mask in piece.masks {
+    for bit in 0..64 {
+      is_in_mask = ((mask.bits >> bit) & 1) == 1
+      expect piece.material(mask, bit)
+        == if is_in_mask { model.blocks.get(at(mask.x, mask.y + bit, mask.z)) } else { none }
+    }
+  }
 }
 
 // At no moment of the fall are two blocks in one place, or one underground.
