@@ -111,7 +111,7 @@ fn make_edits(edit world: World, edit rng: Rng, frame: Int) {
 // The digest is a sum, so the order of a fall's pieces and masks doesn't matter to it.
 data Tally { falls: Int = 0, pieces: Int = 0, blocks: Int = 0, digest: u64 = 0 }
 
-fn Tally.read(edit self, world: World, fall: [Piece]) {
+fn Tally.read(edit self, fall: [Piece]) {
   if fall.is_empty() { return }
 
   @falls += 1
@@ -121,8 +121,7 @@ fn Tally.read(edit self, world: World, fall: [Piece]) {
     for mask in piece.masks {
       var rest = mask.bits, materials = 0
       while rest != 0 {
-        y = Int(mask.y) + rest.trailing_zeros() - piece.drop
-        materials += world.get(at(mask.x, y, mask.z)) else panic("a piece is where it landed")
+        materials += piece.material(mask, rest.trailing_zeros()) else panic("that's a block")
         rest &= rest - 1
       }
 
@@ -145,11 +144,8 @@ fn main() {
     make_edits(edit world, edit rng, frame)
     fall = world.step()
     stepped = Clock.monotonic()
-    tally.read(world, fall)
-    while is_settling and not world.is_settled() {
-      next = world.step()
-      tally.read(world, next)
-    }
+    tally.read(fall)
+    while is_settling and not world.is_settled() { tally.read(world.step()) }
 
     frame_end = if fall.is_empty() and not is_settling { stepped } else { Clock.monotonic() }
     longest = max(longest, frame_end - frame_start)

@@ -38,9 +38,8 @@ fn draw(world: World) {
 }
 
 // A game would start an animation here. The world already has the piece where it lands.
-fn report(world: World, piece: Piece) {
-  materials = piece.positions().map(p => world.get(at(p.x, p.y - piece.drop, p.z)))
-  wooden = materials.count(material => material == wood)
+fn report(piece: Piece) {
+  wooden = piece.blocks().count(block => block.material == wood)
   Console.print("{piece.block_count} blocks, {wooden} of them wood, drop by {piece.drop}.")
 }
 
@@ -50,7 +49,7 @@ fn mine(edit world: World, from: Position, to: Position) {
 
   // A game calls step once in each frame.
   while not world.is_settled() {
-    for piece in world.step() { report(world, piece) }
+    for piece in world.step() { report(piece) }
   }
 
   draw(world)
