@@ -1,10 +1,14 @@
 // Collapses at a game's real size, and along the longest side that a world can have.
-import rubble { Reach, World, at }
+import rubble { Material, Piece, Position, Reach, World, at }
 
 const reaches: List<Reach> = [:unlimited, :blocks(8), :blocks(65_535)]
 
 fn check(holds: Bool, what: Str) {
   if not holds { panic("{what}") }
+}
+
+fn is_made_of(piece: Piece, expected: fn(Position) -> Material) -> Bool {
+  piece.blocks().all(block => block.material == expected(block.position))
 }
 
 // A slab of two materials, and 16 million blocks, loses its only pillar.
@@ -24,7 +28,10 @@ fn island() {
   var frames = 0, falls = List<(Int, Int)>()
   while not world.is_settled() {
     frames += 1
-    for piece in world.step() { falls.push((piece.block_count, piece.drop)) }
+    for piece in world.step() {
+      falls.push((piece.block_count, piece.drop))
+      check(is_made_of(piece, p => if p.y < 197 { 0 } else { 1 }), "its piece has both layers")
+    }
   }
 
   check(falls == [(16 << 20, 181)], "the island lands whole on the chip")
@@ -105,10 +112,27 @@ fn grate() {
   check(frames < 1500, "the grate is toured only a few times")
 }
 
+fn speckle(p: Position) -> Material { Material((p.x * 7919 + p.y * 257 + p.z * 104_729) % 65_536) }
+
+// A slab of 4 million blocks has all of the materials that a world can, and no two alike in a cell.
+fn speckled_slab() {
+  var world = World(256, 192, 256, List.filled(65_536, Reach.unlimited))
+  for n in 0..1 << 22 {
+    block = at(n >> 14, 100 + n % 64, (n >> 6) % 256)
+    world.place(block, speckle(block))
+  }
+
+  [[piece]] = world.settle() else panic("the slab falls whole")
+  world.fill(at(0, 0, 0), at(255, 191, 255), 0)
+  check(piece.block_count == 1 << 22 and piece.masks.size == 2 << 16, "no mask is split")
+  check(is_made_of(piece, speckle), "its piece keeps every material")
+}
+
 fn main() {
   island()
   island_over_a_mine()
   undermined_ground()
   longest_beam()
   grate()
+  speckled_slab()
 }
