@@ -15,6 +15,7 @@ import ./grid { Cell, Grid }
 import ./materials { Level, Material, Reach, longest_reach }
 import ./notes { Note, NoteId, Notes }
 import ./patterns { Pattern, Patterns }
+import ./planes { number_at }
 import ./words { all_if, between, has, is_within }
 
 // A cell's pattern or note, above two bits that say which. A cell with no note has blocks that are
@@ -125,6 +126,14 @@ pub inline fn Cells.lowest_alike(self, cell: Cell, bits: u64) -> (Material, u64)
 
 // Adds a set of planes to a list, which has the materials of a cell's solid blocks.
 pub inline fn Cells.copy_planes(self, cell: Cell, edit planes: List<u64>) {
+  spec start = old planes.size
+  claim start <= planes.size <= start + 16 and planes[..start] == old planes
+  claim every material: Material {
+    if @has_material(material) { material < 1 << (planes.size - start) }
+  }
+
+  claim every bit in 0..64 { number_at(planes[start..], bit) == @pattern_at(cell, bit) }
+
   planes.extend(@patterns.planes_of(@pattern(cell)))
 }
 

@@ -62,6 +62,10 @@ pub Draft is Terrain {
     @sketch.cells.reach_of(@sketch.material_at(cell, bit))
   }
 
+  spec fn block_at(self, cell: Cell, bit: Int) -> Block {
+    if 0 <= bit < 64 and @is_solid(cell, bit) { @sketch.material_at(cell, bit) } else { none }
+  }
+
   inline fn grid(self) -> read Grid { @sketch.cells.grid }
   inline fn longest_reach(self) -> u16 { @sketch.cells.longest_reach }
   inline fn solid(self, cell: Cell) -> u64 { @sketch.solid(cell) }

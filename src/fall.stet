@@ -307,6 +307,27 @@ fn Fall.add_description(edit self, corner: Position) {
 }
 
 inline fn add_mask(edit piece: Piece, mask: Mask, cells: any Terrain, cell: Cell) {
+  // The new mask has the cell's materials, and the earlier ones keep theirs.
+  spec before = old piece
+  claim piece.masks.size == before.masks.size + 1
+    and piece.masks[..before.masks.size] == before.masks
+  claim piece.masks.last() is some(added)
+    and added.bits == mask.bits
+    and added.fits(piece.planes)
+    and every bit in 0..64 {
+      if has(mask.bits, bit) and cells.block_at(cell, bit) is some(material) {
+        added.material_in(piece.planes, bit) == material
+      }
+    }
+
+  claim every earlier in before.masks {
+    if earlier.fits(before.planes) {
+      earlier.fits(piece.planes) and every bit in 0..64 {
+        earlier.material_in(piece.planes, bit) == earlier.material_in(before.planes, bit)
+      }
+    }
+  }
+
   (x, z) = (Int(mask.x), Int(mask.z))
   (low, high) = (Int(mask.y) + mask.bits.trailing_zeros(), Int(mask.y) + mask.bits.bit_width() - 1)
   piece.block_count += mask.bits.count_ones()

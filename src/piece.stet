@@ -2,7 +2,7 @@
 import ./grid { Cell }
 import ./growth { skip_middle_sizes }
 import ./materials { Material }
-import ./planes { read_number, write_number }
+import ./planes { number_at, read_number, trim_planes, write_number }
 import ./terrain { Terrain }
 import ./words { has }
 
@@ -23,6 +23,21 @@ pub data Mask {
   bits: u64,
 }
 
+// Whether a piece's planes have all that a mask needs.
+pub spec fn Mask.fits(self, planes: [u64]) -> Bool {
+  @plane_count == 0 or (@plane_count <= 16 and @pattern + @plane_count <= planes.size)
+}
+
+pub spec fn Mask.material_in(self, planes: [u64], bit: Int) -> Int {
+  require 0 <= bit < 64, @fits(planes)
+
+  if @plane_count == 0 {
+    @pattern
+  } else {
+    number_at(planes[@pattern..@pattern + @plane_count], bit)
+  }
+}
+
 pub data Block { position: Position, material: Material }
 
 // Loose blocks that are joined by their faces. All positions are from before the fall. A piece has
@@ -40,6 +55,10 @@ pub data Piece {
 // to be one of this piece's.
 pub inline fn Piece.material(self, mask: Mask, bit: Int) -> Material? {
   require 0 <= bit < 64
+  claim (result is not none) == has(mask.bits, bit)
+  claim if result is some(material) and mask.fits(@planes) {
+    material == mask.material_in(@planes, bit)
+  }
 
   if not has(mask.bits, bit) { return none }
   if mask.plane_count == 0 { return Material(mask.pattern) }
@@ -81,6 +100,14 @@ pub inline fn with_materials(
   cell: Cell,
   edit planes: List<u64>,
 ) -> Mask {
+  claim result == Mask { ..mask, plane_count: result.plane_count, pattern: result.pattern }
+  claim planes.size >= old planes.size and planes[..old planes.size] == old planes
+  claim result.fits(planes) and every bit in 0..64 {
+    if has(mask.bits, bit) and cells.block_at(cell, bit) is some(material) {
+      result.material_in(planes, bit) == material
+    }
+  }
+
   (material, alike) = cells.lowest_alike(cell, mask.bits)
   if alike == mask.bits { return Mask { ..mask, plane_count: 0, pattern: material } }
 
@@ -91,10 +118,11 @@ pub inline fn with_materials(
   // Nothing is kept of the cell's other blocks, or of how many materials the world has. So pieces
   // with the same blocks are equal.
   write_number(edit planes[start..], ~mask.bits, 0)
-  while planes.last() == 0 { planes.pop() }
+  trim_planes(edit planes, start)
+  count = planes.size - start
+  if count == 0 { panic("a mix has a material other than 0") }
 
   // A mask is often just like the one before it.
-  count = planes.size - start
   if count <= start and planes[start - count..start] == planes[start..] { planes.truncate(start) }
   Mask { ..mask, plane_count: u8(count), pattern: planes.size - count }
 }

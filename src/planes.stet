@@ -36,9 +36,30 @@ pub inline fn read_number(planes: [u64], bit: Int) -> u16 {
 
 // Gives some blocks one number.
 pub inline fn write_number(edit planes: [u64], bits: u64, number: u16) {
+  proved require planes.size <= 16 and number < 1 << planes.size
+  claim every bit in 0..64 {
+    number_at(planes, bit) == if has(bits, bit) { Int(number) } else { number_at(old planes, bit) }
+  } by {
+    same_digits(planes, bit, old planes, bit)
+    if has(bits, bit) { spells(planes, number, bit) }
+  }
+
   for at, edit plane in planes {
     plane = (plane & ~bits) | (bits & all_if(((number >> at) & 1) == 1))
   }
+}
+
+// Drops the highest planes of the set at the end of a list, while they're all zeros.
+pub inline fn trim_planes(edit all: List<u64>, start: Size) {
+  proved require start <= all.size
+  claim start <= all.size <= old all.size and all[..start] == (old all)[..start]
+  claim every bit in 0..64 {
+    number_at(all[start..], bit) == number_at((old all)[start..], bit)
+  } by {
+    leading_zeros((old all)[start..], all.size - start, bit)
+  }
+
+  while all.size > start and all[all.size - 1] == 0 { all.pop() }
 }
 
 // A set of planes for each number below a limit, in which every block has that number.

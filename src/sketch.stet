@@ -3,7 +3,7 @@
 import ./cells { Cells }
 import ./grid { Cell }
 import ./materials { Material }
-import ./planes { write_number }
+import ./planes { number_at, write_number }
 import ./words { all_if, has, is_within, lowest_bit }
 
 // The blocks of one material that aren't what their cell's pattern says.
@@ -17,6 +17,9 @@ pub type Sketch {
   redrawn: Map<Cell, Redrawn> = Map(),
   pub landed: Set<Cell> = Set(),  // The columns in which the world's landings have been drawn.
 }
+  claim every _, redrawn in @redrawn {
+    every coat in redrawn.coats { @cells.has_material(coat.material) }
+  }
 
 pub fn Sketch.new(cells: Cells) -> Sketch { Sketch { cells } }
 
@@ -89,6 +92,9 @@ fn Sketch.made_of(self, cell: Cell, bits: u64, material: Material) -> u64 {
 // The material of the lowest of some solid blocks, and which of them share it.
 pub fn Sketch.lowest_alike(self, cell: Cell, bits: u64) -> (Material, u64) {
   require bits != 0
+  claim every bit in 0..64 {
+    has(result.1, bit) == (has(bits, bit) and @material_at(cell, bit) == result.0)
+  }
 
   coat = @coats(cell).first_where(coat => (coat.bits & lowest_bit(bits)) != 0)
   material = coat?.material else @cells.material(cell, bits.trailing_zeros())
@@ -108,9 +114,22 @@ pub fn Sketch.lowest_reach(self, cell: Cell, bits: u64) -> (u16, u64) {
 
 // Adds a set of planes to a list, which has the materials of a cell's solid blocks.
 pub fn Sketch.copy_planes(self, cell: Cell, edit planes: List<u64>) {
+  claim old planes.size <= planes.size <= old planes.size + 16
+  claim planes[..old planes.size] == old planes
+  claim every bit in 0..64 {
+    number_at(planes[old planes.size..], bit) == @material_at(cell, bit)
+  }
+
   start = planes.size
   @cells.copy_planes(cell, edit planes)
-  for coat in @coats(cell) { write_number(edit planes[start..], coat.bits, coat.material) }
+  coats = @coats(cell)
+  for at, coat in coats {
+    invariant every bit in 0..64 {
+      number_at(planes[start..], bit) == under_coats(coats[..at], @cells.pattern_at(cell, bit), bit)
+    }
+
+    write_number(edit planes[start..], coat.bits, coat.material)
+  }
 }
 
 pub fn Sketch.have_same_blocks(self, cell: Cell, other: Cell) -> Bool {
@@ -121,6 +140,8 @@ pub fn Sketch.have_same_blocks(self, cell: Cell, other: Cell) -> Bool {
 
 // Fills some of a cell's blocks with a material, or with air for none. Returns those that changed.
 pub fn Sketch.fill(edit self, cell: Cell, bits: u64, material: Material?) -> ignorable u64 {
+  require material is not some(new) or @cells.has_material(new)
+
   solid = @solid(cell)
   changed = bits & if material is some(new) { ~@made_of(cell, solid, new) } else { solid }
   if changed == 0 { return 0 }

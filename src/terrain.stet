@@ -11,6 +11,7 @@ pub trait Terrain {
   spec stored(self) -> [List<Block>]
   spec is_solid(self, cell: Cell, bit: Int) -> Bool
   spec reach_at(self, cell: Cell, bit: Int) -> u16?
+  spec block_at(self, cell: Cell, bit: Int) -> Block
 
   grid(self) -> read Grid
   longest_reach(self) -> u16
@@ -61,6 +62,7 @@ pub Cells is Terrain {
   spec fn stored(self) -> [List<Block>] { @blocks }
   spec fn is_solid(self, cell: Cell, bit: Int) -> Bool { @is_solid(cell, bit) }
   spec fn reach_at(self, cell: Cell, bit: Int) -> u16? { @reach_at(cell, bit) }
+  spec fn block_at(self, cell: Cell, bit: Int) -> Block { try (try @blocks.get(cell)).get(bit) }
 
   inline fn grid(self) -> read Grid { @grid }
   inline fn longest_reach(self) -> u16 { @longest_reach }

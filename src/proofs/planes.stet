@@ -3,10 +3,17 @@ part of planes
 
 proof fn spells(own: [u64], number: Int, bit: Int) {
   require 0 <= bit < 64, own.size <= 16, 0 <= number < 1 << own.size
-  require every at in 0..own.size { own[at] == all_if(((number >> at) & 1) == 1) }
+  require every at in 0..own.size { has(own[at], bit) == (((number >> at) & 1) == 1) }
   claim number_at(own, bit) == number
 
   if not own.is_empty() { spells(own[1..], number >> 1, bit) }
+}
+
+proof fn leading_zeros(own: [u64], kept: Int, bit: Int) {
+  require 0 <= bit < 64, 0 <= kept <= own.size, every at in kept..own.size { own[at] == 0 }
+  claim number_at(own[..kept], bit) == number_at(own, bit)
+
+  if not own.is_empty() { leading_zeros(own[1..], max(kept - 1, 0), bit) }
 }
 
 // A block's number depends only on its own bit of each plane.
