@@ -109,11 +109,11 @@ test "a block that gets a new material at any moment before its fall has it in t
   var start = bridge(), blocks = far_end()
   start.dig(at(9, 5, 0))
   expect start.step(1).is_empty()
-  blocks[at(9, 7, 0)] = sand
-  budget = each(1, rubble.frame_budget)
+  (changed, budget) = (each(at(9, 7, 0), at(5, 9, 0), at(8, 9, 0)), each(1, rubble.frame_budget))
+  blocks[changed] = sand
   loop {
     var world = copy start, fall = List<Piece>()
-    world.place(at(9, 7, 0), sand)
+    world.place(changed, sand)
     while fall.is_empty() { fall = world.step(budget) }
     expect_piece(only(fall), 1, blocks)
     if not start.step(1).is_empty() { break }
