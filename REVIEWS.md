@@ -52,3 +52,100 @@ README.md gives the first four as limits. Each was tried, at the default budget.
   longer than a reach of 65,535.
 - Big jobs, by steps and by settling: 65,536 pillars cut at once, sand on a slope, random maps,
   repainting 200 million blocks, and 16,384 stacked floors. The last was the slowest, at 10 s.
+
+## 2027-01-07, of 915aae8
+This one looked mostly at when things fall. All three bugs are at the default budget.
+
+### Bug: steady edits that need just over half of the budget keep a big collapse up for good
+```stet
+var world = World(512, 64, 256, [:unlimited, :unlimited])
+world.fill(at(0, 0, 0), at(0, 49, 0), 0)  // A post
+world.fill(at(0, 50, 0), at(99, 50, 99), 0)  // Its deck
+world.settle()
+for step in 1..=20_000 {
+  if step == 10 { world.dig(at(0, 25, 0)) }
+  world.fill(at(300, 0, 0), at(374, 0, 74), u16(step % 2))  // A floor far away is repainted.
+  for piece in world.step() { Console.print("{step}: {piece.block_count} by {piece.drop}") }
+}
+```
+**The right answer:** the deck falls within some tens of steps. Without the repainting, it falls in
+step 16. NOTES.md asks only for a budget that's enough for a typical frame's edits, and this one is:
+without the dig, even `step(6000)` leaves the world settled after every frame. README.md says that
+looking for small collapses leaves big work half of its speed or better.
+
+**What it did:** nothing fell in 20,000 steps, and the world was never settled again after the dig.
+A floor of 72 × 72 or 90 × 90 does the same. With 70 × 70 the deck falls in step 191, and with
+60 × 60 in step 25.
+
+### Bug: a small collapse that's dug out a block at a time waits for all of an unrelated big one
+```stet
+var world = World(2048, 128, 1024, [:unlimited, :blocks(24)])
+world.fill(at(0, 0, 0), at(0, 99, 0), 0)  // A pillar
+world.fill(at(0, 100, 0), at(999, 100, 999), 0)  // Its island
+world.fill(at(1100, 0, 0), at(1279, 26, 0), 0)  // A wall with a corner, away from the island
+world.fill(at(1279, 0, 0), at(1279, 26, 179), 0)
+world.settle()
+world.dig(at(0, 50, 0))
+for step in 1..=1000 {
+  if step == 41 {
+    for n in 0..359 {
+      for y in 1..=25 { world.dig(at(1100 + min(n, 179), y, max(n - 179, 0))) }
+    }
+  }
+  for piece in world.step() { Console.print("{step}: {piece.block_count} by {piece.drop}") }
+}
+```
+**The right answer:** the wall's top row, of 359 blocks, falls by step 45 (rule 7). If the island is
+left standing it falls in step 41, and README.md allows five times that one step. Neither limit
+applies, since it's cut right off and lands on blocks that stand on the ground.
+
+**What it did:** it fell with the island, in step 516, so it hung for 8 s at 60 frames a second. If
+the same blocks are removed by one `fill` for each column, it falls in step 41. A diagonal wall also
+waited for the island, as did a wall that was placed in midair a block at a time.
+
+### Bug: a dig or two a frame in a roof elsewhere makes a small collapse late
+```stet
+var world = World(2048, 128, 1024, [:unlimited, :blocks(24)])
+world.fill(at(0, 0, 0), at(0, 99, 0), 0)  // The same pillar and island
+world.fill(at(0, 100, 0), at(999, 100, 999), 0)
+world.fill(at(1100, 20, 0), at(1940, 20, 840), 1)  // A steel roof on posts
+for x in 1100..=1940 by 24 {
+  for z in 0..=840 by 24 { world.fill(at(x, 0, z), at(x, 19, z), 0) }
+}
+world.fill(at(1400, 0, 900), at(1400, 9, 900), 0)  // A slab on one post, away from both
+world.fill(at(1400, 10, 900), at(1439, 10, 939), 0)
+world.settle()
+world.dig(at(0, 50, 0))
+for step in 1..=80 {
+  for n in [2 * step, 2 * step + 1] { world.dig(at(1105 + n % 17 * 48, 20, 5 + n / 17 * 48)) }
+  if step == 41 { world.dig(at(1400, 5, 900)) }
+  for piece in world.step() { Console.print("{step}: {piece.block_count} by {piece.drop}") }
+}
+```
+**The right answer:** the slab, of 1,604 blocks, falls by step 45, for the same reasons. It falls in
+step 41 if the island is left standing, or if the roof isn't dug. Those digs loosen nothing.
+
+**What it did:** it fell in step 57, which is 17 steps where 5 are allowed. Sharing time with the edits
+of its own frame doesn't explain that: with no roof digs in frame 41, it falls in step 55. With one
+dig a frame, it falls in step 47.
+
+### The last review's panic is still there
+Random play with small budgets reached "a run landed in a block" in 3 of 260,000 worlds, none larger
+than 70 × 130 × 24. They seem to be that same bug, so it doesn't need a large world.
+
+### For the owner to decide
+README.md gives both as limits.
+- **A cursor on ordinary ground can't be answered if there's a wide cavern deep below.** The ground
+  was 100 blocks deep, with a cavern of 301 × 301 at y = 20. Placing a block on top took a budget of 2
+  in a settled world, and about 200,000 after one block had been placed far away.
+- **A fall of very many pieces makes one long frame.** Half a million took 7 ms, and 4 million 55 ms.
+
+### What else was tried, with nothing wrong
+- The rest of those random worlds agreed with a new block-by-block model, in 14 million falls and
+  3 million previews. They had slabs, posts and slits that were built and undone between steps, sides
+  of 1, and budgets that jumped between 0 and the largest Int.
+- 20,000 previews of settled decks on a few posts each got an answer from about the promised budget.
+- A scaffold of 256 × 256 × 256 with 500,000 random digs, a winding path of half a million blocks, and
+  an undercut tower that's 32,768 high each settled in under 0.2 s, with no frame over 5 ms.
+- A big collapse still fell beside up to five blasts a frame, or posts that were dug and put back.
+- README.md's first example works in a new project after `stet add`, and the demo builds and runs.
