@@ -1,3 +1,5 @@
+import random
+import ./cells { Cells }
 import ./table { Sparse }
 import ./words
 
@@ -35,5 +37,34 @@ fn expect_first_owners<L: Layout>(take owners: Owners<L>, claims: [(u8, u8, u64)
 
     owners.clear()
     expect owners.shares.size == page_size and owners.pages.is_empty()
+  }
+}
+
+test "a change to one cell's owners shows in no other, even if they were twins" (seed: u32) {
+  var rng = random.new(seed), cells = Cells(Grid(3, 4, 1), [:unlimited])
+  row = List.filled_by(3, x => cells.grid.column_at(x, 0))
+  for cell in row {
+    if cells.has_material(0) { cells.put(cell, 0b111, 0) }
+  }
+
+  var owners = Owners<Dense>(cells.grid), expected = Set<(Cell, Owner)>()
+  for _ in 0..200 {
+    (cell, owner) = (row[rng.below(3)], Owner(rng.below(3)))
+    if rng.chance(0.6) {
+      owners.remove(cell, owner)
+      expected.swap_remove((cell, owner))
+    } else {
+      is_first = expected.all(share => share.0 != cell)
+      owners.add(cell, owner, u64(1) << owner)
+      expected.add((cell, owner))
+      if is_first {
+        twins = owners.add_twins(cells, cell)
+        for twin in twins.first..=twins.last { expected.add((Cell(twin), owner)) }
+      }
+    }
+
+    var found = Set<(Cell, Owner)>()
+    for place in row { owners.each(place, (who, _) => found.add((place, who))) }
+    expect found == expected
   }
 }
