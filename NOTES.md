@@ -16,6 +16,7 @@ None.
 10. A question never costs more than its budget, however much it would bring down.
 11. A piece names the right material for every one of its blocks, however long it's kept. For a fall,
     that's what the block was made of when it fell, and for a preview, what it would be after the edits.
+12. A piece lists exactly the blocks that fell, and no valid edits between steps can crash the game.
 
 ## Other rules that a user would notice
 - Reach counts a path's sideways steps, and a path doesn't get them back by going up. So a staircase

@@ -7,6 +7,7 @@ import ./terrain { Terrain }
 pub type Owner = u32
 
 // One owner's blocks in one cell. Any others of that cell follow from `next`, up to a zero.
+// Emptied shares stay at the end of their cell's list, so `next` mustn't be copied to another cell.
 data Share { bits: u64, owner: Owner, next: u32 }
 
 const no_share = Share { bits: 0, owner: 0, next: 0 }
@@ -115,7 +116,7 @@ pub inline fn Owners.add_twins(edit self, cells: any Terrain, cell: Cell) -> Row
     high += 1
   }
 
-  shares[low..=high].fill(share)
+  for edit twin in shares[low..=high] { twin = Share { ..share, next: twin.next } }
   Row { first: Cell(page_start + low), last: Cell(page_start + high), bits: share.bits }
 }
 
