@@ -1,0 +1,79 @@
+// Collapses in a world that's busy with other edits, with the default budget.
+import rubble { EditError, Material, Position, World, at }
+
+const stone: Material = 0
+
+fn check(holds: Bool, what: Str) {
+  if holds { return }
+  Log.line("{what}")
+  panic("a check failed")
+}
+
+// A piece's size and drop, and the step that it has to fall by.
+data Due { blocks: Int, drop: Int, step: Int }
+
+// Makes some edits before each step, and checks that just the pieces that are due fall, on time.
+fn play(
+  take world: World,
+  what: Str,
+  take due: List<Due>,
+  change: fn(edit World, Int) fails EditError,
+) {
+  var step = 0
+  while not due.is_empty() {
+    step += 1
+    check(due.all(piece => step <= piece.step), "{what}: a piece is late in step {step}")
+    change(edit world, step)
+    for piece in world.step() {
+      found = due.find_where(one => one.blocks == piece.block_count and one.drop == piece.drop)
+      due.remove(found else panic("a piece fell that should have stood"))
+    }
+  }
+}
+
+const island = Due { blocks: 1_000_049, drop: 1, step: 1200 }
+
+fn beside_a_doomed_island(add: fn(edit World) fails EditError) -> World {
+  var world = World(2048, 128, 1024, [:unlimited, :blocks(24)])
+  world.fill(at(0, 0, 0), at(0, 99, 0), stone)
+  world.fill(at(0, 100, 0), at(999, 100, 999), stone)
+  add(edit world)
+  check(world.settle().is_empty(), "everything stands")
+  world.dig(at(0, 50, 0))
+  world
+}
+
+type Wall = bent | diagonal
+
+fn Wall.at(self, column: Int, y: Int) -> Position {
+  match self {
+    :bent => at(1100 + min(column, 179), y, max(column - 179, 0))
+    :diagonal => at(1100 + (column + 1) / 2, y, column / 2)
+  }
+}
+
+fn wall_that_is_dug_out(wall: Wall) {
+  world = beside_a_doomed_island((edit it) => {
+    for column in 0..359 { it.fill(wall.at(column, 0), wall.at(column, 26), stone) }
+  })
+
+  play(world, "a dug wall", [island, Due { blocks: 359, drop: 25, step: 45 }], (edit it, step) => {
+    if step != 41 { return }
+    for n in 0..359 * 25 { it.dig(wall.at(n / 25, 1 + n % 25)) }
+  })
+}
+
+fn wall_in_midair(wall: Wall) {
+  world = beside_a_doomed_island((edit _) => {})
+  play(world, "a new wall", [island, Due { blocks: 8975, drop: 1, step: 45 }], (edit it, step) => {
+    if step != 41 { return }
+    for n in 0..359 * 25 { it.place(wall.at(n / 25, 1 + n % 25), stone) }
+  })
+}
+
+fn main() {
+  for wall in Wall.all {
+    wall_that_is_dug_out(wall)
+    wall_in_midair(wall)
+  }
+}
