@@ -10,8 +10,8 @@ const cable: Material = 3
 const reaches: List<Reach> = [:unlimited, :blocks(4), :blocks(24), :blocks(65_535)]
 
 // The island is from x = 0 and z = 0, at this height, and on a pillar in that corner.
-const side = 140
-const sky = 130
+pub const side = 140
+pub const sky = 130
 const cut = at(0, 100, 0)
 
 type Big =
@@ -142,7 +142,7 @@ fn Site.edit(self, edit world: World) {
 }
 
 // Steps until something falls, and returns how many steps that took, with the pieces.
-fn next_fall(edit world: World, budget: Int) -> (Int, List<Piece>) {
+pub fn next_fall(edit world: World, budget: Int) -> (Int, List<Piece>) {
   var steps = 0
   loop {
     expect not world.is_settled()
@@ -152,7 +152,7 @@ fn next_fall(edit world: World, budget: Int) -> (Int, List<Piece>) {
   }
 }
 
-fn least_budget(world: World, steps: Int, least: Int) -> Int {
+pub fn least_budget(world: World, steps: Int, least: Int) -> Int {
   var low = least, high = 1 << 15
   while low < high {
     var tried = copy world
@@ -163,7 +163,7 @@ fn least_budget(world: World, steps: Int, least: Int) -> Int {
   low
 }
 
-fn summary(piece: Piece) -> (Position, Position, Int, Int) {
+pub fn summary(piece: Piece) -> (Position, Position, Int, Int) {
   (piece.low, piece.high, piece.block_count, piece.drop)
 }
 
@@ -214,7 +214,7 @@ test "a small collapse isn't late while the many sides of a trench are being mer
 }
 
 // An island whose pillar has just been cut.
-fn doomed_island(height: Int) -> World {
+pub fn doomed_island(height: Int) -> World {
   var world = World(side + 60, height, side, reaches)
   world.fill(at(0, 0, 0), at(side + 59, 0, side - 1), stone)
   world.fill(at(0, 1, 0), at(0, sky, 0), stone)
