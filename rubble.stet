@@ -88,7 +88,7 @@ pub fn World.place(edit self, position: Position, material: Material) fails Edit
 
   column = @cells.grid.column_at(position.x, position.z)
   @collapse.prefetch(@cells, column, position.y)
-  @collapse.edit_block(edit @cells, column, position, material)
+  @collapse.edit_block(edit @cells, column, position.y, material)
 }
 
 // Removes a block, and returns its material, or none if there was only air.
@@ -98,7 +98,7 @@ pub fn World.dig(edit self, position: Position) -> ignorable Material? fails Edi
   column = @cells.grid.column_at(position.x, position.z)
   @collapse.prefetch(@cells, column, position.y)
   material = try @collapse.get(@cells, column, position.y)
-  @collapse.edit_block(edit @cells, column, position, none)
+  @collapse.edit_block(edit @cells, column, position.y, none)
   material
 }
 
@@ -120,7 +120,7 @@ pub fn World.fill(edit self, from: Position, to: Position, material: Material?) 
     for layer in (low.y >> 6)..=(high.y >> 6) {
       bits = words.in_layer(layer, low.y, high.y)
       row = Row { first: grid.cell_in(first, layer), last: grid.cell_in(last, layer), bits }
-      @collapse.fill_row(edit @cells, row, material, Region { low, high })
+      @collapse.fill_row(edit @cells, row, material)
     }
   }
 }

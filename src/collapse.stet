@@ -17,7 +17,6 @@ import ./landing { Landing }
 import ./levels { Levels }
 import ./materials { Material }
 import ./piece { Piece, Position }
-import ./regions { Region }
 import ./scout
 import ./sketch { Sketch }
 import ./words
@@ -122,16 +121,9 @@ inline fn Collapse.fill(
   true
 }
 
-pub simd fn Collapse.fill_row(
-  edit self,
-  edit cells: Cells,
-  row: Row,
-  material: Material?,
-  edited: Region,
-) {
+pub simd fn Collapse.fill_row(edit self, edit cells: Cells, row: Row, material: Material?) {
   proved require material is not some(solid) or cells.has_material(solid)
 
-  first = Region.of(cells.grid, Patch { cell: row.first, bits: row.bits })
   var cell = row.first
   while cell <= row.last {
     // Twins that are all loose need nothing but the edit itself. That's how a map is loaded.
@@ -142,11 +134,7 @@ pub simd fn Collapse.fill_row(
     }
 
     if @fill(edit cells, cell, row.bits, material) {
-      x = first.low.x + (cell - row.first)
-      @express.add_edit(
-        Region { low: Position { ..first.low, x }, high: Position { ..first.high, x: x + twins } },
-        edited,
-      )
+      @express.add_edit(Row { first: cell, last: Cell(cell + twins), bits: row.bits })
     }
 
     if twins > 0 {
@@ -170,12 +158,11 @@ pub inline fn Collapse.edit_block(
   edit self,
   edit cells: Cells,
   column: Cell,
-  block: Position,
+  y: Int,
   material: Material?,
 ) {
   proved require material is not some(solid) or cells.has_material(solid)
 
-  y = block.y
   if @has_fall() { @warn_fall(edit cells, column, y, y, material is not none) }
   cell = cells.grid.cell_in(column, y >> 6)
   if not @anchors.has_change(cell) {
@@ -185,9 +172,9 @@ pub inline fn Collapse.edit_block(
     cells.prefetch_notes_beside(cell)
   }
 
-  if @fill(edit cells, cell, u64(1) << (y & 63), material) {
-    region = Region { low: block, high: block }
-    @express.add_edit(region, region)
+  bits = u64(1) << (y & 63)
+  if @fill(edit cells, cell, bits, material) {
+    @express.add_edit(Row { first: cell, last: cell, bits })
   }
 }
 
@@ -210,6 +197,9 @@ pub simd fn Collapse.step(
   // The pace only hurries the work of deciding a fall, so landing gets none of the extra fuel.
   extra = budget.saturating_mul(@fall.pace) - budget
   var fuel = budget
+
+  // What's left of the last small fall lands first, so that the next needn't wait a step for it.
+  if @express.is_landing() { @express.land(edit cells, edit fuel, edit @anchors) }
   small = if may_overtake and @express.is_due() {
     @overtake(edit cells, edit fuel, budget)
   } else {
@@ -246,7 +236,7 @@ inline fn Collapse.release(edit self, grid: Grid, budget: Int) -> List<Piece> {
   proved require @fall.is_planned()
 
   var pieces = @fall.release()
-  @express.clear()
+  @express.clear(budget)
   if not @fall.has_begun() { return pieces }
 
   pieces.retain(piece => piece.block_count > 0)

@@ -6,7 +6,7 @@ import ./anchors { Anchors }
 import ./blocks { have_same_counts }
 import ./cells { Cells }
 import ./fall { Fall }
-import ./grid { Cell, Grid, Patch, units_to_pass }
+import ./grid { Cell, Grid, Patch, Row, units_to_pass }
 import ./landing { Landing }
 import ./piece { Piece }
 import ./regions { Region }
@@ -45,10 +45,8 @@ pub inline fn Express.is_busy(self) -> Bool { @scout.is_searching() or @is_landi
 
 pub inline fn Express.is_due(self) -> Bool { @steps_behind >= small_steps and not @is_landing() }
 
-// This has to be called for each part of an edited region that's changed.
-pub inline fn Express.add_edit(edit self, region: Region, edited: Region) {
-  @scout.edits.add(region, edited)
-}
+// This has to be called for all of the blocks that an edit changes.
+pub inline fn Express.add_edit(edit self, row: Row) { @scout.edits.add(row) }
 
 // This has to be called for each step that leaves the main stages behind.
 pub fn Express.end_step(edit self, budget: Int) {
@@ -64,9 +62,10 @@ pub inline fn Express.give_way(edit self) {
 }
 
 // Forgets everything, since the main stages have released all that was loose.
-pub inline fn Express.clear(edit self) {
+pub inline fn Express.clear(edit self, budget: Int) {
   @give_way()
   @scout.clear()
+  @scout.edits.keep_at_least(small_units(budget))
   if @fall.has_begun() { @fall.abandon() }
 }
 

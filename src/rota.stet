@@ -1,29 +1,44 @@
 // Says which change the scout looks into next. Rounds of changes take turns, and so do the jobs of
 // a round, so that no number of big changes in one step can hold up a small one in another.
-import ./grid { Patch }
+import ./changes { cell_count }
+import ./grid { Cell, Patch, Row }
 import ./owners { Owner }
-import ./regions { Region }
 
 // While anything else is waiting, the long shots get one turn in this many between them.
 const long_shot_odds = 8
 
-// A region that has been edited, or that a piece has fallen from.
+// Where to look for pieces. An edit may loosen some that don't touch it, but a landing can't.
+pub type Scope = within | beside | far_reaching
+
+// A site that has been edited, or where a piece has landed.
 pub data Lead {
-  region: Region,
+  rows: Frozen<List<Row>>,
+  patch_count: Int,
+  scope: Scope,
   step: Int,
-  is_far_reaching: Bool,               // Whether to look for pieces that don't touch it too.
-  piece: Frozen<List<Patch>>? = none,  // Where it landed.
+  key: u64,  // A hash of the rows and the scope. A lead stands for any earlier one with its key.
 }
 
-pub inline fn Lead.patch_count(self) -> Int { @piece?.size else @region.cell_count() }
+pub fn Lead.new(take rows: List<Row>, scope: Scope, step: Int) -> Lead {
+  var key = u64(Int(scope))
+  for row in rows {
+    for word in [(u64(row.first) << 32) | row.last, row.bits] {
+      key = (key ^ word ^ (word >> 29)) *% 0x9e37_79b9_7f4a_7c15
+      key ^= key >> 32
+    }
+  }
+
+  Lead { patch_count: cell_count(rows), rows: Frozen.of(rows), scope, step, key }
+}
 
 pub type JobId = Int
 
-// A job scans a region for seeds, and then lets the searches from those take turns.
+// A job scans a lead for seeds, and then lets the searches from those take turns.
 pub data Job {
   id: JobId,
   lead: Lead,
-  scanned: Size = 0,
+  scanned_rows: Size = 0,
+  scanned_cells: Size = 0,           // Of the next row.
   searches: Deque<Owner> = Deque(),  // Some may have ended, or moved to another job.
   spent: Int = 0,
   overrun: Int = 0,  // What it has taken beyond its turns, which comes out of the next ones.
@@ -31,7 +46,20 @@ pub data Job {
   is_weighing_an_overhang: Bool = false,  // Its last search has found the ground, and goes on.
 }
 
-pub inline fn Job.is_scanned(self) -> Bool { @scanned == @lead.patch_count() }
+pub inline fn Job.is_scanned(self) -> Bool { @scanned_rows == @lead.rows.size }
+
+// The last row comes first, since a search takes a whole stack at once only from its top.
+pub fn Job.next_to_scan(edit self) -> Patch {
+  row = @lead.rows[@lead.rows.size - 1 - @scanned_rows]
+  cell = Cell(row.last - @scanned_cells)
+  @scanned_cells += 1
+  if cell == row.first {
+    @scanned_rows += 1
+    @scanned_cells = 0
+  }
+
+  Patch { cell, bits: row.bits }
+}
 
 pub inline fn Job.is_done(self) -> Bool { @searches.is_empty() and @is_scanned() }
 
@@ -42,7 +70,7 @@ pub inline fn Job.is_a_long_shot(self) -> Bool {
   @searches.size == 1
     and not @has_seen_ground
     and @is_scanned()
-    and @spent > 8 + 4 * @lead.patch_count()
+    and @spent > 8 + 4 * @lead.patch_count
 }
 
 data Round {

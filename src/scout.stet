@@ -1,31 +1,31 @@
 // Looks for loose pieces around the recent changes, by searches that go only by the blocks.
 //
 // Nothing says beforehand which changes are small, so they all take turns: each step's changes with
-// the other steps', each region with the rest of its step's, and each side of a region with its
+// the other steps', each site with the rest of its step's, and each side of a site with its
 // other sides. Searches that meet become one. A search is given up once it's too large or too old
 // to be for a small collapse, and starts over if the world changes where it has been.
 import ./blocks { have_same_counts }
 import ./cells { Cells }
-import ./grid { Cell, Grid, Patch }
+import ./changes { Changes }
+import ./grid { Cell, Grid, Patch, Row }
 import ./owners { Owner, Owners }
 import ./piece { Piece }
-import ./regions { Changes, Region }
-import ./rota { Job, JobId, Lead, Rota }
+import ./rota { Job, JobId, Lead, Rota, Scope }
 import ./search { Search }
 import ./words { lowest_run, next_to, runs_through }
 
 // How many steps a change is looked into for. That's twice as long as a small collapse may take.
 const patience = 30
 
-// How many regions are looked into from each end of a step's edits, if it has too many to be small.
+// How many sites are looked into from each end of a step's edits, if it has too many to be small.
 const kept_at_each_end = 8
 
 // The largest piece that the main stages could release for some units. They follow up, ask, flood
 // and measure each cell, but may finish a row for nothing.
 fn largest_piece(units: Int) -> Int { units / 4 + 64 }
 
-// The latest lead of each kind for each region.
-type Leads = Map<(Region, Bool), Lead>
+// The latest lead with each key.
+type Leads = Map<u64, Lead>
 
 // A search, where its seeds are from, and the job that runs it. It has none once it has found
 // pieces.
@@ -68,30 +68,30 @@ pub inline fn Scout.clear(edit self) {
 
 // A piece may break where it lands, or join something else that's loose.
 pub fn Scout.add_landed(edit self, grid: Grid, piece: Piece) {
-  var patches = List<Patch>()
+  var rows = List<Row>()
   for mask in piece.masks {
     from = grid.patch_of(mask)
     for part in grid.lowered(from.cell, from.bits, piece.drop) {
       if part.bits == 0 { continue }
       if @is_searching() { @disturb(grid, part, true) }
-      patches.push(part)
+      rows.push(Row { first: part.cell, last: part.cell, bits: part.bits })
     }
   }
 
-  region = Region { low: piece.low, high: piece.high }
-  @landings.push(Lead { region, step: @step, is_far_reaching: false, piece: Frozen.of(patches) })
+  @landings.push(Lead(rows, :within, @step))
 }
 
 // Makes rounds of the latest changes, and of the searches that have to start over.
 pub fn Scout.take_up_changes(edit self, most_cells: Int) {
   // A player's edit may have come before or after a great many others.
-  var regions = @edits.take_all()
-  is_few = regions.size <= max(most_cells, 2 * kept_at_each_end)
-  if not is_few {
-    regions.remove_range(kept_at_each_end, regions.size - kept_at_each_end)
+  var sites = @edits.take_sites(), scope = Scope.far_reaching
+  if sites.size > max(most_cells, 2 * kept_at_each_end) {
+    sites.remove_range(kept_at_each_end, sites.size - kept_at_each_end)
+    scope = :beside
   }
 
-  @rota.add_round(regions.map(region => Lead { region, step: @step, is_far_reaching: is_few }))
+  bundles = changes.bundle(@edits.grid, sites, largest_piece(most_cells) / 2)
+  @rota.add_round(bundles.map(rows => Lead(rows, scope, @step)))
   @rota.add_round(@landings.take())
   @rota.add_round(@restarts.values())
   @restarts.clear()
@@ -157,8 +157,7 @@ fn Scout.start_over(edit self, id: Owner) {
 }
 
 fn add_lead(edit leads: Leads, lead: Lead) {
-  key = (lead.region, lead.is_far_reaching)
-  if leads.get(key) is not some(known) or known.step < lead.step { leads[key] = lead }
+  if leads.get(lead.key) is not some(known) or known.step < lead.step { leads[lead.key] = lead }
 }
 
 // Ends a search, and returns its leads.
@@ -184,7 +183,7 @@ pub fn Scout.take_turn(
   claim fuel <= old fuel and units_done() <= max(old fuel, 0) - max(fuel, 0)
 
   var job = @rota.next() else return false
-  if job.lead.patch_count() > most_cells {
+  if job.lead.patch_count > most_cells {
     fuel -= 1
     return true
   }
@@ -199,18 +198,12 @@ pub fn Scout.take_turn(
     if job.is_scanned() {
       @run_a_search(edit cells, edit left, edit job, most_cells, uncover)
     } else {
-      patch = if job.lead.piece is some(piece) {
-        piece[job.scanned]
-      } else {
-        job.lead.region.patch(cells.grid, job.scanned)
-      }
-
-      job.scanned += 1
+      patch = job.next_to_scan()
       left -= uncover(edit cells, patch.cell)
       left -= max(@scan(cells, edit job, patch), 1)
 
       // So many sides are big work between them.
-      if job.searches.size > largest_piece(most_cells) { job.scanned = job.lead.patch_count() }
+      if job.searches.size > largest_piece(most_cells) { job.scanned_rows = job.lead.rows.size }
     }
   }
 
@@ -229,7 +222,7 @@ pub spec fn units_done() -> Int {
 // Takes the seeds in one of a job's patches, and around it if it was edited. Returns what that
 // cost.
 fn Scout.scan(edit self, cells: Cells, edit job: Job, patch: Patch) -> Size {
-  if job.lead.piece is not none { return @add_seeds(cells, edit job, patch.cell, patch.bits) }
+  if job.lead.scope is :within { return @add_seeds(cells, edit job, patch.cell, patch.bits) }
 
   if cells.grid.touches_ground(patch.cell, patch.bits) { job.has_seen_ground = true }
   var cost = @add_seeds(cells, edit job, patch.cell, patch.bits | next_to(patch.bits))
@@ -259,7 +252,7 @@ fn Scout.add_seeds(edit self, cells: Cells, edit job: Job, cell: Cell, bits: u64
 
     seeds = Patch { cell, bits: rest & (owned?.1 else run.bits) }
     edit entry = @entries[id]
-    cost += entry.search.add_seeds(cells, edit @owners, seeds, job.lead.is_far_reaching)
+    cost += entry.search.add_seeds(cells, edit @owners, seeds, job.lead.scope is :far_reaching)
     add_lead(edit entry.leads, job.lead)
     adopt(edit job, edit entry)
     rest &= ~seeds.bits
@@ -324,7 +317,7 @@ fn Scout.run_a_search(
 
     (cost, outcome) = entry.search.take_turn(cells, edit @owners)
     fuel -= cost
-    job.is_weighing_an_overhang = outcome is none and entry.search.has_found_ground()
+    job.is_weighing_an_overhang = outcome is none and entry.search.may_have_an_overhang()
     if entry.search.has_found_ground() { job.has_seen_ground = true }
     if outcome is none and entry.search.cell_count() <= limit { continue }
 

@@ -7,8 +7,8 @@ import ./sites { Site }
 fn Scout.edit_block(edit self, edit site: Site, block: Position, material: Material?) {
   @disturb(site.cells.grid, site.patch(block), material is not none)
   site.set(block, material)
-  region = Region { low: block, high: block }
-  @edits.add(region, region)
+  Patch { cell, bits } = site.patch(block)
+  @edits.add(Row { first: cell, last: cell, bits })
 }
 
 // Takes some turns, and returns whether there's more to do.

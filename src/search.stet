@@ -23,6 +23,7 @@ pub type Search {
   edge: Queue<Cell> = Queue(),  // The cells that have any of the area's edge.
   anchoring: List<Patch> = [],  // Anchored blocks that haven't yet passed that on.
   open_seeds: Int = 0,          // Nothing can have relied on a change whose seeds are all anchored.
+  is_all_rigid: Bool = true,
   verdict: Verdict? = none,
   next_verdict_at: Int = first_verdict_at,
 }
@@ -32,6 +33,10 @@ pub fn Search.new(id: Owner) -> Search { Search { id } }
 pub inline fn Search.cell_count(self) -> Size { @area.spots.size }
 
 pub inline fn Search.has_found_ground(self) -> Bool { @area.has_anchors }
+
+pub inline fn Search.may_have_an_overhang(self) -> Bool {
+  @has_found_ground() and not @is_all_rigid
+}
 
 pub inline fn Search.has_an_edge(self) -> Bool { not @edge.is_empty() }
 
@@ -164,6 +169,7 @@ fn Search.reach(edit self, cells: Cells, edit owners: Owners, top: Cell, seeds: 
     if fresh == 0 { break }
 
     runs = runs_through(fresh, cells.solid(cell))
+    if (runs & ~cells.rigid(cell)) != 0 { @is_all_rigid = false }
     owners.add(cell, @id, runs)
     owners.prefetch_around(cells.grid, cell)
     cells.prefetch_beside(cell)
@@ -224,6 +230,7 @@ pub fn Search.absorb(edit self, other: Search, edit owners: Owners) -> Size {
 
   if other.area.is_far_reaching { @area.is_far_reaching = true }
   if other.has_found_ground() { @area.has_anchors = true }
+  if not other.is_all_rigid { @is_all_rigid = false }
   @open_seeds += other.open_seeds
   @anchoring.extend(other.anchoring)
   @verdict = none
