@@ -71,7 +71,20 @@ fn wall_in_midair(wall: Wall) {
   })
 }
 
+fn deck_beside_a_repainted_floor(side: Int, last_step: Int) {
+  var world = World(512, 64, 256, [:unlimited, :unlimited])
+  world.fill(at(0, 0, 0), at(0, 49, 0), stone)
+  world.fill(at(0, 50, 0), at(99, 50, 99), stone)
+  world.settle()
+  play(world, "a deck", [Due { blocks: 10_024, drop: 1, step: last_step }], (edit it, step) => {
+    it.fill(at(300, 0, 0), at(299 + side, 0, side - 1), Material(step % 2))
+    if step == 10 { it.dig(at(0, 25, 0)) }
+  })
+}
+
 fn main() {
+  for side in [72, 75, 90] { deck_beside_a_repainted_floor(side, 100) }
+  deck_beside_a_repainted_floor(99, 1000)
   for wall in Wall.all {
     wall_that_is_dug_out(wall)
     wall_in_midair(wall)
