@@ -1,0 +1,117 @@
+// Whatever edits each frame makes elsewhere, a big collapse gets half of the budget that they
+// leave.
+import random
+import rubble { Material, Position, World, at, step_in_order }
+
+const stone: Material = 0
+const brick: Material = 1
+const cable: Material = 2
+
+// What's done in every frame, on one of some square plots in turn.
+type Chore =
+  | repainting
+  | paving    // A floor is laid and taken up.
+  | propping  // One block changes the support of a whole roof.
+  | cutting   // One block parts a ring, so the way round is far.
+  | dropping  // A slab is built in midair, and cleared away once it has fallen.
+
+data Chores { kind: Chore, side: Int, plots: Int }
+
+fn Chores.at(self, plot: Int, x: Int, y: Int, z: Int) -> Position {
+  at(300 + plot % 4 * (@side + 4) + x, y, plot / 4 * (@side + 4) + z)
+}
+
+fn Chores.fill(self, edit world: World, plot: Int, y: Int, material: Material?) {
+  world.fill(@at(plot, 0, y, 0), @at(plot, @side, y, @side), material)
+}
+
+fn Chores.prepare(self, edit world: World) {
+  for plot in 0..@plots {
+    if @kind is not :propping | :cutting { continue }
+    world.fill(@at(plot, 0, 0, 0), @at(plot, 0, 4, 0), stone)
+    if @kind is :propping {
+      @fill(edit world, plot, 5, cable)
+      world.fill(@at(plot, 1, 0, 1), @at(plot, 1, 3, 1), stone)
+    } else {
+      @fill(edit world, plot, 5, stone)
+      world.fill(@at(plot, @side / 2, 5, 1), @at(plot, @side / 2, 5, @side - 1), none)
+    }
+  }
+}
+
+fn Chores.edit(self, edit world: World, step: Int) {
+  (plot, is_on) = (step % @plots, step / @plots % 2 == 0)
+  (built, dug): (Material?, Material?) = if is_on { (stone, none) } else { (none, stone) }
+  match @kind {
+    :repainting => @fill(edit world, plot, 0, if is_on { brick } else { stone })
+    :paving => @fill(edit world, plot, 0, built)
+    :propping => world.fill(@at(plot, 1, 4, 1), @at(plot, 1, 4, 1), built)
+    :cutting => world.fill(@at(plot, @side / 2, 5, @side), @at(plot, @side / 2, 5, @side), dug)
+    :dropping => {
+      @fill(edit world, plot, 0, none)
+      @fill(edit world, plot, 3, stone)
+    }
+  }
+}
+
+// How many units it takes to settle a world, or to get to a fall of some size.
+fn units_of_work(edit world: World, blocks: Int) -> Int {
+  var units = 0
+  while not world.is_settled() {
+    units += 128
+    if step_in_order(edit world, 128).any(piece => piece.block_count >= blocks) { break }
+  }
+
+  units
+}
+
+// The least budget with which the world keeps up with some chores, if it takes a step for each
+// fall.
+fn cost_of(chores: Chores, world: World) -> Int {
+  var too_few = 0, enough = 1 << 14
+  while enough - too_few > 1 + enough / 200 {
+    var tried = copy world, keeps_up = true
+    middle = (too_few + enough) / 2
+    for round in 0..3 {
+      chores.edit(edit tried, round * chores.plots)
+      if not tried.step(middle).is_empty() { _ = tried.step(middle / 4) }
+      keeps_up = keeps_up and tried.is_settled()
+    }
+
+    if keeps_up { enough = middle } else { too_few = middle }
+  }
+
+  if chores.kind is :dropping { enough * 5 / 4 } else { enough }
+}
+
+fn expect_half_of_the_rest(seed: u32) {
+  var rng = random.new(seed), world = World(450, 64, 300, [:unlimited, :unlimited, :blocks(1000)])
+  plots = if rng.chance(0.3) { 1 } else { rng.between(2, 32) }
+  chores = Chores { kind: Chore.all[seed % u32(Chore.all.size)], side: rng.between(12, 30), plots }
+  side = rng.between(60, 100)
+  world.fill(at(0, 0, 0), at(0, 49, 0), stone)
+  world.fill(at(0, 50, 0), at(side - 1, 50, side - 1), if rng.chance(0.5) { stone } else { cable })
+  chores.prepare(edit world)
+  expect world.settle().is_empty()
+
+  cost = cost_of(chores, world)
+  left_over = max(cost * rng.between(3, 100) / 100, 30)
+  budget = cost + left_over
+  world.dig(at(0, 25, 0))
+  var alone = copy world
+  work = units_of_work(edit alone, side * side)
+
+  // The chores may begin at any stage of the collapse. It takes a few steps to tell them from it.
+  start = rng.below(2) * rng.below(work / budget + 1)
+  for step in 0..(2 * work + 4 * budget) / left_over {
+    if step >= start { chores.edit(edit world, step - start) }
+    if world.step(budget).any(piece => piece.block_count > side * side) { return }
+  }
+
+  panic("the deck is late")
+}
+
+test "a big collapse gets half of what steady edits of any kind leave of the budget" (seed: u32) {
+  set_time_limit(120s)
+  expect_half_of_the_rest(seed)
+}
