@@ -17,6 +17,8 @@ None.
 11. A piece names the right material for every one of its blocks, however long it's kept. For a fall,
     that's what the block was made of when it fell, and for a preview, what it would be after the edits.
 12. A piece lists exactly the blocks that fell, and no valid edits between steps can crash the game.
+13. Edits elsewhere that fit the budget never keep a big collapse up, or make a small one later than
+    README.md says.
 
 ## Other rules that a user would notice
 - Reach counts a path's sideways steps, and a path doesn't get them back by going up. So a staircase

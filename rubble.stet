@@ -158,8 +158,8 @@ pub fn World.is_settled(self) -> Bool { @collapse.is_idle() }
 // It goes further over its budget only if edits have spoiled the collapse that it's working on:
 // each time, the budget counts double until that is decided.
 //
-// While big work takes many steps, up to half of the budget goes on releasing small collapses ahead
-// of it.
+// While big work takes many steps, up to half of what the edits leave of the budget goes on
+// releasing small collapses ahead of it.
 pub fn World.step(edit self, budget: Int = frame_budget) -> List<Piece> {
   require budget >= 0
   claim collapse.units_done() <= max(budget * (old @collapse).pace(), 0)

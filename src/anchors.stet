@@ -5,6 +5,7 @@
 // those that have been dug and not yet followed up are counted.
 import ./fall { Fall }
 import ./grid { Cell, Grid, Patch, Row }
+import ./ledger { Cause, Ledger, big_work }
 import ./levels { Levels }
 import ./race { Race }
 import ./table { Dense, Layout }
@@ -21,11 +22,13 @@ pub fn Anchors.new(grid: Grid) -> Anchors<L> {
 pub inline fn Anchors.are_exact(self) -> Bool { @changed.is_empty() and @race.is_over() }
 
 // This has to be called for each cell that's edited.
-pub inline fn Anchors.add_change(edit self, cell: Cell) { @changed.add(cell) }
+pub inline fn Anchors.add_change(edit self, cell: Cell, cause: Cause = big_work) {
+  @changed.add(cell, cause)
+}
 
 // The same, for the cell at `first + n` for each bit n of a mask.
-pub inline fn Anchors.add_changes(edit self, first: Cell, mask: u64) {
-  @changed.add_many(first, mask)
+pub inline fn Anchors.add_changes(edit self, first: Cell, mask: u64, cause: Cause) {
+  @changed.add_many(first, mask, cause)
 }
 
 pub inline fn Anchors.prefetch(self, cell: Cell) { @changed.prefetch(cell) }
@@ -39,6 +42,7 @@ pub simd fn Anchors.run(
   edit fuel: Int,
   edit levels: Levels<L>,
   edit fall: Fall<L>,
+  edit ledger: Ledger,
 ) {
   claim cells.stored() == (old cells).stored()
   claim units_done() <= max(old fuel, 0) - max(fuel, 0)
@@ -47,18 +51,25 @@ pub simd fn Anchors.run(
   while fuel > 0 {
     invariant units_done() <= max(old fuel, 0) - max(fuel, 0)
 
+    var cost = 1
     if @race.is_running() {
-      fuel -= @race.take_turn(cells)
+      cost = @race.take_turn(cells)
     } else if @race.next_parted() is some(parted) {
-      fuel -= parted.length()
+      cost = parted.length()
       unanchor(edit cells, parted, edit levels)
       if @race.has_swept() {
-        @add_changes(parted.first, words.between(0, parted.length() - 1))
+        @add_changes(parted.first, words.between(0, parted.length() - 1), @changed.cause)
       }
     } else {
+      last_cause = @changed.cause
       cell = @changed.pop() else return @race.forget_costs()
-      fuel -= 1 + @follow_up(edit cells, cell, edit levels, edit fall)
+      if @changed.cause != last_cause { @race.end_frame(ledger.is_upkeep(last_cause)) }
+      levels.cause = @changed.cause
+      cost += @follow_up(edit cells, cell, edit levels, edit fall)
     }
+
+    fuel -= cost
+    ledger.charge(@changed.cause, cost)
   }
 }
 
@@ -89,7 +100,7 @@ inline fn Anchors.follow_up(
 
   if cells.is_noted(cell) {
     if not @make_cuts(edit cells, cell, edit levels) {
-      @changed.add(cell)
+      @changed.add(cell, @changed.cause)
       return 0
     }
 
@@ -212,6 +223,6 @@ inline fn Anchors.offer(
 // Returns which of them are carried, since those won't ask for more by themselves.
 inline fn Anchors.wake(edit self, cells: any Terrain, first: Cell, more: Int, bits: u64) -> u64 {
   (waking, carried) = cells.find_unanchored(first, more + 1, bits)
-  @changed.add_many(first, waking)
+  @changed.add_many(first, waking, @changed.cause)
   carried
 }

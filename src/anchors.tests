@@ -33,7 +33,8 @@ fn Site.fill(edit self, x: Int, z: Int, low: Int, high: Int, material: Material?
 // Returns how many units of work it took.
 fn Site.catch_up(edit self, limit: Int = 1_000_000) -> ignorable Int {
   var fuel = limit
-  @anchors.run(edit @cells, edit fuel, edit @levels, edit @fall)
+  var ledger = Ledger()
+  @anchors.run(edit @cells, edit fuel, edit @levels, edit @fall, edit ledger)
   limit - fuel
 }
 

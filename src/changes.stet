@@ -72,6 +72,11 @@ pub inline fn Changes.clear(edit self) {
   @is_too_many = false
 }
 
+pub fn Changes.count_cells(edit self) -> Int {
+  if @is_too_many { @shorten() }
+  by_cell(@list).sum(change => change.row.length())
+}
+
 // Hands over the sites, in the order that their cells were first changed. Each has its lowest layer
 // first.
 pub fn Changes.take_sites(edit self) -> List<List<Row>> {
@@ -92,7 +97,10 @@ pub fn Changes.take_sites(edit self) -> List<List<Row>> {
 }
 
 // Lists each block of some changes once. Each row is one run, and they're in order by both ends.
-fn merged(take changes: List<Change>) -> List<Change> {
+fn merged(take changes: List<Change>) -> List<Change> { split_into_runs(by_cell(changes)) }
+
+// Lists each cell of some changes once, in order.
+fn by_cell(take changes: List<Change>) -> List<Change> {
   changes.sort_by_int(change => change.row.first)
   var stretches = List<Change>(), open = List<Change>(), next = 0, first: Cell = 0
   while next < changes.size or not open.is_empty() {
@@ -123,7 +131,7 @@ fn merged(take changes: List<Change>) -> List<Change> {
     first = last + 1
   }
 
-  split_into_runs(stretches)
+  stretches
 }
 
 // Changes that are one over the other may have nothing to do with each other.

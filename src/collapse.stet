@@ -6,7 +6,7 @@
 // they go round again until nothing is loose.
 //
 // That makes everything wait for the largest job. So while those stages are behind, an express lane
-// gets up to half of the budget, to release small collapses ahead of them.
+// gets up to half of what the edits leave of the budget, to release small collapses ahead of them.
 import ./anchors { Anchors }
 import ./blocks { have_same_counts }
 import ./cells { Cells }
@@ -109,13 +109,13 @@ inline fn Collapse.fill(
   if material is some(solid) {
     if (bits & ~cells.made_of(cell, solid)) == 0 { return false }
     cells.put(cell, bits, solid)
-    @anchors.add_change(cell)
+    @anchors.add_change(cell, @express.ledger.cause)
   } else {
     if (bits & cells.solid(cell)) == 0 { return false }
 
     // A cell that's left without a note was all loose, and held nothing up.
     cells.remove(cell, bits)
-    if cells.is_noted(cell) { @anchors.add_change(cell) }
+    if cells.is_noted(cell) { @anchors.add_change(cell, @express.ledger.cause) }
   }
 
   true
@@ -139,7 +139,9 @@ pub simd fn Collapse.fill_row(edit self, edit cells: Cells, row: Row, material: 
 
     if twins > 0 {
       cells.copy_to_twins(cell, twins)
-      if material is not none { @anchors.add_changes(cell, words.between(1, twins)) }
+      if material is not none {
+        @anchors.add_changes(cell, words.between(1, twins), @express.ledger.cause)
+      }
     }
 
     cell += Cell(twins + 1)
@@ -253,12 +255,12 @@ inline fn Collapse.release(edit self, grid: Grid, budget: Int) -> List<Piece> {
 inline fn Collapse.decide(edit self, edit cells: Cells, edit fuel: Int) {
   claim cells.blocks == old cells.blocks
 
-  @anchors.run(edit cells, edit fuel, edit @levels, edit @fall)
-  @levels.run(edit cells, edit fuel, edit @fall)
+  @anchors.run(edit cells, edit fuel, edit @levels, edit @fall, edit @express.ledger)
+  @levels.run(edit cells, edit fuel, edit @fall, edit @express.ledger)
 
   // Nothing is taken for loose while an edit or a landing has yet to be followed up.
   prove fuel <= 0 or (@anchors.are_exact() and @levels.are_exact())
-  @fall.run(cells, edit fuel)
+  @fall.run(cells, edit fuel, edit @express.ledger)
 }
 
 // Gives the express lane its share of a step, and returns the pieces that it releases.

@@ -1,4 +1,5 @@
-// Releases small collapses while the main stages are behind, with up to half of their budget.
+// Releases small collapses while the main stages are behind, with up to half of what following up
+// the edits leaves of their budget.
 //
 // A scout finds the pieces, and then they're planned and landed like any others. It waits while
 // they are, so there's one small fall at a time.
@@ -8,6 +9,7 @@ import ./cells { Cells }
 import ./fall { Fall }
 import ./grid { Cell, Grid, Patch, Row, units_to_pass }
 import ./landing { Landing }
+import ./ledger { Ledger }
 import ./piece { Piece }
 import ./regions { Region }
 import ./scout { Scout }
@@ -34,6 +36,11 @@ pub type Express {
   // budget.
   credit: Int = 0,
 
+  // The same, less the upkeep. This has no cap, since many frames' upkeep may come due at once.
+  savings: Int = 0,
+  left_over: Int = 0,  // Of the last step's budget, after its upkeep.
+  pub ledger: Ledger = Ledger(),
+
   plan_cost: Int = 0,  // So far.
 }
 
@@ -50,9 +57,21 @@ pub inline fn Express.add_edit(edit self, row: Row) { @scout.edits.add(row) }
 
 // This has to be called for each step that leaves the main stages behind.
 pub fn Express.end_step(edit self, budget: Int) {
+  @take_up_changes(budget)
   @steps_behind += 1
   @credit = min(@credit.saturating_add(budget), small_units(budget))
+  @left_over = @ledger.end_step(budget)
+  @savings = @savings.saturating_add(@left_over)
   @scout.end_step(small_units(budget))
+}
+
+fn Express.take_up_changes(edit self, budget: Int) {
+  @ledger.add_edited_cells(@scout.take_up_changes(small_units(budget)))
+}
+
+inline fn Express.pay(edit self, units: Int) {
+  @credit -= 2 * units
+  @savings -= 2 * units
 }
 
 // Leaves the next few steps to the main stages.
@@ -64,6 +83,8 @@ pub inline fn Express.give_way(edit self) {
 // Forgets everything, since the main stages have released all that was loose.
 pub inline fn Express.clear(edit self, budget: Int) {
   @give_way()
+  @savings = 0
+  @ledger.clear()
   @scout.clear()
   @scout.edits.keep_at_least(small_units(budget))
   if @fall.has_begun() { @fall.abandon() }
@@ -82,11 +103,12 @@ pub fn Express.run(
   claim fuel <= old fuel
     and scout.units_done() + fall.units_done() <= max(old fuel, 0) - max(fuel, 0)
 
-  @scout.take_up_changes(small_units(budget))
+  @take_up_changes(budget)
 
   // A landing may have left the lane in debt. It can still afford a quarter, since landing a piece
   // costs no more than finding and planning it.
-  share = min(fuel, max(@credit.saturating_add(budget) / 2, budget / 4))
+  half = min(@credit, @savings).saturating_add(budget) / 2
+  share = min(fuel, max(half, @left_over.clamp(0, budget) / 4))
   var left = share, pieces = List<Piece>()
   @find_pieces(edit cells, edit left, budget, uncover)
   if left > 0 and not @scout.found.is_empty() { @plan(cells, edit left, budget) }
@@ -96,7 +118,7 @@ pub fn Express.run(
   }
 
   fuel -= share - left
-  @credit -= 2 * (share - left)
+  @pay(share - left)
   pieces
 }
 
@@ -137,7 +159,7 @@ fn Express.plan(edit self, cells: Cells, edit fuel: Int, budget: Int) {
   }
 
   at_start = fuel
-  @fall.run(cells, edit fuel)
+  @fall.run(cells, edit fuel, edit @ledger)
   @plan_cost += at_start - fuel
 
   // A few blocks may have so much air to be looked through that they'd block the lane. The main
@@ -180,7 +202,7 @@ pub fn Express.land(edit self, edit cells: Cells, edit fuel: Int, edit anchors: 
   edit current = @landing else return
   at_start = fuel
   has_landed = current.run(edit @fall, edit cells, edit fuel, edit anchors)
-  @credit -= 2 * (at_start - fuel)
+  @pay(at_start - fuel)
   if has_landed {
     @landing = none
     @fall.clear()

@@ -13,6 +13,7 @@ part proofs/fall
 
 import ./drops { Drops, PieceId }
 import ./grid { Cell, Grid, Patch, Row, units_to_pass }
+import ./ledger { Cause, Ledger, big_work }
 import ./owners { Owner, Owners }
 import ./piece { Mask, Piece, Position, with_materials }
 import ./table { Dense, Layout }
@@ -93,7 +94,9 @@ inline fn Fall.add_group(edit self) -> ignorable PieceId {
 }
 
 // This has to be called for each cell that may have new loose blocks.
-pub inline fn Fall.add_loose(edit self, cell: Cell) { @loose.add(cell) }
+pub inline fn Fall.add_loose(edit self, cell: Cell, cause: Cause = big_work) {
+  @loose.add(cell, cause)
+}
 
 // This has to be called when blocks are built or get support. A stop is still a stop after that.
 pub inline fn Fall.disturb(edit self, cell: Cell, bits: u64) {
@@ -177,7 +180,7 @@ pub inline fn Fall.is_planned(self) -> Bool {
 }
 
 // Works until the fall is planned or the fuel is gone. What's known about support has to be exact.
-pub simd fn Fall.run(edit self, cells: any Terrain, edit fuel: Int) {
+pub simd fn Fall.run(edit self, cells: any Terrain, edit fuel: Int, edit ledger: Ledger) {
   claim fuel <= old fuel and units_done() <= max(old fuel, 0) - max(fuel, 0)
 
   while fuel > 0 and not @is_planned() {
@@ -188,7 +191,9 @@ pub simd fn Fall.run(edit self, cells: any Terrain, edit fuel: Int) {
       cost = @forget_member()
     } else if @flooded < @members.size {
       cost = @flood(cells)
+      ledger.charge(@loose.cause, 2 * cost)  // That's for measuring it too.
     } else if @loose.pop() is some(cell) {
+      ledger.charge(@loose.cause, 1)
       @start_piece(cells, cell)
     } else if @measured < @members.size {
       cost = @measure_member(cells)
@@ -235,7 +240,7 @@ inline fn Fall.start_piece(edit self, cells: any Terrain, cell: Cell) {
   unclaimed = cells.loose(cell) & ~@in_pieces(cell)
   if unclaimed == 0 { return }
 
-  if unclaimed != lowest_run(unclaimed) { @loose.add(cell) }
+  if unclaimed != lowest_run(unclaimed) { @loose.add(cell, @loose.cause) }
   @add_group()
   @add_member(cells, cell, lowest_run(unclaimed), cells.loose(cell))
 }

@@ -29,9 +29,14 @@ fn Site.edit_block(edit self, x: Int, y: Int, symbol: u8) {
   if symbol == 'o' { @fall.add_loose(cell) }
 }
 
+fn Fall.plan(edit self, cells: Cells, edit fuel: Int) {
+  var ledger = Ledger()
+  @run(cells, edit fuel, edit ledger)
+}
+
 fn Site.plan(edit self) {
   var fuel = 1000
-  @fall.run(@cells, edit fuel)
+  @fall.plan(@cells, edit fuel)
 }
 
 fn planned(picture: Str) -> List<Piece> {
@@ -132,7 +137,7 @@ test "edits that spoil a plan together double the pace once, and forgetting it i
   var cost = 0
   while site.fall.has_begun() {
     var fuel = 1
-    site.fall.run(site.cells, edit fuel)
+    site.fall.plan(site.cells, edit fuel)
     cost += 1 - fuel
   }
 
@@ -145,7 +150,7 @@ test "pieces that are added whole are planned as if they had been flooded" {
   var fall = Fall(site.cells.grid), fuel = 1000
   fall.add_piece([site.patch(0, 4), site.patch(1, 4)])
   fall.add_piece([site.patch(1, 2), site.patch(2, 2)])
-  fall.run(site.cells, edit fuel)
+  fall.plan(site.cells, edit fuel)
   expect fall.release() == planned(picture)
 }
 
@@ -165,7 +170,7 @@ fn after_giving_up(blocks: [(Int, Int)], units: Int) -> (Int, List<(Int, Int)>) 
     ...#....
     """)
 
-  site.fall.run(site.cells, edit fuel)
+  site.fall.plan(site.cells, edit fuel)
   leaving = blocks.map(((x, y)) => site.patch(x, y))
   site.fall.give_up(leaving)
   for patch in leaving { site.cells.remove(patch.cell, patch.bits) }

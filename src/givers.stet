@@ -1,10 +1,11 @@
 // Blocks that are waiting to pass their support on. The highest level comes out first, so a block
 // is raised straight to its final level, and not once for each of its paths.
 import ./grid { Cell, Patch }
+import ./ledger { Cause, big_work }
 import ./materials { Level }
 import ./queue { Queue }
 
-data Giver { bits: u64, cell: Cell, level: u32 }
+data Giver { bits: u64, cell: Cell, level: u32, cause: Cause }
 
 fn is_higher(a: Giver, b: Giver) -> Bool { a.level > b.level }
 
@@ -13,14 +14,15 @@ pub type Givers {
   in_order: Queue<Giver> = Queue(),
   last_level: Level = 0,  // That of the newest one in the queue.
   out_of_order: Heap<Giver> = Heap(),
+  pub readonly cause: Cause = big_work,  // That of the blocks that came out last.
 }
 
 pub fn Givers.new() -> Givers { Givers {} }
 
 pub inline fn Givers.is_empty(self) -> Bool { @in_order.is_empty() and @out_of_order.is_empty() }
 
-pub inline fn Givers.push(edit self, patch: Patch, level: Level) {
-  giver = Giver { bits: patch.bits, cell: patch.cell, level: u32(level) }
+pub inline fn Givers.push(edit self, patch: Patch, level: Level, cause: Cause = big_work) {
+  giver = Giver { bits: patch.bits, cell: patch.cell, level: u32(level), cause }
   if @in_order.is_empty() or level <= @last_level {
     @in_order.push(giver)
     @last_level = level
@@ -36,6 +38,7 @@ pub inline fn Givers.pop(edit self) -> Patch? {
   is_queued = @in_order.peek() is some(first)
     and (@out_of_order.peek() is not some(top) or not is_higher(top, first))
   giver = try if is_queued { @in_order.pop() } else { @out_of_order.pop(is_higher) }
+  @cause = giver.cause
   Patch { cell: giver.cell, bits: giver.bits }
 }
 

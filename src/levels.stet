@@ -11,6 +11,7 @@
 import ./fall { Fall }
 import ./givers { Givers }
 import ./grid { Cell, Grid, Patch }
+import ./ledger { Cause, Ledger, big_work }
 import ./materials { Level, after_crossing }
 import ./queue { Queue }
 import ./table { Dense, Layout }
@@ -18,10 +19,13 @@ import ./terrain { Terrain }
 import ./words { end_bits, has, is_within, lowest_bit, next_to, runs_through }
 import ./worklist { Worklist }
 
+data Doubt { bits: u64, cell: Cell, cause: Cause }
+
 pub type Levels<L: Layout = Dense> {
-  doubted: Queue<Patch> = Queue(),
+  doubted: Queue<Doubt> = Queue(),
   asking: Worklist<L>,
   giving: Givers = Givers(),
+  pub cause: Cause = big_work,  // That of the work that's added from now on.
 }
 
 pub fn Levels.new(grid: Grid) -> Levels<L> { Levels { asking: Worklist(grid) } }
@@ -33,14 +37,14 @@ pub inline fn Levels.are_exact(self) -> Bool {
 pub inline fn Levels.prefetch(self, cell: Cell) { @asking.prefetch(cell) }
 
 // Says that a cell may have blocks with no support.
-pub inline fn Levels.ask(edit self, cell: Cell) { @asking.add(cell) }
+pub inline fn Levels.ask(edit self, cell: Cell) { @asking.add(cell, @cause) }
 
 // Says that some blocks may have more to give their neighbors than they had.
 pub inline fn Levels.give(edit self, cells: any Terrain, cell: Cell, bits: u64) {
   var rest = bits & cells.supported(cell)
   while rest != 0 {
     (level, alike) = next_level(cells, cell, rest)
-    @giving.push(Patch { cell, bits: rest & alike }, level)
+    @giving.push(Patch { cell, bits: rest & alike }, level, @cause)
     rest &= ~alike
   }
 }
@@ -59,36 +63,49 @@ pub inline fn Levels.doubt_around(edit self, cells: any Terrain, cell: Cell, bit
 }
 
 inline fn Levels.doubt(edit self, cell: Cell, bits: u64) {
-  if bits != 0 { @doubted.push(Patch { cell, bits }) }
+  if bits != 0 { @doubted.push(Doubt { bits, cell, cause: @cause }) }
 }
 
 // Works until the levels are exact or the fuel is gone.
-pub simd fn Levels.run(edit self, edit cells: any Terrain, edit fuel: Int, edit fall: Fall<L>) {
+pub simd fn Levels.run(
+  edit self,
+  edit cells: any Terrain,
+  edit fuel: Int,
+  edit fall: Fall<L>,
+  edit ledger: Ledger,
+) {
   claim cells.stored() == (old cells).stored()
   claim units_done() <= max(old fuel, 0) - max(fuel, 0)
   claim if fuel > 0 { @are_exact() }
 
-  while fuel > 0 and @doubted.pop() is some(patch) {
+  while fuel > 0 and @doubted.pop() is some(doubt) {
     invariant units_done() <= max(old fuel, 0) - max(fuel, 0)
 
     prefetch_ahead(cells, @doubted.peek(1)?.cell, @doubted.peek(4)?.cell)
-    fuel -= 1 + @check(edit cells, patch)
+    @cause = doubt.cause
+    cost = 1 + @check(edit cells, Patch { cell: doubt.cell, bits: doubt.bits })
+    fuel -= cost
+    ledger.charge(@cause, cost)
   }
 
   while fuel > 0 and @asking.pop() is some(cell) {
     invariant units_done() <= max(old fuel, 0) - max(fuel, 0)
 
+    @cause = @asking.cause
     fuel -= 1
+    ledger.charge(@cause, 1)
     bits = cells.loose(cell)
     if bits == 0 { continue }
-    fall.add_loose(cell)
+    fall.add_loose(cell, @cause)
     @find_givers(cells, cell, bits)
   }
 
   while fuel > 0 and @giving.pop() is some(patch) {
     invariant units_done() <= max(old fuel, 0) - max(fuel, 0)
 
+    @cause = @giving.cause
     fuel -= 1
+    ledger.charge(@cause, 1)
     prefetch_ahead(cells, @giving.coming(1), @giving.coming(4))
     @spread(edit cells, patch, edit fall)
   }
@@ -314,7 +331,7 @@ fn Levels.raise(
 
   cells.carry(cell, raised, level)
   fall.disturb(cell, raised)
-  @giving.push(Patch { cell, bits: raised }, level)
+  @giving.push(Patch { cell, bits: raised }, level, @cause)
 }
 
 inline fn prefetch_ahead(cells: any Terrain, next: Cell?, later: Cell?) {

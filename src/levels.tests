@@ -24,7 +24,8 @@ fn Row.new(symbols: Str) -> Row {
 // Returns how many units of work it took.
 fn Row.catch_up(edit self) -> ignorable Int {
   var fuel = 1_000_000
-  @levels.run(edit @cells, edit fuel, edit @fall)
+  var ledger = Ledger()
+  @levels.run(edit @cells, edit fuel, edit @fall, edit ledger)
   1_000_000 - fuel
 }
 

@@ -5,6 +5,7 @@ import ./collapse { Collapse }
 import ./draft { Draft }
 import ./fall { Fall }
 import ./inquiry { Inquiry }
+import ./ledger { Ledger }
 import ./levels { Levels }
 import ./materials { Material }
 import ./piece { Piece, Position }
@@ -67,10 +68,11 @@ fn rehearse(cells: Cells, edits: [Edit], edit fall: Fall<Sparse>, edit fuel: Int
     }
   }
 
-  anchors.run(edit draft, edit fuel, edit levels, edit fall)
-  levels.run(edit draft, edit fuel, edit fall)
+  var ledger = Ledger()
+  anchors.run(edit draft, edit fuel, edit levels, edit fall, edit ledger)
+  levels.run(edit draft, edit fuel, edit fall, edit ledger)
   if not anchors.are_exact() or not levels.are_exact() { fail OutOfFuel {} }
-  fall.run(draft, edit fuel)
+  fall.run(draft, edit fuel, edit ledger)
 }
 
 // The same for a world that isn't settled, where only the blocks themselves can be trusted.
@@ -86,5 +88,6 @@ fn inquire(cells: Cells, collapse: Collapse, edits: [Edit], edit fall: Fall<Spar
   }
 
   for piece in inquiry.find_pieces(edit fuel) { fall.add_piece(piece) }
-  fall.run(Draft(inquiry.into_sketch()), edit fuel)
+  var ledger = Ledger()
+  fall.run(Draft(inquiry.into_sketch()), edit fuel, edit ledger)
 }

@@ -49,6 +49,7 @@ pub type Race<L: Layout = Dense> {
   // that has to come to before a sweep is tried again.
   spent: Int = 0,
   next_sweep_at: Int = 0,
+  costs_before_frame: (Int, Int) = (0, 0),
 }
 
 pub fn Race.new(grid: Grid) -> Race<L> { Race { visited: Owners(grid) } }
@@ -64,6 +65,15 @@ pub inline fn Race.has_swept(self) -> Bool { @stage is :swept }
 pub inline fn Race.forget_costs(edit self) {
   @spent = 0
   @next_sweep_at = 0
+  @costs_before_frame = (0, 0)
+}
+
+// Says that the next cut is from another frame. Races that fit their own frame's budget are no
+// reason to sweep in a later one, or upkeep that had been put off would cost more than it does at
+// rest.
+pub fn Race.end_frame(edit self, was_upkeep: Bool) {
+  if was_upkeep { (@spent, @next_sweep_at) = @costs_before_frame }
+  @costs_before_frame = (@spent, @next_sweep_at)
 }
 
 // Starts a search from each run that a cut was joined to. The cut is one run of a cell, whose

@@ -81,8 +81,11 @@ pub fn Scout.add_landed(edit self, grid: Grid, piece: Piece) {
   @landings.push(Lead(rows, :within, @step))
 }
 
-// Makes rounds of the latest changes, and of the searches that have to start over.
-pub fn Scout.take_up_changes(edit self, most_cells: Int) {
+// Makes rounds of the latest changes, and of the searches that have to start over. Returns how many
+// cells were edited.
+pub fn Scout.take_up_changes(edit self, most_cells: Int) -> ignorable Int {
+  edited_cells = @edits.count_cells()
+
   // A player's edit may have come before or after a great many others.
   var sites = @edits.take_sites(), scope = Scope.far_reaching
   if sites.size > max(most_cells, 2 * kept_at_each_end) {
@@ -95,6 +98,7 @@ pub fn Scout.take_up_changes(edit self, most_cells: Int) {
   @rota.add_round(@landings.take())
   @rota.add_round(@restarts.values())
   @restarts.clear()
+  edited_cells
 }
 
 // Counts a step, and gives up on the changes that are then too old.

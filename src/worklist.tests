@@ -44,3 +44,17 @@ fn expect_each_once<L: Layout>(take list: Worklist<L>, steps: [Step]) {
     following = if expected.has(Cell(cell)) and cell % 64 != 0 { following + 1 } else { 0 }
   }
 }
+
+test "a cell comes out with the cause that it was first listed for" (calls: List<(u8, u8)?>) {
+  var list = Worklist<Dense>(Grid(100, 1, 1)), expected = Map<Cell, Cause>()
+  for call in calls + List.filled(calls.size, none) {
+    if call is some((cell, cause)) {
+      list.add(cell, cause % 3)
+      _ = expected.get_or_insert(cell, cause % 3)
+    } else if list.pop() is some(cell) {
+      expect expected.swap_remove(cell) == list.cause
+    }
+  }
+
+  expect expected.is_empty() and list.causes.is_empty()
+}

@@ -54,15 +54,11 @@ fn Chores.edit(self, edit world: World, step: Int) {
   }
 }
 
-// How many units it takes to settle a world, or to get to a fall of some size.
-fn units_of_work(edit world: World, blocks: Int) -> Int {
-  var units = 0
-  while not world.is_settled() {
-    units += 128
-    if step_in_order(edit world, 128).any(piece => piece.block_count >= blocks) { break }
-  }
-
-  units
+// How many steps the main stages take to release a fall by themselves.
+fn steps_alone(take world: World, budget: Int) -> Int {
+  var steps = 1
+  while step_in_order(edit world, budget).is_empty() { steps += 1 }
+  steps
 }
 
 // The least budget with which the world keeps up with some chores, if it takes a step for each
@@ -98,12 +94,11 @@ fn expect_half_of_the_rest(seed: u32) {
   left_over = max(cost * rng.between(3, 100) / 100, 30)
   budget = cost + left_over
   world.dig(at(0, 25, 0))
-  var alone = copy world
-  work = units_of_work(edit alone, side * side)
+  work = steps_alone(world, budget) * budget
 
   // The chores may begin at any stage of the collapse. It takes a few steps to tell them from it.
   start = rng.below(2) * rng.below(work / budget + 1)
-  for step in 0..(2 * work + 4 * budget) / left_over {
+  for step in 0..(2 * work + 3 * budget) / left_over {
     if step >= start { chores.edit(edit world, step - start) }
     if world.step(budget).any(piece => piece.block_count > side * side) { return }
   }
