@@ -110,3 +110,16 @@ test "a big collapse gets half of what steady edits of any kind leave of the bud
   set_time_limit(120s)
   expect_half_of_the_rest(seed)
 }
+
+test "building under a doomed deck in every frame can't keep it up" {
+  set_time_limit(120s)
+  (side, other) = (each(23, 27, 31), each(some(brick), none))
+  var world = World(40, 64, 40, [:unlimited, :unlimited]), steps = 0
+  world.fill(at(0, 50, 0), at(39, 50, 39), stone)
+  allowed = (2 * steps_alone(world, 1000) + 3) * 1000 / (1000 - side * side)
+  while world.step(1000).is_empty() {
+    steps += 1
+    expect steps < allowed
+    world.fill(at(0, 0, 0), at(side - 1, 0, side - 1), if steps % 2 == 0 { stone } else { other })
+  }
+}
