@@ -129,8 +129,24 @@ inline fn Anchors.follow_up(
   }
 
   cells.tidy(cell)
-  if cells.loose(cell) != 0 { levels.ask(cell) }
+  loose = cells.loose(cell)
+  if loose == 0 { return twins }
+
+  // While the stages are behind, an edit mustn't cost three units in place of one just for sharing
+  // its cell with a doomed piece.
+  if @changed.cause == big_work or touches_support(cells, Patch { cell, bits: loose }) {
+    levels.ask(cell)
+  } else if (loose & ~fall.in_pieces(cell)) != 0 {
+    fall.add_loose(cell, @changed.cause)
+  }
+
   twins
+}
+
+fn touches_support(cells: any Terrain, patch: Patch) -> Bool {
+  var touching = next_to(patch.bits) & cells.supported(patch.cell)
+  cells.grid().each_touching(patch, (other, bits) => { touching |= bits & cells.supported(other) })
+  touching != 0
 }
 
 // Removes a cell's stale anchors, a run at a time. Returns false if it has to wait for a race

@@ -2,11 +2,11 @@
 // gaps.
 //
 // A plan lasts through most edits. Blocks that come loose meanwhile join it, and a column is
-// measured again if something is put in it. Digging under a piece only matters if it removes a
-// stop, which is a block that a drop was limited by. The plan is spoiled, and starts over, if a
-// stop is dug or comes loose, or if a piece is edited, gets support, or is touched by a new one.
-// A piece's materials are copied as it's described, so even an edit that only changes one of those
-// has to spoil the plan.
+// measured again if something is put in a piece's way. Digging under a piece only matters if it
+// removes a stop, which is a block that a drop was limited by. The plan is spoiled, and starts
+// over, if a stop is dug or comes loose, or if a piece is edited, gets support, or is touched by a
+// new one. A piece's materials are copied as it's described, so even an edit that only changes one
+// of those has to spoil the plan.
 //
 // A piece may be withdrawn from the plan, to fall ahead of it. It's then left with no blocks.
 part proofs/fall
@@ -116,7 +116,7 @@ pub fn Fall.warn(edit self, grid: Grid, column: Cell, low: Int, high: Int, is_bu
     if is_building { @disturb(cell, bits) } else { @dig(cell, bits) }
   }
 
-  if is_building { @build_in(grid, column, low) }
+  if is_building { @build_in(grid, column, high) }
 }
 
 // This has to be called when blocks are dug.
@@ -124,12 +124,17 @@ pub inline fn Fall.dig(edit self, cell: Cell, bits: u64) {
   if @has_begun() and @owners.find(cell, bits) is not none { @spoil() }
 }
 
-// This has to be called when blocks are put in a column from some height up, once a plan has begun.
-pub fn Fall.build_in(edit self, grid: Grid, column: Cell, low: Int) {
-  for layer in (low >> 6)..grid.height.ceil_div(64) {
-    if @owners.find(grid.cell_in(column, layer), u64.max_value()) is not none {
-      return @built_in.add(column)
-    }
+// This has to be called when blocks are put in a column up to some height, once a plan has begun.
+// They only matter if they're in the way of the first piece over them. To measure the column again
+// otherwise would double what steady building costs, which could leave nothing for the plan.
+pub fn Fall.build_in(edit self, grid: Grid, column: Cell, high: Int) {
+  for layer in (high >> 6)..grid.height.ceil_div(64) {
+    cell = grid.cell_in(column, layer)
+    over = @in_pieces(cell) & words.in_layer(layer, high, grid.height - 1)
+    (piece, _) = @owners.find(cell, lowest_bit(over)) else continue
+    gap = layer * 64 + over.trailing_zeros() - high - 1
+    if gap < @drops.of(piece) { @built_in.add(column) }
+    return
   }
 }
 

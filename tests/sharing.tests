@@ -113,13 +113,15 @@ test "a big collapse gets half of what steady edits of any kind leave of the bud
 
 test "building under a doomed deck in every frame can't keep it up" {
   set_time_limit(120s)
-  (side, other) = (each(23, 27, 31), each(some(brick), none))
-  var world = World(40, 64, 40, [:unlimited, :unlimited]), steps = 0
-  world.fill(at(0, 50, 0), at(39, 50, 39), stone)
-  allowed = (2 * steps_alone(world, 1000) + 3) * 1000 / (1000 - side * side)
-  while world.step(1000).is_empty() {
+  chores = Chores { kind: each(Chore.repainting, :paving), side: 25, plots: 1 }
+  var world = World(340, 64, 40, [:unlimited, :unlimited]), steps = 0
+  left_over = each(40, 200, 500)
+  budget = cost_of(chores, world) + left_over
+  world.fill(at(300, 50, 0), at(339, 50, 39), stone)
+  allowed = (2 * steps_alone(world, budget) + 3) * budget / left_over
+  while world.step(budget).is_empty() {
+    chores.edit(edit world, steps)
     steps += 1
     expect steps < allowed
-    world.fill(at(0, 0, 0), at(side - 1, 0, side - 1), if steps % 2 == 0 { stone } else { other })
   }
 }
