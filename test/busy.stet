@@ -2,6 +2,7 @@
 import rubble { EditError, Material, Position, World, at }
 
 const stone: Material = 0
+const steel: Material = 1
 
 fn check(holds: Bool, what: Str) {
   if holds { return }
@@ -82,6 +83,26 @@ fn deck_beside_a_repainted_floor(side: Int, last_step: Int) {
   })
 }
 
+fn slab_while_a_roof_is_dug(is_dug_in_its_frame: Bool) {
+  world = beside_a_doomed_island((edit it) => {
+    it.fill(at(1100, 20, 0), at(1940, 20, 840), steel)
+    for x in 1100..=1940 by 24 {
+      for z in 0..=840 by 24 { it.fill(at(x, 0, z), at(x, 19, z), stone) }
+    }
+
+    it.fill(at(1400, 0, 900), at(1400, 9, 900), stone)
+    it.fill(at(1400, 10, 900), at(1439, 10, 939), stone)
+  })
+
+  play(world, "a slab", [island, Due { blocks: 1604, drop: 1, step: 45 }], (edit it, step) => {
+    if step <= 80 and (step != 41 or is_dug_in_its_frame) {
+      for k in [2 * step, 2 * step + 1] { it.dig(at(1105 + k % 17 * 48, 20, 5 + k / 17 * 48)) }
+    }
+
+    if step == 41 { it.dig(at(1400, 5, 900)) }
+  })
+}
+
 fn main() {
   for side in [72, 75, 90] { deck_beside_a_repainted_floor(side, 100) }
   deck_beside_a_repainted_floor(99, 1000)
@@ -89,4 +110,6 @@ fn main() {
     wall_that_is_dug_out(wall)
     wall_in_midair(wall)
   }
+
+  for is_dug_in_its_frame in [true, false] { slab_while_a_roof_is_dug(is_dug_in_its_frame) }
 }
