@@ -32,6 +32,8 @@ None.
 - The world's sides and top hold nothing up.
 - A big collapse isn't released until the steps have caught up with the edits, so a budget has to be
   enough for a typical frame's edits.
+- Edits that cost more than the budget over three frames in a row count as big work, so small
+  collapses get half of the budget beside them.
 - A change is looked into as a small collapse for 30 steps. If the steps are so crowded with edits
   that it hasn't been decided by then, it waits with the big ones.
 - A collapse that's a little too large to be small may take three steps longer than the work needs,

@@ -136,17 +136,33 @@ fn Express.find_pieces(
 
   // How many more units the scout may take to add to what it has found.
   var grace = 0
-  most_cells = small_units(budget)
+  (share, most_cells) = (fuel, small_units(budget))
   while fuel > 2 * @scout.found_cells and (@scout.found.is_empty() or grace > 0) {
     invariant fuel <= old fuel and scout.units_done() <= max(old fuel, 0) - max(fuel, 0)
 
     (found, at_start) = (@scout.found.size, fuel)
-    if not @scout.take_turn(edit cells, edit fuel, turn_length(budget), most_cells, uncover) {
+    has_time = @has_time_to_spare(share - fuel, budget)
+    if not @scout.take_turn(
+      edit cells,
+      edit fuel,
+      turn_length(budget),
+      most_cells,
+      uncover,
+      has_time,
+    ) {
       break
     }
 
     grace = if @scout.found.size > found { budget / 4 } else { grace - (at_start - fuel) }
   }
+}
+
+// Long shots could use any amount of time. So they stop once the lane has had 3/8 of a step, unless
+// it has plenty saved up for the next cut, and for the upkeep that may come due.
+fn Express.has_time_to_spare(self, spent: Int, budget: Int) -> Bool {
+  has_plenty =
+    @credit / 2 - spent >= budget and @savings > (budget / 4).saturating_mul(@steps_behind)
+  has_plenty or spent <= budget / 8 * 3
 }
 
 fn Express.plan(edit self, cells: Cells, edit fuel: Int, budget: Int) {

@@ -28,8 +28,8 @@ fn largest_piece(units: Int) -> Int { units / 4 + 64 }
 type Leads = Map<u64, Lead>
 
 // A search, where its seeds are from, and the job that runs it. It has none once it has found
-// pieces.
-data Entry { search: Search, leads: Leads = Map(), job: JobId? }
+// pieces. A hole's job that takes over a cut's search counts as a cut, so that isn't put aside.
+data Entry { search: Search, leads: Leads = Map(), job: JobId?, is_by_a_cut: Bool = false }
 
 pub type Scout {
   // The changes that haven't been taken up yet.
@@ -111,6 +111,7 @@ pub fn Scout.end_step(edit self, most_cells: Int) {
     }
   }
 
+  @rota.end_step()
   if not @is_searching() { @owners.clear() }
 }
 
@@ -174,7 +175,8 @@ fn Scout.end(edit self, id: Owner) -> ignorable Leads {
 // Gives the next job a turn of about `length` units, and returns false if there's none. It gives up
 // on a change or a search of more than `most_cells`.
 //
-// `uncover` is called before the blocks around a cell are read, and returns what it cost.
+// `uncover` is called before the blocks around a cell are read, and returns what it cost. Long
+// shots only get a turn if there's time to spare.
 pub fn Scout.take_turn(
   edit self,
   edit cells: Cells,
@@ -182,18 +184,23 @@ pub fn Scout.take_turn(
   length: Int,
   most_cells: Int,
   uncover: fn(edit Cells, Cell) -> Size,
+  has_time_to_spare: Bool = true,
 ) -> Bool {
   claim have_same_counts(old cells.blocks, cells.blocks)
   claim fuel <= old fuel and units_done() <= max(old fuel, 0) - max(fuel, 0)
 
-  var job = @rota.next() else return false
+  var job = @rota.next(has_time_to_spare) else return false
   if job.lead.patch_count > most_cells {
     fuel -= 1
     return true
   }
 
-  // An overhang takes more work to be sure of than a piece that's cut right off.
-  due = if job.is_weighing_an_overhang { 4 * length } else { length }
+  due = if @rota.gives_a_long_turn(job, largest_piece(most_cells) / 3) {
+    4 * length
+  } else {
+    length
+  }
+
   allowance = min(fuel, max(due - job.overrun, 0))
   var left = allowance
   while left > 0 and not job.is_done() {
@@ -212,9 +219,8 @@ pub fn Scout.take_turn(
   }
 
   fuel -= allowance - left
-  job.spent += allowance - left
   job.overrun = max(job.overrun + allowance - left - due, 0)
-  @rota.put_back(job)
+  @rota.put_back(job, allowance - left)
   true
 }
 
@@ -228,7 +234,7 @@ pub spec fn units_done() -> Int {
 fn Scout.scan(edit self, cells: Cells, edit job: Job, patch: Patch) -> Size {
   if job.lead.scope is :within { return @add_seeds(cells, edit job, patch.cell, patch.bits) }
 
-  if cells.grid.touches_ground(patch.cell, patch.bits) { job.has_seen_ground = true }
+  if cells.grid.touches_ground(patch.cell, patch.bits) { job.touch_ground() }
   var cost = @add_seeds(cells, edit job, patch.cell, patch.bits | next_to(patch.bits))
   cells.grid.each_touching(patch, (cell, bits) => {
     cost += @add_seeds(cells, edit job, cell, bits)
@@ -242,7 +248,7 @@ fn Scout.scan(edit self, cells: Cells, edit job: Job, patch: Patch) -> Size {
 fn Scout.add_seeds(edit self, cells: Cells, edit job: Job, cell: Cell, bits: u64) -> Size {
   var rest = runs_through(bits, cells.solid(cell)), cost: Size = 0
   if cells.grid.touches_ground(cell, rest) {
-    job.has_seen_ground = true
+    job.touch_ground()
     rest &= ~lowest_run(rest)
   }
 
@@ -256,7 +262,9 @@ fn Scout.add_seeds(edit self, cells: Cells, edit job: Job, cell: Cell, bits: u64
 
     seeds = Patch { cell, bits: rest & (owned?.1 else run.bits) }
     edit entry = @entries[id]
+    had_found_ground = entry.search.has_found_ground()
     cost += entry.search.add_seeds(cells, edit @owners, seeds, job.lead.scope is :far_reaching)
+    if entry.search.has_found_ground() and not had_found_ground { job.is_a_cut = true }
     add_lead(edit entry.leads, job.lead)
     adopt(edit job, edit entry)
     rest &= ~seeds.bits
@@ -277,6 +285,7 @@ fn Scout.start_search(edit self, edit job: Job) -> Owner {
 fn adopt(edit job: Job, edit entry: Entry) {
   if entry.job is none or entry.job == job.id { return }
   entry.job = job.id
+  if entry.is_by_a_cut { job.is_a_cut = true }
   job.searches.push_back(entry.search.id)
 }
 
@@ -302,12 +311,22 @@ fn Scout.run_a_search(
   claim have_same_counts(old cells.blocks, cells.blocks)
   claim fuel <= old fuel and units_done() <= max(old fuel, 0) - max(fuel, 0)
 
-  // A long shot is only of use if it's a piece itself.
+  // A side that's adrift is only of use if it's a piece itself.
   most_in_a_piece = largest_piece(most_cells)
-  limit = if job.is_a_long_shot() { min(most_in_a_piece, most_cells) } else { most_cells }
+  limit = if job.is_adrift() { min(most_in_a_piece, most_cells) } else { most_cells }
   id = job.searches.pop_front() else return
+  while job.searches.first() is some(next) and (next == id or @entries.get(next)?.job != job.id) {
+    job.searches.pop_front()
+  }
+
   edit entry = @entries.get(id) else return
   if entry.job != job.id { return }
+
+  if not job.searches.is_empty() { job.note_side(entry.search.cell_count()) }
+  if job.is_a_cut { entry.is_by_a_cut = true }
+  if job.is_a_hole() and edit entry.leads.get(job.lead.key) is some(lead) {
+    lead.turns_as_a_hole = job.turns
+  }
 
   job.searches.push_back(id)
   while fuel > 0 {
@@ -326,6 +345,7 @@ fn Scout.run_a_search(
     if outcome is none and entry.search.cell_count() <= limit { continue }
 
     job.searches.pop_back()
+    job.note_side(entry.search.cell_count(), has_ended: true)
     var pieces = if take outcome is some(:pieces(all)) { all } else { [] }
     pieces.retain(piece => piece.size <= most_in_a_piece)
     if pieces.is_empty() {
@@ -347,6 +367,11 @@ fn Scout.merge(edit self, edit job: Job, one: Owner, other: Owner) -> Size {
   ended = @entries.swap_remove(ending) else panic("an owner is a search that's going")
   edit entry = @entries[lasting]
   for _, lead in ended.leads { add_lead(edit entry.leads, lead) }
+  if ended.is_by_a_cut {
+    entry.is_by_a_cut = true
+    job.is_a_cut = true
+  }
+
   if ended.job is none { entry.job = none }
   adopt(edit job, edit entry)
   entry.search.absorb(ended.search, edit @owners)
