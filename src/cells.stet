@@ -16,6 +16,7 @@ import ./materials { Level, Material, Reach, longest_reach }
 import ./notes { Note, NoteId, Notes }
 import ./patterns { Pattern, Patterns }
 import ./planes { number_at }
+import ./ranks { Ranks }
 import ./words { all_if, between, has, is_within }
 
 // A cell's pattern or note, above two bits that say which. A cell with no note has blocks that are
@@ -101,6 +102,10 @@ inline fn Cells.pattern(self, cell: Cell) -> Pattern {
 }
 
 pub inline fn Cells.rigid(self, cell: Cell) -> u64 { @patterns.rigid_bits(@pattern(cell)) }
+
+pub inline fn Cells.ranks(self, cell: Cell) -> [u64] { @patterns.ranks.of(@pattern(cell)) }
+
+pub inline fn Cells.all_ranks(self) -> read Ranks { @patterns.ranks }
 
 // The material of a solid block.
 pub inline fn Cells.material(self, cell: Cell, bit: Int) -> Material {
@@ -213,6 +218,11 @@ pub inline fn Cells.lowest_reach(self, cell: Cell, bits: u64) -> (u16, u64) {
 
   (material, alike) = @lowest_alike(cell, bits)
   (@reaches[material], alike)
+}
+
+// The longest reach of some joints between two cells, and which of them have it.
+pub fn Cells.strongest(self, one: Cell, other: Cell, joints: u64) -> (u16, u64) {
+  @all_ranks().strongest(@ranks(one), @ranks(other), joints)
 }
 
 // Twins have the same blocks and the same support, and a cell with a note has none. Most of a map

@@ -12,7 +12,7 @@ import ./materials { Level, Material }
 import ./regions { Region }
 import ./sketch { Sketch }
 import ./survey { OutOfFuel, Survey }
-import ./ways { ways_from }
+import ./ways { Way, units_for, ways_from }
 import ./words
 
 pub type Inquiry {
@@ -90,9 +90,15 @@ fn Inquiry.suspect(edit self, patch: Patch) {
   if bits != 0 { @suspects.push(Patch { ..patch, bits }) }
 }
 
+fn Inquiry.former_ways_from(edit self, from: Patch) -> List<Way> {
+  found = ways_from(@before, from)
+  @after.owed += units_for(found)
+  found
+}
+
 // Lists the unchanged blocks that some changed ones touched.
-fn Inquiry.add_touching(self, patch: Patch, edit touching: List<Patch>) {
-  for way in ways_from(@before, patch) {
+fn Inquiry.add_touching(edit self, patch: Patch, edit touching: List<Patch>) {
+  for way in @former_ways_from(patch) {
     bits = way.to.bits & ~@changed_in(way.to.cell)
     if bits != 0 { touching.push(Patch { ..way.to, bits }) }
   }
@@ -130,7 +136,7 @@ fn Inquiry.enter(edit self, patch: Patch, edit flood: Flood) {
     flood.offer(patch.cell, 1, @after.top)
   }
 
-  for (bits, level) in @after.levels_by(patch, ways_from(@before, patch)) {
+  for (bits, level) in @after.levels_by(patch, @former_ways_from(patch)) {
     flood.offer(patch.cell, bits, level)
   }
 }
@@ -141,7 +147,7 @@ fn Inquiry.pass_on(edit self, patch: Patch, edit flood: Flood) {
   if from.bits == 0 { return }
 
   @suspect(from)
-  for way in ways_from(@before, from) {
+  for way in @former_ways_from(from) {
     level = way.joint.passes(flood.level, @after.top)
     if level > 0 { flood.offer(way.to.cell, @at_risk(way.to, level), level) }
   }
@@ -184,7 +190,7 @@ fn Inquiry.gather(edit self, edit fuel: Int) -> List<List<Patch>> fails OutOfFue
 // Takes the runs through some loose blocks, and offers the loose blocks that touch them.
 fn Inquiry.join(edit self, patch: Patch, edit flood: Flood) -> Patch {
   runs = flood.reach(patch, @after.sketch.solid(patch.cell))
-  for way in ways_from(@after.sketch, runs) { flood.offer(way.to.cell, @after.under(way.to, 1), 0) }
+  for way in @after.ways_from(runs) { flood.offer(way.to.cell, @after.under(way.to, 1), 0) }
 
   runs
 }

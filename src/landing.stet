@@ -140,7 +140,9 @@ pub fn Landing.draw(self, fall: Fall, edit sketch: Sketch, column: Cell) -> Size
   }
 
   for (part, material) in arrivals { sketch.fill(part.cell, part.bits, material) }
-  moved + units_to_pass(Int(@high_layer) - @low_layer + 1 - moved)
+
+  // Each material is drawn by itself, in one part or two.
+  max(moved, arrivals.size / 2) + units_to_pass(Int(@high_layer) - @low_layer + 1 - moved)
 }
 
 // Works until everything has landed, and then returns true, or until the fuel is gone.

@@ -8,6 +8,7 @@ part proofs/patterns
 import ./growth { skip_middle_sizes }
 import ./materials { Material, Reach, max_materials }
 import ./planes { number_at, planes_in, pure_planes, read_number, same_digits }
+import ./ranks { Ranks }
 import ./words { all_if, has }
 
 pub type Pattern = u32
@@ -22,6 +23,7 @@ pub type Patterns {
   plane_count: u8,
   planes: List<u64>,  // For each pattern, a word for each bit of a material's number.
   rigid: List<u64>,
+  pub readonly ranks: Ranks,
   users: List<u32>,
   unused: List<Pattern> = [],
 
@@ -140,6 +142,7 @@ pub fn Patterns.new(reaches: [Reach], memory_size: Size) -> Patterns {
     plane_count: u8(plane_count),
     planes: pure_planes(reaches.size, plane_count),
     rigid: reaches.map(reach => all_if(reach is :unlimited)),
+    ranks: Ranks(reaches),
     users: List.filled(reaches.size, u32(0)),
     recent: List.filled(memory_size, Remembered {
       blend: Blend { bits: 0, under: 0, over: 0, shift: 0 },
@@ -262,6 +265,7 @@ fn Patterns.remember(edit self, slot: Int, blend: Blend) {
   prove mentions(@recent, result) == 0
   blend_planes(edit @planes, @plane_count, @users.size, result, blend)
   @rigid[result] = blend.of(@rigid[blend.under], @rigid[blend.over])
+  @ranks.blend(result, blend.under, blend.over, (under, over) => blend.of(under, over))
   prove @keeps_held(old self) and @is_blend(result, blend)
 
   @retain(blend.under)

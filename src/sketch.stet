@@ -10,7 +10,7 @@ import ./words { all_if, has, is_within, lowest_bit }
 data Coat { bits: u64, material: Material }
 
 // No block is in two coats, and no coat is empty.
-data Redrawn { solid: u64, rigid: u64, coats: List<Coat> = [] }
+data Redrawn { solid: u64, rigid: u64, ranks: List<u64>, coats: List<Coat> = [] }
 
 pub type Sketch {
   pub readonly cells: read Cells,
@@ -59,6 +59,15 @@ pub inline fn Sketch.solid(self, cell: Cell) -> u64 {
 
 pub inline fn Sketch.rigid(self, cell: Cell) -> u64 {
   @redrawn.get(cell)?.rigid else @cells.rigid(cell)
+}
+
+inline fn Sketch.ranks(self, cell: Cell) -> [u64] {
+  if @redrawn.get(cell) is some(redrawn) { redrawn.ranks } else { @cells.ranks(cell) }
+}
+
+// The longest reach of some joints between two cells, and which of them have it.
+pub fn Sketch.strongest(self, one: Cell, other: Cell, joints: u64) -> (u16, u64) {
+  @cells.all_ranks().strongest(@ranks(one), @ranks(other), joints)
 }
 
 inline fn Sketch.coats(self, cell: Cell) -> [Coat] {
@@ -146,7 +155,12 @@ pub fn Sketch.fill(edit self, cell: Cell, bits: u64, material: Material?) -> ign
   changed = bits & if material is some(new) { ~@made_of(cell, solid, new) } else { solid }
   if changed == 0 { return 0 }
 
-  edit redrawn = @redrawn.get_or_insert(cell, Redrawn { solid, rigid: @cells.rigid(cell) })
+  edit redrawn = @redrawn.get_or_insert_by(cell, () => Redrawn {
+    solid,
+    rigid: @cells.rigid(cell),
+    ranks: @cells.ranks(cell),
+  })
+
   for edit coat in redrawn.coats { coat.bits &= ~changed }
   redrawn.coats.retain(coat => coat.bits != 0)
   new = material else {
@@ -156,6 +170,10 @@ pub fn Sketch.fill(edit self, cell: Cell, bits: u64, material: Material?) -> ign
 
   redrawn.solid |= changed
   redrawn.rigid = (redrawn.rigid & ~changed) | (changed & all_if(@cells.is_rigid(new)))
+  for at, plane in @cells.all_ranks().of(new) {
+    redrawn.ranks[at] = (redrawn.ranks[at] & ~changed) | (plane & changed)
+  }
+
   coated = changed & ~@cells.in_pattern(cell, new)
   if edit redrawn.coats.first_where(coat => coat.material == new) is some(coat) {
     coat.bits |= coated

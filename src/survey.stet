@@ -11,7 +11,7 @@ import ./grid { Cell, Patch, units_to_pass }
 import ./materials { Level }
 import ./notes { Note, NoteId, Notes }
 import ./sketch { Sketch }
-import ./ways { Way, ways_from }
+import ./ways { Way, units_for }
 import ./words { lowest_run, runs_through }
 
 pub data OutOfFuel {}
@@ -38,7 +38,7 @@ pub type Survey {
 
   // How many of a column's lowest cells have been seen to have no air.
   full_layers: Map<Cell, Int> = Map(),
-  pub owed: Size = 0,  // For landing and looking through columns.
+  pub owed: Size = 0,  // For landing, looking through columns, and joints of many reaches.
 }
 
 // The sketch's blocks mustn't be edited from now on.
@@ -57,6 +57,12 @@ pub inline fn Survey.uncover(edit self, cell: Cell) {
 pub inline fn Survey.spend(edit self, edit fuel: Int, units: Size = 1) fails OutOfFuel {
   fuel -= replace(edit @owed, 0) + units
   if fuel < 0 { fail OutOfFuel {} }
+}
+
+pub fn Survey.ways_from(edit self, from: Patch) -> List<Way> {
+  found = ways.ways_from(@sketch, from)
+  @owed += units_for(found)
+  found
 }
 
 // A cell's spot starts out knowing of the blocks that are stacked on the ground.
@@ -135,7 +141,7 @@ inline fn Survey.offer(edit self, patch: Patch, level: Level) {
 // Visits the runs through some blocks. They get their support at the next `spread`.
 pub fn Survey.visit(edit self, patch: Patch) {
   runs = Patch { ..patch, bits: runs_through(patch.bits, @sketch.solid(patch.cell)) }
-  if (runs.bits & ~@spot(patch.cell).visited) != 0 { @link(runs, ways_from(@sketch, runs)) }
+  if (runs.bits & ~@spot(patch.cell).visited) != 0 { @link(runs, @ways_from(runs)) }
 }
 
 // Passes support on through the visited blocks, highest first.
@@ -163,7 +169,7 @@ fn Survey.raise(edit self, runs: Patch, level: Level) {
     @notes.set_level(id, runs.bits, level)
   }
 
-  for way in ways_from(@sketch, runs) {
+  for way in @ways_from(runs) {
     passed = way.joint.passes(level, @top)
     if passed > 0 {
       @offer(Patch { ..way.to, bits: way.to.bits & @spot(way.to.cell).visited }, passed)
@@ -252,7 +258,7 @@ fn Survey.retrace(edit self, start: Patch, edit fuel: Int) fails OutOfFuel {
 fn Survey.climb(edit self, patch: Patch) -> Patch? {
   @uncover(patch.cell)
   runs = Patch { ..patch, bits: runs_through(patch.bits, @sketch.solid(patch.cell)) }
-  ways = ways_from(@sketch, runs)
+  ways = @ways_from(runs)
   @link(runs, ways)
 
   own = @last_known_level(patch)
@@ -292,7 +298,7 @@ fn Survey.start_round(edit self, blocks: [Patch]) -> Round {
 fn Survey.ask(edit self, patch: Patch, edit round: Round) {
   @uncover(patch.cell)
   (runs, need) = (round.flood.reach(patch, @sketch.solid(patch.cell)), @top - round.flood.level)
-  ways = ways_from(@sketch, runs)
+  ways = @ways_from(runs)
   @link(runs, ways)
   if need == 1 { round.wishes.push(Wish { blocks: runs, need }) }
   for way in ways {

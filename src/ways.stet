@@ -2,7 +2,7 @@
 import ./grid { Cell, Patch }
 import ./materials { Level, after_crossing }
 import ./sketch { Sketch }
-import ./words { next_to }
+import ./words { next_to, runs_through }
 
 // How two blocks touch. A joint that isn't rigid has the reach of its weaker block.
 pub type Joint = stacked | rigid | limited(u16)
@@ -43,7 +43,8 @@ pub inline fn Way.back(self, from: Patch, bits: u64) -> u64 {
   from.bits & if @to.cell == from.cell { next_to(bits) } else { bits.reverse_bits() }
 }
 
-// All of the ways from some solid blocks.
+// All of the ways from some solid blocks. A path may go up or down to the best place to cross, so
+// joints that are stacked all count as the strongest of them.
 pub fn ways_from(sketch: Sketch, from: Patch) -> List<Way> {
   (grid, cell) = (sketch.cells.grid, from.cell)
   var ways = List<Way>()
@@ -56,18 +57,26 @@ pub fn ways_from(sketch: Sketch, from: Patch) -> List<Way> {
   own_rigid = sketch.rigid(cell)
   grid.each_beside(cell, other => {
     var rest = from.bits & sketch.solid(other)
-    rigid = if (rest & own_rigid) != 0 { rest & own_rigid & sketch.rigid(other) } else { 0 }
-    add(edit ways, other, rigid, :rigid)
-    rest &= ~rigid
+    if (rest & own_rigid) != 0 {
+      rigid = runs_through(own_rigid & sketch.rigid(other), rest)
+      add(edit ways, other, rigid, :rigid)
+      rest &= ~rigid
+    }
+
     while rest != 0 {
-      (own_reach, own_alike) = sketch.lowest_reach(cell, rest)
-      (other_reach, alike) = sketch.lowest_reach(other, own_alike)
-      add(edit ways, other, alike, :limited(min(own_reach, other_reach)))
-      rest &= ~alike
+      (reach, best) = sketch.strongest(cell, other, rest)
+      runs = runs_through(best, rest)
+      add(edit ways, other, runs, :limited(reach))
+      rest &= ~runs
     }
   })
 
   ways
+}
+
+// What some ways cost beyond their turn's own unit. Joints of one reach never make more than seven.
+pub inline fn units_for(ways: [Way]) -> Size {
+  if ways.size > 7 { ways.size / 4 - 1 } else { 0 }
 }
 
 inline fn add(edit ways: List<Way>, cell: Cell, bits: u64, joint: Joint) {
