@@ -66,6 +66,7 @@ pub simd fn Anchors.run(
       if @changed.cause != last_cause { @race.end_frame(ledger.is_upkeep(last_cause)) }
       levels.cause = @changed.cause
       cost += @follow_up(edit cells, cell, edit levels, edit fall)
+      cost += levels.take_surcharge()
     }
 
     fuel -= cost

@@ -225,6 +225,11 @@ pub fn Cells.strongest(self, one: Cell, other: Cell, joints: u64) -> (u16, u64) 
   @all_ranks().strongest(@ranks(one), @ranks(other), joints)
 }
 
+// Which of the joints between two cells would have at least some reach, if their blocks are solid.
+pub fn Cells.with_reach(self, one: Cell, other: Cell, least: Level) -> u64 {
+  @all_ranks().with_reach(@ranks(one), @ranks(other), least)
+}
+
 // Twins have the same blocks and the same support, and a cell with a note has none. Most of a map
 // is in long rows of twins, and those are dealt with together.
 pub inline fn Cells.are_twins(self, cell: Cell, other: Int) -> Bool {
@@ -488,6 +493,12 @@ pub inline fn Cells.lowest_level(self, cell: Cell, bits: u64) -> (Level, u64) {
 pub inline fn Cells.above_level(self, cell: Cell, bits: u64, level: Level) -> u64 {
   if not @is_noted(cell) { return bits & @anchored(cell) }
   @notes.above_level(@slots[cell].tag >> 2, bits, level)
+}
+
+// Adds what's known of a cell's support to some other notes, which are for the same longest reach.
+pub fn Cells.copy_note(self, cell: Cell, edit notes: Notes) -> NoteId {
+  if @is_noted(cell) { return notes.add_copy(@notes, @slots[cell].tag >> 2) }
+  notes.add(Note { anchored: @anchored(cell), flags: @links(cell), pattern: @pattern(cell) })
 }
 
 inline fn Cells.note_id(edit self, cell: Cell) -> NoteId {

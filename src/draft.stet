@@ -39,15 +39,7 @@ inline fn Draft.support(self, cell: Cell) -> (u64, u64) {
 fn Draft.note_id(edit self, cell: Cell) -> NoteId {
   if @note_ids.get(cell) is some(id) { return id }
 
-  cells = @sketch.cells
-  id = @notes.add(Note { anchored: cells.anchored(cell), flags: cells.links(cell), pattern: 0 })
-  var rest = cells.carried(cell)
-  while rest != 0 {
-    (level, alike) = cells.lowest_level(cell, rest)
-    @notes.set_level(id, alike, level)
-    rest &= ~alike
-  }
-
+  id = @sketch.cells.copy_note(cell, edit @notes)
   @note_ids[cell] = id
   id
 }
@@ -73,6 +65,14 @@ pub Draft is Terrain {
 
   inline fn lowest_reach(self, cell: Cell, bits: u64) -> (u16, u64) {
     @sketch.lowest_reach(cell, bits)
+  }
+
+  inline fn strongest(self, one: Cell, other: Cell, joints: u64) -> (u16, u64) {
+    @sketch.strongest(one, other, joints)
+  }
+
+  inline fn with_reach(self, one: Cell, other: Cell, least: Level) -> u64 {
+    @sketch.with_reach(one, other, least)
   }
 
   inline fn lowest_alike(self, cell: Cell, bits: u64) -> (Material, u64) {

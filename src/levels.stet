@@ -16,8 +16,12 @@ import ./materials { Level, after_crossing }
 import ./queue { Queue }
 import ./table { Dense, Layout }
 import ./terrain { Terrain }
-import ./words { end_bits, has, is_within, lowest_bit, next_to, runs_through }
+import ./words { end_bits, has, is_within, lowest_bit, lowest_in_runs, next_to, runs_through }
 import ./worklist { Worklist }
+
+// A cell's runs may each have their own level or material, and a turn goes through them one by one.
+// The weights of those repeats are set by the times in test/mixes.stet.
+const repeats_in_a_unit = 3
 
 data Doubt { bits: u64, cell: Cell, cause: Cause }
 
@@ -26,12 +30,18 @@ pub type Levels<L: Layout = Dense> {
   asking: Worklist<L>,
   giving: Givers = Givers(),
   pub cause: Cause = big_work,  // That of the work that's added from now on.
+  repeats: Size = 0,  // The work in this turn that one level and one material wouldn't need.
 }
 
 pub fn Levels.new(grid: Grid) -> Levels<L> { Levels { asking: Worklist(grid) } }
 
 pub inline fn Levels.are_exact(self) -> Bool {
   @doubted.is_empty() and @asking.is_empty() and @giving.is_empty()
+}
+
+// What a turn costs beyond its own unit.
+pub inline fn Levels.take_surcharge(edit self) -> Size {
+  replace(edit @repeats, 0) / repeats_in_a_unit
 }
 
 pub inline fn Levels.prefetch(self, cell: Cell) { @asking.prefetch(cell) }
@@ -46,6 +56,7 @@ pub inline fn Levels.give(edit self, cells: any Terrain, cell: Cell, bits: u64) 
     (level, alike) = next_level(cells, cell, rest)
     @giving.push(Patch { cell, bits: rest & alike }, level, @cause)
     rest &= ~alike
+    if rest != 0 { @repeats += 1 }
   }
 }
 
@@ -83,32 +94,39 @@ pub simd fn Levels.run(
 
     prefetch_ahead(cells, @doubted.peek(1)?.cell, @doubted.peek(4)?.cell)
     @cause = doubt.cause
-    cost = 1 + @check(edit cells, Patch { cell: doubt.cell, bits: doubt.bits })
-    fuel -= cost
-    ledger.charge(@cause, cost)
+    others = @check(edit cells, Patch { cell: doubt.cell, bits: doubt.bits })
+    @pay(1 + others, edit fuel, edit ledger)
   }
 
   while fuel > 0 and @asking.pop() is some(cell) {
     invariant units_done() <= max(old fuel, 0) - max(fuel, 0)
 
     @cause = @asking.cause
-    fuel -= 1
-    ledger.charge(@cause, 1)
     bits = cells.loose(cell)
-    if bits == 0 { continue }
-    fall.add_loose(cell, @cause)
-    @find_givers(cells, cell, bits)
+    if bits != 0 {
+      fall.add_loose(cell, @cause)
+      @find_givers(cells, cell, bits)
+    }
+
+    @pay(1, edit fuel, edit ledger)
   }
 
   while fuel > 0 and @giving.pop() is some(patch) {
     invariant units_done() <= max(old fuel, 0) - max(fuel, 0)
 
     @cause = @giving.cause
-    fuel -= 1
-    ledger.charge(@cause, 1)
     prefetch_ahead(cells, @giving.coming(1), @giving.coming(4))
     @spread(edit cells, patch, edit fall)
+    @pay(1, edit fuel, edit ledger)
   }
+}
+
+inline fn Levels.pay(edit self, units: Int, edit fuel: Int, edit ledger: Ledger) {
+  claim fuel <= old fuel - units
+
+  cost = units + @take_surcharge()
+  fuel -= cost
+  ledger.charge(@cause, cost)
 }
 
 // How many units of the levels' work a call has done. Each is a cell or a stack.
@@ -120,11 +138,15 @@ pub spec fn units_done() -> Int {
 // cells it looked through.
 inline fn Levels.check(edit self, edit cells: any Terrain, doubted: Patch) -> Size {
   cell = doubted.cell
-  var rest = doubted.bits & cells.carried(cell), others: Size = 0
+  carried = cells.carried(cell)
+  var rest = doubted.bits & carried, others: Size = 0
   while rest != 0 {
     (level, alike) = cells.lowest_level(cell, rest)
-    var lost = unjustified(cells, cell, runs_through(rest, alike), level)
+    var lost = @unjustified(cells, cell, runs_through(rest, alike), level)
     rest &= ~alike
+    if alike != carried {
+      @repeats += if rest == 0 { 3 } else { 6 }
+    }
 
     // A run at either end of the cell may be justified further along its stack.
     while (lost & end_bits) != 0 {
@@ -155,7 +177,7 @@ fn Levels.check_stack(edit self, edit cells: any Terrain, run: Patch, level: Lev
 
     next = parts.get(others + 1) else break
     others += 1
-    if unjustified(cells, next.cell, next.bits, level) == 0 { return others }
+    if @unjustified(cells, next.cell, next.bits, level) == 0 { return others }
   }
 
   for part in parts { @withdraw(edit cells, part, level) }
@@ -179,13 +201,27 @@ inline fn Levels.withdraw(edit self, edit cells: any Terrain, from: Patch, level
   })
 }
 
-inline fn unjustified(cells: any Terrain, cell: Cell, runs: u64, level: Level) -> u64 {
+inline fn Levels.unjustified(
+  edit self,
+  cells: any Terrain,
+  cell: Cell,
+  runs: u64,
+  level: Level,
+) -> u64 {
   var rest = runs
   cells.grid().each_beside(cell, other => {
     higher = cells.above_level(other, rest, level)
-    if higher != 0 {
-      rest &= ~runs_through(strong_joints(cells, cell, other, higher, level), rest)
+    if higher == 0 { return }
+
+    // More than a couple of joints could have too many materials to go through.
+    strong = if higher.count_ones() > 2 {
+      cells.with_reach(cell, other, level) & higher
+    } else {
+      strong_joints(cells, cell, other, higher, level)
     }
+
+    if strong != higher { @repeats += 3 }
+    rest &= ~runs_through(strong, rest)
   })
 
   rest
@@ -242,6 +278,7 @@ inline fn Levels.spread(edit self, edit cells: any Terrain, from: Patch, edit fa
     (level, alike) = next_level(cells, cell, rest)
     givers = rest & alike
     rest &= ~alike
+    if rest != 0 { @repeats += 2 }
 
     if level <= cells.longest_reach() {
       stacked = next_to(givers) & ~alike & cells.solid(cell)
@@ -274,46 +311,61 @@ inline fn Levels.spread_sideways(
   }
 
   grid = cells.grid()
-  var givers = from.bits
-  while givers != 0 {
-    invariant is_within(givers, from.bits)
-
-    (own_reach, joints) = cells.lowest_reach(from.cell, givers)
-    givers &= ~joints
-    if own_reach == 0 { continue }
-
-    // No block beside these could get more than one of their own material would.
-    best = after_crossing(level, own_reach, own_reach)
-    grid.each_beside(from.cell, other => {
-      var takers = joints & cells.solid(other)
-      takers &= ~cells.above_level(other, takers, best - 1)
-      if takers != 0 {
-        @cross(edit cells, other, takers, level, own_reach, edit fall)
-      }
-    })
-  }
+  grid.each_beside(from.cell, other => {
+    var takers = from.bits & cells.solid(other)
+    takers &= ~cells.above_level(other, takers, level - 2)
+    if takers != 0 {
+      @cross(edit cells, from.cell, other, takers, level, edit fall)
+    }
+  })
 }
 
-// Raises some blocks as far as they can be from beside, by blocks with some level and reach.
+// Raises some blocks as far as they can be by those beside them in another cell, which have a
+// level.
 fn Levels.cross(
   edit self,
   edit cells: any Terrain,
+  giver: Cell,
   cell: Cell,
   takers: u64,
   level: Level,
-  giver_reach: u16,
   edit fall: Fall<L>,
 ) {
-  var rest = takers
+  var rest = @best_joints(cells, giver, cell, takers)
   while rest != 0 {
     invariant is_within(rest, takers)
 
-    (reach, alike) = cells.lowest_reach(cell, rest)
+    (giver_reach, joints) = cells.lowest_reach(giver, rest)
+    (reach, alike) = cells.lowest_reach(cell, joints)
     rest &= ~alike
-    if reach > 0 {
-      @raise(edit cells, cell, alike, after_crossing(level, giver_reach, reach), edit fall)
-    }
+    if rest != 0 { @repeats += 3 }
+    crossed = after_crossing(level, giver_reach, reach)
+
+    // Among one material, only the first joint of a path takes more than a step off its level.
+    if crossed < level - 1 and level <= cells.longest_reach() { @repeats += 3 }
+    if crossed > 0 { @raise(edit cells, cell, alike, crossed, edit fall) }
   }
+}
+
+// The strongest joint in each run of some, since a run's blocks share their level.
+inline fn Levels.best_joints(
+  edit self,
+  cells: any Terrain,
+  one: Cell,
+  other: Cell,
+  joints: u64,
+) -> u64 {
+  claim is_within(result, joints)
+
+  var rest = joints & next_to(joints), found = joints & ~next_to(joints)
+  while rest != 0 {
+    best = cells.strongest(one, other, rest).1
+    found |= lowest_in_runs(best, rest)
+    if best != rest { @repeats += 3 }
+    rest &= ~runs_through(best, rest)
+  }
+
+  found & joints
 }
 
 // Raises some blocks to a level, along with the rest of their runs, wherever they're below it.

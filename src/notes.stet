@@ -86,6 +86,16 @@ pub inline fn Notes.add(edit self, note: Note) -> NoteId {
   NoteId(@notes.size - 1)
 }
 
+pub fn Notes.add_copy(edit self, others: Notes, id: NoteId) -> NoteId {
+  var note = others.at(id)
+  if note.level == 0 {
+    note.slot = @unused_slots.pop() else @add_slot()
+    for at, plane in others.planes_of(others.at(id).slot) { @planes_of(note.slot)[at] = plane }
+  }
+
+  @add(note)
+}
+
 pub inline fn Notes.remove(edit self, id: NoteId) {
   proved require @pattern_in(id) is not none
   claim every other: NoteId {

@@ -65,3 +65,19 @@ pub inline fn Ranks.strongest(self, one: [u64], other: [u64], joints: u64) -> (u
 
   (@reaches[rank], best)
 }
+
+// Which of the joints between two cells have at least some reach.
+pub inline fn Ranks.with_reach(self, one: [u64], other: [u64], least: Int) -> u64 {
+  rank = @reaches.partition_point(reach => reach < least)
+  if rank == @reaches.size { return 0 }
+
+  // Each higher digit overrules the lower ones, wherever it differs from that of the rank.
+  var one_is_enough = u64.max_value(), other_is_enough = u64.max_value()
+  for at, plane in one {
+    if_zero = all_if(((rank >> at) & 1) == 0)
+    one_is_enough = (plane & one_is_enough) | ((plane | one_is_enough) & if_zero)
+    other_is_enough = (other[at] & other_is_enough) | ((other[at] | other_is_enough) & if_zero)
+  }
+
+  one_is_enough & other_is_enough
+}

@@ -25,9 +25,13 @@ test "the strongest joints are those whose weaker block has the longest reach" (
     sketch.fill(cell, bits, material)
 
     var longest = -1, expected: u64 = 0
+    least = Int(cells.reach(Material(rng.below(12)))) + rng.below(2)
+    enough = cells.with_reach(pair[0], pair[1], least)
+    expect sketch.with_reach(pair[0], pair[1], least) == enough
     for bit in 0..64 {
       reach =
         min(cells.reach(cells.material(pair[0], bit)), cells.reach(cells.material(pair[1], bit)))
+      expect words.has(enough, bit) == (reach >= least)
       if not words.has(joints, bit) or reach < longest { continue }
       expected = (u64(1) << bit) | if reach == longest { expected } else { 0 }
       longest = reach

@@ -2,15 +2,15 @@
 // takes room only for the cells that it changes.
 import ./cells { Cells }
 import ./grid { Cell }
-import ./materials { Material }
+import ./materials { Level, Material }
 import ./planes { number_at, write_number }
 import ./words { all_if, has, is_within, lowest_bit }
 
 // The blocks of one material that aren't what their cell's pattern says.
 data Coat { bits: u64, material: Material }
 
-// No block is in two coats, and no coat is empty.
-data Redrawn { solid: u64, rigid: u64, ranks: List<u64>, coats: List<Coat> = [] }
+// No block is in two coats, and no coat is empty. There are no ranks until something is built.
+data Redrawn { solid: u64, rigid: u64, ranks: List<u64> = [], coats: List<Coat> = [] }
 
 pub type Sketch {
   pub readonly cells: read Cells,
@@ -62,12 +62,20 @@ pub inline fn Sketch.rigid(self, cell: Cell) -> u64 {
 }
 
 inline fn Sketch.ranks(self, cell: Cell) -> [u64] {
-  if @redrawn.get(cell) is some(redrawn) { redrawn.ranks } else { @cells.ranks(cell) }
+  if @redrawn.get(cell) is some(redrawn) and not redrawn.ranks.is_empty() {
+    redrawn.ranks
+  } else {
+    @cells.ranks(cell)
+  }
 }
 
 // The longest reach of some joints between two cells, and which of them have it.
 pub fn Sketch.strongest(self, one: Cell, other: Cell, joints: u64) -> (u16, u64) {
   @cells.all_ranks().strongest(@ranks(one), @ranks(other), joints)
+}
+
+pub fn Sketch.with_reach(self, one: Cell, other: Cell, least: Level) -> u64 {
+  @cells.all_ranks().with_reach(@ranks(one), @ranks(other), least)
 }
 
 inline fn Sketch.coats(self, cell: Cell) -> [Coat] {
@@ -155,12 +163,7 @@ pub fn Sketch.fill(edit self, cell: Cell, bits: u64, material: Material?) -> ign
   changed = bits & if material is some(new) { ~@made_of(cell, solid, new) } else { solid }
   if changed == 0 { return 0 }
 
-  edit redrawn = @redrawn.get_or_insert_by(cell, () => Redrawn {
-    solid,
-    rigid: @cells.rigid(cell),
-    ranks: @cells.ranks(cell),
-  })
-
+  edit redrawn = @redrawn.get_or_insert(cell, Redrawn { solid, rigid: @cells.rigid(cell) })
   for edit coat in redrawn.coats { coat.bits &= ~changed }
   redrawn.coats.retain(coat => coat.bits != 0)
   new = material else {
@@ -170,6 +173,7 @@ pub fn Sketch.fill(edit self, cell: Cell, bits: u64, material: Material?) -> ign
 
   redrawn.solid |= changed
   redrawn.rigid = (redrawn.rigid & ~changed) | (changed & all_if(@cells.is_rigid(new)))
+  if redrawn.ranks.is_empty() { redrawn.ranks.extend(@cells.ranks(cell)) }
   for at, plane in @cells.all_ranks().of(new) {
     redrawn.ranks[at] = (redrawn.ranks[at] & ~changed) | (plane & changed)
   }

@@ -18,6 +18,8 @@ pub trait Terrain {
   solid(self, cell: Cell) -> u64
   rigid(self, cell: Cell) -> u64
   lowest_reach(self, cell: Cell, bits: u64) -> (u16, u64)
+  strongest(self, one: Cell, other: Cell, joints: u64) -> (u16, u64)
+  with_reach(self, one: Cell, other: Cell, least: Level) -> u64
   lowest_alike(self, cell: Cell, bits: u64) -> (Material, u64)
   copy_planes(self, cell: Cell, edit planes: List<u64>)
   are_twins(self, cell: Cell, other: Int) -> Bool
@@ -69,6 +71,14 @@ pub Cells is Terrain {
   inline fn solid(self, cell: Cell) -> u64 { @solid(cell) }
   inline fn rigid(self, cell: Cell) -> u64 { @rigid(cell) }
   inline fn lowest_reach(self, cell: Cell, bits: u64) -> (u16, u64) { @lowest_reach(cell, bits) }
+
+  inline fn strongest(self, one: Cell, other: Cell, joints: u64) -> (u16, u64) {
+    @strongest(one, other, joints)
+  }
+
+  inline fn with_reach(self, one: Cell, other: Cell, least: Level) -> u64 {
+    @with_reach(one, other, least)
+  }
 
   inline fn lowest_alike(self, cell: Cell, bits: u64) -> (Material, u64) {
     @lowest_alike(cell, bits)

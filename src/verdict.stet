@@ -161,10 +161,9 @@ fn Verdict.cross(edit self, cells: Cells, one: Cell, other: Cell, joints: u64, l
   }
 
   while rest != 0 {
-    (one_reach, one_alike) = cells.lowest_reach(one, rest)
-    (other_reach, alike) = cells.lowest_reach(other, one_alike)
-    rest &= ~alike
-    crossed = after_crossing(level, one_reach, other_reach)
-    if crossed > 0 { @offer(other, alike, crossed) }
+    (reach, best) = cells.strongest(one, other, rest)
+    rest &= ~runs_through(best, rest)
+    crossed = after_crossing(level, reach, reach)
+    if crossed > 0 { @offer(other, best, crossed) }
   }
 }

@@ -34,8 +34,9 @@ pub inline fn Joint.needs(self, level: Level, top: Level) -> Level? {
   }
 }
 
-// Some blocks that touch others in the same way.
-pub data Way { to: Patch, joint: Joint }
+// Some blocks that touch others in the same way. They're mixed if that joint is only their
+// strongest.
+pub data Way { to: Patch, joint: Joint, is_mixed: Bool }
 
 // The blocks that some of a way's own blocks touch, in the patch that it's from.
 pub inline fn Way.back(self, from: Patch, bits: u64) -> u64 {
@@ -66,7 +67,7 @@ pub fn ways_from(sketch: Sketch, from: Patch) -> List<Way> {
     while rest != 0 {
       (reach, best) = sketch.strongest(cell, other, rest)
       runs = runs_through(best, rest)
-      add(edit ways, other, runs, :limited(reach))
+      add(edit ways, other, runs, :limited(reach), is_mixed: best != runs)
       rest &= ~runs
     }
   })
@@ -76,9 +77,9 @@ pub fn ways_from(sketch: Sketch, from: Patch) -> List<Way> {
 
 // What some ways cost beyond their turn's own unit. Joints of one reach never make more than seven.
 pub inline fn units_for(ways: [Way]) -> Size {
-  if ways.size > 7 { ways.size / 4 - 1 } else { 0 }
+  (max(ways.size - 7, 0) + ways.count(way => way.is_mixed)) / 3
 }
 
-inline fn add(edit ways: List<Way>, cell: Cell, bits: u64, joint: Joint) {
-  if bits != 0 { ways.push(Way { to: Patch { cell, bits }, joint }) }
+inline fn add(edit ways: List<Way>, cell: Cell, bits: u64, joint: Joint, is_mixed: Bool = false) {
+  if bits != 0 { ways.push(Way { to: Patch { cell, bits }, joint, is_mixed }) }
 }

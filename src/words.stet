@@ -108,6 +108,12 @@ pub inline fn runs_through(seeds: u64, word: u64) -> u64 {
   found
 }
 
+// The lowest seed in each run. The seeds have to be in the word.
+pub inline fn lowest_in_runs(seeds: u64, word: u64) -> u64 {
+  // A carry climbs from the bottom of each run as far as its first seed.
+  ((word & ~seeds) +% (word & ~(word <<% 1))) & seeds
+}
+
 // Those of a piece's blocks that don't have another of its blocks as the next solid one down.
 pub inline fn exposed_bottoms(own: u64, solid: u64) -> u64 {
   // Of two masks with no bit in common, the larger has the highest bit.

@@ -22,3 +22,13 @@ test "seeds grow to the ends of their runs" (edges: List<u8>, seeds: List<u8>, n
 }
 
 expect lowest_bit(0b1011000) == 0b1000 and lowest_bit(0) == 0
+
+test "each run that has seeds gives just its lowest" (seeds: u64, word: u64) {
+  var expected: u64 = 0, rest = word
+  while rest != 0 {
+    expected |= lowest_bit(seeds & lowest_run(rest))
+    rest &= ~lowest_run(rest)
+  }
+
+  expect lowest_in_runs(seeds & word, word) == expected
+}

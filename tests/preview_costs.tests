@@ -221,3 +221,25 @@ test "a question pays for the columns that it looks down, and those that it has 
   expect world.preview(on_the_ground, 30 * 500) == :cant_tell
   expect world.preview(on_the_ground, plenty) == :pieces([])
 }
+
+// The least budget, to within a tenth, that shows a block of random materials fall from its post.
+fn budget_for_a_block(mix: [Reach], is_settled: Bool) -> Int {
+  var world = World(21, 40, 20, mix), rng = random.new(1), budget = 100
+  make(edit world, [post(10, 8, 10, stone)])
+  for n in 0..20 * 20 * 32 {
+    world.place(at(n % 20, 8 + n / 400, n / 20 % 20), Material(rng.below(mix.size)))
+  }
+
+  expect world.settle().is_empty()
+  if not is_settled { unsettle(edit world, at(20, 0, 0)) }
+  while world.preview([put(at(10, 4, 10), none)], budget) is :cant_tell { budget += budget / 10 }
+  budget
+}
+
+test "a solid mix only needs a larger budget if its reaches differ and the world isn't settled" {
+  is_settled = each(true, false)
+  plain = budget_for_a_block([:blocks(100)], is_settled)
+  expect budget_for_a_block(List.filled(64, Reach.blocks(100)), is_settled) == plain
+  expect budget_for_a_block(List.filled_by(64, n => Reach.blocks(u16(100 + n))), is_settled)
+    <= if is_settled { plain } else { plain * 5 / 2 }
+}

@@ -1,5 +1,6 @@
 // What a preview says, in worlds that are made by hand and compared with the model.
-import rubble { Edit, Material, Piece, Position, Preview, World, at }
+import random
+import rubble { Edit, Material, Piece, Position, Preview, Reach, World, at }
 import ./twins { Twins }
 
 const stone: Material = 0
@@ -163,5 +164,35 @@ test "asking changes no read, step or later preview" (seed: u32) {
     fall = twins.world.step(budget)
     twins.follow(fall)
     expect fall == unasked.step(budget) and twins.world.is_settled() == unasked.is_settled()
+  }
+}
+
+test "previews and falls are right where each block of a thick shelf has its own material" (
+  seed: u32,
+) {
+  set_time_limit(120s)
+  var rng = random.new(seed)
+  reaches = List.filled_by(rng.between(2, 20), _ => {
+    if rng.chance(0.1) { Reach.unlimited } else { :blocks(u16(rng.below(12))) }
+  })
+
+  var twins = Twins.of_air(at(10, 12, 2), reaches)
+  twins.rng = random.new(seed)
+  twins.make_room_for_a_slab(16)
+  twins.fill(at(0, 0, 0), at(0, 11, 0), 0)
+  for n in 0..9 * 8 * 2 {
+    if rng.chance(0.8) {
+      twins.place(at(1 + n / 16, 4 + n % 8, n / 8 % 2), Material(rng.below(reaches.size)))
+    }
+  }
+
+  for _ in 0..3 {
+    twins.rebuild_the_slab()
+    for _ in 0..6 { twins.follow(twins.world.step(150)) }
+    ask_at_random(edit twins)
+    twins.settle()
+    ask_at_random(edit twins)
+    twins.edit_at_random()
+    ask_at_random(edit twins)
   }
 }
