@@ -199,9 +199,6 @@ pub simd fn Collapse.step(
   // The pace only hurries the work of deciding a fall, so landing gets none of the extra fuel.
   extra = budget.saturating_mul(@fall.pace) - budget
   var fuel = budget
-
-  // What's left of the last small fall lands first, so that the next needn't wait a step for it.
-  if @express.is_landing() { @express.land(edit cells, edit fuel, edit @anchors) }
   small = if may_overtake and @express.is_due() {
     @overtake(edit cells, edit fuel, budget)
   } else {
@@ -267,6 +264,10 @@ inline fn Collapse.decide(edit self, edit cells: Cells, edit fuel: Int) {
 fn Collapse.overtake(edit self, edit cells: Cells, edit fuel: Int, budget: Int) -> List<Piece> {
   claim have_same_counts(old cells.blocks, cells.blocks)
   claim fuel <= old fuel and units_done() <= max(old fuel, 0) - max(fuel, 0)
+
+  // What's left of the last small fall lands first, so that the next needn't wait a step for it.
+  @express.land(edit cells, edit fuel, edit @anchors)
+  if @express.is_landing() { return [] }
 
   pieces = @express.run(edit cells, edit fuel, budget, (edit stored, cell) => {
     landing = @landing else return 0

@@ -50,7 +50,7 @@ pub inline fn Express.is_landing(self) -> Bool { @landing is not none }
 
 pub inline fn Express.is_busy(self) -> Bool { @scout.is_searching() or @is_landing() }
 
-pub inline fn Express.is_due(self) -> Bool { @steps_behind >= small_steps and not @is_landing() }
+pub inline fn Express.is_due(self) -> Bool { @steps_behind >= small_steps }
 
 // This has to be called for all of the blocks that an edit changes.
 pub inline fn Express.add_edit(edit self, row: Row) { @scout.edits.add(row) }

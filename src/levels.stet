@@ -86,11 +86,11 @@ pub simd fn Levels.run(
   edit ledger: Ledger,
 ) {
   claim cells.stored() == (old cells).stored()
-  claim units_done() <= max(old fuel, 0) - max(fuel, 0)
+  claim fuel <= old fuel and units_done() <= max(old fuel, 0) - max(fuel, 0)
   claim if fuel > 0 { @are_exact() }
 
   while fuel > 0 and @doubted.pop() is some(doubt) {
-    invariant units_done() <= max(old fuel, 0) - max(fuel, 0)
+    invariant fuel <= old fuel and units_done() <= max(old fuel, 0) - max(fuel, 0)
 
     prefetch_ahead(cells, @doubted.peek(1)?.cell, @doubted.peek(4)?.cell)
     @cause = doubt.cause
@@ -99,7 +99,7 @@ pub simd fn Levels.run(
   }
 
   while fuel > 0 and @asking.pop() is some(cell) {
-    invariant units_done() <= max(old fuel, 0) - max(fuel, 0)
+    invariant fuel <= old fuel and units_done() <= max(old fuel, 0) - max(fuel, 0)
 
     @cause = @asking.cause
     bits = cells.loose(cell)
@@ -112,7 +112,7 @@ pub simd fn Levels.run(
   }
 
   while fuel > 0 and @giving.pop() is some(patch) {
-    invariant units_done() <= max(old fuel, 0) - max(fuel, 0)
+    invariant fuel <= old fuel and units_done() <= max(old fuel, 0) - max(fuel, 0)
 
     @cause = @giving.cause
     prefetch_ahead(cells, @giving.coming(1), @giving.coming(4))

@@ -314,22 +314,11 @@ fn Scout.run_a_search(
   // A side that's adrift is only of use if it's a piece itself.
   most_in_a_piece = largest_piece(most_cells)
   limit = if job.is_adrift() { min(most_in_a_piece, most_cells) } else { most_cells }
-  id = job.searches.pop_front() else return
-  while job.searches.first() is some(next) and (next == id or @entries.get(next)?.job != job.id) {
-    job.searches.pop_front()
-  }
-
-  edit entry = @entries.get(id) else return
-  if entry.job != job.id { return }
-
-  if not job.searches.is_empty() { job.note_side(entry.search.cell_count()) }
-  if job.is_a_cut { entry.is_by_a_cut = true }
-  if job.is_a_hole() and edit entry.leads.get(job.lead.key) is some(lead) {
-    lead.turns_as_a_hole = job.turns
-  }
-
-  job.searches.push_back(id)
+  id = @next_search(edit job) else return
+  edit entry = @entries[id]
   while fuel > 0 {
+    invariant fuel <= old fuel and units_done() <= max(old fuel, 0) - max(fuel, 0)
+
     if entry.search.upcoming() is some(patch) and patch.bits != 0 {
       fuel -= uncover(edit cells, patch.cell)
       if owner_touching(@owners, cells.grid, patch, id) is some(other) {
@@ -358,6 +347,27 @@ fn Scout.run_a_search(
 
     break
   }
+}
+
+// Takes a job's searches in turn, and keeps track of whether it's a cut or a hole. Returns none for
+// one that has ended or moved.
+fn Scout.next_search(edit self, edit job: Job) -> Owner? {
+  id = try job.searches.pop_front()
+  while job.searches.first() is some(next) and (next == id or @entries.get(next)?.job != job.id) {
+    job.searches.pop_front()
+  }
+
+  edit entry = @entries.get(id) else return none
+  if entry.job != job.id { return none }
+
+  if not job.searches.is_empty() { job.note_side(entry.search.cell_count()) }
+  if job.is_a_cut { entry.is_by_a_cut = true }
+  if job.is_a_hole() and edit entry.leads.get(job.lead.key) is some(lead) {
+    lead.turns_as_a_hole = job.turns
+  }
+
+  job.searches.push_back(id)
+  id
 }
 
 // Has the larger of two searches absorb the other, and returns what that cost.
