@@ -26,13 +26,14 @@ pub type Changes {
   is_too_many: Bool = false,
 }
 
-pub fn Changes.new(grid: Grid) -> Changes {
-  Changes { grid, most: max(Int(grid.cell_count) / 64, 1 << 15) }
-}
+pub fn Changes.new(grid: Grid) -> Changes { Changes { grid, most: usual_most(grid) } }
 
-// From now on, keeps all of a frame's changes if they come to no more than some number of rows.
+inline fn usual_most(grid: Grid) -> Size { max(Int(grid.cell_count) / 64, 1 << 15) }
+
+// Until the next call, keeps all of a frame's changes if they come to no more than some number of
+// rows.
 pub inline fn Changes.keep_at_least(edit self, rows: Int) {
-  @most = max(@most, min(rows, Int(@grid.cell_count)))
+  @most = max(usual_most(@grid), min(rows, Int(@grid.cell_count)))
 }
 
 pub inline fn Changes.add(edit self, row: Row) {

@@ -104,6 +104,7 @@ pub fn Scout.take_up_changes(edit self, most_cells: Int) -> ignorable Int {
 // Counts a step, and gives up on the changes that are then too old.
 pub fn Scout.end_step(edit self, most_cells: Int) {
   @take_up_changes(most_cells)
+  @edits.keep_at_least(most_cells)
   @step += 1
   for job in @rota.remove_older_than(@step - patience) {
     for id in job.searches {
