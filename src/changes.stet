@@ -56,15 +56,19 @@ pub inline fn Changes.add(edit self, row: Row) {
 
 fn Changes.shorten(edit self) {
   if not @is_too_many {
-    @list = merged(@list.take())
+    @list = by_cell(@list.take())
     if @list.size <= @most { return }
 
     @is_too_many = true
     @list.sort_by_int(change => change.order)
   }
 
-  kept = min(kept_at_each_end, @most / 2)
-  @list.remove_range(kept, @list.size - kept)
+  keep_the_ends(edit @list, @most)
+}
+
+fn keep_the_ends(edit changes: List<Change>, most: Size) {
+  kept = min(kept_at_each_end, most / 2)
+  changes.remove_range(kept, changes.size - kept)
 }
 
 pub inline fn Changes.clear(edit self) {
@@ -83,8 +87,13 @@ pub fn Changes.count_cells(edit self) -> Int {
 pub fn Changes.take_sites(edit self) -> List<List<Row>> {
   if @list.is_empty() { return [] }
   if @is_too_many { @shorten() }
-  changes = merged(@list.take())
+  var changes = split_into_runs(by_cell(@list.take()))
   @clear()
+  if changes.size > 2 * @most {
+    changes.sort_by_int(change => change.order)
+    keep_the_ends(edit changes, @most)
+    changes.sort_by_int(change => change.row.first)
+  }
 
   var joined = UnionFind(), sites = Map<Size, (Int, List<Row>)>()
   each_pair_within(@grid, changes, 1, (one, other) => { _ = joined.union(one, other) })
@@ -96,9 +105,6 @@ pub fn Changes.take_sites(edit self) -> List<List<Row>> {
 
   sites.values().sorted_by(site => site.0).map(site => site.1)
 }
-
-// Lists each block of some changes once. Each row is one run, and they're in order by both ends.
-fn merged(take changes: List<Change>) -> List<Change> { split_into_runs(by_cell(changes)) }
 
 // Lists each cell of some changes once, in order.
 fn by_cell(take changes: List<Change>) -> List<Change> {

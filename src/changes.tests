@@ -69,6 +69,17 @@ test "of too many scattered changes, the first and the last are kept in order" {
   expect changes.take_sites().flat_map(site => blocks_in(grid, site)) == blocks
 }
 
+test "so are those of too many runs in a few cells" {
+  grid = Grid(20, 64, 1)
+  var changes = Changes { grid, most: 10 }
+  for x in [6, 2, 8, 4] {
+    for y in 0..12 by 2 { changes.add_block(Position { x, y, z: 0 }) }
+  }
+
+  expect changes.take_sites().map(site => blocks_in(grid, site)[0].x)
+    == [6, 6, 6, 6, 6, 4, 4, 4, 4, 4]
+}
+
 test "the cuts of one trench are bundled, but not with a chip that's over them or far away" {
   grid = Grid(90, 8, 20)
   var changes = Changes(grid)

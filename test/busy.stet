@@ -1,4 +1,5 @@
 // Collapses in a world that's busy with other edits, with the default budget.
+import random
 import rubble { EditError, Material, Position, World, at }
 
 const stone: Material = 0
@@ -72,6 +73,23 @@ fn wall_in_midair(wall: Wall) {
   })
 }
 
+// Halfway through, its blocks make more separate runs than a frame's list has room for.
+fn tower_that_is_built_in_no_order() {
+  var blocks = List.filled_by(80 * 80 * 60, n => at(1100 + n % 80, 1 + n / 6400, n / 80 % 80))
+  var rng = random.new(1)
+  rng.shuffle(edit blocks)
+  blocks.insert(blocks.size / 2, at(1500, 9, 0))
+  due: List<Due> = [
+    island,
+    Due { blocks: 384_000, drop: 1, step: 55 },
+    Due { blocks: 1, drop: 9, step: 55 },
+  ]
+  play(beside_a_doomed_island((edit _) => {}), "a tower", due, (edit it, step) => {
+    if step != 41 { return }
+    for block in blocks { it.place(block, stone) }
+  })
+}
+
 fn deck_beside_a_repainted_floor(side: Int, last_step: Int) {
   var world = World(512, 64, 256, [:unlimited, :unlimited])
   world.fill(at(0, 0, 0), at(0, 49, 0), stone)
@@ -111,5 +129,6 @@ fn main() {
     wall_in_midair(wall)
   }
 
+  tower_that_is_built_in_no_order()
   for is_dug_in_its_frame in [true, false] { slab_while_a_roof_is_dug(is_dug_in_its_frame) }
 }
