@@ -55,7 +55,8 @@ pub data Job {
   scanned_cells: Size = 0,           // Of the next row.
   searches: Deque<Owner> = Deque(),  // Some may have ended, or moved to another job.
   spent: Int = 0,
-  turns: Int = 0,
+  turns: Int = 0,  // Each counts several times unless it's suspect.
+  is_suspect: Bool = false,  // By what was last known, a block beside it has lost its best path.
   overrun: Int = 0,  // What it has taken beyond its turns, which comes out of the next ones.
   has_seen_ground: Bool = false,
   is_a_cut: Bool = false,  // It has had more than one side, or one that stands on the ground.
@@ -195,7 +196,7 @@ pub fn Rota.put_back(edit self, take job: Job, units: Int) {
   if job.is_done() { return }
 
   job.spent += units
-  job.turns += 1
+  job.turns += if job.is_suspect { 1 } else { 16 }
   if job.is_a_long_shot() or job.is_crowded_out {
     @aside.push(job, has_had_less)
   } else if edit @rounds.last() is some(round) {

@@ -255,6 +255,7 @@ fn Scout.add_seeds(edit self, cells: Cells, edit job: Job, cell: Cell, bits: u64
 
   while rest != 0 {
     run = Patch { cell, bits: lowest_run(rest) }
+    if not job.is_suspect and not seems_held(cells, run) { job.is_suspect = true }
     owned = @owners.find(cell, run.bits)
     id = owned?.0 else owner_touching(@owners, cells.grid, run, none) else {
       cost += 1
@@ -272,6 +273,22 @@ fn Scout.add_seeds(edit self, cells: Cells, edit job: Job, cell: Cell, bits: u64
   }
 
   cost
+}
+
+// Whether a run still has what gave it its support, by what the main stages last knew. That may be
+// out of date, so it's only a hint of where to look first.
+fn seems_held(cells: Cells, run: Patch) -> Bool {
+  carried = run.bits & cells.carried(run.cell)
+  if carried == 0 { return (run.bits & cells.anchored(run.cell)) != 0 }
+
+  level = cells.lowest_level(run.cell, carried).0
+  var givers: u64 = 0
+  cells.grid.each_beside(run.cell, other => {
+    higher = cells.above_level(other, run.bits & cells.solid(other), level)
+    if higher != 0 { givers |= higher & cells.with_reach(run.cell, other, level) }
+  })
+
+  givers != 0
 }
 
 fn Scout.start_search(edit self, edit job: Job) -> Owner {

@@ -101,22 +101,40 @@ fn deck_beside_a_repainted_floor(side: Int, last_step: Int) {
   })
 }
 
+fn add_roof(edit world: World) {
+  world.fill(at(1100, 20, 0), at(1940, 20, 840), steel)
+  for x in 1100..=1940 by 24 {
+    for z in 0..=840 by 24 { world.fill(at(x, 0, z), at(x, 19, z), stone) }
+  }
+}
+
+fn dig_roof(edit world: World, step: Int) {
+  for k in [2 * step, 2 * step + 1] { world.dig(at(1105 + k % 17 * 48, 20, 5 + k / 17 * 48)) }
+}
+
+// This dig is a hole in steel too, but the balcony has no reach to spare.
+fn notch_while_a_roof_is_dug() {
+  world = beside_a_doomed_island((edit it) => {
+    add_roof(edit it)
+    it.fill(at(1400, 0, 900), at(1400, 10, 1000), stone)
+    it.fill(at(1401, 10, 900), at(1424, 10, 1000), steel)
+  })
+
+  play(world, "a notch", [island, Due { blocks: 1, drop: 10, step: 45 }], (edit it, step) => {
+    if step <= 80 { dig_roof(edit it, step) }
+    if step == 41 { it.dig(at(1412, 10, 950)) }
+  })
+}
+
 fn slab_while_a_roof_is_dug(is_dug_in_its_frame: Bool) {
   world = beside_a_doomed_island((edit it) => {
-    it.fill(at(1100, 20, 0), at(1940, 20, 840), steel)
-    for x in 1100..=1940 by 24 {
-      for z in 0..=840 by 24 { it.fill(at(x, 0, z), at(x, 19, z), stone) }
-    }
-
+    add_roof(edit it)
     it.fill(at(1400, 0, 900), at(1400, 9, 900), stone)
     it.fill(at(1400, 10, 900), at(1439, 10, 939), stone)
   })
 
   play(world, "a slab", [island, Due { blocks: 1604, drop: 1, step: 45 }], (edit it, step) => {
-    if step <= 80 and (step != 41 or is_dug_in_its_frame) {
-      for k in [2 * step, 2 * step + 1] { it.dig(at(1105 + k % 17 * 48, 20, 5 + k / 17 * 48)) }
-    }
-
+    if step <= 80 and (step != 41 or is_dug_in_its_frame) { dig_roof(edit it, step) }
     if step == 41 { it.dig(at(1400, 5, 900)) }
   })
 }
@@ -130,5 +148,6 @@ fn main() {
   }
 
   tower_that_is_built_in_no_order()
+  notch_while_a_roof_is_dug()
   for is_dug_in_its_frame in [true, false] { slab_while_a_roof_is_dug(is_dug_in_its_frame) }
 }
