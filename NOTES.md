@@ -1,7 +1,9 @@
 # Notes
 
 ## Open questions about the spec
-None.
+- Is "the budget that's promised today" README.md's formula, or the number that it used to give? It's
+  taken as the formula: five times what settling would spend. Settling pays extra for the work that a
+  fine mix adds, as a preview does, so among such a mix the number may be a few times what it was.
 
 ## Rules that must always hold
 1. Nothing falls while it has a permitted support path to the ground, even one that was just built.
@@ -13,7 +15,8 @@ None.
 7. A small collapse doesn't wait for a big one that has nothing to do with it.
 8. Asking for a preview never changes anything: not a block, and not what falls or when.
 9. A preview may say that it can't tell, but it's never wrong.
-10. A question never costs more than its budget, however much it would bring down.
+10. A question never costs more than its budget, however much it would bring down, and whatever the
+    blocks are made of.
 11. A piece names the right material for every one of its blocks, however long it's kept. For a fall,
     that's what the block was made of when it fell, and for a preview, what it would be after the edits.
 12. A piece lists exactly the blocks that fell, and no valid edits between steps can crash the game.
@@ -34,6 +37,8 @@ None.
   enough for a typical frame's edits.
 - Edits that cost more than the budget over three frames in a row count as big work, so small
   collapses get half of the budget beside them.
+- Of a frame with more scattered edits than three steps have units, only the first and the last few
+  are sure to be looked into as small collapses. The rest may wait with the big ones.
 - A change is looked into as a small collapse for 30 steps. If the steps are so crowded with edits
   that it hasn't been decided by then, it waits with the big ones.
 - A collapse that's a little too large to be small may take three steps longer than the work needs,

@@ -1,4 +1,5 @@
 # Reviews
+The bugs below have been fixed, as has the slow preview. The owner has accepted the other limits.
 
 ## 2027-01-07, of 70d53fa
 
