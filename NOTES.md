@@ -1,10 +1,5 @@
 # Notes
 
-## Open questions about the spec
-- Is "the budget that's promised today" README.md's formula, or the number that it used to give? It's
-  taken as the formula: five times what settling would spend. Settling pays extra for the work that a
-  fine mix adds, as a preview does, so among such a mix the number may be a few times what it was.
-
 ## Rules that must always hold
 1. Nothing falls while it has a permitted support path to the ground, even one that was just built.
 2. Nothing is left floating once the world has settled.
@@ -12,44 +7,45 @@
 4. However falls are interleaved, they never change how many blocks there are of any material.
 5. A big collapse is spread over frames, and nobody ever sees a piece half moved.
 6. A fragment that's chipped off a huge anchored structure is found without touring the structure.
-7. A small collapse doesn't wait for a big one that has nothing to do with it.
+7. A collapse isn't held up by work that has nothing to do with it. Edits elsewhere that fit the
+   budget never keep a big collapse up, and neither they nor a big collapse make a small one later
+   than README.md says.
 8. Asking for a preview never changes anything: not a block, and not what falls or when.
 9. A preview may say that it can't tell, but it's never wrong.
 10. A question never costs more than its budget, however much it would bring down, and whatever the
     blocks are made of.
-11. A piece names the right material for every one of its blocks, however long it's kept. For a fall,
-    that's what the block was made of when it fell, and for a preview, what it would be after the edits.
-12. A piece lists exactly the blocks that fell, and no valid edits between steps can crash the game.
-13. Edits elsewhere that fit the budget never keep a big collapse up, or make a small one later than
-    README.md says.
+11. A piece lists exactly the blocks that fell, and names the right material for each, however long
+    it's kept. For a fall, that's what the block was made of when it fell, and for a preview, what it
+    would be after the edits.
+12. No valid edits between steps can crash the game.
 
 ## Other rules that a user would notice
 - Reach counts a path's sideways steps, and a path doesn't get them back by going up. So a staircase
   sticks out no further than a plank.
 - Any block may hang from the one above it. So sand falls off a wall, but sticks under a beam.
-- A piece lands whole, and may then break. So sand comes down a slope in one fall for each step of it.
-- Edits to a doomed structure double the budget without limit, since falling on time matters more
-  than one long frame.
-- A fall's pieces come in one list, however many there are.
 - A block that's placed in midair falls, as does anything in a loaded map that has no support.
 - The world's sides and top hold nothing up.
+- A piece that lands beside or on other blocks joins them, as if it had been built there.
+- A fall's pieces come in one list, however many there are.
 - A big collapse isn't released until the steps have caught up with the edits, so a budget has to be
   enough for a typical frame's edits.
 - Edits that cost more than the budget over three frames in a row count as big work, so small
   collapses get half of the budget beside them.
 - Of a frame with more scattered edits than three steps have units, only the first and the last few
   are sure to be looked into as small collapses. The rest may wait with the big ones.
+- An overhang that's costly to look into may be late if other edits go beyond README.md's rate.
 - A change is looked into as a small collapse for 30 steps. If the steps are so crowded with edits
   that it hasn't been decided by then, it waits with the big ones.
 - A collapse that's a little too large to be small may take three steps longer than the work needs,
   even in a world at rest, since that isn't known until it has been looked into.
-- A piece that lands beside or on other blocks joins them, as if it had been built there.
 - An edit that changes nothing, such as digging air, leaves a settled world settled.
 - A budget of 0 does nothing, so a preview then can't tell unless it has no edits. A negative one is
   the caller's bug, which panics.
-- A preview's edits are all checked before any work is done, and the first bad one is reported.
-- The budget that's promised to get a preview an answer goes by the first fall that `settle` would
-  give. A small piece that `step` would release ahead of a big one doesn't make the question small.
+- A preview's edits are all checked before any work is done, and the first bad one is reported. A
+  position outside the world is reported before an unknown material.
+- The budget that's promised to get a preview an answer is README.md's formula, even where settling
+  costs more because of a fine mix. It goes by the first fall that `settle` would give, so a small
+  piece that `step` would release ahead of a big one doesn't make the question small.
 - Mixed materials don't split a piece or a mask.
 - A game may sort or filter a piece's masks, and still get their materials.
 - `==` on pieces takes in their materials. On masks it also takes in where their piece keeps those,
