@@ -3,7 +3,7 @@
 import random { Rng }
 import ./src/sketch { Sketch }
 import ./tests/model { Model, lowered }
-import ./tests/twins { Twins }
+import ./tests/trials { Trial }
 
 // More sideways steps than any reach allows, unless it's unlimited.
 const endless = 1 << 20
@@ -19,32 +19,32 @@ fn World.spare_steps(self, block: Position) -> Int {
   if (@cells.anchored(cell) & bit) != 0 { endless } else { @cells.lowest_level(cell, bit).0 - 1 }
 }
 
-fn expect_exact_support(twins: Twins) {
-  for block, _ in twins.model.blocks {
-    spare = twins.world.spare_steps(block)
-    if twins.model.blocks.has(lowered(block, 1)) {
-      expect spare == twins.world.spare_steps(lowered(block, 1))
+fn expect_exact_support(trial: Trial) {
+  for block, _ in trial.model.blocks {
+    spare = trial.world.spare_steps(block)
+    if trial.model.blocks.has(lowered(block, 1)) {
+      expect spare == trial.world.spare_steps(lowered(block, 1))
     } else {
-      expect twins.model.is_supported(block, spare)
-      expect spare == endless or not twins.model.is_supported(block, spare + 1)
+      expect trial.model.is_supported(block, spare)
+      expect spare == endless or not trial.model.is_supported(block, spare + 1)
     }
   }
 }
 
 test "a settled world knows just how far each block's support can go" (seed: u32) {
   set_time_limit(120s)
-  var twins = match each(0..3) {
-    0 => Twins(seed)
-    1 => Twins.wide(seed)
-    else => Twins.tall(seed)
+  var trial = match each(0..3) {
+    0 => Trial(seed)
+    1 => Trial.wide(seed)
+    else => Trial.tall(seed)
   }
 
   for _ in 0..6 {
-    twins.settle()
-    expect_exact_support(twins)
-    for _ in 0..twins.rng.between(1, 4) {
-      twins.edit_at_random()
-      twins.follow(twins.world.step(twins.rng.below(20)))
+    trial.settle()
+    expect_exact_support(trial)
+    for _ in 0..trial.rng.between(1, 4) {
+      trial.edit_at_random()
+      trial.follow(trial.world.step(trial.rng.below(20)))
     }
   }
 }
@@ -164,28 +164,28 @@ test "no edit starts a collapse over unless it touches a piece or digs what one 
   seed: u32,
 ) {
   set_time_limit(120s)
-  var twins = Twins(seed)
-  twins.settle()
-  twins.edit_at_random()
-  loose = twins.model.loose()
+  var trial = Trial(seed)
+  trial.settle()
+  trial.edit_at_random()
+  loose = trial.model.loose()
 
   // Stop when the fall is all but planned.
-  var planned = copy twins
-  while not twins.world.is_settled() {
-    planned = twins
-    if not twins.world.step(1).is_empty() { break }
+  var planned = copy trial
+  while not trial.world.is_settled() {
+    planned = trial
+    if not trial.world.step(1).is_empty() { break }
   }
 
   for _ in 0..30 {
     // Some of a column is dug or built, under a loose block or beside that.
-    near = twins.rng.choice(loose.keys()) else return
-    top = at(near.x + twins.rng.between(-1, 1), twins.rng.between(0, near.y), near.z)
-    foot = lowered(top, twins.rng.between(0, top.y))
-    if not twins.world.contains(top) or loose.any(block => is_within(block, foot, top)) { continue }
+    near = trial.rng.choice(loose.keys()) else return
+    top = at(near.x + trial.rng.between(-1, 1), trial.rng.between(0, near.y), near.z)
+    foot = lowered(top, trial.rng.between(0, top.y))
+    if not trial.world.contains(top) or loose.any(block => is_within(block, foot, top)) { continue }
 
     var edited = copy planned
-    if twins.rng.chance(0.7) {
-      edited.fill(foot, top, Material(twins.rng.below(twins.model.reaches.size)))
+    if trial.rng.chance(0.7) {
+      edited.fill(foot, top, Material(trial.rng.below(trial.model.reaches.size)))
     } else if not loose.any(block => is_within(first_under(planned.model, block), foot, top)) {
       edited.fill(foot, top, none)
     }
@@ -232,16 +232,16 @@ test "a sketch shows every fall landed, however much of it is still stored where
   seed: u32,
 ) {
   set_time_limit(120s)
-  var twins = if seed % 2 == 0 { Twins(seed) } else { Twins.tall(seed) }
-  twins.make_room_for_a_slab(8)
+  var trial = if seed % 2 == 0 { Trial(seed) } else { Trial.tall(seed) }
+  trial.make_room_for_a_slab(8)
   for _ in 0..60 {
-    if twins.rng.chance(0.1) { twins.rebuild_the_slab() }
-    if twins.rng.chance(0.2) { twins.edit_at_random() }
-    fall = twins.world.step(twins.rng.between(4, 60))
-    twins.follow(fall)
+    if trial.rng.chance(0.1) { trial.rebuild_the_slab() }
+    if trial.rng.chance(0.2) { trial.edit_at_random() }
+    fall = trial.world.step(trial.rng.between(4, 60))
+    trial.follow(fall)
     for piece in fall {
       landed = lowered(piece.low, piece.drop)
-      twins.world.expect_sketched([lowered(landed, min(landed.y, 1)), landed, piece.high])
+      trial.world.expect_sketched([lowered(landed, min(landed.y, 1)), landed, piece.high])
     }
   }
 }

@@ -5,11 +5,12 @@ import ./materials { Material }
 const stone: Material = 0
 const wood: Material = 1
 
-type Site { cells: Cells, anchors: Anchors, levels: Levels, fall: Fall }
+// Some cells, and the stages that the anchors report to.
+type Rig { cells: Cells, anchors: Anchors, levels: Levels, fall: Fall }
 
-fn Site.new(width: Int, height: Int, depth: Int) -> Site {
+fn Rig.new(width: Int, height: Int, depth: Int) -> Rig {
   grid = Grid(width, height, depth)
-  Site {
+  Rig {
     cells: Cells(grid, [:unlimited, :blocks(9)]),
     anchors: Anchors(grid),
     levels: Levels(grid),
@@ -17,12 +18,12 @@ fn Site.new(width: Int, height: Int, depth: Int) -> Site {
   }
 }
 
-fn Site.cell_at(self, x: Int, y: Int, z: Int) -> Cell {
+fn Rig.cell_at(self, x: Int, y: Int, z: Int) -> Cell {
   @cells.grid.cell_in(@cells.grid.column_at(x, z), y >> 6)
 }
 
 // Fills from low up to, but not including, high.
-fn Site.fill(edit self, x: Int, z: Int, low: Int, high: Int, material: Material?) {
+fn Rig.fill(edit self, x: Int, z: Int, low: Int, high: Int, material: Material?) {
   for y in low..high {
     (cell, bit) = (@cell_at(x, y, z), words.between(y & 63, y & 63))
     if material is some(solid) { @cells.put(cell, bit, solid) } else { @cells.remove(cell, bit) }
@@ -31,14 +32,14 @@ fn Site.fill(edit self, x: Int, z: Int, low: Int, high: Int, material: Material?
 }
 
 // Returns how many units of work it took.
-fn Site.catch_up(edit self, limit: Int = 1_000_000) -> ignorable Int {
+fn Rig.catch_up(edit self, limit: Int = 1_000_000) -> ignorable Int {
   var fuel = limit
   var ledger = Ledger()
   @anchors.run(edit @cells, edit fuel, edit @levels, edit @fall, edit ledger)
   limit - fuel
 }
 
-fn Site.marked(self) -> Set<(Int, Int, Int)> {
+fn Rig.marked(self) -> Set<(Int, Int, Int)> {
   var found = Set<(Int, Int, Int)>()
   grid = @cells.grid
   for n in 0..grid.width * grid.height * grid.depth {
@@ -49,12 +50,12 @@ fn Site.marked(self) -> Set<(Int, Int, Int)> {
   found
 }
 
-fn Site.get(self, x: Int, y: Int, z: Int) -> Material? {
+fn Rig.get(self, x: Int, y: Int, z: Int) -> Material? {
   if @cells.grid.contains(x, y, z) { @cells.get(@cells.grid.column_at(x, z), y) } else { none }
 }
 
 // Floods up from the ground, a block at a time.
-fn Site.plainly_anchored(self) -> Set<(Int, Int, Int)> {
+fn Rig.plainly_anchored(self) -> Set<(Int, Int, Int)> {
   var found = Set<(Int, Int, Int)>()
   grid = @cells.grid
   var waiting = List.filled_by(grid.width * grid.depth, n => (n % grid.width, 0, n / grid.width))
@@ -74,17 +75,17 @@ fn Site.plainly_anchored(self) -> Set<(Int, Int, Int)> {
 }
 
 test "a stone arm is anchored, and a wooden one isn't" {
-  var site = Site(3, 70, 1)
-  site.fill(0, 0, 66, 67, stone)
-  site.fill(2, 0, 66, 67, wood)
-  site.fill(1, 0, 0, 70, stone)
-  site.catch_up()
-  expect site.marked().has((0, 66, 0))
-  expect site.marked().size == 71
+  var rig = Rig(3, 70, 1)
+  rig.fill(0, 0, 66, 67, stone)
+  rig.fill(2, 0, 66, 67, wood)
+  rig.fill(1, 0, 0, 70, stone)
+  rig.catch_up()
+  expect rig.marked().has((0, 66, 0))
+  expect rig.marked().size == 71
 }
 
 test "the marks catch up with any edits, whenever those interrupt them" (seed: u32) {
-  var rng = random.new(seed), site = Site(4, 70, 3)
+  var rng = random.new(seed), rig = Rig(4, 70, 3)
   for round in 0..6 {
     for _ in 0..if round == 0 { 40 } else { rng.between(1, 12) } {
       low = if rng.chance(0.1) { 0 } else { rng.between(58, 67) }
@@ -96,35 +97,35 @@ test "the marks catch up with any edits, whenever those interrupt them" (seed: u
         wood
       }
 
-      site.fill(rng.below(4), rng.below(3), low, max(low, 58) + rng.between(1, 3), material)
-      site.catch_up(limit: rng.below(5))
+      rig.fill(rng.below(4), rng.below(3), low, max(low, 58) + rng.between(1, 3), material)
+      rig.catch_up(limit: rng.below(5))
     }
 
-    site.catch_up()
-    expect site.marked() == site.plainly_anchored()
+    rig.catch_up()
+    expect rig.marked() == rig.plainly_anchored()
   }
 }
 
 // A slab at y = 5, held by one pillar in its first corner.
-fn slab_on_a_pillar(side: Int) -> Site {
-  var site = Site(side + 3, 8, side)
+fn slab_on_a_pillar(side: Int) -> Rig {
+  var rig = Rig(side + 3, 8, side)
   for z in 0..side {
     for x in 0..side {
-      site.fill(x, z, if x + z == 0 { 0 } else { 5 }, 6, stone)
+      rig.fill(x, z, if x + z == 0 { 0 } else { 5 }, 6, stone)
     }
   }
 
-  site
+  rig
 }
 
 test "cutting off an arm takes the same work however far away the ground is" {
   costs = [8, 40].map(side => {
-    var site = slab_on_a_pillar(side)
-    for x in side..side + 3 { site.fill(x, side - 3, 5, 6, stone) }
-    site.catch_up()
-    site.fill(side, side - 3, 5, 6, none)
-    work = site.catch_up()
-    expect site.marked().size == side * side + 5
+    var rig = slab_on_a_pillar(side)
+    for x in side..side + 3 { rig.fill(x, side - 3, 5, 6, stone) }
+    rig.catch_up()
+    rig.fill(side, side - 3, 5, 6, none)
+    work = rig.catch_up()
+    expect rig.marked().size == side * side + 5
     work
   })
 
@@ -132,68 +133,68 @@ test "cutting off an arm takes the same work however far away the ground is" {
 }
 
 test "searches around a hole stop once they've met" {
-  var site = slab_on_a_pillar(40)
-  site.catch_up()
-  site.fill(30, 30, 5, 6, none)
-  expect site.catch_up() < 20
-  expect site.marked().size == 40 * 40 + 4
+  var rig = slab_on_a_pillar(40)
+  rig.catch_up()
+  rig.fill(30, 30, 5, 6, none)
+  expect rig.catch_up() < 20
+  expect rig.marked().size == 40 * 40 + 4
 }
 
 test "cutting the only pillar unmarks all that it held, even at the ground" {
   y = each(0, 2)
-  var site = slab_on_a_pillar(10)
-  site.catch_up()
-  site.fill(0, 0, y, y + 1, none)
-  site.catch_up()
-  expect site.marked().size == y
+  var rig = slab_on_a_pillar(10)
+  rig.catch_up()
+  rig.fill(0, 0, y, y + 1, none)
+  rig.catch_up()
+  expect rig.marked().size == y
 }
 
 test "one cut can start as many searches as there's room for" {
-  var site = Site(3, 192, 3)
-  site.fill(1, 1, 0, 192, stone)
+  var rig = Rig(3, 192, 3)
+  rig.fill(1, 1, 0, 192, stone)
   for (x, z) in [(0, 1), (2, 1), (1, 0), (1, 2)] {
-    for y in 0..192 by 2 { site.fill(x, z, y, y + 1, stone) }
+    for y in 0..192 by 2 { rig.fill(x, z, y, y + 1, stone) }
   }
 
-  site.catch_up()
-  site.fill(1, 1, 64, 128, none)
-  site.catch_up()
-  expect site.marked().size == 64 + 4 * 32
+  rig.catch_up()
+  rig.fill(1, 1, 64, 128, none)
+  rig.catch_up()
+  expect rig.marked().size == 64 + 4 * 32
 }
 
 test "a dig in solid rock needs no race" {
-  var site = Site(3, 20, 3)
-  for n in 0..9 { site.fill(n % 3, n / 3, 0, 20, stone) }
-  site.catch_up()
-  site.fill(1, 1, 5, 9, none)
-  expect site.catch_up() == 1
-  expect site.marked() == site.plainly_anchored()
+  var rig = Rig(3, 20, 3)
+  for n in 0..9 { rig.fill(n % 3, n / 3, 0, 20, stone) }
+  rig.catch_up()
+  rig.fill(1, 1, 5, 9, none)
+  expect rig.catch_up() == 1
+  expect rig.marked() == rig.plainly_anchored()
 }
 
 test "a cut in a thicket of stone and wood parts just what it should" (seed: u32) {
-  var rng = random.new(seed), site = Site(3, 70, 3)
+  var rng = random.new(seed), rig = Rig(3, 70, 3)
   floor = if rng.chance(0.5) { 1 } else { 60 }
-  site.fill(rng.below(3), rng.below(3), 0, floor + rng.below(6), stone)
+  rig.fill(rng.below(3), rng.below(3), 0, floor + rng.below(6), stone)
   for n in 0..9 * 7 {
     y = floor + n / 9
     if rng.chance(0.7) {
-      site.fill(n % 3, n / 3 % 3, y, y + 1, if rng.chance(0.85) { stone } else { wood })
+      rig.fill(n % 3, n / 3 % 3, y, y + 1, if rng.chance(0.85) { stone } else { wood })
     }
   }
 
   for _ in 0..12 {
-    site.catch_up()
-    expect site.marked() == site.plainly_anchored()
+    rig.catch_up()
+    expect rig.marked() == rig.plainly_anchored()
     low = floor + rng.below(6)
-    site.fill(rng.below(3), rng.below(3), low, low + rng.between(1, 3), none)
+    rig.fill(rng.below(3), rng.below(3), low, low + rng.between(1, 3), none)
   }
 }
 
 test "a long search takes rows of twins, but only those that are joined" (seed: u32) {
-  var rng = random.new(seed), site = Site(40, 8, 30)
+  var rng = random.new(seed), rig = Rig(40, 8, 30)
   for z in 0..30 {
     for x in 0..40 {
-      site.fill(x, z, if x + z == 0 { 0 } else { 5 }, 6, stone)
+      rig.fill(x, z, if x + z == 0 { 0 } else { 5 }, 6, stone)
     }
   }
 
@@ -201,22 +202,22 @@ test "a long search takes rows of twins, but only those that are joined" (seed: 
   for _ in 0..6 {
     (left, z) = (rng.between(1, 30), rng.between(20, 29))
     material: Material? = if rng.chance(0.5) { wood } else { none }
-    for x in left..left + 9 { site.fill(x, z, 5, 6, material) }
+    for x in left..left + 9 { rig.fill(x, z, 5, 6, material) }
   }
 
-  site.fill(39, 29, rng.below(2), 6, stone)
-  site.catch_up()
-  site.fill(0, 0, 2, 3, none)
-  site.catch_up()
-  expect site.marked() == site.plainly_anchored()
+  rig.fill(39, 29, rng.below(2), 6, stone)
+  rig.catch_up()
+  rig.fill(0, 0, 2, 3, none)
+  rig.catch_up()
+  expect rig.marked() == rig.plainly_anchored()
 }
 
 test "a long search follows rows of twins from one layer of cells to the next" (seed: u32) {
   set_time_limit(120s)
-  var rng = random.new(seed), site = Site(32, 68, 28)
+  var rng = random.new(seed), rig = Rig(32, 68, 28)
   deck = rng.between(63, 64)
   for n in 0..32 * 28 {
-    site.fill(n % 32, n / 32, if n == 0 { 0 } else { deck }, deck + 1, stone)
+    rig.fill(n % 32, n / 32, if n == 0 { 0 } else { deck }, deck + 1, stone)
   }
 
   // Far from the pillar, rows and single blocks are added to the deck or taken out of it.
@@ -225,92 +226,92 @@ test "a long search follows rows of twins from one layer of cells to the next" (
     material = rng.choice([some(stone), some(stone), some(wood), none]) else none
     (bottom, top) = (if rng.chance(0.04) { 0 } else { low }, low + rng.between(1, 2))
     for x in left..left + if rng.chance(0.3) { 1 } else { 6 } {
-      site.fill(x, z, bottom, top, material)
+      rig.fill(x, z, bottom, top, material)
     }
   }
 
   // A row of wooden posts, of which only one touches the deck.
   if rng.chance(0.5) {
     for x in 8..14 {
-      site.fill(x, 22, 0, 68, none)
-      site.fill(x, 22, 64, 66, wood)
-      site.fill(x, 22, if x == 10 { 63 } else { 0 }, 64, if x == 10 { stone } else { wood })
+      rig.fill(x, 22, 0, 68, none)
+      rig.fill(x, 22, 64, 66, wood)
+      rig.fill(x, 22, if x == 10 { 63 } else { 0 }, 64, if x == 10 { stone } else { wood })
     }
   }
 
-  site.catch_up()
-  site.fill(0, 0, 2, 3, none)
-  site.catch_up()
-  expect site.marked() == site.plainly_anchored()
+  rig.catch_up()
+  rig.fill(0, 0, 2, 3, none)
+  rig.catch_up()
+  expect rig.marked() == rig.plainly_anchored()
 }
 
 test "two long searches pass over each other without mixing up their decks" {
   held = each(5, 7)
-  var site = Site(40, 8, 30)
+  var rig = Rig(40, 8, 30)
   for n in 0..40 * 30 {
-    site.fill(n % 40, n / 40, 5, 6, stone)
-    site.fill(n % 40, n / 40, 7, 8, stone)
+    rig.fill(n % 40, n / 40, 5, 6, stone)
+    rig.fill(n % 40, n / 40, 7, 8, stone)
   }
 
   // The decks are joined in one corner, and one of them has a pillar in the opposite one.
-  site.fill(0, 0, 6, 7, stone)
-  site.fill(38, 29, 5, 6, none)
-  site.fill(39, 28, 5, 6, if held == 5 { stone } else { none })
-  site.fill(39, 29, 0, held + 1, stone)
-  site.catch_up()
-  site.fill(0, 0, 6, 7, none)
-  site.catch_up()
-  expect site.marked() == site.plainly_anchored()
+  rig.fill(0, 0, 6, 7, stone)
+  rig.fill(38, 29, 5, 6, none)
+  rig.fill(39, 28, 5, 6, if held == 5 { stone } else { none })
+  rig.fill(39, 29, 0, held + 1, stone)
+  rig.catch_up()
+  rig.fill(0, 0, 6, 7, none)
+  rig.catch_up()
+  expect rig.marked() == rig.plainly_anchored()
 }
 
 test "the marks are right after many long races, however a sweep is interrupted" (seed: u32) {
   set_time_limit(120s)
   var rng = random.new(seed)
   (deck, bars, length) = (if rng.chance(0.2) { 63 } else { 1 }, rng.between(10, 16), 100)
-  var site = Site(2 * bars, deck + 2, length)
+  var rig = Rig(2 * bars, deck + 2, length)
 
   // Bars along z join two beams, which stand on a pillar or two.
   for x in 0..2 * bars {
     for z in 0..length {
-      if x % 2 == 0 or z == 0 or z == length - 1 { site.fill(x, z, deck, deck + 2, stone) }
+      if x % 2 == 0 or z == 0 or z == length - 1 { rig.fill(x, z, deck, deck + 2, stone) }
     }
   }
 
-  site.fill(0, 0, 0, deck, stone)
+  rig.fill(0, 0, 0, deck, stone)
   if rng.chance(0.5) {
-    site.fill(rng.below(bars) * 2, rng.below(length), 0, deck, stone)
+    rig.fill(rng.below(bars) * 2, rng.below(length), 0, deck, stone)
   }
 
-  site.catch_up()
+  rig.catch_up()
   for x in 0..2 * bars by 2 {
-    if rng.chance(0.95) { site.fill(x, rng.between(40, 60), deck, deck + 2, none) }
+    if rng.chance(0.95) { rig.fill(x, rng.between(40, 60), deck, deck + 2, none) }
   }
 
   for _ in 0..rng.below(12) {
-    site.catch_up(limit: rng.below(4000))
+    rig.catch_up(limit: rng.below(4000))
     material = rng.choice([some(stone), some(wood), none]) else none
     low = if rng.chance(0.1) { 0 } else { deck }
-    site.fill(rng.below(2 * bars), rng.below(length), low, deck + rng.between(1, 2), material)
+    rig.fill(rng.below(2 * bars), rng.below(length), low, deck + rng.between(1, 2), material)
   }
 
-  site.catch_up()
-  expect site.marked() == site.plainly_anchored()
+  rig.catch_up()
+  expect rig.marked() == rig.plainly_anchored()
 }
 
 test "a sweep takes a knob that's in the same cell as a post on the ground" {
-  var site = Site(81, 4, 100)
+  var rig = Rig(81, 4, 100)
   for x in 0..80 {
     for z in 0..100 {
-      if x % 2 == 0 or z == 0 or z == 99 { site.fill(x, z, 1, 4, stone) }
+      if x % 2 == 0 or z == 0 or z == 99 { rig.fill(x, z, 1, 4, stone) }
     }
   }
 
-  site.fill(0, 0, 0, 1, stone)
-  site.fill(80, 99, 0, 2, stone)
-  site.fill(80, 99, 3, 4, stone)
-  site.catch_up()
-  for x in 0..80 by 2 { site.fill(x, 50, 1, 4, none) }
-  site.fill(79, 99, 1, 4, none)
-  site.catch_up()
-  expect site.marked() == site.plainly_anchored()
+  rig.fill(0, 0, 0, 1, stone)
+  rig.fill(80, 99, 0, 2, stone)
+  rig.fill(80, 99, 3, 4, stone)
+  rig.catch_up()
+  for x in 0..80 by 2 { rig.fill(x, 50, 1, 4, none) }
+  rig.fill(79, 99, 1, 4, none)
+  rig.catch_up()
+  expect rig.marked() == rig.plainly_anchored()
 }

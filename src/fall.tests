@@ -1,23 +1,23 @@
 import ./cells { Cells }
 import ./words { between }
 
-type Site { cells: Cells, fall: Fall }
+type SideView { cells: Cells, fall: Fall }
 
 // A side view, in which # is fixed and o is loose.
-fn Site.new(picture: Str) -> Site {
+fn SideView.new(picture: Str) -> SideView {
   rows = picture.lines().reversed()
   grid = Grid(rows[0].size, rows.size, 1)
-  var site = Site { cells: Cells(grid, [:unlimited]), fall: Fall(grid) }
+  var view = SideView { cells: Cells(grid, [:unlimited]), fall: Fall(grid) }
   for y, row in rows {
     for x, symbol in row.bytes {
-      if symbol != '.' { site.edit_block(x, y, symbol) }
+      if symbol != '.' { view.edit_block(x, y, symbol) }
     }
   }
 
-  site
+  view
 }
 
-fn Site.edit_block(edit self, x: Int, y: Int, symbol: u8) {
+fn SideView.edit_block(edit self, x: Int, y: Int, symbol: u8) {
   (cell, bit) = (@cells.grid.column_at(x, 0), between(y, y))
   if @fall.has_begun() {
     if symbol == '.' { @fall.dig(cell, bit) } else { @fall.disturb(cell, bit) }
@@ -34,15 +34,15 @@ fn Fall.plan(edit self, cells: Cells, edit fuel: Int) {
   @run(cells, edit fuel, edit ledger)
 }
 
-fn Site.plan(edit self) {
+fn SideView.plan(edit self) {
   var fuel = 1000
   @fall.plan(@cells, edit fuel)
 }
 
 fn planned(picture: Str) -> List<Piece> {
-  var site = Site(picture)
-  site.plan()
-  site.fall.release()
+  var view = SideView(picture)
+  view.plan()
+  view.fall.release()
 }
 
 test "a piece is described by its masks, its box and its shortest gap" {
@@ -102,7 +102,7 @@ test "pieces that are hooked through each other fall together" {
 
 // Edits a block once a beam's fall has been planned. Returns the pace, and the drops that come out.
 fn after_editing(x: Int, y: Int, symbol: u8) -> (Int, List<Int>) {
-  var site = Site("""
+  var view = SideView("""
     ooo..
     .....
     .....
@@ -110,11 +110,11 @@ fn after_editing(x: Int, y: Int, symbol: u8) -> (Int, List<Int>) {
     ##...
     """)
 
-  site.plan()
-  site.edit_block(x, y, symbol)
-  site.plan()
-  pace = site.fall.pace
-  (pace, site.fall.release().map(piece => piece.drop))
+  view.plan()
+  view.edit_block(x, y, symbol)
+  view.plan()
+  pace = view.fall.pace
+  (pace, view.fall.release().map(piece => piece.drop))
 }
 
 test after_editing {
@@ -128,16 +128,16 @@ test after_editing {
 }
 
 test "edits that spoil a plan together double the pace once, and forgetting it is paid for" {
-  var site = Site("oooooooooooo\n............")
-  site.plan()
-  site.edit_block(3, 1, '.')
-  site.edit_block(7, 1, '.')
-  expect site.fall.pace == 2
+  var view = SideView("oooooooooooo\n............")
+  view.plan()
+  view.edit_block(3, 1, '.')
+  view.edit_block(7, 1, '.')
+  expect view.fall.pace == 2
 
   var cost = 0
-  while site.fall.has_begun() {
+  while view.fall.has_begun() {
     var fuel = 1
-    site.fall.plan(site.cells, edit fuel)
+    view.fall.plan(view.cells, edit fuel)
     cost += 1 - fuel
   }
 
@@ -146,15 +146,15 @@ test "edits that spoil a plan together double the pace once, and forgetting it i
 
 test "pieces that are added whole are planned as if they had been flooded" {
   picture = "oo.\n...\n.oo\n...\n..#"
-  site = Site(picture)
-  var fall = Fall(site.cells.grid), fuel = 1000
-  fall.add_piece([site.patch(0, 4), site.patch(1, 4)])
-  fall.add_piece([site.patch(1, 2), site.patch(2, 2)])
-  fall.plan(site.cells, edit fuel)
+  view = SideView(picture)
+  var fall = Fall(view.cells.grid), fuel = 1000
+  fall.add_piece([view.patch(0, 4), view.patch(1, 4)])
+  fall.add_piece([view.patch(1, 2), view.patch(2, 2)])
+  fall.plan(view.cells, edit fuel)
   expect fall.release() == planned(picture)
 }
 
-fn Site.patch(self, x: Int, y: Int) -> Patch {
+fn SideView.patch(self, x: Int, y: Int) -> Patch {
   Patch { cell: @cells.grid.column_at(x, 0), bits: between(y, y) }
 }
 
@@ -162,7 +162,7 @@ fn Site.patch(self, x: Int, y: Int) -> Patch {
 // of each piece that's left.
 fn after_giving_up(blocks: [(Int, Int)], units: Int) -> (Int, List<(Int, Int)>) {
   var fuel = units
-  var site = Site("""
+  var view = SideView("""
     oo.ooo.o
     ........
     o......o
@@ -170,13 +170,13 @@ fn after_giving_up(blocks: [(Int, Int)], units: Int) -> (Int, List<(Int, Int)>) 
     ...#....
     """)
 
-  site.fall.plan(site.cells, edit fuel)
-  leaving = blocks.map(((x, y)) => site.patch(x, y))
-  site.fall.give_up(leaving)
-  for patch in leaving { site.cells.remove(patch.cell, patch.bits) }
-  site.plan()
-  pace = site.fall.pace
-  pieces = site.fall.release().filter(piece => piece.block_count > 0)
+  view.fall.plan(view.cells, edit fuel)
+  leaving = blocks.map(((x, y)) => view.patch(x, y))
+  view.fall.give_up(leaving)
+  for patch in leaving { view.cells.remove(patch.cell, patch.bits) }
+  view.plan()
+  pace = view.fall.pace
+  pieces = view.fall.release().filter(piece => piece.block_count > 0)
   (pace, pieces.map(piece => (piece.block_count, piece.drop)).sorted())
 }
 

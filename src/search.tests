@@ -1,7 +1,7 @@
 import random
 import /tests/model { pieces_of }
 import ./grid { Grid }
-import ./sites { Site }
+import ./piles { Pile }
 
 // Searches from some blocks, and returns the outcome with what it cost.
 fn search_from(cells: Cells, seeds: [Patch]) -> (Outcome, Int) {
@@ -18,16 +18,16 @@ test "a search from a loose block finds whole pieces, and one from a settled wor
   seed: u32,
 ) {
   var rng = random.new(seed)
-  var site = Site(edit rng)
-  loose = site.model.loose()
+  var pile = Pile(edit rng)
+  loose = pile.model.loose()
   if rng.choice(loose.keys()) is some(start) {
-    :pieces(pieces) = search_from(site.cells, [site.patch(start)]).0 else panic("it's loose")
-    expect pieces.all(piece => pieces_of(loose).has(site.positions(piece)))
+    :pieces(pieces) = search_from(pile.cells, [pile.patch(start)]).0 else panic("it's loose")
+    expect pieces.all(piece => pieces_of(loose).has(pile.positions(piece)))
   }
 
-  for block in loose { site.set(block, none) }
-  standing = rng.choice(site.model.blocks.keys()) else return
-  expect search_from(site.cells, [site.patch(standing)]).0 is :all_supported
+  for block in loose { pile.set(block, none) }
+  standing = rng.choice(pile.model.blocks.keys()) else return
+  expect search_from(pile.cells, [pile.patch(standing)]).0 is :all_supported
 }
 
 test "a search in a roof on posts costs the same however wide the roof is" {

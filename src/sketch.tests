@@ -1,16 +1,16 @@
 import random
 import ./piece { Position }
-import ./sites { Site }
+import ./piles { Pile }
 import ./words
 
 test "a sketch reads as the cells would if they had been given its edits" (seed: u32) {
   var rng = random.new(seed)
-  site = Site(edit rng)
-  var edited = copy site.cells, sketch = Sketch(site.cells)
+  pile = Pile(edit rng)
+  var edited = copy pile.cells, sketch = Sketch(pile.cells)
   for _ in 0..40 {
-    cell = site.patch(Position { ..site.anywhere(edit rng), x: rng.below(2), z: 0 }).cell
+    cell = pile.patch(Position { ..pile.anywhere(edit rng), x: rng.below(2), z: 0 }).cell
     bits = words.between(rng.below(64), rng.below(64))
-    material = Material(rng.below(site.model.reaches.size + 1))
+    material = Material(rng.below(pile.model.reaches.size + 1))
     if edited.has_material(material) {
       expect sketch.fill(cell, bits, material) == bits & ~edited.made_of(cell, material)
       edited.put(cell, bits, material)

@@ -1,20 +1,20 @@
 import random
 import /tests/model { pieces_of }
-import ./sites { Site }
+import ./piles { Pile }
 
 // The blocks from one x to another, of which only those on the ground are known to be anchored.
-fn window(site: Site, left: Int, right: Int) -> Area {
+fn window(pile: Pile, left: Int, right: Int) -> Area {
   var area = Area { is_far_reaching: true }
-  for block, _ in site.model.blocks {
-    Patch { cell, bits } = site.patch(block)
+  for block, _ in pile.model.blocks {
+    Patch { cell, bits } = pile.patch(block)
     if not left <= block.x <= right { continue }
-    if site.cells.grid.touches_ground(cell, runs_through(bits, site.cells.solid(cell))) {
+    if pile.cells.grid.touches_ground(cell, runs_through(bits, pile.cells.solid(cell))) {
       area.at(cell).anchored |= bits
     } else {
       area.at(cell).open |= bits
     }
 
-    if 0 < block.x == left or block.x == right < site.cells.grid.width - 1 {
+    if 0 < block.x == left or block.x == right < pile.cells.grid.width - 1 {
       area.at(cell).edge |= bits
     }
   }
@@ -22,21 +22,21 @@ fn window(site: Site, left: Int, right: Int) -> Area {
   area
 }
 
-fn judge(site: Site, take area: Area) -> Outcome {
-  var verdict = Verdict(site.cells, edit area)
+fn judge(pile: Pile, take area: Area) -> Outcome {
+  var verdict = Verdict(pile.cells, edit area)
   loop {
-    if verdict.advance(site.cells, edit area) is some(outcome) { return outcome }
+    if verdict.advance(pile.cells, edit area) is some(outcome) { return outcome }
   }
 }
 
 test "an area with no edge has exactly the model's pieces" (seed: u32) {
   var rng = random.new(seed)
-  site = Site(edit rng)
-  expected = pieces_of(site.model.loose())
-  match judge(site, window(site, 0, site.cells.grid.width)) {
+  pile = Pile(edit rng)
+  expected = pieces_of(pile.model.loose())
+  match judge(pile, window(pile, 0, pile.cells.grid.width)) {
     :pieces(pieces) => {
       expect pieces.size == expected.size
-      expect expected.all(piece => pieces.any(found => site.positions(found) == piece))
+      expect expected.all(piece => pieces.any(found => pile.positions(found) == piece))
     }
     :all_supported => expect expected.is_empty()
     :unclear | :partly_clear => panic("nothing is left to look at")
@@ -48,11 +48,11 @@ test "part of a world gives only whole pieces, and no all-clear if a dig has loo
 ) {
   set_time_limit(120s)
   var rng = random.new(seed)
-  var site = Site(edit rng)
-  for block in site.model.loose() { site.set(block, none) }
+  var pile = Pile(edit rng)
+  for block in pile.model.loose() { pile.set(block, none) }
   for _ in 0..8 {
-    var dug = copy site
-    cut = rng.choice(site.model.blocks.keys().filter(block => block.y >= site.floor)) else return
+    var dug = copy pile
+    cut = rng.choice(pile.model.blocks.keys().filter(block => block.y >= pile.floor)) else return
     dug.set(cut, none)
     var area = window(dug, cut.x - rng.between(1, 9), cut.x + rng.between(1, 9))
     for block, _ in dug.model.blocks {

@@ -1,6 +1,6 @@
 import rubble { Piece, World, at }
 import ./pictures { reaches, stone, wood }
-import ./twins { Twins }
+import ./trials { Trial }
 
 fn falls_by_steps(take world: World, budget: Int) -> List<List<Piece>> {
   var falls = List<List<Piece>>()
@@ -13,36 +13,36 @@ fn falls_by_steps(take world: World, budget: Int) -> List<List<Piece>> {
 }
 
 test "the budget doesn't change what falls, if it's enough for all of the work" (seed: u32) {
-  var twins = Twins(seed), enough = 1
+  var trial = Trial(seed), enough = 1
   loop {
     // The work fits if each step ends in a fall or at rest.
-    var tried = copy twins.world
+    var tried = copy trial.world
     while not tried.step(enough).is_empty() {}
     if tried.is_settled() { break }
     enough += 1 + enough / 8
   }
 
-  expect falls_by_steps(twins.world, enough) == twins.world.settle()
+  expect falls_by_steps(trial.world, enough) == trial.world.settle()
 }
 
 test "the same calls always give the same falls" (seed: u32, budget: u8) {
-  expect falls_by_steps(Twins(seed).world, Int(budget) + 1)
-    == falls_by_steps(Twins(seed).world, Int(budget) + 1)
+  expect falls_by_steps(Trial(seed).world, Int(budget) + 1)
+    == falls_by_steps(Trial(seed).world, Int(budget) + 1)
 }
 
 test "edits between frames never release a supported block or leave one floating" (seed: u32) {
   set_time_limit(120s)
-  var twins = Twins(seed)
-  most = twins.rng.between(3, 150)
+  var trial = Trial(seed)
+  most = trial.rng.between(3, 150)
   for _ in 0..60 {
-    twins.follow(twins.world.step(twins.rng.below(most)))
-    twins.expect_alike()
-    if twins.world.is_settled() { expect twins.model.loose().is_empty() }
-    if twins.rng.chance(0.3) { twins.edit_at_random() }
-    if twins.rng.chance(0.15) { twins.edit_near_a_fall() }
+    trial.follow(trial.world.step(trial.rng.below(most)))
+    trial.expect_alike()
+    if trial.world.is_settled() { expect trial.model.loose().is_empty() }
+    if trial.rng.chance(0.3) { trial.edit_at_random() }
+    if trial.rng.chance(0.15) { trial.edit_near_a_fall() }
   }
 
-  twins.settle()
+  trial.settle()
 }
 
 // A stone slab at y = 5, held by one pillar in its first corner.

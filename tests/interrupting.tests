@@ -1,27 +1,27 @@
 // A game may edit between any two units of a collapse's work. These tests try every such moment.
 import rubble { Material, Position, World, at }
 import ./pictures { Scene, reaches, steel, stone, wood }
-import ./twins { Twins }
+import ./trials { Trial }
 
 type Edit = dig | place(Material) | fill(Material?)
 
 const edits: List<Edit> = [:dig, :place(stone), :place(wood), :fill(none), :fill(stone)]
 
-fn apply(edit twins: Twins, change: Edit, block: Position) {
+fn apply(edit trial: Trial, change: Edit, block: Position) {
   match change {
-    :dig => twins.dig(block)
-    :place(material) => twins.place(block, material)
-    :fill(material) => twins.fill(block, block, material)
+    :dig => trial.dig(block)
+    :place(material) => trial.place(block, material)
+    :fill(material) => trial.fill(block, block, material)
   }
 }
 
 // Returns the world as it is after each unit of its collapse.
-fn moments(take twins: Twins) -> List<Twins> {
-  var found: List<Twins> = [twins]
-  while not twins.world.is_settled() {
-    twins.follow(twins.world.step(1))
-    twins.expect_alike()
-    found.push(twins)
+fn moments(take trial: Trial) -> List<Trial> {
+  var found: List<Trial> = [trial]
+  while not trial.world.is_settled() {
+    trial.follow(trial.world.step(1))
+    trial.expect_alike()
+    found.push(trial)
   }
 
   found
@@ -31,15 +31,15 @@ fn moments(take twins: Twins) -> List<Twins> {
 // Returns the world as it ends up with no edit.
 fn interrupt(picture: Str, cut_height: Int, change: Edit) -> World {
   scene = Scene(picture)
-  var start = Twins.of(scene.world, at(scene.width, scene.height, 1), reaches)
+  var start = Trial.of(scene.world, at(scene.width, scene.height, 1), reaches)
   start.fill(at(0, cut_height, 0), at(0, scene.height - 1, 0), none)
   all = moments(start)
   for moment in all {
     for n in 0..scene.width * scene.height {
-      var twins = copy moment
-      apply(edit twins, change, at(n % scene.width, n / scene.width, 0))
-      twins.expect_alike()
-      twins.settle()
+      var trial = copy moment
+      apply(edit trial, change, at(n % scene.width, n / scene.width, 0))
+      trial.expect_alike()
+      trial.settle()
     }
   }
 
@@ -72,20 +72,20 @@ test "a row of identical cells may be edited at any moment of its fall" {
 }
 
 test "a wall that's built along a beam saves it at any moment, even as the beam is made longer" {
-  var start = Twins.of(World(6, 3, 3, reaches), at(6, 3, 3), reaches)
+  var start = Trial.of(World(6, 3, 3, reaches), at(6, 3, 3), reaches)
   start.fill(at(1, 2, 1), at(5, 2, 1), stone)
   start.place(at(3, 1, 2), wood)  // This keeps the plan going once the beam is in it.
-  for moment in moments(start).filter(twins => twins.last_fall.is_empty()) {
-    var twins = copy moment
-    twins.fill(at(0, 0, 0), at(5, 2, 0), stone)
-    twins.place(at(0, 2, 1), stone)
-    twins.settle()
-    expect twins.world.get(at(5, 2, 1)) == stone
+  for moment in moments(start).filter(trial => trial.last_fall.is_empty()) {
+    var trial = copy moment
+    trial.fill(at(0, 0, 0), at(5, 2, 0), stone)
+    trial.place(at(0, 2, 1), stone)
+    trial.settle()
+    expect trial.world.get(at(5, 2, 1)) == stone
   }
 }
 
 test "pieces that fall through many layers are seen landed at every moment" {
-  var start = Twins.of(World(3, 330, 3, reaches), at(3, 330, 3), reaches)
+  var start = Trial.of(World(3, 330, 3, reaches), at(3, 330, 3), reaches)
   start.fill(at(0, 60, 0), at(0, 70, 2), stone)
   start.fill(at(0, 250, 0), at(0, 260, 1), wood)
   start.fill(at(2, 315, 0), at(2, 329, 1), steel)

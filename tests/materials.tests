@@ -1,7 +1,7 @@
 // What a piece says that it's made of.
 import random
 import rubble { Edit, Material, Piece, Position, Preview, Reach, World, at }
-import ./twins { Twins }
+import ./trials { Trial }
 
 const stone: Material = 0
 const wood: Material = 1
@@ -152,7 +152,7 @@ test "a piece tells all of a world's materials apart, in any order of its masks"
 
   previewed = foreseen(world.preview(edits))
   for change in edits { world.fill(change.from, change.to, change.material) }
-  blocks = Twins.of(world, at(6, 140, 1), reaches).model.blocks
+  blocks = Trial.of(world, at(6, 140, 1), reaches).model.blocks
   for piece in [previewed, only(world.settle()[0])] {
     var shuffled = copy piece
     rng.shuffle(edit shuffled.masks)
@@ -179,18 +179,18 @@ test "pieces are equal if their own blocks are, whatever else their worlds have"
 
 test "a small fall that goes ahead of a big one has a material that was changed at any step" {
   set_time_limit(120s)
-  var start = Twins.of_air(at(40, 8, 1), [:unlimited, :unlimited, :unlimited])
+  var start = Trial.of_air(at(40, 8, 1), [:unlimited, :unlimited, :unlimited])
   start.make_room_for_a_slab(30)
   start.rebuild_the_slab()
   start.fill(at(1, 5, 0), at(38, 5, 0), stone)
   start.fill(at(1, 6, 0), at(38, 6, 0), wood)
   x = each(1, 20, 38)
   while start.last_fall.is_empty() {
-    var twins = copy start
-    twins.place(at(x, 5, 0), sand)
-    while twins.last_fall.is_empty() {
-      twins.rebuild_the_slab()
-      twins.follow(twins.world.step(50))
+    var trial = copy start
+    trial.place(at(x, 5, 0), sand)
+    while trial.last_fall.is_empty() {
+      trial.rebuild_the_slab()
+      trial.follow(trial.world.step(50))
     }
 
     start.rebuild_the_slab()
@@ -199,24 +199,24 @@ test "a small fall that goes ahead of a big one has a material that was changed 
 }
 
 test "a preview has the materials of a fall at any moment of its landing" {
-  var twins = Twins.of_air(at(3, 140, 2), [:unlimited, :unlimited, :unlimited])
-  twins.fill(at(1, 0, 0), at(1, 29, 0), stone)
-  twins.settle()
+  var trial = Trial.of_air(at(3, 140, 2), [:unlimited, :unlimited, :unlimited])
+  trial.fill(at(1, 0, 0), at(1, 29, 0), stone)
+  trial.settle()
   for n in 0..60 {
-    twins.place(at(n % 3, 120 + n / 6, n / 3 % 2), Material(n * n / 7 % 3))
+    trial.place(at(n % 3, 120 + n / 6, n / 3 % 2), Material(n * n / 7 % 3))
   }
 
-  while twins.last_fall.is_empty() { twins.follow(twins.world.step(1)) }
+  while trial.last_fall.is_empty() { trial.follow(trial.world.step(1)) }
 
   // The slab is on the post now, and would fall again without its top.
-  var edited = copy twins
+  var edited = copy trial
   edited.dig(at(1, 29, 0))
-  while not twins.world.is_settled() {
+  while not trial.world.is_settled() {
     expect_piece(
-      foreseen(twins.world.preview([put(at(1, 29, 0), none)])),
+      foreseen(trial.world.preview([put(at(1, 29, 0), none)])),
       1,
       Map.of(edited.model.loose().keys(), block => (block, edited.model.blocks[block])),
     )
-    twins.follow(twins.world.step(1))
+    trial.follow(trial.world.step(1))
   }
 }

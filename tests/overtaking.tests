@@ -33,9 +33,9 @@ type Small =
   | spike
   | hole_in_a_roof  // Four posts are taken from under a wide wooden roof.
 
-type Job { kind: Big, period: Int, rng: Rng }
+type BigWork { kind: Big, period: Int, rng: Rng }
 
-fn Job.prepare(self, edit world: World) {
+fn BigWork.prepare(self, edit world: World) {
   world.fill(at(0, 1, 0), at(0, sky, 0), stone)
   match @kind {
     :island | :flickering | :quarried => fill_island(edit world, sky, stone)
@@ -53,7 +53,7 @@ fn fill_island(edit world: World, y: Int, material: Material) {
 }
 
 // Makes the edits that come after some number of steps.
-fn Job.edit(edit self, edit world: World, step: Int) {
+fn BigWork.edit(edit self, edit world: World, step: Int) {
   match @kind {
     :island | :roof => if step == 0 { world.dig(cut) }
     :built_in_midair => if step == 0 { fill_island(edit world, sky + 5, stone) }
@@ -75,18 +75,18 @@ fn Job.edit(edit self, edit world: World, step: Int) {
 }
 
 // A small structure, whose first corner is under the island or beside it.
-data Site { kind: Small, x: Int, z: Int, width: Int, depth: Int, height: Int }
+data Structure { kind: Small, x: Int, z: Int, width: Int, depth: Int, height: Int }
 
-fn Site.new(kind: Small, edit rng: Rng) -> Site {
+fn Structure.new(kind: Small, edit rng: Rng) -> Structure {
   most = if rng.chance(0.5) { 6 } else { 24 }
   (width, depth) = (rng.between(2, most), rng.between(2, most))
   x = if rng.chance(0.5) { rng.between(5, 15) } else { side + 5 }
-  Site { kind, x, z: rng.between(5, 40), width, depth, height: rng.between(3, 70) }
+  Structure { kind, x, z: rng.between(5, 40), width, depth, height: rng.between(3, 70) }
 }
 
-fn Site.at(self, x: Int, y: Int, z: Int) -> Position { at(@x + x, y, @z + z) }
+fn Structure.at(self, x: Int, y: Int, z: Int) -> Position { at(@x + x, y, @z + z) }
 
-fn Site.fill_wall(self, edit world: World, x: Int, material: Material?) {
+fn Structure.fill_wall(self, edit world: World, x: Int, material: Material?) {
   world.fill(@at(x, 1, 0), @at(x, @height, @depth), material)
 }
 
@@ -95,7 +95,7 @@ fn fill_roof_post(edit world: World, column: Int, row: Int, roof: Int, material:
   world.fill(foot, Position { ..foot, y: roof - 1 }, material)
 }
 
-fn Site.prepare(self, edit world: World) {
+fn Structure.prepare(self, edit world: World) {
   (y, post) = (@height, @at(0, 1, 0))
   match @kind {
     :chip => world.fill(post, @at(0, y + 4, 0), stone)
@@ -126,7 +126,7 @@ fn Site.prepare(self, edit world: World) {
   }
 }
 
-fn Site.edit(self, edit world: World) {
+fn Structure.edit(self, edit world: World) {
   match @kind {
     :chip | :tower => world.dig(@at(0, @height, 0))
     :chips => for n in 0..@width { world.dig(@at(2 * n, @height, 0)) }
@@ -169,23 +169,23 @@ pub fn summary(piece: Piece) -> (Position, Position, Int, Int) {
 
 fn expect_on_time(seed: u32) {
   var rng = random.new(seed)
-  site = Site(rng.choice(Small.all) else :chip, edit rng)
+  structure = Structure(rng.choice(Small.all) else :chip, edit rng)
   kind = rng.choice(Big.all) else :island
-  var job = Job { kind, period: rng.between(1, 1 << rng.below(6)), rng: random.new(seed) }
+  var work = BigWork { kind, period: rng.between(1, 1 << rng.below(6)), rng: random.new(seed) }
   var world = World(2 * side + 1, sky + 8, side, reaches)
   world.fill(at(0, 0, 0), at(2 * side, 0, side - 1), stone)
-  job.prepare(edit world)
-  site.prepare(edit world)
+  work.prepare(edit world)
+  structure.prepare(edit world)
   expect world.settle().is_empty()
 
   // The budget is the least for which the collapse takes that few steps, since that's the hardest.
   var at_rest = copy world
-  site.edit(edit at_rest)
+  structure.edit(edit at_rest)
   var budget = least_budget(at_rest, rng.between(1, 3), if kind is :quarried { 500 } else { 100 })
 
   // An overhang may wait if there isn't time to trace the support of the blocks that it touches.
-  if site.kind is :bridge { budget += budget / 4 }
-  if site.kind is :hole_in_a_roof { budget = max(budget, 1500) }
+  if structure.kind is :bridge { budget += budget / 4 }
+  if structure.kind is :hole_in_a_roof { budget = max(budget, 1500) }
   (steps, pieces) = next_fall(edit at_rest, budget)
 
   // It may be made in the same frame as the big edit, either before it or after.
@@ -193,9 +193,9 @@ fn expect_on_time(seed: u32) {
   is_first = rng.chance(0.5)
   var fallen = List<(Position, Position, Int, Int)>()
   for step in 0..start + 5 * steps {
-    if step == start and is_first { site.edit(edit world) }
-    job.edit(edit world, step)
-    if step == start and not is_first { site.edit(edit world) }
+    if step == start and is_first { structure.edit(edit world) }
+    work.edit(edit world, step)
+    if step == start and not is_first { structure.edit(edit world) }
     fallen.append(world.step(budget).map(summary))
   }
 

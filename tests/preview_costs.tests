@@ -2,7 +2,7 @@
 // all that it looks at.
 import random { Rng }
 import rubble { Edit, Material, Position, Reach, World, at, step_in_order }
-import ./twins { Twins }
+import ./trials { Trial }
 
 const stone: Material = 0
 const wood: Material = 1
@@ -53,11 +53,11 @@ fn expect_as_cheap_as_a_step(world: World, edits: [Edit]) {
 
 test "a preview of a settled world costs about what its edits would" (seed: u32) {
   set_time_limit(120s)
-  var twins = if seed % 2 == 0 { Twins.wide(seed) } else { Twins.tall(seed) }
-  twins.settle()
+  var trial = if seed % 2 == 0 { Trial.wide(seed) } else { Trial.tall(seed) }
+  trial.settle()
   for _ in 0..6 {
-    (edits, _) = twins.make_up_a_question()
-    expect_as_cheap_as_a_step(twins.world, edits)
+    (edits, _) = trial.make_up_a_question()
+    expect_as_cheap_as_a_step(trial.world, edits)
   }
 }
 

@@ -1,7 +1,7 @@
 // What a preview says, in worlds that are made by hand and compared with the model.
 import random
 import rubble { Edit, Material, Piece, Position, Preview, Reach, World, at }
-import ./twins { Twins }
+import ./trials { Trial }
 
 const stone: Material = 0
 const wood: Material = 1
@@ -104,66 +104,58 @@ test "a far block may rely on a dug one, though all that's near has other suppor
   expect foreseen(world, [put(at(12, 3, 0), none)]) == [(5, 3)]
 }
 
-fn any_twins(seed: u32) -> Twins {
-  match seed % 4 {
-    0..=1 => Twins(seed)
-    2 => Twins.wide(seed)
-    else => Twins.tall(seed)
-  }
-}
-
 // Checks the answer for a large budget, and that a small one gives the same or can't tell.
-fn ask_at_random(edit twins: Twins) {
-  (edits, edited) = twins.make_up_a_question()
-  preview = twins.world.preview(edits, plenty)
-  twins.expect_foreseen(answered(preview), edited)
+fn ask_at_random(edit trial: Trial) {
+  (edits, edited) = trial.make_up_a_question()
+  preview = trial.world.preview(edits, plenty)
+  trial.expect_foreseen(answered(preview), edited)
   for _ in 0..4 {
-    hurried = twins.world.preview(edits, twins.rng.below(1 << twins.rng.between(1, 9)))
+    hurried = trial.world.preview(edits, trial.rng.below(1 << trial.rng.between(1, 9)))
     expect hurried == :cant_tell or hurried == preview
   }
 }
 
 test "a preview of a settled world has exactly the model's pieces and drops" (seed: u32) {
   set_time_limit(120s)
-  var twins = any_twins(seed)
+  var trial = Trial.of_any_size(seed)
   for _ in 0..4 {
-    twins.settle()
-    for _ in 0..3 { ask_at_random(edit twins) }
-    for _ in 0..twins.rng.between(1, 4) { twins.edit_at_random() }
+    trial.settle()
+    for _ in 0..3 { ask_at_random(edit trial) }
+    for _ in 0..trial.rng.between(1, 4) { trial.edit_at_random() }
   }
 }
 
 test "a preview is right at any moment of small and big falls" (seed: u32) {
   set_time_limit(120s)
-  var twins = any_twins(seed)
-  twins.make_room_for_a_slab(16)
-  most = 1 << twins.rng.between(2, 8)
+  var trial = Trial.of_any_size(seed)
+  trial.make_room_for_a_slab(16)
+  most = 1 << trial.rng.between(2, 8)
   for _ in 0..24 {
-    if twins.world.is_settled() or twins.rng.chance(0.03) { twins.rebuild_the_slab() }
-    fall = twins.world.step(twins.rng.between(most / 8, most))
-    twins.follow(fall)
-    if twins.rng.chance(0.3) { twins.edit_at_random() }
-    if not fall.is_empty() or twins.rng.chance(0.3) { ask_at_random(edit twins) }
+    if trial.world.is_settled() or trial.rng.chance(0.03) { trial.rebuild_the_slab() }
+    fall = trial.world.step(trial.rng.between(most / 8, most))
+    trial.follow(fall)
+    if trial.rng.chance(0.3) { trial.edit_at_random() }
+    if not fall.is_empty() or trial.rng.chance(0.3) { ask_at_random(edit trial) }
   }
 }
 
 test "asking changes no read, step or later preview" (seed: u32) {
   set_time_limit(120s)
-  var twins = any_twins(seed)
-  twins.make_room_for_a_slab(16)
-  twins.rebuild_the_slab()
-  var unasked = copy twins.world
+  var trial = Trial.of_any_size(seed)
+  trial.make_room_for_a_slab(16)
+  trial.rebuild_the_slab()
+  var unasked = copy trial.world
   for _ in 0..12 {
-    (edits, _) = twins.make_up_a_question()
-    expect twins.world.preview(edits + [put(at(-1, 0, 0), none)]) fails :outside(_)
-    for budget in [twins.rng.below(20), plenty] { _ = twins.world.preview(edits, budget) }
-    expect twins.world.preview(edits) == (copy unasked).preview(edits)
-    twins.expect_alike()
+    (edits, _) = trial.make_up_a_question()
+    expect trial.world.preview(edits + [put(at(-1, 0, 0), none)]) fails :outside(_)
+    for budget in [trial.rng.below(20), plenty] { _ = trial.world.preview(edits, budget) }
+    expect trial.world.preview(edits) == (copy unasked).preview(edits)
+    trial.expect_alike()
 
-    budget = twins.rng.below(400)
-    fall = twins.world.step(budget)
-    twins.follow(fall)
-    expect fall == unasked.step(budget) and twins.world.is_settled() == unasked.is_settled()
+    budget = trial.rng.below(400)
+    fall = trial.world.step(budget)
+    trial.follow(fall)
+    expect fall == unasked.step(budget) and trial.world.is_settled() == unasked.is_settled()
   }
 }
 
@@ -176,23 +168,23 @@ test "previews and falls are right where each block of a thick shelf has its own
     if rng.chance(0.1) { Reach.unlimited } else { :blocks(u16(rng.below(12))) }
   })
 
-  var twins = Twins.of_air(at(10, 12, 2), reaches)
-  twins.rng = random.new(seed)
-  twins.make_room_for_a_slab(16)
-  twins.fill(at(0, 0, 0), at(0, 11, 0), 0)
+  var trial = Trial.of_air(at(10, 12, 2), reaches)
+  trial.rng = random.new(seed)
+  trial.make_room_for_a_slab(16)
+  trial.fill(at(0, 0, 0), at(0, 11, 0), 0)
   for n in 0..9 * 8 * 2 {
     if rng.chance(0.8) {
-      twins.place(at(1 + n / 16, 4 + n % 8, n / 8 % 2), Material(rng.below(reaches.size)))
+      trial.place(at(1 + n / 16, 4 + n % 8, n / 8 % 2), Material(rng.below(reaches.size)))
     }
   }
 
   for _ in 0..3 {
-    twins.rebuild_the_slab()
-    for _ in 0..6 { twins.follow(twins.world.step(150)) }
-    ask_at_random(edit twins)
-    twins.settle()
-    ask_at_random(edit twins)
-    twins.edit_at_random()
-    ask_at_random(edit twins)
+    trial.rebuild_the_slab()
+    for _ in 0..6 { trial.follow(trial.world.step(150)) }
+    ask_at_random(edit trial)
+    trial.settle()
+    ask_at_random(edit trial)
+    trial.edit_at_random()
+    ask_at_random(edit trial)
   }
 }

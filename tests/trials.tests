@@ -1,9 +1,9 @@
-// A world and its model, which get the same random edits.
+// A trial is a world and its model, which get the same random edits.
 import random { Rng }
 import rubble { Edit, Material, Piece, Position, Reach, World, at }
 import ./model { Drop, Model, lowered, pieces_of }
 
-pub type Twins {
+pub type Trial {
   pub world: World,
   pub model: Model,
   pub rng: Rng,
@@ -16,7 +16,7 @@ pub type Twins {
 }
 
 // One world in four is built around y = 64, where a column's first word ends.
-pub fn Twins.new(seed: u32) -> Twins {
+pub fn Trial.new(seed: u32) -> Trial {
   var rng = random.new(seed)
   floor = if rng.chance(0.25) { 60 } else { rng.below(3) }
   size = at(rng.between(3, 12), floor + rng.between(2, 8), rng.between(1, 3))
@@ -24,25 +24,25 @@ pub fn Twins.new(seed: u32) -> Twins {
     if rng.chance(0.35) { Reach.unlimited } else { :blocks(u16(rng.below(6))) }
   })
 
-  var twins = Twins.empty(size, reaches, rng, from_to(floor, size.y - 1))
-  twins.build(twins.rng.between(1, 3), twins.rng.below(24))
-  twins
+  var trial = Trial.empty(size, reaches, rng, from_to(floor, size.y - 1))
+  trial.build(trial.rng.between(1, 3), trial.rng.below(24))
+  trial
 }
 
 // Slabs and walls make rows of identical cells, which may be longer than a worklist's page.
-pub fn Twins.wide(seed: u32) -> Twins {
+pub fn Trial.wide(seed: u32) -> Trial {
   var rng = random.new(seed)
   floor = if rng.chance(0.25) { 61 } else { rng.below(3) }
   width = if rng.chance(0.3) { rng.between(66, 140) } else { rng.between(6, 40) }
   size = at(width, floor + rng.between(3, 6), rng.between(2, 3 + 150 / width))
-  var twins = Twins.empty(size, many_reaches(edit rng), rng, from_to(floor, size.y - 1))
-  twins.has_boxes = true
-  twins.build(twins.rng.between(1, 5), twins.rng.below(12))
-  twins
+  var trial = Trial.empty(size, many_reaches(edit rng), rng, from_to(floor, size.y - 1))
+  trial.has_boxes = true
+  trial.build(trial.rng.between(1, 5), trial.rng.below(12))
+  trial
 }
 
 // Storeys are up to five layers of cells apart, and half of them are where two layers meet.
-pub fn Twins.tall(seed: u32) -> Twins {
+pub fn Trial.tall(seed: u32) -> Trial {
   var rng = random.new(seed), heights = List<Int>()
   size = at(rng.between(3, 8), rng.between(140, 330), rng.between(1, 2))
   for _ in 0..rng.between(2, 4) {
@@ -55,9 +55,18 @@ pub fn Twins.tall(seed: u32) -> Twins {
     heights.extend(from_to(floor, floor + 3))
   }
 
-  var twins = Twins.empty(size, many_reaches(edit rng), rng, heights + [0, size.y - 1])
-  twins.build(twins.rng.between(1, 2), twins.rng.below(16))
-  twins
+  var trial = Trial.empty(size, many_reaches(edit rng), rng, heights + [0, size.y - 1])
+  trial.build(trial.rng.between(1, 2), trial.rng.below(16))
+  trial
+}
+
+// Half of these are small, and the rest are wide or tall.
+pub fn Trial.of_any_size(seed: u32) -> Trial {
+  match seed % 4 {
+    0..=1 => Trial(seed)
+    2 => Trial.wide(seed)
+    else => Trial.tall(seed)
+  }
 }
 
 // Up to 300 materials, of which the first few get used most. A few reaches are far beyond any
@@ -75,69 +84,69 @@ fn many_reaches(edit rng: Rng) -> List<Reach> {
 
 fn from_to(low: Int, high: Int) -> List<Int> { List.filled_by(high - low + 1, n => low + n) }
 
-fn Twins.empty(size: Position, reaches: [Reach], rng: Rng, heights: [Int]) -> Twins {
+fn Trial.empty(size: Position, reaches: [Reach], rng: Rng, heights: [Int]) -> Trial {
   world = World(size.x, size.y, size.z, reaches)
-  Twins { world, model: Model { reaches }, rng, size, heights }
+  Trial { world, model: Model { reaches }, rng, size, heights }
 }
 
-fn Twins.build(edit self, pillars: Int, beams: Int) {
+fn Trial.build(edit self, pillars: Int, beams: Int) {
   for _ in 0..pillars { @add_pillar() }
   for _ in 0..beams { @add_beam() }
 }
 
-pub fn Twins.of_air(size: Position, reaches: [Reach]) -> Twins {
-  Twins.empty(size, reaches, random.new(0), from_to(0, size.y - 1))
+pub fn Trial.of_air(size: Position, reaches: [Reach]) -> Trial {
+  Trial.empty(size, reaches, random.new(0), from_to(0, size.y - 1))
 }
 
 // Starts from a world that has been built by hand.
-pub fn Twins.of(take world: World, size: Position, reaches: [Reach]) -> Twins {
+pub fn Trial.of(take world: World, size: Position, reaches: [Reach]) -> Trial {
   var model = Model { reaches }
   for n in 0..size.x * size.y * size.z {
     block = at(n % size.x, n / size.x % size.y, n / size.x / size.y)
     if world.get(block) is some(material) { model.blocks[block] = material }
   }
 
-  Twins { world, model, rng: random.new(0), size, heights: from_to(0, size.y - 1) }
+  Trial { world, model, rng: random.new(0), size, heights: from_to(0, size.y - 1) }
 }
 
-// Moves the twins to a world that has room beside them for a slab, of a material of its own. The
+// Moves the blocks to a world that has room beside them for a slab, of a material of its own. The
 // model knows nothing of that, and it's only there to keep the world busy.
-pub fn Twins.make_room_for_a_slab(edit self, side: Int) {
+pub fn Trial.make_room_for_a_slab(edit self, side: Int) {
   @world = World(max(@size.x, side), @size.y + 2, @size.z + 1 + side, @model.reaches + [:unlimited])
   for block, material in @model.blocks { @world.place(block, material) }
   @slab_side = side
 }
 
 // Builds the slab afresh, so that it's doomed.
-pub fn Twins.rebuild_the_slab(edit self) {
+pub fn Trial.rebuild_the_slab(edit self) {
   (near, far) = (at(0, 0, @size.z + 1), at(@slab_side - 1, 2, @size.z + @slab_side))
   @world.fill(near, far, none)
   @world.fill(Position { ..near, y: 2 }, far, Material(@model.reaches.size))
 }
 
 // Builds or digs a post under the slab.
-pub fn Twins.toggle_the_slabs_post(edit self) {
+pub fn Trial.toggle_the_slabs_post(edit self) {
   post = at(0, 1, @size.z + 1)
   material: Material? = if @world.get(post) is none { Material(@model.reaches.size) } else { none }
   @world.fill(lowered(post, 1), post, material)
 }
 
-fn Twins.without_the_slab(self, pieces: [Piece]) -> List<Piece> {
+fn Trial.without_the_slab(self, pieces: [Piece]) -> List<Piece> {
   pieces.filter(piece => piece.low.z < @size.z)
 }
 
-pub fn Twins.place(edit self, block: Position, material: Material) {
+pub fn Trial.place(edit self, block: Position, material: Material) {
   if @question is not none { return @fill(block, block, material) }
   @world.place(block, material)
   @model.blocks[block] = material
 }
 
-pub fn Twins.dig(edit self, block: Position) {
+pub fn Trial.dig(edit self, block: Position) {
   if @question is not none { return @fill(block, block, none) }
   expect @world.dig(block) == @model.blocks.swap_remove(block)
 }
 
-pub fn Twins.fill(edit self, from: Position, to: Position, material: Material?) {
+pub fn Trial.fill(edit self, from: Position, to: Position, material: Material?) {
   if edit @question is some(edits) {
     edits.push(Edit { from, to, material })
   } else {
@@ -157,28 +166,28 @@ pub fn Twins.fill(edit self, from: Position, to: Position, material: Material?) 
   }
 }
 
-fn Twins.any_material(edit self) -> Material {
+fn Trial.any_material(edit self) -> Material {
   Material(
     @rng.below(if @rng.chance(0.5) { min(@model.reaches.size, 5) } else { @model.reaches.size })
   )
 }
 
-fn Twins.anywhere(edit self) -> Position {
+fn Trial.anywhere(edit self) -> Position {
   at(@rng.below(@size.x), @heights[@rng.below(@heights.size)], @rng.below(@size.z))
 }
 
 // Most edits start from a block, so that structures grow and get cut.
-fn Twins.near_a_block(edit self) -> Position {
+fn Trial.near_a_block(edit self) -> Position {
   high = @model.blocks.keys().filter(block => @heights.has(block.y))
   if @rng.chance(0.15) { @anywhere() } else { @rng.choice(high) else @anywhere() }
 }
 
-fn Twins.add_pillar(edit self) {
+fn Trial.add_pillar(edit self) {
   top = @anywhere()
   @fill(Position { ..top, y: 0 }, top, @any_material())
 }
 
-fn Twins.fill_shape(edit self, material: Material?) {
+fn Trial.fill_shape(edit self, material: Material?) {
   (from, far) = (@near_a_block(), @anywhere())
   to = match @rng.below(if @has_boxes { 7 } else { 4 }) {
     0 => Position { ..from, y: far.y }
@@ -192,10 +201,10 @@ fn Twins.fill_shape(edit self, material: Material?) {
   @fill(low, at(max(from.x, to.x), max(from.y, to.y), max(from.z, to.z)), material)
 }
 
-fn Twins.add_beam(edit self) { @fill_shape(@any_material()) }
+fn Trial.add_beam(edit self) { @fill_shape(@any_material()) }
 
 // Builds up from the ground, along one side of a block that overhangs.
-fn Twins.add_wall(edit self) {
+fn Trial.add_wall(edit self) {
   overhanging = @model.blocks.keys().filter(p => p.y > 0 and not @model.blocks.has(lowered(p, 1)))
   block = @rng.choice(overhanging) else @anywhere()
   z = (block.z + @rng.below(2) * 2 - 1).clamp(0, @size.z - 1)
@@ -203,7 +212,7 @@ fn Twins.add_wall(edit self) {
   @fill(at(left, 0, z), at(right, block.y, z), @any_material())
 }
 
-pub fn Twins.edit_at_random(edit self) {
+pub fn Trial.edit_at_random(edit self) {
   block = @near_a_block()
   match @rng.below(if @has_boxes { 17 } else { 14 }) {
     0 => @add_pillar()
@@ -219,7 +228,7 @@ pub fn Twins.edit_at_random(edit self) {
 
 // Edits one block where that's most likely to upset a fall: in or under a block that's about to
 // fall, or else on the way that one has just come down.
-pub fn Twins.edit_near_a_fall(edit self) {
+pub fn Trial.edit_near_a_fall(edit self) {
   fallen = @last_fall.flat_map(drop => drop.blocks.keys())
   top = @rng.choice(@model.loose().keys()) else @rng.choice(fallen) else return
   block = if @rng.chance(0.3) { top } else { lowered(top, @rng.between(0, top.y)) }
@@ -232,7 +241,7 @@ pub fn Twins.edit_near_a_fall(edit self) {
 }
 
 // Makes up a few edits, and returns them with the model as they would leave it.
-pub fn Twins.make_up_a_question(edit self) -> (List<Edit>, Model) {
+pub fn Trial.make_up_a_question(edit self) -> (List<Edit>, Model) {
   model = @model
   @question = []
   for _ in 0..@rng.between(1, 4) {
@@ -243,7 +252,7 @@ pub fn Twins.make_up_a_question(edit self) -> (List<Edit>, Model) {
 }
 
 // Checks a preview's pieces, given the model as the edits would leave it.
-pub fn Twins.expect_foreseen(self, pieces: [Piece], edited: Model) {
+pub fn Trial.expect_foreseen(self, pieces: [Piece], edited: Model) {
   (loose_now, expected) = (@model.loose(), pieces_of(edited.loose()))
   blocks = pieces.map(piece => Set.of(piece.positions()))
   for n, piece in pieces {
@@ -257,7 +266,7 @@ pub fn Twins.expect_foreseen(self, pieces: [Piece], edited: Model) {
 }
 
 // Settles the world, and checks each fall and what's left standing.
-pub fn Twins.settle(edit self) {
+pub fn Trial.settle(edit self) {
   for fall in @world.settle() {
     expect not fall.is_empty() and @without_the_slab(fall).size == pieces_of(@model.loose()).size
     @follow(fall)
@@ -268,7 +277,7 @@ pub fn Twins.settle(edit self) {
 }
 
 // Checks that a fall has only whole pieces that the model had loose, and then makes it there too.
-pub fn Twins.follow(edit self, fall: [Piece]) {
+pub fn Trial.follow(edit self, fall: [Piece]) {
   pieces = @without_the_slab(fall)
   blocks = pieces.map(piece => Set.of(piece.positions()))
   expected = if pieces.is_empty() { [] } else { pieces_of(@model.loose()) }
@@ -326,7 +335,7 @@ fn expect_no_overlap(model: Model, drops: [Drop]) {
 
 // Equal counts mean that the world stores no blocks beyond the model's. But it goes on storing a
 // fall's blocks where they were for a while, so those places are read too.
-pub fn Twins.expect_alike(self) {
+pub fn Trial.expect_alike(self) {
   expect @model.blocks.all((block, material) => @world.get(block) == material)
   for drop in @last_fall {
     expect drop.blocks.all(block => @world.get(block) == @model.blocks.get(block))
