@@ -1,9 +1,7 @@
 import random
+import /tests/palette { stone, wood }
 import ./cells { Cells }
 import ./materials { Material }
-
-const stone: Material = 0
-const wood: Material = 1
 
 // Some cells, and the stages that the anchors report to.
 type Rig { cells: Cells, anchors: Anchors, levels: Levels, fall: Fall }

@@ -1,9 +1,7 @@
 // Collapses in a world that's busy with other edits, with the default budget.
 import random
-import rubble { EditError, Material, Position, World, at }
-
-const stone: Material = 0
-const steel: Material = 1
+import rubble { EditError, Position, World, at }
+import /tests/palette { brick, reaches_up_to, steel, stone }
 
 fn check(holds: Bool, what: Str) {
   if holds { return }
@@ -36,7 +34,7 @@ fn play(
 const island = Due { blocks: 1_000_049, drop: 1, step: 1200 }
 
 fn beside_a_doomed_island(add: fn(edit World) fails EditError) -> World {
-  var world = World(2048, 128, 1024, [:unlimited, :blocks(24)])
+  var world = World(2048, 128, 1024, reaches_up_to(steel))
   world.fill(at(0, 0, 0), at(0, 99, 0), stone)
   world.fill(at(0, 100, 0), at(999, 100, 999), stone)
   add(edit world)
@@ -91,12 +89,12 @@ fn tower_that_is_built_in_no_order() {
 }
 
 fn deck_beside_a_repainted_floor(side: Int, last_step: Int) {
-  var world = World(512, 64, 256, [:unlimited, :unlimited])
+  var world = World(512, 64, 256, reaches_up_to(brick))
   world.fill(at(0, 0, 0), at(0, 49, 0), stone)
   world.fill(at(0, 50, 0), at(99, 50, 99), stone)
   world.settle()
   play(world, "a deck", [Due { blocks: 10_024, drop: 1, step: last_step }], (edit it, step) => {
-    it.fill(at(300, 0, 0), at(299 + side, 0, side - 1), Material(step % 2))
+    it.fill(at(300, 0, 0), at(299 + side, 0, side - 1), [stone, brick][step % 2])
     if step == 10 { it.dig(at(0, 25, 0)) }
   })
 }

@@ -1,8 +1,7 @@
 // Using up a budget takes at most three times as long among any mix of materials as among one.
 import random
 import rubble { Edit, Material, Position, Reach, World, at }
-
-const stone: Material = 0
+import /tests/palette { stone }
 
 fn check(holds: Bool, what: Str) {
   if holds { return }

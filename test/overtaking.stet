@@ -1,9 +1,7 @@
 // Small collapses while an island of 16 million blocks comes down, with the default budget.
 import rubble { Material, Piece, World, at }
+import /tests/palette { reaches_up_to, steel, stone, wood }
 
-const stone: Material = 0
-const wood: Material = 1
-const steel: Material = 2
 const island_size = 16_777_315
 
 fn check(holds: Bool, what: Str) {
@@ -14,7 +12,7 @@ fn check(holds: Bool, what: Str) {
 type Game { world: World, steps: Int = 0, fallen: List<(Int, Piece)> = [] }
 
 fn Game.new(add: fn(edit World) fails rubble.EditError) -> Game {
-  var world = World(1100, 256, 1024, [:unlimited, :blocks(4), :blocks(24)])
+  var world = World(1100, 256, 1024, reaches_up_to(steel))
   world.fill(at(0, 0, 0), at(1099, 9, 1023), stone)
   world.fill(at(0, 10, 0), at(0, 199, 0), stone)
   world.fill(at(0, 200, 0), at(1023, 215, 1023), stone)

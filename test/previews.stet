@@ -1,8 +1,7 @@
 // Previews on and beside an island of 16 million blocks, as it stands, falls and lands.
 import rubble { Edit, Material, Position, World, at }
+import /tests/palette { reaches_up_to, stone, wood }
 
-const stone: Material = 0
-const wood: Material = 1
 const plenty = 1_000_000_000
 
 const cut = at(0, 100, 0)
@@ -13,7 +12,7 @@ fn check(holds: Bool, what: Str) {
 }
 
 fn island() -> World {
-  var world = World(1100, 256, 1024, [:unlimited, :blocks(4)])
+  var world = World(1100, 256, 1024, reaches_up_to(wood))
   world.fill(at(0, 0, 0), at(1099, 9, 1023), stone)
   world.fill(at(0, 10, 0), at(0, 199, 0), stone)
   world.fill(at(0, 200, 0), at(1023, 215, 1023), stone)

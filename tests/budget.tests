@@ -1,11 +1,8 @@
 // Every stage of a collapse has to be paid for from the budget, or it could fill one frame. These
 // tests count the main stages, so they leave out the search for small collapses.
 import random
-import rubble { Material, Position, Reach, World, at, step_in_order }
-
-const stone: Material = 0
-const cable: Material = 1
-const reaches: List<Reach> = [:unlimited, :blocks(65_535)]
+import rubble { Material, Position, World, at, step_in_order }
+import ./palette { cable, reaches_up_to, stone }
 
 const length = 20_000
 const budget = 1000
@@ -27,7 +24,7 @@ fn fill_post(edit world: World, foot: Position, material: Material?) {
 // A beam at y = 2, on a post at its start. It hasn't been settled.
 fn beam(axis: Axis, material: Material) -> World {
   far = axis.at(length - 1, 2)
-  var world = World(far.x + 1, 3, far.z + 1, reaches)
+  var world = World(far.x + 1, 3, far.z + 1, reaches_up_to(cable))
   fill_post(edit world, at(0, 0, 0), stone)
   world.fill(at(0, 2, 0), far, material)
   world
@@ -78,7 +75,7 @@ test "each visit to a column costs a unit, whichever stage makes it" {
 }
 
 test "a landing costs a unit for each cell of a tall column" {
-  var world = World(1, 32_768, 40, reaches)
+  var world = World(1, 32_768, 40, reaches_up_to(cable))
   world.fill(at(0, 1, 0), at(0, length * 64 / 40, 39), stone)
   while step_in_order(edit world, budget).is_empty() {}
 
@@ -87,7 +84,7 @@ test "a landing costs a unit for each cell of a tall column" {
 }
 
 test "a slab that falls through the tallest world pays for the air under it" {
-  var world = World(1, 32_768, 2000, reaches), frames = 0
+  var world = World(1, 32_768, 2000, reaches_up_to(cable)), frames = 0
   world.fill(at(0, 32_767, 0), at(0, 32_767, 1999), stone)
   while step_in_order(edit world, budget).is_empty() { frames += 1 }
 
@@ -110,7 +107,7 @@ test "each stage that passes through a column's air pays a unit for every eight 
   (layers, columns, air) = (rng.between(200, 512), rng.between(400, 600), each(Air.all))
   top = layers * 64 - 1
   end = at(0, if air is :up_to_a_chip { 2 } else { top }, columns - 1)
-  var world = World(1, top + 1, columns, reaches)
+  var world = World(1, top + 1, columns, reaches_up_to(cable))
   world.fill(Position { ..end, z: 0 }, end, stone)
   match air {
     :under_it => {}

@@ -2,8 +2,7 @@
 import random
 import rubble { Material, Piece, Position, World, at }
 import ./model { lowered }
-
-const stone: Material = 0
+import ./palette { stone }
 
 test "a slab that's built over where two beams fell from is a whole piece" {
   set_time_limit(120s)

@@ -1,7 +1,7 @@
 // The work that follows some edits has to be in proportion to what they can affect.
 import random
 import rubble { Piece, Position, World, at }
-import ./pictures { reaches, stone }
+import ./palette { short_reaches, stone }
 
 // Settles a world, and returns about how many units that took, with the pieces that fell.
 fn settle(edit world: World, budget: Int) -> (Int, List<Piece>) {
@@ -15,7 +15,7 @@ fn settle(edit world: World, budget: Int) -> (Int, List<Piece>) {
 }
 
 test "a trench across all the bars of a grate doesn't tour the grate once for each bar" {
-  var world = World(300, 3, 151, reaches)
+  var world = World(300, 3, 151, short_reaches)
   world.fill(at(0, 0, 0), at(0, 1, 0), stone)
   for z in [0, 150] { world.fill(at(0, 2, z), at(299, 2, z), stone) }
   for x in 0..300 by 2 { world.fill(at(x, 2, 0), at(x, 2, 150), stone) }
@@ -40,7 +40,7 @@ test "any number of digs in one frame cost no more than a few tours of their str
   (is_turned, tiers, floor) = (rng.chance(0.5), rng.between(1, 3), rng.between(1, 70))
   (width, length, top) = (rng.between(60, 200), rng.between(20, 100), floor + 2 * tiers)
   size = turned(is_turned, width, top + 1, length)
-  var world = World(size.x, size.y, size.z, reaches), digs = List<Position>()
+  var world = World(size.x, size.y, size.z, short_reaches), digs = List<Position>()
 
   // Bars join a wall that's on a pillar to one that isn't, and each is cut once or twice.
   world.fill(at(0, 0, 0), at(0, floor, 0), stone)
@@ -71,7 +71,7 @@ test "any number of digs in one frame cost no more than a few tours of their str
 }
 
 test "many large chips that are cut off a huge slab at once cost about their own size" {
-  var world = World(640, 3, 631, reaches)
+  var world = World(640, 3, 631, short_reaches)
   world.fill(at(0, 0, 0), at(0, 1, 0), stone)
   world.fill(at(0, 2, 0), at(639, 2, 599), stone)
   for x in 0..640 by 32 {

@@ -1,11 +1,8 @@
 // Other frames' edits don't use up a small collapse's time, within the limit that README.md gives.
 import random { Rng }
-import rubble { Material, World, at }
+import rubble { World, at }
 import ./overtaking { next_fall, summary }
-
-const stone: Material = 0
-const wood: Material = 1
-const steel: Material = 2
+import ./palette { reaches_up_to, steel, stone, wood }
 
 // A steel roof is on posts that are this far apart, and it's this many bays each way.
 const bay = 16
@@ -63,7 +60,7 @@ fn Small.edit(self, edit world: World, size: Int) {
 }
 
 fn expect_on_time(seed: u32) {
-  var rng = random.new(seed), world = World(500, 128, 500, [:unlimited, :blocks(4), :blocks(24)])
+  var rng = random.new(seed), world = World(500, 128, 500, reaches_up_to(steel))
   (harmless, small) = (Harmless.all[rng.below(4)], Small.all[rng.below(5)])
   world.fill(at(499, 0, 499), at(499, 99, 499), stone)
   world.fill(at(150, 100, 150), at(499, 100, 499), stone)

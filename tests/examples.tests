@@ -1,5 +1,6 @@
 import rubble { World, at }
-import ./pictures { Scene, reaches, sand, stone, wood }
+import ./palette { sand, short_reaches, stone, wood }
+import ./pictures { Scene }
 
 test "a tower stands until its last pillar is cut" {
   var scene = Scene("""
@@ -90,7 +91,7 @@ test "blocks that only share an edge don't hold each other" {
 }
 
 test "a piece can fall from the top of the tallest world" {
-  var world = World(1, 32_768, 1, reaches)
+  var world = World(1, 32_768, 1, short_reaches)
   world.fill(at(0, 32_700, 0), at(0, 32_767, 0), stone)
   expect world.settle().map(fall => fall.map(piece => piece.drop)) == [[32_700]]
   expect world.get(at(0, 67, 0)) == stone and world.count(stone) == 68

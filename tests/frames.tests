@@ -1,5 +1,5 @@
 import rubble { Piece, World, at }
-import ./pictures { reaches, stone, wood }
+import ./palette { short_reaches, stone, wood }
 import ./trials { Trial }
 
 fn falls_by_steps(take world: World, budget: Int) -> List<List<Piece>> {
@@ -47,7 +47,7 @@ test "edits between frames never release a supported block or leave one floating
 
 // A stone slab at y = 5, held by one pillar in its first corner.
 fn slab_on_a_pillar(side: Int) -> World {
-  var world = World(side + 4, 8, side, reaches)
+  var world = World(side + 4, 8, side, short_reaches)
   world.fill(at(0, 0, 0), at(0, 4, 0), stone)
   world.fill(at(0, 5, 0), at(side - 1, 5, side - 1), stone)
   world.settle()
@@ -109,7 +109,7 @@ test "a chip is found as soon on any side of a cut, whatever else the cut was jo
   (dx, dy, dz) = each((1, 0, 0), (-1, 0, 0), (0, 1, 0), (0, -1, 0), (0, 0, 1), (0, 0, -1))
   costs = [16, 60].map(side => {
     // A thick slab has a hollow in it, into which the chip sticks out.
-    var world = World(side, 12, side, reaches)
+    var world = World(side, 12, side, short_reaches)
     world.fill(at(0, 0, 0), at(0, 1, 0), stone)
     world.fill(at(0, 2, 0), at(side - 1, 11, side - 1), stone)
     cut = at(side - 6, 7, side - 6)
@@ -239,7 +239,7 @@ test "a slab that was chipped at while it was doomed still lands over many frame
 
 test "propping up the ledge that a doomed slab will land on doesn't start it over" {
   frames = [false, true].map(is_propped => {
-    var world = World(43, 8, 40, reaches)
+    var world = World(43, 8, 40, short_reaches)
     world.fill(at(0, 0, 0), at(0, 3, 0), stone)
     world.fill(at(1, 3, 0), at(3, 3, 0), wood)
     world.settle()

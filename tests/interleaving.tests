@@ -1,7 +1,7 @@
 // Small falls that go ahead of big work, compared with the model.
 import random
 import rubble { at }
-import ./pictures { reaches, stone, wood }
+import ./palette { short_reaches, stone, wood }
 import ./trials { Trial }
 
 test "falls that go ahead of big work have only whole pieces of the model, and lose no block" (
@@ -56,7 +56,7 @@ fn step_behind(edit trial: Trial) -> Bool {
 
 test "small falls may be under, over or beside a big one at any stage of it" (seed: u32) {
   set_time_limit(120s)
-  var rng = random.new(seed), trial = Trial.of_air(at(13, 330, 13), reaches)
+  var rng = random.new(seed), trial = Trial.of_air(at(13, 330, 13), short_reaches)
 
   // The slab comes down on a post, often near where two layers of cells meet.
   floor = 64 * rng.between(1, 2) + rng.between(-2, 2) + 30 * rng.below(2)
@@ -84,7 +84,7 @@ test "small falls may be under, over or beside a big one at any stage of it" (se
 
 test "a small fall may be interrupted at any step, and the next one is still right" {
   set_time_limit(120s)
-  var start = Trial.of_air(at(40, 8, 2), reaches)
+  var start = Trial.of_air(at(40, 8, 2), short_reaches)
   start.make_room_for_a_slab(30)
   start.fill(at(5, 0, 0), at(5, 1, 0), stone)
   start.settle()
@@ -117,7 +117,7 @@ test "a small fall may be interrupted at any step, and the next one is still rig
 }
 
 test "nothing is held up by where a small piece was before it fell" {
-  var trial = Trial.of_air(at(3, 80, 1), reaches)
+  var trial = Trial.of_air(at(3, 80, 1), short_reaches)
   trial.make_room_for_a_slab(60)
   trial.fill(at(0, 0, 0), at(0, 70, 0), stone)
   trial.place(at(1, 70, 0), stone)

@@ -1,6 +1,7 @@
 // A game may edit between any two units of a collapse's work. These tests try every such moment.
 import rubble { Material, Position, World, at }
-import ./pictures { Scene, reaches, steel, stone, wood }
+import ./palette { short_reaches, steel, stone, wood }
+import ./pictures { Scene }
 import ./trials { Trial }
 
 type Edit = dig | place(Material) | fill(Material?)
@@ -31,7 +32,7 @@ fn moments(take trial: Trial) -> List<Trial> {
 // Returns the world as it ends up with no edit.
 fn interrupt(picture: Str, cut_height: Int, change: Edit) -> World {
   scene = Scene(picture)
-  var start = Trial.of(scene.world, at(scene.width, scene.height, 1), reaches)
+  var start = Trial.of(scene.world, at(scene.width, scene.height, 1), short_reaches)
   start.fill(at(0, cut_height, 0), at(0, scene.height - 1, 0), none)
   all = moments(start)
   for moment in all {
@@ -72,7 +73,7 @@ test "a row of identical cells may be edited at any moment of its fall" {
 }
 
 test "a wall that's built along a beam saves it at any moment, even as the beam is made longer" {
-  var start = Trial.of(World(6, 3, 3, reaches), at(6, 3, 3), reaches)
+  var start = Trial.of(World(6, 3, 3, short_reaches), at(6, 3, 3), short_reaches)
   start.fill(at(1, 2, 1), at(5, 2, 1), stone)
   start.place(at(3, 1, 2), wood)  // This keeps the plan going once the beam is in it.
   for moment in moments(start).filter(trial => trial.last_fall.is_empty()) {
@@ -85,7 +86,7 @@ test "a wall that's built along a beam saves it at any moment, even as the beam 
 }
 
 test "pieces that fall through many layers are seen landed at every moment" {
-  var start = Trial.of(World(3, 330, 3, reaches), at(3, 330, 3), reaches)
+  var start = Trial.of(World(3, 330, 3, short_reaches), at(3, 330, 3), short_reaches)
   start.fill(at(0, 60, 0), at(0, 70, 2), stone)
   start.fill(at(0, 250, 0), at(0, 260, 1), wood)
   start.fill(at(2, 315, 0), at(2, 329, 1), steel)

@@ -1,15 +1,12 @@
 // What a piece says that it's made of.
 import random
 import rubble { Edit, Material, Piece, Position, Preview, Reach, World, at }
+import ./palette { reaches_up_to, sand, stone, wood }
 import ./trials { Trial }
-
-const stone: Material = 0
-const wood: Material = 1
-const sand: Material = 2
 
 // Two posts, with a bridge between their tops.
 fn bridge() -> World {
-  var world = World(32, 32, 32, [:unlimited, :blocks(4), :blocks(0)])
+  var world = World(32, 32, 32, reaches_up_to(sand))
   for x in [0, 9] { world.fill(at(x, 0, 0), at(x, 9, 0), stone) }
   world.fill(at(1, 9, 0), at(8, 9, 0), wood)
   expect world.settle().is_empty()

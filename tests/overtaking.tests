@@ -1,13 +1,8 @@
 // However big work keeps the world busy, a small collapse takes at most five times as many steps as
 // it would at rest.
 import random { Rng }
-import rubble { EditError, Material, Piece, Position, Reach, World, at, pace, step_in_order }
-
-const stone: Material = 0
-const wood: Material = 1
-const steel: Material = 2
-const cable: Material = 3
-const reaches: List<Reach> = [:unlimited, :blocks(4), :blocks(24), :blocks(65_535)]
+import rubble { EditError, Material, Piece, Position, World, at, pace, step_in_order }
+import ./palette { cable, reaches_up_to, steel, stone, wood }
 
 // The island is from x = 0 and z = 0, at this height, and on a pillar in that corner.
 pub const side = 140
@@ -172,7 +167,7 @@ fn expect_on_time(seed: u32) {
   structure = Structure(rng.choice(Small.all) else :chip, edit rng)
   kind = rng.choice(Big.all) else :island
   var work = BigWork { kind, period: rng.between(1, 1 << rng.below(6)), rng: random.new(seed) }
-  var world = World(2 * side + 1, sky + 8, side, reaches)
+  var world = World(2 * side + 1, sky + 8, side, reaches_up_to(cable))
   world.fill(at(0, 0, 0), at(2 * side, 0, side - 1), stone)
   work.prepare(edit world)
   structure.prepare(edit world)
@@ -215,7 +210,7 @@ test "a small collapse isn't late while the many sides of a trench are being mer
 
 // An island whose pillar has just been cut.
 pub fn doomed_island(height: Int) -> World {
-  var world = World(side + 60, height, side, reaches)
+  var world = World(side + 60, height, side, reaches_up_to(cable))
   world.fill(at(0, 0, 0), at(side + 59, 0, side - 1), stone)
   world.fill(at(0, 1, 0), at(0, sky, 0), stone)
   fill_island(edit world, sky, stone)
@@ -321,7 +316,7 @@ test "settle, or a step that's enough, drops a chip along with a big collapse" {
 }
 
 test "a small collapse in a world at rest is released as soon as it ever was" {
-  var world = World(30, 8, 30, reaches)
+  var world = World(30, 8, 30, reaches_up_to(cable))
   world.fill(at(0, 5, 0), at(29, 5, each(5, 14, 22)), stone)
   var in_order = copy world
   for _ in 0..3 {
@@ -352,7 +347,7 @@ test "a piece that landed just before a big cut doesn't wait for it to break" {
 }
 
 test "a slab under a very thick island doesn't wait for that to land" {
-  var world = World(60, 1152, 60, reaches)
+  var world = World(60, 1152, 60, reaches_up_to(cable))
   world.fill(at(59, 0, 59), at(59, 62, 59), stone)
   world.fill(at(0, 64, 0), at(59, 1151, 59), stone)
   _ = next_fall(edit world, 1000)
@@ -363,7 +358,7 @@ test "a slab under a very thick island doesn't wait for that to land" {
 
 test "a chip doesn't wait for a great many scattered edits in its own frame" {
   is_first = each(false, true)
-  var world = World(side + 60, 9, side, reaches)
+  var world = World(side + 60, 9, side, reaches_up_to(cable))
   if is_first { world.place(at(side + 5, 8, 5), stone) }
   for n in 0..70 * 70 { world.place(at(n % 70 * 2, 4, n / 70 * 2), stone) }
   if not is_first { world.place(at(side + 5, 8, 5), stone) }

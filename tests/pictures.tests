@@ -1,20 +1,15 @@
 // Worlds that are one block deep, drawn from the side.
-import rubble { Material, Reach, World, at }
-
-pub const stone: Material = 0
-pub const wood: Material = 1
-pub const sand: Material = 2
-pub const steel: Material = 3
+import rubble { Material, World, at }
+import ./palette { short_reaches }
 
 const symbols = "#=:H"
-pub const reaches: List<Reach> = [:unlimited, :blocks(3), :blocks(0), :blocks(6)]
 
 pub type Scene { pub world: World, pub readonly width: Int, pub readonly height: Int }
 
 // Builds a scene, which has to stand as it's drawn.
 pub fn Scene.new(picture: Str) -> Scene {
   rows = picture.lines().reversed()
-  var world = World(rows[0].size, rows.size, 1, reaches)
+  var world = World(rows[0].size, rows.size, 1, short_reaches)
   for y, row in rows {
     for x, symbol in row.bytes {
       if symbols.find(symbol) is some(material) { world.place(at(x, y, 0), Material(material)) }

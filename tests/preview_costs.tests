@@ -2,13 +2,9 @@
 // all that it looks at.
 import random { Rng }
 import rubble { Edit, Material, Position, Reach, World, at, step_in_order }
+import ./palette { cable, reaches_up_to, steel, stone, wood }
 import ./trials { Trial }
 
-const stone: Material = 0
-const wood: Material = 1
-const steel: Material = 2
-const cable: Material = 3
-const reaches: List<Reach> = [:unlimited, :blocks(4), :blocks(24), :blocks(65_535)]
 const plenty = 1_000_000_000
 
 fn box(from: Position, to: Position, material: Material?) -> Edit { Edit { from, to, material } }
@@ -70,7 +66,7 @@ test "so does one with long races, wherever the legs of a deck or a grate are" (
     (40, rng.between(100, 400))
   }
 
-  var world = World(width, 8, depth, reaches)
+  var world = World(width, 8, depth, reaches_up_to(cable))
   world.fill(at(0, 5, 0), at(width - 1, 5, depth - 1), stone)
   if rng.chance(0.3) {
     for x in 1..width - 1 by 2 { world.fill(at(x, 5, 1), at(x, 5, depth - 2), none) }
@@ -98,6 +94,8 @@ type Kind = tower | midair | cave | scattered_digs | bridge | roof | lone_roof
 
 const side = 50
 
+fn any_material(edit rng: Rng) -> Material { [stone, wood, steel, cable][rng.below(4)] }
+
 fn Kind.draw(self, edit rng: Rng) -> (List<Edit>, List<Edit>) {
   (y, size) = (rng.between(4, 70), rng.between(2, 30))
   (near, far) = (at(5, y, 5), at(5 + size, y, 5 + rng.below(30)))
@@ -108,7 +106,7 @@ fn Kind.draw(self, edit rng: Rng) -> (List<Edit>, List<Edit>) {
       [post(5, y, 5, stone), box(near, Position { ..far, y: y + 20 }, stone)],
       [put(at(5, rng.below(y), 5), none)],
     )
-    :midair => ([], [box(near, far, Material(rng.below(4)))])
+    :midair => ([], [box(near, far, any_material(edit rng))])
     :cave => ([ground], [box(near, far, if rng.chance(0.5) { wood } else { none })])
     :scattered_digs =>
       ([ground], List.filled_by(256, n => put(at(n % 16 * 3, y, n / 16 * 3), none)))
@@ -120,7 +118,7 @@ fn Kind.draw(self, edit rng: Rng) -> (List<Edit>, List<Edit>) {
       )
     }
     :roof => {
-      (material, gap) = (Material(rng.below(4)), rng.between(3, 4))
+      (material, gap) = (any_material(edit rng), rng.between(3, 4))
       var built: List<Edit> = [box(at(0, y, 0), at(48, y, 48), material)]
       for x in 0..=48 by gap {
         for z in 0..=48 by gap { built.push(post(x, y, z, stone)) }
@@ -139,7 +137,7 @@ fn Kind.draw(self, edit rng: Rng) -> (List<Edit>, List<Edit>) {
 
 test "big work elsewhere leaves a small question within five times its cost at rest" (seed: u32) {
   set_time_limit(120s)
-  var rng = random.new(seed), world = World(2 * side, 200, 2 * side, reaches)
+  var rng = random.new(seed), world = World(2 * side, 200, 2 * side, reaches_up_to(cable))
   (built, edits) = Kind.all[seed % u32(Kind.all.size)].draw(edit rng)
 
   // The island is over everything, and comes down by a block.
@@ -164,7 +162,7 @@ fn described(preview: rubble.Preview) -> Set<(Position, Position, Int, Int)> {
 fn unsettle(edit world: World, corner: Position) { world.place(corner, stone) }
 
 test "a plank on a wide steel roof is traced along the path that carries it" {
-  var world = World(50, 9, 50, reaches)
+  var world = World(50, 9, 50, reaches_up_to(cable))
   make(edit world, [post(25, 5, 25, stone), box(at(13, 5, 13), at(37, 5, 37), steel)])
   expect world.settle().is_empty()
   unsettle(edit world, at(49, 8, 49))
@@ -172,7 +170,7 @@ test "a plank on a wide steel roof is traced along the path that carries it" {
 }
 
 test "a stone deck is traced to a leg that's 45 blocks away, as README.md says" {
-  var world = World(130, 9, 130, reaches)
+  var world = World(130, 9, 130, reaches_up_to(cable))
   make(edit world, [post(20, 5, 65, stone), box(at(0, 5, 0), at(129, 5, 129), stone)])
   expect world.settle().is_empty()
   unsettle(edit world, at(0, 8, 0))
@@ -181,7 +179,7 @@ test "a stone deck is traced to a leg that's 45 blocks away, as README.md says" 
 
 test "a question pays for each cell of what it would bring down, and for the air under that" {
   (height, is_settled) = (each(8, 32_768), each(true, false))
-  var world = World(3, height, 500, reaches)
+  var world = World(3, height, 500, reaches_up_to(cable))
   top = height - 1
   make(edit world, [post(0, top, 0, stone), box(at(0, top, 0), at(0, top, 499), stone)])
   world.settle()
@@ -194,21 +192,21 @@ test "a question pays for each cell of what it would bring down, and for the air
 }
 
 test "a question whose last turn goes over its budget gets no answer" {
-  world = World(1, 32_768, 1, reaches)
+  world = World(1, 32_768, 1, reaches_up_to(cable))
   in_the_sky = [put(at(0, 32_767, 0), stone)]
   expect world.preview(in_the_sky, 511 / 8) == :cant_tell
   expect world.preview(in_the_sky, 511 / 8 + 10) != :cant_tell
 }
 
 test "a box costs a unit for each of its cells, even if it changes nothing" {
-  world = World(100, 128, 100, reaches)
+  world = World(100, 128, 100, reaches_up_to(cable))
   everything = [box(at(0, 0, 0), at(99, 127, 99), none)]
   expect world.preview(everything, 19_999) == :cant_tell
   expect world.preview(everything, 20_000) == :pieces([])
 }
 
 test "a question pays for the columns that it looks down, and those that it has to land" {
-  var world = World(3, 32_768, 40, reaches)
+  var world = World(3, 32_768, 40, reaches_up_to(cable))
   world.fill(at(0, 0, 0), at(0, 32_000, 39), stone)
   world.settle()
   world.fill(at(2, 1, 0), at(2, 32_000, 39), stone)

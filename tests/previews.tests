@@ -1,16 +1,14 @@
 // What a preview says, in worlds that are made by hand and compared with the model.
 import random
 import rubble { Edit, Material, Piece, Position, Preview, Reach, World, at }
+import ./palette { reaches_up_to, sand, steel, stone, wood }
 import ./trials { Trial }
 
-const stone: Material = 0
-const wood: Material = 1
-const sand: Material = 2
 const plenty = 1_000_000_000
 
 // Two posts, with a bridge between their tops.
 fn bridge() -> World {
-  var world = World(32, 32, 32, [:unlimited, :blocks(4), :blocks(0)])
+  var world = World(32, 32, 32, reaches_up_to(sand))
   for x in [0, 9] { world.fill(at(x, 0, 0), at(x, 9, 0), stone) }
   world.fill(at(1, 9, 0), at(8, 9, 0), wood)
   expect world.settle().is_empty()
@@ -96,8 +94,7 @@ test "a preview counts the edits that haven't been followed up yet" {
 
 test "a far block may rely on a dug one, though all that's near has other support" {
   // Nothing is known about support yet. A steel beam is also held by wood on each side of the dig.
-  steel: Material = 2
-  var world = World(24, 4, 3, [:unlimited, :blocks(4), :blocks(24)])
+  var world = World(24, 4, 3, reaches_up_to(steel))
   for (x, z) in [(0, 0), (11, 2), (13, 2)] { world.fill(at(x, 0, z), at(x, 3, z), stone) }
   world.fill(at(1, 3, 0), at(20, 3, 0), steel)
   for x in [11, 13] { world.place(at(x, 3, 1), wood) }

@@ -2,10 +2,7 @@
 // leave.
 import random
 import rubble { Material, Position, World, at, step_in_order }
-
-const stone: Material = 0
-const brick: Material = 1
-const cable: Material = 2
+import ./palette { brick, cable, reaches_up_to, stone }
 
 // What's done in every frame, on one of some square plots in turn.
 type Chore =
@@ -81,7 +78,7 @@ fn cost_of(chores: Chores, world: World) -> Int {
 }
 
 fn expect_half_of_the_rest(seed: u32) {
-  var rng = random.new(seed), world = World(450, 64, 300, [:unlimited, :unlimited, :blocks(1000)])
+  var rng = random.new(seed), world = World(450, 64, 300, reaches_up_to(brick))
   plots = if rng.chance(0.3) { 1 } else { rng.between(2, 32) }
   chores = Chores { kind: Chore.all[seed % u32(Chore.all.size)], side: rng.between(12, 30), plots }
   side = rng.between(60, 100)
@@ -114,7 +111,7 @@ test "a big collapse gets half of what steady edits of any kind leave of the bud
 test "building under a doomed deck in every frame can't keep it up" {
   set_time_limit(120s)
   chores = Chores { kind: each(Chore.repainting, :paving), side: 25, plots: 1 }
-  var world = World(340, 64, 40, [:unlimited, :unlimited]), steps = 0
+  var world = World(340, 64, 40, reaches_up_to(brick)), steps = 0
   left_over = each(40, 200, 500)
   budget = cost_of(chores, world) + left_over
   world.fill(at(300, 50, 0), at(339, 50, 39), stone)

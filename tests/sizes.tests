@@ -1,6 +1,6 @@
 // Worlds that are wide or tall enough for the shortcuts, compared with the model.
 import rubble { World, at }
-import ./pictures { reaches, stone, wood }
+import ./palette { short_reaches, stone, wood }
 import ./trials { Trial }
 
 // Edits a world between frames of any length, and now and then lets it settle.
@@ -34,7 +34,7 @@ test "a tall world falls as the model does, through many layers of cells" (seed:
 }
 
 fn empty(width: Int, height: Int, depth: Int) -> Trial {
-  Trial.of(World(width, height, depth, reaches), at(width, height, depth), reaches)
+  Trial.of(World(width, height, depth, short_reaches), at(width, height, depth), short_reaches)
 }
 
 test "planks that hang from a post stand once a wall has been built across their far end" {

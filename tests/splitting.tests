@@ -2,8 +2,7 @@
 import random { Rng }
 import rubble { Edit, Material, Position, World, at }
 import ./overtaking { doomed_island, least_budget, next_fall, side, sky, summary }
-
-const stone: Material = 0
+import ./palette { stone }
 
 // The columns of a wall that wanders about beside the island.
 fn winding_path(edit rng: Rng) -> List<(Int, Int)> {

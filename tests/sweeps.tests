@@ -2,11 +2,11 @@
 // to get its support back, and whatever it has parted has to fall.
 import random { Rng }
 import rubble { Position, World, at }
-import ./pictures { reaches, stone }
+import ./palette { short_reaches, stone }
 
 // Bars along x join two rails at y = 2, and the first one has a pillar.
 fn grate(depth: Int, last_bar: Int, spacing: Int, pillar_x: Int) -> World {
-  var world = World(300, 3, depth, reaches)
+  var world = World(300, 3, depth, short_reaches)
   for z in 0..=last_bar by spacing { world.fill(at(0, 2, z), at(299, 2, z), stone) }
   for x in [0, 299] { world.fill(at(x, 2, 0), at(x, 2, last_bar), stone) }
   world.fill(at(pillar_x, 0, 0), at(pillar_x, 1, 0), stone)
@@ -96,7 +96,7 @@ test "a cut grate drops just the blocks that have lost their pillars" (seed: u32
     (bars, is_turned) = (rng.between(8, 16), rng.chance(0.25))
     (width, depth) = if is_turned { (3 * bars, length) } else { (length, 3 * bars) }
     y = if rng.chance(0.2) { 64 } else { 2 }
-    var deck = Deck { world: World(width, y + 1, depth, reaches), is_turned, y }
+    var deck = Deck { world: World(width, y + 1, depth, short_reaches), is_turned, y }
     standing = deck.joined_to(deck.cut_grate(edit rng, length, bars))
 
     fallen = (deck.world.settle().first() else []).flat_map(piece => piece.positions())
