@@ -2,11 +2,8 @@
 // edits before anything falls that shouldn't, so these tests read it directly.
 import random { Rng }
 import ./src/sketch { Sketch }
-import ./tests/model { Model, lowered }
+import ./tests/model { Model, endless, lowered }
 import ./tests/trials { Trial }
-
-// More sideways steps than any reach allows, unless it's unlimited.
-const endless = 1 << 20
 
 // How many more sideways steps the world thinks that a supported block's best path may take.
 fn World.spare_steps(self, block: Position) -> Int {

@@ -1,8 +1,6 @@
 import random
+import /tests/model { endless }
 import ./piles { Pile }
-
-// More sideways steps than any reach allows, unless it's unlimited.
-const endless = 1 << 20
 
 test "a traced block has just the level that the model gives it" (seed: u32) {
   set_time_limit(120s)

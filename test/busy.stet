@@ -2,12 +2,7 @@
 import random
 import rubble { EditError, Position, World, at }
 import /tests/palette { brick, reaches_up_to, steel, stone }
-
-fn check(holds: Bool, what: Str) {
-  if holds { return }
-  Log.line("{what}")
-  panic("a check failed")
-}
+import ./checks { check }
 
 // A piece's size and drop, and the step that it has to fall by.
 data Due { blocks: Int, drop: Int, step: Int }

@@ -1,11 +1,8 @@
 // Collapses at a game's real size, and along the longest side that a world can have.
 import rubble { Material, Piece, Position, Reach, World, at }
+import ./checks { check }
 
 const reaches: List<Reach> = [:unlimited, :blocks(8), :blocks(65_535)]
-
-fn check(holds: Bool, what: Str) {
-  if not holds { panic("{what}") }
-}
 
 fn is_made_of(piece: Piece, expected: fn(Position) -> Material) -> Bool {
   piece.blocks().all(block => block.material == expected(block.position))

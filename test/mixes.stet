@@ -1,15 +1,9 @@
 // Using up a budget takes at most three times as long among any mix of materials as among one.
 import random
 import rubble { Edit, Material, Position, Reach, World, at }
+import /tests/edits { put }
 import /tests/palette { stone }
-
-fn check(holds: Bool, what: Str) {
-  if holds { return }
-  Log.line("{what}")
-  panic("a check failed")
-}
-
-fn put(block: Position, material: Material?) -> Edit { Edit { from: block, to: block, material } }
+import ./checks { check }
 
 data Question { world: World, edits: List<Edit> }
 

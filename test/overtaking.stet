@@ -1,12 +1,9 @@
 // Small collapses while an island of 16 million blocks comes down, with the default budget.
 import rubble { Material, Piece, World, at }
 import /tests/palette { reaches_up_to, steel, stone, wood }
+import ./checks { check }
 
 const island_size = 16_777_315
-
-fn check(holds: Bool, what: Str) {
-  if not holds { panic("{what}") }
-}
 
 // A world, and each piece that has fallen in it, with the step that returned it.
 type Game { world: World, steps: Int = 0, fallen: List<(Int, Piece)> = [] }

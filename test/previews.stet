@@ -1,15 +1,11 @@
 // Previews on and beside an island of 16 million blocks, as it stands, falls and lands.
-import rubble { Edit, Material, Position, World, at }
+import rubble { Edit, Position, World, at }
+import /tests/edits { plenty, put }
 import /tests/palette { reaches_up_to, stone, wood }
-
-const plenty = 1_000_000_000
+import ./checks { check }
 
 const cut = at(0, 100, 0)
 const rim = at(1024, 215, 1023)
-
-fn check(holds: Bool, what: Str) {
-  if not holds { panic("{what}") }
-}
 
 fn island() -> World {
   var world = World(1100, 256, 1024, reaches_up_to(wood))
@@ -20,8 +16,6 @@ fn island() -> World {
   check(world.settle().is_empty(), "everything stands")
   world
 }
-
-fn put(block: Position, material: Material?) -> Edit { Edit { from: block, to: block, material } }
 
 // The lowest corner, the size and the drop of each piece, or none if it can't tell.
 fn ask(

@@ -1,8 +1,8 @@
 // Other frames' edits don't use up a small collapse's time, within the limit that README.md gives.
 import random { Rng }
 import rubble { World, at }
-import ./overtaking { next_fall, summary }
 import ./palette { reaches_up_to, steel, stone, wood }
+import ./timing { next_fall, summary }
 
 // A steel roof is on posts that are this far apart, and it's this many bays each way.
 const bay = 16

@@ -1,5 +1,6 @@
 import rubble { Piece, World, at }
 import ./palette { short_reaches, stone, wood }
+import ./timing { next_fall }
 import ./trials { Trial }
 
 fn falls_by_steps(take world: World, budget: Int) -> List<List<Piece>> {
@@ -52,17 +53,6 @@ fn slab_on_a_pillar(side: Int) -> World {
   world.fill(at(0, 5, 0), at(side - 1, 5, side - 1), stone)
   world.settle()
   world
-}
-
-// Steps until something falls, and returns how many frames that took, with the pieces.
-fn next_fall(edit world: World, budget: Int) -> (Int, List<Piece>) {
-  var frames = 0
-  loop {
-    expect not world.is_settled()
-    frames += 1
-    pieces = world.step(budget)
-    if not pieces.is_empty() { return (frames, pieces) }
-  }
 }
 
 // A slab whose pillar has been cut, and whose fall is partly planned.

@@ -1,17 +1,10 @@
 // What a piece says that it's made of.
 import random
 import rubble { Edit, Material, Piece, Position, Preview, Reach, World, at }
-import ./palette { reaches_up_to, sand, stone, wood }
+import ./edits { answered, put }
+import ./palette { sand, stone, wood }
 import ./trials { Trial }
-
-// Two posts, with a bridge between their tops.
-fn bridge() -> World {
-  var world = World(32, 32, 32, reaches_up_to(sand))
-  for x in [0, 9] { world.fill(at(x, 0, 0), at(x, 9, 0), stone) }
-  world.fill(at(1, 9, 0), at(8, 9, 0), wood)
-  expect world.settle().is_empty()
-  world
-}
+import ./worlds { bridge }
 
 // What comes loose when the far post is dug at y = 5.
 fn far_end() -> Map<Position, Material> {
@@ -21,17 +14,12 @@ fn far_end() -> Map<Position, Material> {
   blocks
 }
 
-fn put(block: Position, material: Material?) -> Edit { Edit { from: block, to: block, material } }
-
 fn only(pieces: [Piece]) -> Piece {
   expect pieces.size == 1
   pieces[0]
 }
 
-fn foreseen(preview: Preview) -> Piece {
-  :pieces(pieces) = preview else panic("it can't tell")
-  only(pieces)
-}
+fn foreseen(preview: Preview) -> Piece { only(answered(preview)) }
 
 fn expect_piece(piece: Piece, drop: Int, blocks: Map<Position, Material>) {
   expect piece.drop == drop and piece.block_count == blocks.size

@@ -2,6 +2,9 @@
 // whole world every time, and calls none of the package's code.
 import rubble { Material, Position, Reach }
 
+// More sideways steps than any reach allows, unless it's unlimited.
+pub const endless = 1 << 20
+
 pub data Model { reaches: List<Reach>, blocks: Map<Position, Material> = Map() }
 
 // A piece's blocks before the fall, and how far it drops.

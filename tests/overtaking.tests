@@ -1,13 +1,10 @@
 // However big work keeps the world busy, a small collapse takes at most five times as many steps as
 // it would at rest.
 import random { Rng }
-import rubble { EditError, Material, Piece, Position, World, at, pace, step_in_order }
+import rubble { EditError, Material, Position, World, at, pace, step_in_order }
 import ./palette { cable, reaches_up_to, steel, stone, wood }
-
-// The island is from x = 0 and z = 0, at this height, and on a pillar in that corner.
-pub const side = 140
-pub const sky = 130
-const cut = at(0, 100, 0)
+import ./timing { Summary, least_budget, next_fall, summary }
+import ./worlds { cut, doomed_island, fill_island, side, sky }
 
 type Big =
   | island
@@ -41,10 +38,6 @@ fn BigWork.prepare(self, edit world: World) {
       for x in [0, side - 1] { world.fill(at(x, sky, 0), at(x, sky, side - 1), stone) }
     }
   }
-}
-
-fn fill_island(edit world: World, y: Int, material: Material) {
-  world.fill(at(0, y, 0), at(side - 1, y + 1, side - 1), material)
 }
 
 // Makes the edits that come after some number of steps.
@@ -136,32 +129,6 @@ fn Structure.edit(self, edit world: World) {
   }
 }
 
-// Steps until something falls, and returns how many steps that took, with the pieces.
-pub fn next_fall(edit world: World, budget: Int) -> (Int, List<Piece>) {
-  var steps = 0
-  loop {
-    expect not world.is_settled()
-    steps += 1
-    pieces = world.step(budget)
-    if not pieces.is_empty() { return (steps, pieces) }
-  }
-}
-
-pub fn least_budget(world: World, steps: Int, least: Int) -> Int {
-  var low = least, high = 1 << 15
-  while low < high {
-    var tried = copy world
-    middle = (low + high) / 2
-    if next_fall(edit tried, middle).0 <= steps { high = middle } else { low = middle + 1 }
-  }
-
-  low
-}
-
-pub fn summary(piece: Piece) -> (Position, Position, Int, Int) {
-  (piece.low, piece.high, piece.block_count, piece.drop)
-}
-
 fn expect_on_time(seed: u32) {
   var rng = random.new(seed)
   structure = Structure(rng.choice(Small.all) else :chip, edit rng)
@@ -186,7 +153,7 @@ fn expect_on_time(seed: u32) {
   // It may be made in the same frame as the big edit, either before it or after.
   start = if rng.chance(0.4) { rng.below(3) } else { rng.below(8 * side * side / budget) }
   is_first = rng.chance(0.5)
-  var fallen = List<(Position, Position, Int, Int)>()
+  var fallen = List<Summary>()
   for step in 0..start + 5 * steps {
     if step == start and is_first { structure.edit(edit world) }
     work.edit(edit world, step)
@@ -206,17 +173,6 @@ test "a small collapse takes at most five times as long as at rest, whatever els
 
 test "a small collapse isn't late while the many sides of a trench are being merged" {
   expect_on_time(each(1_390_643_597, 4_011_429_780, 1_125_885_316, 779_816_844))
-}
-
-// An island whose pillar has just been cut.
-pub fn doomed_island(height: Int) -> World {
-  var world = World(side + 60, height, side, reaches_up_to(cable))
-  world.fill(at(0, 0, 0), at(side + 59, 0, side - 1), stone)
-  world.fill(at(0, 1, 0), at(0, sky, 0), stone)
-  fill_island(edit world, sky, stone)
-  world.settle()
-  world.dig(cut)
-  world
 }
 
 // Makes some edits before each step, and returns how many steps the island takes to fall.

@@ -2,23 +2,10 @@
 // all that it looks at.
 import random { Rng }
 import rubble { Edit, Material, Position, Reach, World, at, step_in_order }
+import ./edits { answered, box, make, plenty, post, put }
 import ./palette { cable, reaches_up_to, steel, stone, wood }
+import ./timing { Bracket, Summary, summary }
 import ./trials { Trial }
-
-const plenty = 1_000_000_000
-
-fn box(from: Position, to: Position, material: Material?) -> Edit { Edit { from, to, material } }
-
-fn put(block: Position, material: Material?) -> Edit { box(block, block, material) }
-
-// A column from the ground up to just under a height.
-fn post(x: Int, height: Int, z: Int, material: Material?) -> Edit {
-  box(at(x, 0, z), at(x, height - 1, z), material)
-}
-
-fn make(edit world: World, edits: [Edit]) {
-  for change in edits { world.fill(change.from, change.to, change.material) }
-}
 
 // The least budget with which one step decides some edits to a settled world, and a unit for each
 // cell in their boxes.
@@ -26,12 +13,9 @@ fn cost_at_rest(take world: World, edits: [Edit]) -> Int {
   make(edit world, edits)
   var too_few = -1, enough = 0
   while not is_decided(world, enough) { (too_few, enough) = (enough, 2 * enough + 1) }
-  while enough - too_few > 1 + enough / 16 {
-    middle = (too_few + enough) / 2
-    if is_decided(world, middle) { enough = middle } else { too_few = middle }
-  }
+  bracket = Bracket { too_few, enough }.narrow(budget => is_decided(world, budget), precision: 16)
 
-  too_few + 1 + edits.sum(change => {
+  bracket.too_few + 1 + edits.sum(change => {
     (from, to) = (change.from, change.to)
     (to.x - from.x + 1) * (to.z - from.z + 1) * ((to.y >> 6) - (from.y >> 6) + 1)
   })
@@ -153,10 +137,7 @@ test "big work elsewhere leaves a small question within five times its cost at r
   }
 }
 
-fn described(preview: rubble.Preview) -> Set<(Position, Position, Int, Int)> {
-  :pieces(pieces) = preview else panic("it can't tell")
-  Set.of(pieces.map(piece => (piece.low, piece.high, piece.block_count, piece.drop)))
-}
+fn described(preview: rubble.Preview) -> Set<Summary> { Set.of(answered(preview).map(summary)) }
 
 // Makes a world unsettled, by a change in its far corner.
 fn unsettle(edit world: World, corner: Position) { world.place(corner, stone) }

@@ -1,26 +1,10 @@
 // What a preview says, in worlds that are made by hand and compared with the model.
 import random
-import rubble { Edit, Material, Piece, Position, Preview, Reach, World, at }
+import rubble { Edit, Material, Reach, World, at }
+import ./edits { answered, plenty, put }
 import ./palette { reaches_up_to, sand, steel, stone, wood }
 import ./trials { Trial }
-
-const plenty = 1_000_000_000
-
-// Two posts, with a bridge between their tops.
-fn bridge() -> World {
-  var world = World(32, 32, 32, reaches_up_to(sand))
-  for x in [0, 9] { world.fill(at(x, 0, 0), at(x, 9, 0), stone) }
-  world.fill(at(1, 9, 0), at(8, 9, 0), wood)
-  expect world.settle().is_empty()
-  world
-}
-
-fn put(block: Position, material: Material?) -> Edit { Edit { from: block, to: block, material } }
-
-fn answered(take preview: Preview) -> List<Piece> {
-  :pieces(pieces) = take preview else panic("it can't tell")
-  pieces
-}
+import ./worlds { bridge }
 
 // The size and the drop of each piece that some edits would bring down.
 fn foreseen(world: World, edits: [Edit]) -> List<(Int, Int)> {

@@ -3,6 +3,7 @@
 import random
 import rubble { Material, Position, World, at, step_in_order }
 import ./palette { brick, cable, reaches_up_to, stone }
+import ./timing { Bracket }
 
 // What's done in every frame, on one of some square plots in turn.
 type Chore =
@@ -58,22 +59,21 @@ fn steps_alone(take world: World, budget: Int) -> Int {
   steps
 }
 
-// The least budget with which the world keeps up with some chores, if it takes a step for each
-// fall.
-fn cost_of(chores: Chores, world: World) -> Int {
-  var too_few = 0, enough = 1 << 14
-  while enough - too_few > 1 + enough / 200 {
-    var tried = copy world, keeps_up = true
-    middle = (too_few + enough) / 2
-    for round in 0..3 {
-      chores.edit(edit tried, round * chores.plots)
-      if not tried.step(middle).is_empty() { _ = tried.step(middle / 4) }
-      keeps_up = keeps_up and tried.is_settled()
-    }
-
-    if keeps_up { enough = middle } else { too_few = middle }
+// Whether a world keeps up with some chores, if it takes a step for each fall.
+fn keeps_up(take world: World, chores: Chores, budget: Int) -> Bool {
+  for round in 0..3 {
+    chores.edit(edit world, round * chores.plots)
+    if not world.step(budget).is_empty() { _ = world.step(budget / 4) }
+    if not world.is_settled() { return false }
   }
 
+  true
+}
+
+// The least budget with which the world keeps up with some chores.
+fn cost_of(chores: Chores, world: World) -> Int {
+  widest = Bracket { too_few: 0, enough: 1 << 14 }
+  enough = widest.narrow(budget => keeps_up(world, chores, budget), precision: 200).enough
   if chores.kind is :dropping { enough * 5 / 4 } else { enough }
 }
 

@@ -1,8 +1,10 @@
 // A small collapse is on time whatever its shape, and however its frame's edits are split up.
 import random { Rng }
-import rubble { Edit, Material, Position, World, at }
-import ./overtaking { doomed_island, least_budget, next_fall, side, sky, summary }
+import rubble { Edit, Material, World, at }
+import ./edits { put }
 import ./palette { stone }
+import ./timing { least_budget, next_fall, summary }
+import ./worlds { cut, doomed_island, side, sky }
 
 // The columns of a wall that wanders about beside the island.
 fn winding_path(edit rng: Rng) -> List<(Int, Int)> {
@@ -37,9 +39,8 @@ fn in_pieces(
   edits
 }
 
-fn put(block: Position, material: Material?) -> Edit { Edit { from: block, to: block, material } }
-
-fn make(edit world: World, edits: [Edit]) {
+// A single block is placed or dug, and not filled.
+fn make_by_any_call(edit world: World, edits: [Edit]) {
   for change in edits {
     if change.from != change.to {
       world.fill(change.from, change.to, change.material)
@@ -55,9 +56,9 @@ fn expect_on_time(seed: u32) {
   var rng = random.new(seed), world = doomed_island(sky + 8)
   (columns, low, is_dug) = (winding_path(edit rng), rng.between(2, 60), rng.chance(0.5))
   high = low + rng.below(40)
-  world.place(at(0, 100, 0), stone)
+  world.place(cut, stone)
   if is_dug {
-    make(edit world, in_pieces(columns, 1, high + 1, sky, stone))
+    make_by_any_call(edit world, in_pieces(columns, 1, high + 1, sky, stone))
   }
 
   expect world.settle().is_empty()
@@ -71,7 +72,7 @@ fn expect_on_time(seed: u32) {
   }
 
   var at_rest = copy world
-  make(edit at_rest, edits)
+  make_by_any_call(edit at_rest, edits)
   budget = least_budget(at_rest, rng.between(1, 3), 100)
   (steps, pieces) = next_fall(edit at_rest, budget)
 
@@ -88,9 +89,9 @@ fn expect_on_time(seed: u32) {
     else => {}
   }
 
-  world.dig(at(0, 100, 0))
+  world.dig(cut)
   for _ in 0..rng.below(20) { expect world.step(budget).is_empty() }
-  make(edit world, edits)
+  make_by_any_call(edit world, edits)
   fallen = List.filled_by(5 * steps, _ => world.step(budget)).flat_map(fall => fall.map(summary))
   expect pieces.all(piece => fallen.has(summary(piece)))
 }
