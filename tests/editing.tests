@@ -1,4 +1,5 @@
 import rubble { Material, Position, Reach, World, at }
+import ./palette { stone }
 
 test "a world's size and materials are checked" {
   expect World(0, 1, 1, [:unlimited]) fails :bad_size
@@ -20,6 +21,35 @@ test "a refused edit changes nothing" {
   expect world.fill(at(0, 0, 0), at(1, 1, 1), 1) fails :unknown_material(1)
   expect world.place(at(0, 0, 0), 1) fails :unknown_material(1)
   expect world.get(outside) is none and world.count(0) == 0 and world.count(1) == 0
+}
+
+fn message_from<E: Shown>(call: fn() fails E) -> Text {
+  call() catch error { return "{error}" }
+  panic("it wasn't refused")
+}
+
+test "an error says what was wrong, and a position is checked before a material" {
+  var world = World(2, 3, 4, [:unlimited])
+  expect message_from(() => { world.dig(at(2, 0, 0)) }) == "(2, 0, 0) is outside the world"
+  expect message_from(() => world.place(at(0, 0, 0), 1)) == "the world has no material 1"
+  expect message_from(() => world.place(at(2, 0, 0), 1)) == "(2, 0, 0) is outside the world"
+  expect message_from(() => { _ = World(0, 3, 4, [:unlimited]) })
+    == "a world is 1 to 32768 blocks each way, and at most 4294967296 in all"
+  expect message_from(() => { _ = World(2, 3, 4, []) }) == "a world has 1 to 65536 materials"
+}
+
+test "an edit that changes nothing makes no work, and a budget of 0 does none" {
+  var world = World(4, 8, 1, [:unlimited])
+  world.fill(at(0, 0, 0), at(0, 4, 0), stone)
+  world.settle()
+  world.dig(at(2, 2, 0))
+  world.place(at(0, 1, 0), stone)
+  world.fill(at(1, 0, 0), at(3, 7, 0), none)
+  expect world.is_settled()
+
+  world.dig(at(0, 2, 0))
+  for _ in 0..10 { expect world.step(0).is_empty() and not world.is_settled() }
+  expect world.step().map(piece => (piece.block_count, piece.drop)) == [(2, 1)]
 }
 
 test "digging returns what was there" {

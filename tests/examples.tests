@@ -68,6 +68,16 @@ test "sand rests on an overhang and hangs from one, but doesn't stick to a wall"
   expect scene.world.get(at(1, 0, 0)) == sand
 }
 
+test "sand comes down stairs in one fall for each step" {
+  var world = World(4, 8, 1, short_reaches)
+  for x in 0..=2 { world.fill(at(x, 0, 0), at(x, 2 - x, 0), stone) }
+  world.fill(at(0, 6, 0), at(3, 6, 0), sand)
+  expect world.settle().map(fall => fall.map(piece => (piece.block_count, piece.drop)))
+    == [[(4, 3)], [(3, 1)], [(2, 1)], [(1, 1)]]
+  for x in 0..=3 { expect world.get(at(x, 3 - x, 0)) == sand }
+  expect world.count(sand) == 4
+}
+
 test "a staircase sticks out no further than a plank" {
   var scene = Scene("""
     ...=.

@@ -105,6 +105,22 @@ test "a block that gets a new material at any moment before its fall has it in t
   }
 }
 
+test "each cell of a row has its own materials, if a block joins the piece at any moment" {
+  var start = World(5, 8, 3, [:unlimited, :blocks(2)]), blocks = Map<Position, Material>()
+  start.fill(at(0, 4, 0), at(2, 4, 0), wood)
+  start.place(at(2, 5, 0), stone)
+  for x in 0..=2 { blocks[at(x, 4, 0)] = wood }
+  for x in 1..=2 { blocks[at(x, 5, 0)] = stone }
+  loop {
+    var world = copy start
+    world.place(at(1, 5, 0), stone)
+    falls = world.settle()
+    expect falls.size == 1
+    expect_piece(only(falls[0]), 4, blocks)
+    if not start.step(1).is_empty() { break }
+  }
+}
+
 test "a column of many materials is one piece, with a mask for each cell" {
   var world = World(4, 200, 4, List.filled(300, Reach.unlimited))
   for y in 60..=69 { world.place(at(1, y, 1), Material(230 + y)) }

@@ -1,7 +1,7 @@
 // What a preview says, in worlds that are made by hand and compared with the model.
 import random
 import rubble { Edit, Material, Reach, World, at }
-import ./edits { answered, plenty, put }
+import ./edits { answered, box, plenty, put }
 import ./palette { reaches_up_to, sand, steel, stone, wood }
 import ./trials { Trial }
 import ./worlds { bridge }
@@ -83,6 +83,21 @@ test "a far block may rely on a dug one, though all that's near has other suppor
   world.fill(at(1, 3, 0), at(20, 3, 0), steel)
   for x in [11, 13] { world.place(at(x, 3, 1), wood) }
   expect foreseen(world, [put(at(12, 3, 0), none)]) == [(5, 3)]
+}
+
+test "a block that has some support may have more, which saves the one beside it" {
+  // Nothing is known about support yet. The block at (3, 3, 1) stands, but only by a long path.
+  var world = World(8, 7, 4, [:unlimited, :blocks(3), :blocks(3), :blocks(1)])
+  for block in [at(1, 3, 0), at(1, 3, 1), at(3, 3, 2)] { world.place(block, stone) }
+  for block in [at(1, 0, 1), at(1, 2, 0), at(3, 2, 0), at(3, 3, 0)] { world.place(block, 1) }
+  world.place(at(1, 2, 1), 2)
+  for block in [at(1, 1, 1), at(3, 3, 1)] { world.place(block, 3) }
+
+  edits = [box(at(2, 2, 0), at(2, 2, 1), 2), box(at(1, 3, 3), at(3, 3, 3), 2)]
+  pieces = answered(world.preview(edits))
+  expect pieces.map(piece => (piece.block_count, piece.drop)) == [(4, 3)]
+  expect Set.of(pieces[0].positions())
+    == Set.of([at(1, 3, 3), at(2, 3, 3), at(3, 3, 3), at(3, 3, 2)])
 }
 
 // Checks the answer for a large budget, and that a small one gives the same or can't tell.
