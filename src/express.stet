@@ -157,8 +157,8 @@ fn Express.find_pieces(
   }
 }
 
-// Long shots could use any amount of time. So they stop once the lane has had 3/8 of a step, unless
-// it has plenty saved up for the next cut, and for the upkeep that may come due.
+// Jobs that are put aside could use any amount of time. So they stop once the lane has had 3/8 of a
+// step, unless it has plenty saved up for the next cut, and for the upkeep that may come due.
 fn Express.has_time_to_spare(self, spent: Int, budget: Int) -> Bool {
   has_plenty =
     @credit / 2 - spent >= budget and @savings > (budget / 4).saturating_mul(@steps_behind)

@@ -8,9 +8,11 @@ import ./blocks { have_same_counts }
 import ./cells { Cells }
 import ./changes { Changes }
 import ./grid { Cell, Grid, Patch, Row }
+import ./jobs { Assignment, Job }
+import ./leads { Lead, Leads, Scope, add_lead }
 import ./owners { Owner, Owners }
 import ./piece { Piece }
-import ./rota { Job, JobId, Lead, Rota, Scope }
+import ./rota { Rota }
 import ./search { Search }
 import ./words { lowest_run, next_to, runs_through }
 
@@ -24,12 +26,7 @@ const kept_at_each_end = 8
 // and measure each cell, but may finish a row for nothing.
 fn largest_piece(units: Int) -> Int { units / 4 + 64 }
 
-// The latest lead with each key.
-type Leads = Map<u64, Lead>
-
-// A search, where its seeds are from, and the job that runs it. It has none once it has found
-// pieces. A hole's job that takes over a cut's search counts as a cut, so that isn't put aside.
-data Entry { search: Search, leads: Leads = Map(), job: JobId?, is_by_a_cut: Bool = false }
+data Entry { search: Search, assignment: Assignment }
 
 pub type Scout {
   // The changes that haven't been taken up yet.
@@ -108,7 +105,7 @@ pub fn Scout.end_step(edit self, most_cells: Int) {
   @step += 1
   for job in @rota.remove_older_than(@step - patience) {
     for id in job.searches {
-      if @entries.get(id)?.job == job.id { @start_over(id) }
+      if @entries.get(id)?.assignment.job == job.id { @start_over(id) }
     }
   }
 
@@ -126,7 +123,7 @@ pub fn Scout.disturb(edit self, grid: Grid, patch: Patch, is_building: Bool) {
 
 inline fn Scout.disturb_cell(edit self, cell: Cell, bits: u64) {
   while @owners.find(cell, bits) is some((id, _)) {
-    if @entries[id].job is none { @take_back_pieces() } else { @start_over(id) }
+    if @entries[id].assignment.job is none { @take_back_pieces() } else { @start_over(id) }
   }
 }
 
@@ -153,7 +150,7 @@ pub fn Scout.let_pieces_go(edit self) {
 }
 
 fn Scout.finders(self) -> List<Owner> {
-  @entries.filter_map((id, entry) => if entry.job is none { id } else { none })
+  @entries.filter_map((id, entry) => if entry.assignment.job is none { id } else { none })
 }
 
 fn Scout.start_over(edit self, id: Owner) {
@@ -162,22 +159,18 @@ fn Scout.start_over(edit self, id: Owner) {
   }
 }
 
-fn add_lead(edit leads: Leads, lead: Lead) {
-  if leads.get(lead.key) is not some(known) or known.step < lead.step { leads[lead.key] = lead }
-}
-
 // Ends a search, and returns its leads.
 fn Scout.end(edit self, id: Owner) -> ignorable Leads {
   entry = @entries.swap_remove(id) else panic("only a search that's going is ended")
   entry.search.disown(edit @owners)
-  entry.leads
+  entry.assignment.leads
 }
 
 // Gives the next job a turn of about `length` units, and returns false if there's none. It gives up
 // on a change or a search of more than `most_cells`.
 //
-// `uncover` is called before the blocks around a cell are read, and returns what it cost. Long
-// shots only get a turn if there's time to spare.
+// `uncover` is called before the blocks around a cell are read, and returns what it cost. Jobs
+// that are put aside only get a turn if there's time to spare.
 pub fn Scout.take_turn(
   edit self,
   edit cells: Cells,
@@ -196,32 +189,27 @@ pub fn Scout.take_turn(
     return true
   }
 
-  due = if @rota.gives_a_long_turn(job, largest_piece(most_cells) / 3) {
-    4 * length
-  } else {
-    length
-  }
-
-  allowance = min(fuel, max(due - job.overrun, 0))
+  due = job.units_due(length, @rota.overhangs, largest_piece(most_cells))
+  allowance = min(fuel, job.allowance(due))
   var left = allowance
   while left > 0 and not job.is_done() {
     invariant left <= allowance and units_done() <= max(allowance, 0) - max(left, 0)
 
-    if job.is_scanned() {
+    if job.scan.is_over() {
       @run_a_search(edit cells, edit left, edit job, most_cells, uncover)
     } else {
-      patch = job.next_to_scan()
+      patch = job.scan.next(job.lead)
       left -= uncover(edit cells, patch.cell)
       left -= max(@scan(cells, edit job, patch), 1)
 
       // So many sides are big work between them.
-      if job.searches.size > largest_piece(most_cells) { job.scanned_rows = job.lead.rows.size }
+      if job.searches.size > largest_piece(most_cells) { job.scan.skip_the_rest() }
     }
   }
 
   fuel -= allowance - left
-  job.overrun = max(job.overrun + allowance - left - due, 0)
-  @rota.put_back(job, allowance - left)
+  job.count_turn(due, allowance - left)
+  @rota.put_back(job)
   true
 }
 
@@ -235,7 +223,7 @@ pub spec fn units_done() -> Int {
 fn Scout.scan(edit self, cells: Cells, edit job: Job, patch: Patch) -> Size {
   if job.lead.scope is :within { return @add_seeds(cells, edit job, patch.cell, patch.bits) }
 
-  if cells.grid.touches_ground(patch.cell, patch.bits) { job.touch_ground() }
+  if cells.grid.touches_ground(patch.cell, patch.bits) { job.note_ground() }
   var cost = @add_seeds(cells, edit job, patch.cell, patch.bits | next_to(patch.bits))
   cells.grid.each_touching(patch, (cell, bits) => {
     cost += @add_seeds(cells, edit job, cell, bits)
@@ -249,13 +237,13 @@ fn Scout.scan(edit self, cells: Cells, edit job: Job, patch: Patch) -> Size {
 fn Scout.add_seeds(edit self, cells: Cells, edit job: Job, cell: Cell, bits: u64) -> Size {
   var rest = runs_through(bits, cells.solid(cell)), cost: Size = 0
   if cells.grid.touches_ground(cell, rest) {
-    job.touch_ground()
+    job.note_ground()
     rest &= ~lowest_run(rest)
   }
 
   while rest != 0 {
     run = Patch { cell, bits: lowest_run(rest) }
-    if not job.is_suspect and not seems_held(cells, run) { job.is_suspect = true }
+    if not job.is_suspect and not seems_held(cells, run) { job.note_lost_path() }
     owned = @owners.find(cell, run.bits)
     id = owned?.0 else owner_touching(@owners, cells.grid, run, none) else {
       cost += 1
@@ -266,9 +254,9 @@ fn Scout.add_seeds(edit self, cells: Cells, edit job: Job, cell: Cell, bits: u64
     edit entry = @entries[id]
     had_found_ground = entry.search.has_found_ground()
     cost += entry.search.add_seeds(cells, edit @owners, seeds, job.lead.scope is :far_reaching)
-    if entry.search.has_found_ground() and not had_found_ground { job.is_a_cut = true }
-    add_lead(edit entry.leads, job.lead)
-    adopt(edit job, edit entry)
+    if entry.search.has_found_ground() and not had_found_ground { job.note_stacked_side() }
+    add_lead(edit entry.assignment.leads, job.lead)
+    job.adopt(id, edit entry.assignment)
     rest &= ~seeds.bits
   }
 
@@ -294,17 +282,8 @@ fn seems_held(cells: Cells, run: Patch) -> Bool {
 fn Scout.start_search(edit self, edit job: Job) -> Owner {
   id = @next_id
   @next_id +%= 1  // A search is long over by the time that its number comes round again.
-  @entries[id] = Entry { search: Search(id), job: job.id }
-  job.searches.push_back(id)
+  @entries[id] = Entry { search: Search(id), assignment: job.start_search(id) }
   id
-}
-
-// Has a job take over the running of a search, unless that has found its pieces.
-fn adopt(edit job: Job, edit entry: Entry) {
-  if entry.job is none or entry.job == job.id { return }
-  entry.job = job.id
-  if entry.is_by_a_cut { job.is_a_cut = true }
-  job.searches.push_back(entry.search.id)
 }
 
 // A search that has a block in another cell that touches a patch.
@@ -347,12 +326,11 @@ fn Scout.run_a_search(
 
     (cost, outcome) = entry.search.take_turn(cells, edit @owners)
     fuel -= cost
-    job.is_weighing_an_overhang = outcome is none and entry.search.may_have_an_overhang()
-    if entry.search.has_found_ground() { job.has_seen_ground = true }
+    job.note_progress(entry.search, is_decided: outcome is not none)
     if outcome is none and entry.search.cell_count() <= limit { continue }
 
     job.searches.pop_back()
-    job.note_side(entry.search.cell_count(), has_ended: true)
+    job.note_side(entry.search, has_ended: true)
     var pieces = if take outcome is some(:pieces(all)) { all } else { [] }
     pieces.retain(piece => piece.size <= most_in_a_piece)
     if pieces.is_empty() {
@@ -360,31 +338,25 @@ fn Scout.run_a_search(
     } else {
       @found_cells += pieces.sum(piece => piece.size)
       @found.append(pieces)
-      entry.job = none
+      entry.assignment.finish()
     }
 
     break
   }
 }
 
-// Takes a job's searches in turn, and keeps track of whether it's a cut or a hole. Returns none for
-// one that has ended or moved.
+// Takes a job's searches in turn. Returns none for one that has ended or moved.
 fn Scout.next_search(edit self, edit job: Job) -> Owner? {
   id = try job.searches.pop_front()
-  while job.searches.first() is some(next) and (next == id or @entries.get(next)?.job != job.id) {
+  while job.searches.first() is some(next)
+      and (next == id or @entries.get(next)?.assignment.job != job.id) {
     job.searches.pop_front()
   }
 
   edit entry = @entries.get(id) else return none
-  if entry.job != job.id { return none }
+  if entry.assignment.job != job.id { return none }
 
-  if not job.searches.is_empty() { job.note_side(entry.search.cell_count()) }
-  if job.is_a_cut { entry.is_by_a_cut = true }
-  if job.is_a_hole() and edit entry.leads.get(job.lead.key) is some(lead) {
-    lead.turns_as_a_hole = job.turns
-  }
-
-  job.searches.push_back(id)
+  job.resume(entry.search, edit entry.assignment)
   id
 }
 
@@ -394,13 +366,6 @@ fn Scout.merge(edit self, edit job: Job, one: Owner, other: Owner) -> Size {
   (lasting, ending) = if is_larger { (one, other) } else { (other, one) }
   ended = @entries.swap_remove(ending) else panic("an owner is a search that's going")
   edit entry = @entries[lasting]
-  for _, lead in ended.leads { add_lead(edit entry.leads, lead) }
-  if ended.is_by_a_cut {
-    entry.is_by_a_cut = true
-    job.is_a_cut = true
-  }
-
-  if ended.job is none { entry.job = none }
-  adopt(edit job, edit entry)
+  job.adopt_merged(lasting, edit entry.assignment, ended.assignment)
   entry.search.absorb(ended.search, edit @owners)
 }
