@@ -5,7 +5,7 @@
 // those that have been dug and not yet followed up are counted.
 import ./fall { Fall }
 import ./grid { Cell, Grid, Patch, Row }
-import ./ledger { Cause, Ledger, big_work }
+import ./ledger { Cause, Ledger, untracked }
 import ./levels { Levels }
 import ./race { Race }
 import ./table { Dense, Layout }
@@ -22,7 +22,7 @@ pub fn Anchors.new(grid: Grid) -> Anchors<L> {
 pub inline fn Anchors.are_exact(self) -> Bool { @changed.is_empty() and @race.is_over() }
 
 // This has to be called for each cell that's edited.
-pub inline fn Anchors.add_change(edit self, cell: Cell, cause: Cause = big_work) {
+pub inline fn Anchors.add_change(edit self, cell: Cell, cause: Cause = untracked) {
   @changed.add(cell, cause)
 }
 
@@ -135,7 +135,7 @@ inline fn Anchors.follow_up(
 
   // While the stages are behind, an edit mustn't cost three units in place of one just for sharing
   // its cell with a doomed piece.
-  if @changed.cause == big_work or touches_support(cells, Patch { cell, bits: loose }) {
+  if @changed.cause == untracked or touches_support(cells, Patch { cell, bits: loose }) {
     levels.ask(cell)
   } else if (loose & ~fall.in_pieces(cell)) != 0 {
     fall.add_loose(cell, @changed.cause)

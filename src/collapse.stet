@@ -14,6 +14,7 @@ import ./express { Express }
 import ./fall { Fall, Pace }
 import ./grid { Cell, Grid, Patch, Row }
 import ./landing { Landing }
+import ./ledger { Ledger }
 import ./levels { Levels }
 import ./materials { Material }
 import ./piece { Piece, Position }
@@ -27,6 +28,7 @@ pub type Collapse {
   fall: Fall,
   landing: Landing? = none,
   express: Express,
+  ledger: Ledger = Ledger(),
 }
 
 pub fn Collapse.new(grid: Grid) -> Collapse {
@@ -109,13 +111,13 @@ inline fn Collapse.fill(
   if material is some(solid) {
     if (bits & ~cells.made_of(cell, solid)) == 0 { return false }
     cells.put(cell, bits, solid)
-    @anchors.add_change(cell, @express.ledger.cause)
+    @anchors.add_change(cell, @ledger.this_frame)
   } else {
     if (bits & cells.solid(cell)) == 0 { return false }
 
     // A cell that's left without a note was all loose, and held nothing up.
     cells.remove(cell, bits)
-    if cells.is_noted(cell) { @anchors.add_change(cell, @express.ledger.cause) }
+    if cells.is_noted(cell) { @anchors.add_change(cell, @ledger.this_frame) }
   }
 
   true
@@ -140,7 +142,7 @@ pub simd fn Collapse.fill_row(edit self, edit cells: Cells, row: Row, material: 
     if twins > 0 {
       cells.copy_to_twins(cell, twins)
       if material is not none {
-        @anchors.add_changes(cell, words.between(1, twins), @express.ledger.cause)
+        @anchors.add_changes(cell, words.between(1, twins), @ledger.this_frame)
       }
     }
 
@@ -215,7 +217,7 @@ pub simd fn Collapse.step(
   }
 
   if @express.is_landing() or @landing is not none or not @is_caught_up() {
-    if may_overtake { @express.end_step(budget) }
+    if may_overtake { @express.end_step(budget, edit @ledger) }
     return small
   }
 
@@ -236,6 +238,7 @@ inline fn Collapse.release(edit self, grid: Grid, budget: Int) -> List<Piece> {
 
   var pieces = @fall.release()
   @express.clear(budget)
+  @ledger.clear()
   if not @fall.has_begun() { return pieces }
 
   pieces.retain(piece => piece.block_count > 0)
@@ -252,12 +255,12 @@ inline fn Collapse.release(edit self, grid: Grid, budget: Int) -> List<Piece> {
 inline fn Collapse.decide(edit self, edit cells: Cells, edit fuel: Int) {
   claim cells.blocks == old cells.blocks
 
-  @anchors.run(edit cells, edit fuel, edit @levels, edit @fall, edit @express.ledger)
-  @levels.run(edit cells, edit fuel, edit @fall, edit @express.ledger)
+  @anchors.run(edit cells, edit fuel, edit @levels, edit @fall, edit @ledger)
+  @levels.run(edit cells, edit fuel, edit @fall, edit @ledger)
 
   // Nothing is taken for loose while an edit or a landing has yet to be followed up.
   prove fuel <= 0 or (@anchors.are_exact() and @levels.are_exact())
-  @fall.run(cells, edit fuel, edit @express.ledger)
+  @fall.run(cells, edit fuel, edit @ledger)
 }
 
 // Gives the express lane its share of a step, and returns the pieces that it releases.
@@ -269,7 +272,7 @@ fn Collapse.overtake(edit self, edit cells: Cells, edit fuel: Int, budget: Int) 
   @express.land(edit cells, edit fuel, edit @anchors)
   if @express.is_landing() { return [] }
 
-  pieces = @express.run(edit cells, edit fuel, budget, (edit stored, cell) => {
+  pieces = @express.run(edit cells, edit fuel, budget, edit @ledger, (edit stored, cell) => {
     landing = @landing else return 0
     landing.uncover(edit @fall, edit stored, cell, edit @anchors)
   })

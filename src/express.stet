@@ -39,7 +39,6 @@ pub type Express {
   // The same, less the upkeep. This has no cap, since many frames' upkeep may come due at once.
   savings: Int = 0,
   left_over: Int = 0,  // Of the last step's budget, after its upkeep.
-  pub ledger: Ledger = Ledger(),
 
   plan_cost: Int = 0,  // So far.
 }
@@ -56,17 +55,17 @@ pub inline fn Express.is_due(self) -> Bool { @steps_behind >= small_steps }
 pub inline fn Express.add_edit(edit self, row: Row) { @scout.edits.add(row) }
 
 // This has to be called for each step that leaves the main stages behind.
-pub fn Express.end_step(edit self, budget: Int) {
-  @take_up_changes(budget)
+pub fn Express.end_step(edit self, budget: Int, edit ledger: Ledger) {
+  @take_up_changes(budget, edit ledger)
   @steps_behind += 1
   @credit = min(@credit.saturating_add(budget), small_units(budget))
-  @left_over = @ledger.end_step(budget)
+  @left_over = ledger.end_step(budget)
   @savings = @savings.saturating_add(@left_over)
   @scout.end_step(small_units(budget))
 }
 
-fn Express.take_up_changes(edit self, budget: Int) {
-  @ledger.add_edited_cells(@scout.take_up_changes(small_units(budget)))
+fn Express.take_up_changes(edit self, budget: Int, edit ledger: Ledger) {
+  ledger.add_edited_cells(@scout.take_up_changes(small_units(budget)))
 }
 
 inline fn Express.pay(edit self, units: Int) {
@@ -84,7 +83,6 @@ pub inline fn Express.give_way(edit self) {
 pub inline fn Express.clear(edit self, budget: Int) {
   @give_way()
   @savings = 0
-  @ledger.clear()
   @scout.clear()
   @scout.edits.keep_at_least(small_units(budget))
   if @fall.has_begun() { @fall.abandon() }
@@ -97,13 +95,14 @@ pub fn Express.run(
   edit cells: Cells,
   edit fuel: Int,
   budget: Int,
+  edit ledger: Ledger,
   uncover: fn(edit Cells, Cell) -> Size,
 ) -> List<Piece> {
   claim have_same_counts(old cells.blocks, cells.blocks)
   claim fuel <= old fuel
     and scout.units_done() + fall.units_done() <= max(old fuel, 0) - max(fuel, 0)
 
-  @take_up_changes(budget)
+  @take_up_changes(budget, edit ledger)
 
   // A landing may have left the lane in debt. It can still afford a quarter, since landing a piece
   // costs no more than finding and planning it.
@@ -111,7 +110,7 @@ pub fn Express.run(
   share = min(fuel, max(half, @left_over.clamp(0, budget) / 4))
   var left = share, pieces = List<Piece>()
   @find_pieces(edit cells, edit left, budget, uncover)
-  if left > 0 and not @scout.found.is_empty() { @plan(cells, edit left, budget) }
+  if left > 0 and not @scout.found.is_empty() { @plan(cells, edit left, budget, edit ledger) }
   if @fall.has_begun() and @fall.is_planned() {
     pieces = @release(cells.grid)
     left -= @fall.members.size  // That's for telling the scout and the main stages of it.
@@ -165,7 +164,7 @@ fn Express.has_time_to_spare(self, spent: Int, budget: Int) -> Bool {
   has_plenty or spent <= budget / 8 * 3
 }
 
-fn Express.plan(edit self, cells: Cells, edit fuel: Int, budget: Int) {
+fn Express.plan(edit self, cells: Cells, edit fuel: Int, budget: Int, edit ledger: Ledger) {
   claim fuel <= old fuel and fall.units_done() <= max(old fuel, 0) - max(fuel, 0)
 
   if not @fall.has_begun() {
@@ -175,7 +174,7 @@ fn Express.plan(edit self, cells: Cells, edit fuel: Int, budget: Int) {
   }
 
   at_start = fuel
-  @fall.run(cells, edit fuel, edit @ledger)
+  @fall.run(cells, edit fuel, edit ledger)
   @plan_cost += at_start - fuel
 
   // A few blocks may have so much air to be looked through that they'd block the lane. The main

@@ -13,7 +13,7 @@ part proofs/fall
 
 import ./drops { Drops, PieceId }
 import ./grid { Cell, Grid, Patch, Row, units_to_pass }
-import ./ledger { Cause, Ledger, big_work }
+import ./ledger { Cause, Ledger, untracked }
 import ./owners { Owner, Owners }
 import ./piece { Mask, Piece, Position, with_materials }
 import ./table { Dense, Layout }
@@ -94,7 +94,7 @@ inline fn Fall.add_group(edit self) -> ignorable PieceId {
 }
 
 // This has to be called for each cell that may have new loose blocks.
-pub inline fn Fall.add_loose(edit self, cell: Cell, cause: Cause = big_work) {
+pub inline fn Fall.add_loose(edit self, cell: Cell, cause: Cause = untracked) {
   @loose.add(cell, cause)
 }
 

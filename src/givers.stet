@@ -1,7 +1,7 @@
 // Blocks that are waiting to pass their support on. The highest level comes out first, so a block
 // is raised straight to its final level, and not once for each of its paths.
 import ./grid { Cell, Patch }
-import ./ledger { Cause, big_work }
+import ./ledger { Cause, untracked }
 import ./materials { Level }
 import ./queue { Queue }
 
@@ -14,14 +14,14 @@ pub type Givers {
   in_order: Queue<Giver> = Queue(),
   last_level: Level = 0,  // That of the newest one in the queue.
   out_of_order: Heap<Giver> = Heap(),
-  pub readonly cause: Cause = big_work,  // That of the blocks that came out last.
+  pub readonly cause: Cause = untracked,  // That of the blocks that came out last.
 }
 
 pub fn Givers.new() -> Givers { Givers {} }
 
 pub inline fn Givers.is_empty(self) -> Bool { @in_order.is_empty() and @out_of_order.is_empty() }
 
-pub inline fn Givers.push(edit self, patch: Patch, level: Level, cause: Cause = big_work) {
+pub inline fn Givers.push(edit self, patch: Patch, level: Level, cause: Cause = untracked) {
   giver = Giver { bits: patch.bits, cell: patch.cell, level: u32(level), cause }
   if @in_order.is_empty() or level <= @last_level {
     @in_order.push(giver)

@@ -8,8 +8,9 @@
 // after 18 minutes at 60 frames a second, and work that's older then counts as new.
 pub type Cause = u16
 
-// A landing, or whatever left the main stages behind for the whole of the first batch.
-pub const big_work: Cause = 0
+// The cause of work that's never upkeep, whatever its size. That's a landing, or an edit that's
+// made before the main stages have been behind for a whole batch, as any is in a world at rest.
+pub const untracked: Cause = 0
 
 // Frames are judged in batches, so a heavy one still fits if those around it are light.
 const batch_size = 3
@@ -23,7 +24,7 @@ inline fn Batch.excess(self) -> Int { max(max(@cost, @edited_cells) - @budget, 0
 inline fn Batch.upkeep(self) -> Int { max(min(@cost, @budget - @excess()), 0) }
 
 pub type Ledger {
-  pub readonly cause: Cause = big_work,  // That of the edits that are being made now.
+  pub readonly this_frame: Cause = untracked,  // That of the edits that are being made now.
   frame: Int = 0,
   batches: List<Batch> = [],
   upkeep: Int = 0,  // In this step.
@@ -33,7 +34,7 @@ pub fn Ledger.new() -> Ledger { Ledger {} }
 
 // There mustn't be any work left that has a cause.
 pub inline fn Ledger.clear(edit self) {
-  @cause = big_work
+  @this_frame = untracked
   @frame = 0
   @upkeep = 0
 }
@@ -45,11 +46,11 @@ pub inline fn Ledger.charge(edit self, cause: Cause, units: Int) {
 // Each edited cell would cost a world at rest a unit. Here it may cost nothing, if it was waiting
 // to be followed up anyway.
 pub fn Ledger.add_edited_cells(edit self, count: Int) {
-  @update(@cause, (edit batch) => { batch.edited_cells += count })
+  @update(@this_frame, (edit batch) => { batch.edited_cells += count })
 }
 
 inline fn Ledger.update(edit self, cause: Cause, change: fn(edit Batch)) {
-  if cause == big_work { return }
+  if cause == untracked { return }
   edit batch = @batches[cause / batch_size]
   @upkeep -= batch.upkeep()
   change(edit batch)
@@ -58,17 +59,17 @@ inline fn Ledger.update(edit self, cause: Cause, change: fn(edit Batch)) {
 
 // Whether a frame's edits fit the budget, by what they've cost so far.
 pub fn Ledger.is_upkeep(self, cause: Cause) -> Bool {
-  cause != big_work and @batches[cause / batch_size].excess() == 0
+  cause != untracked and @batches[cause / batch_size].excess() == 0
 }
 
 // Returns what a step's upkeep has left of its budget. That may be more than all of it, if earlier
 // work has turned out to be big.
 pub fn Ledger.end_step(edit self, budget: Int) -> Int {
   batch_budget = budget.saturating_mul(batch_size)
-  @update(@cause, (edit batch) => { batch.budget = max(batch.budget, batch_budget) })
+  @update(@this_frame, (edit batch) => { batch.budget = max(batch.budget, batch_budget) })
 
   @frame = if @frame + 1 < Cause.max_value() { @frame + 1 } else { batch_size }
-  if @frame >= batch_size { @cause = Cause(@frame) }
+  if @frame >= batch_size { @this_frame = Cause(@frame) }
   if @frame % batch_size == 0 {
     batch = Batch { budget: batch_budget }
     @batches.grow_to(@frame / batch_size + 1, batch)

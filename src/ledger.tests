@@ -6,7 +6,7 @@ fn behind(budget: Int) -> Ledger {
 
 test "edits are upkeep until they cost three steps, and not at all once they cost six" {
   var ledger = behind(100)
-  cause = ledger.cause
+  cause = ledger.this_frame
   left_over = List.filled_by(8, _ => {
     ledger.charge(cause, 100)
     ledger.end_step(100)
@@ -18,7 +18,7 @@ test "edits are upkeep until they cost three steps, and not at all once they cos
 test "steady edits are still upkeep once the causes have come round again" {
   var ledger = behind(100)
   for _ in 0..140_000 {
-    ledger.charge(ledger.cause, 99)
+    ledger.charge(ledger.this_frame, 99)
     expect ledger.end_step(100) == 1
   }
 }

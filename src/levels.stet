@@ -11,7 +11,7 @@
 import ./fall { Fall }
 import ./givers { Givers }
 import ./grid { Cell, Grid, Patch }
-import ./ledger { Cause, Ledger, big_work }
+import ./ledger { Cause, Ledger, untracked }
 import ./materials { Level, after_crossing }
 import ./queue { Queue }
 import ./table { Dense, Layout }
@@ -29,7 +29,7 @@ pub type Levels<L: Layout = Dense> {
   doubted: Queue<Doubt> = Queue(),
   asking: Worklist<L>,
   giving: Givers = Givers(),
-  pub cause: Cause = big_work,  // That of the work that's added from now on.
+  pub cause: Cause = untracked,  // That of the work that's added from now on.
   repeats: Size = 0,  // The work in this turn that one level and one material wouldn't need.
 }
 

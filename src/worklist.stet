@@ -1,7 +1,7 @@
 // A set of cells that are waiting to be looked at. A cell is listed once however often it's added.
 // They come out a page of 64 at a time, oldest page first, which keeps neighbors together.
 import ./grid { Cell, Grid }
-import ./ledger { Cause, big_work }
+import ./ledger { Cause, untracked }
 import ./queue { Queue }
 import ./table { Dense, Layout, Table }
 import ./words
@@ -10,9 +10,9 @@ pub type Worklist<L: Layout = Dense> {
   pages: Table<u64, L>,
   queue: Queue<u32> = Queue(),  // Every page that isn't empty is here, and the first one isn't.
 
-  // Why each cell was listed, for the pages that have any but big work.
+  // Why each cell was listed, for the pages that have any that's tracked.
   causes: Map<u32, [Cause; 64]> = Map(),
-  pub readonly cause: Cause = big_work,  // That of the cell that came out last.
+  pub readonly cause: Cause = untracked,  // That of the cell that came out last.
 }
 
 pub fn Worklist.new(grid: Grid) -> Worklist<L> {
@@ -27,7 +27,7 @@ pub inline fn Worklist.has(self, cell: Cell) -> Bool {
 
 pub inline fn Worklist.prefetch(self, cell: Cell) { @pages.prefetch(cell >> 6) }
 
-pub inline fn Worklist.add(edit self, cell: Cell, cause: Cause = big_work) {
+pub inline fn Worklist.add(edit self, cell: Cell, cause: Cause = untracked) {
   @add_to_page(cell >> 6, u64(1) << (cell & 63), cause)
 }
 
@@ -35,12 +35,12 @@ inline fn Worklist.add_to_page(edit self, number: u32, mask: u64, cause: Cause) 
   page = @pages.get(number)
   @pages.set(number, page | mask)
   if page == 0 { @queue.push(number) }
-  if cause != big_work { @set_causes(number, mask & ~page, cause) }
+  if cause != untracked { @set_causes(number, mask & ~page, cause) }
 }
 
 fn Worklist.set_causes(edit self, number: u32, mask: u64, cause: Cause) {
   if mask == 0 { return }
-  edit causes = @causes.get_or_insert_by(number, () => [big_work; 64])
+  edit causes = @causes.get_or_insert_by(number, () => [untracked; 64])
   var rest = mask
   while rest != 0 {
     causes[rest.trailing_zeros()] = cause
@@ -49,14 +49,14 @@ fn Worklist.set_causes(edit self, number: u32, mask: u64, cause: Cause) {
 }
 
 fn Worklist.take_cause(edit self, number: u32, bit: Int) -> Cause {
-  edit causes = @causes.get(number) else return big_work
-  replace(edit causes[bit], big_work)
+  edit causes = @causes.get(number) else return untracked
+  replace(edit causes[bit], untracked)
 }
 
 pub inline fn Worklist.pop(edit self) -> Cell? {
   number = try @queue.peek()
   page = @pages.get(number)
-  @cause = if @causes.is_empty() { big_work } else { @take_cause(number, page.trailing_zeros()) }
+  @cause = if @causes.is_empty() { untracked } else { @take_cause(number, page.trailing_zeros()) }
   @set_page(number, page & (page - 1))
   number * 64 + u32(page.trailing_zeros())
 }
@@ -76,7 +76,7 @@ inline fn Worklist.set_page(edit self, number: u32, page: u64) {
 }
 
 // Adds the cell at `first + n` for each bit n of a mask.
-pub inline fn Worklist.add_many(edit self, first: Cell, mask: u64, cause: Cause = big_work) {
+pub inline fn Worklist.add_many(edit self, first: Cell, mask: u64, cause: Cause = untracked) {
   low = mask <<% (first & 63)
   if low != 0 { @add_to_page(first >> 6, low, cause) }
   high = mask.rotate_left(first & 63) & ~low
