@@ -3,6 +3,7 @@
 // The anchors lag behind the world, and catch up one changed cell at a time. They're exact once no
 // changes are left. Between races, every anchored block is joined to the ground through others, if
 // those that have been dug and not yet followed up are counted.
+import ./bills { Bill }
 import ./fall { Fall }
 import ./grid { Cell, Grid, Patch, Row }
 import ./ledger { Cause, Ledger, untracked }
@@ -22,9 +23,7 @@ pub fn Anchors.new(grid: Grid) -> Anchors<L> {
 pub inline fn Anchors.are_exact(self) -> Bool { @changed.is_empty() and @race.is_over() }
 
 // This has to be called for each cell that's edited.
-pub inline fn Anchors.add_change(edit self, cell: Cell, cause: Cause = untracked) {
-  @changed.add(cell, cause)
-}
+pub inline fn Anchors.add_change(edit self, cell: Cell, cause: Cause) { @changed.add(cell, cause) }
 
 // The same, for the cell at `first + n` for each bit n of a mask.
 pub inline fn Anchors.add_changes(edit self, first: Cell, mask: u64, cause: Cause) {
@@ -51,26 +50,22 @@ pub simd fn Anchors.run(
   while fuel > 0 {
     invariant units_done() <= max(old fuel, 0) - max(fuel, 0)
 
-    var cost = 1
     if @race.is_running() {
-      cost = @race.take_turn(cells)
+      Bill(@race.cause).pay(@race.take_turn(cells), edit fuel, edit ledger)
     } else if @race.next_parted() is some(parted) {
-      cost = parted.length()
-      unanchor(edit cells, parted, edit levels)
+      unanchor(edit cells, parted, edit levels, @race.cause)
       if @race.has_swept() {
-        @add_changes(parted.first, words.between(0, parted.length() - 1), @changed.cause)
+        @add_changes(parted.first, words.between(0, parted.length() - 1), @race.cause)
       }
-    } else {
-      last_cause = @changed.cause
-      cell = @changed.pop() else return @race.forget_costs()
-      if @changed.cause != last_cause { @race.end_frame(ledger.is_upkeep(last_cause)) }
-      levels.cause = @changed.cause
-      cost += @follow_up(edit cells, cell, edit levels, edit fall)
-      cost += levels.take_surcharge()
-    }
 
-    fuel -= cost
-    ledger.charge(@changed.cause, cost)
+      Bill(@race.cause).pay(parted.length(), edit fuel, edit ledger)
+    } else {
+      (cell, cause) = @changed.pop() else return @race.forget_costs()
+      @race.turn_to(cause, ledger)
+      var bill = Bill(cause)
+      twins = @follow_up(edit cells, cell, edit levels, edit fall, edit bill)
+      bill.pay(1 + twins, edit fuel, edit ledger)
+    }
   }
 }
 
@@ -79,13 +74,18 @@ pub spec fn units_done() -> Int {
   Race.take_turn.calls.size + unanchor.calls.size + Anchors.follow_up.calls.size
 }
 
-inline fn unanchor<L: Layout>(edit cells: any Terrain, row: Row, edit levels: Levels<L>) {
+inline fn unanchor<L: Layout>(
+  edit cells: any Terrain,
+  row: Row,
+  edit levels: Levels<L>,
+  cause: Cause,
+) {
   for n in row.first..=row.last {
     cell = Cell(n)
     cells.unsupport(cell, row.bits)
     cells.tidy(cell)
-    levels.doubt_around(cells, cell, row.bits)
-    levels.ask(cell)
+    levels.doubt_around(cells, cell, row.bits, cause)
+    levels.ask(cell, cause)
   }
 }
 
@@ -96,12 +96,13 @@ inline fn Anchors.follow_up(
   cell: Cell,
   edit levels: Levels<L>,
   edit fall: Fall<L>,
+  edit bill: Bill,
 ) -> Int {
   claim cells.stored() == (old cells).stored() and result >= 0
 
   if cells.is_noted(cell) {
-    if not @make_cuts(edit cells, cell, edit levels) {
-      @changed.add(cell, @changed.cause)
+    if not @make_cuts(edit cells, cell, edit levels, bill.cause) {
+      @changed.add(cell, bill.cause)
       return 0
     }
 
@@ -110,9 +111,9 @@ inline fn Anchors.follow_up(
     changed = repainted | (cells.carried(cell) & ~cells.solid(cell))
     if changed != 0 {
       cells.unsupport(cell, changed & cells.carried(cell))
-      levels.doubt_around(cells, cell, changed)
+      levels.doubt_around(cells, cell, changed, bill.cause)
       if repainted != 0 {
-        @offer(cells, cell, 0, repainted & cells.anchored(cell), edit levels)
+        @offer(cells, cell, 0, repainted & cells.anchored(cell), edit levels, edit bill)
       }
     }
   }
@@ -126,7 +127,7 @@ inline fn Anchors.follow_up(
       for n in 0..=twins { fall.disturb(Cell(cell + n), held) }
     }
 
-    @offer(cells, cell, twins, held, edit levels)
+    @offer(cells, cell, twins, held, edit levels, edit bill)
   }
 
   cells.tidy(cell)
@@ -135,10 +136,10 @@ inline fn Anchors.follow_up(
 
   // While the stages are behind, an edit mustn't cost three units in place of one just for sharing
   // its cell with a doomed piece.
-  if @changed.cause == untracked or touches_support(cells, Patch { cell, bits: loose }) {
-    levels.ask(cell)
+  if bill.cause == untracked or touches_support(cells, Patch { cell, bits: loose }) {
+    levels.ask(cell, bill.cause)
   } else if (loose & ~fall.in_pieces(cell)) != 0 {
-    fall.add_loose(cell, @changed.cause)
+    fall.add_loose(cell, bill.cause)
   }
 
   twins
@@ -157,6 +158,7 @@ inline fn Anchors.make_cuts(
   edit cells: any Terrain,
   cell: Cell,
   edit levels: Levels<L>,
+  cause: Cause,
 ) -> Bool {
   var stale = cells.stale_anchors(cell)
   while stale != 0 {
@@ -165,7 +167,7 @@ inline fn Anchors.make_cuts(
     links = cells.links(cell) & cut.bits
     needs_race = not is_bypassed(cells, cut)
     cells.unsupport(cell, cut.bits)
-    levels.doubt_around(cells, cell, cut.bits)
+    levels.doubt_around(cells, cell, cut.bits, cause)
     if needs_race {
       @race.start(cells, cut, links)
       return false
@@ -226,20 +228,29 @@ inline fn Anchors.offer(
   twins: Int,
   bits: u64,
   edit levels: Levels<L>,
+  edit bill: Bill,
 ) {
-  (row, last) = (Cell(cells.grid().width + 1), Cell(cell + twins))
+  (row, last, cause) = (Cell(cells.grid().width + 1), Cell(cell + twins), bill.cause)
   var carried: u64 = 0
-  cells.grid().each_end(cell, bits, (other, end) => { _ = @wake(cells, other, twins, end) })
-  carried |= @wake(cells, cell - 1, 0, bits) | @wake(cells, last + 1, 0, bits)
-  carried |= @wake(cells, cell - row, twins, bits) | @wake(cells, cell + row, twins, bits)
+  cells.grid().each_end(cell, bits, (other, end) => { _ = @wake(cells, other, twins, end, cause) })
+  carried |= @wake(cells, cell - 1, 0, bits, cause) | @wake(cells, last + 1, 0, bits, cause)
+  carried |= @wake(cells, cell - row, twins, bits, cause)
+    | @wake(cells, cell + row, twins, bits, cause)
   if carried == 0 { return }
-  for n in 0..=twins { levels.give(cells, Cell(cell + n), carried) }
+  for n in 0..=twins { levels.give(cells, Cell(cell + n), carried, edit bill) }
 }
 
 // Has a cell, and some more after it, look for support again if any of some blocks are unanchored.
 // Returns which of them are carried, since those won't ask for more by themselves.
-inline fn Anchors.wake(edit self, cells: any Terrain, first: Cell, more: Int, bits: u64) -> u64 {
+inline fn Anchors.wake(
+  edit self,
+  cells: any Terrain,
+  first: Cell,
+  more: Int,
+  bits: u64,
+  cause: Cause,
+) -> u64 {
   (waking, carried) = cells.find_unanchored(first, more + 1, bits)
-  @changed.add_many(first, waking, @changed.cause)
+  @changed.add_many(first, waking, cause)
   carried
 }

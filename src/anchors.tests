@@ -25,7 +25,7 @@ fn Rig.fill(edit self, x: Int, z: Int, low: Int, high: Int, material: Material?)
   for y in low..high {
     (cell, bit) = (@cell_at(x, y, z), words.between(y & 63, y & 63))
     if material is some(solid) { @cells.put(cell, bit, solid) } else { @cells.remove(cell, bit) }
-    @anchors.add_change(cell)
+    @anchors.add_change(cell, untracked)
   }
 }
 

@@ -14,7 +14,7 @@ import ./express { Express }
 import ./fall { Fall, Pace }
 import ./grid { Cell, Grid, Patch, Row }
 import ./landing { Landing }
-import ./ledger { Ledger }
+import ./ledger { Ledger, untracked }
 import ./levels { Levels }
 import ./materials { Material }
 import ./piece { Piece, Position }
@@ -286,7 +286,9 @@ fn Collapse.overtake(edit self, edit cells: Cells, edit fuel: Int, budget: Int) 
 fn Collapse.report(edit self, cells: Cells, pieces: [Piece]) {
   leaving = pieces.flat_map(piece => piece.masks.map(mask => cells.grid.patch_of(mask)))
   for patch in leaving {
-    if (cells.supported(patch.cell) & patch.bits) != 0 { @anchors.add_change(patch.cell) }
+    if (cells.supported(patch.cell) & patch.bits) != 0 {
+      @anchors.add_change(patch.cell, untracked)
+    }
   }
 
   if @landing is none { @fall.give_up(leaving) }

@@ -38,6 +38,7 @@ pub type Fall<L: Layout = Dense> {
   // What the flood reached, for each piece in turn. A cell is listed again if it's reached again.
   pub readonly members: List<Row> = [],
   groups: List<Group> = [],
+  flood_cause: Cause = untracked,  // That of the newest piece, whose flood may take many steps.
 
   // How far each pass has got.
   flooded: Size = 0,
@@ -94,9 +95,7 @@ inline fn Fall.add_group(edit self) -> ignorable PieceId {
 }
 
 // This has to be called for each cell that may have new loose blocks.
-pub inline fn Fall.add_loose(edit self, cell: Cell, cause: Cause = untracked) {
-  @loose.add(cell, cause)
-}
+pub inline fn Fall.add_loose(edit self, cell: Cell, cause: Cause) { @loose.add(cell, cause) }
 
 // This has to be called when blocks are built or get support. A stop is still a stop after that.
 pub inline fn Fall.disturb(edit self, cell: Cell, bits: u64) {
@@ -196,13 +195,13 @@ pub simd fn Fall.run(edit self, cells: any Terrain, edit fuel: Int, edit ledger:
       cost = @forget_member()
     } else if @flooded < @members.size {
       cost = @flood(cells)
-      ledger.charge(@loose.cause, 2 * cost)  // That's for measuring it too.
-    } else if @loose.pop() is some(cell) {
-      ledger.charge(@loose.cause, 1)
-      @start_piece(cells, cell)
+      ledger.charge(@flood_cause, 2 * cost)  // That's for measuring it too.
+    } else if @loose.pop() is some((cell, cause)) {
+      ledger.charge(cause, 1)
+      @start_piece(cells, cell, cause)
     } else if @measured < @members.size {
       cost = @measure_member(cells)
-    } else if @built_in.pop() is some(column) {
+    } else if @built_in.pop() is some((column, _)) {
       cost += @measure_again(cells, column)
     } else {
       @drops.advance()
@@ -241,11 +240,12 @@ pub inline fn Fall.release(edit self) -> List<Piece> {
 }
 
 // Starts a piece at a cell's lowest loose run that isn't in one yet, if there is any.
-inline fn Fall.start_piece(edit self, cells: any Terrain, cell: Cell) {
+inline fn Fall.start_piece(edit self, cells: any Terrain, cell: Cell, cause: Cause) {
   unclaimed = cells.loose(cell) & ~@in_pieces(cell)
   if unclaimed == 0 { return }
 
-  if unclaimed != lowest_run(unclaimed) { @loose.add(cell, @loose.cause) }
+  if unclaimed != lowest_run(unclaimed) { @loose.add(cell, cause) }
+  @flood_cause = cause
   @add_group()
   @add_member(cells, cell, lowest_run(unclaimed), cells.loose(cell))
 }

@@ -26,7 +26,7 @@ fn SideView.edit_block(edit self, x: Int, y: Int, symbol: u8) {
 
   if symbol == '.' { @cells.remove(cell, bit) } else { @cells.put(cell, bit, 0) }
   if symbol == '#' { @cells.anchor(cell, bit) }
-  if symbol == 'o' { @fall.add_loose(cell) }
+  if symbol == 'o' { @fall.add_loose(cell, untracked) }
 }
 
 fn Fall.plan(edit self, cells: Cells, edit fuel: Int) {

@@ -30,8 +30,8 @@ pub fn Flood.next(edit self) -> Patch? {
   loop {
     if @at_level.is_empty() {
       @level = @lower.highest_level()
-      while @lower.highest_level() == @level and @lower.pop() is some(patch) {
-        @at_level.push(patch)
+      while @lower.highest_level() == @level and @lower.pop() is some(giver) {
+        @at_level.push(giver.patch())
       }
     }
 

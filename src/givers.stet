@@ -5,7 +5,9 @@ import ./ledger { Cause, untracked }
 import ./materials { Level }
 import ./queue { Queue }
 
-data Giver { bits: u64, cell: Cell, level: u32, cause: Cause }
+pub data Giver { bits: u64, cell: Cell, level: u32, cause: Cause }
+
+pub inline fn Giver.patch(self) -> Patch { Patch { cell: @cell, bits: @bits } }
 
 fn is_higher(a: Giver, b: Giver) -> Bool { a.level > b.level }
 
@@ -14,7 +16,6 @@ pub type Givers {
   in_order: Queue<Giver> = Queue(),
   last_level: Level = 0,  // That of the newest one in the queue.
   out_of_order: Heap<Giver> = Heap(),
-  pub readonly cause: Cause = untracked,  // That of the blocks that came out last.
 }
 
 pub fn Givers.new() -> Givers { Givers {} }
@@ -31,15 +32,13 @@ pub inline fn Givers.push(edit self, patch: Patch, level: Level, cause: Cause = 
   }
 }
 
-pub inline fn Givers.pop(edit self) -> Patch? {
+pub inline fn Givers.pop(edit self) -> Giver? {
   claim (result is none) == (old self).is_empty()
   claim result is not none or @is_empty()
 
   is_queued = @in_order.peek() is some(first)
     and (@out_of_order.peek() is not some(top) or not is_higher(top, first))
-  giver = try if is_queued { @in_order.pop() } else { @out_of_order.pop(is_higher) }
-  @cause = giver.cause
-  Patch { cell: giver.cell, bits: giver.bits }
+  if is_queued { @in_order.pop() } else { @out_of_order.pop(is_higher) }
 }
 
 // The level of the blocks that come out next, or 0 if there are none.

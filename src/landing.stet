@@ -8,6 +8,7 @@ import ./cells { Cells }
 import ./drops { PieceId }
 import ./fall { Fall, stop }
 import ./grid { Cell, Grid, Patch, Row, units_to_pass }
+import ./ledger { untracked }
 import ./materials { Material }
 import ./piece { Piece, Position }
 import ./regions { Region }
@@ -233,7 +234,7 @@ pub inline fn Landing.land(
       last_top = layer * 64 + moving.bit_width()
       cells.lower(cell, moving, drop)
       for part in cells.grid.lowered(cell, moving, drop) {
-        if part.bits != 0 { anchors.add_change(part.cell) }
+        if part.bits != 0 { anchors.add_change(part.cell, untracked) }
       }
     }
 

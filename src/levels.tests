@@ -1,4 +1,5 @@
 import ./cells { Cells }
+import ./ledger { untracked }
 import ./materials { Reach }
 
 // A row of blocks at y = 1. A digit is a block with that reach, # has no limit, and | is an
@@ -14,7 +15,7 @@ fn Row.new(symbols: Str) -> Row {
     if symbol == ' ' { continue }
     cell = grid.column_at(x, 0)
     row.cells.put(cell, if symbol == '|' { 0b11 } else { 0b10 }, u16(symbol.to_digit(10) else 10))
-    if symbol == '|' { row.cells.anchor(cell, 0b11) } else { row.levels.ask(cell) }
+    if symbol == '|' { row.cells.anchor(cell, 0b11) } else { row.levels.ask(cell, untracked) }
   }
 
   row.catch_up()
@@ -33,7 +34,7 @@ fn Row.dig(edit self, x: Int) -> ignorable Int {
   cell = @cells.grid.column_at(x, 0)
   @cells.remove(cell, 0b10)
   @cells.unsupport(cell, 0b10)
-  @levels.doubt_around(@cells, cell, 0b10)
+  @levels.doubt_around(@cells, cell, 0b10, untracked)
   @catch_up()
 }
 

@@ -5,7 +5,7 @@ import ./collapse { Collapse }
 import ./draft { Draft }
 import ./fall { Fall }
 import ./inquiry { Inquiry }
-import ./ledger { Ledger }
+import ./ledger { Ledger, untracked }
 import ./levels { Levels }
 import ./materials { Material }
 import ./piece { Piece, Position }
@@ -64,7 +64,9 @@ fn rehearse(cells: Cells, edits: [Edit], edit fall: Fall<Sparse>, edit fuel: Int
       if fuel <= 0 { fail OutOfFuel {} }
       fuel -= 1
       patch = region.patch_to_fill(cells.grid, n)
-      if draft.fill(patch.cell, patch.bits, change.material) { anchors.add_change(patch.cell) }
+      if draft.fill(patch.cell, patch.bits, change.material) {
+        anchors.add_change(patch.cell, untracked)
+      }
     }
   }
 

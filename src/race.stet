@@ -11,6 +11,7 @@
 // that they can reach above the ground. All of that is handed out, to be anchored afresh, which
 // deals with every cut in it at once. A sweep is given up if the structure turns out too large.
 import ./grid { Cell, Grid, Patch, Row }
+import ./ledger { Cause, Ledger, untracked }
 import ./owners { Owners }
 import ./table { Dense, Layout }
 import ./terrain { Terrain }
@@ -43,7 +44,8 @@ pub type Race<L: Layout = Dense> {
   has_seen_ground: Bool = false,
   next_turn: Size = 0,
   stage: Stage = :racing,
-  length: Int = 0,  // How many cells this race has flooded.
+  length: Int = 0,                        // How many cells this race has flooded.
+  pub readonly cause: Cause = untracked,  // That of its cut, since it may take many steps.
 
   // What the long races have cost since the anchors were exact or a sweep was finished, and what
   // that has to come to before a sweep is tried again.
@@ -68,12 +70,13 @@ pub inline fn Race.forget_costs(edit self) {
   @costs_before_frame = (0, 0)
 }
 
-// Says that the next cut is from another frame. Races that fit their own frame's budget are no
-// reason to sweep in a later one, or upkeep that had been put off would cost more than it does at
-// rest.
-pub fn Race.end_frame(edit self, was_upkeep: Bool) {
-  if was_upkeep { (@spent, @next_sweep_at) = @costs_before_frame }
+// Says which frame the next cuts are from. Races that fit their own frame's budget are no reason to
+// sweep in a later one, or upkeep that had been put off would cost more than it does at rest.
+pub inline fn Race.turn_to(edit self, cause: Cause, ledger: Ledger) {
+  if cause == @cause { return }
+  if ledger.is_upkeep(@cause) { (@spent, @next_sweep_at) = @costs_before_frame }
   @costs_before_frame = (@spent, @next_sweep_at)
+  @cause = cause
 }
 
 // Starts a search from each run that a cut was joined to. The cut is one run of a cell, whose

@@ -151,8 +151,8 @@ pub fn Survey.spread(edit self, edit fuel: Int) fails OutOfFuel {
   loop {
     invariant units_done() <= max(old fuel, 0) - max(fuel, 0)
 
-    level = @offers.highest_level()
-    offer = @offers.pop() else return
+    giver = @offers.pop() else return
+    (offer, level) = (giver.patch(), Level(giver.level))
     bits = runs_through(@under(offer, level), @sketch.solid(offer.cell))
     if bits == 0 { continue }
 

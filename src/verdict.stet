@@ -69,9 +69,8 @@ inline fn Verdict.offer(edit self, cell: Cell, bits: u64, level: Level) {
 // touch them, mustn't have been changed since the verdict was begun.
 pub simd fn Verdict.advance(edit self, cells: Cells, edit area: Area) -> Outcome? {
   loop {
-    level = @givers.highest_level()
     if @givers.pop() is some(giver) {
-      if @flood(cells, edit area, giver, level) { return none }
+      if @flood(cells, edit area, giver.patch(), Level(giver.level)) { return none }
       continue
     }
 

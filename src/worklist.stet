@@ -12,7 +12,6 @@ pub type Worklist<L: Layout = Dense> {
 
   // Why each cell was listed, for the pages that have any that's tracked.
   causes: Map<u32, [Cause; 64]> = Map(),
-  pub readonly cause: Cause = untracked,  // That of the cell that came out last.
 }
 
 pub fn Worklist.new(grid: Grid) -> Worklist<L> {
@@ -53,12 +52,13 @@ fn Worklist.take_cause(edit self, number: u32, bit: Int) -> Cause {
   replace(edit causes[bit], untracked)
 }
 
-pub inline fn Worklist.pop(edit self) -> Cell? {
+// Takes out a cell, with the cause that it was first listed for.
+pub inline fn Worklist.pop(edit self) -> (Cell, Cause)? {
   number = try @queue.peek()
   page = @pages.get(number)
-  @cause = if @causes.is_empty() { untracked } else { @take_cause(number, page.trailing_zeros()) }
+  cause = if @causes.is_empty() { untracked } else { @take_cause(number, page.trailing_zeros()) }
   @set_page(number, page & (page - 1))
-  number * 64 + u32(page.trailing_zeros())
+  (number * 64 + u32(page.trailing_zeros()), cause)
 }
 
 // Removes some cells of one page, including both ends.

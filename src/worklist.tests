@@ -26,7 +26,7 @@ fn expect_each_once<L: Layout>(take list: Worklist<L>, steps: [Step]) {
         list.remove(first, last)
         expected.retain(cell => not first <= cell <= last)
       }
-      :pop => if list.pop() is some(cell) {
+      :pop => if list.pop() is some((cell, _)) {
         expect expected.has(cell)
         expected.swap_remove(cell)
       } else {
@@ -51,8 +51,8 @@ test "a cell comes out with the cause that it was first listed for" (calls: List
     if call is some((cell, cause)) {
       list.add(cell, cause % 3)
       _ = expected.get_or_insert(cell, cause % 3)
-    } else if list.pop() is some(cell) {
-      expect expected.swap_remove(cell) == list.cause
+    } else if list.pop() is some((cell, cause)) {
+      expect expected.swap_remove(cell) == cause
     }
   }
 
