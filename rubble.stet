@@ -6,8 +6,8 @@ pub module
 import ./src/blocks { count_in, have_same_counts }
 import ./src/cells { Cells }
 import ./src/collapse { Collapse }
+import ./src/descent
 import ./src/grid { Cell, Grid, Row, Side, max_blocks, max_side }
-import ./src/landing
 import ./src/materials { max_materials }
 import ./src/piece
 import ./src/preview
@@ -163,7 +163,7 @@ pub fn World.is_settled(self) -> Bool { @collapse.is_idle() }
 pub fn World.step(edit self, budget: Int = frame_budget) -> List<Piece> {
   require budget >= 0
   claim collapse.units_done() <= max(budget * (old @collapse).pace(), 0)
-  claim landing.units_done() <= budget
+  claim descent.units_done() <= budget
   claim have_same_counts(old @cells.blocks, @cells.blocks)
 
   @collapse.step(edit @cells, budget, may_overtake: true)

@@ -212,7 +212,10 @@ fn World.expect_sketched(self, blocks: [Position]) {
   grid = @cells.grid
   var sketch = Sketch(@cells)
   for block in blocks {
-    _ = @collapse.uncover(edit sketch, grid.cell_in(grid.column_at(block.x, block.z), block.y >> 6))
+    _ = @collapse.draw_around(
+      edit sketch,
+      grid.cell_in(grid.column_at(block.x, block.z), block.y >> 6),
+    )
     for (x, z) in [(0, 0), (-1, 0), (1, 0), (0, -1), (0, 1)] {
       for y in 0..=(block.y | 63) + 1 {
         place = at(block.x + x, y, block.z + z)

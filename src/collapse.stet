@@ -10,10 +10,10 @@
 import ./anchors { Anchors }
 import ./blocks { have_same_counts }
 import ./cells { Cells }
+import ./descent { Descent }
 import ./express { Express }
-import ./fall { Fall, Pace }
+import ./fall { Pace }
 import ./grid { Cell, Grid, Patch, Row }
-import ./landing { Landing }
 import ./ledger { Ledger, untracked }
 import ./levels { Levels }
 import ./materials { Material }
@@ -25,8 +25,7 @@ import ./words
 pub type Collapse {
   anchors: Anchors,
   levels: Levels,
-  fall: Fall,
-  landing: Landing? = none,
+  descent: Descent,
   express: Express,
   ledger: Ledger = Ledger(),
 }
@@ -35,7 +34,7 @@ pub fn Collapse.new(grid: Grid) -> Collapse {
   Collapse {
     anchors: Anchors(grid),
     levels: Levels(grid),
-    fall: Fall(grid),
+    descent: Descent(grid),
     express: Express(grid),
   }
 }
@@ -43,25 +42,21 @@ pub fn Collapse.new(grid: Grid) -> Collapse {
 pub inline fn Collapse.is_idle(self) -> Bool { @is_caught_up() and not @has_fall() }
 
 inline fn Collapse.is_caught_up(self) -> Bool {
-  @anchors.are_exact() and @levels.are_exact() and @fall.is_planned()
+  @anchors.are_exact() and @levels.are_exact() and @descent.fall.is_planned()
 }
 
 // The express lane's fall is always the later one.
 pub inline fn Collapse.get(self, cells: Cells, column: Cell, y: Int) -> Material? {
-  stored = try @express.stored_height(cells.grid, column, y)
-  if @landing is some(landing) {
-    landing.get(@fall, cells, column, stored)
-  } else {
-    cells.get(column, stored)
-  }
+  @descent.get(cells, column, try @express.descent.stored_height(cells.grid, column, y))
 }
 
 // Makes a sketch show what `get` does in a cell, in those that touch it, and in all that's under
 // them. This has to be called before the sketch is read or edited there. Returns what it cost.
-pub fn Collapse.uncover(self, edit sketch: Sketch, cell: Cell) -> Size {
+pub fn Collapse.draw_around(self, edit sketch: Sketch, cell: Cell) -> Size {
   grid = sketch.cells.grid
-  may_change = @landing is some(landing) and landing.may_change_around(grid, cell)
-  if not may_change and not @express.may_change_around(grid, cell) { return 0 }
+  big = @descent
+  small = @express.descent
+  if not big.may_change_around(grid, cell) and not small.may_change_around(grid, cell) { return 0 }
 
   var cost: Size = 0
   middle = grid.column_of(cell)
@@ -69,14 +64,14 @@ pub fn Collapse.uncover(self, edit sketch: Sketch, cell: Cell) -> Size {
     column = Cell(middle + offset)
     if sketch.landed.has(column) { continue }
     sketch.landed.add(column)
-    if @landing is some(landing) { cost += landing.draw(@fall, edit sketch, column) }
-    cost += @express.draw_landing(edit sketch, column)
+    cost += big.draw(edit sketch, column)
+    cost += small.draw(edit sketch, column)
   }
 
   cost
 }
 
-pub inline fn Collapse.has_fall(self) -> Bool { @fall.has_begun() or @express.is_busy() }
+pub inline fn Collapse.has_fall(self) -> Bool { @descent.fall.has_begun() or @express.is_busy() }
 
 // While there's a fall, this has to be called before a column is edited from low to high.
 pub fn Collapse.warn_fall(
@@ -87,13 +82,8 @@ pub fn Collapse.warn_fall(
   high: Int,
   is_building: Bool,
 ) {
-  @express.land_column(edit cells, column, edit @anchors)
-  @express.warn(cells.grid, column, low, high, is_building)
-  if @landing is some(landing) {
-    landing.land(edit @fall, edit cells, column, edit @anchors)
-  } else if @fall.has_begun() {
-    @fall.warn(cells.grid, column, low, high, is_building)
-  }
+  @express.warn(edit cells, column, low, high, is_building, edit @anchors)
+  @descent.warn(edit cells, column, low, high, is_building, edit @anchors)
 }
 
 // Fills some of a cell's blocks with a material, or with air for none. Returns whether that changed
@@ -171,7 +161,7 @@ pub inline fn Collapse.edit_block(
   cell = cells.grid.cell_in(column, y >> 6)
   if not @anchors.has_change(cell) {
     @levels.prefetch(cell)
-    @fall.loose.prefetch(cell)
+    @descent.fall.loose.prefetch(cell)
     cells.prefetch_note(cell)
     cells.prefetch_notes_beside(cell)
   }
@@ -182,7 +172,7 @@ pub inline fn Collapse.edit_block(
   }
 }
 
-pub fn Collapse.pace(self) -> Pace { @fall.pace }
+pub fn Collapse.pace(self) -> Pace { @descent.fall.pace }
 
 // Works until the budget is spent, there's nothing left to do, or it has some pieces to release.
 // Without `may_overtake`, a fall has everything that's loose.
@@ -194,12 +184,12 @@ pub simd fn Collapse.step(
 ) -> List<Piece> {
   claim have_same_counts(old cells.blocks, cells.blocks)
   claim units_done() <= max(budget * (old self).pace(), 0)
-  claim landing.units_done() <= max(budget, 0)
+  claim descent.units_done() <= max(budget, 0)
 
   if budget <= 0 { return [] }
 
   // The pace only hurries the work of deciding a fall, so landing gets none of the extra fuel.
-  extra = budget.saturating_mul(@fall.pace) - budget
+  extra = budget.saturating_mul(@descent.fall.pace) - budget
   var fuel = budget
   small = if may_overtake and @express.is_due() {
     @overtake(edit cells, edit fuel, budget)
@@ -208,59 +198,50 @@ pub simd fn Collapse.step(
   }
 
   // Nothing else goes on while a small fall is landing, so no stage sees it half moved.
-  if @express.is_landing() { @express.land(edit cells, edit fuel, edit @anchors) }
-  @land(edit cells, edit fuel)
+  if @express.descent.is_landing() { @express.land(edit cells, edit fuel, edit @anchors) }
+  if @descent.is_landing() { @descent.land(edit cells, edit fuel, edit @anchors) }
   if fuel > 0 {
     fuel += extra
     @decide(edit cells, edit fuel)
     fuel -= extra
   }
 
-  if @express.is_landing() or @landing is not none or not @is_caught_up() {
+  if @express.descent.is_landing() or @descent.is_landing() or not @is_caught_up() {
     if may_overtake { @express.end_step(budget, edit @ledger) }
     return small
   }
 
   // A step returns only one fall, so the lane makes way for the other in the next.
-  if not small.is_empty() and @fall.has_begun() {
+  if not small.is_empty() and @descent.fall.has_begun() {
     @express.give_way()
     return small
   }
 
   pieces = @release(cells.grid, budget)
-  @land(edit cells, edit fuel)
+  if @descent.is_landing() { @descent.land(edit cells, edit fuel, edit @anchors) }
   if small.is_empty() { pieces } else { small }
 }
 
 // Hands over everything that's loose, which may be nothing, and starts to land it.
 inline fn Collapse.release(edit self, grid: Grid, budget: Int) -> List<Piece> {
-  proved require @fall.is_planned()
+  proved require @descent.fall.is_planned()
 
-  var pieces = @fall.release()
+  pieces = @descent.release()
   @express.clear(budget)
   @ledger.clear()
-  if not @fall.has_begun() { return pieces }
-
-  pieces.retain(piece => piece.block_count > 0)
-  if pieces.is_empty() {
-    @fall.clear()
-  } else {
-    @landing = Landing(@fall, pieces)
-    @express.add_landed(grid, pieces, budget)
-  }
-
+  if not pieces.is_empty() { @express.add_landed(grid, pieces, budget) }
   pieces
 }
 
 inline fn Collapse.decide(edit self, edit cells: Cells, edit fuel: Int) {
   claim cells.blocks == old cells.blocks
 
-  @anchors.run(edit cells, edit fuel, edit @levels, edit @fall, edit @ledger)
-  @levels.run(edit cells, edit fuel, edit @fall, edit @ledger)
+  @anchors.run(edit cells, edit fuel, edit @levels, edit @descent.fall, edit @ledger)
+  @levels.run(edit cells, edit fuel, edit @descent.fall, edit @ledger)
 
   // Nothing is taken for loose while an edit or a landing has yet to be followed up.
   prove fuel <= 0 or (@anchors.are_exact() and @levels.are_exact())
-  @fall.run(cells, edit fuel, edit @ledger)
+  @descent.fall.run(cells, edit fuel, edit @ledger)
 }
 
 // Gives the express lane its share of a step, and returns the pieces that it releases.
@@ -270,11 +251,10 @@ fn Collapse.overtake(edit self, edit cells: Cells, edit fuel: Int, budget: Int) 
 
   // What's left of the last small fall lands first, so that the next needn't wait a step for it.
   @express.land(edit cells, edit fuel, edit @anchors)
-  if @express.is_landing() { return [] }
+  if @express.descent.is_landing() { return [] }
 
   pieces = @express.run(edit cells, edit fuel, budget, edit @ledger, (edit stored, cell) => {
-    landing = @landing else return 0
-    landing.uncover(edit @fall, edit stored, cell, edit @anchors)
+    @descent.land_around(edit stored, cell, edit @anchors)
   })
 
   if not pieces.is_empty() { @report(cells, pieces) }
@@ -291,22 +271,14 @@ fn Collapse.report(edit self, cells: Cells, pieces: [Piece]) {
     }
   }
 
-  if @landing is none { @fall.give_up(leaving) }
+  if @descent.is_being_planned() { @descent.fall.give_up(leaving) }
 }
 
 // How many units of work a call has done, in all of the stages.
 pub spec fn units_done() -> Int {
-  landing.units_done()
+  descent.units_done()
     + anchors.units_done()
     + levels.units_done()
     + fall.units_done()
     + scout.units_done()
-}
-
-inline fn Collapse.land(edit self, edit cells: Cells, edit fuel: Int) {
-  if edit @landing is some(landing)
-      and landing.run(edit @fall, edit cells, edit fuel, edit @anchors) {
-    @landing = none
-    @fall.clear()
-  }
 }

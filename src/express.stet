@@ -6,14 +6,12 @@
 import ./anchors { Anchors }
 import ./blocks { have_same_counts }
 import ./cells { Cells }
-import ./fall { Fall }
+import ./descent { Descent }
+import ./fall
 import ./grid { Cell, Grid, Patch, Row, units_to_pass }
-import ./landing { Landing }
 import ./ledger { Ledger }
 import ./piece { Piece }
-import ./regions { Region }
 import ./scout { Scout }
-import ./sketch { Sketch }
 import ./words
 
 // A collapse is small if the main stages would release it within this many steps. They get that
@@ -27,8 +25,7 @@ fn turn_length(budget: Int) -> Int { (budget / 64).clamp(1, 16) }
 
 pub type Express {
   scout: Scout,
-  fall: Fall,
-  landing: Landing? = none,
+  pub readonly descent: Descent,
 
   steps_behind: Int = 0,
 
@@ -43,11 +40,9 @@ pub type Express {
   plan_cost: Int = 0,  // So far.
 }
 
-pub fn Express.new(grid: Grid) -> Express { Express { scout: Scout(grid), fall: Fall(grid) } }
+pub fn Express.new(grid: Grid) -> Express { Express { scout: Scout(grid), descent: Descent(grid) } }
 
-pub inline fn Express.is_landing(self) -> Bool { @landing is not none }
-
-pub inline fn Express.is_busy(self) -> Bool { @scout.is_searching() or @is_landing() }
+pub inline fn Express.is_busy(self) -> Bool { @scout.is_searching() or @descent.is_landing() }
 
 pub inline fn Express.is_due(self) -> Bool { @steps_behind >= small_steps }
 
@@ -85,18 +80,18 @@ pub inline fn Express.clear(edit self, budget: Int) {
   @savings = 0
   @scout.clear()
   @scout.edits.keep_at_least(small_units(budget))
-  if @fall.has_begun() { @fall.abandon() }
+  if @descent.fall.has_begun() { @descent.fall.abandon() }
 }
 
 // Works until its share of the fuel is gone, there's nothing to look into, or it has some pieces to
-// release. `uncover` lands what a big fall has around a cell, and returns what that cost.
+// release. `land_around` lands what a big fall has around a cell, and returns what that cost.
 pub fn Express.run(
   edit self,
   edit cells: Cells,
   edit fuel: Int,
   budget: Int,
   edit ledger: Ledger,
-  uncover: fn(edit Cells, Cell) -> Size,
+  land_around: fn(edit Cells, Cell) -> Size,
 ) -> List<Piece> {
   claim have_same_counts(old cells.blocks, cells.blocks)
   claim fuel <= old fuel
@@ -109,11 +104,11 @@ pub fn Express.run(
   half = min(@credit, @savings).saturating_add(budget) / 2
   share = min(fuel, max(half, @left_over.clamp(0, budget) / 4))
   var left = share, pieces = List<Piece>()
-  @find_pieces(edit cells, edit left, budget, uncover)
+  @find_pieces(edit cells, edit left, budget, land_around)
   if left > 0 and not @scout.found.is_empty() { @plan(cells, edit left, budget, edit ledger) }
-  if @fall.has_begun() and @fall.is_planned() {
+  if @descent.fall.has_begun() and @descent.fall.is_planned() {
     pieces = @release(cells.grid)
-    left -= @fall.members.size  // That's for telling the scout and the main stages of it.
+    left -= @descent.fall.members.size  // That's for telling the scout and the main stages of it.
   }
 
   fuel -= share - left
@@ -128,7 +123,7 @@ fn Express.find_pieces(
   edit cells: Cells,
   edit fuel: Int,
   budget: Int,
-  uncover: fn(edit Cells, Cell) -> Size,
+  land_around: fn(edit Cells, Cell) -> Size,
 ) {
   claim have_same_counts(old cells.blocks, cells.blocks)
   claim fuel <= old fuel and scout.units_done() <= max(old fuel, 0) - max(fuel, 0)
@@ -146,7 +141,7 @@ fn Express.find_pieces(
       edit fuel,
       turn_length(budget),
       most_cells,
-      uncover,
+      land_around,
       has_time,
     ) {
       break
@@ -167,32 +162,33 @@ fn Express.has_time_to_spare(self, spent: Int, budget: Int) -> Bool {
 fn Express.plan(edit self, cells: Cells, edit fuel: Int, budget: Int, edit ledger: Ledger) {
   claim fuel <= old fuel and fall.units_done() <= max(old fuel, 0) - max(fuel, 0)
 
-  if not @fall.has_begun() {
-    for piece in @scout.found { @fall.add_piece(piece) }
-    fuel -= units_to_pass(@fall.members.size)
+  if not @descent.fall.has_begun() {
+    for piece in @scout.found { @descent.fall.add_piece(piece) }
+    fuel -= units_to_pass(@descent.fall.members.size)
     @plan_cost = 0
   }
 
   at_start = fuel
-  @fall.run(cells, edit fuel, edit ledger)
+  @descent.fall.run(cells, edit fuel, edit ledger)
   @plan_cost += at_start - fuel
 
   // A few blocks may have so much air to be looked through that they'd block the lane. The main
   // stages would take three more units for each cell.
-  size = @fall.members.size
-  expected = @plan_cost * size / max(@fall.measured, 1) + 3 * size
-  if @plan_cost >= budget / 2 and not @fall.is_planned() and expected / (small_steps + 1) > budget {
-    @fall.abandon()
+  size = @descent.fall.members.size
+  expected = @plan_cost * size / max(@descent.fall.measured, 1) + 3 * size
+  if @plan_cost >= budget / 2
+      and not @descent.fall.is_planned()
+      and expected / (small_steps + 1) > budget {
+    @descent.fall.abandon()
     @scout.give_up_on_pieces()
   }
 }
 
 // Hands over the pieces of the fall, and starts to land them.
 fn Express.release(edit self, grid: Grid) -> List<Piece> {
-  proved require @fall.is_planned()
+  proved require @descent.fall.is_planned()
 
-  pieces = @fall.release()
-  @landing = Landing(@fall, pieces)
+  pieces = @descent.release()
   @scout.let_pieces_go()
   for piece in pieces { @scout.add_landed(grid, piece) }
   pieces
@@ -212,47 +208,34 @@ pub fn Express.add_landed(edit self, grid: Grid, pieces: [Piece], budget: Int) {
 // Moves a released fall's blocks, until they've all landed or the fuel is gone.
 pub fn Express.land(edit self, edit cells: Cells, edit fuel: Int, edit anchors: Anchors) {
   claim have_same_counts(old cells.blocks, cells.blocks)
-  claim fuel <= old fuel and landing.units_done() <= max(old fuel, 0) - max(fuel, 0)
+  claim fuel <= old fuel and descent.units_done() <= max(old fuel, 0) - max(fuel, 0)
 
-  edit current = @landing else return
   at_start = fuel
-  has_landed = current.run(edit @fall, edit cells, edit fuel, edit anchors)
+  @descent.land(edit cells, edit fuel, edit anchors)
   @pay(at_start - fuel)
-  if has_landed {
-    @landing = none
-    @fall.clear()
-  }
 }
 
-pub fn Express.land_column(edit self, edit cells: Cells, column: Cell, edit anchors: Anchors) {
-  if @landing is some(landing) { landing.land(edit @fall, edit cells, column, edit anchors) }
-}
-
-pub fn Express.may_change_around(self, grid: Grid, cell: Cell) -> Bool {
-  @landing is some(landing) and landing.may_change_around(grid, cell)
-}
-
-pub fn Express.draw_landing(self, edit sketch: Sketch, column: Cell) -> Size {
-  if @landing is some(landing) { landing.draw(@fall, edit sketch, column) } else { 0 }
-}
-
-// Where the block that's seen at some height is still stored, or none if it's air.
-pub inline fn Express.stored_height(self, grid: Grid, column: Cell, y: Int) -> Int? {
-  if @landing is some(landing) { landing.stored_height(@fall, grid, column, y) } else { y }
-}
-
-// While the lane is busy, this has to be called when a column is edited from low to high.
-pub fn Express.warn(edit self, grid: Grid, column: Cell, low: Int, high: Int, is_building: Bool) {
+// While the lane is busy, this has to be called before a column is edited from low to high.
+pub fn Express.warn(
+  edit self,
+  edit cells: Cells,
+  column: Cell,
+  low: Int,
+  high: Int,
+  is_building: Bool,
+  edit anchors: Anchors,
+) {
+  @descent.warn(edit cells, column, low, high, is_building, edit anchors)
   if not @scout.is_searching() { return }
+
+  grid = cells.grid
   for layer in (low >> 6)..=(high >> 6) {
     patch = Patch { cell: grid.cell_in(column, layer), bits: words.in_layer(layer, low, high) }
     @scout.disturb(grid, patch, is_building)
   }
 
-  if @is_landing() or not @fall.has_begun() { return }
-  @fall.warn(grid, column, low, high, is_building)
-  if @fall.is_spoiled or @scout.found.is_empty() {
-    @fall.abandon()
+  if @descent.is_being_planned() and (@descent.fall.is_spoiled or @scout.found.is_empty()) {
+    @descent.fall.abandon()
     @scout.take_back_pieces()
   }
 }

@@ -41,14 +41,14 @@ pub fn Inquiry.make_edit(edit self, region: Region, material: Material?, edit fu
 }
 
 fn Inquiry.fill(edit self, patch: Patch, material: Material?) {
-  @uncover(patch.cell)
+  @draw_around(patch.cell)
   bits = @after.sketch.fill(patch.cell, patch.bits, material)
   if bits != 0 { @changed.get_or_insert(patch.cell, 0) |= bits }
 }
 
-fn Inquiry.uncover(edit self, cell: Cell) {
-  @after.uncover(cell)
-  @after.owed += @collapse.uncover(edit @before, cell)
+fn Inquiry.draw_around(edit self, cell: Cell) {
+  @after.draw_around(cell)
+  @after.owed += @collapse.draw_around(edit @before, cell)
 }
 
 // Once the edits have been made, returns whole pieces. They have all of the suspects that are
@@ -123,7 +123,7 @@ fn Inquiry.follow(edit self, replaced: [Patch], edit fuel: Int) fails OutOfFuel 
     invariant units_done() <= max(old fuel, 0) - max(fuel, 0)
 
     @after.spend(edit fuel)
-    @uncover(patch.cell)
+    @draw_around(patch.cell)
     @after.visit(patch)
     @after.spread(edit fuel)
     @pass_on(patch, edit flood)

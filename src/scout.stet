@@ -169,7 +169,7 @@ fn Scout.end(edit self, id: Owner) -> ignorable Leads {
 // Gives the next job a turn of about `length` units, and returns false if there's none. It gives up
 // on a change or a search of more than `most_cells`.
 //
-// `uncover` is called before the blocks around a cell are read, and returns what it cost. Jobs
+// `land_around` is called before the blocks around a cell are read, and returns what it cost. Jobs
 // that are put aside only get a turn if there's time to spare.
 pub fn Scout.take_turn(
   edit self,
@@ -177,7 +177,7 @@ pub fn Scout.take_turn(
   edit fuel: Int,
   length: Int,
   most_cells: Int,
-  uncover: fn(edit Cells, Cell) -> Size,
+  land_around: fn(edit Cells, Cell) -> Size,
   has_time_to_spare: Bool = true,
 ) -> Bool {
   claim have_same_counts(old cells.blocks, cells.blocks)
@@ -196,10 +196,10 @@ pub fn Scout.take_turn(
     invariant left <= allowance and units_done() <= max(allowance, 0) - max(left, 0)
 
     if job.scan.is_over() {
-      @run_a_search(edit cells, edit left, edit job, most_cells, uncover)
+      @run_a_search(edit cells, edit left, edit job, most_cells, land_around)
     } else {
       patch = job.scan.next(job.lead)
-      left -= uncover(edit cells, patch.cell)
+      left -= land_around(edit cells, patch.cell)
       left -= max(@scan(cells, edit job, patch), 1)
 
       // So many sides are big work between them.
@@ -303,7 +303,7 @@ fn Scout.run_a_search(
   edit fuel: Int,
   edit job: Job,
   most_cells: Int,
-  uncover: fn(edit Cells, Cell) -> Size,
+  land_around: fn(edit Cells, Cell) -> Size,
 ) {
   claim have_same_counts(old cells.blocks, cells.blocks)
   claim fuel <= old fuel and units_done() <= max(old fuel, 0) - max(fuel, 0)
@@ -317,7 +317,7 @@ fn Scout.run_a_search(
     invariant fuel <= old fuel and units_done() <= max(old fuel, 0) - max(fuel, 0)
 
     if entry.search.upcoming() is some(patch) and patch.bits != 0 {
-      fuel -= uncover(edit cells, patch.cell)
+      fuel -= land_around(edit cells, patch.cell)
       if owner_touching(@owners, cells.grid, patch, id) is some(other) {
         fuel -= 1 + @merge(edit job, id, other)
         break

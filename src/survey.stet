@@ -48,8 +48,8 @@ pub fn Survey.new(collapse: Collapse, take sketch: Sketch) -> Survey {
 }
 
 // This has to be called before a cell, or one that touches it, is looked at.
-pub inline fn Survey.uncover(edit self, cell: Cell) {
-  @owed += @collapse.uncover(edit @sketch, cell)
+pub inline fn Survey.draw_around(edit self, cell: Cell) {
+  @owed += @collapse.draw_around(edit @sketch, cell)
 }
 
 // Pays for some units that are about to be done, and for what's owed. This has to be called before
@@ -256,7 +256,7 @@ fn Survey.retrace(edit self, start: Patch, edit fuel: Int) fails OutOfFuel {
 
 // Visits the runs through some blocks, and returns some that were giving the first its support.
 fn Survey.climb(edit self, patch: Patch) -> Patch? {
-  @uncover(patch.cell)
+  @draw_around(patch.cell)
   runs = Patch { ..patch, bits: runs_through(patch.bits, @sketch.solid(patch.cell)) }
   ways = @ways_from(runs)
   @link(runs, ways)
@@ -296,7 +296,7 @@ fn Survey.start_round(edit self, blocks: [Patch]) -> Round {
 
 // Passes a need on from the runs through some blocks.
 fn Survey.ask(edit self, patch: Patch, edit round: Round) {
-  @uncover(patch.cell)
+  @draw_around(patch.cell)
   (runs, need) = (round.flood.reach(patch, @sketch.solid(patch.cell)), @top - round.flood.level)
   ways = @ways_from(runs)
   @link(runs, ways)

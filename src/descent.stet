@@ -1,4 +1,5 @@
-// Moves a released fall's blocks, a column at a time.
+// A fall from its plan to its landing, which moves its blocks a column at a time. The main stages
+// and the express lane each have one.
 //
 // A fall counts as having happened from the moment that its pieces are released. Until a column has
 // been rewritten, a read looks up where its block is still stored, and an edit rewrites it first.
@@ -15,7 +16,9 @@ import ./regions { Region }
 import ./sketch { Sketch }
 import ./words { lowest_bit }
 
-pub type Landing {
+pub type Descent { pub fall: Fall, landing: Landing? = none }
+
+type Landing {
   landed_members: Size = 0,
 
   bounds: Region,  // Of the pieces, before they fall.
@@ -30,7 +33,7 @@ pub type Landing {
   largest_drop: u16,
 }
 
-pub fn Landing.new(fall: Fall, pieces: [Piece]) -> Landing {
+fn Landing.new(fall: Fall, pieces: [Piece]) -> Landing {
   var bounds = Region { low: pieces[0].low, high: pieces[0].high }, longest_drop = 0
   for piece in pieces {
     bounds = bounds.around(Region { low: piece.low, high: piece.high })
@@ -47,21 +50,62 @@ pub fn Landing.new(fall: Fall, pieces: [Piece]) -> Landing {
   }
 }
 
+pub fn Descent.new(grid: Grid) -> Descent { Descent { fall: Fall(grid) } }
+
+pub inline fn Descent.is_landing(self) -> Bool { @landing is not none }
+
+pub inline fn Descent.is_being_planned(self) -> Bool { @fall.has_begun() and not @is_landing() }
+
+// Hands over the pieces, of which there may be none, and starts to land them.
+pub inline fn Descent.release(edit self) -> List<Piece> {
+  proved require @fall.is_planned()
+
+  var pieces = @fall.release()
+  if not @fall.has_begun() { return pieces }
+
+  pieces.retain(piece => piece.block_count > 0)
+  if pieces.is_empty() { @fall.clear() } else { @landing = Landing(@fall, pieces) }
+  pieces
+}
+
+// This has to be called before a column is edited from low to high.
+pub inline fn Descent.warn(
+  edit self,
+  edit cells: Cells,
+  column: Cell,
+  low: Int,
+  high: Int,
+  is_building: Bool,
+  edit anchors: Anchors,
+) {
+  if @landing is some(landing) {
+    landing.land_column(edit @fall, edit cells, column, edit anchors)
+  } else if @fall.has_begun() {
+    @fall.warn(cells.grid, column, low, high, is_building)
+  }
+}
+
 // Reads a block as it will be once the fall has landed.
-pub inline fn Landing.get(self, fall: Fall, cells: Cells, column: Cell, y: Int) -> Material? {
-  from = y + @largest_drop
+pub inline fn Descent.get(self, cells: Cells, column: Cell, y: Int) -> Material? {
+  landing = @landing else return cells.get(column, y)
+  from = y + landing.largest_drop
   if from < cells.grid.height {
     cell = cells.grid.cell_in(column, from >> 6)
-    if fall.owners.find(cell, u64(1) << (from & 63)) is some((owner, _)) and owner == @largest {
+    if @fall.owners.find(cell, u64(1) << (from & 63)) is some((owner, _))
+        and owner == landing.largest {
       return cells.material(cell, from & 63)
     }
   }
 
-  cells.get(column, try @stored_height(fall, cells.grid, column, y))
+  cells.get(column, try @stored_height(cells.grid, column, y))
 }
 
-// Where the block that will be at some height is still stored, or none if that place is being left.
-pub fn Landing.stored_height(self, fall: Fall, grid: Grid, column: Cell, y: Int) -> Int? {
+// Where the block that's seen at some height is still stored, or none if that place is being left.
+pub inline fn Descent.stored_height(self, grid: Grid, column: Cell, y: Int) -> Int? {
+  if @landing is some(landing) { landing.stored_height(@fall, grid, column, y) } else { y }
+}
+
+fn Landing.stored_height(self, fall: Fall, grid: Grid, column: Cell, y: Int) -> Int? {
   var stored: Int? = y
   for layer in max(Int(@low_layer), y >> 6)..=min(Int(@high_layer), (y + @longest_drop) >> 6) {
     fall.owners.each(grid.cell_in(column, layer), (owner, bits) => {
@@ -80,55 +124,65 @@ pub fn Landing.stored_height(self, fall: Fall, grid: Grid, column: Cell, y: Int)
 
 // Lands a cell's column and those beside it, if they may have blocks to land at about the cell's
 // height or lower. Returns what that cost.
-pub fn Landing.uncover(
-  self,
-  edit fall: Fall,
+pub fn Descent.land_around(
+  edit self,
   edit cells: Cells,
   cell: Cell,
   edit anchors: Anchors,
 ) -> Size {
   claim have_same_counts(old cells.blocks, cells.blocks)
 
+  landing = @landing else return 0
   grid = cells.grid
   middle = grid.column_of(cell)
-  (x, z) = grid.place_of(middle)
-  place = Position { x, y: @bounds.low.y, z }
-  if not @bounds.meets(Region { low: place, high: place }) { return 0 }
+  if not landing.is_near(grid, middle) { return 0 }
 
-  top = min(Int(@high_layer), grid.layer_of(cell) + 1 + Int(@longest_drop).ceil_div(64))
+  top = min(
+    Int(landing.high_layer),
+    grid.layer_of(cell) + 1 + Int(landing.longest_drop).ceil_div(64),
+  )
   var cost: Size = 0
   for offset in [0, -1, 1, -grid.width - 1, grid.width + 1] {
     column = Cell(middle + offset)
-    var layer = Int(@low_layer)
-    while layer <= top and fall.in_pieces(grid.cell_in(column, layer)) == 0 { layer += 1 }
-    cost += units_to_pass(layer - @low_layer)
-    if layer <= top { cost += @land(edit fall, edit cells, column, edit anchors) }
+    var layer = Int(landing.low_layer)
+    while layer <= top and @fall.in_pieces(grid.cell_in(column, layer)) == 0 { layer += 1 }
+    cost += units_to_pass(layer - landing.low_layer)
+    if layer <= top {
+      cost += landing.land_column(edit @fall, edit cells, column, edit anchors)
+    }
   }
 
   cost
 }
 
-// Whether a cell, or one that touches it or is under those, may have blocks leave or arrive.
-pub fn Landing.may_change_around(self, grid: Grid, cell: Cell) -> Bool {
-  (x, z) = grid.place_of(grid.column_of(cell))
+// Whether a column is within the pieces' bounds, or beside them.
+inline fn Landing.is_near(self, grid: Grid, column: Cell) -> Bool {
+  (x, z) = grid.place_of(column)
   place = Position { x, y: @bounds.low.y, z }
   @bounds.meets(Region { low: place, high: place })
-    and grid.layer_of(cell) + 1 >= (@bounds.low.y - @longest_drop) >> 6
+}
+
+// Whether a cell, or one that touches it or is under those, may have blocks leave or arrive.
+pub inline fn Descent.may_change_around(self, grid: Grid, cell: Cell) -> Bool {
+  @landing is some(landing)
+    and landing.is_near(grid, grid.column_of(cell))
+    and grid.layer_of(cell) + 1 >= (landing.bounds.low.y - landing.longest_drop) >> 6
 }
 
 // Draws a column as it will be once it has landed, and returns what that cost.
-pub fn Landing.draw(self, fall: Fall, edit sketch: Sketch, column: Cell) -> Size {
+pub fn Descent.draw(self, edit sketch: Sketch, column: Cell) -> Size {
+  landing = @landing else return 0
   grid = sketch.cells.grid
   var arrivals = List<(Patch, Material)>(), moved: Size = 0
-  for layer in Int(@low_layer)..=@high_layer {
+  for layer in Int(landing.low_layer)..=landing.high_layer {
     cell = grid.cell_in(column, layer)
-    if fall.in_pieces(cell) == 0 { continue }
+    if @fall.in_pieces(cell) == 0 { continue }
 
-    fall.owners.each(cell, (piece, bits) => {
+    @fall.owners.each(cell, (piece, bits) => {
       var rest = if piece == stop { 0 } else { bits }
       while rest != 0 {
         (material, alike) = sketch.lowest_alike(cell, rest)
-        for part in grid.lowered(cell, alike, fall.drops.of(piece)) {
+        for part in grid.lowered(cell, alike, @fall.drops.of(piece)) {
           if part.bits != 0 { arrivals.push((part, material)) }
         }
 
@@ -136,35 +190,36 @@ pub fn Landing.draw(self, fall: Fall, edit sketch: Sketch, column: Cell) -> Size
       }
     })
 
-    sketch.fill(cell, fall.in_pieces(cell), none)
+    sketch.fill(cell, @fall.in_pieces(cell), none)
     moved += 1
   }
 
   for (part, material) in arrivals { sketch.fill(part.cell, part.bits, material) }
 
   // Each material is drawn by itself, in one part or two.
-  max(moved, arrivals.size / 2) + units_to_pass(Int(@high_layer) - @low_layer + 1 - moved)
+  max(moved, arrivals.size / 2)
+    + units_to_pass(Int(landing.high_layer) - landing.low_layer + 1 - moved)
 }
 
-// Works until everything has landed, and then returns true, or until the fuel is gone.
-pub simd fn Landing.run(
-  edit self,
-  edit fall: Fall,
-  edit cells: Cells,
-  edit fuel: Int,
-  edit anchors: Anchors,
-) -> Bool {
+// Works until everything has landed, or until the fuel is gone.
+pub simd fn Descent.land(edit self, edit cells: Cells, edit fuel: Int, edit anchors: Anchors) {
   claim have_same_counts(old cells.blocks, cells.blocks)
   claim fuel <= old fuel and units_done() <= max(old fuel, 0) - max(fuel, 0)
 
-  while fuel > 0 and @landed_members < fall.members.size {
+  edit landing = @landing else return
+  while fuel > 0 and landing.landed_members < @fall.members.size {
     invariant fuel <= old fuel and units_done() <= max(old fuel, 0) - max(fuel, 0)
 
-    fuel -= max(@land_row(edit fall, edit cells, fall.members[@landed_members], edit anchors), 1)
-    @landed_members += 1
+    fuel -= max(
+      landing.land_row(edit @fall, edit cells, @fall.members[landing.landed_members], edit anchors),
+      1,
+    )
+    landing.landed_members += 1
   }
 
-  @landed_members == fall.members.size
+  if landing.landed_members < @fall.members.size { return }
+  @landing = none
+  @fall.clear()
 }
 
 // How many units of landing a call has done. Each is a row of columns.
@@ -185,7 +240,7 @@ inline fn Landing.land_row(
   for n in 0..row.length() {
     // A tall column has many members, and the first of them lands it all.
     if fall.owners.find(Cell(row.first + n), row.bits) is not none {
-      cost += @land(edit fall, edit cells, Cell(column + n), edit anchors)
+      cost += @land_column(edit fall, edit cells, Cell(column + n), edit anchors)
     }
   }
 
@@ -194,7 +249,7 @@ inline fn Landing.land_row(
 
 // Moves whatever is left to move in a column, from the bottom up so that each run has room.
 // Returns what that cost: a unit for each cell that moved, and some for those that it passed over.
-pub inline fn Landing.land(
+inline fn Landing.land_column(
   self,
   edit fall: Fall,
   edit cells: Cells,
