@@ -1,4 +1,5 @@
-// Plays TICKET.md's long game, and times it as a whole and by the frame.
+// Plays a long game, and times it as a whole and by the frame. Each frame has four edits, and there
+// are also blasts, towers that are mined out and an island that falls.
 //
 // With the argument `settle`, every frame ends by settling the world. What falls then doesn't
 // depend on how the work is cut into frames, so any two builds have to print the same digest.

@@ -130,7 +130,7 @@ test "cutting off an arm takes the same work however far away the ground is" {
   expect costs[0] == costs[1] and costs[0] < 20
 }
 
-test "searches around a hole stop once they've met" {
+test "racers around a hole stop once they've met" {
   var rig = slab_on_a_pillar(40)
   rig.catch_up()
   rig.fill(30, 30, 5, 6, none)
@@ -147,7 +147,7 @@ test "cutting the only pillar unmarks all that it held, even at the ground" {
   expect rig.marked().size == y
 }
 
-test "one cut can start as many searches as there's room for" {
+test "one cut can start as many racers as there's room for" {
   var rig = Rig(3, 192, 3)
   rig.fill(1, 1, 0, 192, stone)
   for (x, z) in [(0, 1), (2, 1), (1, 0), (1, 2)] {
@@ -188,7 +188,7 @@ test "a cut in a thicket of stone and wood parts just what it should" (seed: u32
   }
 }
 
-test "a long search takes rows of twins, but only those that are joined" (seed: u32) {
+test "a long race takes rows of twins, but only those that are joined" (seed: u32) {
   var rng = random.new(seed), rig = Rig(40, 8, 30)
   for z in 0..30 {
     for x in 0..40 {
@@ -210,7 +210,7 @@ test "a long search takes rows of twins, but only those that are joined" (seed: 
   expect rig.marked() == rig.plainly_anchored()
 }
 
-test "a long search follows rows of twins from one layer of cells to the next" (seed: u32) {
+test "a long race follows rows of twins from one layer of cells to the next" (seed: u32) {
   set_time_limit(120s)
   var rng = random.new(seed), rig = Rig(32, 68, 28)
   deck = rng.between(63, 64)
@@ -243,7 +243,7 @@ test "a long search follows rows of twins from one layer of cells to the next" (
   expect rig.marked() == rig.plainly_anchored()
 }
 
-test "two long searches pass over each other without mixing up their decks" {
+test "two racers in a long race pass over each other without mixing up their decks" {
   held = each(5, 7)
   var rig = Rig(40, 8, 30)
   for n in 0..40 * 30 {

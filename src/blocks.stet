@@ -5,14 +5,14 @@ part proofs/blocks
 import ./words { has }
 
 // A material, or none for air.
-pub type Block = Int?
+pub type Voxel = Int?
 
-pub spec fn count_in(blocks: [List<Block>], material: Int) -> Int {
+pub spec fn count_in(blocks: [List<Voxel>], material: Int) -> Int {
   blocks.sum(cell => cell.count_of(some(material)))
 }
 
 // The world with some of a cell's blocks replaced.
-pub spec fn with_blocks(blocks: [List<Block>], cell: Int, bits: u64, new: Block) -> [List<Block>] {
+pub spec fn with_blocks(blocks: [List<Voxel>], cell: Int, bits: u64, new: Voxel) -> [List<Voxel>] {
   if not 0 <= cell < blocks.size or blocks[cell].size != 64 { return blocks }
   blocks.with_item_at(cell, range_list(0, 64)
     .map(bit => if has(bits, bit) { new } else { blocks[cell][bit] }))
@@ -30,7 +30,7 @@ pub spec fn Move.starts_above(self, cell: Int, bit: Int, distance: Int) -> Bool 
 
 // Whether each block of a move is now `drop` lower, with air where it was, and nothing else
 // changed.
-pub spec fn Move.turns(self, before: [List<Block>], after: [List<Block>]) -> Bool {
+pub spec fn Move.turns(self, before: [List<Voxel>], after: [List<Voxel>]) -> Bool {
   is_world(before)
     and is_world(after)
     and after.size == before.size
@@ -50,7 +50,7 @@ pub spec fn Move.turns(self, before: [List<Block>], after: [List<Block>]) -> Boo
 }
 
 // Whether each block of a move has a place to land, which is air or is left by another of them.
-pub spec fn Move.has_room(self, blocks: [List<Block>]) -> Bool {
+pub spec fn Move.has_room(self, blocks: [List<Voxel>]) -> Bool {
   is_world(blocks)
     and @drop >= 0
     and @layer_size > 0
@@ -69,10 +69,10 @@ pub spec fn Move.landing_cell(self, bit: Int) -> Int {
   @cell - (@drop - bit + 63) / 64 * @layer_size
 }
 
-pub spec fn is_world(blocks: [List<Block>]) -> Bool {
+pub spec fn is_world(blocks: [List<Voxel>]) -> Bool {
   every cell in blocks { cell.size == 64 }
 }
 
-pub spec fn have_same_counts(one: [List<Block>], other: [List<Block>]) -> Bool {
+pub spec fn have_same_counts(one: [List<Voxel>], other: [List<Voxel>]) -> Bool {
   every material: u16 { count_in(one, material) == count_in(other, material) }
 }

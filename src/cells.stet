@@ -9,7 +9,7 @@
 part proofs/cells
 
 import ./blocks {
-  Block, count_in, have_same_counts, move_keeps_counts, ones_count_blocks, with_blocks,
+  Voxel, count_in, have_same_counts, move_keeps_counts, ones_count_blocks, with_blocks,
 }
 import ./grid { Cell, Grid }
 import ./materials { Level, Material, Reach, longest_reach }
@@ -37,7 +37,7 @@ pub type Cells {
   reaches: List<u16>,  // A rigid material has the longest reach here.
 
   // What the cells stand for, and each one's pattern. These take no room.
-  pub readonly blocks: ProofOnly<List<List<Block>>>,
+  pub readonly blocks: ProofOnly<List<List<Voxel>>>,
   uses: ProofOnly<List<Pattern>>,
 }
   claim @blocks.size == @slots.size and @uses.size == @slots.size

@@ -5,7 +5,7 @@ import ./grid { Cell, Grid, Row }
 import ./words { lowest_run, next_to }
 
 // How many rows are kept from each end of a frame that has too many.
-const kept_at_each_end = 4096
+const rows_at_each_end = 4096
 
 // Sites of up to so many cells are bundled if they're at one height, and this many blocks apart.
 const little_site = 16
@@ -67,7 +67,7 @@ fn Changes.shorten(edit self) {
 }
 
 fn keep_the_ends(edit changes: List<Change>, most: Size) {
-  kept = min(kept_at_each_end, most / 2)
+  kept = min(rows_at_each_end, most / 2)
   changes.remove_range(kept, changes.size - kept)
 }
 

@@ -1,6 +1,6 @@
 // A sketch, with what's known about its support. That starts as what the world knows, and the main
 // stages can bring it up to date just as they would the world's, though the world is only read.
-import ./blocks { Block }
+import ./blocks { Voxel }
 import ./grid { Cell, Grid }
 import ./materials { Level, Material }
 import ./notes { Note, NoteId, Notes }
@@ -45,7 +45,7 @@ fn Draft.note_id(edit self, cell: Cell) -> NoteId {
 }
 
 pub Draft is Terrain {
-  spec fn stored(self) -> [List<Block>] { @sketch.cells.blocks }
+  spec fn stored(self) -> [List<Voxel>] { @sketch.cells.blocks }
 
   spec fn is_solid(self, cell: Cell, bit: Int) -> Bool { @sketch.is_solid(cell, bit) }
 
@@ -54,7 +54,7 @@ pub Draft is Terrain {
     @sketch.cells.reach_of(@sketch.material_at(cell, bit))
   }
 
-  spec fn block_at(self, cell: Cell, bit: Int) -> Block {
+  spec fn block_at(self, cell: Cell, bit: Int) -> Voxel {
     if 0 <= bit < 64 and @is_solid(cell, bit) { @sketch.material_at(cell, bit) } else { none }
   }
 

@@ -16,25 +16,25 @@ pub data Mask {
   z: u16,
 
   // These are for `Piece.material`. The blocks' materials are in this many of their piece's planes,
-  // starting at `pattern`. With no planes, they're all of material `pattern`.
+  // from an offset. With no planes, they're all of one material.
   plane_count: u8 = 0,
-  pattern: Size = 0,
+  material_or_offset: Size = 0,
 
   bits: u64,
 }
 
 // Whether a piece's planes have all that a mask needs.
 pub spec fn Mask.fits(self, planes: [u64]) -> Bool {
-  @plane_count == 0 or (@plane_count <= 16 and @pattern + @plane_count <= planes.size)
+  @plane_count == 0 or (@plane_count <= 16 and @material_or_offset + @plane_count <= planes.size)
 }
 
 pub spec fn Mask.material_in(self, planes: [u64], bit: Int) -> Int {
   require 0 <= bit < 64, @fits(planes)
 
   if @plane_count == 0 {
-    @pattern
+    @material_or_offset
   } else {
-    number_at(planes[@pattern..@pattern + @plane_count], bit)
+    number_at(planes[@material_or_offset..@material_or_offset + @plane_count], bit)
   }
 }
 
@@ -61,8 +61,9 @@ pub inline fn Piece.material(self, mask: Mask, bit: Int) -> Material? {
   }
 
   if not has(mask.bits, bit) { return none }
-  if mask.plane_count == 0 { return Material(mask.pattern) }
-  read_number(@planes[mask.pattern..mask.pattern + mask.plane_count], bit)
+  if mask.plane_count == 0 { return Material(mask.material_or_offset) }
+  offset = mask.material_or_offset
+  read_number(@planes[offset..offset + mask.plane_count], bit)
 }
 
 // Unpacks the masks, each from the bottom up.
@@ -100,7 +101,12 @@ pub inline fn with_materials(
   cell: Cell,
   edit planes: List<u64>,
 ) -> Mask {
-  claim result == Mask { ..mask, plane_count: result.plane_count, pattern: result.pattern }
+  claim result == Mask {
+    ..mask,
+    plane_count: result.plane_count,
+    material_or_offset: result.material_or_offset,
+  }
+
   claim planes.size >= old planes.size and planes[..old planes.size] == old planes
   claim result.fits(planes) and every bit in 0..64 {
     if has(mask.bits, bit) and cells.block_at(cell, bit) is some(material) {
@@ -109,7 +115,9 @@ pub inline fn with_materials(
   }
 
   (material, alike) = cells.lowest_alike(cell, mask.bits)
-  if alike == mask.bits { return Mask { ..mask, plane_count: 0, pattern: material } }
+  if alike == mask.bits {
+    return Mask { ..mask, plane_count: 0, material_or_offset: material }
+  }
 
   start = planes.size
   skip_middle_sizes(edit planes, 8)
@@ -124,5 +132,5 @@ pub inline fn with_materials(
 
   // A mask is often just like the one before it.
   if count <= start and planes[start - count..start] == planes[start..] { planes.truncate(start) }
-  Mask { ..mask, plane_count: u8(count), pattern: planes.size - count }
+  Mask { ..mask, plane_count: u8(count), material_or_offset: planes.size - count }
 }

@@ -1,6 +1,6 @@
 // Finds the anchored blocks that a cut has parted from the ground.
 //
-// A search floods outward from each run that the cut was joined to, and the searches take turns.
+// A racer floods outward from each run that the cut was joined to, and the racers take turns.
 // Two that meet become a team. A team that reaches the ground is done, and one that runs out of
 // places to go has covered a whole fragment. Everything was anchored before the cut, so if just one
 // team is left and the ground hasn't been seen, that team is the one that holds on to it, and can
@@ -17,33 +17,33 @@ import ./table { Dense, Layout }
 import ./terrain { Terrain }
 import ./words { lowest_bit, lowest_run, next_to, runs_through }
 
-type SearchId = u8
+type RacerId = u8
 
-// The team of the searches that are known to be anchored. A cut is within one word, so it starts at
-// most 32 searches on each side, and one at each end.
-const ground_team: SearchId = 255
+// The team of the racers that are known to be anchored. A cut is within one word, so it starts at
+// most 32 racers on each side, and one at each end.
+const ground_team: RacerId = 255
 
-// A search spreads evenly, to find what's near. After this many turns it takes whole rows of twins.
-const long_search = 512
+// A racer spreads evenly, to find what's near. After this many turns it takes whole rows of twins.
+const long_race = 512
 
 // About how many units it takes to sweep a cell and anchor it afresh.
 const sweep_cost = 4
 
-type Stage = racing | sweeping | swept
+type Phase = racing | sweeping | swept
 
 // Its frontier is what it has reached and hasn't yet flooded from.
-data Search { team: SearchId, reached: List<Row> = [], flooded: Size = 0 }
+data Racer { team: RacerId, reached: List<Row> = [], flooded: Size = 0 }
 
 pub type Race<L: Layout = Dense> {
   visited: Owners<L>,
-  searches: List<Search> = [],  // These are kept from race to race, to reuse their memory.
-  search_count: SearchId = 0,
-  turns: List<SearchId> = [],  // The searches that are still going.
+  racers: List<Racer> = [],  // These are kept from race to race, to reuse their memory.
+  racer_count: RacerId = 0,
+  turns: List<RacerId> = [],  // The racers that are still going.
   // Once it's decided, those whose fragments are still to be handed out.
-  losers: List<SearchId> = [],
+  losers: List<RacerId> = [],
   has_seen_ground: Bool = false,
   next_turn: Size = 0,
-  stage: Stage = :racing,
+  phase: Phase = :racing,
   length: Int = 0,                        // How many cells this race has flooded.
   pub readonly cause: Cause = untracked,  // That of its cut, since it may take many steps.
 
@@ -61,7 +61,7 @@ pub inline fn Race.is_running(self) -> Bool { not @turns.is_empty() }
 pub inline fn Race.is_over(self) -> Bool { @turns.is_empty() and @losers.is_empty() }
 
 // Whether the blocks that are handed out may still have a way to the ground.
-pub inline fn Race.has_swept(self) -> Bool { @stage is :swept }
+pub inline fn Race.has_swept(self) -> Bool { @phase is :swept }
 
 // Says that the races so far are no reason for a sweep, as when no cuts are left.
 pub inline fn Race.forget_costs(edit self) {
@@ -79,86 +79,86 @@ pub inline fn Race.turn_to(edit self, cause: Cause, ledger: Ledger) {
   @cause = cause
 }
 
-// Starts a search from each run that a cut was joined to. The cut is one run of a cell, whose
+// Starts a racer from each run that a cut was joined to. The cut is one run of a cell, whose
 // anchors have just been removed, and `links` are those of its blocks that were links.
 pub simd fn Race.start(edit self, cells: any Terrain, cut: Patch, links: u64) {
   require @is_over()
 
   @visited.prefetch_around(cells.grid(), cut.cell)
-  @search_count = 0
+  @racer_count = 0
   @next_turn = 0
-  @stage = :racing
+  @phase = :racing
   @length = 0
   @has_seen_ground = cells.grid().touches_ground(cut.cell, cut.bits)
-  @start_searches(cells, cut.cell, next_to(cut.bits))
-  cells.grid().each_end(cut.cell, cut.bits, (other, end) => @start_searches(cells, other, end))
+  @start_racers(cells, cut.cell, next_to(cut.bits))
+  cells.grid().each_end(cut.cell, cut.bits, (other, end) => @start_racers(cells, other, end))
   cells.grid()
-    .each_beside(cut.cell, other => { @start_searches(cells, other, links & cells.links(other)) })
+    .each_beside(cut.cell, other => { @start_racers(cells, other, links & cells.links(other)) })
 
   @end_if_decided()
 }
 
-inline fn Race.start_searches(edit self, cells: any Terrain, cell: Cell, seeds: u64) {
+inline fn Race.start_racers(edit self, cells: any Terrain, cell: Cell, seeds: u64) {
   anchored = cells.anchored(cell)
   var rest = seeds & anchored
   while rest != 0 {
     run = runs_through(lowest_bit(rest), anchored)
     rest &= ~run
-    @start_search(cells, cell, run)
+    @start_racer(cells, cell, run)
   }
 }
 
-fn Race.start_search(edit self, cells: any Terrain, cell: Cell, run: u64) {
-  id = @search_count
-  @search_count += 1
-  if id == @searches.size { @searches.push(Search { team: id }) }
-  edit search = @searches[id]
-  search.team = id
-  search.reached.clear()
-  search.flooded = 0
+fn Race.start_racer(edit self, cells: any Terrain, cell: Cell, run: u64) {
+  id = @racer_count
+  @racer_count += 1
+  if id == @racers.size { @racers.push(Racer { team: id }) }
+  edit racer = @racers[id]
+  racer.team = id
+  racer.reached.clear()
+  racer.flooded = 0
   @turns.push(id)
   @visit(cells, id, cell, run)
 }
 
-// Lets the next search flood from one row, and returns how long that was.
+// Lets the next racer flood from one row, and returns how long that was.
 pub simd fn Race.take_turn(edit self, cells: any Terrain) -> Int {
   claim result >= 1
 
   if @next_turn >= @turns.size { @next_turn = 0 }
   id = @turns[@next_turn]
   @next_turn += 1
-  from = @searches[id].reached[@searches[id].flooded]
-  @searches[id].flooded += 1
+  from = @racers[id].reached[@racers[id].flooded]
+  @racers[id].flooded += 1
 
   cells.grid()
     .each_end_of_row(from, (other, end) => @visit(cells, id, other, end & cells.anchored(other)))
   links = from.bits & cells.links(from.first)
   cells.grid().each_beside_row(from, other => @visit(cells, id, other, links & cells.links(other)))
 
-  if @searches[id].flooded == @searches[id].reached.size { @turns.retain(other => other != id) }
+  if @racers[id].flooded == @racers[id].reached.size { @turns.retain(other => other != id) }
   @length += from.length()
-  if @stage is :sweeping { @end_sweep_if_over() } else { @end_if_decided() }
+  if @phase is :sweeping { @end_sweep_if_over() } else { @end_if_decided() }
   from.length()
 }
 
-// Brings a search to the runs through some anchored blocks.
-inline fn Race.visit(edit self, cells: any Terrain, search: SearchId, cell: Cell, seeds: u64) {
+// Brings a racer to the runs through some anchored blocks.
+inline fn Race.visit(edit self, cells: any Terrain, racer: RacerId, cell: Cell, seeds: u64) {
   var fresh = seeds
   while fresh != 0 and @visited.find(cell, fresh) is some((other, taken)) {
     fresh &= ~taken
-    if other != search and @searches[other].team != @searches[search].team {
-      @join(@searches[search].team, @searches[other].team)
+    if other != racer and @racers[other].team != @racers[racer].team {
+      @join(@racers[racer].team, @racers[other].team)
     }
   }
 
-  if fresh != 0 { @claim_runs(cells, search, cell, fresh) }
+  if fresh != 0 { @claim_runs(cells, racer, cell, fresh) }
 }
 
-// Gives a search the runs through some blocks that no search has been to.
-fn Race.claim_runs(edit self, cells: any Terrain, id: SearchId, cell: Cell, fresh: u64) {
+// Gives a racer the runs through some blocks that no racer has been to.
+fn Race.claim_runs(edit self, cells: any Terrain, id: RacerId, cell: Cell, fresh: u64) {
   var bits = runs_through(fresh, cells.anchored(cell))
   if cells.grid().touches_ground(cell, bits) {
-    @join(@searches[id].team, ground_team)
+    @join(@racers[id].team, ground_team)
 
     // A sweep would still need the runs that are over that one.
     bits &= ~lowest_run(bits)
@@ -168,42 +168,40 @@ fn Race.claim_runs(edit self, cells: any Terrain, id: SearchId, cell: Cell, fres
   @visited.add(cell, id, bits)
   @visited.prefetch_around(cells.grid(), cell)
   cells.prefetch_beside(cell)
-  edit search = @searches[id]
-  if search.flooded > long_search
-      and bits == cells.anchored(cell)
-      and cells.is_joined_to_twins(cell) {
-    search.reached.push(@visited.add_twins(cells, cell))
+  edit racer = @racers[id]
+  if racer.flooded > long_race and bits == cells.anchored(cell) and cells.is_joined_to_twins(cell) {
+    racer.reached.push(@visited.add_twins(cells, cell))
   } else {
-    search.reached.push(Row { first: cell, last: cell, bits })
+    racer.reached.push(Row { first: cell, last: cell, bits })
   }
 }
 
 // The ground's team has the highest number, so it's the one that lasts.
-fn Race.join(edit self, one: SearchId, other: SearchId) {
+fn Race.join(edit self, one: RacerId, other: RacerId) {
   if one == other { return }
   (ending, lasting) = (min(one, other), max(one, other))
-  for edit search in @searches[..@search_count] {
-    if search.team == ending { search.team = lasting }
+  for edit racer in @racers[..@racer_count] {
+    if racer.team == ending { racer.team = lasting }
   }
 
   if lasting == ground_team {
     @has_seen_ground = true
-    @turns.retain(search => @searches[search].team != ground_team)
+    @turns.retain(racer => @racers[racer].team != ground_team)
   }
 }
 
 inline fn Race.end_if_decided(edit self) {
   if @turns.first() is some(next) {
-    team = @searches[next].team
-    if @has_seen_ground or @turns.any(search => @searches[search].team != team) { return }
+    team = @racers[next].team
+    if @has_seen_ground or @turns.any(racer => @racers[racer].team != team) { return }
     @join(team, ground_team)
   }
 
-  for id, search in @searches[..@search_count] {
-    if search.team != ground_team { @losers.push(SearchId(id)) }
+  for id, racer in @racers[..@racer_count] {
+    if racer.team != ground_team { @losers.push(RacerId(id)) }
   }
 
-  if @length > long_search {
+  if @length > long_race {
     @spent += @length
     if @spent >= max(@next_sweep_at, @length * sweep_cost) { return @start_sweep() }
   }
@@ -213,21 +211,21 @@ inline fn Race.end_if_decided(edit self) {
 
 // Lets the winners of a race go on from where they stopped.
 fn Race.start_sweep(edit self) {
-  for id, search in @searches[..@search_count] {
-    if search.flooded < search.reached.size { @turns.push(SearchId(id)) }
+  for id, racer in @racers[..@racer_count] {
+    if racer.flooded < racer.reached.size { @turns.push(RacerId(id)) }
   }
 
-  @stage = :sweeping
+  @phase = :sweeping
   @end_sweep_if_over()
 }
 
 fn Race.end_sweep_if_over(edit self) {
   if @turns.is_empty() {
-    for id, search in @searches[..@search_count] {
-      if search.team == ground_team and search.flooded > 0 { @losers.push(SearchId(id)) }
+    for id, racer in @racers[..@racer_count] {
+      if racer.team == ground_team and racer.flooded > 0 { @losers.push(RacerId(id)) }
     }
 
-    @stage = :swept
+    @phase = :swept
     @forget_costs()
   } else if @length * sweep_cost > @spent {
     @turns.clear()
@@ -240,8 +238,8 @@ fn Race.end_sweep_if_over(edit self) {
 // Once the race is over, hands out the blocks that have lost the ground or have been swept, a row
 // at a time.
 pub inline fn Race.next_parted(edit self) -> Row? {
-  edit search = @searches[try @losers.last()]
-  row = search.reached.pop() else panic("a loser has blocks left")
-  if search.reached.is_empty() { @losers.pop() }
+  edit racer = @racers[try @losers.last()]
+  row = racer.reached.pop() else panic("a loser has blocks left")
+  if racer.reached.is_empty() { @losers.pop() }
   row
 }

@@ -56,7 +56,7 @@ test "a sweep hands out all that a cut was joined to, short of the runs on the g
   // The race is made to seem long, and to follow many others.
   race.start(cells, Patch { cell: grid.column_at(4, 0), bits: between(4, 4) }, between(4, 4))
   if not race.is_running() { return }
-  race.length = long_search
+  race.length = long_race
   race.spent = 1_000_000
   while race.is_running() { _ = race.take_turn(cells) }
 

@@ -20,7 +20,7 @@ import ./words { lowest_run, next_to, runs_through }
 const patience = 30
 
 // How many sites are looked into from each end of a step's edits, if it has too many to be small.
-const kept_at_each_end = 8
+const sites_at_each_end = 8
 
 // The largest piece that the main stages could release for some units. They follow up, ask, flood
 // and measure each cell, but may finish a row for nothing.
@@ -85,8 +85,8 @@ pub fn Scout.take_up_changes(edit self, most_cells: Int) -> ignorable Int {
 
   // A player's edit may have come before or after a great many others.
   var sites = @edits.take_sites(), scope = Scope.far_reaching
-  if sites.size > max(most_cells, 2 * kept_at_each_end) {
-    sites.remove_range(kept_at_each_end, sites.size - kept_at_each_end)
+  if sites.size > max(most_cells, 2 * sites_at_each_end) {
+    sites.remove_range(sites_at_each_end, sites.size - sites_at_each_end)
     scope = :beside
   }
 

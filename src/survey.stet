@@ -16,23 +16,24 @@ import ./words { lowest_run, runs_through }
 
 pub data OutOfFuel {}
 
-data Spot {
+// What a survey knows of one cell.
+data Marks {
   note: NoteId,
   visited: u64 = 0,
-  traced: u64 = 0,  // Those that a finished round has asked for any support at all.
+  traced: u64 = 0,  // Those that a finished attempt has asked for any support at all.
 }
 
 data Wish { blocks: Patch, need: Level }
 
 // The flood's level is how far a need is below the top. So the least is asked for first, which
 // covers any greater need of the same blocks. The wishes are the needs that others came from.
-data Round { flood: Flood = Flood(), wishes: List<Wish> = [] }
+data Attempt { flood: Flood = Flood(), wishes: List<Wish> = [] }
 
 pub type Survey {
   collapse: read Collapse,
   pub sketch: Sketch,
   pub readonly top: Level,  // The level of an anchored block.
-  spots: Map<Cell, Spot> = Map(),
+  marks: Map<Cell, Marks> = Map(),
   notes: Notes,
   offers: Givers = Givers(),  // Higher levels that visited blocks are about to get.
 
@@ -65,15 +66,15 @@ pub fn Survey.ways_from(edit self, from: Patch) -> List<Way> {
   found
 }
 
-// A cell's spot starts out knowing of the blocks that are stacked on the ground.
-inline fn Survey.spot(edit self, cell: Cell) -> Spot { @spots.get(cell) else @add_spot(cell) }
+// A cell's marks start out with the blocks that are stacked on the ground.
+inline fn Survey.marks_in(edit self, cell: Cell) -> Marks { @marks.get(cell) else @add_marks(cell) }
 
-fn Survey.add_spot(edit self, cell: Cell) -> Spot {
+fn Survey.add_marks(edit self, cell: Cell) -> Marks {
   solid = @sketch.solid(cell)
   anchored = if (solid & 1) != 0 and @is_over_solid_ground(cell) { lowest_run(solid) } else { 0 }
-  spot = Spot { note: @notes.add(Note { anchored, flags: 0, pattern: 0 }) }
-  @spots[cell] = spot
-  spot
+  marks = Marks { note: @notes.add(Note { anchored, flags: 0, pattern: 0 }) }
+  @marks[cell] = marks
+  marks
 }
 
 fn Survey.is_over_solid_ground(edit self, cell: Cell) -> Bool {
@@ -92,13 +93,13 @@ fn Survey.is_over_solid_ground(edit self, cell: Cell) -> Bool {
 pub inline fn Survey.under(edit self, patch: Patch, level: Level) -> u64 {
   require level >= 1
 
-  note = @spot(patch.cell).note
+  note = @marks_in(patch.cell).note
   patch.bits & ~@notes.above_level(note, patch.bits, level - 1)
 }
 
 // Visits those of some solid blocks that are known to be supported, a level at a time.
 inline fn Survey.each_level(edit self, patch: Patch, visit: fn(u64, Level)) {
-  id = @spot(patch.cell).note
+  id = @marks_in(patch.cell).note
   anchored = patch.bits & @notes.at(id).anchored
   if anchored != 0 { visit(anchored, @top) }
   var rest = patch.bits & @notes.at(id).carried()
@@ -126,10 +127,10 @@ pub fn Survey.levels_by(edit self, from: Patch, ways: [Way]) -> List<(u64, Level
 
 // Lets some whole runs have support from what touches them, now and from now on.
 fn Survey.link(edit self, runs: Patch, ways: [Way]) {
-  fresh = runs.bits & ~@spot(runs.cell).visited
+  fresh = runs.bits & ~@marks_in(runs.cell).visited
   if fresh == 0 { return }
 
-  @spots[runs.cell].visited |= fresh
+  @marks[runs.cell].visited |= fresh
   for (bits, level) in @levels_by(runs, ways) { @offer(Patch { ..runs, bits }, level) }
 }
 
@@ -141,7 +142,7 @@ inline fn Survey.offer(edit self, patch: Patch, level: Level) {
 // Visits the runs through some blocks. They get their support at the next `spread`.
 pub fn Survey.visit(edit self, patch: Patch) {
   runs = Patch { ..patch, bits: runs_through(patch.bits, @sketch.solid(patch.cell)) }
-  if (runs.bits & ~@spot(patch.cell).visited) != 0 { @link(runs, @ways_from(runs)) }
+  if (runs.bits & ~@marks_in(patch.cell).visited) != 0 { @link(runs, @ways_from(runs)) }
 }
 
 // Passes support on through the visited blocks, highest first.
@@ -162,7 +163,7 @@ pub fn Survey.spread(edit self, edit fuel: Int) fails OutOfFuel {
 }
 
 fn Survey.raise(edit self, runs: Patch, level: Level) {
-  id = @spot(runs.cell).note
+  id = @marks_in(runs.cell).note
   if level == @top {
     @notes.at(id).anchor(runs.bits, 0)
   } else {
@@ -172,7 +173,7 @@ fn Survey.raise(edit self, runs: Patch, level: Level) {
   for way in @ways_from(runs) {
     passed = way.joint.passes(level, @top)
     if passed > 0 {
-      @offer(Patch { ..way.to, bits: way.to.bits & @spot(way.to.cell).visited }, passed)
+      @offer(Patch { ..way.to, bits: way.to.bits & @marks_in(way.to.cell).visited }, passed)
     }
   }
 }
@@ -180,8 +181,8 @@ fn Survey.raise(edit self, runs: Patch, level: Level) {
 // Works until each of some solid blocks is known to have `enough` of a level, or else its level is
 // exact. If that's 0, it's then known just where its piece ends.
 //
-// It goes in rounds, which ask for one more than the blocks have, until one has asked everywhere
-// that it could. Once a block gets what was asked, its round is asking for too little, and so too
+// It makes attempts, which ask for one more than the blocks have, until one has asked everywhere
+// that it could. Once a block gets what was asked, its attempt is asking for too little, and so too
 // widely. That's only checked each time that the length has doubled, or most of the work might go
 // on starting over.
 pub fn Survey.trace(edit self, take blocks: List<Patch>, enough: Level, edit fuel: Int)
@@ -202,31 +203,31 @@ pub fn Survey.trace(edit self, take blocks: List<Patch>, enough: Level, edit fue
 
     @spend(edit fuel, units_to_pass(blocks.size))
     for edit patch in blocks {
-      patch.bits = @under(patch, enough) & ~@spot(patch.cell).traced
+      patch.bits = @under(patch, enough) & ~@marks_in(patch.cell).traced
     }
 
     blocks.retain(patch => patch.bits != 0)
-    var round = @start_round(blocks), length = 0
-    var next = round.flood.next()
+    var attempt = @start_attempt(blocks), length = 0
+    var next = attempt.flood.next()
     while next is some(patch) {
       invariant units_done() <= max(old fuel, 0) - max(fuel, 0)
 
       @spend(edit fuel)
-      @ask(patch, edit round)
+      @ask(patch, edit attempt)
       length += 1
-      next = round.flood.next()
+      next = attempt.flood.next()
       if length < check_at or @offers.is_empty() { continue }
 
       check_at = 2 * length
       @spread(edit fuel)
-      @spend(edit fuel, units_to_pass(round.wishes.size))
-      if round.wishes.any(wish => @under(wish.blocks, wish.need) != wish.blocks.bits) { break }
+      @spend(edit fuel, units_to_pass(attempt.wishes.size))
+      if attempt.wishes.any(wish => @under(wish.blocks, wish.need) != wish.blocks.bits) { break }
     }
 
     if next is not none { continue }
     @spread(edit fuel)
-    for wish in round.wishes {
-      if wish.need == 1 { @spots[wish.blocks.cell].traced |= wish.blocks.bits }
+    for wish in attempt.wishes {
+      if wish.need == 1 { @marks[wish.blocks.cell].traced |= wish.blocks.bits }
     }
 
     return
@@ -244,7 +245,7 @@ fn Survey.retrace(edit self, start: Patch, edit fuel: Int) fails OutOfFuel {
   claim units_done() <= max(old fuel, 0) - max(fuel, 0)
 
   var next: Patch? = start
-  while next is some(patch) and (@under(patch, 1) & ~@spot(patch.cell).visited) != 0 {
+  while next is some(patch) and (@under(patch, 1) & ~@marks_in(patch.cell).visited) != 0 {
     invariant units_done() <= max(old fuel, 0) - max(fuel, 0)
 
     @spend(edit fuel)
@@ -280,35 +281,35 @@ fn Survey.last_known_level(self, patch: Patch) -> Level {
   if (cells.carried(patch.cell) & block) != 0 { cells.lowest_level(patch.cell, block).0 } else { 0 }
 }
 
-fn Survey.start_round(edit self, blocks: [Patch]) -> Round {
-  var round = Round {}
+fn Survey.start_attempt(edit self, blocks: [Patch]) -> Attempt {
+  var attempt = Attempt {}
   top = @top
   for patch in blocks {
-    round.flood.offer(patch.cell, @under(patch, 1), top - 1)
+    attempt.flood.offer(patch.cell, @under(patch, 1), top - 1)
     @each_level(patch, (bits, level) => {
-      round.flood.offer(patch.cell, bits, top - (level + 1))
-      round.wishes.push(Wish { blocks: Patch { ..patch, bits }, need: level + 1 })
+      attempt.flood.offer(patch.cell, bits, top - (level + 1))
+      attempt.wishes.push(Wish { blocks: Patch { ..patch, bits }, need: level + 1 })
     })
   }
 
-  round
+  attempt
 }
 
 // Passes a need on from the runs through some blocks.
-fn Survey.ask(edit self, patch: Patch, edit round: Round) {
+fn Survey.ask(edit self, patch: Patch, edit attempt: Attempt) {
   @draw_around(patch.cell)
-  (runs, need) = (round.flood.reach(patch, @sketch.solid(patch.cell)), @top - round.flood.level)
+  (runs, need) = (attempt.flood.reach(patch, @sketch.solid(patch.cell)), @top - attempt.flood.level)
   ways = @ways_from(runs)
   @link(runs, ways)
-  if need == 1 { round.wishes.push(Wish { blocks: runs, need }) }
+  if need == 1 { attempt.wishes.push(Wish { blocks: runs, need }) }
   for way in ways {
     // If these blocks are loose, their piece has any others that touch them, whatever the joint.
     joined = if need == 1 { @under(way.to, 1) } else { 0 }
-    round.flood.offer(way.to.cell, joined, @top - 1)
+    attempt.flood.offer(way.to.cell, joined, @top - 1)
 
     // A block that already has enough may have more than is known, unless it's anchored.
     if way.joint.needs(need, @top) is some(more) {
-      round.flood.offer(way.to.cell, @under(way.to, @top) & ~joined, @top - more)
+      attempt.flood.offer(way.to.cell, @under(way.to, @top) & ~joined, @top - more)
     }
   }
 }

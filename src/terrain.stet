@@ -1,6 +1,6 @@
 // What the main stages need of the cells that they work on. They use nothing else, so they can be
 // run on something that stands in for the world. src/cells.stet says what each member means.
-import ./blocks { Block }
+import ./blocks { Voxel }
 import ./cells { Cells }
 import ./grid { Cell, Grid }
 import ./materials { Level, Material }
@@ -8,10 +8,10 @@ import ./words
 
 pub trait Terrain {
   // The blocks that the world really stores.
-  spec stored(self) -> [List<Block>]
+  spec stored(self) -> [List<Voxel>]
   spec is_solid(self, cell: Cell, bit: Int) -> Bool
   spec reach_at(self, cell: Cell, bit: Int) -> u16?
-  spec block_at(self, cell: Cell, bit: Int) -> Block
+  spec block_at(self, cell: Cell, bit: Int) -> Voxel
 
   grid(self) -> read Grid
   longest_reach(self) -> u16
@@ -61,10 +61,10 @@ pub inline fn Terrain.is_joined_to_twins(self, cell: Cell) -> Bool {
 pub inline fn Terrain.anchored_level(self) -> Level { Int(@longest_reach()) + 1 }
 
 pub Cells is Terrain {
-  spec fn stored(self) -> [List<Block>] { @blocks }
+  spec fn stored(self) -> [List<Voxel>] { @blocks }
   spec fn is_solid(self, cell: Cell, bit: Int) -> Bool { @is_solid(cell, bit) }
   spec fn reach_at(self, cell: Cell, bit: Int) -> u16? { @reach_at(cell, bit) }
-  spec fn block_at(self, cell: Cell, bit: Int) -> Block { try (try @blocks.get(cell)).get(bit) }
+  spec fn block_at(self, cell: Cell, bit: Int) -> Voxel { try (try @blocks.get(cell)).get(bit) }
 
   inline fn grid(self) -> read Grid { @grid }
   inline fn longest_reach(self) -> u16 { @longest_reach }

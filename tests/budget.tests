@@ -63,7 +63,7 @@ test "each visit to a column costs a unit, whichever stage makes it" {
   (job, material, visits) = each(
     (Job.load, stone, 1),  // It's anchored.
     (Job.load, cable, 4),  // It's followed up, asks, gives, and is struck off the loose list.
-    (Job.cut_a_bridge, stone, 1),  // A search of the race passes through it.
+    (Job.cut_a_bridge, stone, 1),  // A racer of the race passes through it.
     (Job.add_a_prop, cable, 1),  // It gives its higher level.
     (Job.remove_a_prop, cable, 4),  // It's doubted, asks, gives, and is struck off.
     // It loses a race and its anchor, asks, is flooded and measured, lands, and is anchored.

@@ -25,7 +25,7 @@ fn is_decided(take world: World, budget: Int) -> Bool {
   not step_in_order(edit world, budget).is_empty() or world.is_settled()
 }
 
-// A step finishes a row of up to 64 columns for nothing, which a preview pays for. The ticket
+// A step finishes a row of up to 64 columns for nothing, which a preview pays for. README.md
 // allows five times this, or 1,000.
 fn expect_as_cheap_as_a_step(world: World, edits: [Edit]) {
   expect world.preview(edits, cost_at_rest(world, edits) * 5 / 4 + 64) != :cant_tell

@@ -91,7 +91,7 @@ test "a cut grate drops just the blocks that have lost their pillars" (seed: u32
   set_time_limit(120s)
   var rng = random.new(seed)
   for _ in 0..4 {
-    // On long bars, a race ends while some of its searches are still on their first one.
+    // On long bars, a race ends while some of its racers are still on their first one.
     length = if rng.chance(0.6) { rng.between(200, 320) } else { rng.between(500, 900) }
     (bars, is_turned) = (rng.between(8, 16), rng.chance(0.25))
     (width, depth) = if is_turned { (3 * bars, length) } else { (length, 3 * bars) }

@@ -1,7 +1,7 @@
 // A move keeps the counts, because it's the same as moving one block at a time, lowest first.
 part of blocks
 
-pub proof fn move_keeps_counts(move: Move, before: [List<Block>], after: [List<Block>]) {
+pub proof fn move_keeps_counts(move: Move, before: [List<Voxel>], after: [List<Voxel>]) {
   require move.turns(before, after), move.has_room(before)
   claim have_same_counts(before, after)
 
@@ -11,7 +11,7 @@ pub proof fn move_keeps_counts(move: Move, before: [List<Block>], after: [List<B
   prove after == one_by_one(move, before, 64)
 }
 
-spec fn with_block(blocks: [List<Block>], cell: Int, bit: Int, new: Block) -> [List<Block>] {
+spec fn with_block(blocks: [List<Voxel>], cell: Int, bit: Int, new: Voxel) -> [List<Voxel>] {
   if 0 <= cell < blocks.size and 0 <= bit < blocks[cell].size {
     blocks.with_item_at(cell, blocks[cell].with_item_at(bit, new))
   } else {
@@ -19,7 +19,7 @@ spec fn with_block(blocks: [List<Block>], cell: Int, bit: Int, new: Block) -> [L
   }
 }
 
-proof fn one_block_changes(blocks: [List<Block>], cell: Int, bit: Int, new: Block) {
+proof fn one_block_changes(blocks: [List<Voxel>], cell: Int, bit: Int, new: Voxel) {
   require is_world(blocks), 0 <= cell < blocks.size, 0 <= bit < 64
   claim is_world(with_block(blocks, cell, bit, new))
   claim every material: u16 {
@@ -31,7 +31,7 @@ proof fn one_block_changes(blocks: [List<Block>], cell: Int, bit: Int, new: Bloc
 }
 
 // The world once the blocks below some bit have moved.
-spec fn one_by_one(move: Move, blocks: [List<Block>], end: Int) -> [List<Block>] {
+spec fn one_by_one(move: Move, blocks: [List<Voxel>], end: Int) -> [List<Voxel>] {
   require end <= 64, is_world(blocks), 0 <= move.cell < blocks.size
   decreases end
   claim is_world(result) and result.size == blocks.size
@@ -48,7 +48,7 @@ spec fn one_by_one(move: Move, blocks: [List<Block>], end: Int) -> [List<Block>]
   )
 }
 
-spec fn block_so_far(move: Move, blocks: [List<Block>], end: Int, cell: Int, bit: Int) -> Block {
+spec fn block_so_far(move: Move, blocks: [List<Voxel>], end: Int, cell: Int, bit: Int) -> Voxel {
   require is_world(blocks), 0 <= move.cell < blocks.size, 0 <= cell < blocks.size, 0 <= bit < 64
 
   if move.starts_above(cell, bit, move.drop) and (bit + move.drop) % 64 < end {
@@ -80,7 +80,7 @@ proof fn comes_from(move: Move, cell: Int, bit: Int) {
   }
 }
 
-proof fn moved_so_far(move: Move, blocks: [List<Block>], end: Int) {
+proof fn moved_so_far(move: Move, blocks: [List<Voxel>], end: Int) {
   require 0 <= end <= 64, move.has_room(blocks)
   decreases end
 
@@ -116,7 +116,7 @@ proof fn moved_so_far(move: Move, blocks: [List<Block>], end: Int) {
 }
 
 // Counting the bits of a mask counts the blocks that it picks out.
-pub proof fn ones_count_blocks(mask: u64, cell: [Block], material: Int) {
+pub proof fn ones_count_blocks(mask: u64, cell: [Voxel], material: Int) {
   require cell.size == 64, every bit in 0..64 { has(mask, bit) == (cell[bit] == material) }
   claim mask.count_ones() == cell.count_of(material)
 

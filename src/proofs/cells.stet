@@ -9,7 +9,7 @@ spec fn pattern_under(tag: Tag, notes: Notes) -> Pattern? {
   if is_note(tag) { notes.pattern_in(id_in(tag)) } else { id_in(tag) }
 }
 
-spec fn shows(blocks: [Block], solid: u64, patterns: Patterns, pattern: Pattern) -> Bool {
+spec fn shows(blocks: [Voxel], solid: u64, patterns: Patterns, pattern: Pattern) -> Bool {
   blocks.size == 64 and every bit in 0..64 {
     blocks[bit] == if has(solid, bit) { some(patterns.material(pattern, bit)) } else { none }
   }
