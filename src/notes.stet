@@ -2,7 +2,7 @@
 import ./growth { skip_middle_sizes }
 import ./materials { Level }
 import ./patterns { Pattern }
-import ./planes { number_at, planes_in }
+import ./planes { greater_than, number_at, planes_in, read_alike, write_number }
 import ./words { all_if, has }
 
 pub type NoteId = u32
@@ -145,10 +145,11 @@ fn Notes.set_mixed_level(edit self, id: NoteId, bits: u64, level: Level) {
 
   if @notes[id].level != 0 {
     @notes[id].slot = @unused_slots.pop() else @add_slot()
-    @write(@notes[id].slot, u64.max_value(), replace(edit @notes[id].level, 0))
+    former = replace(edit @notes[id].level, 0)
+    write_number(edit @planes_of(@notes[id].slot), u64.max_value(), former)
   }
 
-  @write(@notes[id].slot, bits, level)
+  write_number(edit @planes_of(@notes[id].slot), bits, u16(level))
   if @lowest_level(id, bits).1 == @notes[id].carried() {
     @unused_slots.push(@notes[id].slot)
     @notes[id].level = u16(level)
@@ -160,14 +161,6 @@ fn Notes.add_slot(edit self) -> u32 {
   @planes.grow_by(@plane_count, 0)
   @slot_count += 1
   @slot_count - 1
-}
-
-inline fn Notes.write(edit self, slot: u32, bits: u64, level: Level) {
-  var rest = level
-  for edit plane in @planes_of(slot) {
-    plane = (plane & ~bits) | (bits & all_if((rest & 1) == 1))
-    rest >>= 1
-  }
 }
 
 // The level of the lowest of some carried blocks, and all of the cell's blocks that are at it.
@@ -182,20 +175,8 @@ pub inline fn Notes.lowest_level(self, id: NoteId, bits: u64) -> (Level, u64) {
   note = @notes[id]
   if note.level != 0 { return (note.level, note.carried()) }
 
-  bit = bits.trailing_zeros()
-  var level: u64 = 0, differs: u64 = 0
-  spec own = planes_in(@planes, @plane_count, note.slot)
-  for at, plane in reverse @planes_of(note.slot) {
-    invariant level == number_at(own[at..], bit)
-    invariant every other in 0..64 {
-      has(differs, other) == (number_at(own[at..], other) != level)
-    }
-
-    level = (level <<% 1) | ((plane >> bit) & 1)
-    differs |= plane ^ all_if(words.has(plane, bit))
-  }
-
-  (Level(level), note.carried() & ~differs)
+  (level, alike) = read_alike(@planes_of(note.slot), bits.trailing_zeros())
+  (level, note.carried() & alike)
 }
 
 // Which of some blocks are anchored, or carried above a level that's at most the longest reach.
@@ -219,25 +200,7 @@ pub inline fn Notes.above_level(self, id: NoteId, bits: u64, level: Level) -> u6
   bits & (note.anchored | (note.flags & @planes_above(note.slot, level)))
 }
 
+// This is seldom needed, so it isn't inlined in the floods.
 fn Notes.planes_above(self, slot: u32, level: Level) -> u64 {
-  spec own = planes_in(@planes, @plane_count, slot)
-
-  claim if level < 1 << @plane_count {
-    every bit in 0..64 { has(result, bit) == (number_at(own, bit) > level) }
-  }
-
-  // Each higher bit of the numbers overrules the lower ones, wherever they differ in it.
-  var is_above: u64 = 0, rest = level
-  for at, plane in @planes_of(slot) {
-    invariant own.size == @plane_count and rest >= 0
-    invariant if level < 1 << own.size { rest < 1 << (own.size - at) }
-    invariant every bit in 0..64 {
-      (number_at(own, bit) > level) == (number_at(own[at..], bit) + Int(has(is_above, bit)) > rest)
-    }
-
-    is_above = (plane & is_above) | ((plane | is_above) & all_if((rest & 1) == 0))
-    rest >>= 1
-  }
-
-  is_above
+  greater_than(@planes_of(slot), level)
 }

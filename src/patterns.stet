@@ -3,11 +3,10 @@
 //
 // A pattern never changes. Pattern n is all of material n, for each of the world's materials. The
 // mixed ones after those are counted, and reused once nothing has them.
-part proofs/patterns
-
-import ./growth { skip_middle_sizes }
 import ./materials { Material, Reach, max_materials }
-import ./planes { number_at, planes_in, pure_planes, read_number, same_digits }
+import ./planes {
+  Stencil, add_set, blend_planes, number_at, planes_in, pure_planes, read_alike, read_number,
+}
 import ./ranks { Ranks }
 import ./words { all_if, has }
 
@@ -39,6 +38,7 @@ pub type Patterns {
   claim every pattern in 0..@users.size {
     every bit in 0..64 { @material(pattern, bit) < @material_count }
   }
+  claim @ranks.pattern_count == @users.size
   // What's remembered is still true.
   claim every entry in @recent {
     max(entry.blend.under, entry.blend.over) < @users.size
@@ -140,7 +140,7 @@ pub fn Patterns.new(reaches: [Reach], memory_size: Size) -> Patterns {
   Patterns {
     material_count: u32(reaches.size),
     plane_count: u8(plane_count),
-    planes: pure_planes(reaches.size, plane_count),
+    planes: pure_planes(List.filled_by(reaches.size, n => Material(n)), plane_count),
     rigid: reaches.map(reach => all_if(reach is :unlimited)),
     ranks: Ranks(reaches),
     users: List.filled(reaches.size, u32(0)),
@@ -204,20 +204,8 @@ pub inline fn Patterns.lowest_alike(self, pattern: Pattern, bits: u64) -> (Mater
   }
 
   if not @is_mixed(pattern) { return (Material(pattern), bits) }
-  bit = bits.trailing_zeros()
-  var material: u64 = 0, differs: u64 = 0
-  spec own = @planes_of(pattern)
-  for at, plane in reverse @planes_of(pattern) {
-    invariant material == number_at(own[at..], bit)
-    invariant every other in 0..64 {
-      has(differs, other) == (number_at(own[at..], other) != material)
-    }
-
-    material = (material <<% 1) | ((plane >> bit) & 1)
-    differs |= plane ^ all_if(words.has(plane, bit))
-  }
-
-  (Material(material), bits & ~differs)
+  (material, alike) = read_alike(@planes_of(pattern), bits.trailing_zeros())
+  (material, bits & alike)
 }
 
 pub inline fn Patterns.retain(edit self, pattern: Pattern, count: Int = 1) {
@@ -263,9 +251,10 @@ fn Patterns.remember(edit self, slot: Int, blend: Blend) {
 
   result = @unused.pop() else @add_blank()
   prove mentions(@recent, result) == 0
-  blend_planes(edit @planes, @plane_count, @users.size, result, blend)
-  @rigid[result] = blend.of(@rigid[blend.under], @rigid[blend.over])
-  @ranks.blend(result, blend.under, blend.over, (under, over) => blend.of(under, over))
+  stencil = Stencil { bits: blend.bits, shift: blend.shift }
+  blend_planes(edit @planes, @plane_count, @users.size, result, blend.under, blend.over, stencil)
+  @rigid[result] = stencil.blend(@rigid[blend.under], @rigid[blend.over])
+  @ranks.blend(result, blend.under, blend.over, stencil)
   prove @keeps_held(old self) and @is_blend(result, blend)
 
   @retain(blend.under)
@@ -277,58 +266,11 @@ fn Patterns.remember(edit self, slot: Int, blend: Blend) {
   @release(forgotten.result)
 }
 
-inline fn blend_planes(edit all: List<u64>, count: Int, sets: Int, blended: Pattern, blend: Blend) {
-  proved require count >= 0 and all.size == sets * count and blend.shift < 64
-  proved require blended < sets and blend.under < sets and blend.over < sets
-  proved require blended != blend.under and blended != blend.over
-  claim all.size == old all.size
-  claim every set in 0..sets {
-    set == blended or planes_in(all, count, set) == planes_in(old all, count, set)
-  }
-
-  claim every bit in 0..64 {
-    number_at(planes_in(all, count, blended), bit)
-      == if has(blend.bits, bit) {
-        number_at(planes_in(old all, count, blend.over), (bit + blend.shift) % 64)
-      } else {
-        number_at(planes_in(old all, count, blend.under), bit)
-      }
-  }
-
-  (start, under, over) = (blended * count, blend.under * count, blend.over * count)
-
-  for plane in 0..count {
-    all[start + plane] = blend.of(all[under + plane], all[over + plane])
-  }
-
-  proof blended_numbers(
-    planes_in(all, count, blended),
-    planes_in(old all, count, blend.under),
-    planes_in(old all, count, blend.over),
-    blend,
-  )
-}
-
-inline fn Blend.of(self, under: u64, over: u64) -> u64 {
-  claim every bit in 0..64 {
-    has(result, bit)
-      == if has(@bits, bit) { has(over, (bit + @shift) % 64) } else { has(under, bit) }
-  }
-
-  (under & ~@bits) | (over.rotate_right(@shift) & @bits)
-}
-
 fn Patterns.add_blank(edit self) -> Pattern {
   claim result == old @users.size and @users == old @users + [0] and @keeps_held(old self)
 
-  skip_middle_sizes(edit @planes, 8)
-  @planes.grow_by(@plane_count, 0)
-  prove every set in 0..@users.size {
-    planes_in(@planes, @plane_count, set) == planes_in(old @planes, @plane_count, set)
-  }
-
-  prove every bit in 0..64 { @material(@users.size, bit) == 0 }
-
+  add_set(edit @planes, @plane_count, @users.size, 0)
+  @ranks.add_pattern(0)
   @rigid.push(0)
   @users.push(0)
   Pattern(@users.size - 1)

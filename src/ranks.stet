@@ -2,50 +2,63 @@
 // blocks of a run share their support, so only the strongest joint between two runs matters.
 //
 // A material's *rank* is how many of the world's reaches are shorter than its own.
-import ./growth { skip_middle_sizes }
-import ./materials { Reach, longest_reach }
+import ./materials { Material, Reach, longest_reach }
+import ./planes { Stencil, add_set, blend_planes, greater_than, pure_planes }
 import ./words { all_if }
 
 pub type Ranks {
   reaches: List<u16>,  // For each rank.
+  ranks: List<u16>,    // For each material.
   plane_count: u8,
+  pub readonly pattern_count: Size,
   planes: List<u64>,  // For each pattern, a word for each bit of its blocks' ranks.
 }
+  claim @plane_count <= 16 and @planes.size == @pattern_count * @plane_count
+  claim @reaches.size <= 1 << @plane_count
+  claim every rank in @ranks { rank < @reaches.size }
 
+// It starts with a pattern for each material.
 pub fn Ranks.new(reaches: [Reach]) -> Ranks {
+  proved require 1 <= reaches.size <= 1 << 16
+  claim result.pattern_count == reaches.size
+
   longest = longest_reach(reaches)
   steps = reaches.map(reach => if reach is :blocks(count) { count } else { longest })
-  var different = steps.sorted(), planes = List<u64>()
+  var different = steps.sorted()
   different.dedup()
   plane_count = u64(different.size - 1).bit_width()
-  for own in steps {
-    rank = different.partition_point(other => other < own)
-    for plane in 0..plane_count { planes.push(all_if(((rank >> plane) & 1) == 1)) }
+  ranks = steps.map(own => u16(different.partition_point(other => other < own)))
+  planes = pure_planes(ranks, plane_count)
+  Ranks {
+    reaches: different,
+    ranks,
+    plane_count: u8(plane_count),
+    pattern_count: reaches.size,
+    planes,
   }
-
-  Ranks { reaches: different, plane_count: u8(plane_count), planes }
 }
+
+pub inline fn Ranks.of_material(self, material: Material) -> u16 { @ranks[material] }
 
 pub inline fn Ranks.of(self, pattern: u32) -> [u64] {
   start = Int(pattern) * @plane_count
   @planes[start..start + @plane_count]
 }
 
-// Makes each of a pattern's planes from those of two others.
-pub inline fn Ranks.blend(
-  edit self,
-  pattern: u32,
-  under: u32,
-  over: u32,
-  mix: fn(u64, u64) -> u64,
-) {
-  count = Int(@plane_count)
-  skip_middle_sizes(edit @planes, 8)
-  @planes.grow_to((pattern + 1) * count, 0)
-  for plane in 0..count {
-    @planes[pattern * count + plane] =
-      mix(@planes[under * count + plane], @planes[over * count + plane])
-  }
+// Adds a pattern that's all of one material.
+pub fn Ranks.add_pattern(edit self, material: Material) {
+  claim @pattern_count == old @pattern_count + 1
+
+  add_set(edit @planes, @plane_count, @pattern_count, @ranks[material])
+  @pattern_count += 1
+}
+
+// Makes a pattern's ranks from those of two others.
+pub inline fn Ranks.blend(edit self, pattern: u32, under: u32, over: u32, stencil: Stencil) {
+  proved require max(pattern, max(under, over)) < @pattern_count and stencil.shift < 64
+  proved require pattern != under and pattern != over
+
+  blend_planes(edit @planes, @plane_count, @pattern_count, pattern, under, over, stencil)
 }
 
 // The longest reach of some joints between two cells, and which of them have it, given the planes
@@ -68,16 +81,7 @@ pub inline fn Ranks.strongest(self, one: [u64], other: [u64], joints: u64) -> (u
 
 // Which of the joints between two cells have at least some reach.
 pub inline fn Ranks.with_reach(self, one: [u64], other: [u64], least: Int) -> u64 {
-  rank = @reaches.partition_point(reach => reach < least)
-  if rank == @reaches.size { return 0 }
-
-  // Each higher digit overrules the lower ones, wherever it differs from that of the rank.
-  var one_is_enough = u64.max_value(), other_is_enough = u64.max_value()
-  for at, plane in one {
-    if_zero = all_if(((rank >> at) & 1) == 0)
-    one_is_enough = (plane & one_is_enough) | ((plane | one_is_enough) & if_zero)
-    other_is_enough = (other[at] & other_is_enough) | ((other[at] | other_is_enough) & if_zero)
-  }
-
-  one_is_enough & other_is_enough
+  too_short = @reaches.partition_point(reach => reach < least)
+  if too_short == 0 { return u64.max_value() }
+  greater_than(one, too_short - 1) & greater_than(other, too_short - 1)
 }

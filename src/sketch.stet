@@ -174,9 +174,7 @@ pub fn Sketch.fill(edit self, cell: Cell, bits: u64, material: Material?) -> ign
   redrawn.solid |= changed
   redrawn.rigid = (redrawn.rigid & ~changed) | (changed & all_if(@cells.is_rigid(new)))
   if redrawn.ranks.is_empty() { redrawn.ranks.extend(@cells.ranks(cell)) }
-  for at, plane in @cells.all_ranks().of(new) {
-    redrawn.ranks[at] = (redrawn.ranks[at] & ~changed) | (plane & changed)
-  }
+  write_number(edit redrawn.ranks, changed, @cells.all_ranks().of_material(new))
 
   coated = changed & ~@cells.in_pattern(cell, new)
   if edit redrawn.coats.first_where(coat => coat.material == new) is some(coat) {
