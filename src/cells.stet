@@ -42,6 +42,9 @@ pub type Cells {
 }
   claim @blocks.size == @slots.size and @uses.size == @slots.size
   claim @patterns.material_count == @reaches.size
+  claim every material, reach in @reaches {
+    @patterns.ranks.reach_for(@patterns.ranks.rank_of(material)) == reach
+  }
   claim every cell in 0..@slots.size {
     shows(@blocks[cell], @slots[cell].solid, @patterns, @uses[cell])
   }
@@ -103,7 +106,14 @@ inline fn Cells.pattern(self, cell: Cell) -> Pattern {
 
 pub inline fn Cells.rigid(self, cell: Cell) -> u64 { @patterns.rigid_bits(@pattern(cell)) }
 
-pub inline fn Cells.ranks(self, cell: Cell) -> [u64] { @patterns.ranks.of(@pattern(cell)) }
+pub inline fn Cells.ranks(self, cell: Cell) -> [u64] {
+  claim result.size == @all_ranks().plane_count
+  claim every bit in 0..64 {
+    number_at(result, bit) == @all_ranks().rank_of(@pattern_at(cell, bit))
+  }
+
+  @patterns.ranks.of(@pattern(cell))
+}
 
 pub inline fn Cells.all_ranks(self) -> read Ranks { @patterns.ranks }
 

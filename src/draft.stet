@@ -49,10 +49,7 @@ pub Draft is Terrain {
 
   spec fn is_solid(self, cell: Cell, bit: Int) -> Bool { @sketch.is_solid(cell, bit) }
 
-  spec fn reach_at(self, cell: Cell, bit: Int) -> u16? {
-    if not 0 <= bit < 64 or not @is_solid(cell, bit) { return none }
-    @sketch.cells.reach_of(@sketch.material_at(cell, bit))
-  }
+  spec fn reach_at(self, cell: Cell, bit: Int) -> u16? { @sketch.reach_at(cell, bit) }
 
   spec fn block_at(self, cell: Cell, bit: Int) -> Voxel {
     if 0 <= bit < 64 and @is_solid(cell, bit) { @sketch.material_at(cell, bit) } else { none }

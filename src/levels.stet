@@ -136,7 +136,7 @@ inline fn Levels.check(
   var rest = doubted.bits & carried, others: Size = 0
   while rest != 0 {
     (level, alike) = cells.lowest_level(cell, rest)
-    var lost = @unjustified(cells, cell, runs_through(rest, alike), level, edit bill)
+    var lost = unjustified(cells, cell, runs_through(rest, alike), level, edit bill)
     rest &= ~alike
     if alike != carried {
       bill.add(:mixed_levels)
@@ -180,7 +180,7 @@ fn Levels.check_stack(
 
     next = parts.get(others + 1) else break
     others += 1
-    if @unjustified(cells, next.cell, next.bits, level, edit bill) == 0 { return others }
+    if unjustified(cells, next.cell, next.bits, level, edit bill) == 0 { return others }
   }
 
   for part in parts { @withdraw(edit cells, part, level, bill.cause) }
@@ -211,8 +211,7 @@ inline fn Levels.withdraw(
   })
 }
 
-inline fn Levels.unjustified(
-  edit self,
+inline fn unjustified(
   cells: any Terrain,
   cell: Cell,
   runs: u64,
@@ -224,13 +223,7 @@ inline fn Levels.unjustified(
     higher = cells.above_level(other, rest, level)
     if higher == 0 { return }
 
-    // More than a couple of joints could have too many materials to go through.
-    strong = if higher.count_ones() > 2 {
-      cells.with_reach(cell, other, level) & higher
-    } else {
-      strong_joints(cells, cell, other, higher, level)
-    }
-
+    strong = strong_joints(cells, cell, other, higher, level)
     if strong != higher { bill.add(:weak_joint) }
     rest &= ~runs_through(strong, rest)
   })
@@ -239,7 +232,13 @@ inline fn Levels.unjustified(
 }
 
 // Which of some joints between two cells have at least a certain reach.
-fn strong_joints(cells: any Terrain, one: Cell, other: Cell, joints: u64, least: Level) -> u64 {
+inline fn strong_joints(
+  cells: any Terrain,
+  one: Cell,
+  other: Cell,
+  joints: u64,
+  least: Level,
+) -> u64 {
   claim every bit in 0..64 {
     if cells.reach_at(one, bit) is some(one_reach)
         and cells.reach_at(other, bit) is some(other_reach) {
@@ -247,32 +246,7 @@ fn strong_joints(cells: any Terrain, one: Cell, other: Cell, joints: u64, least:
     }
   }
 
-  reaching(cells, one, reaching(cells, other, joints, least), least)
-}
-
-// Which of some solid blocks have at least a certain reach.
-inline fn reaching(cells: any Terrain, cell: Cell, bits: u64, least: Level) -> u64 {
-  claim every bit in 0..64 {
-    if cells.reach_at(cell, bit) is some(reach) {
-      has(result, bit) == (has(bits, bit) and reach >= least)
-    }
-  }
-
-  var rest = bits, found: u64 = 0
-  while rest != 0 {
-    invariant is_within(rest, bits)
-    invariant every bit in 0..64 {
-      if cells.reach_at(cell, bit) is some(reach) {
-        has(found, bit) == (has(bits, bit) and not has(rest, bit) and reach >= least)
-      }
-    }
-
-    (reach, alike) = cells.lowest_reach(cell, rest)
-    if reach >= least { found |= alike }
-    rest &= ~alike
-  }
-
-  found
+  cells.with_reach(one, other, least) & joints
 }
 
 inline fn Levels.find_givers(

@@ -38,7 +38,13 @@ pub type Patterns {
   claim every pattern in 0..@users.size {
     every bit in 0..64 { @material(pattern, bit) < @material_count }
   }
-  claim @ranks.pattern_count == @users.size
+  // Each block has the rank of its material.
+  claim @ranks.pattern_count == @users.size and @ranks.ranks.size == @material_count
+  claim every pattern in 0..@users.size {
+    every bit in 0..64 {
+      @ranks.rank_at(pattern, bit) == @ranks.rank_of(@material(pattern, bit))
+    }
+  }
   // What's remembered is still true.
   claim every entry in @recent {
     max(entry.blend.under, entry.blend.over) < @users.size

@@ -3,24 +3,42 @@
 //
 // A material's *rank* is how many of the world's reaches are shorter than its own.
 import ./materials { Material, Reach, longest_reach }
-import ./planes { Stencil, add_set, blend_planes, greater_than, pure_planes }
-import ./words { all_if }
+import ./planes { Stencil, add_set, blend_planes, greater_than, number_at, planes_in, pure_planes }
+import ./words { all_if, has }
 
 pub type Ranks {
-  reaches: List<u16>,  // For each rank.
-  ranks: List<u16>,    // For each material.
-  plane_count: u8,
+  reaches: List<u16>,             // For each rank.
+  pub readonly ranks: List<u16>,  // For each material.
+  pub readonly plane_count: u8,
   pub readonly pattern_count: Size,
   planes: List<u64>,  // For each pattern, a word for each bit of its blocks' ranks.
 }
   claim @plane_count <= 16 and @planes.size == @pattern_count * @plane_count
-  claim @reaches.size <= 1 << @plane_count
+  claim @reaches.size <= 1 << @plane_count and @reaches.is_sorted()
   claim every rank in @ranks { rank < @reaches.size }
+
+pub spec fn Ranks.rank_of(self, material: Int) -> Int { @ranks.get(material) else 0 }
+
+pub spec fn Ranks.reach_for(self, rank: Int) -> u16? { @reaches.get(rank) }
+
+pub spec fn Ranks.rank_at(self, pattern: Int, bit: Int) -> Int {
+  require 0 <= bit < 64
+
+  number_at(planes_in(@planes, @plane_count, pattern), bit)
+}
 
 // It starts with a pattern for each material.
 pub fn Ranks.new(reaches: [Reach]) -> Ranks {
   proved require 1 <= reaches.size <= 1 << 16
-  claim result.pattern_count == reaches.size
+  claim result.pattern_count == reaches.size and result.ranks.size == reaches.size
+  claim every material in 0..reaches.size {
+    every bit in 0..64 { result.rank_at(material, bit) == result.rank_of(material) }
+  }
+
+  claim every material, reach in reaches {
+    result.reach_for(result.rank_of(material))
+      == if reach is :blocks(count) { count } else { longest_reach(reaches) }
+  }
 
   longest = longest_reach(reaches)
   steps = reaches.map(reach => if reach is :blocks(count) { count } else { longest })
@@ -41,6 +59,8 @@ pub fn Ranks.new(reaches: [Reach]) -> Ranks {
 pub inline fn Ranks.of_material(self, material: Material) -> u16 { @ranks[material] }
 
 pub inline fn Ranks.of(self, pattern: u32) -> [u64] {
+  claim result == planes_in(@planes, @plane_count, pattern) and result.size == @plane_count
+
   start = Int(pattern) * @plane_count
   @planes[start..start + @plane_count]
 }
@@ -81,6 +101,14 @@ pub inline fn Ranks.strongest(self, one: [u64], other: [u64], joints: u64) -> (u
 
 // Which of the joints between two cells have at least some reach.
 pub inline fn Ranks.with_reach(self, one: [u64], other: [u64], least: Int) -> u64 {
+  proved require one.size == @plane_count and other.size == @plane_count
+  claim every bit in 0..64 {
+    if @reach_for(number_at(one, bit)) is some(one_reach)
+        and @reach_for(number_at(other, bit)) is some(other_reach) {
+      has(result, bit) == (min(one_reach, other_reach) >= least)
+    }
+  }
+
   too_short = @reaches.partition_point(reach => reach < least)
   if too_short == 0 { return u64.max_value() }
   greater_than(one, too_short - 1) & greater_than(other, too_short - 1)

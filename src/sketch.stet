@@ -1,5 +1,7 @@
 // The world's blocks with some changes drawn over them. The world itself is only read, and a sketch
 // takes room only for the cells that it changes.
+part proofs/sketch
+
 import ./cells { Cells }
 import ./grid { Cell }
 import ./materials { Level, Material }
@@ -20,6 +22,7 @@ pub type Sketch {
   claim every _, redrawn in @redrawn {
     every coat in redrawn.coats { @cells.has_material(coat.material) }
   }
+  claim every cell, redrawn in @redrawn { redrawn.is_ranked(@cells, cell) }
 
 pub fn Sketch.new(cells: Cells) -> Sketch { Sketch { cells } }
 
@@ -37,9 +40,16 @@ pub spec fn Sketch.material_at(self, cell: Cell, bit: Int) -> Int {
   under_coats(@coats(cell), @cells.pattern_at(cell, bit), bit)
 }
 
+// The reach of a block, or none for air.
+pub spec fn Sketch.reach_at(self, cell: Cell, bit: Int) -> u16? {
+  if not 0 <= bit < 64 or not @is_solid(cell, bit) { return none }
+  @cells.reach_of(@material_at(cell, bit))
+}
+
 // The material that a block has once some coats are over it.
 spec fn under_coats(coats: [Coat], material: Int, bit: Int) -> Int {
   require 0 <= bit < 64
+  claim result == material or any coat in coats { result == coat.material }
 
   top = coats.last() else return material
   if has(top.bits, bit) {
@@ -62,6 +72,14 @@ pub inline fn Sketch.rigid(self, cell: Cell) -> u64 {
 }
 
 inline fn Sketch.ranks(self, cell: Cell) -> [u64] {
+  claim result.size == @cells.all_ranks().plane_count
+  claim every bit in 0..64 {
+    if @is_solid(cell, bit) {
+      @cells.all_ranks().reach_for(number_at(result, bit))
+        == @cells.reach_of(@material_at(cell, bit))
+    }
+  }
+
   if @redrawn.get(cell) is some(redrawn) and not redrawn.ranks.is_empty() {
     redrawn.ranks
   } else {
@@ -75,6 +93,12 @@ pub fn Sketch.strongest(self, one: Cell, other: Cell, joints: u64) -> (u16, u64)
 }
 
 pub fn Sketch.with_reach(self, one: Cell, other: Cell, least: Level) -> u64 {
+  claim every bit in 0..64 {
+    if @reach_at(one, bit) is some(one_reach) and @reach_at(other, bit) is some(other_reach) {
+      has(result, bit) == (min(one_reach, other_reach) >= least)
+    }
+  }
+
   @cells.all_ranks().with_reach(@ranks(one), @ranks(other), least)
 }
 
@@ -164,8 +188,7 @@ pub fn Sketch.fill(edit self, cell: Cell, bits: u64, material: Material?) -> ign
   if changed == 0 { return 0 }
 
   edit redrawn = @redrawn.get_or_insert(cell, Redrawn { solid, rigid: @cells.rigid(cell) })
-  for edit coat in redrawn.coats { coat.bits &= ~changed }
-  redrawn.coats.retain(coat => coat.bits != 0)
+  strip_coats(edit redrawn.coats, changed)
   new = material else {
     redrawn.solid &= ~changed
     return changed
@@ -176,12 +199,46 @@ pub fn Sketch.fill(edit self, cell: Cell, bits: u64, material: Material?) -> ign
   if redrawn.ranks.is_empty() { redrawn.ranks.extend(@cells.ranks(cell)) }
   write_number(edit redrawn.ranks, changed, @cells.all_ranks().of_material(new))
 
-  coated = changed & ~@cells.in_pattern(cell, new)
-  if edit redrawn.coats.first_where(coat => coat.material == new) is some(coat) {
-    coat.bits |= coated
-  } else if coated != 0 {
-    redrawn.coats.push(Coat { bits: coated, material: new })
+  add_coat(edit redrawn.coats, changed & ~@cells.in_pattern(cell, new), new)
+  changed
+}
+
+inline fn strip_coats(edit coats: List<Coat>, bits: u64) {
+  claim every coat in coats {
+    (coat.bits & bits) == 0 and (old coats).any(was => was.material == coat.material)
   }
 
-  changed
+  claim every bit in 0..64 {
+    every under: Int {
+      under_coats(coats, under, bit)
+        == if has(bits, bit) { under } else { under_coats(old coats, under, bit) }
+    }
+  }
+
+  for edit coat in coats { coat.bits &= ~bits }
+  proof stripped(coats, old coats, bits)
+  proof without_empty_coats(coats)
+  coats.retain(coat => coat.bits != 0)
+}
+
+// Coats some blocks that have no coat.
+inline fn add_coat(edit coats: List<Coat>, bits: u64, material: Material) {
+  proved require every coat in coats { (coat.bits & bits) == 0 }
+  claim every coat in coats {
+    coat.material == material or (old coats).any(was => was.material == coat.material)
+  }
+
+  claim every bit in 0..64 {
+    every under: Int {
+      under_coats(coats, under, bit)
+        == if has(bits, bit) { Int(material) } else { under_coats(old coats, under, bit) }
+    }
+  }
+
+  if coats.find_where(coat => coat.material == material) is some(at) {
+    coats[at].bits |= bits
+    proof widened(old coats, at, bits)
+  } else if bits != 0 {
+    coats.push(Coat { bits, material })
+  }
 }
