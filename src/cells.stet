@@ -237,6 +237,18 @@ pub fn Cells.strongest(self, one: Cell, other: Cell, joints: u64) -> (u16, u64) 
 
 // Which of the joints between two cells would have at least some reach, if their blocks are solid.
 pub fn Cells.with_reach(self, one: Cell, other: Cell, least: Level) -> u64 {
+  claim every bit in 0..64 {
+    if @reach_at(one, bit) is some(one_reach) and @reach_at(other, bit) is some(other_reach) {
+      has(result, bit) == (min(one_reach, other_reach) >= least)
+    }
+  }
+
+  // A pattern that isn't mixed is its material.
+  if @reaches.get(@pattern(one)) is some(one_reach)
+      and @reaches.get(@pattern(other)) is some(other_reach) {
+    return all_if(min(one_reach, other_reach) >= least)
+  }
+
   @all_ranks().with_reach(@ranks(one), @ranks(other), least)
 }
 

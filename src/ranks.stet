@@ -2,20 +2,26 @@
 // blocks of a run share their support, so only the strongest joint between two runs matters.
 //
 // A material's *rank* is how many of the world's reaches are shorter than its own.
-import ./materials { Material, Reach, longest_reach }
+import ./materials { Level, Material, Reach, longest_reach }
 import ./planes { Stencil, add_set, blend_planes, greater_than, number_at, planes_in, pure_planes }
 import ./words { all_if, has }
 
 pub type Ranks {
   reaches: List<u16>,             // For each rank.
   pub readonly ranks: List<u16>,  // For each material.
+  least_ranks: List<u16>,         // For each distance, the least that reaches it.
   pub readonly plane_count: u8,
   pub readonly pattern_count: Size,
   planes: List<u64>,  // For each pattern, a word for each bit of its blocks' ranks.
 }
   claim @plane_count <= 16 and @planes.size == @pattern_count * @plane_count
-  claim @reaches.size <= 1 << @plane_count and @reaches.is_sorted()
+  claim @reaches.size <= 1 << @plane_count
+  claim every rank, reach in @reaches {
+    reach < @least_ranks.size
+      and every distance, least in @least_ranks { (rank >= least) == (reach >= distance) }
+  }
   claim every rank in @ranks { rank < @reaches.size }
+  claim every rank in @least_ranks { rank < @reaches.size }
 
 pub spec fn Ranks.rank_of(self, material: Int) -> Int { @ranks.get(material) else 0 }
 
@@ -45,15 +51,40 @@ pub fn Ranks.new(reaches: [Reach]) -> Ranks {
   var different = steps.sorted()
   different.dedup()
   plane_count = u64(different.size - 1).bit_width()
-  ranks = steps.map(own => u16(different.partition_point(other => other < own)))
+  least_ranks = least_ranks_among(different)
+  ranks = steps.map(own => least_ranks[own])
   planes = pure_planes(ranks, plane_count)
   Ranks {
     reaches: different,
     ranks,
+    least_ranks,
     plane_count: u8(plane_count),
     pattern_count: reaches.size,
     planes,
   }
+}
+
+// A search for each joint would be slow if there were thousands of reaches.
+fn least_ranks_among(reaches: [u16]) -> List<u16> {
+  proved require reaches.is_sorted()
+  claim every least in result { least < reaches.size }
+  claim every rank, reach in reaches {
+    reach < result.size
+      and every distance, least in result { (rank >= least) == (reach >= distance) }
+  }
+
+  var found = List<u16>()
+  for next, own in reaches {
+    invariant found.size == if next == 0 { 0 } else { reaches[next - 1] + 1 }
+    invariant every least in found { least < next }
+    invariant every rank, reach in reaches {
+      every distance, least in found { (rank >= least) == (reach >= distance) }
+    }
+
+    found.grow_to(Int(own) + 1, u16(next))
+  }
+
+  found
 }
 
 pub inline fn Ranks.of_material(self, material: Material) -> u16 { @ranks[material] }
@@ -100,7 +131,7 @@ pub inline fn Ranks.strongest(self, one: [u64], other: [u64], joints: u64) -> (u
 }
 
 // Which of the joints between two cells have at least some reach.
-pub inline fn Ranks.with_reach(self, one: [u64], other: [u64], least: Int) -> u64 {
+pub inline fn Ranks.with_reach(self, one: [u64], other: [u64], least: Level) -> u64 {
   proved require one.size == @plane_count and other.size == @plane_count
   claim every bit in 0..64 {
     if @reach_for(number_at(one, bit)) is some(one_reach)
@@ -109,7 +140,7 @@ pub inline fn Ranks.with_reach(self, one: [u64], other: [u64], least: Int) -> u6
     }
   }
 
-  too_short = @reaches.partition_point(reach => reach < least)
-  if too_short == 0 { return u64.max_value() }
-  greater_than(one, too_short - 1) & greater_than(other, too_short - 1)
+  rank = @least_ranks.get(least) else return 0
+  if rank == 0 { return u64.max_value() }
+  greater_than(one, rank - 1) & greater_than(other, rank - 1)
 }
