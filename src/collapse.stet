@@ -13,11 +13,11 @@ import ./cells { Cells }
 import ./descent { Descent }
 import ./express { Express }
 import ./fall { Pace }
-import ./grid { Cell, Grid, Patch, Row }
+import ./grid { Cell, Grid, Row }
 import ./ledger { Ledger, untracked }
 import ./levels { Levels }
 import ./materials { Material }
-import ./piece { Piece, Position }
+import ./piece { Piece }
 import ./scout
 import ./sketch { Sketch }
 import ./words

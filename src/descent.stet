@@ -210,10 +210,8 @@ pub simd fn Descent.land(edit self, edit cells: Cells, edit fuel: Int, edit anch
   while fuel > 0 and landing.landed_members < @fall.members.size {
     invariant fuel <= old fuel and units_done() <= max(old fuel, 0) - max(fuel, 0)
 
-    fuel -= max(
-      landing.land_row(edit @fall, edit cells, @fall.members[landing.landed_members], edit anchors),
-      1,
-    )
+    row = @fall.members[landing.landed_members]
+    fuel -= max(landing.land_row(edit @fall, edit cells, row, edit anchors), 1)
     landing.landed_members += 1
   }
 

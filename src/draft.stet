@@ -3,7 +3,7 @@
 import ./blocks { Voxel }
 import ./grid { Cell, Grid }
 import ./materials { Level, Material }
-import ./notes { Note, NoteId, Notes }
+import ./notes { NoteId, Notes }
 import ./sketch { Sketch }
 import ./terrain { Terrain }
 
