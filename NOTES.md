@@ -27,8 +27,19 @@
 - The world's sides and top hold nothing up.
 - A piece that lands beside or on other blocks joins them, as if it had been built there.
 - A fall's pieces come in one list, however many there are.
+- A fall has only whole pieces, but needn't have all that are loose. The rest count as standing still,
+  so a piece that lands on a doomed structure falls again with it. A fall from `settle` has everything
+  that's loose, and so does one that takes at most three steps in a world at rest.
+- Digging and building under a collapse don't disturb it. It starts over only if an edit or a small
+  fall touches one of its pieces, or digs or cuts loose a block that one might land on.
 - A big collapse isn't released until the steps have caught up with the edits, so a budget has to be
   enough for a typical frame's edits.
+- Small collapses come out of the same budget. Following up each frame's edits comes first, and over
+  time big work gets at least half of what they leave, even if a small collapse is then late.
+- Small collapses that are waiting at the same time count as one.
+- A small collapse's time is counted from the last edit to it or to what holds it up. It shares that
+  time with the other edits of its frame, and counts as part of a big one that it adjoins there. How a
+  frame's edits are split up or ordered makes no difference.
 - Edits that cost more than the budget over three frames in a row count as big work, so small
   collapses get half of the budget beside them.
 - Of a frame with more scattered edits than three steps have units, only the first and the last few
@@ -41,6 +52,14 @@
 - An edit that changes nothing, such as digging air, leaves a settled world settled.
 - A budget of 0 does nothing, so a preview then can't tell unless it has no edits. A negative one is
   the caller's bug, which panics.
+- A preview imagines its edits in the world as `get` shows it. It lists each whole piece that would
+  then be unsupported, if any of its blocks has support now or is air now, with the drops of a fall of
+  just that list. It never lists a block that the edits would save, or what would break after landing.
+- A preview's budget is never doubled, and a large enough one always gets an answer.
+- In an unsettled world, README.md's budget for a preview holds whatever big work is going on, so long
+  as it also covers tracing the support of what the edits or their pieces touch, and of what relied on
+  an edited block. A dig in or within reach of an unlimited material may have to tour it, unless it
+  stands on the ground nearby.
 - A preview's edits are all checked before any work is done, and the first bad one is reported. A
   position outside the world is reported before an unknown material.
 - The budget that's promised to get a preview an answer is README.md's formula, even where settling
