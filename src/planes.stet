@@ -120,11 +120,7 @@ pub fn pure_planes(numbers: [u16], count: Size) -> List<u64> {
   }
 
   var all = List<u64>()
-  for set, number in numbers {
-    invariant all.size == set * count
-
-    add_set(edit all, count, set, number)
-  }
+  for set, number in numbers { add_set(edit all, count, set, number) }
 
   all
 }

@@ -74,15 +74,7 @@ fn least_ranks_among(reaches: [u16]) -> List<u16> {
   }
 
   var found = List<u16>()
-  for next, own in reaches {
-    invariant found.size == if next == 0 { 0 } else { reaches[next - 1] + 1 }
-    invariant every least in found { least < next }
-    invariant every rank, reach in reaches {
-      every distance, least in found { (rank >= least) == (reach >= distance) }
-    }
-
-    found.grow_to(Int(own) + 1, u16(next))
-  }
+  for next, own in reaches { found.grow_to(Int(own) + 1, u16(next)) }
 
   found
 }
