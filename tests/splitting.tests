@@ -52,6 +52,17 @@ fn make_by_any_call(edit world: World, edits: [Edit]) {
   }
 }
 
+// Takes up to some number of steps, in which nothing falls. A large budget drops the island sooner.
+fn step_while_the_island_is_up(edit world: World, budget: Int, most: Int) {
+  for _ in 0..most {
+    var next = copy world
+    fall = next.step(budget)
+    if fall.map(piece => piece.block_count) == [2 * side * side + 29] { return }
+    expect fall.is_empty()
+    world = next
+  }
+}
+
 fn expect_on_time(seed: u32) {
   var rng = random.new(seed), world = doomed_island(sky + 8)
   (columns, low, is_dug) = (winding_path(edit rng), rng.between(2, 60), rng.chance(0.5))
@@ -90,7 +101,7 @@ fn expect_on_time(seed: u32) {
   }
 
   world.dig(cut)
-  for _ in 0..rng.below(20) { expect world.step(budget).is_empty() }
+  step_while_the_island_is_up(edit world, budget, rng.below(20))
   make_by_any_call(edit world, edits)
   fallen = List.filled_by(5 * steps, _ => world.step(budget)).flat_map(fall => fall.map(summary))
   expect pieces.all(piece => fallen.has(summary(piece)))
@@ -99,4 +110,8 @@ fn expect_on_time(seed: u32) {
 test "a wall of any shape falls on time, however its edits are split up or ordered" (seed: u32) {
   set_time_limit(120s)
   expect_on_time(seed)
+}
+
+test "a wall falls on time if it's made just before the island would fall" {
+  expect_on_time(4_006_991_897)
 }
